@@ -1,0 +1,138 @@
+// Reads the declarations file. README.md describes its format.
+import ./declarations { AlreadyProduced, Declaration, Declarations, StepId }
+import ./paths { Resolver }
+import ./words { BadLine, quote }
+
+// `folder` is where the step starts, so its relative paths in the trace begin there.
+pub data Step { name: Text, line: Int, folder: Text }
+
+pub type Build {
+  pub readonly resolver: Resolver,
+  pub readonly steps: List<Step> = [],
+  pub readonly declarations: Declarations = Declarations.new(),
+  step_ids: Map<Text, StepId> = Map(),
+  ignored: List<Text> = [],
+  temp_folders: List<Text> = [],
+}
+
+pub fn Build.find_step(self, name: Str, line: Int) -> StepId {
+  @step_ids.get(name) else fail BadLine { line, message: "no step is declared as {quote(name)}" }
+}
+
+pub fn Build.ignores(self, file: Str) -> Bool { @ignored.any(path => paths.is_within(file, path)) }
+
+pub fn Build.is_in_temp_folder(self, file: Str) -> Bool {
+  @temp_folders.any(folder => paths.is_within(file, folder))
+}
+
+table Keyword | word: Str | usage: Str         | operand_count: Int? {
+  root        | "root"    | "root FOLDER"      | 1
+  link        | "link"    | "link PATH TARGET" | 2
+  ignore      | "ignore"  | "ignore PATH..."   | none
+  temp        | "temp"    | "temp FOLDER..."   | none
+  step        | "step"    | "step NAME"        | 1
+  extend      | "extend"  | "extend NAME"      | 1
+  dir         | "dir"     | "dir FOLDER"       | 1
+  input       | "in"      | "in FILE..."       | none
+  output      | "out"     | "out FILE..."      | none
+  after       | "after"   | "after STEP..."    | none
+}
+
+data Statement { line: Int, keyword: Keyword, operands: List<Text> }
+
+fn parse_statement(text: Str, line: Int) -> Statement? {
+  parts = words.split(text, line)
+  word = try parts.first()
+  keyword = Keyword.all.first_where(known => known.word == word) else {
+    expected = Keyword.all.map(known => known.word).join(", ")
+    fail BadLine { line, message: "{quote(word)} isn't one of {expected}" }
+  }
+
+  operands = copy parts[1..]
+  if operands.is_empty() or (keyword.operand_count is some(count) and operands.size != count) {
+    fail BadLine { line, message: "expected {keyword.usage}" }
+  }
+
+  Statement { line, keyword, operands }
+}
+
+pub fn parse(lines: [Text]) -> Build {
+  var statements = List<Statement>()
+  for index, text in lines {
+    if parse_statement(text, index + 1) is some(statement) { statements.push(statement) }
+  }
+
+  // Links and names come first, since any line may rely on one that's further down.
+  var build = Build { resolver: parse_resolver(statements) }
+  for statement in statements {
+    if statement.keyword is :step { build.add_step(statement.operands[0], statement.line) }
+  }
+
+  var current: StepId? = none
+  for statement in statements {
+    line = statement.line
+    match statement.keyword {
+      :root | :link => {}
+      :ignore => build.ignored.append(build.resolve_operands(statement))
+      :temp => build.temp_folders.append(build.resolve_operands(statement))
+      :step | :extend => current = build.find_step(statement.operands[0], line)
+      :dir => build.steps[inside(current, line)].folder = build.resolve_operands(statement)[0]
+      :input => for file in build.resolve_operands(statement) {
+        build.declare(:input(inside(current, line), file), line)
+      }
+      :output => for file in build.resolve_operands(statement) {
+        build.declare(:output(inside(current, line), file), line)
+      }
+      :after => for name in statement.operands {
+        build.declare(:after(inside(current, line), build.find_step(name, line)), line)
+      }
+    }
+  }
+
+  build
+}
+
+fn parse_resolver(statements: [Statement]) -> Resolver {
+  first = statements.first() else fail BadLine { line: 1, message: "expected root FOLDER" }
+  if first.keyword is not :root {
+    fail BadLine { line: first.line, message: "expected root FOLDER first" }
+  }
+
+  var resolver = Resolver.new(first.operands[0], first.line)
+  for statement in statements[1..] {
+    line = statement.line
+    if statement.keyword is :root { fail BadLine { line, message: "there's already a root" } }
+    if statement.keyword is :link {
+      resolver.add_link(statement.operands[0], statement.operands[1], line)
+    }
+  }
+
+  resolver
+}
+
+fn inside(step: StepId?, line: Int) -> StepId {
+  step else fail BadLine { line, message: "expected step NAME before this line" }
+}
+
+fn Build.resolve_operands(self, statement: Statement) -> List<Text> {
+  statement.operands.map(path => @resolver.resolve(@resolver.root, path, statement.line))
+}
+
+fn Build.add_step(edit self, name: Str, line: Int) {
+  if @step_ids.get(name) is some(step) {
+    fail BadLine { line, message: "{quote(name)} is already declared at line {@steps[step].line}" }
+  }
+
+  @step_ids[name] = @steps.size
+  @steps.push(Step { name, line, folder: @resolver.root })
+}
+
+fn Build.declare(edit self, declaration: Declaration, line: Int) {
+  @declarations.add(declaration) catch AlreadyProduced(e) {
+    file = @show_file(e.file)
+    fail BadLine { line, message: "{file} is already an output of {@show_step(e.producer)}" }
+  }
+}
+
+pub fn Build.show_step(self, step: StepId) -> Text { quote(@steps[step].name) }
+pub fn Build.show_file(self, file: Str) -> Text { quote(@resolver.shorten(file)) }

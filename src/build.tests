@@ -1,0 +1,52 @@
+import ./declarations { Edge }
+
+fn parse_text(text: Str) -> Build { parse(text.lines().map(line => "{line}")) }
+
+fn mistake_in(text: Str) -> Text {
+  _ = parse_text(text) catch e { return "{e.line}: {e.message}" }
+  "none"
+}
+
+test "declared paths start at the root, and steps and links may come later" {
+  build = parse_text("""
+    root /w
+    ignore /usr
+    temp /tmp
+    step compile
+      dir src
+      in inc/a.h ./src/a.c  # a comment
+      after tools
+    step generate
+      out v2/a.h
+      in v2/a.h
+    step tools
+    link inc v2
+    extend compile
+      out a.o
+    """)
+
+  expect build.steps.map(step => step.folder) == ["/w/src", "/w", "/w"]
+  expect build.declarations.has(:input(0, "/w/src/a.c"))
+  expect build.declarations.has(:output(0, "/w/a.o"))
+  expect build.declarations.rebuild_edges() == [Edge { first: 1, then: 0 }]
+  expect build.declarations.order_edges()
+    == [Edge { first: 1, then: 0 }, Edge { first: 2, then: 0 }]
+  expect build.ignores("/usr/bin/cc") and not build.ignores("/w/usr")
+  expect build.is_in_temp_folder("/tmp/a") and not build.is_in_temp_folder("/w/a")
+}
+
+test "each mistake is reported with its line" {
+  expect mistake_in("") == "1: expected root FOLDER"
+  expect mistake_in("\nstep a") == "2: expected root FOLDER first"
+  expect mistake_in("root w") == "1: the root must start with /"
+  expect mistake_in("root /w\nroot /x") == "2: there's already a root"
+  expect mistake_in("root /w\nin a") == "2: expected step NAME before this line"
+  expect mistake_in("root /w\nstep a b") == "2: expected step NAME"
+  expect mistake_in("root /w\nstep a\nout") == "3: expected out FILE..."
+  expect mistake_in("root /w\nstep a\nstep a") == "3: a is already declared at line 2"
+  expect mistake_in("root /w\nstep a\nafter b") == "3: no step is declared as b"
+  expect mistake_in("root /w\nextend b") == "2: no step is declared as b"
+  expect mistake_in("root /w\nstep a\nout x\nstep b\nout ./x") == "5: x is already an output of a"
+  expect mistake_in("root /w\ninput a")
+    == "2: input isn't one of root, link, ignore, temp, step, extend, dir, in, out, after"
+}
