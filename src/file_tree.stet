@@ -1,0 +1,40 @@
+// Tracks the files that the trace has shown to exist, so that renaming a folder can move them.
+import ./paths
+
+// A path is taken to be a folder once something has been seen inside it.
+pub type FileTree { entries: Map<Text, Set<Text>> = Map() }  // each folder's entries, as full paths
+
+pub fn FileTree.new() -> FileTree { FileTree {} }
+
+pub fn FileTree.is_folder(self, path: Str) -> Bool { @entries.has(path) }
+
+pub fn FileTree.add(edit self, path: Str) {
+  var entry = path
+  while entry != "/" {
+    folder = paths.parent(entry)
+    if not @entries.get_or_insert(folder, Set()).add(entry) { return }
+    entry = folder
+  }
+}
+
+// Like `add`, for a path that's certainly a file now, even if it was once a folder.
+pub fn FileTree.add_file(edit self, path: Str) {
+  _ = @entries.swap_remove(path)
+  @add(path)
+}
+
+// Removes a path and all that's below it, and returns those. A folder is still known as a folder.
+pub fn FileTree.remove(edit self, path: Str) -> List<Text> {
+  if edit @entries.get(paths.parent(path)) is some(siblings) { _ = siblings.swap_remove(path) }
+
+  var removed = List<Text>(), pending: List<Text> = [path]
+  while pending.pop() is some(entry) {
+    if edit @entries.get(entry) is some(inside) {
+      pending.append(replace(edit inside, Set()).keys())
+    }
+
+    removed.push(entry)
+  }
+
+  removed
+}

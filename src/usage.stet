@@ -1,0 +1,51 @@
+// Sums up what one step did to one file.
+import ./declarations { StepId }
+
+// From the weakest evidence that a step depends on a file to the strongest.
+pub type LookKind = missing | found | read
+
+pub data Look { kind: LookKind, line: Int }
+
+pub data Change {
+  first_line: Int,
+  last_line: Int,
+  has_written: Bool,  // false if the step only ever deleted the file
+  leaves_file: Bool,
+}
+
+// `look` is the step's strongest look at contents that weren't its own.
+pub type Use { pub readonly look: Look? = none, pub readonly change: Change? = none }
+
+// Every use of one file, in the order that the steps first touched it.
+pub type Uses = Map<StepId, Use>
+
+pub fn Use.new() -> Use { Use {} }
+
+pub fn Use.record_look(edit self, kind: LookKind, line: Int) {
+  if @change is not none { return }
+  if @look is some(earlier) and Int(earlier.kind) >= Int(kind) { return }
+  @look = Look { kind, line }
+}
+
+pub fn Use.record_change(edit self, leaves_file: Bool, line: Int) {
+  // Checking whether a file is there before replacing it doesn't make it an input.
+  if not @has_read() { @look = none }
+  @change = Change {
+    first_line: @change?.first_line else line,
+    last_line: line,
+    has_written: leaves_file or @has_written(),
+    leaves_file,
+  }
+}
+
+pub fn Use.has_read(self) -> Bool { @look?.kind == :read }
+pub fn Use.has_written(self) -> Bool { @change?.has_written == true }
+pub fn Use.leaves_file(self) -> Bool { @change?.leaves_file == true }
+
+// A private temporary file is one that a single step makes from nothing, and then either removes or
+// leaves in a temp folder. If a second step so much as looks for it, it isn't private.
+pub fn is_private_temporary(uses: Uses, is_in_temp_folder: Bool) -> Bool {
+  uses.size == 1 and uses.all((_, use) => {
+    use.has_written() and not use.has_read() and (is_in_temp_folder or not use.leaves_file())
+  })
+}
