@@ -10,6 +10,8 @@ pub type Declaration =
 // `first` has to finish before `then` starts.
 pub data Edge { first: StepId, then: StepId }
 
+pub fn Edge.reversed(self) -> Edge { Edge { first: @then, then: @first } }
+
 pub data AlreadyProduced { file: Text, producer: StepId }
 
 pub type Declarations {

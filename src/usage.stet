@@ -13,6 +13,10 @@ pub data Change {
   leaves_file: Bool,
 }
 
+pub fn Change.lines(self) -> List<Int> {
+  if @first_line == @last_line { [@first_line] } else { [@first_line, @last_line] }
+}
+
 // `look` is the step's strongest look at contents that weren't its own.
 pub type Use { pub readonly look: Look? = none, pub readonly change: Change? = none }
 

@@ -1,0 +1,199 @@
+// Works out what the traced uses require of a build: which steps have to run before which, and
+// which files have to trigger which steps. Whether the declarations provide that is decided
+// elsewhere.
+import ./declarations { Declarations, Edge, StepId }
+import ./trace { Trace }
+import ./usage { Look, Uses }
+
+// A step's part in a need. It has no lines if it declares the file as an output, but didn't write
+// it in this trace.
+pub data Party { step: StepId, lines: List<Int> }
+
+// If the orderings can't all be met, those with an earlier reason are met first.
+pub type Reason =
+  | handoff  // `then` uses what `first` wrote
+  | early_handoff  // the same, but in the trace `then` came too soon, and got a leftover or nothing
+  | overwrite  // `then` replaces or removes what `first` uses
+  | removal  // `then` finds nothing because `first` removed it
+  | shared_write  // both change the file
+  | shared_scratch  // the same, but nobody depends on which goes first
+
+pub data Ordering { reason: Reason, file: Text, first: Party, then: Party }
+
+// A change to the file has to rebuild the reader. It has no writer if the build doesn't make it.
+pub data Input { file: Text, reader: StepId, look: Look, writer: Party? }
+
+// The reader saw a file that the other step doesn't leave in place, so no ordering can help.
+pub data LostRead { file: Text, reader: Party, remover: Party }
+
+pub data Needs {
+  orderings: List<Ordering> = [],
+  inputs: List<Input> = [],
+  lost: List<LostRead> = [],
+}
+
+pub fn Ordering.edge(self) -> Edge { Edge { first: @first.step, then: @then.step } }
+
+// `makes_file` is false for a step that only updates a file that was already there.
+data Changer { party: Party, first_line: Int, leaves_file: Bool, makes_file: Bool }
+
+// `runs_before` is the order that's already settled, which must be transitive. Where it leaves two
+// steps unordered, the trace decides.
+pub fn find(
+  trace: Trace,
+  declarations: Declarations,
+  runs_before: fn(StepId, StepId) -> Bool,
+) -> Needs {
+  var needs = Needs {}
+  for file, uses in trace.files {
+    changers = in_running_order(changers_of(uses, declarations.producers.get(file)), runs_before)
+    first_ordering = needs.orderings.size
+    for reader, use in uses {
+      look = use.look else continue
+      if remover_seen_by(look, changers) is some(remover) {
+        needs.add_lost(file, reader, look, remover)
+      } else {
+        needs.add_reader(
+          file,
+          reader,
+          look,
+          changers,
+          count_before(reader, look, changers, runs_before),
+        )
+      }
+    }
+
+    if changers.size > 1 { needs.add_changers(file, uses, changers, first_ordering) }
+  }
+
+  needs
+}
+
+// The declared producer counts even if it didn't write the file this time, since it may next time.
+fn changers_of(uses: Uses, producer: StepId?) -> List<Changer> {
+  var changers = List<Changer>()
+  if producer is some(step) and uses.get(step)?.change is none {
+    party = Party { step, lines: [] }
+    changers.push(Changer { party, first_line: 0, leaves_file: true, makes_file: true })
+  }
+
+  for step, use in uses {
+    change = use.change else continue
+    changers.push(Changer {
+      party: Party { step, lines: change.lines() },
+      first_line: change.first_line,
+      leaves_file: change.leaves_file,
+      makes_file: change.leaves_file and (producer == step or not use.has_read()),
+    })
+  }
+
+  changers.sorted_by(changer => changer.first_line)
+}
+
+// Keeps the order of the trace, except where that goes against the settled order.
+fn in_running_order(
+  take traced: List<Changer>,
+  runs_before: fn(StepId, StepId) -> Bool,
+) -> List<Changer> {
+  var changers = List<Changer>()
+  for changer in take traced {
+    later = changers.find_where(other => runs_before(changer.party.step, other.party.step))
+    changers.insert(later else changers.size, changer)
+  }
+
+  changers
+}
+
+// The step whose short-lived copy of the file the reader saw, if there is one.
+fn remover_seen_by(look: Look, changers: [Changer]) -> read Changer? {
+  if look.kind is :missing { return none }
+  latest = try changers.max_by(changer => {
+    if changer.first_line < look.line { changer.first_line } else { -1 }
+  })
+
+  if latest.first_line < look.line and not latest.leaves_file { latest } else { none }
+}
+
+// How many of the changers go before the reader.
+fn count_before(
+  reader: StepId,
+  look: Look,
+  changers: [Changer],
+  runs_before: fn(StepId, StepId) -> Bool,
+) -> Size {
+  if changers.find_where(changer => changer.party.step == reader) is some(own) { return own }
+
+  var count: Size = 0
+  for index, changer in changers {
+    if runs_before(reader, changer.party.step) { break }
+    if changer.first_line < look.line or runs_before(changer.party.step, reader) {
+      count = index + 1
+    }
+  }
+
+  count
+}
+
+// The position of the changer whose contents the reader relies on. If the file isn't in place by
+// the reader's turn, that's whoever makes it next: the reader just ran too soon.
+fn find_writer(changers: [Changer], count_before: Size) -> Size? {
+  if count_before > 0 and changers[count_before - 1].leaves_file { return count_before - 1 }
+  count_before + (try changers[count_before..].find_where(changer => changer.makes_file))
+}
+
+fn Needs.add_reader(
+  edit self,
+  file: Str,
+  reader: StepId,
+  look: Look,
+  changers: [Changer],
+  count_before: Size,
+) {
+  party = Party { step: reader, lines: [look.line] }
+  var next = count_before
+  if find_writer(changers, count_before) is some(position) {
+    writer = changers[position]
+    if writer.party.step == reader { return }  // It read its own output from an earlier build.
+
+    reason: Reason = if writer.first_line < look.line { :handoff } else { :early_handoff }
+    @orderings.push(Ordering { reason, file, first: writer.party, then: party })
+    @inputs.push(Input { file, reader, look, writer: writer.party })
+    next = position + 1
+  } else if count_before == 0 {
+    @inputs.push(Input { file, reader, look, writer: none })
+  } else if look.kind is :missing {
+    remover = changers[count_before - 1].party
+    @orderings.push(Ordering { reason: :removal, file, first: remover, then: party })
+  } else {
+    return @add_lost(file, reader, look, changers[count_before - 1])
+  }
+
+  // If the reader changes the file too, `add_changers` orders it.
+  if changers.get(next) is some(changer) and not changers.any(other => other.party.step == reader) {
+    @orderings.push(Ordering { reason: :overwrite, file, first: party, then: changer.party })
+  }
+}
+
+fn Needs.add_lost(edit self, file: Str, reader: StepId, look: Look, remover: Changer) {
+  @lost.push(LostRead {
+    file,
+    reader: Party { step: reader, lines: [look.line] },
+    remover: remover.party,
+  })
+}
+
+// Ordering each changer after the one before it orders them all. The file's other orderings begin
+// at `first_ordering`, and a pair that one of those covers isn't listed twice.
+fn Needs.add_changers(edit self, file: Str, uses: Uses, changers: [Changer], first_ordering: Size) {
+  covered = Set.of(@orderings[first_ordering..].map(ordering => ordering.edge()))
+  is_scratch = uses.all((_, use) => use.look is none)
+    and changers.all(changer => changer.leaves_file == changers[0].leaves_file)
+  reason: Reason = if is_scratch { :shared_scratch } else { :shared_write }
+  for i in 1..changers.size {
+    first = changers[i - 1].party
+    then = changers[i].party
+    edge = Edge { first: first.step, then: then.step }
+    if covered.has(edge) or covered.has(edge.reversed()) { continue }
+    @orderings.push(Ordering { reason, file, first, then })
+  }
+}
