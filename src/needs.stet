@@ -34,6 +34,8 @@ pub data Needs {
 
 pub fn Ordering.edge(self) -> Edge { Edge { first: @first.step, then: @then.step } }
 
+pub fn Ordering.lines(self) -> List<Int> { (@first.lines + @then.lines).sorted() }
+
 // `makes_file` is false for a step that only updates a file that was already there.
 data Changer { party: Party, first_line: Int, leaves_file: Bool, makes_file: Bool }
 

@@ -1,0 +1,31 @@
+// What a set of declarations guarantees, and so whether it meets a need.
+import ./declarations { Declarations }
+import ./needs { Ordering }
+import ./order { Order, has_chain }
+
+pub type Guarantees { pub readonly declarations: Declarations, pub readonly order: Order }
+
+pub fn Guarantees.new(step_count: Size, declarations: Declarations) -> Guarantees {
+  Guarantees { declarations, order: Order.new(step_count, declarations.order_edges()) }
+}
+
+pub type Verdict = ordered | unordered | reversed
+
+pub fn Guarantees.judge(self, ordering: Ordering) -> Verdict {
+  spec first = ordering.first.step
+  spec then = ordering.then.step
+
+  // An ordering is called missing exactly when no chain orders its two steps.
+  claim (result is :unordered)
+    == not (has_chain(@order.edges, first, then) or has_chain(@order.edges, then, first))
+
+  // It's accepted if there's a chain in the right direction. Only scratch files can do without.
+  claim if has_chain(@order.edges, first, then) { result is :ordered }
+  claim if result is :ordered and ordering.reason is not :shared_scratch {
+    has_chain(@order.edges, first, then)
+  }
+
+  if @order.puts_before(ordering.first.step, ordering.then.step) { return :ordered }
+  if not @order.puts_before(ordering.then.step, ordering.first.step) { return :unordered }
+  if ordering.reason is :shared_scratch { :ordered } else { :reversed }
+}
