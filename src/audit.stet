@@ -4,7 +4,7 @@ import ./findings { Finding }
 import ./guarantees { Guarantees }
 import ./needs { Needs }
 import ./order
-import ./trace
+import ./trace { Trace }
 import ./words { BadLine }
 
 pub type InputError = in_declarations(BadLine) | in_trace(BadLine)
@@ -16,7 +16,7 @@ pub data Audit {
   private_file_count: Int,
 }
 
-pub fn Audit.has_problems(self) -> Bool { @findings.any(finding => finding.kind.group.is_problem) }
+pub fn Audit.has_problems(self) -> Bool { @findings.any(finding => finding.is_problem()) }
 
 pub fn run(declaration_lines: [Text], trace_lines: [Text]) -> Audit {
   parsed = build.parse(declaration_lines) catch e { fail InputError.in_declarations(e) }
@@ -27,7 +27,9 @@ pub fn run(declaration_lines: [Text], trace_lines: [Text]) -> Audit {
   traced = trace.parse(parsed, trace_lines) catch e { fail InputError.in_trace(e) }
   needed = needs.find(traced, parsed.declarations, (a, b) => declared.order.puts_before(a, b))
 
-  var found = ordering_findings(parsed, needed, declared)
+  var found = ordering_findings(parsed, needed, declared) + input_findings(parsed, needed, declared)
+  found.append(extra_outputs(parsed, traced, found))
+  found.append(unused_declarations(parsed, traced))
   found.sort_by(finding => (Int(finding.kind.group), finding.lines[finding.lines.size - 1]))
 
   var untraced_steps = List<Text>()
@@ -56,6 +58,66 @@ fn ordering_findings(parsed: Build, needed: Needs, declared: Guarantees) -> List
       :ordered => {}
       :unordered => found.push(findings.unordered(parsed, ordering))
       :reversed => found.push(findings.reversed(parsed, ordering))
+    }
+  }
+
+  found
+}
+
+fn input_findings(parsed: Build, needed: Needs, declared: Guarantees) -> List<Finding> {
+  var found = List<Finding>()
+  for input in needed.inputs {
+    if declared.find_trigger(input) is some(trigger) {
+      if trigger != input.reader and not input.is_failed_lookup() {
+        found.push(findings.covered_input(parsed, input, trigger))
+      }
+    } else {
+      found.push(findings.untriggered(parsed, input))
+    }
+  }
+
+  found
+}
+
+// An undeclared output is only called harmless if its file is in none of the problems found so far.
+fn extra_outputs(parsed: Build, traced: Trace, found: [Finding]) -> List<Finding> {
+  troubled =
+    Set.of(found.filter_map(finding => if finding.is_problem() { finding.file } else { none }))
+  var extra = List<Finding>()
+  for file, uses in traced.files {
+    if troubled.has(file) { continue }
+    for step, use in uses {
+      change = use.change else continue
+      if change.leaves_file and not parsed.declarations.has_output(step, file) {
+        extra.push(findings.extra_output(parsed, step, file, change))
+      }
+    }
+  }
+
+  extra
+}
+
+// The trace says nothing about a step that didn't run, or about a file that's ignored.
+fn unused_declarations(parsed: Build, traced: Trace) -> List<Finding> {
+  var found = List<Finding>()
+  for file, steps in parsed.declarations.consumers {
+    if parsed.ignores(file) { continue }
+    for step in steps {
+      if traced.spans[step] is some(span) and traced.use_of(file, step) is none {
+        found.push(findings.unused_input(parsed, step, file, span))
+      }
+    }
+  }
+
+  for file, step in parsed.declarations.producers {
+    if parsed.ignores(file) { continue }
+    span = traced.spans[step] else continue
+    if traced.use_of(file, step)?.change is some(change) {
+      if not change.leaves_file {
+        found.push(findings.removed_output(parsed, step, file, change))
+      }
+    } else {
+      found.push(findings.unwritten_output(parsed, step, file, span))
     }
   }
 

@@ -1,11 +1,16 @@
 // The kinds of finding, and the words for each.
 import ./build { Build }
 import ./declarations { StepId }
-import ./needs { LostRead, Ordering }
+import ./needs { Input, LostRead, Ordering }
+import ./usage { Change, Span }
 
 // In the order that a report lists them.
-pub table Group | title: Str                | is_problem: Bool {
-  ordering      | "Steps that work by luck" | true
+pub table Group | title: Str                                     | is_problem: Bool {
+  ordering      | "Steps that work by luck"                      | true
+  stale         | "Stale-output risks"                           | true
+  warning       | "Lookups that found nothing"                   | false
+  harmless      | "Harmless omissions"                           | false
+  unused        | "Unused declarations, which are left in place" | false
 }
 
 pub table Kind   | label: Str       | group: Group {
@@ -14,6 +19,12 @@ pub table Kind   | label: Str       | group: Group {
   clobbered_read | "clobbered-read" | :ordering
   shared_write   | "shared-write"   | :ordering
   lost_read      | "lost-read"      | :ordering
+  missed_rebuild | "missed-rebuild" | :stale
+  failed_lookup  | "failed-lookup"  | :warning
+  covered_input  | "covered-input"  | :harmless
+  extra_output   | "extra-output"   | :harmless
+  unused_input   | "unused-input"   | :unused
+  unused_output  | "unused-output"  | :unused
 }
 
 // The numbers of some trace lines. A finding can't be made without one.
@@ -27,6 +38,8 @@ pub data Finding {
   message: Text,
   lines: Citations,
 }
+
+pub fn Finding.is_problem(self) -> Bool { @kind.group.is_problem }
 
 pub fn unordered(build: Build, ordering: Ordering) -> Finding {
   first = build.show_step(ordering.first.step)
@@ -72,4 +85,62 @@ pub fn lost_read(build: Build, lost: LostRead) -> Finding {
       + "once {build.show_step(lost.remover.step)} has run",
     lines: (lost.remover.lines + lost.reader.lines).sorted(),
   }
+}
+
+pub fn untriggered(build: Build, input: Input) -> Finding {
+  step = build.show_step(input.reader)
+  file = build.show_file(input.file)
+  if input.is_failed_lookup() {
+    message = "{step} looks for {file}, and creating that wouldn't rebuild {step}"
+    return of_input(:failed_lookup, input, message)
+  }
+
+  of_input(
+    :missed_rebuild,
+    input,
+    "{step} uses {file}, and a change to that wouldn't rebuild {step}",
+  )
+}
+
+pub fn covered_input(build: Build, input: Input, trigger: StepId) -> Finding {
+  message = "{build.show_step(input.reader)} doesn't declare {build.show_file(input.file)}, but a "
+    + "change to that reaches it through {build.show_step(trigger)}"
+  of_input(:covered_input, input, message)
+}
+
+fn of_input(kind: Kind, input: Input, message: Str) -> Finding {
+  Finding {
+    kind,
+    file: input.file,
+    step: input.reader,
+    other_step: input.writer?.step,
+    message,
+    lines: input.lines(),
+  }
+}
+
+pub fn extra_output(build: Build, step: StepId, file: Str, change: Change) -> Finding {
+  message = "{build.show_step(step)} doesn't declare that it writes {build.show_file(file)}, but "
+    + "that puts no traced step at risk"
+  Finding { kind: :extra_output, file, step, message, lines: change.span.lines() }
+}
+
+// No one line shows that a file wasn't touched, so this cites where the step begins and ends.
+pub fn unused_input(build: Build, step: StepId, file: Str, span: Span) -> Finding {
+  var message = "{build.show_step(step)} never touches its input {build.show_file(file)}"
+  if build.declarations.producers.get(file) is some(producer) and producer != step {
+    message.add(", though that does tie it to {build.show_step(producer)}")
+  }
+
+  Finding { kind: :unused_input, file, step, message, lines: span.lines() }
+}
+
+pub fn unwritten_output(build: Build, step: StepId, file: Str, span: Span) -> Finding {
+  message = "{build.show_step(step)} never writes its output {build.show_file(file)}"
+  Finding { kind: :unused_output, file, step, message, lines: span.lines() }
+}
+
+pub fn removed_output(build: Build, step: StepId, file: Str, change: Change) -> Finding {
+  message = "{build.show_step(step)} removes its own output {build.show_file(file)}"
+  Finding { kind: :unused_output, file, step, message, lines: change.span.lines() }
 }

@@ -1,12 +1,20 @@
 // What a set of declarations guarantees, and so whether it meets a need.
-import ./declarations { Declarations }
-import ./needs { Ordering }
+import ./declarations { Declarations, StepId }
+import ./needs { Input, Ordering }
 import ./order { Order, has_chain }
 
-pub type Guarantees { pub readonly declarations: Declarations, pub readonly order: Order }
+pub type Guarantees {
+  pub readonly declarations: Declarations,
+  pub readonly order: Order,
+  rebuilds: Order,  // like `order` without the `after` lines, which never trigger a rebuild
+}
 
 pub fn Guarantees.new(step_count: Size, declarations: Declarations) -> Guarantees {
-  Guarantees { declarations, order: Order.new(step_count, declarations.order_edges()) }
+  Guarantees {
+    declarations,
+    order: Order.new(step_count, declarations.order_edges()),
+    rebuilds: Order.new(step_count, declarations.rebuild_edges()),
+  }
 }
 
 pub type Verdict = ordered | unordered | reversed
@@ -28,4 +36,12 @@ pub fn Guarantees.judge(self, ordering: Ordering) -> Verdict {
   if @order.puts_before(ordering.first.step, ordering.then.step) { return :ordered }
   if not @order.puts_before(ordering.then.step, ordering.first.step) { return :unordered }
   if ordering.reason is :shared_scratch { :ordered } else { :reversed }
+}
+
+pub fn Guarantees.find_trigger(self, input: Input) -> StepId? {
+  input.find_trigger(
+    @declarations,
+    (first, then) => @order.puts_before(first, then),
+    (first, then) => @rebuilds.puts_before(first, then),
+  )
 }

@@ -36,6 +36,34 @@ pub fn Ordering.edge(self) -> Edge { Edge { first: @first.step, then: @then.step
 
 pub fn Ordering.lines(self) -> List<Int> { (@first.lines + @then.lines).sorted() }
 
+// Finds the step through which a change to the file rebuilds the reader. That's the reader itself
+// if it declares the file. Otherwise it's one whose rerun spreads to the reader: either the writer,
+// or a step that declares the file and waits for the writer.
+pub fn Input.find_trigger(
+  self,
+  declarations: Declarations,
+  runs_before: fn(StepId, StepId) -> Bool,
+  rebuilds: fn(StepId, StepId) -> Bool,
+) -> StepId? {
+  if declarations.has_input(@reader, @file) { return @reader }
+  if @writer is some(writer) and rebuilds(writer.step, @reader) { return writer.step }
+  for step in try declarations.consumers.get(@file) {
+    if not rebuilds(step, @reader) { continue }
+    writer = @writer else return step
+    if runs_before(writer.step, step) { return step }
+  }
+
+  none
+}
+
+// A lookup for a file that isn't there, and that no step makes.
+pub fn Input.is_failed_lookup(self) -> Bool { @look.kind is :missing and @writer is none }
+
+pub fn Input.lines(self) -> List<Int> {
+  writer = @writer else return [@look.line]
+  (writer.lines + [@look.line]).sorted()
+}
+
 // `makes_file` is false for a step that only updates a file that was already there.
 data Changer { party: Party, first_line: Int, leaves_file: Bool, makes_file: Bool }
 
@@ -82,8 +110,8 @@ fn changers_of(uses: Uses, producer: StepId?) -> List<Changer> {
   for step, use in uses {
     change = use.change else continue
     changers.push(Changer {
-      party: Party { step, lines: change.lines() },
-      first_line: change.first_line,
+      party: Party { step, lines: change.span.lines() },
+      first_line: change.span.first_line,
       leaves_file: change.leaves_file,
       makes_file: change.leaves_file and (producer == step or not use.has_read()),
     })

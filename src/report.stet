@@ -40,7 +40,7 @@ fn summary(audit: Audit) -> Text {
     text.add("Not in the trace, so not checked: {names}\n")
   }
 
-  problems = audit.findings.count(finding => finding.kind.group.is_problem)
+  problems = audit.findings.count(finding => finding.is_problem())
   steps = audit.build.steps.size - audit.untraced_steps.size
   discounted =
     audit.private_file_count.with_noun("private temporary file", "private temporary files")

@@ -2,11 +2,8 @@
 import ./build { Build }
 import ./declarations { StepId }
 import ./file_tree { FileTree }
-import ./usage { LookKind, Use, Uses }
+import ./usage { LookKind, Span, Use, Uses }
 import ./words { BadLine, quote }
-
-// A step's first and last lines in the trace.
-pub data Span { first_line: Int, last_line: Int }
 
 pub data Trace {
   files: Map<Text, Uses>,
@@ -41,7 +38,7 @@ pub fn parse(build: Build, lines: [Text]) -> Trace {
 }
 
 fn Recorder.record(edit self, step: StepId, event: [Text], line: Int) {
-  @spans[step] = Span { first_line: @spans[step]?.first_line else line, last_line: line }
+  @spans[step] = usage.extend_span(@spans[step], line)
   match event {
     ["read", path] => @look(step, @resolve(step, path, line), :read, line)
     ["found", path] => @look(step, @resolve(step, path, line), :found, line)

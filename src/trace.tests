@@ -12,7 +12,9 @@ fn uses_in(text: Str) -> List<Text> {
       var entry = "{file} {["a", "b"][step]}"
       if use.look is some(look) { entry.add(" {look.kind.name}@{look.line}") }
       if use.change is some(change) {
-        entry.add(" {if change.leaves_file { "leaves" } else { "removes" }}@{change.last_line}")
+        entry.add(
+          " {if change.leaves_file { "leaves" } else { "removes" }}@{change.span.last_line}"
+        )
       }
 
       described.push(entry)

@@ -6,15 +6,21 @@ pub type LookKind = missing | found | read
 
 pub data Look { kind: LookKind, line: Int }
 
-pub data Change {
-  first_line: Int,
-  last_line: Int,
-  has_written: Bool,  // false if the step only ever deleted the file
-  leaves_file: Bool,
+// The first and last of some trace lines.
+pub data Span { first_line: Int, last_line: Int }
+
+pub fn extend_span(span: Span?, line: Int) -> Span {
+  Span { first_line: span?.first_line else line, last_line: line }
 }
 
-pub fn Change.lines(self) -> List<Int> {
+pub fn Span.lines(self) -> List<Int> {
   if @first_line == @last_line { [@first_line] } else { [@first_line, @last_line] }
+}
+
+pub data Change {
+  span: Span,
+  has_written: Bool,  // false if the step only ever deleted the file
+  leaves_file: Bool,
 }
 
 // `look` is the step's strongest look at contents that weren't its own.
@@ -35,8 +41,7 @@ pub fn Use.record_change(edit self, leaves_file: Bool, line: Int) {
   // Checking whether a file is there before replacing it doesn't make it an input.
   if not @has_read() { @look = none }
   @change = Change {
-    first_line: @change?.first_line else line,
-    last_line: line,
+    span: extend_span(@change?.span, line),
     has_written: leaves_file or @has_written(),
     leaves_file,
   }
