@@ -97,11 +97,11 @@ fn extra_outputs(parsed: Build, traced: Trace, found: [Finding]) -> List<Finding
   extra
 }
 
-// The trace says nothing about a step that didn't run, or about a file that's ignored.
+// The trace says nothing about a step that didn't run, an ignored file or a folder as a whole.
 fn unused_declarations(parsed: Build, traced: Trace) -> List<Finding> {
   var found = List<Finding>()
   for file, steps in parsed.declarations.consumers {
-    if parsed.ignores(file) { continue }
+    if parsed.ignores(file) or traced.tree.is_folder(file) { continue }
     for step in steps {
       if traced.spans[step] is some(span) and traced.use_of(file, step) is none {
         found.push(findings.unused_input(parsed, step, file, span))
@@ -110,7 +110,7 @@ fn unused_declarations(parsed: Build, traced: Trace) -> List<Finding> {
   }
 
   for file, step in parsed.declarations.producers {
-    if parsed.ignores(file) { continue }
+    if parsed.ignores(file) or traced.tree.is_folder(file) { continue }
     span = traced.spans[step] else continue
     if traced.use_of(file, step)?.change is some(change) {
       if not change.leaves_file {

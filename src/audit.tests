@@ -78,3 +78,10 @@ test "unused declarations are reported for steps that ran" {
   expect found(:unused, "a read x; a write p; a write q; a delete q; a cd d", extra)
     == ["unused-output a q [3, 4]", "unused-input a y [1, 5]", "unused-output a r [1, 5]"]
 }
+
+test "declaring a folder covers its listing, and raises nothing new" {
+  expect found(:stale, "a read d; b found d; a missing d/y; a found d/x", "extend a; in d/x")
+    == ["missed-rebuild a d [1]"]
+  expect audit_of("a read d; b found d; a read d/x", "extend a; in d d/x").findings.is_empty()
+  expect found(:unused, "a write d/x; b read d/x", "extend a; out d; extend b; in d").is_empty()
+}

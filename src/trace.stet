@@ -7,6 +7,7 @@ import ./words { BadLine, quote }
 
 pub data Trace {
   files: Map<Text, Uses>,
+  tree: FileTree,
   spans: List<Span?>,  // by step, and none for a step that didn't run
   private_file_count: Int,
 }
@@ -112,18 +113,17 @@ fn Recorder.rename(edit self, step: StepId, from: Str, to: Str, line: Int) {
 fn Recorder.finish(take self) -> Trace {
   var files = Map<Text, Uses>(), private_file_count = 0
   for file, uses in @files {
-    if @build.declarations.mentions(file) {
-      files[file] = uses
-    } else if usage.is_private_temporary(uses, @build.is_in_temp_folder(file)) {
-      private_file_count += 1
-    } else if @tree.is_folder(file) and not uses.any((_, use) => use.has_written()) {
+    if @tree.is_folder(file) and not uses.any((_, use) => use.has_written()) {
       files[file] = listings(uses)
+    } else if usage.is_private_temporary(uses, @build.is_in_temp_folder(file))
+        and not @build.declarations.mentions(file) {
+      private_file_count += 1
     } else {
       files[file] = uses
     }
   }
 
-  Trace { files, spans: @spans, private_file_count }
+  Trace { files, tree: @tree, spans: @spans, private_file_count }
 }
 
 // Tools look up folders all the time, so only listing one counts as an input. Even that doesn't if
