@@ -44,6 +44,24 @@ pub fn Declarations.mentions(self, file: Str) -> Bool {
 
 // There's no way to take a declaration back.
 pub fn Declarations.add(edit self, declaration: Declaration) {
+  claim if fails { identical(self, old self) }
+  claim if succeeds {
+    every other: Declaration {
+      @has(other) == ((old self).has(other) or other == declaration)
+    }
+  }
+
+  claim if succeeds {
+    every step: StepId {
+      every file: Text {
+        @has_input(step, file)
+            == ((old self).has_input(step, file) or declaration == :input(step, file))
+          and @has_output(step, file)
+            == ((old self).has_output(step, file) or declaration == :output(step, file))
+      }
+    }
+  }
+
   match declaration {
     :input(step, file) => @consumers.get_or_insert(file, Set()).add(step)
     :output(step, file) => {
@@ -57,18 +75,63 @@ pub fn Declarations.add(edit self, declaration: Declaration) {
   }
 }
 
-// The edges from a file's producer to its consumers, along which a rebuild spreads. A step that
-// updates its own output doesn't wait for itself.
+// One step's output is the other's input. A step that updates its own output doesn't wait for
+// itself.
+pub spec fn Declarations.feeds(self, edge: Edge) -> Bool {
+  any file: Text { @feeds_through(edge, file) }
+}
+
+pub spec fn Declarations.feeds_through(self, edge: Edge, file: Text) -> Bool {
+  edge.first != edge.then and @has_output(edge.first, file) and @has_input(edge.then, file)
+}
+
+pub spec fn Declarations.orders(self, edge: Edge) -> Bool { @feeds(edge) or @waits.has(edge) }
+
+// The edges along which a rebuild spreads.
 pub fn Declarations.rebuild_edges(self) -> List<Edge> {
+  claim every edge: Edge { result.has(edge) == @feeds(edge) }
+
   var edges = List<Edge>()
   for file, steps in @consumers {
-    first = @producers.get(file) else continue
-    for then in steps {
-      if then != first { edges.push(Edge { first, then }) }
+    invariant every edge in edges { @feeds(edge) }
+    invariant every done: Text {
+      every edge: Edge {
+        if not _rest.has(done) and @feeds_through(edge, done) { edges.has(edge) }
+      }
     }
+
+    first = @producers.get(file) else continue
+    fed = edges_from(first, steps)
+    prove every edge: Edge { fed.has(edge) == @feeds_through(edge, file) }
+    edges.append(fed)
   }
 
   edges
 }
 
-pub fn Declarations.order_edges(self) -> List<Edge> { @rebuild_edges() + @waits.keys() }
+fn edges_from(first: StepId, steps: Set<StepId>) -> List<Edge> {
+  claim every edge: Edge {
+    result.has(edge) == (edge.first == first and edge.then != first and steps.has(edge.then))
+  }
+
+  var edges = List<Edge>()
+  for then in steps {
+    invariant every edge: Edge {
+      edges.has(edge)
+        == (edge.first == first
+          and edge.then != first
+          and steps.has(edge.then)
+          and not _rest.has(edge.then))
+    }
+
+    if then != first { edges.push(Edge { first, then }) }
+  }
+
+  edges
+}
+
+pub fn Declarations.order_edges(self) -> List<Edge> {
+  claim every edge: Edge { result.has(edge) == @orders(edge) }
+
+  @rebuild_edges() + @waits.keys()
+}

@@ -1,5 +1,5 @@
 // What a set of declarations guarantees, and so whether it meets a need.
-import ./declarations { Declarations, StepId }
+import ./declarations { Declarations, Edge, StepId }
 import ./needs { Input, Ordering }
 import ./order { Order, has_chain }
 
@@ -8,8 +8,12 @@ pub type Guarantees {
   pub readonly order: Order,
   rebuilds: Order,  // like `order` without the `after` lines, which never trigger a rebuild
 }
+  // The chains are made of exactly the edges that were declared.
+  claim every edge: Edge { @order.edges.has(edge) == @declarations.orders(edge) }
 
 pub fn Guarantees.new(step_count: Size, declarations: Declarations) -> Guarantees {
+  claim if succeeds { identical(result.declarations, declarations) }
+
   Guarantees {
     declarations,
     order: Order.new(step_count, declarations.order_edges()),

@@ -62,3 +62,26 @@ proof fn follows_chain(
 
   if at > 0 { follows_chain(edges, ancestors, chain, first, then, at - 1) }
 }
+
+pub proof fn forward_edges_make_no_cycle(edges: [Edge], positions: [Int], step: Int) {
+  require all_point_forward(edges, positions)
+  claim not has_chain(edges, step, step)
+
+  prove every chain: Chain {
+    if chain.leads(edges, step, step) { false }
+  } by {
+    chain_moves_forward(edges, positions, chain, step, chain.links.size - 1)
+  }
+}
+
+proof fn chain_moves_forward(edges: [Edge], positions: [Int], chain: Chain, step: Int, at: Int) {
+  require all_point_forward(edges, positions), chain.leads(edges, step, step)
+  require 0 <= at < chain.links.size
+  claim 0 <= step < positions.size
+    and chain.links[at].then < positions.size
+    and positions[step] < positions[chain.links[at].then]
+
+  prove edges.has(chain.links[at])
+
+  if at > 0 { chain_moves_forward(edges, positions, chain, step, at - 1) }
+}

@@ -1,0 +1,20 @@
+part of draft
+
+proof fn keeps_edge(fewer: Declarations, more: Declarations, edge: Edge) {
+  require every declaration: Declaration {
+    if fewer.has(declaration) { more.has(declaration) }
+  }
+
+  require fewer.orders(edge)
+  claim more.orders(edge)
+
+  prove if fewer.has(:after(edge.then, edge.first)) { more.has(:after(edge.then, edge.first)) }
+  prove every file: Text {
+    if fewer.has_output(edge.first, file) and fewer.has_input(edge.then, file) {
+      more.has_output(edge.first, file) and more.has_input(edge.then, file)
+    }
+  } by {
+    prove fewer.has(:output(edge.first, file)) and fewer.has(:input(edge.then, file))
+    prove more.has(:output(edge.first, file)) and more.has(:input(edge.then, file))
+  }
+}
