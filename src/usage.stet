@@ -58,3 +58,8 @@ pub fn is_private_temporary(uses: Uses, is_in_temp_folder: Bool) -> Bool {
     use.has_written() and not use.has_read() and (is_in_temp_folder or not use.leaves_file())
   })
 }
+
+// Whether this step makes the file from nothing, and no other step writes it.
+pub fn is_sole_maker(uses: Uses, maker: StepId) -> Bool {
+  not uses[maker].has_read() and uses.all((step, use) => use.has_written() == (step == maker))
+}

@@ -1,0 +1,177 @@
+// Proposes a compact set of additions.
+//
+// First it picks one serial run of the steps that meets as many orderings as it can. Then it visits
+// the steps in that order, and gives each only what the earlier declarations and additions don't
+// already provide. It starts with a step's latest dependency, since that one may bring the others.
+import bitset { BitSet }
+import ./declarations { Edge, StepId }
+import ./draft { Addition, Draft }
+import ./guarantees { Guarantees }
+import ./needs { Input, Needs, Ordering }
+import ./order
+import ./trace { Trace }
+import ./usage
+import ./wishes
+
+// What's known about a step before it's visited.
+data Agenda {
+  feeders: List<StepId> = [],  // the producers of its inputs
+  awaited: List<StepId> = [],
+  inputs: List<Input> = [],
+  orderings: List<Ordering> = [],
+}
+
+// The two lists of ancestors are only filled in for the steps that have been visited.
+type Planner {
+  trace: read Trace,
+  draft: Draft,
+  agendas: List<Agenda>,
+  ordered_after: List<BitSet>,
+  rebuilt_by: List<BitSet>,
+}
+
+pub fn propose(trace: Trace, needed: Needs, declared: Guarantees) -> Draft {
+  claim identical(result.original, declared.declarations)
+
+  step_count = trace.spans.size
+  granted = wishes.grant(declared.order.edges, wishes_of(needed, declared))
+  empty = Draft.new(step_count, declared.declarations, granted) catch _ {
+    panic("granted wishes make no cycle")
+  }
+
+  var planner = Planner {
+    trace,
+    agendas: agendas_of(trace, empty),
+    draft: empty,
+    ordered_after: List.filled(step_count, BitSet.new()),
+    rebuilt_by: List.filled(step_count, BitSet.new()),
+  }
+
+  for step in List
+      .filled_by(step_count, step => Size(step))
+      .sorted_by(step => empty.positions[step]) {
+    planner.visit(step)
+  }
+
+  take planner.draft
+}
+
+// The edges that we'd like the serial run to respect, with the most important first.
+fn wishes_of(needed: Needs, declared: Guarantees) -> List<Edge> {
+  var unmet = needed.orderings.filter(ordering => declared.judge(ordering) is :unordered)
+  unmet.sort_by(ordering => Int(ordering.reason))
+  var edges = Set.of(unmet.map(ordering => ordering.edge()))
+
+  // A file can only be declared as an output if every step that lists it as an input comes later.
+  var seen = Set<(StepId, Text)>()
+  for input in needed.inputs {
+    first = input.writer?.step else continue
+    if declared.declarations.producers.has(input.file) { continue }
+    consumers = declared.declarations.consumers.get(input.file) else continue
+    if not seen.add((first, input.file)) { continue }
+    for then in consumers { edges.add(Edge { first, then }) }
+  }
+
+  edges.keys()
+}
+
+// The needs are worked out again for the serial run. If it had to swap two steps that change a
+// file, that changes which steps are next to each other there.
+fn agendas_of(trace: Trace, empty: Draft) -> List<Agenda> {
+  var agendas = List.filled(trace.spans.size, Agenda {})
+  for edge in empty.original.rebuild_edges() { agendas[edge.then].feeders.push(edge.first) }
+  for edge in empty.original.waits { agendas[edge.then].awaited.push(edge.first) }
+
+  Needs { orderings, inputs, .. } =
+    needs.find(trace, empty.original, (a, b) => empty.positions[a] < empty.positions[b])
+  for ordering in take orderings { agendas[ordering.then.step].orderings.push(ordering) }
+  for input in take inputs {
+    if not input.is_failed_lookup() { agendas[input.reader].inputs.push(input) }
+  }
+
+  agendas
+}
+
+fn Planner.visit(edit self, step: StepId) {
+  claim identical(@draft.original, old @draft.original)
+
+  var agenda = replace(edit @agendas[step], Agenda {})
+  for first in agenda.feeders { @note_feed(Edge { first, then: step }) }
+  for first in agenda.awaited {
+    order.inherit(edit @ordered_after, Edge { first, then: step })
+  }
+
+  // Inputs go first, because one that's added may give an ordering too.
+  agenda.inputs.sort_by(input => @preference(input))
+  for input in agenda.inputs { @cover(input) }
+
+  agenda.orderings.sort_by(ordering => -@draft.positions[ordering.first.step])
+  for ordering in agenda.orderings { @enforce(ordering) }
+}
+
+// Sorts the latest writer first and sources last. Among one writer's files, it prefers those that
+// need the fewest additions.
+fn Planner.preference(self, input: Input) -> (Int, Bool, Bool) {
+  writer = input.writer?.step else return (1, false, false)
+  (
+    -@draft.positions[writer],
+    not @draft.amended.has_output(writer, input.file),
+    not @draft.amended.has_input(input.reader, input.file),
+  )
+}
+
+fn Planner.cover(edit self, input: Input) {
+  writer = input.writer?.step
+  reader = input.reader
+
+  // Nothing can be added for a reader that has to run before its writer.
+  if writer is some(step) and @draft.positions[step] > @draft.positions[reader] { return }
+
+  trigger = input.find_trigger(
+    @draft.amended,
+    (first, then) => @ordered_after[then].has(first),
+    (first, then) => @rebuilt_by[then].has(first),
+  )
+
+  if writer is some(step) and (trigger is none or not @ordered_after[reader].has(step)) {
+    @declare_output(step, input)
+  }
+
+  if trigger is none {
+    _ = @draft.add(Addition { declaration: :input(reader, input.file), lines: input.lines() })
+  }
+
+  if @draft.amended.producers.get(input.file) is some(first)
+      and first != reader
+      and @draft.amended.has_input(reader, input.file) {
+    @note_feed(Edge { first, then: reader })
+  }
+}
+
+// A file that several steps write has no one producer. And a source that a step updates mustn't
+// become an output, or cleaning the build would delete it. Those are ordered by `after` instead.
+fn Planner.declare_output(edit self, writer: StepId, input: Input) {
+  if @draft.amended.producers.has(input.file) { return }
+  if not usage.is_sole_maker(@trace.files[input.file], writer) { return }
+  if not @draft.add(Addition { declaration: :output(writer, input.file), lines: input.lines() }) {
+    return
+  }
+
+  for consumer in @draft.amended.consumers.get(input.file) else return {
+    if consumer != writer { @agendas[consumer].feeders.push(writer) }
+  }
+}
+
+fn Planner.enforce(edit self, ordering: Ordering) {
+  edge = ordering.edge()
+  if @ordered_after[edge.then].has(edge.first) { return }
+  if @draft.add(Addition { declaration: :after(edge.then, edge.first), lines: ordering.lines() }) {
+    order.inherit(edit @ordered_after, edge)
+  }
+}
+
+fn Planner.note_feed(edit self, edge: Edge) {
+  if @rebuilt_by[edge.then].has(edge.first) { return }
+  order.inherit(edit @ordered_after, edge)
+  order.inherit(edit @rebuilt_by, edge)
+}

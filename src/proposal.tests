@@ -1,0 +1,66 @@
+import ./build
+import ./helpers { lines_of }
+
+const names = ["a", "b", "c", "d"]
+
+// `extra` has more declarations for the steps a to d.
+fn additions_for(events: Str, extra: Str = "") -> List<Text> {
+  parsed = build.parse(lines_of("root /w; step a; step b; step c; step d; {extra}"))
+  traced = trace.parse(parsed, lines_of(events))
+  declared = Guarantees.new(4, parsed.declarations)
+  needed = needs.find(traced, parsed.declarations, (x, y) => declared.order.puts_before(x, y))
+  propose(traced, needed, declared).additions.map(addition => match addition.declaration {
+    :input(step, file) => "{names[step]} in {parsed.show_file(file)}"
+    :output(step, file) => "{names[step]} out {parsed.show_file(file)}"
+    :after(step, earlier) => "{names[step]} after {names[earlier]}"
+  })
+}
+
+test "a generated file is declared at whichever end lacks it" {
+  events = "a write f; b read f"
+  expect additions_for(events) == ["a out f", "b in f"]
+  expect additions_for(events, "extend a; out f") == ["b in f"]
+  expect additions_for(events, "extend b; in f") == ["a out f"]
+  expect additions_for(events, "extend a; out f; extend b; in f").is_empty()
+}
+
+test "one addition can cover many omissions" {
+  expect additions_for("a write f; a write g; b read f; b read g", "extend a; out g") == ["b in g"]
+  expect additions_for(
+    "a read h; a write f; b read h; b read f; b write g; c read f; c read g",
+    "extend a; out f; extend b; out g",
+  ) == ["a in h", "b in f", "c in g"]
+}
+
+test "steps that share a file are only ordered" {
+  expect additions_for("c write t; a write t; b write t") == ["a after c", "b after a"]
+  expect additions_for("a write f; b read f; c delete f", "extend a; out f; extend b; in f")
+    == ["c after b"]
+}
+
+test "a source that's updated in place doesn't become an output" {
+  expect additions_for("a read f; a write f; b read f") == ["a in f", "b in f", "b after a"]
+}
+
+test "of two additions that would make a cycle, the one that worked in the trace is kept" {
+  expect additions_for(
+    "a read g; a write f; b read f; b write g",
+    "extend a; out f; extend b; out g",
+  ) == ["b in f"]
+}
+
+test "an output isn't added if another step's input would turn that into a cycle" {
+  expect additions_for("b write f; c read f", "extend a; in f; extend b; after a")
+    == ["c in f", "c after b"]
+}
+
+test "sharing a log gives way to a real dependency" {
+  expect additions_for(
+    "b write log; c write log; a write log; a write f; b read f",
+    "extend a; out f",
+  ) == ["b in f", "c after b"]
+}
+
+test "nothing is added for a failed lookup or a lost read" {
+  expect additions_for("a missing h; b write t; c read t; b delete t").is_empty()
+}
