@@ -1,9 +1,11 @@
 // Runs the whole audit, from the lines of the two inputs to the findings.
 import ./build { Build }
+import ./draft { Addition }
 import ./findings { Finding }
 import ./guarantees { Guarantees }
 import ./needs { Needs }
 import ./order
+import ./proposal
 import ./trace { Trace }
 import ./words { BadLine }
 
@@ -12,6 +14,7 @@ pub type InputError = in_declarations(BadLine) | in_trace(BadLine)
 pub data Audit {
   build: Build,
   findings: List<Finding>,
+  additions: List<Addition>,
   untraced_steps: List<Text>,
   private_file_count: Int,
 }
@@ -27,7 +30,15 @@ pub fn run(declaration_lines: [Text], trace_lines: [Text]) -> Audit {
   traced = trace.parse(parsed, trace_lines) catch e { fail InputError.in_trace(e) }
   needed = needs.find(traced, parsed.declarations, (a, b) => declared.order.puts_before(a, b))
 
-  var found = ordering_findings(parsed, needed, declared) + input_findings(parsed, needed, declared)
+  // The planner isn't trusted to say what it fixed. Each problem is judged again with the
+  // additions.
+  proposed = proposal.propose(traced, needed, declared)
+  amended = Guarantees.new(parsed.steps.size, proposed.amended) catch _ {
+    panic("a draft has no cycle")
+  }
+
+  var found = ordering_findings(parsed, needed, declared, amended)
+  found.append(input_findings(parsed, needed, declared, amended))
   found.append(extra_outputs(parsed, traced, found))
   found.append(unused_declarations(parsed, traced))
   found.sort_by(finding => (Int(finding.kind.group), finding.lines[finding.lines.size - 1]))
@@ -40,6 +51,7 @@ pub fn run(declaration_lines: [Text], trace_lines: [Text]) -> Audit {
   Audit {
     build: parsed,
     findings: found,
+    additions: proposed.additions,
     untraced_steps,
     private_file_count: traced.private_file_count,
   }
@@ -51,20 +63,32 @@ fn describe_cycle(parsed: Build, cycle: order.Cycle) -> BadLine {
   BadLine { line: parsed.steps[start].line, message: "the declarations have a cycle: {names}" }
 }
 
-fn ordering_findings(parsed: Build, needed: Needs, declared: Guarantees) -> List<Finding> {
+fn ordering_findings(
+  parsed: Build,
+  needed: Needs,
+  declared: Guarantees,
+  amended: Guarantees,
+) -> List<Finding> {
   var found = needed.lost.map(lost => findings.lost_read(parsed, lost))
   for ordering in needed.orderings {
-    match declared.judge(ordering) {
-      :ordered => {}
-      :unordered => found.push(findings.unordered(parsed, ordering))
-      :reversed => found.push(findings.reversed(parsed, ordering))
+    finding = match declared.judge(ordering) {
+      :ordered => continue
+      :unordered => findings.unordered(parsed, ordering)
+      :reversed => findings.reversed(parsed, ordering)
     }
+
+    found.push(Finding { ..finding, is_fixed_by_additions: amended.judge(ordering) is :ordered })
   }
 
   found
 }
 
-fn input_findings(parsed: Build, needed: Needs, declared: Guarantees) -> List<Finding> {
+fn input_findings(
+  parsed: Build,
+  needed: Needs,
+  declared: Guarantees,
+  amended: Guarantees,
+) -> List<Finding> {
   var found = List<Finding>()
   for input in needed.inputs {
     if declared.find_trigger(input) is some(trigger) {
@@ -72,7 +96,8 @@ fn input_findings(parsed: Build, needed: Needs, declared: Guarantees) -> List<Fi
         found.push(findings.covered_input(parsed, input, trigger))
       }
     } else {
-      found.push(findings.untriggered(parsed, input))
+      is_fixed_by_additions = amended.find_trigger(input) is not none
+      found.push(Finding { ..findings.untriggered(parsed, input), is_fixed_by_additions })
     }
   }
 

@@ -85,3 +85,16 @@ test "declaring a folder covers its listing, and raises nothing new" {
   expect audit_of("a read d; b found d; a read d/x", "extend a; in d d/x").findings.is_empty()
   expect found(:unused, "a write d/x; b read d/x", "extend a; out d; extend b; in d").is_empty()
 }
+
+test "a problem that only a cycle could fix is left for a person" {
+  audit = audit_of("a read g; a write f; b read f; b write g", "extend a; out f; extend b; out g")
+  expect audit.findings.map(
+    finding => (finding.kind.label, finding.file, finding.needs_manual_fix())
+  )
+    == [
+      ("missing-order", "/w/f", false),
+      ("missing-order", "/w/g", true),
+      ("missed-rebuild", "/w/f", false),
+      ("missed-rebuild", "/w/g", true),
+    ]
+}

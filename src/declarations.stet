@@ -7,6 +7,12 @@ pub type Declaration =
   | output(step: StepId, file: Text)
   | after(step: StepId, earlier: StepId)
 
+pub fn Declaration.step(self) -> StepId {
+  match self {
+    :input(step, _) | :output(step, _) | :after(step, _) => step
+  }
+}
+
 // `first` has to finish before `then` starts.
 pub data Edge { first: StepId, then: StepId }
 

@@ -37,9 +37,12 @@ pub data Finding {
   other_step: StepId? = none,
   message: Text,
   lines: Citations,
+  is_fixed_by_additions: Bool = false,
 }
 
 pub fn Finding.is_problem(self) -> Bool { @kind.group.is_problem }
+
+pub fn Finding.needs_manual_fix(self) -> Bool { @is_problem() and not @is_fixed_by_additions }
 
 pub fn unordered(build: Build, ordering: Ordering) -> Finding {
   first = build.show_step(ordering.first.step)

@@ -11,9 +11,14 @@ import ./words { BadLine }
 data Options {
   declarations: cli.File,  // the declared build steps
   trace: cli.FileOrDash,   // what each step touched, or - for standard input
+  format: Format = :text,  // `additions` prints only the lines to append to DECLARATIONS
 }
 
-Options is cli.Cli { declarations as "DECLARATIONS", trace as "TRACE" }
+type Format = text | additions
+
+Options is cli.Cli {
+  declarations as "DECLARATIONS", trace as "TRACE", format as "--format"
+}
 
 data Refusal { message: Text }
 
@@ -49,7 +54,12 @@ fn run(options: Options) -> Outcome {
     }
   }
 
-  Outcome { output: report.as_text(audited, trace_lines), has_problems: audited.has_problems() }
+  output = match options.format {
+    :text => report.as_text(audited, trace_lines)
+    :additions => report.as_additions(audited)
+  }
+
+  Outcome { output, has_problems: audited.has_problems() }
 }
 
 fn main() -> u8 {

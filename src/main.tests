@@ -44,6 +44,25 @@ test "a problem exits with 1, and its trace lines are quoted safely" with scenar
   })
 }
 
+test "the additions can be appended to the declarations" with scenarios {
+  with_tool(() => {
+    write_file("trace", "generate write 'a b'\ndocs read 'a b'\ndocs read $'\\n#'")
+    ran = run_command("steps trace --format additions")
+    expect ran.exit_code == 1
+    expect ran.stdout.lines() == [
+      "",
+      "extend generate",
+      "  out 'a b'  # trace lines 1, 2",
+      "extend docs",
+      "  in 'a b'  # trace lines 1, 2",
+      `  in $'\x0a#'  # trace line 3`,
+    ]
+
+    write_file("steps", steps + ran.stdout)
+    expect run_command("steps trace --format additions") == CommandResult {}
+  })
+}
+
 test "bad input exits with 2, and says where it is" with scenarios {
   with_tool(() => {
     expect run_command("steps nowhere") == refusal("nowhere: no such file or folder")

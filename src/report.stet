@@ -1,6 +1,7 @@
 // Writes an audit out.
 import printf
 import ./audit { Audit }
+import ./declarations { StepId }
 import ./findings { Group }
 import ./words
 
@@ -15,12 +16,49 @@ pub fn as_text(audit: Audit, trace_lines: [Text]) -> Text {
       if finding.kind.group != group { continue }
       text.add("  {finding.kind.label}: {finding.message}\n")
       text.add(quote_lines(finding.lines, trace_lines))
+      if finding.needs_manual_fix() {
+        text.add("    The additions don't fix this. Fix it by hand.\n")
+      }
     }
 
     text.add("\n")
   }
 
+  if not audit.additions.is_empty() {
+    text.add("Proposed additions ({audit.additions.size})\n")
+    for line in addition_lines(audit) { text.add("  {line}\n") }
+    text.add("\n")
+  }
+
   text + summary(audit)
+}
+
+// Text to append to the declarations. It begins with a line break in case they don't end with one.
+pub fn as_additions(audit: Audit) -> Text {
+  if audit.additions.is_empty() { return "" }
+  "\n{addition_lines(audit).join("\n")}\n"
+}
+
+fn addition_lines(audit: Audit) -> List<Text> {
+  var lines = List<Text>(), current: StepId? = none
+  for addition in audit.additions.sorted_by(addition => addition.declaration.step()) {
+    step = addition.declaration.step()
+    if current != step { lines.push("extend {audit.build.show_step(step)}") }
+    current = step
+
+    statement = match addition.declaration {
+      :input(_, file) => "in {audit.build.show_file(file)}"
+      :output(_, file) => "out {audit.build.show_file(file)}"
+      :after(_, earlier) => "after {audit.build.show_step(earlier)}"
+    }
+
+    cited = addition.lines.map(line => "{line}").join(", ")
+    lines.push(
+      "  {statement}  # trace {if addition.lines.size == 1 { "line" } else { "lines" }} {cited}"
+    )
+  }
+
+  lines
 }
 
 fn quote_lines(lines: [Int], trace_lines: [Text]) -> Text {
@@ -42,8 +80,14 @@ fn summary(audit: Audit) -> Text {
 
   problems = audit.findings.count(finding => finding.is_problem())
   steps = audit.build.steps.size - audit.untraced_steps.size
+  text.add("{problems.with_noun("problem", "problems")} in ")
+  text.add(steps.with_noun("traced step", "traced steps"))
+  if problems > 0 {
+    manual = audit.findings.count(finding => finding.needs_manual_fix())
+    text.add(", with {manual.with_commas()} to fix by hand")
+  }
+
   discounted =
     audit.private_file_count.with_noun("private temporary file", "private temporary files")
-  text
-    + "{problems.with_noun("problem", "problems")} in {steps.with_noun("traced step", "traced steps")}. Discounted {discounted}.\n"
+  text + ". Discounted {discounted}.\n"
 }
