@@ -136,3 +136,12 @@ fn Build.declare(edit self, declaration: Declaration, line: Int) {
 
 pub fn Build.show_step(self, step: StepId) -> Text { quote(@steps[step].name) }
 pub fn Build.show_file(self, file: Str) -> Text { quote(@resolver.shorten(file)) }
+
+// The keyword and the unquoted operand that would make this declaration inside its step.
+pub fn Build.spell(self, declaration: Declaration) -> (Text, Text) {
+  match declaration {
+    :input(_, file) => (Keyword.input.word, @resolver.shorten(file))
+    :output(_, file) => (Keyword.output.word, @resolver.shorten(file))
+    :after(_, earlier) => (Keyword.after.word, @steps[earlier].name)
+  }
+}

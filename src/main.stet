@@ -3,6 +3,7 @@ import cli
 import io
 import system
 import ./audit
+import ./json_report
 import ./report
 import ./words { BadLine }
 
@@ -12,12 +13,16 @@ data Options {
   declarations: cli.File,  // the declared build steps
   trace: cli.FileOrDash,   // what each step touched, or - for standard input
   format: Format = :text,  // `additions` prints only the lines to append to DECLARATIONS
+  problems_only: Bool,     // leave out warnings, harmless omissions and unused declarations
 }
 
-type Format = text | additions
+type Format = text | json | additions
 
 Options is cli.Cli {
-  declarations as "DECLARATIONS", trace as "TRACE", format as "--format"
+  declarations as "DECLARATIONS",
+  trace as "TRACE",
+  format as "--format",
+  problems_only as "--problems-only"
 }
 
 data Refusal { message: Text }
@@ -47,15 +52,17 @@ data Outcome { output: Text, has_problems: Bool }
 fn run(options: Options) -> Outcome {
   declaration_lines = read_lines(options.declarations.path(), options.declarations.text())
   trace_lines = read_lines(options.trace.path(), options.trace.text())
-  audited = audit.run(declaration_lines, trace_lines) catch e {
+  var audited = audit.run(declaration_lines, trace_lines) catch e {
     fail match e {
       :in_declarations(bad) => refuse_line(options.declarations.text(), bad)
       :in_trace(bad) => refuse_line(options.trace.text(), bad)
     }
   }
 
+  if options.problems_only { audited.findings.retain(finding => finding.is_problem()) }
   output = match options.format {
     :text => report.as_text(audited, trace_lines)
+    :json => json_report.write(audited)
     :additions => report.as_additions(audited)
   }
 

@@ -63,6 +63,24 @@ test "the additions can be appended to the declarations" with scenarios {
   })
 }
 
+test "JSON has the findings and the additions" with scenarios {
+  with_tool(() => {
+    write_file("trace", "generate write api.h\ndocs read api.h\ndocs missing x")
+    expected = `{"findings":[`
+      + `{"kind":"missing-order","is_problem":true,"needs_manual_fix":false,"step":"docs",`
+      + `"other_step":"generate","file":"api.h","message":"docs uses api.h, which generate writes, `
+      + `and nothing puts generate before docs","trace_lines":[1,2]},`
+      + `{"kind":"missed-rebuild","is_problem":true,"needs_manual_fix":false,"step":"docs",`
+      + `"other_step":"generate","file":"api.h","message":"docs uses api.h, and a change to that `
+      + `wouldn't rebuild docs","trace_lines":[1,2]}],`
+      + `"additions":[{"step":"docs","keyword":"in","value":"api.h","trace_lines":[1,2]}],`
+      + `"untraced_steps":["compile"],"private_temporary_files":0}`
+    expect run_command("steps trace --format json --problems-only")
+      == CommandResult { exit_code: 1, stdout: expected + "\n" }
+    expect run_command("steps trace --format json").stdout.contains(`"kind":"failed-lookup"`)
+  })
+}
+
 test "bad input exits with 2, and says where it is" with scenarios {
   with_tool(() => {
     expect run_command("steps nowhere") == refusal("nowhere: no such file or folder")

@@ -46,16 +46,10 @@ fn addition_lines(audit: Audit) -> List<Text> {
     if current != step { lines.push("extend {audit.build.show_step(step)}") }
     current = step
 
-    statement = match addition.declaration {
-      :input(_, file) => "in {audit.build.show_file(file)}"
-      :output(_, file) => "out {audit.build.show_file(file)}"
-      :after(_, earlier) => "after {audit.build.show_step(earlier)}"
-    }
-
+    (keyword, operand) = audit.build.spell(addition.declaration)
+    noun = if addition.lines.size == 1 { "line" } else { "lines" }
     cited = addition.lines.map(line => "{line}").join(", ")
-    lines.push(
-      "  {statement}  # trace {if addition.lines.size == 1 { "line" } else { "lines" }} {cited}"
-    )
+    lines.push("  {keyword} {words.quote(operand)}  # trace {noun} {cited}")
   }
 
   lines
