@@ -39,6 +39,7 @@ pub fn run(declaration_lines: [Text], trace_lines: [Text]) -> Audit {
 
   var found = ordering_findings(parsed, needed, declared, amended)
   found.append(input_findings(parsed, needed, declared, amended))
+  mark_unsettled(edit found, files_with_problems(traced, amended))
   found.append(extra_outputs(parsed, traced, found))
   found.append(unused_declarations(parsed, traced))
   found.sort_by(finding => (Int(finding.kind.group), finding.lines[finding.lines.size - 1]))
@@ -102,6 +103,36 @@ fn input_findings(
   }
 
   found
+}
+
+// The files that a second audit would complain of, once the additions are taken.
+fn files_with_problems(traced: Trace, amended: Guarantees) -> Set<Text> {
+  needed = needs.find(traced, amended.declarations, (a, b) => amended.order.puts_before(a, b))
+  var files = Set.of(needed.lost.map(lost => lost.file))
+  for ordering in needed.orderings {
+    if amended.judge(ordering) is not :ordered { files.add(ordering.file) }
+  }
+
+  for input in needed.inputs {
+    if not input.is_failed_lookup() and amended.find_trigger(input) is none {
+      files.add(input.file)
+    }
+  }
+
+  files
+}
+
+// Additions can swap two steps that change a file, and so fix each known problem but expose
+// another. Unless some finding already sends the user to that file, none of its problems counts as
+// fixed.
+fn mark_unsettled(edit found: List<Finding>, take unsettled: Set<Text>) {
+  for finding in found {
+    if finding.needs_manual_fix() { _ = unsettled.swap_remove(finding.file) }
+  }
+
+  for edit finding in found {
+    if unsettled.has(finding.file) { finding.is_fixed_by_additions = false }
+  }
 }
 
 // An undeclared output is only called harmless if its file is in none of the problems found so far.

@@ -98,3 +98,9 @@ test "a problem that only a cycle could fix is left for a person" {
       ("missed-rebuild", "/w/g", true),
     ]
 }
+
+// Putting c after the step that makes f also puts it before b, which then finds nothing.
+test "a fix that exposes another problem isn't called a fix" {
+  audit = audit_of("b read f; c rename f g; a write f; c write h; b read h", "extend c; out h")
+  expect audit.findings.any(finding => finding.file == "/w/f" and finding.needs_manual_fix())
+}

@@ -76,7 +76,10 @@ pub fn find(
 ) -> Needs {
   var needs = Needs {}
   for file, uses in trace.files {
-    changers = in_running_order(changers_of(uses, declarations.producers.get(file)), runs_before)
+    changers = in_running_order(
+      changers_of(uses, declarations.producers.get(file), runs_before),
+      runs_before,
+    )
     first_ordering = needs.orderings.size
     for reader, use in uses {
       look = use.look else continue
@@ -99,14 +102,12 @@ pub fn find(
   needs
 }
 
-// The declared producer counts even if it didn't write the file this time, since it may next time.
-fn changers_of(uses: Uses, producer: StepId?) -> List<Changer> {
+fn changers_of(
+  uses: Uses,
+  producer: StepId?,
+  runs_before: fn(StepId, StepId) -> Bool,
+) -> List<Changer> {
   var changers = List<Changer>()
-  if producer is some(step) and uses.get(step)?.change is none {
-    party = Party { step, lines: [] }
-    changers.push(Changer { party, first_line: 0, leaves_file: true, makes_file: true })
-  }
-
   for step, use in uses {
     change = use.change else continue
     changers.push(Changer {
@@ -115,6 +116,15 @@ fn changers_of(uses: Uses, producer: StepId?) -> List<Changer> {
       leaves_file: change.leaves_file,
       makes_file: change.leaves_file and (producer == step or not use.has_read()),
     })
+  }
+
+  // If the declared producer didn't write the file this time, it's taken to have done so in an
+  // earlier build. That can't explain what's there if it runs after a step that changed the file.
+  if producer is some(step)
+      and uses.get(step)?.change is none
+      and not changers.any(changer => runs_before(changer.party.step, step)) {
+    party = Party { step, lines: [] }
+    changers.push(Changer { party, first_line: 0, leaves_file: true, makes_file: true })
   }
 
   changers.sorted_by(changer => changer.first_line)
@@ -183,7 +193,11 @@ fn Needs.add_reader(
   var next = count_before
   if find_writer(changers, count_before) is some(position) {
     writer = changers[position]
-    if writer.party.step == reader { return }  // It read its own output from an earlier build.
+    if writer.party.step == reader {
+      // It read its own output from an earlier build, which is fine unless that's removed first.
+      if count_before > 0 { @add_lost(file, reader, look, changers[count_before - 1]) }
+      return
+    }
 
     reason: Reason = if writer.first_line < look.line { :handoff } else { :early_handoff }
     @orderings.push(Ordering { reason, file, first: writer.party, then: party })

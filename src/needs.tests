@@ -67,3 +67,11 @@ test "a step's own output isn't its input, but a source that it updates is" {
   expect needs_of("a read f; a write f", "extend a; out f").inputs.is_empty()
   expect needs_of("a read f; a write f").inputs.map(input => input.writer) == [none]
 }
+
+test "a step that only declares a file isn't taken for the one that really wrote it" {
+  expect orderings_of("a write f; c read f", "extend b; out f; after a") == ["a handoff c"]
+}
+
+test "a step can't count on its old output if that's removed first" {
+  expect needs_of("a read f; b delete f; a write f", "extend a; out f; after b").lost.size == 1
+}

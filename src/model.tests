@@ -1,0 +1,299 @@
+// Audits small random builds, and checks the answers against a plain model of a build tool. The
+// model shares no code with the program.
+import random
+import ./audit { Audit }
+import ./report
+
+const step_count = 4
+const file_count = 4
+
+type Action = read | look_for | write | delete | rename_into(Int)
+data Event { step: Int, action: Action, file: Int }
+
+type Said =
+  | input(step: Int, file: Int)
+  | output(step: Int, file: Int)
+  | after(step: Int, earlier: Int)
+
+// `events` is in the order of the trace. `existing` has the files that are there at the start.
+data World { said: List<Said>, events: List<Event>, existing: List<Bool> }
+
+fn random_world(seed: u64) -> World {
+  var rng = random.new(seed)
+  var world = World {
+    said: [],
+    events: [],
+    existing: List.filled_by(file_count, _ => rng.below(2) == 0),
+  }
+
+  for _ in 0..rng.below(10) {
+    step = rng.below(step_count)
+    said: Said = match rng.below(5) {
+      0 | 1 => :input(step, rng.below(file_count))
+      2 | 3 => :output(step, rng.below(file_count))
+      else => :after(step, rng.below(step_count))
+    }
+
+    world.said.push(said)
+    if not world.is_valid() { _ = world.said.pop() }
+  }
+
+  for _ in 0..rng.below(14) {
+    action: Action = match rng.below(12) {
+      0..=4 => :read
+      5 => :look_for
+      6..=9 => :write
+      10 => :delete
+      else => :rename_into(rng.below(file_count))
+    }
+
+    world.events.push(Event { step: rng.below(step_count), action, file: rng.below(file_count) })
+  }
+
+  // Half the traces are of a serial run. In the rest, steps overlap and may even defy the
+  // declarations.
+  if rng.below(2) == 0 {
+    runs = world.allowed_runs()
+    run = runs[rng.below(runs.size)]
+    world.events.sort_by(event => run.find(event.step) else panic("a run has every step"))
+  }
+
+  world
+}
+
+fn World.declaration_lines(self) -> List<Text> {
+  var lines: List<Text> = ["root /w"]
+  for step in 0..step_count { lines.push("step {step}") }
+  for said in @said {
+    lines.append(match said {
+      :input(step, file) => ["extend {step}", "in f{file}"]
+      :output(step, file) => ["extend {step}", "out f{file}"]
+      :after(step, earlier) => ["extend {step}", "after {earlier}"]
+    })
+  }
+
+  lines
+}
+
+// Each event has one line. An attempt on a file that isn't there is traced as `missing`.
+fn World.trace_lines(self) -> List<Text> {
+  var lines = List<Text>(), exists = copy @existing
+  for event in @events {
+    if not exists[event.file] and event.action is not :write {
+      lines.push("{event.step} missing f{event.file}")
+      continue
+    }
+
+    lines.push(match event.action {
+      :read => "{event.step} read /w/f{event.file}"
+      :look_for => "{event.step} found ./f{event.file}"
+      :write => "{event.step} write x/../f{event.file}"
+      :delete => "{event.step} delete f{event.file}"
+      :rename_into(to) => "{event.step} rename f{event.file} f{to}"
+    })
+
+    exists[event.file] = event.action is not :delete | :rename_into(_)
+    if event.action is :rename_into(to) { exists[to] = true }
+  }
+
+  lines
+}
+
+fn World.run_audit(self) -> Audit { audit.run(@declaration_lines(), @trace_lines()) }
+
+fn World.waits_for(self, step: Int, earlier: Int) -> Bool {
+  @said.has(:after(step, earlier))
+    or step != earlier and @said.any(said => {
+      said is :output(producer, file) and producer == earlier and @said.has(:input(step, file))
+    })
+}
+
+// Every serial run that the declarations allow. There's none if they have a cycle.
+fn World.allowed_runs(self) -> List<List<Int>> {
+  var runs: List<List<Int>> = [[]]
+  steps = List.filled_by(step_count, step => step)
+  for _ in steps {
+    runs = runs.flat_map(run => {
+      steps
+        .filter(step => {
+          not run.has(step) and steps.all(other => run.has(other) or not @waits_for(step, other))
+        })
+        .map(step => run + [step])
+    })
+  }
+
+  runs
+}
+
+fn World.is_valid(self) -> Bool {
+  outputs = @said.filter_map(said => if said is :output(_, file) { file } else { none })
+  Set.of(outputs).size == outputs.size and not @allowed_runs().is_empty()
+}
+
+fn World.always_runs_before(self, first: Int, then: Int) -> Bool {
+  @allowed_runs().all(run => run.first_where(step => step == first or step == then) == first)
+}
+
+// Reads the additions back from the text that a user would append.
+fn additions_in(audited: Audit) -> List<Said> {
+  var added = List<Said>(), step = -1
+  for line in report.as_additions(audited).lines() {
+    [keyword, operand, ..] = line.words().list() else continue
+    number = operand.trim_prefix("f").to_int() else panic("names are numbers")
+    match keyword {
+      "extend" => step = number
+      "in" => added.push(:input(step, number))
+      "out" => added.push(:output(step, number))
+      "after" => added.push(:after(step, number))
+      else => panic("an addition only adds")
+    }
+  }
+
+  added
+}
+
+fn World.with_more(self, more: [Said]) -> World { World { ..self, said: @said + more } }
+
+// A read of contents that the step didn't write itself. `writer` is none for what was there before.
+data Sighting { step: Int, file: Int, writer: Int?, exists: Bool }
+
+// Replays what each step did in the trace, in another order.
+fn World.sightings(self, run: [Int]) -> Set<Sighting> {
+  traced = @trace_lines().map(line => line.words().map(word => "{word}"))
+  var seen = Set<Sighting>(), exists = copy @existing
+  var writers = List<Int?>.filled(file_count, none)
+  for step in run {
+    for parts in traced.filter(parts => parts[0] == "{step}") {
+      files = parts[2..].map(path => Int(path[path.size - 1] - '0'))
+      file = files[0]
+      if files.size == 2 and files[1] == file { continue }
+      if parts[1] is "read" | "rename" and writers[file] != step {
+        seen.add(Sighting { step, file, writer: writers[file], exists: exists[file] })
+      }
+
+      if parts[1] is "read" | "found" | "missing" { continue }
+      for changed in files { writers[changed] = step }
+      exists[file] = parts[1] == "write"
+      if files.size == 2 { exists[files[1]] = true }
+    }
+  }
+
+  seen
+}
+
+// Follows a run as make would, after a source is edited or the file's writer reruns.
+fn World.is_rebuilt(self, run: [Int], sighting: Sighting) -> Bool {
+  var changed = Set<Int>()
+  if sighting.writer is none { changed.add(sighting.file) }
+  for step in run {
+    is_writer = sighting.writer == step
+    if not is_writer and not changed.any(file => @said.has(:input(step, file))) { continue }
+    if step == sighting.step { return true }
+    if is_writer { changed.add(sighting.file) }
+    for file in 0..file_count {
+      if @said.has(:output(step, file)) { changed.add(file) }
+    }
+  }
+
+  false
+}
+
+fn check_findings(world: World) {
+  lines = world.trace_lines()
+  for finding in world.run_audit().findings {
+    for line in finding.lines {
+      step = world.events[line - 1].step
+      expect step == finding.step or step == finding.other_step
+      if finding.kind.group is not :unused { expect lines[line - 1].contains(finding.file[3..]) }
+    }
+
+    if finding.kind is :missed_rebuild and finding.other_step is none {
+      file = finding.file[4..].to_int() else panic("files are numbered")
+      edited = Sighting { step: finding.step, file, writer: none, exists: true }
+      expect not world.allowed_runs().any(run => world.is_rebuilt(run, edited))
+    }
+
+    first = finding.other_step else continue
+    if finding.kind is :missing_order | :clobbered_read | :shared_write {
+      expect not world.always_runs_before(first, finding.step)
+      expect not world.always_runs_before(finding.step, first)
+    }
+
+    if finding.kind is :reversed_order { expect world.always_runs_before(finding.step, first) }
+  }
+}
+
+fn check_additions(world: World) {
+  audited = world.run_audit()
+  added = additions_in(audited)
+  expect world.with_more(added).is_valid()
+  expect added.all(said => not world.said.has(said))
+  if not audited.has_problems() { expect added.is_empty() }
+  if audited.findings.any(finding => finding.needs_manual_fix()) { return }
+
+  expect not world.with_more(added).run_audit().has_problems()
+}
+
+fn check_no_harm(original: World) {
+  world = original.with_more(additions_in(original.run_audit()))
+  if world.run_audit().has_problems() { return }
+
+  runs = world.allowed_runs()
+  expected = world.sightings(runs[0])
+  for run in runs {
+    expect world.sightings(run) == expected
+    for sighting in expected {
+      // A declared output that wasn't written in this trace stands for its producer's work.
+      producer = run.first_where(step => world.said.has(:output(step, sighting.file)))
+      writer = sighting.writer else producer
+      expect writer == sighting.step or world.is_rebuilt(run, Sighting { ..sighting, writer })
+    }
+  }
+}
+
+test "findings cite their own lines, and no missing ordering has a chain" (seed: u64) {
+  check_findings(random_world(seed))
+}
+
+test "additions make no cycle, and fix all that they say they fix" (seed: u64) {
+  check_additions(random_world(seed))
+}
+
+test "with no problem left, every allowed run reads the same, and changes rebuild" (seed: u64) {
+  check_no_harm(random_world(seed))
+}
+
+// The additions aren't always the fewest possible, so this measures how often one could be dropped.
+test "hardly any addition is spare" {
+  var total = 0, spare = 0
+  for seed in 0..500 {
+    world = random_world(u64(seed))
+    audited = world.run_audit()
+    if audited.findings.any(finding => finding.needs_manual_fix()) { continue }
+
+    // An `out` is added beside each `in` on purpose, since a clean build has to know the producer.
+    added = additions_in(audited)
+    for dropped in added.filter(said => said is not :output(_, _)) {
+      total += 1
+      fewer = world.with_more(added.filter(said => said != dropped))
+      if not fewer.run_audit().has_problems() { spare += 1 }
+    }
+  }
+
+  expect total > 500 and spare * 100 < total
+}
+
+// Without this, the tests above could pass by having nothing to check.
+test "the random builds have every kind of finding, and many can be fixed" {
+  var kinds = Set<Text>(), fixable = 0
+  for seed in 0..300 {
+    found = random_world(u64(seed)).run_audit().findings
+    kinds.extend(found.map(finding => "{finding.kind.label}"))
+    if found.any(finding => finding.is_problem())
+        and not found.any(finding => finding.needs_manual_fix()) {
+      fixable += 1
+    }
+  }
+
+  expect kinds.size == 11 and fixable > 100
+}
