@@ -20,3 +20,26 @@
    allow, and a change to a file that a step read rebuilds that step.
 6. Taking the additions fixes every problem that isn't marked as needing a fix by hand.
 7. Two spellings of one path are one file, and a step's private temporary files are never reported.
+
+## Other rules that a user would notice
+- A step's reads of a file that it has already changed aren't inputs. Nor is checking whether a file
+  is there just before replacing it, or reading its own declared output from an earlier build.
+- Where the trace's order goes against the declared order, the declared order decides whose contents
+  a step reads. Where two steps are unordered, the trace decides.
+- If a step reads or looks for a file before another step makes it, the maker has to go first. If
+  the other step only updates or deletes a file that was already there, the reader has to go first.
+- A declared output needs its ordering even if its step didn't write it in this trace.
+- If the wanted orderings would make a cycle, a handoff that worked in the trace wins. Next come
+  reads that came too soon, and last come steps that only share a file.
+- `out` is proposed only for a file that one step makes from nothing, so a source that's updated in
+  place never becomes an output. Such a file gets `in` and `after`.
+- A declaration names one file, and a folder's name doesn't cover the files in it. Listing a folder
+  (`read`) is an input, unless the build removes that folder. Looking one up isn't.
+- Renaming or deleting a folder affects the files in it that the trace has shown so far. A tracer
+  has to list any others as renames of their own.
+- Links are taken as fixed, so a trace that renames, replaces or deletes a declared link is refused.
+  Leave a link that the build makes undeclared, and trace it as a `write`. Declare a link before any
+  that's below it. A path may go through 40 links, as on Linux.
+- Paths are case-sensitive, and hard links count as different files.
+- An `after` is never reported as unused, since it may be there for a reason that no file shows.
+- A step with no line in the trace is listed as not checked, and its declarations still make chains.

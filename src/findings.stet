@@ -130,7 +130,8 @@ pub fn extra_output(build: Build, step: StepId, file: Str, change: Change) -> Fi
 
 // No one line shows that a file wasn't touched, so this cites where the step begins and ends.
 pub fn unused_input(build: Build, step: StepId, file: Str, span: Span) -> Finding {
-  var message = "{build.show_step(step)} never touches its input {build.show_file(file)}"
+  var message =
+    "from start to end, {build.show_step(step)} never touches its input " + build.show_file(file)
   if build.declarations.producers.get(file) is some(producer) and producer != step {
     message.add(", though that does tie it to {build.show_step(producer)}")
   }
@@ -139,7 +140,8 @@ pub fn unused_input(build: Build, step: StepId, file: Str, span: Span) -> Findin
 }
 
 pub fn unwritten_output(build: Build, step: StepId, file: Str, span: Span) -> Finding {
-  message = "{build.show_step(step)} never writes its output {build.show_file(file)}"
+  message =
+    "from start to end, {build.show_step(step)} never writes its output " + build.show_file(file)
   Finding { kind: :unused_output, file, step, message, lines: span.lines() }
 }
 

@@ -18,10 +18,17 @@ expect_text() {
   grep -qF -- "$2" "$1" || { echo "expected '$2' in $1, but got: $(cat "$1")"; exit 1; }
 }
 
-printf 'root /w\nstep a\nstep b\n' > steps
-printf 'a write f\nb read f\n' > trace
-expect_exit 1 "$PROGRAM" steps trace
-expect_text out 'missing-order: b uses f'
+# The example in README.md.
+example=$(dirname "$0")/../example
+expect_exit 1 "$PROGRAM" "$example/steps.txt" "$example/trace.txt"
+diff "$example/report.txt" out
+
+cp "$example/steps.txt" steps
+expect_exit 1 "$PROGRAM" --format additions steps - < "$example/trace.txt"
+cat out >> steps
+expect_exit 0 "$PROGRAM" steps "$example/trace.txt"
+expect_text out "covered-input: link doesn't declare gen/rates.h"
+expect_text out 'unused-input'
 
 expect_exit 2 "$PROGRAM" steps missing
 expect_text err 'no such file or folder'
