@@ -107,9 +107,7 @@ pub fn Declarations.rebuild_edges(self) -> List<Edge> {
     }
 
     first = @producers.get(file) else continue
-    fed = edges_from(first, steps)
-    prove every edge: Edge { fed.has(edge) == @feeds_through(edge, file) }
-    edges.append(fed)
+    edges.append(edges_from(first, steps))
   }
 
   edges

@@ -63,7 +63,6 @@ pub fn Order.new(step_count: Size, edges: [Edge]) -> Order {
   sorted = edges.sorted_by(edge => positions[edge.then])
   var ancestors = List.filled(step_count, BitSet.new())
   for done, edge in sorted {
-    invariant ancestors.size == step_count
     invariant is_closed(sorted[..done], ancestors)
     invariant has_only_chains(edges, ancestors)
 

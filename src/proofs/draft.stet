@@ -15,6 +15,5 @@ proof fn keeps_edge(fewer: Declarations, more: Declarations, edge: Edge) {
     }
   } by {
     prove fewer.has(:output(edge.first, file)) and fewer.has(:input(edge.then, file))
-    prove more.has(:output(edge.first, file)) and more.has(:input(edge.then, file))
   }
 }

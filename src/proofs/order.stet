@@ -58,8 +58,6 @@ proof fn follows_chain(
   require is_closed(edges, ancestors), chain.leads(edges, first, then), 0 <= at < chain.links.size
   claim chain.links[at].then < ancestors.size and ancestors[chain.links[at].then].has(first)
 
-  prove edges.has(chain.links[at])
-
   if at > 0 { follows_chain(edges, ancestors, chain, first, then, at - 1) }
 }
 
@@ -80,8 +78,6 @@ proof fn chain_moves_forward(edges: [Edge], positions: [Int], chain: Chain, step
   claim 0 <= step < positions.size
     and chain.links[at].then < positions.size
     and positions[step] < positions[chain.links[at].then]
-
-  prove edges.has(chain.links[at])
 
   if at > 0 { chain_moves_forward(edges, positions, chain, step, at - 1) }
 }
