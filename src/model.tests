@@ -2,6 +2,7 @@
 // model shares no code with the program.
 import random
 import ./audit { Audit }
+import ./helpers { serial_runs }
 import ./report
 
 const step_count = 4
@@ -108,21 +109,8 @@ fn World.waits_for(self, step: Int, earlier: Int) -> Bool {
     })
 }
 
-// Every serial run that the declarations allow. There's none if they have a cycle.
 fn World.allowed_runs(self) -> List<List<Int>> {
-  var runs: List<List<Int>> = [[]]
-  steps = List.filled_by(step_count, step => step)
-  for _ in steps {
-    runs = runs.flat_map(run => {
-      steps
-        .filter(step => {
-          not run.has(step) and steps.all(other => run.has(other) or not @waits_for(step, other))
-        })
-        .map(step => run + [step])
-    })
-  }
-
-  runs
+  serial_runs(step_count, (step, earlier) => @waits_for(step, earlier))
 }
 
 fn World.is_valid(self) -> Bool {

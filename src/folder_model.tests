@@ -1,0 +1,290 @@
+// Audits small random builds that list, fill and empty folders, and checks the answers against a
+// plain model of a disk. The model shares no code with the program.
+import random
+import ./audit { Audit }
+import ./helpers { serial_runs }
+import ./report
+
+const step_count = 4
+const folders = ["/w", "/w/d", "/w/d/s"]
+const files = ["/w/d/x", "/w/d/y", "/w/d/s/x", "/w/d/s/y", "/w/d/t/x", "/w/d/t/y"]
+
+// A step that never runs declares the files, so only the paths with "tmp" in them are private.
+fn is_discounted(path: Str) -> Bool { path.contains("tmp") or path == "/w/d/ignored" }
+
+fn is_within(path: Str, folder: Str) -> Bool { "{path}/".starts_with("{folder}/") }
+fn folder_of(path: Str) -> Str { path.cut_last('/').0 }
+
+data Event { step: Int, verb: Text, path: Text, to: Text = "" }
+data Change { step: Int, line: Int, name: Text, is_made: Bool }
+data Disk { paths: Set<Text> = Set(), changes: List<Change> = [] }
+
+// Adds a path and the folders on the way to it, and returns those that are new and that count.
+fn Disk.add(edit self, path: Str) -> List<Text> {
+  var added = List<Text>(), name = path
+  while name != "" {
+    is_new = @paths.add(name)
+    if is_discounted(name) { break }
+    if is_new { added.push(name) }
+    name = folder_of(name)
+  }
+
+  added
+}
+
+fn Disk.apply(edit self, event: Event, line: Int) {
+  step = event.step
+  var written: List<Text> = if event.verb == "write" { [event.path] } else { [] }
+  if event.verb is "delete" | "rename" {
+    for name in @paths.keys().filter(path => is_within(path, event.path)) {
+      _ = @paths.swap_remove(name)
+      if not is_discounted(name) { @changes.push(Change { step, line, name, is_made: false }) }
+      if event.verb == "rename" { written.push(event.to + name[event.path.size..]) }
+    }
+  }
+
+  for path in written {
+    for name in @add(path) { @changes.push(Change { step, line, name, is_made: true }) }
+  }
+}
+
+data Said { step: Int, keyword: Text, value: Text }
+
+// `events` is in the order of the trace, and `start` is the disk before it.
+data World { said: List<Said> = [], events: List<Event> = [], start: Disk = Disk {} }
+
+fn random_events(edit rng: random.Rng, step: Int, disk: Disk) -> List<Event> {
+  file = files[rng.below(4)]
+  folder = folders[rng.below(folders.size)]
+  temporary = "{folder_of(file)}/tmp{step}"
+  staging = "/w/d/tmpdir{step}"
+  stage = Event { step, verb: "write", path: "{staging}/x" }
+  var events: List<Event> = match rng.below(20) {
+    0..=5 => [Event { step, verb: "read", path: folder }]
+    6 => [Event { step, verb: "found", path: folder }]
+    7 => [Event { step, verb: "read", path: file }]
+    8..=10 => [Event { step, verb: "write", path: file }]
+    11 | 12 => [Event { step, verb: "delete", path: file }]
+    13 => [Event { step, verb: "delete", path: "/w/d/s" }]
+    14 => [Event { step, verb: "rename", path: file, to: files[rng.below(4)] }]
+    15 => [Event { step, verb: "rename", path: "/w/d/s", to: "/w/d/t" }]
+    16 => [Event { step, verb: "write", path: "/w/d/ignored" }]
+    17 => [stage, Event { step, verb: "delete", path: staging }]
+    18 => [stage, Event { step, verb: "rename", path: staging, to: "/w/d/s" }]
+    else => [
+      Event { step, verb: "write", path: temporary },
+      Event { step, verb: "rename", path: temporary, to: file },
+    ]
+  }
+
+  // Leave out what would have failed.
+  is_possible = (events[0].verb == "write" or disk.paths.has(events[0].path))
+    and events.all(event => {
+      event.to != event.path and (files.has(event.to) or not disk.paths.has(event.to))
+    })
+
+  if not is_possible { events.clear() }
+  events
+}
+
+fn random_world(seed: u64) -> World {
+  var rng = random.new(seed), world = World {}
+  _ = world.start.add("/w")
+  for file in files[..4] {
+    if rng.below(3) == 0 { _ = world.start.add(file) }
+  }
+
+  for _ in 0..rng.below(6) {
+    value = "{rng.below(step_count)}"
+    world.said.push(Said { step: rng.below(step_count), keyword: "after", value })
+    if world.allowed_runs().is_empty() { _ = world.said.pop() }
+  }
+
+  // Half the traces are of a serial run. In the rest, steps overlap and may even defy the
+  // declarations.
+  var turns = List.filled_by(rng.below(16), _ => rng.below(step_count))
+  if rng.below(2) == 0 {
+    runs = world.allowed_runs()
+    run = runs[rng.below(runs.size)]
+    turns.sort_by(step => run.find(step) else panic("a run has every step"))
+  }
+
+  var disk = copy world.start
+  for step in turns {
+    for event in random_events(edit rng, step, disk) {
+      disk.apply(event, 0)
+      world.events.push(event)
+    }
+  }
+
+  world
+}
+
+fn World.run_audit(self) -> Audit {
+  var lines: List<Text> = ["root /w", "ignore d/ignored"]
+  for step in 0..step_count { lines.push("step {step}") }
+  lines.push("step idle")
+  for file in files { lines.push("in {file}") }
+  for said in @said {
+    lines.push("extend {said.step}")
+    lines.push("{said.keyword} {said.value}")
+  }
+
+  audit.run(lines, @events.map(event => "{event.step} {event.verb} {event.path} {event.to}"))
+}
+
+fn World.allowed_runs(self) -> List<List<Int>> {
+  serial_runs(step_count, (step, earlier) => {
+    @said.has(Said { step, keyword: "after", value: "{earlier}" })
+      or step != earlier and @said.any(said => {
+        said.step == earlier
+          and said.keyword == "out"
+          and @said.has(Said { step, keyword: "in", value: said.value })
+      })
+  })
+}
+
+// Reads the additions back from the text that a user would append.
+fn World.with_additions(self) -> World {
+  var world = copy self, step = -1
+  for line in report.as_additions(@run_audit()).lines() {
+    [keyword, value, ..] = line.words().list() else continue
+    if keyword == "extend" {
+      step = value.to_int() else panic("the idle step needs nothing")
+    } else {
+      world.said.push(Said { step, keyword, value })
+    }
+  }
+
+  world
+}
+
+// The changes as README.md defines them: nothing is there until the trace has shown it.
+fn World.apparent_changes(self) -> List<Change> {
+  var disk = Disk {}
+  for index, event in @events {
+    if event.verb != "write" { _ = disk.add(event.path) }
+    disk.apply(event, index + 1)
+  }
+
+  disk.changes
+}
+
+// The folders whose listings count, which are those that the build doesn't remove.
+fn World.lasting_folders(self) -> List<Text> {
+  changes = @apparent_changes()
+  folders
+    .map(folder => "{folder}")
+    .filter(folder => not changes.any(change => change.name == folder and not change.is_made))
+}
+
+data Sighting { line: Int, name: Text }
+
+// With no problem reported, each listing sees the same names in every run. The one exception is
+// README.md's limit: a name that some run leaves to a step that didn't make it in the trace.
+fn check_no_harm(world: World) {
+  if world.run_audit().has_problems() { return }
+
+  apparent = world.apparent_changes()
+  lasting = world.lasting_folders()
+  var outcomes = List<List<Sighting>>(), beyond_limit = Set<Text>()
+  for run in world.allowed_runs() {
+    var disk = copy world.start, seen = List<Sighting>()
+    for step in run {
+      for index, event in world.events {
+        if event.step != step { continue }
+        disk.apply(event, index + 1)
+        if event.verb != "read" or not lasting.has(event.path) { continue }
+        for name in disk.paths {
+          if folder_of(name) != event.path or is_discounted(name) { continue }
+          seen.push(Sighting { line: index + 1, name })
+        }
+      }
+    }
+
+    outcomes.push(seen)
+    for change in disk.changes {
+      if change.is_made and not apparent.has(change) { beyond_limit.add(change.name) }
+    }
+  }
+
+  counted = outcomes.map(seen => Set.of(seen.filter(one => not beyond_limit.has(one.name))))
+  for seen in counted { expect seen == counted[0] }
+}
+
+// The finding that the two steps call for if they're unordered, such as "missing-order 1 0 [2, 5]".
+fn World.race(self, folder: Str, lister: Int, changer: Int) -> Text? {
+  listing = 1 + (try @events.find(Event { step: lister, verb: "read", path: folder }))
+  changes = @apparent_changes()
+    .filter(change => { change.step == changer and folder_of(change.name) == folder })
+  change = changes.first_where(one => one.is_made) else try changes.first()
+  lines = [listing, change.line].sorted()
+  if change.is_made or change.line < listing { return "missing-order {changer} {lister} {lines}" }
+  "clobbered-read {lister} {changer} {lines}"
+}
+
+fn check_findings(world: World) {
+  found = world.run_audit().findings
+  runs = world.allowed_runs()
+  lasting = world.lasting_folders()
+  for folder in folders {
+    for a in 0..step_count {
+      for b in 0..a {
+        of_pair = found.filter(finding => {
+          (finding.step == a and finding.other_step == b)
+            or (finding.step == b and finding.other_step == a)
+        })
+
+        reported = of_pair
+          .filter(finding => finding.file == folder and finding.message.contains(" lists "))
+          .map(one => "{one.kind.label} {one.other_step else 0} {one.step} {one.lines}")
+        is_covered = of_pair.any(finding => {
+          is_within(finding.file, folder) and not finding.message.contains(" lists ")
+        })
+
+        is_ordered =
+          Set.of(runs.map(run => run.first_where(step => step == a or step == b))).size == 1
+        races =
+          [(a, b), (b, a)].filter_map(((lister, changer)) => world.race(folder, lister, changer))
+        if is_ordered or is_covered or races.is_empty() or not lasting.has(folder) {
+          expect reported.is_empty()
+        } else {
+          expect reported.size == 1 and races.has(reported[0])
+        }
+      }
+    }
+  }
+}
+
+fn check_additions(world: World) {
+  amended = world.with_additions()
+  expect not amended.allowed_runs().is_empty()
+  if world.run_audit().findings.any(finding => finding.needs_manual_fix()) { return }
+  expect not amended.run_audit().has_problems()
+}
+
+test "with no problem left, a listing sees the same names in every allowed run" (seed: u64) {
+  check_no_harm(random_world(seed).with_additions())
+}
+
+test "each race with a listing is reported once, and no other listing is" (seed: u64) {
+  check_findings(random_world(seed))
+}
+
+test "additions for listings make no cycle, and fix all that they say they fix" (seed: u64) {
+  check_additions(random_world(seed))
+}
+
+// Without this, the tests above could pass by having nothing to check.
+test "many of the random builds race with a listing, and can be fixed" {
+  var fixable = 0
+  for seed in 0..300 {
+    found = random_world(u64(seed)).run_audit().findings
+    if found.any(finding => finding.message.contains(" lists "))
+        and not found.any(finding => finding.needs_manual_fix()) {
+      fixable += 1
+    }
+  }
+
+  expect fixable > 60
+}
