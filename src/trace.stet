@@ -2,11 +2,19 @@
 import ./build { Build }
 import ./declarations { StepId }
 import ./file_tree { FileTree }
+import ./naming { Action, Event, NameChange }
+import ./paths
 import ./usage { LookKind, Span, Use, Uses }
 import ./words { BadLine, quote }
 
+pub data Listing { step: StepId, line: Int }
+
+// Each step's first listing of a folder, and the changes to the names in it, in the trace's order.
+pub data ListedFolder { listings: List<Listing>, changes: List<NameChange> }
+
 pub data Trace {
   files: Map<Text, Uses>,
+  listed_folders: Map<Text, ListedFolder>,  // only those in which a name changes
   tree: FileTree,
   spans: List<Span?>,  // by step, and none for a step that didn't run
   private_file_count: Int,
@@ -20,6 +28,7 @@ type Recorder {
   spans: List<Span?>,
   files: Map<Text, Uses> = Map(),
   tree: FileTree = FileTree.new(),
+  name_events: List<Event> = [],
 }
 
 pub fn parse(build: Build, lines: [Text]) -> Trace {
@@ -80,18 +89,35 @@ fn Recorder.update(edit self, step: StepId, file: Str, change: fn(edit Use)) {
   change(edit @files.get_or_insert(file, Map()).get_or_insert(step, Use.new()))
 }
 
+fn Recorder.note(edit self, step: StepId, action: Action, path: Str, line: Int) {
+  @name_events.push(Event { step, line, action, path })
+}
+
 fn Recorder.look(edit self, step: StepId, file: Str, kind: LookKind, line: Int) {
-  if kind is not :missing { @tree.add(file) }
+  if kind is not :missing and not @tree.has(file) {
+    @tree.add(file)
+    @note(step, :shows, file, line)
+  }
+
   @update(step, file, use => use.record_look(kind, line))
 }
 
 fn Recorder.write(edit self, step: StepId, file: Str, line: Int) {
   @tree.add_file(file)
+  @note(step, :writes, file, line)
   @update(step, file, use => use.record_change(leaves_file: true, line: line))
 }
 
+// Returns the path and all that's known to be below it.
+fn Recorder.remove(edit self, step: StepId, path: Str, line: Int) -> List<Text> {
+  if not @tree.has(path) { @note(step, :shows, path, line) }
+  removed = @tree.remove(path)
+  for entry in removed { @note(step, :removes, entry, line) }
+  removed
+}
+
 fn Recorder.delete(edit self, step: StepId, path: Str, line: Int) {
-  for entry in @tree.remove(path) {
+  for entry in @remove(step, path, line) {
     @update(step, entry, use => use.record_change(leaves_file: false, line: line))
   }
 }
@@ -100,30 +126,68 @@ fn Recorder.delete(edit self, step: StepId, path: Str, line: Int) {
 fn Recorder.rename(edit self, step: StepId, from: Str, to: Str, line: Int) {
   if from == to { return @look(step, from, :found, line) }
 
-  for entry in @tree.remove(from) {
+  moved = @remove(step, from, line)
+  holders = Set.of(moved.map(entry => paths.parent(entry)))
+  for entry in moved {
     @update(step, entry, use => {
       use.record_look(:read, line)
       use.record_change(leaves_file: false, line: line)
     })
 
-    if not @tree.is_folder(entry) { @write(step, "{to}{entry[from.size..]}", line) }
+    target = "{to}{entry[from.size..]}"
+    if not @tree.is_folder(entry) {
+      @write(step, target, line)
+    } else if not holders.has(entry) {
+      @note(step, :writes, target, line)  // An empty folder has no file to carry its name along.
+    }
   }
 }
 
 fn Recorder.finish(take self) -> Trace {
-  var files = Map<Text, Uses>(), private_file_count = 0
+  var files = Map<Text, Uses>(), private_files = Set<Text>()
   for file, uses in @files {
     if @tree.is_folder(file) and not uses.any((_, use) => use.has_written()) {
       files[file] = listings(uses)
     } else if usage.is_private_temporary(uses, @build.is_in_temp_folder(file))
         and not @build.declarations.mentions(file) {
-      private_file_count += 1
+      private_files.add(file)
     } else {
       files[file] = uses
     }
   }
 
-  Trace { files, tree: @tree, spans: @spans, private_file_count }
+  changes =
+    naming.find_changes(@name_events, path => private_files.has(path) or @build.ignores(path))
+  listed_folders = @group_by_listed_folder(changes)
+  Trace {
+    files,
+    listed_folders,
+    tree: @tree,
+    spans: @spans,
+    private_file_count: private_files.size,
+  }
+}
+
+// This leaves out a folder that the build removes, as `listings` does.
+fn Recorder.group_by_listed_folder(self, changes: [NameChange]) -> Map<Text, ListedFolder> {
+  var folders = Map<Text, ListedFolder>()
+  for change in changes {
+    folder = paths.parent(change.name)
+    uses = @files.get(folder) else continue
+    edit listed = folders.get_or_insert_by(folder, () => {
+      found = uses.filter_map((step, use) => Listing { step, line: try use.first_read })
+      ListedFolder { listings: found.sorted_by(listing => listing.line), changes: [] }
+    })
+
+    listed.changes.push(change)
+  }
+
+  for event in @name_events {
+    if event.action is :removes { _ = folders.swap_remove(event.path) }
+  }
+
+  folders.retain((_, listed) => not listed.listings.is_empty())
+  folders
 }
 
 // Tools look up folders all the time, so only listing one counts as an input. Even that doesn't if

@@ -78,3 +78,54 @@ test "a bad line is refused" {
     each("c read x", "a", "a open x", "a read x y", "a rename x", "a delete l", "a rename /w x")
   expect trace_of("a read x; {line}") fails BadLine { line: 2, .. }
 }
+
+// Lists the changes in the folder that b lists last of all, such as "a makes /w/f/x @1".
+fn changes_in(folder: Str, text: Str) -> List<Text> {
+  traced = trace_of("{text}; b read {folder}")
+  listed = traced.listed_folders.get(folder) else return []
+  listed.changes.map(change => {
+    verb = if change.is_made { "makes" } else { "removes" }
+    "{["a", "b"][change.step]} {verb} {change.name} @{change.line}"
+  })
+}
+
+test "a write makes a name, unless the trace has shown it to be there" {
+  expect changes_in("/w/f", "a missing f/x; a write f/x; a write f/x") == ["a makes /w/f/x @2"]
+  expect changes_in("/w/f", "b found /w/f/x; a write f/x").is_empty()
+  expect changes_in("/w/f", "a delete f/x; a write f/x")
+    == ["a removes /w/f/x @1", "a makes /w/f/x @2"]
+  expect changes_in("/w/d", "a rename l/x l/y") == ["a removes /w/d/x @1", "a makes /w/d/y @1"]
+  expect changes_in("/", "a write /x") == ["a makes /x @1"]
+}
+
+test "so does each folder on the way" {
+  expect changes_in("/w/f", "a write f/p/q/x; a write f/p/y") == ["a makes /w/f/p @1"]
+  shown = each("found f/p", "read f/p/old", "delete f/p/old", "rename f/p/old g")
+  expect changes_in("/w/f", "a {shown}; a write f/p/x").is_empty()
+}
+
+test "a renamed folder makes its new name, even if it's empty" {
+  expect changes_in("/w/f", "a write t/x; a rename t f/p") == ["a makes /w/f/p @2"]
+  expect changes_in("/w/f", "a write t/x; a delete t/x; a rename t f/p") == ["a makes /w/f/p @3"]
+}
+
+test "discounted files change no names, and nor do the folders that only they pass through" {
+  expect changes_in("/w/f", "a write f/t; a delete f/t").is_empty()
+  expect changes_in("/w/f", "a write f/p/t; a read f/p; a rename f/p f/q; a delete f/q").is_empty()
+  expect changes_in("/tmp", "a write /tmp/p/t").is_empty()
+  expect changes_in("/", "a write /usr/x; a delete /usr").is_empty()
+  expect changes_in("/w/f", "a write f/p/t; a rename f/p/t f/p/x") == ["a makes /w/f/p @2"]
+  expect changes_in("/w/f", "a write f/p/t; a delete f/p/t; b delete /w/f/p")
+    == ["b removes /w/f/p @3"]
+}
+
+test "each step's first listing is kept, unless the build removes the folder" {
+  listed = trace_of("b found /w/f; a write f; a read f; b read /w/f; a read f; a write f/x")
+  expect listed.listed_folders["/w/f"].listings
+    == [Listing { step: 0, line: 3 }, Listing { step: 1, line: 4 }]
+  expect trace_of("a found f; a write f/x").listed_folders.is_empty()
+  expect changes_in(
+    "/w/f",
+    each("a delete f; a write f/x", "a write f/x; a rename /w/f g; a write f/y"),
+  ).is_empty()
+}

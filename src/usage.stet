@@ -24,7 +24,12 @@ pub data Change {
 }
 
 // `look` is the step's strongest look at contents that weren't its own.
-pub type Use { pub readonly look: Look? = none, pub readonly change: Change? = none }
+// `first_read` is the line of its first read of any contents, which for a folder is a listing.
+pub type Use {
+  pub readonly look: Look? = none,
+  pub readonly change: Change? = none,
+  pub readonly first_read: Int? = none,
+}
 
 // Every use of one file, in the order that the steps first touched it.
 pub type Uses = Map<StepId, Use>
@@ -32,6 +37,7 @@ pub type Uses = Map<StepId, Use>
 pub fn Use.new() -> Use { Use {} }
 
 pub fn Use.record_look(edit self, kind: LookKind, line: Int) {
+  if kind is :read and @first_read is none { @first_read = line }
   if @change is not none { return }
   if @look is some(earlier) and Int(earlier.kind) >= Int(kind) { return }
   @look = Look { kind, line }
