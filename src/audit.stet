@@ -3,9 +3,10 @@ import ./build { Build }
 import ./draft { Addition }
 import ./findings { Finding }
 import ./guarantees { Guarantees }
-import ./needs { Needs }
+import ./needs { Needs, Ordering }
 import ./order
 import ./proposal
+import ./races
 import ./trace { Trace }
 import ./words { BadLine }
 
@@ -29,18 +30,21 @@ pub fn run(declaration_lines: [Text], trace_lines: [Text]) -> Audit {
 
   traced = trace.parse(parsed, trace_lines) catch e { fail InputError.in_trace(e) }
   needed = needs.find(traced, parsed.declarations, (a, b) => declared.order.puts_before(a, b))
+  listing_races = races.find(traced, needed, declared.order)
 
   // The planner isn't trusted to say what it fixed. Each problem is judged again with the
   // additions.
-  proposed = proposal.propose(traced, needed, declared)
+  proposed = proposal.propose(traced, needed, listing_races, declared)
   amended = Guarantees.new(parsed.steps.size, proposed.amended) catch _ {
     panic("a draft has no cycle")
   }
 
-  var found = ordering_findings(parsed, needed, declared, amended)
+  var found = needed.lost.map(lost => findings.lost_read(parsed, lost))
+  found.append(ordering_findings(parsed, needed.orderings, declared, amended))
   found.append(input_findings(parsed, needed, declared, amended))
   mark_unsettled(edit found, files_with_problems(traced, amended))
   found.append(extra_outputs(parsed, traced, found))
+  found.append(ordering_findings(parsed, listing_races, declared, amended))
   found.append(unused_declarations(parsed, traced))
   found.sort_by(finding => (Int(finding.kind.group), finding.lines[finding.lines.size - 1]))
 
@@ -66,12 +70,12 @@ fn describe_cycle(parsed: Build, cycle: order.Cycle) -> BadLine {
 
 fn ordering_findings(
   parsed: Build,
-  needed: Needs,
+  orderings: [Ordering],
   declared: Guarantees,
   amended: Guarantees,
 ) -> List<Finding> {
-  var found = needed.lost.map(lost => findings.lost_read(parsed, lost))
-  for ordering in needed.orderings {
+  var found = List<Finding>()
+  for ordering in orderings {
     finding = match declared.judge(ordering) {
       :ordered => continue
       :unordered => findings.unordered(parsed, ordering)

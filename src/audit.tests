@@ -104,3 +104,45 @@ test "a fix that exposes another problem isn't called a fix" {
   audit = audit_of("b read f; c rename f g; a write f; c write h; b read h", "extend c; out h")
   expect audit.findings.any(finding => finding.file == "/w/f" and finding.needs_manual_fix())
 }
+
+// Lists the ordering problems as the report words them, with their lines.
+fn worded(events: Str, extra: Str = "") -> List<Text> {
+  audit_of(events, extra).findings
+    .filter(finding => finding.kind.group is :ordering)
+    .map(finding => "{finding.kind.label}: {finding.message} {finding.lines}")
+}
+
+test "a step that only removes names keeps its place in the trace" {
+  expect worded("b delete d/x; a read d; b delete d/y; a read d")
+    == ["missing-order: a lists d, where b removes d/x, and nothing puts b before a [1, 2]"]
+  expect worded("a read d; b delete d/x; a read d")
+    == ["clobbered-read: a lists d, where b removes d/x, and nothing puts a before b [1, 2]"]
+  expect worded("a read d; b delete d/x; b write d/p/y; b write d/z")
+    == ["missing-order: a lists d, where b makes d/p, and nothing puts b before a [1, 3]"]
+}
+
+test "each folder and pair of steps has one finding" {
+  expect found(:ordering, "a read d; a read d/p; b write d/x; b write d/p/y; c write d/z")
+    == ["missing-order a d [1, 3]", "missing-order a d/p [2, 4]", "missing-order a d [1, 5]"]
+  expect found(:ordering, "a read d; a write d/x; b read d; b write d/y")
+    == ["missing-order b d [2, 3]"]
+  expect found(:ordering, "a read d; a delete d/x; b read d; b write d/y")
+    == ["missing-order a d [1, 4]"]
+  expect found(:ordering, "a read d; a write d/x").is_empty()
+}
+
+test "only a finding about a file within the folder covers its listing" {
+  expect found(:ordering, "b write d/p/x; a read d; a read d/p/x")
+    == ["missing-order a d/p/x [1, 3]"]
+  expect found(:ordering, "a read d; a read d/x; b delete d/x") == ["clobbered-read b d/x [2, 3]"]
+  expect found(:ordering, "b write d/t; a read d; a read d/t; b delete d/t")
+    == ["lost-read a d/t [1, 3, 4]"]
+  expect found(:ordering, "b write d/x; b write dx; a read d; a read dx")
+    == ["missing-order a d [1, 3]", "missing-order a dx [2, 4]"]
+}
+
+test "a listing counts as fixed when the additions order it the other way round" {
+  audit = audit_of("a read d; a write f; b read f; b write d/x")
+  expect audit.findings.any(finding => finding.file == "/w/d" and finding.kind is :missing_order)
+  expect not audit.findings.any(finding => finding.needs_manual_fix())
+}

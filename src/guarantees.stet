@@ -31,15 +31,22 @@ pub fn Guarantees.judge(self, ordering: Ordering) -> Verdict {
   claim (result is :unordered)
     == not (has_chain(@order.edges, first, then) or has_chain(@order.edges, then, first))
 
-  // It's accepted if there's a chain in the right direction. Only scratch files can do without.
+  // It's accepted if there's a chain in the right direction. Only scratch files and listings can do
+  // with one in the other.
   claim if has_chain(@order.edges, first, then) { result is :ordered }
-  claim if result is :ordered and ordering.reason is not :shared_scratch {
-    has_chain(@order.edges, first, then)
+  claim if has_chain(@order.edges, then, first) and not has_chain(@order.edges, first, then) {
+    (result is :ordered)
+      == (ordering.reason is :shared_scratch | :new_name | :late_new_name | :removed_name
+        | :late_removed_name)
   }
 
   if @order.puts_before(ordering.first.step, ordering.then.step) { return :ordered }
   if not @order.puts_before(ordering.then.step, ordering.first.step) { return :unordered }
-  if ordering.reason is :shared_scratch { :ordered } else { :reversed }
+  if ordering.reason is :shared_scratch or ordering.reason.is_listing() {
+    :ordered
+  } else {
+    :reversed
+  }
 }
 
 pub fn Guarantees.find_trigger(self, input: Input) -> StepId? {

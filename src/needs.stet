@@ -16,7 +16,15 @@ pub type Reason =
   | overwrite  // `then` replaces or removes what `first` uses
   | removal  // `then` finds nothing because `first` removed it
   | shared_write  // both change the file
-  | shared_scratch  // the same, but nobody depends on which goes first
+  | new_name  // `then` lists the folder in which `first` makes the file
+  | late_new_name  // the same, but in the trace the listing came first
+  | removed_name  // `then` lists the folder from which `first` removes the file
+  | late_removed_name  // `first` lists the folder from which `then` removes the file
+  | shared_scratch  // both change the file, but nobody depends on which goes first
+
+pub fn Reason.is_listing(self) -> Bool {
+  self is :new_name | :late_new_name | :removed_name | :late_removed_name
+}
 
 pub data Ordering { reason: Reason, file: Text, first: Party, then: Party }
 

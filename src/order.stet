@@ -80,6 +80,12 @@ pub fn Order.puts_before(self, first: StepId, then: StepId) -> Bool {
   @ancestors[then].has(first)
 }
 
+pub fn Order.leaves_unordered(self, a: StepId, b: StepId) -> Bool {
+  claim result == (a != b and not has_chain(@edges, a, b) and not has_chain(@edges, b, a))
+
+  a != b and not @puts_before(a, b) and not @puts_before(b, a)
+}
+
 // Makes the edge's first step, and that step's ancestors, into ancestors of its other step.
 pub fn inherit(edit ancestors: List<BitSet>, edge: Edge) {
   require edge.first != edge.then, edge.first < ancestors.size, edge.then < ancestors.size

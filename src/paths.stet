@@ -80,7 +80,7 @@ pub fn parent(path: Str) -> Str {
   if folder.is_empty() { "/" } else { folder }
 }
 
-fn folders_above(path: Str) -> List<Str> {
+pub fn folders_above(path: Str) -> List<Str> {
   var folders = List<Str>(), folder = path
   while folder != "/" {
     folder = parent(folder)

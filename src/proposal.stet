@@ -30,18 +30,18 @@ type Planner {
   rebuilt_by: List<BitSet>,
 }
 
-pub fn propose(trace: Trace, needed: Needs, declared: Guarantees) -> Draft {
+pub fn propose(trace: Trace, needed: Needs, races: [Ordering], declared: Guarantees) -> Draft {
   claim identical(result.original, declared.declarations)
 
   step_count = trace.spans.size
-  granted = wishes.grant(declared.order.edges, wishes_of(needed, declared))
+  granted = wishes.grant(declared.order.edges, wishes_of(needed, races, declared))
   empty = Draft.new(step_count, declared.declarations, granted) catch _ {
     panic("granted wishes make no cycle")
   }
 
   var planner = Planner {
     trace,
-    agendas: agendas_of(trace, empty),
+    agendas: agendas_of(trace, races, empty),
     draft: empty,
     ordered_after: List.filled(step_count, BitSet.new()),
     rebuilt_by: List.filled(step_count, BitSet.new()),
@@ -57,8 +57,9 @@ pub fn propose(trace: Trace, needed: Needs, declared: Guarantees) -> Draft {
 }
 
 // The edges that we'd like the serial run to respect, with the most important first.
-fn wishes_of(needed: Needs, declared: Guarantees) -> List<Edge> {
+fn wishes_of(needed: Needs, races: [Ordering], declared: Guarantees) -> List<Edge> {
   var unmet = needed.orderings.filter(ordering => declared.judge(ordering) is :unordered)
+  unmet.extend(races)
   unmet.sort_by(ordering => Int(ordering.reason))
   var edges = Set.of(unmet.map(ordering => ordering.edge()))
 
@@ -77,7 +78,7 @@ fn wishes_of(needed: Needs, declared: Guarantees) -> List<Edge> {
 
 // The needs are worked out again for the serial run. If it had to swap two steps that change a
 // file, that changes which steps are next to each other there.
-fn agendas_of(trace: Trace, empty: Draft) -> List<Agenda> {
+fn agendas_of(trace: Trace, races: [Ordering], empty: Draft) -> List<Agenda> {
   var agendas = List.filled(trace.spans.size, Agenda {})
   for edge in empty.original.rebuild_edges() { agendas[edge.then].feeders.push(edge.first) }
   for edge in empty.original.waits { agendas[edge.then].awaited.push(edge.first) }
@@ -87,6 +88,18 @@ fn agendas_of(trace: Trace, empty: Draft) -> List<Agenda> {
   for ordering in take orderings { agendas[ordering.then.step].orderings.push(ordering) }
   for input in take inputs {
     if not input.is_failed_lookup() { agendas[input.reader].inputs.push(input) }
+  }
+
+  // Either order settles a race, so each follows the serial run even if its wish wasn't granted.
+  for race in races {
+    is_granted = empty.positions[race.first.step] < empty.positions[race.then.step]
+    ordering = if is_granted {
+      race
+    } else {
+      Ordering { ..race, first: race.then, then: race.first }
+    }
+
+    agendas[ordering.then.step].orderings.push(ordering)
   }
 
   agendas

@@ -1,5 +1,6 @@
 import ./build
 import ./helpers { lines_of }
+import ./races
 
 const names = ["a", "b", "c", "d"]
 
@@ -9,11 +10,13 @@ fn additions_for(events: Str, extra: Str = "") -> List<Text> {
   traced = trace.parse(parsed, lines_of(events))
   declared = Guarantees.new(4, parsed.declarations)
   needed = needs.find(traced, parsed.declarations, (x, y) => declared.order.puts_before(x, y))
-  propose(traced, needed, declared).additions.map(addition => match addition.declaration {
-    :input(step, file) => "{names[step]} in {parsed.show_file(file)}"
-    :output(step, file) => "{names[step]} out {parsed.show_file(file)}"
-    :after(step, earlier) => "{names[step]} after {names[earlier]}"
-  })
+  listing_races = races.find(traced, needed, declared.order)
+  propose(traced, needed, listing_races, declared).additions
+    .map(addition => match addition.declaration {
+      :input(step, file) => "{names[step]} in {parsed.show_file(file)}"
+      :output(step, file) => "{names[step]} out {parsed.show_file(file)}"
+      :after(step, earlier) => "{names[step]} after {names[earlier]}"
+    })
 }
 
 test "a generated file is declared at whichever end lacks it" {
@@ -63,4 +66,24 @@ test "sharing a log gives way to a real dependency" {
 
 test "nothing is added for a failed lookup or a lost read" {
   expect additions_for("a missing h; b write t; c read t; b delete t").is_empty()
+}
+
+test "a listing calls for `after` alone, and only where no chain will do" {
+  listed = "extend c; in d"
+  expect additions_for("c read d; a write d/x; b delete d/y", listed) == ["c after a", "b after c"]
+  expect additions_for("c read d; a write d/x; b write d/y", listed + "; extend b; after a")
+    == ["c after b"]
+}
+
+test "a listing gives way to a real dependency, and sharing a log gives way to a listing" {
+  listed = "extend a; in d; out f"
+  expect additions_for("a read d; a write f; b read f; b write d/x", listed) == ["b in f"]
+  expect additions_for("a read d; a write log; b write log; b write d/x", listed) == ["a after b"]
+}
+
+test "of two listings that would make a cycle, the one that saw the name in the trace wins" {
+  expect additions_for(
+    "a read d; a write e/x; b read e; b write d/x",
+    "extend a; in d; extend b; in e",
+  ) == ["b after a"]
 }
