@@ -3,7 +3,7 @@
 import ./declarations { StepId }
 import ./paths
 
-// `shows` is for a line that's the first to show that a path is there, without writing it.
+// `shows` is for a line that shows a path to be there, without writing it.
 pub type Action = shows | writes | removes
 
 pub data Event { step: StepId, line: Int, action: Action, path: Text }
@@ -11,40 +11,41 @@ pub data Event { step: StepId, line: Int, action: Action, path: Text }
 // `name` is the full path of the file or folder that came or went.
 pub data NameChange { step: StepId, line: Int, name: Text, is_made: Bool }
 
-// A scratch path has only been used for discounted files, and first by this step. If it's a folder,
-// the first write below it that counts is the one that makes it.
-type Presence = there | scratch(StepId)
-
-// Returns the changes in the order of the trace.
+// Returns the changes in the order of the trace. Writing a discounted file neither makes nor shows
+// the folders on its way, which leaves them to be made by the first write that counts.
 pub fn find_changes(events: [Event], is_discounted: fn(Str) -> Bool) -> List<NameChange> {
-  var known = Map<Text, Presence>(), changes = List<NameChange>()
+  var shown = Set<Text>(), changes = List<NameChange>()
+  shown.add("/")
+
+  // The paths that a step began for discounted files alone. It can remove those unnoticed.
+  var scratch = Map<Text, StepId>()
   for event in events {
     Event { step, line, action, path } = event
-    match action {
-      :shows => for name in not_yet_there(path, known) { known[name] = :there }
-      :writes if is_discounted(path) => for name in not_yet_there(path, known) {
-        if not known.has(name) { known[name] = :scratch(step) }
+    if action is :removes {
+      _ = shown.swap_remove(path)
+      if scratch.swap_remove(path) == step or is_discounted(path) { continue }
+      changes.push(NameChange { step, line, name: path, is_made: false })
+      continue
+    }
+
+    names = paths.with_folders_above(path)
+    if action is :writes and is_discounted(path) {
+      for name in names {
+        if not shown.has(name) and not scratch.has(name) { scratch[name] = step }
       }
-      :writes => for name in not_yet_there(path, known) {
-        known[name] = :there
+
+      continue
+    }
+
+    // Just looking at a scratch folder, as `rm -r` does, leaves it one.
+    ends_scratch = action is :writes or not scratch.has(path)
+    for name in names {
+      if ends_scratch { _ = scratch.swap_remove(name) }
+      if shown.add(name) and action is :writes {
         changes.push(NameChange { step, line, name, is_made: true })
-      }
-      :removes => if known.swap_remove(path) != :scratch(step) and not is_discounted(path) {
-        changes.push(NameChange { step, line, name: path, is_made: false })
       }
     }
   }
 
   changes
-}
-
-// The path and the folders on the way to it, as far up as the first that's known to be there.
-fn not_yet_there(path: Str, known: Map<Text, Presence>) -> List<Text> {
-  var names = List<Text>(), name = path
-  while name != "/" and known.get(name) != :there {
-    names.push(name)
-    name = paths.parent(name)
-  }
-
-  names
 }

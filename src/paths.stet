@@ -57,8 +57,7 @@ pub fn Resolver.add_link(edit self, path: Str, target: Str, line: Int) {
   }
 
   @targets[link] = target
-  @link_holders.add(link)
-  for folder in folders_above(link) { @link_holders.add(folder) }
+  for holder in with_folders_above(link) { @link_holders.add(holder) }
   @root = @resolve("/", @root, line)
 }
 
@@ -80,8 +79,8 @@ pub fn parent(path: Str) -> Str {
   if folder.is_empty() { "/" } else { folder }
 }
 
-pub fn folders_above(path: Str) -> List<Str> {
-  var folders = List<Str>(), folder = path
+pub fn with_folders_above(path: Str) -> List<Str> {
+  var folders: List<Str> = [path], folder = path
   while folder != "/" {
     folder = parent(folder)
     folders.push(folder)

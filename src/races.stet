@@ -42,7 +42,7 @@ fn covered_pairs(trace: Trace, needed: Needs, declared: Order) -> Map<Text, Set<
 
   var covered = Map<Text, Set<Pair>>()
   for (file, edge) in reported {
-    for folder in paths.folders_above(file) + [file] {
+    for folder in paths.with_folders_above(file) {
       if trace.listed_folders.has(folder) {
         covered.get_or_insert(folder, Set()).add(pair_of(edge))
       }

@@ -94,7 +94,8 @@ fn Recorder.note(edit self, step: StepId, action: Action, path: Str, line: Int) 
 }
 
 fn Recorder.look(edit self, step: StepId, file: Str, kind: LookKind, line: Int) {
-  if kind is not :missing and not @tree.has(file) {
+  // A second look at a file shows nothing new, but a folder may only be known by discounted files.
+  if kind is not :missing and (not @tree.has(file) or @tree.is_folder(file)) {
     @tree.add(file)
     @note(step, :shows, file, line)
   }

@@ -129,3 +129,10 @@ test "each step's first listing is kept, unless the build removes the folder" {
     each("a delete f; a write f/x", "a write f/x; a rename /w/f g; a write f/y"),
   ).is_empty()
 }
+
+test "a look shows a folder to be there, even after a private file has passed through it" {
+  expect changes_in("/w/f", "a write f/p/t; a delete f/p/t; b found /w/f/p; b write /w/f/p/x")
+    .is_empty()
+  expect changes_in("/w/f", "a write f/p/t; b read /w/f/p/old; a delete f/p")
+    == ["a removes /w/f/p @3"]
+}
