@@ -146,3 +146,20 @@ test "a listing counts as fixed when the additions order it the other way round"
   expect audit.findings.any(finding => finding.file == "/w/d" and finding.kind is :missing_order)
   expect not audit.findings.any(finding => finding.needs_manual_fix())
 }
+
+test "steps that remove and make a subfolder need an order, if a listing could tell" {
+  events = "a delete d/p; b write d/p/x; c read d"
+  expect worded(events, "extend c; after a b")
+    == ["shared-write: a and b both change d/p, and nothing puts a before b [1, 2]"]
+  expect worded(events, "extend c; after b; extend b; after a").is_empty()
+  expect worded(events, "extend a; after c; extend b; after c").is_empty()
+  expect found(:ordering, "a delete d/p; b write d/p/x; a read d") == ["missing-order a d [2, 3]"]
+  expect found(:ordering, "a write d/p/x; b delete d/p; c read d", "extend c; after a b")
+    == ["shared-write b d/p/x [1, 2]"]
+}
+
+test "each step that removes a subfolder is ordered with each that makes it" {
+  events = "a write d/p/x; a delete d/p/x; b delete d/p; b write d/p/y; b delete d/p/y; c delete d/p; b read d"
+  expect found(:ordering, events, "extend a; out d/p/x; extend b; in d/p/y; after a c")
+    == ["shared-write c d/p [1, 6]"]
+}

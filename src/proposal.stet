@@ -90,7 +90,7 @@ fn agendas_of(trace: Trace, races: [Ordering], empty: Draft) -> List<Agenda> {
     if not input.is_failed_lookup() { agendas[input.reader].inputs.push(input) }
   }
 
-  // Either order settles a race, so each follows the serial run even if its wish wasn't granted.
+  // Either order settles what a listing sees, so a race that wasn't granted is turned round.
   for race in races {
     is_granted = empty.positions[race.first.step] < empty.positions[race.then.step]
     ordering = if is_granted {

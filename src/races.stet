@@ -25,6 +25,15 @@ pub fn find(trace: Trace, needed: Needs, declared: Order) -> List<Ordering> {
     }
   }
 
+  // These come last, since two steps that already have a finding are ordered by its fix.
+  var raced = Set.of(races.map(race => pair_of(race.edge())))
+  for folder, listed in trace.listed_folders {
+    for race in subfolder_races(trace, listed, declared) {
+      pair = pair_of(race.edge())
+      if not covered[folder].has(pair) and raced.add(pair) { races.push(race) }
+    }
+  }
+
   races
 }
 
@@ -64,7 +73,7 @@ fn deciding_changes(changes: [NameChange]) -> List<NameChange> {
 }
 
 fn race_between(change: NameChange, listing: Listing) -> Ordering {
-  changer = Party { step: change.step, lines: [change.line] }
+  changer = party_of(change)
   lister = Party { step: listing.step, lines: [listing.line] }
   reason = reason_for(change.is_made, change.line < listing.line)
   (first, then) = if reason is :late_removed_name { (lister, changer) } else { (changer, lister) }
@@ -77,3 +86,38 @@ table reason_for(is_made: Bool, is_before_listing: Bool) -> Reason {
   false | true  => :removed_name
   false | false => :late_removed_name
 }
+
+// If one step removes a subfolder and another makes it, their order decides what a later listing
+// sees.
+fn subfolder_races(trace: Trace, listed: ListedFolder, declared: Order) -> List<Ordering> {
+  var races = List<Ordering>()
+  for name, changes in listed.changes.group_by(change => change.name) {
+    // `needs` already orders the steps that change a file.
+    if changes.all(change => trace.use_of(name, change.step)?.change is not none) { continue }
+    for index, then in changes {
+      for first in changes[..index] {
+        if first.is_made == then.is_made or not declared.leaves_unordered(first.step, then.step) {
+          continue
+        }
+
+        if listed.listings.all(listing => {
+          declared.puts_before(listing.step, first.step)
+            or declared.puts_before(listing.step, then.step)
+        }) {
+          continue
+        }
+
+        races.push(Ordering {
+          reason: :shared_write,
+          file: name,
+          first: party_of(first),
+          then: party_of(then),
+        })
+      }
+    }
+  }
+
+  races
+}
+
+fn party_of(change: NameChange) -> Party { Party { step: change.step, lines: [change.line] } }
