@@ -180,8 +180,9 @@ fn World.lasting_folders(self) -> List<Text> {
 
 data Sighting { line: Int, name: Text }
 
-// With no problem reported, each listing sees the same names in every run. The one exception is
-// README.md's limit: a name that some run leaves to a step that didn't make it in the trace.
+// With no problem reported, each listing sees the same names in every run. The exceptions are
+// README.md's limits: a name that some run leaves to a step that didn't make it in the trace, and
+// one that a step can't make because what it renames is gone.
 fn check_no_harm(world: World) {
   if world.run_audit().has_problems() { return }
 
@@ -193,6 +194,12 @@ fn check_no_harm(world: World) {
     for step in run {
       for index, event in world.events {
         if event.step != step { continue }
+        if event.verb == "rename" and not disk.paths.has(event.path) {
+          beyond_limit.extend(
+            apparent.filter(one => one.line == index + 1 and one.is_made).map(one => one.name)
+          )
+        }
+
         disk.apply(event, index + 1)
         if event.verb != "read" or not lasting.has(event.path) { continue }
         for name in disk.paths {
