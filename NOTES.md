@@ -9,6 +9,10 @@
 - **Is a failed lookup a problem?** If no step makes the file, creating it by hand wouldn't trigger
   a rebuild. But a compiler makes many such lookups, and most build tools can't declare a file that
   isn't there. So it's a warning, with no addition, and it doesn't change the exit code.
+- **Which goes first when two steps each list a folder and change it?** They get one finding. The
+  one that made a name first goes first. If neither makes one, it's the one that removed one first.
+- **Should a listing count if the build removes its folder and then fills it again?** It doesn't, so
+  a traced `clean` that deletes `dist` itself hides every race with a listing of `dist`.
 
 ## Rules that must always hold
 1. I'm told of a missing ordering only when no chain of declarations already puts the writer before
@@ -20,6 +24,8 @@
    allow, and a change to a file that a step read rebuilds that step.
 6. Taking the additions fixes every problem that isn't marked as needing a fix by hand.
 7. Two spellings of one path are one file, and a step's private temporary files are never reported.
+8. If no problem is reported, a step that lists a folder sees the same names in any order that the
+   declarations allow, within the limits that README.md gives.
 
 ## Other rules that a user would notice
 - A step's reads of a file that it has already changed aren't inputs. Nor is checking whether a file
@@ -28,15 +34,21 @@
   a step reads. Where two steps are unordered, the trace decides.
 - If a step reads or looks for a file before another step makes it, the maker has to go first. If
   the other step only updates or deletes a file that was already there, the reader has to go first.
-- A declared output needs its ordering even if its step didn't write it in this trace.
+- A declared output's readers need their ordering even if its step didn't write it in this trace.
 - If the wanted orderings would make a cycle, a handoff that worked in the trace wins. Next come
-  reads that came too soon, and last come steps that only share a file.
+  reads that came too soon, then listings, and last come steps that only write over each other's
+  file. Among listings, new names come before removed ones, and a name made before the listing wins.
+  A listing that loses is ordered the other way round, which counts as fixed.
 - `out` is proposed only for a file that one step makes from nothing, so a source that's updated in
   place never becomes an output. Such a file gets `in` and `after`.
 - A declaration names one file, and a folder's name doesn't cover the files in it. Listing a folder
   (`read`) is an input, unless the build removes that folder. Looking one up isn't.
-- Renaming or deleting a folder affects the files in it that the trace has shown so far. A tracer
-  has to list any others as renames of their own.
+- A finding about the listed folder itself, or about a file at any depth in it, covers a pair of
+  steps. One about the listing of a subfolder doesn't.
+- An undeclared output that's only in a race with a listing is still a harmless omission, since
+  declaring it wouldn't help.
+- Renaming or deleting a folder affects the files that the trace has shown so far, and that are still
+  in it. A tracer has to list any others as renames of their own.
 - Links are taken as fixed, so a trace that renames, replaces or deletes a declared link is refused.
   Leave a link that the build makes undeclared, and trace it as a `write`. Declare a link before any
   that's below it. A path may go through 40 links, as on Linux.
