@@ -17,7 +17,16 @@ fn folder_of(path: Str) -> Str { path.cut_last('/').0 }
 
 data Event { step: Int, verb: Text, path: Text, to: Text = "" }
 data Change { step: Int, line: Int, name: Text, is_made: Bool }
-data Disk { paths: Set<Text> = Set(), changes: List<Change> = [] }
+
+// A file that a line read or removed. `written_at` is none if it was there from the start.
+data Contents { line: Int, file: Text, written_at: Int? }
+
+data Disk {
+  paths: Set<Text> = Set(),
+  changes: List<Change> = [],
+  written_at: Map<Text, Int> = Map(),
+  met: Set<Contents> = Set(),
+}
 
 // Adds a path and the folders on the way to it, and returns those that are new and that count.
 fn Disk.add(edit self, path: Str) -> List<Text> {
@@ -32,11 +41,19 @@ fn Disk.add(edit self, path: Str) -> List<Text> {
   added
 }
 
+fn Disk.meet(edit self, file: Str, line: Int) {
+  if files.has(file) and @paths.has(file) {
+    @met.add(Contents { line, file, written_at: @written_at.get(file) })
+  }
+}
+
 fn Disk.apply(edit self, event: Event, line: Int) {
   step = event.step
+  if event.verb == "read" { @meet(event.path, line) }
   var written: List<Text> = if event.verb == "write" { [event.path] } else { [] }
   if event.verb is "delete" | "rename" {
     for name in @paths.keys().filter(path => is_within(path, event.path)) {
+      @meet(name, line)
       _ = @paths.swap_remove(name)
       if not is_discounted(name) { @changes.push(Change { step, line, name, is_made: false }) }
       if event.verb == "rename" { written.push(event.to + name[event.path.size..]) }
@@ -44,6 +61,7 @@ fn Disk.apply(edit self, event: Event, line: Int) {
   }
 
   for path in written {
+    @written_at[path] = line
     for name in @add(path) { @changes.push(Change { step, line, name, is_made: true }) }
   }
 }
@@ -59,7 +77,7 @@ fn random_events(edit rng: random.Rng, step: Int, disk: Disk) -> List<Event> {
   temporary = "{folder_of(file)}/tmp{step}"
   staging = "/w/d/tmpdir{step}"
   stage = Event { step, verb: "write", path: "{staging}/x" }
-  var events: List<Event> = match rng.below(20) {
+  var events: List<Event> = match rng.below(22) {
     0..=5 => [Event { step, verb: "read", path: folder }]
     6 => [Event { step, verb: "found", path: folder }]
     7 => [Event { step, verb: "read", path: file }]
@@ -71,6 +89,8 @@ fn random_events(edit rng: random.Rng, step: Int, disk: Disk) -> List<Event> {
     16 => [Event { step, verb: "write", path: "/w/d/ignored" }]
     17 => [stage, Event { step, verb: "delete", path: staging }]
     18 => [stage, Event { step, verb: "rename", path: staging, to: "/w/d/s" }]
+    19 => [Event { step, verb: "delete", path: "/w/d" }]
+    20 => [Event { step, verb: "read", path: folder }, Event { step, verb: "delete", path: folder }]
     else => [
       Event { step, verb: "write", path: temporary },
       Event { step, verb: "rename", path: temporary, to: file },
@@ -80,7 +100,9 @@ fn random_events(edit rng: random.Rng, step: Int, disk: Disk) -> List<Event> {
   // Leave out what would have failed.
   is_possible = (events[0].verb == "write" or disk.paths.has(events[0].path))
     and events.all(event => {
-      event.to != event.path and (files.has(event.to) or not disk.paths.has(event.to))
+      not (event.verb == "delete" and event.path == "/w")
+        and event.to != event.path
+        and (files.has(event.to) or not disk.paths.has(event.to))
     })
 
   if not is_possible { events.clear() }
@@ -170,6 +192,28 @@ fn World.apparent_changes(self) -> List<Change> {
   disk.changes
 }
 
+// README.md's limit: a step that began a folder for discounted files alone can remove it unnoticed.
+fn World.is_scratch_removal(self, change: Change) -> Bool {
+  var beginner: Int? = none, is_shown = false
+  for event in @events[..change.line - 1] {
+    if event.verb is "delete" | "rename" and is_within(change.name, event.path) {
+      beginner = none
+      is_shown = false
+      continue
+    }
+
+    for path in [event.path, event.to].filter(path => is_within(path, change.name)) {
+      if is_discounted(path) {
+        beginner = beginner else event.step
+      } else if path != change.name or beginner is none {
+        is_shown = true
+      }
+    }
+  }
+
+  not change.is_made and beginner == change.step and not is_shown
+}
+
 // The folders whose listings count, which are those that the build doesn't remove.
 fn World.lasting_folders(self) -> List<Text> {
   changes = @apparent_changes()
@@ -181,14 +225,16 @@ fn World.lasting_folders(self) -> List<Text> {
 data Sighting { line: Int, name: Text }
 
 // With no problem reported, each listing sees the same names in every run. The exceptions are
-// README.md's limits: a name that some run leaves to a step that didn't make it in the trace, and
-// one that a step can't make because what it renames is gone.
+// README.md's limits: a name that some run leaves to a step that didn't make it in the trace, one
+// that a step can't make because what it renames is gone, and what looks like a scratch folder.
 fn check_no_harm(world: World) {
   if world.run_audit().has_problems() { return }
 
   apparent = world.apparent_changes()
   lasting = world.lasting_folders()
-  var outcomes = List<List<Sighting>>(), beyond_limit = Set<Text>()
+  var outcomes = List<List<Sighting>>()
+  var beyond_limit =
+    Set.of(apparent.filter(one => world.is_scratch_removal(one)).map(one => one.name))
   for run in world.allowed_runs() {
     var disk = copy world.start, seen = List<Sighting>()
     for step in run {
@@ -219,11 +265,61 @@ fn check_no_harm(world: World) {
   for seen in counted { expect seen == counted[0] }
 }
 
+// With no problem reported, each removal takes the same files in every run, and each read gets the
+// same contents.
+fn check_same_files(world: World) {
+  if world.run_audit().has_problems() { return }
+
+  outcomes = world.allowed_runs().map(run => {
+    var disk = copy world.start
+    for step in run {
+      for index, event in world.events {
+        if event.step == step { disk.apply(event, index + 1) }
+      }
+    }
+
+    disk.met
+  })
+
+  for met in outcomes { expect met == outcomes[0] }
+}
+
+fn are_ordered(runs: [List<Int>], a: Int, b: Int) -> Bool {
+  Set.of(runs.map(run => run.first_where(step => step == a or step == b))).size == 1
+}
+
+// A file has a problem if one step changes it and an unordered one removes a folder above it. And
+// no two steps that a chain orders are said to share a write.
+fn check_removals(world: World) {
+  found = world.run_audit().findings.filter(finding => finding.kind.group is :ordering)
+  runs = world.allowed_runs()
+  for finding in found.filter(finding => finding.kind is :shared_write) {
+    expect not are_ordered(runs, finding.step, finding.other_step else panic("it takes two"))
+  }
+
+  var changed = world.apparent_changes().map(change => (change.step, change.name))
+  for event in world.events {
+    if event.verb == "write" { changed.push((event.step, event.path)) }
+    if event.verb == "rename" { changed.push((event.step, event.to)) }
+  }
+
+  for removal in world.events.filter(event => event.verb is "delete" | "rename") {
+    for (step, file) in changed {
+      if files.has(file)
+          and is_within(file, removal.path)
+          and not are_ordered(runs, step, removal.step) {
+        expect found.any(finding => finding.file == file)
+      }
+    }
+  }
+}
+
 // The finding that the two steps call for if they're unordered, such as "missing-order 1 0 [2, 5]".
 fn World.race(self, folder: Str, lister: Int, changer: Int) -> Text? {
   listing = 1 + (try @events.find(Event { step: lister, verb: "read", path: folder }))
   changes = @apparent_changes()
     .filter(change => { change.step == changer and folder_of(change.name) == folder })
+    .filter(change => not @is_scratch_removal(change))
   change = changes.first_where(one => one.is_made) else try changes.first()
   lines = [listing, change.line].sorted()
   if change.is_made or change.line < listing { return "missing-order {changer} {lister} {lines}" }
@@ -249,11 +345,9 @@ fn check_findings(world: World) {
           is_within(finding.file, folder) and not finding.message.contains(" lists ")
         })
 
-        is_ordered =
-          Set.of(runs.map(run => run.first_where(step => step == a or step == b))).size == 1
         races =
           [(a, b), (b, a)].filter_map(((lister, changer)) => world.race(folder, lister, changer))
-        if is_ordered or is_covered or races.is_empty() or not lasting.has(folder) {
+        if are_ordered(runs, a, b) or is_covered or races.is_empty() or not lasting.has(folder) {
           expect reported.is_empty()
         } else {
           expect reported.size == 1 and races.has(reported[0])
@@ -272,6 +366,14 @@ fn check_additions(world: World) {
 
 test "with no problem left, a listing sees the same names in every allowed run" (seed: u64) {
   check_no_harm(random_world(seed).with_additions())
+}
+
+test "with no problem left, a removal takes the same files in every allowed run" (seed: u64) {
+  check_same_files(random_world(seed).with_additions())
+}
+
+test "each file that races with the removal of its folder is reported" (seed: u64) {
+  check_removals(random_world(seed))
 }
 
 test "each race with a listing is reported once, and no other listing is" (seed: u64) {
