@@ -1,18 +1,7 @@
 # Notes
 
 ## Open questions about the spec
-- **What do the two inputs look like?** The spec gives no format, so README.md defines one for each.
-- **When does the bank's build tool rerun a step?** We assume that it works like make: a step reruns
-  if one of its declared inputs has changed by its turn, and a rerun changes all of its outputs. A
-  tool that skips later steps when an output's contents are unchanged is stricter. There, an input
-  that we call harmless because a chain covers it should be declared too.
-- **Is a failed lookup a problem?** If no step makes the file, creating it by hand wouldn't trigger
-  a rebuild. But a compiler makes many such lookups, and most build tools can't declare a file that
-  isn't there. So it's a warning, with no addition, and it doesn't change the exit code.
-- **Which goes first when two steps each list a folder and change it?** They get one finding. The
-  one that made a name first goes first. If neither makes one, it's the one that removed one first.
-- **Should a listing count if the build removes its folder and then fills it again?** It doesn't, so
-  a traced `clean` that deletes `dist` itself hides every race with a listing of `dist`.
+None.
 
 ## Rules that must always hold
 1. I'm told of a missing ordering only when no chain of declarations already puts the writer before
@@ -26,8 +15,15 @@
 7. Two spellings of one path are one file, and a step's private temporary files are never reported.
 8. If no problem is reported, a step that lists a folder sees the same names in any order that the
    declarations allow, within the limits that README.md gives.
+9. If no problem is reported, the removal of a folder takes the same files with it in any order that
+   the declarations allow, within those limits too.
 
 ## Other rules that a user would notice
+- The build tool works like make: a step reruns if one of its declared inputs has changed by its
+  turn, and a rerun changes all of its outputs.
+- A failed lookup of a file that no step makes is a warning, and gets no addition.
+- Two steps that each list a folder and change it get one finding. The one that made a name first
+  goes first. If neither makes one, it's the one that removed one first.
 - A step's reads of a file that it has already changed aren't inputs. Nor is checking whether a file
   is there just before replacing it, or reading its own declared output from an earlier build.
 - Where the trace's order goes against the declared order, the declared order decides whose contents
@@ -47,8 +43,10 @@
   steps. One about the listing of a subfolder doesn't.
 - An undeclared output that's only in a race with a listing is still a harmless omission, since
   declaring it wouldn't help.
-- Renaming or deleting a folder affects the files that the trace has shown so far, and that are still
-  in it. A tracer has to list any others as renames of their own.
+- Renaming a folder carries along the files that the trace has shown so far, and that are still in
+  it. A tracer has to list any others as renames of their own.
+- If a chain orders a folder's removal with a change to a file in it, but against the trace, the
+  removal is taken to delete that file in its declared turn. So the file's readers can be reported.
 - Links are taken as fixed, so a trace that renames, replaces or deletes a declared link is refused.
   Leave a link that the build makes undeclared, and trace it as a `write`. Declare a link before any
   that's below it. A path may go through 40 links, as on Linux.

@@ -29,7 +29,12 @@ pub fn run(declaration_lines: [Text], trace_lines: [Text]) -> Audit {
   }
 
   traced = trace.parse(parsed, trace_lines) catch e { fail InputError.in_trace(e) }
-  needed = needs.find(traced, parsed.declarations, (a, b) => declared.order.puts_before(a, b))
+  needed = needs.find(
+    traced,
+    parsed.declarations,
+    declared.order,
+    (a, b) => declared.order.puts_before(a, b),
+  )
   listing_races = races.find(traced, needed, declared.order)
 
   // The planner isn't trusted to say what it fixed. Each problem is judged again with the
@@ -111,7 +116,12 @@ fn input_findings(
 
 // The files that a second audit would complain of, once the additions are taken.
 fn files_with_problems(traced: Trace, amended: Guarantees) -> Set<Text> {
-  needed = needs.find(traced, amended.declarations, (a, b) => amended.order.puts_before(a, b))
+  needed = needs.find(
+    traced,
+    amended.declarations,
+    amended.order,
+    (a, b) => amended.order.puts_before(a, b),
+  )
   var files = Set.of(needed.lost.map(lost => lost.file))
   for ordering in needed.orderings {
     if amended.judge(ordering) is not :ordered { files.add(ordering.file) }

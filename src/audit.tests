@@ -147,13 +147,13 @@ test "a listing counts as fixed when the additions order it the other way round"
   expect not audit.findings.any(finding => finding.needs_manual_fix())
 }
 
-test "steps that remove and make a subfolder need an order, if a listing could tell" {
+test "steps that remove and make a subfolder need an order" {
   events = "a delete d/p; b write d/p/x; c read d"
-  expect worded(events, "extend c; after a b")
-    == ["shared-write: a and b both change d/p, and nothing puts a before b [1, 2]"]
+  expect worded(events, each("extend c; after a b", "extend a; after c; extend b; after c"))
+    == ["shared-write: a and b both change d/p/x, and nothing puts a before b [1, 2]"]
   expect worded(events, "extend c; after b; extend b; after a").is_empty()
-  expect worded(events, "extend a; after c; extend b; after c").is_empty()
-  expect found(:ordering, "a delete d/p; b write d/p/x; a read d") == ["missing-order a d [2, 3]"]
+  expect found(:ordering, "a delete d/p; b write d/p/x; a read d")
+    == ["shared-write b d/p/x [1, 2]"]
   expect found(:ordering, "a write d/p/x; b delete d/p; c read d", "extend c; after a b")
     == ["shared-write b d/p/x [1, 2]"]
 }
@@ -161,5 +161,43 @@ test "steps that remove and make a subfolder need an order, if a listing could t
 test "each step that removes a subfolder is ordered with each that makes it" {
   events = "a write d/p/x; a delete d/p/x; b delete d/p; b write d/p/y; b delete d/p/y; c delete d/p; b read d"
   expect found(:ordering, events, "extend a; out d/p/x; extend b; in d/p/y; after a c")
-    == ["shared-write c d/p [1, 6]"]
+    == ["shared-write c d/p/x [1, 2, 6]"]
+}
+
+test "removing a folder is as if each file that another step changes in it were deleted" {
+  remove = each("delete d", "rename d e")
+  expect found(:ordering, "a {remove}; b write d/p/x") == ["shared-write b d/p/x [1, 2]"]
+  expect found(:ordering, "a {remove}; b write t; b rename t d/x") == ["shared-write b d/x [1, 3]"]
+  expect found(:ordering, "b delete d/p/x; a {remove}") == ["shared-write a d/p/x [1, 2]"]
+  expect found(:ordering, "a {remove}; b write d/x; c write d/x")
+    == ["shared-write b d/x [1, 2]", "shared-write c d/x [2, 3]"]
+  expect found(:ordering, "a {remove}; b write d/x; a write d/x")
+    == ["shared-write b d/x [1, 2, 3]"]
+}
+
+test "a step's own removal, and a removal that found nothing, race with no write" {
+  expect found(:ordering, "a delete d; a write d/x").is_empty()
+  expect found(:ordering, "a missing d; b write d/x").all(one => not one.contains("shared-write"))
+}
+
+test "a removal that a chain keeps in its place adds no finding" {
+  expect found(
+    :ordering,
+    "a delete d/x; b delete d; c missing d/x",
+    "extend b; after a; extend c; after a",
+  ).is_empty()
+  expect audit_of("a delete d; b write d/x", "extend b; out d/x; after a").findings.is_empty()
+}
+
+test "a removal that's declared to come after the writer can take a file from its reader" {
+  extra = "extend a; after b; extend b; out d/x"
+  expect found(:ordering, "a delete d; b write d/x", extra).is_empty()
+  expect found(:ordering, "a delete d; b write d/x; c read d/x", extra + "; extend c; in d/x")
+    == ["lost-read c d/x [1, 3]"]
+}
+
+test "a removal that only a cycle could put first is left for a person" {
+  audit = audit_of("a delete d; b write d/x; b write f; a read f")
+  expect audit.findings.filter(finding => finding.needs_manual_fix()).map(finding => finding.file)
+    == ["/w/d/x"]
 }

@@ -2,6 +2,7 @@
 // which files have to trigger which steps. Whether the declarations provide that is decided
 // elsewhere.
 import ./declarations { Declarations, Edge, StepId }
+import ./order { Order }
 import ./trace { Trace }
 import ./usage { Look, Uses }
 
@@ -76,14 +77,17 @@ pub fn Input.lines(self) -> List<Int> {
 data Changer { party: Party, first_line: Int, leaves_file: Bool, makes_file: Bool }
 
 // `runs_before` is the order that's already settled, which must be transitive. Where it leaves two
-// steps unordered, the trace decides.
+// steps unordered, the trace decides. `chains` is the part of that order that's declared.
 pub fn find(
   trace: Trace,
   declarations: Declarations,
+  chains: Order,
   runs_before: fn(StepId, StepId) -> Bool,
 ) -> Needs {
   var needs = Needs {}
-  for file, uses in trace.files {
+  for file, traced_uses in trace.files {
+    implied = trace.removals.imply_deletions(file, traced_uses, chains)
+    uses = implied else traced_uses
     changers = in_running_order(
       changers_of(uses, declarations.producers.get(file), runs_before),
       runs_before,

@@ -11,6 +11,7 @@ fn needs_of(events: Str, extra: Str = "") -> Needs {
   find(
     trace.parse(parsed, lines_of(events)),
     parsed.declarations,
+    settled,
     (x, y) => settled.puts_before(x, y),
   )
 }

@@ -8,7 +8,7 @@ import ./declarations { Edge, StepId }
 import ./draft { Addition, Draft }
 import ./guarantees { Guarantees }
 import ./needs { Input, Needs, Ordering }
-import ./order
+import ./order { Order }
 import ./trace { Trace }
 import ./usage
 import ./wishes
@@ -41,7 +41,7 @@ pub fn propose(trace: Trace, needed: Needs, races: [Ordering], declared: Guarant
 
   var planner = Planner {
     trace,
-    agendas: agendas_of(trace, races, empty),
+    agendas: agendas_of(trace, races, declared.order, empty),
     draft: empty,
     ordered_after: List.filled(step_count, BitSet.new()),
     rebuilt_by: List.filled(step_count, BitSet.new()),
@@ -78,13 +78,13 @@ fn wishes_of(needed: Needs, races: [Ordering], declared: Guarantees) -> List<Edg
 
 // The needs are worked out again for the serial run. If it had to swap two steps that change a
 // file, that changes which steps are next to each other there.
-fn agendas_of(trace: Trace, races: [Ordering], empty: Draft) -> List<Agenda> {
+fn agendas_of(trace: Trace, races: [Ordering], chains: Order, empty: Draft) -> List<Agenda> {
   var agendas = List.filled(trace.spans.size, Agenda {})
   for edge in empty.original.rebuild_edges() { agendas[edge.then].feeders.push(edge.first) }
   for edge in empty.original.waits { agendas[edge.then].awaited.push(edge.first) }
 
   Needs { orderings, inputs, .. } =
-    needs.find(trace, empty.original, (a, b) => empty.positions[a] < empty.positions[b])
+    needs.find(trace, empty.original, chains, (a, b) => empty.positions[a] < empty.positions[b])
   for ordering in take orderings { agendas[ordering.then.step].orderings.push(ordering) }
   for input in take inputs {
     if not input.is_failed_lookup() { agendas[input.reader].inputs.push(input) }

@@ -4,6 +4,7 @@ import ./declarations { StepId }
 import ./file_tree { FileTree }
 import ./naming { Action, Event, NameChange }
 import ./paths
+import ./removals { Removal, Removals }
 import ./usage { LookKind, Span, Use, Uses }
 import ./words { BadLine, quote }
 
@@ -15,6 +16,7 @@ pub data ListedFolder { listings: List<Listing>, changes: List<NameChange> }
 pub data Trace {
   files: Map<Text, Uses>,
   listed_folders: Map<Text, ListedFolder>,  // only those in which a name changes
+  removals: Removals,
   tree: FileTree,
   spans: List<Span?>,  // by step, and none for a step that didn't run
   private_file_count: Int,
@@ -29,6 +31,7 @@ type Recorder {
   files: Map<Text, Uses> = Map(),
   tree: FileTree = FileTree.new(),
   name_events: List<Event> = [],
+  removals: Removals = Removals.new(),
 }
 
 pub fn parse(build: Build, lines: [Text]) -> Trace {
@@ -112,6 +115,7 @@ fn Recorder.write(edit self, step: StepId, file: Str, line: Int) {
 // Returns the path and all that's known to be below it.
 fn Recorder.remove(edit self, step: StepId, path: Str, line: Int) -> List<Text> {
   if not @tree.has(path) { @note(step, :shows, path, line) }
+  @removals.add(path, Removal { step, line })
   removed = @tree.remove(path)
   for entry in removed { @note(step, :removes, entry, line) }
   removed
@@ -163,6 +167,7 @@ fn Recorder.finish(take self) -> Trace {
   Trace {
     files,
     listed_folders,
+    removals: @removals,
     tree: @tree,
     spans: @spans,
     private_file_count: private_files.size,

@@ -53,6 +53,17 @@ pub fn Use.record_change(edit self, leaves_file: Bool, line: Int) {
   }
 }
 
+// Has the effect that a deletion on this line would have had, though later lines are already in.
+pub fn Use.insert_deletion(edit self, line: Int) {
+  if @look is some(look) and (look.kind is not :read or look.line > line) { @look = none }
+  span = @change?.span else Span { first_line: line, last_line: line }
+  @change = Change {
+    span: Span { first_line: min(span.first_line, line), last_line: max(span.last_line, line) },
+    has_written: @has_written(),
+    leaves_file: @leaves_file() and line <= span.last_line,
+  }
+}
+
 pub fn Use.has_read(self) -> Bool { @look?.kind == :read }
 pub fn Use.has_written(self) -> Bool { @change?.has_written == true }
 pub fn Use.leaves_file(self) -> Bool { @change?.leaves_file == true }
