@@ -35,11 +35,11 @@ pub fn run(declaration_lines: [Text], trace_lines: [Text]) -> Audit {
     declared.order,
     (a, b) => declared.order.puts_before(a, b),
   )
-  listing_races = races.find(traced, needed, declared.order)
+  folder_races = races.find(traced, needed, declared.order)
 
   // The planner isn't trusted to say what it fixed. Each problem is judged again with the
   // additions.
-  proposed = proposal.propose(traced, needed, listing_races, declared)
+  proposed = proposal.propose(traced, needed, folder_races, declared)
   amended = Guarantees.new(parsed.steps.size, proposed.amended) catch _ {
     panic("a draft has no cycle")
   }
@@ -49,7 +49,7 @@ pub fn run(declaration_lines: [Text], trace_lines: [Text]) -> Audit {
   found.append(input_findings(parsed, needed, declared, amended))
   mark_unsettled(edit found, files_with_problems(traced, amended))
   found.append(extra_outputs(parsed, traced, found))
-  found.append(ordering_findings(parsed, listing_races, declared, amended))
+  found.append(ordering_findings(parsed, folder_races, declared, amended))
   found.append(unused_declarations(parsed, traced))
   found.sort_by(finding => (Int(finding.kind.group), finding.lines[finding.lines.size - 1]))
 

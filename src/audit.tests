@@ -201,3 +201,20 @@ test "a removal that only a cycle could put first is left for a person" {
   expect audit.findings.filter(finding => finding.needs_manual_fix()).map(finding => finding.file)
     == ["/w/d/x"]
 }
+
+test "a subfolder with no file to show for it races with the removal of a folder above it" {
+  expect worded("a rename d/p e; b delete d; c write d/p/x", "extend c; after a b")
+    == ["shared-write: a and b both change d/p, and nothing puts a before b [1, 2]"]
+  expect found(
+    :ordering,
+    "a delete d; b write t/x; b delete t/x; b rename t {each("d", "d/p")}",
+  ).size == 1
+  expect found(:ordering, "a delete d; b write d/p/t; b delete d/p").is_empty()
+}
+
+test "a subfolder gets no finding of its own if a file in it orders the steps" {
+  expect found(:ordering, "a delete d/p; b write d/p/x; c delete d")
+    == ["shared-write b d/p/x [1, 2]", "shared-write c d/p/x [2, 3]"]
+  expect found(:ordering, "a delete d; b write d/p/x; c delete d/p")
+    == ["shared-write b d/p/x [1, 2]", "shared-write c d/p/x [2, 3]"]
+}

@@ -90,7 +90,7 @@ fn agendas_of(trace: Trace, races: [Ordering], chains: Order, empty: Draft) -> L
     if not input.is_failed_lookup() { agendas[input.reader].inputs.push(input) }
   }
 
-  // Either order settles what a listing sees, so a race that wasn't granted is turned round.
+  // Either order settles a race in a folder, so one that wasn't granted is turned round.
   for race in races {
     is_granted = empty.positions[race.first.step] < empty.positions[race.then.step]
     ordering = if is_granted {

@@ -15,8 +15,8 @@ fn additions_for(events: Str, extra: Str = "") -> List<Text> {
     declared.order,
     (x, y) => declared.order.puts_before(x, y),
   )
-  listing_races = races.find(traced, needed, declared.order)
-  propose(traced, needed, listing_races, declared).additions
+  folder_races = races.find(traced, needed, declared.order)
+  propose(traced, needed, folder_races, declared).additions
     .map(addition => match addition.declaration {
       :input(step, file) => "{names[step]} in {parsed.show_file(file)}"
       :output(step, file) => "{names[step]} out {parsed.show_file(file)}"

@@ -1,11 +1,11 @@
-// Works out the orderings that listings call for. A chain either way round settles which names a
-// listing sees, so unlike `needs`, this only looks at steps that the declarations leave unordered.
+// Works out the orderings that listings and subfolders call for. A chain either way round settles
+// those, so unlike `needs`, this only looks at steps that the declarations leave unordered.
 import ./declarations { Edge, StepId }
 import ./naming { NameChange }
 import ./needs { Needs, Ordering, Party, Reason }
 import ./order { Order }
 import ./paths
-import ./trace { ListedFolder, Listing, Trace }
+import ./trace { Listing, Trace }
 
 // Two steps in either order, with the lower id first.
 type Pair = (StepId, StepId)
@@ -13,7 +13,8 @@ type Pair = (StepId, StepId)
 fn pair_of(edge: Edge) -> Pair { (min(edge.first, edge.then), max(edge.first, edge.then)) }
 
 pub fn find(trace: Trace, needed: Needs, declared: Order) -> List<Ordering> {
-  var covered = covered_pairs(trace, needed, declared), races = List<Ordering>()
+  reported = reported_pairs(needed, declared)
+  var covered = covered_pairs(trace, reported), races = List<Ordering>()
   for folder, listed in trace.listed_folders {
     edit pairs = covered.get_or_insert(folder, Set())
     for change in deciding_changes(listed.changes) {
@@ -26,35 +27,35 @@ pub fn find(trace: Trace, needed: Needs, declared: Order) -> List<Ordering> {
   }
 
   // These come last, since two steps that already have a finding are ordered by its fix.
-  var raced = Set.of(races.map(race => pair_of(race.edge())))
-  for folder, listed in trace.listed_folders {
-    for race in subfolder_races(trace, listed, declared) {
-      pair = pair_of(race.edge())
-      if not covered[folder].has(pair) and raced.add(pair) { races.push(race) }
-    }
+  var raced = Set.of(reported.map(((_, pair)) => pair) + races.map(race => pair_of(race.edge())))
+  for race in subfolder_races(trace, declared) {
+    if raced.add(pair_of(race.edge())) { races.push(race) }
   }
 
   races
 }
 
-// For each listed folder, the pairs of steps that are in a finding about a file within it.
-fn covered_pairs(trace: Trace, needed: Needs, declared: Order) -> Map<Text, Set<Pair>> {
+// The file and the two steps of each finding that `needs` calls for.
+fn reported_pairs(needed: Needs, declared: Order) -> List<(Str, Pair)> {
   var reported = needed.lost.map(lost => {
-    (lost.file[..], Edge { first: lost.remover.step, then: lost.reader.step })
+    (lost.file[..], pair_of(Edge { first: lost.remover.step, then: lost.reader.step }))
   })
 
   for ordering in needed.orderings {
     if declared.leaves_unordered(ordering.first.step, ordering.then.step) {
-      reported.push((ordering.file[..], ordering.edge()))
+      reported.push((ordering.file[..], pair_of(ordering.edge())))
     }
   }
 
+  reported
+}
+
+// For each listed folder, the pairs of steps that are in a finding about a file within it.
+fn covered_pairs(trace: Trace, reported: [(Str, Pair)]) -> Map<Text, Set<Pair>> {
   var covered = Map<Text, Set<Pair>>()
-  for (file, edge) in reported {
+  for (file, pair) in reported {
     for folder in paths.with_folders_above(file) {
-      if trace.listed_folders.has(folder) {
-        covered.get_or_insert(folder, Set()).add(pair_of(edge))
-      }
+      if trace.listed_folders.has(folder) { covered.get_or_insert(folder, Set()).add(pair) }
     }
   }
 
@@ -87,37 +88,46 @@ table reason_for(is_made: Bool, is_before_listing: Bool) -> Reason {
   false | false => :late_removed_name
 }
 
-// If one step removes a subfolder and another makes it, their order decides what a later listing
-// sees.
-fn subfolder_races(trace: Trace, listed: ListedFolder, declared: Order) -> List<Ordering> {
+// A folder may hold files that the trace never shows, so one that's made or removed races with the
+// removal of a folder above it. Where a file that counts is at stake, `needs` orders them already.
+fn subfolder_races(trace: Trace, declared: Order) -> List<Ordering> {
+  changed = changed_paths(trace)
   var races = List<Ordering>()
-  for name, changes in listed.changes.group_by(change => change.name) {
-    // `needs` already orders the steps that change a file.
-    if changes.all(change => trace.use_of(name, change.step)?.change is not none) { continue }
-    for index, then in changes {
-      for first in changes[..index] {
-        if first.is_made == then.is_made or not declared.leaves_unordered(first.step, then.step) {
-          continue
-        }
+  for change in trace.name_changes {
+    if changed.has((change.step, change.name)) { continue }
 
-        if listed.listings.all(listing => {
-          declared.puts_before(listing.step, first.step)
-            or declared.puts_before(listing.step, then.step)
-        }) {
-          continue
-        }
+    // Two removals of one folder leave it gone either way.
+    folder = if change.is_made { change.name[..] } else { paths.parent(change.name) }
+    for removal in trace.removals.of(folder) {
+      if not declared.leaves_unordered(change.step, removal.step) { continue }
+      if not change.is_made and changed.has((removal.step, change.name)) { continue }
 
-        races.push(Ordering {
-          reason: :shared_write,
-          file: name,
-          first: party_of(first),
-          then: party_of(then),
-        })
+      changer = party_of(change)
+      remover = Party { step: removal.step, lines: [removal.line] }
+      (first, then) = if change.line < removal.line {
+        (changer, remover)
+      } else {
+        (remover, changer)
       }
+
+      races.push(Ordering { reason: :shared_write, file: change.name, first, then })
     }
   }
 
   races
+}
+
+// Each step with the files that it changes, and with the folders above them.
+fn changed_paths(trace: Trace) -> Set<(StepId, Text)> {
+  var changed = Set<(StepId, Text)>()
+  for file, uses in trace.files {
+    for step, use in uses {
+      if use.change is none { continue }
+      for path in paths.with_folders_above(file) { changed.add((step, path)) }
+    }
+  }
+
+  changed
 }
 
 fn party_of(change: NameChange) -> Party { Party { step: change.step, lines: [change.line] } }

@@ -16,6 +16,7 @@ pub data ListedFolder { listings: List<Listing>, changes: List<NameChange> }
 pub data Trace {
   files: Map<Text, Uses>,
   listed_folders: Map<Text, ListedFolder>,  // only those in which a name changes
+  name_changes: List<NameChange>,
   removals: Removals,
   tree: FileTree,
   spans: List<Span?>,  // by step, and none for a step that didn't run
@@ -167,6 +168,7 @@ fn Recorder.finish(take self) -> Trace {
   Trace {
     files,
     listed_folders,
+    name_changes: changes,
     removals: @removals,
     tree: @tree,
     spans: @spans,
