@@ -375,3 +375,61 @@ test "ignored files, private files and other folders don't race with a removal" 
       }
   })
 }
+
+test "a listing counts though another step removed the folder earlier" with scenarios {
+  with_tool(() => {
+    declarations = """
+      root /w
+      step clean
+      step docs
+        after clean
+        out dist/notes.txt
+      step pack
+        after clean
+        in dist
+        out app.tar
+      """
+    trace = """
+      clean read dist
+      clean delete dist
+      docs write dist/notes.txt
+      pack read dist
+      pack write app.tar
+      """
+    expect run_audit(declarations, trace) == CommandResult {
+      exit_code: 1,
+      stdout: """
+        Steps that work by luck (1)
+          missing-order: pack lists dist, where docs makes dist/notes.txt, and nothing puts docs before pack
+            trace line 3: docs write dist/notes.txt
+            trace line 4: pack read dist
+
+        Proposed additions (1)
+          extend pack
+            after docs  # trace lines 3, 4
+
+        1 problem in 3 traced steps, with 0 to fix by hand. Discounted 0 private temporary files.
+
+        """,
+    }
+  })
+}
+
+test "a folder has to be listed before another step removes it" with scenarios {
+  with_tool(() => {
+    declarations = """
+      root /w
+      step docs
+        out stage/n.txt
+      step pack
+        after docs
+        in stage
+        out index.txt
+      step tidy
+        after docs
+      """
+    trace = "docs write stage/n.txt\npack read stage\npack write index.txt\ntidy delete stage\n"
+    expect run_audit(declarations, trace, "--format additions")
+      == CommandResult { exit_code: 1, stdout: "\nextend tidy\n  after pack  # trace lines 2, 4\n" }
+  })
+}
