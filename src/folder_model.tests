@@ -214,14 +214,27 @@ fn World.is_scratch_removal(self, change: Change) -> Bool {
   not change.is_made and beginner == change.step and not is_shown
 }
 
-// The folders whose listings count, which are those that the build doesn't remove.
-fn World.lasting_folders(self) -> List<Text> {
+// A listing counts unless its step goes on to remove that folder, as `rm -r` does.
+fn World.listings(self, folder: Str) -> List<Listing> {
   changes = @apparent_changes()
-  folders
-    .map(folder => "{folder}")
-    .filter(folder => not changes.any(change => change.name == folder and not change.is_made))
+  var listings = List<Listing>()
+  for index, event in @events {
+    if event.verb != "read" or event.path != folder { continue }
+    listing = Listing { step: event.step, line: index + 1 }
+    is_emptying = changes.any(change => {
+      change.step == listing.step
+        and change.line > listing.line
+        and change.name == folder
+        and not change.is_made
+    })
+
+    if not is_emptying { listings.push(listing) }
+  }
+
+  listings
 }
 
+data Listing { step: Int, line: Int }
 data Sighting { line: Int, name: Text }
 
 // With no problem reported, each listing sees the same names in every run. The exceptions are
@@ -231,7 +244,7 @@ fn check_no_harm(world: World) {
   if world.run_audit().has_problems() { return }
 
   apparent = world.apparent_changes()
-  lasting = world.lasting_folders()
+  listings = folders.flat_map(folder => world.listings(folder))
   var outcomes = List<List<Sighting>>()
   var beyond_limit =
     Set.of(apparent.filter(one => world.is_scratch_removal(one)).map(one => one.name))
@@ -247,7 +260,7 @@ fn check_no_harm(world: World) {
         }
 
         disk.apply(event, index + 1)
-        if event.verb != "read" or not lasting.has(event.path) { continue }
+        if not listings.has(Listing { step, line: index + 1 }) { continue }
         for name in disk.paths {
           if folder_of(name) != event.path or is_discounted(name) { continue }
           seen.push(Sighting { line: index + 1, name })
@@ -316,11 +329,19 @@ fn check_removals(world: World) {
 
 // The finding that the two steps call for if they're unordered, such as "missing-order 1 0 [2, 5]".
 fn World.race(self, folder: Str, lister: Int, changer: Int) -> Text? {
-  listing = 1 + (try @events.find(Event { step: lister, verb: "read", path: folder }))
-  changes = @apparent_changes()
+  listing = (try @listings(folder).first_where(one => one.step == lister)).line
+  var changes = @apparent_changes()
     .filter(change => { change.step == changer and folder_of(change.name) == folder })
     .filter(change => not @is_scratch_removal(change))
-  change = changes.first_where(one => one.is_made) else try changes.first()
+  for index, event in @events {
+    if event.step == changer
+        and event.verb is "delete" | "rename"
+        and is_within(folder, event.path) {
+      changes.push(Change { step: changer, line: index + 1, name: folder, is_made: false })
+    }
+  }
+
+  change = changes.first_where(one => one.is_made) else try changes.min_by(one => one.line)
   lines = [listing, change.line].sorted()
   if change.is_made or change.line < listing { return "missing-order {changer} {lister} {lines}" }
   "clobbered-read {lister} {changer} {lines}"
@@ -329,7 +350,6 @@ fn World.race(self, folder: Str, lister: Int, changer: Int) -> Text? {
 fn check_findings(world: World) {
   found = world.run_audit().findings
   runs = world.allowed_runs()
-  lasting = world.lasting_folders()
   for folder in folders {
     for a in 0..step_count {
       for b in 0..a {
@@ -347,7 +367,7 @@ fn check_findings(world: World) {
 
         races =
           [(a, b), (b, a)].filter_map(((lister, changer)) => world.race(folder, lister, changer))
-        if are_ordered(runs, a, b) or is_covered or races.is_empty() or not lasting.has(folder) {
+        if are_ordered(runs, a, b) or is_covered or races.is_empty() {
           expect reported.is_empty()
         } else {
           expect reported.size == 1 and races.has(reported[0])
