@@ -218,3 +218,17 @@ test "a subfolder gets no finding of its own if a file in it orders the steps" {
   expect found(:ordering, "a delete d; b write d/p/x; c delete d/p")
     == ["shared-write b d/p/x [1, 2]", "shared-write c d/p/x [2, 3]"]
 }
+
+test "a listing races with the removal of its folder, even if no name in it is known" {
+  events = "a delete {each("d", "d/p")}; b write d/p/x; c read d/p"
+  expect worded(events, "extend b; after a c")
+    == ["missing-order: c lists d/p, which a removes, and nothing puts a before c [1, 3]"]
+  expect worded("a write d/t; a delete d/t; b read d; c delete d")
+    == ["clobbered-read: b lists d, which c removes, and nothing puts b before c [3, 4]"]
+  expect worded("a write d/x; b read d; c delete d", "extend b; after a; extend c; after a")
+    == ["clobbered-read: b lists d, where c removes d/x, and nothing puts b before c [2, 3]"]
+}
+
+test "listing a folder that the build removes still needs no `in`" {
+  expect found(:stale, "a delete d; b write d/x; c read d").is_empty()
+}

@@ -2,7 +2,6 @@
 import ./build { Build }
 import ./declarations { StepId }
 import ./needs { Input, LostRead, Ordering }
-import ./paths
 import ./usage { Change, Span }
 
 // In the order that a report lists them.
@@ -49,20 +48,24 @@ pub fn unordered(build: Build, ordering: Ordering) -> Finding {
   first = build.show_step(ordering.first.step)
   then = build.show_step(ordering.then.step)
   file = build.show_file(ordering.file)
-  folder = build.show_file(paths.parent(ordering.file))
   (kind, situation): (Kind, Text) = match ordering.reason {
     :handoff => (:missing_order, "{then} uses {file}, which {first} writes")
     :early_handoff => (:missing_order, "{then} tried {file} before {first} wrote it")
     :removal => (:missing_order, "{then} looks for {file}, which {first} removes")
     :overwrite => (:clobbered_read, "{then} replaces or removes {file}, which {first} uses")
     :shared_write | :shared_scratch => (:shared_write, "{first} and {then} both change {file}")
-    :new_name | :late_new_name =>
-      (:missing_order, "{then} lists {folder}, where {first} makes {file}")
-    :removed_name => (:missing_order, "{then} lists {folder}, where {first} removes {file}")
-    :late_removed_name => (:clobbered_read, "{first} lists {folder}, where {then} removes {file}")
+    :new_name | :late_new_name => (:missing_order, listing(build, ordering, then, "{first} makes"))
+    :removed_name => (:missing_order, listing(build, ordering, then, "{first} removes"))
+    :late_removed_name => (:clobbered_read, listing(build, ordering, first, "{then} removes"))
   }
 
   of_ordering(kind, ordering, "{situation}, and nothing puts {first} before {then}")
+}
+
+fn listing(build: Build, ordering: Ordering, lister: Str, change: Str) -> Text {
+  folder = build.show_file(ordering.file)
+  name = ordering.name else return "{lister} lists {folder}, which {change}"
+  "{lister} lists {folder}, where {change} {build.show_file(name)}"
 }
 
 pub fn reversed(build: Build, ordering: Ordering) -> Finding {
@@ -76,7 +79,7 @@ pub fn reversed(build: Build, ordering: Ordering) -> Finding {
 fn of_ordering(kind: Kind, ordering: Ordering, message: Str) -> Finding {
   Finding {
     kind,
-    file: if ordering.reason.is_listing() { paths.parent(ordering.file) } else { ordering.file },
+    file: ordering.file,
     step: ordering.then.step,
     other_step: ordering.first.step,
     message,

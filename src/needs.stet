@@ -17,17 +17,19 @@ pub type Reason =
   | overwrite  // `then` replaces or removes what `first` uses
   | removal  // `then` finds nothing because `first` removed it
   | shared_write  // both change the file
-  | new_name  // `then` lists the folder in which `first` makes the file
+  | new_name  // `then` lists the folder, in which `first` makes a name
   | late_new_name  // the same, but in the trace the listing came first
-  | removed_name  // `then` lists the folder from which `first` removes the file
-  | late_removed_name  // `first` lists the folder from which `then` removes the file
+  | removed_name  // `then` lists the folder, from which `first` removes a name
+  | late_removed_name  // `first` lists the folder, from which `then` removes a name
   | shared_scratch  // both change the file, but nobody depends on which goes first
 
 pub fn Reason.is_listing(self) -> Bool {
   self is :new_name | :late_new_name | :removed_name | :late_removed_name
 }
 
-pub data Ordering { reason: Reason, file: Text, first: Party, then: Party }
+// For a listing, `file` is the folder, and `name` is what comes or goes. That's none if it all
+// goes.
+pub data Ordering { reason: Reason, file: Text, name: Text? = none, first: Party, then: Party }
 
 // A change to the file has to rebuild the reader. It has no writer if the build doesn't make it.
 pub data Input { file: Text, reader: StepId, look: Look, writer: Party? }

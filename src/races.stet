@@ -20,7 +20,7 @@ pub fn find(trace: Trace, needed: Needs, declared: Order) -> List<Ordering> {
     for change in deciding_changes(listed.changes) {
       for listing in listed.listings {
         if not declared.leaves_unordered(change.step, listing.step) { continue }
-        race = race_between(change, listing)
+        race = race_between(folder, change, listing)
         if pairs.add(pair_of(race.edge())) { races.push(race) }
       }
     }
@@ -73,12 +73,13 @@ fn deciding_changes(changes: [NameChange]) -> List<NameChange> {
   deciding
 }
 
-fn race_between(change: NameChange, listing: Listing) -> Ordering {
+fn race_between(folder: Str, change: NameChange, listing: Listing) -> Ordering {
   changer = party_of(change)
   lister = Party { step: listing.step, lines: [listing.line] }
   reason = reason_for(change.is_made, change.line < listing.line)
   (first, then) = if reason is :late_removed_name { (lister, changer) } else { (changer, lister) }
-  Ordering { reason, file: change.name, first, then }
+  name: Text? = if change.name == folder { none } else { change.name }
+  Ordering { reason, file: folder, name, first, then }
 }
 
 table reason_for(is_made: Bool, is_before_listing: Bool) -> Reason {

@@ -11,6 +11,7 @@ import ./words { BadLine, quote }
 pub data Listing { step: StepId, line: Int }
 
 // Each step's first listing of a folder, and the changes to the names in it, in the trace's order.
+// A removal of the whole folder is a change that has the folder's own name.
 pub data ListedFolder { listings: List<Listing>, changes: List<NameChange> }
 
 pub data Trace {
@@ -176,25 +177,24 @@ fn Recorder.finish(take self) -> Trace {
   }
 }
 
-// This leaves out a folder that the build removes, as `listings` does.
 fn Recorder.group_by_listed_folder(self, changes: [NameChange]) -> Map<Text, ListedFolder> {
+  by_folder = changes.group_by(change => "{paths.parent(change.name)}")
   var folders = Map<Text, ListedFolder>()
-  for change in changes {
-    folder = paths.parent(change.name)
-    uses = @files.get(folder) else continue
-    edit listed = folders.get_or_insert_by(folder, () => {
-      found = uses.filter_map((step, use) => Listing { step, line: try use.first_read })
-      ListedFolder { listings: found.sorted_by(listing => listing.line), changes: [] }
-    })
+  for folder, uses in @files {
+    if not by_folder.has(folder) and not @tree.is_folder(folder) { continue }
+    found = uses.filter_map((step, use) => Listing { step, line: try use.first_read })
+    if found.is_empty() { continue }
 
-    listed.changes.push(change)
+    var listed = ListedFolder { listings: found.sorted_by(listing => listing.line), changes: [] }
+    if by_folder.get(folder) is some(inside) { listed.changes.extend(inside) }
+    for Removal { step, line } in @removals.of(folder) {
+      listed.changes.push(NameChange { step, line, name: folder, is_made: false })
+    }
+
+    listed.changes.sort_by(change => change.line)
+    if not listed.changes.is_empty() { folders[folder] = listed }
   }
 
-  for event in @name_events {
-    if event.action is :removes { _ = folders.swap_remove(event.path) }
-  }
-
-  folders.retain((_, listed) => not listed.listings.is_empty())
   folders
 }
 

@@ -119,15 +119,23 @@ test "discounted files change no names, and nor do the folders that only they pa
     == ["b removes /w/f/p @3"]
 }
 
-test "each step's first listing is kept, unless the build removes the folder" {
+test "each step's first listing is kept, unless it goes on to remove the folder" {
   listed = trace_of("b found /w/f; a write f; a read f; b read /w/f; a read f; a write f/x")
   expect listed.listed_folders["/w/f"].listings
     == [Listing { step: 0, line: 3 }, Listing { step: 1, line: 4 }]
   expect trace_of("a found f; a write f/x").listed_folders.is_empty()
-  expect changes_in(
-    "/w/f",
-    each("a delete f; a write f/x", "a write f/x; a rename /w/f g; a write f/y"),
-  ).is_empty()
+
+  remove = each("delete f/p", "rename f/p g", "delete f")
+  text = "a read f/p; b read /w/f/p; a {remove}; a write f/p/x; a read f/p"
+  expect trace_of(text).listed_folders["/w/f/p"].listings
+    == [Listing { step: 1, line: 2 }, Listing { step: 0, line: 5 }]
+}
+
+test "removing a folder, or one above it, changes the names in it" {
+  expect changes_in("/w/f/p", "a delete {each("f/p", "f")}; a write f/p/x")
+    == ["a removes /w/f/p @1", "a makes /w/f/p/x @2"]
+  expect changes_in("/w/f", "a found f/x; a rename /w/f g; a write f/y")
+    == ["a removes /w/f/x @2", "a removes /w/f @2", "a makes /w/f/y @3"]
 }
 
 test "a look shows a folder to be there, even after a private file has passed through it" {

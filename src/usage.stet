@@ -24,7 +24,8 @@ pub data Change {
 }
 
 // `look` is the step's strongest look at contents that weren't its own.
-// `first_read` is the line of its first read of any contents, which for a folder is a listing.
+// `first_read` is the line of its first read of any contents that it didn't go on to remove, which
+// for a folder is a listing.
 pub type Use {
   pub readonly look: Look? = none,
   pub readonly change: Change? = none,
@@ -46,6 +47,7 @@ pub fn Use.record_look(edit self, kind: LookKind, line: Int) {
 pub fn Use.record_change(edit self, leaves_file: Bool, line: Int) {
   // Checking whether a file is there before replacing it doesn't make it an input.
   if not @has_read() { @look = none }
+  if not leaves_file { @first_read = none }
   @change = Change {
     span: extend_span(@change?.span, line),
     has_written: leaves_file or @has_written(),
