@@ -144,3 +144,8 @@ test "a look shows a folder to be there, even after a private file has passed th
   expect changes_in("/w/f", "a write f/p/t; b read /w/f/p/old; a delete f/p")
     == ["a removes /w/f/p @3"]
 }
+
+test "a subfolder goes with its folder, even if only a removal had shown it" {
+  expect changes_in("/w/f", "a delete f/p/old; a delete f; a write f/p/x")
+    == ["a removes /w/f @2", "a makes /w/f/p @3"]
+}
