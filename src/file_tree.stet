@@ -9,7 +9,7 @@ pub fn FileTree.new() -> FileTree { FileTree {} }
 pub fn FileTree.is_folder(self, path: Str) -> Bool { @entries.has(path) }
 
 pub fn FileTree.has(self, path: Str) -> Bool {
-  @entries.get(paths.parent(path)) is some(siblings) and siblings.has(path)
+  path == "/" or (@entries.get(paths.parent(path)) is some(siblings) and siblings.has(path))
 }
 
 pub fn FileTree.add(edit self, path: Str) {

@@ -1,6 +1,7 @@
 // Works out which names each step makes and removes in each folder. That has to wait until the
 // whole trace has been read, since only then is it known which files are private.
 import ./declarations { StepId }
+import ./file_tree { FileTree }
 import ./paths
 
 // `shows` is for a line that shows a path to be there, without writing it.
@@ -14,15 +15,14 @@ pub data NameChange { step: StepId, line: Int, name: Text, is_made: Bool }
 // Returns the changes in the order of the trace. Writing a discounted file neither makes nor shows
 // the folders on its way, which leaves them to be made by the first write that counts.
 pub fn find_changes(events: [Event], is_discounted: fn(Str) -> Bool) -> List<NameChange> {
-  var shown = Set<Text>(), changes = List<NameChange>()
-  shown.add("/")
+  var shown = FileTree.new(), changes = List<NameChange>()
 
   // The paths that a step began for discounted files alone. It can remove those unnoticed.
   var scratch = Map<Text, StepId>()
   for event in events {
     Event { step, line, action, path } = event
     if action is :removes {
-      _ = shown.swap_remove(path)
+      _ = shown.remove(path)
       if scratch.swap_remove(path) == step or is_discounted(path) { continue }
       changes.push(NameChange { step, line, name: path, is_made: false })
       continue
@@ -41,10 +41,12 @@ pub fn find_changes(events: [Event], is_discounted: fn(Str) -> Bool) -> List<Nam
     ends_scratch = action is :writes or not scratch.has(path)
     for name in names {
       if ends_scratch { _ = scratch.swap_remove(name) }
-      if shown.add(name) and action is :writes {
+      if action is :writes and not shown.has(name) {
         changes.push(NameChange { step, line, name, is_made: true })
       }
     }
+
+    shown.add(path)
   }
 
   changes
