@@ -146,6 +146,9 @@ fn World.run_audit(self) -> Audit {
   var lines: List<Text> = ["root /w", "ignore d/ignored"]
   for step in 0..step_count { lines.push("step {step}") }
   lines.push("step idle")
+
+  // It looks like a file if a folder with nothing shown in it is renamed to it.
+  lines.push("in /w/d/t")
   for file in files { lines.push("in {file}") }
   for said in @said {
     lines.push("extend {said.step}")
