@@ -232,3 +232,14 @@ test "a listing races with the removal of its folder, even if no name in it is k
 test "listing a folder that the build removes still needs no `in`" {
   expect found(:stale, "a delete d; b write d/x; c read d").is_empty()
 }
+
+test "two steps that remove one folder need an order, unless it's one's scratch folder" {
+  expect found(:ordering, "a rename d e; b delete d; c write d/x", "extend c; after a b")
+    == ["shared-write b d [1, 2]"]
+  expect found(
+    :ordering,
+    "a delete d; b write d/x; b delete d/x; c delete d",
+    "extend b; out d/x; after a c",
+  ) == ["shared-write c d [1, 4]"]
+  expect found(:ordering, "a delete d; b write d/t; b rename d/t x; b delete d").is_empty()
+}

@@ -89,29 +89,32 @@ table reason_for(is_made: Bool, is_before_listing: Bool) -> Reason {
   false | false => :late_removed_name
 }
 
-// A folder may hold files that the trace never shows, so one that's made or removed races with the
-// removal of a folder above it. Where a file that counts is at stake, `needs` orders them already.
+// A folder may hold files that the trace never shows, so making or removing one races with another
+// removal of it, or of a folder above it. If a file in it is at stake, `needs` orders them already.
 fn subfolder_races(trace: Trace, declared: Order) -> List<Ordering> {
   changed = changed_paths(trace)
+  removed = trace.name_changes.filter(change => not change.is_made).group_by(change => change.name)
   var races = List<Ordering>()
   for change in trace.name_changes {
     if changed.has((change.step, change.name)) { continue }
+    for folder in paths.with_folders_above(change.name) {
+      for removal in removed.get(folder) else continue {
+        if not declared.leaves_unordered(change.step, removal.step) { continue }
+        if not change.is_made and changed.has((removal.step, change.name)) { continue }
 
-    // Two removals of one folder leave it gone either way.
-    folder = if change.is_made { change.name[..] } else { paths.parent(change.name) }
-    for removal in trace.removals.of(folder) {
-      if not declared.leaves_unordered(change.step, removal.step) { continue }
-      if not change.is_made and changed.has((removal.step, change.name)) { continue }
+        (first, then) = if change.line < removal.line {
+          (change, removal)
+        } else {
+          (removal, change)
+        }
 
-      changer = party_of(change)
-      remover = Party { step: removal.step, lines: [removal.line] }
-      (first, then) = if change.line < removal.line {
-        (changer, remover)
-      } else {
-        (remover, changer)
+        races.push(Ordering {
+          reason: :shared_write,
+          file: change.name,
+          first: party_of(first),
+          then: party_of(then),
+        })
       }
-
-      races.push(Ordering { reason: :shared_write, file: change.name, first, then })
     }
   }
 
