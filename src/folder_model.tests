@@ -332,6 +332,14 @@ fn check_removals(world: World) {
 
 // The finding that the two steps call for if they're unordered, such as "missing-order 1 0 [2, 5]".
 fn World.race(self, folder: Str, lister: Int, changer: Int) -> Text? {
+  // With nothing shown in it, a folder can't be told from a file.
+  is_known = @events.any(
+    event => event.path.starts_with("{folder}/")
+      or event.to.starts_with("{folder}/")
+      or event.to == folder
+  )
+  if not is_known { return none }
+
   listing = (try @listings(folder).first_where(one => one.step == lister)).line
   var changes = @apparent_changes()
     .filter(change => { change.step == changer and folder_of(change.name) == folder })
