@@ -243,3 +243,10 @@ test "two steps that remove one folder need an order, unless it's one's scratch 
   ) == ["shared-write c d [1, 4]"]
   expect found(:ordering, "a delete d; b write d/t; b rename d/t x; b delete d").is_empty()
 }
+
+// In its declared turn, z finds the file that b wrote, and could take it before c has read it.
+test "a removal can take a file whose own changes are declared against the trace" {
+  extra = "step z; after b; extend b; out d/x; after a; extend c; in d/x"
+  expect found(:ordering, "b write d/x; c read d/x; a delete d/x; z delete d", extra)
+    == ["clobbered-read z d/x [2, 4]"]
+}
