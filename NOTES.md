@@ -45,8 +45,9 @@ None.
   declaring it wouldn't help.
 - Renaming a folder carries along the files that the trace has shown so far, and that are still in
   it. A tracer has to list any others as renames of their own.
-- If a chain orders a folder's removal with a change to a file in it, but against the trace, the
-  removal is taken to delete that file in its declared turn. So the file's readers can be reported.
+- If a chain goes against the trace in ordering a file's changes, with each other or with the removal
+  of its folder, the removal is taken to delete the file in its declared turn. So the file's readers
+  can be reported.
 - Links are taken as fixed, so a trace that renames, replaces or deletes a declared link is refused.
   Leave a link that the build makes undeclared, and trace it as a `write`. Declare a link before any
   that's below it. A path may go through 40 links, as on Linux.

@@ -30,7 +30,11 @@ pub fn Removals.imply_deletions(self, file: Str, uses: Uses, chains: Order) -> U
   changes = uses.filter_map((step, use) => (step, try use.change?.span))
   if changes.is_empty() { return none }
 
-  loose = @of(paths.parent(file)).filter(removal => not removal.is_held(changes, chains))
+  var loose = @of(paths.parent(file))
+  if not loose.is_empty() and not is_reordered(changes, chains) {
+    loose.retain(removal => not removal.is_held(changes, chains))
+  }
+
   if loose.is_empty() { return none }
 
   var implied = copy uses
@@ -39,6 +43,17 @@ pub fn Removals.imply_deletions(self, file: Str, uses: Uses, chains: Order) -> U
   }
 
   implied
+}
+
+// Whether chains put a file's changes out of the trace's order. If so, the trace doesn't show what
+// a removal would find.
+fn is_reordered(changes: [(StepId, Span)], chains: Order) -> Bool {
+  steps = changes.sorted_by(((_, span)) => span.last_line).map(((step, _)) => step)
+  for i in 1..steps.size {
+    if chains.puts_before(steps[i], steps[i - 1]) { return true }
+  }
+
+  false
 }
 
 // Whether chains order the removal with each other step's changes to a file, as the trace has them.
