@@ -250,3 +250,12 @@ test "a removal can take a file whose own changes are declared against the trace
   expect found(:ordering, "b write d/x; c read d/x; a delete d/x; z delete d", extra)
     == ["clobbered-read z d/x [2, 4]"]
 }
+
+test "each of a folder's removals needs its order, however far it is from the file" {
+  events = "a delete d; b delete d; c write d/x"
+  expect found(:ordering, events, "extend b; after a; extend c; after b").is_empty()
+  expect found(:ordering, events, "extend c; after b")
+    == ["shared-write b d [1, 2]", "shared-write c d/x [1, 3]"]
+  expect found(:ordering, events, "extend b; after a; extend c; after a")
+    == ["shared-write c d/x [2, 3]"]
+}

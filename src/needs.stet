@@ -86,9 +86,10 @@ pub fn find(
   chains: Order,
   runs_before: fn(StepId, StepId) -> Bool,
 ) -> Needs {
+  removals = trace.removals.ordered_by(chains)
   var needs = Needs {}
   for file, traced_uses in trace.files {
-    implied = trace.removals.imply_deletions(file, traced_uses, chains)
+    implied = removals.imply_deletions(file, traced_uses)
     uses = implied else traced_uses
     changers = in_running_order(
       changers_of(uses, declarations.producers.get(file), runs_before),

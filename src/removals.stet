@@ -24,15 +24,40 @@ pub fn Removals.of(self, folder: Str) -> List<Removal> {
   found
 }
 
-// The file's uses as if each removal above it had deleted it, apart from those that `chains` keep
-// in their place. It's none if they all are.
-pub fn Removals.imply_deletions(self, file: Str, uses: Uses, chains: Order) -> Uses? {
-  changes = uses.filter_map((step, use) => (step, try use.change?.span))
+// The removals as some declarations order them. `chained` has each path whose removals are bound to
+// come in the trace's order.
+pub type OrderedRemovals { removals: read Removals, chains: read Order, chained: Set<Text> }
+
+pub fn Removals.ordered_by(self, chains: Order) -> OrderedRemovals {
+  var chained = Set<Text>()
+  for path, removals in @by_path {
+    steps = removals.map(removal => removal.step)
+    if all_in_turn(steps, (a, b) => a == b or chains.puts_before(a, b)) { chained.add(path) }
+  }
+
+  OrderedRemovals { removals: self, chains, chained }
+}
+
+// The file's uses as if each removal above it had deleted it, apart from those that chains hold in
+// their place. It's none if they all are.
+pub fn OrderedRemovals.imply_deletions(self, file: Str, uses: Uses) -> Uses? {
+  var changes = uses.filter_map((step, use) => (step, try use.change?.span))
   if changes.is_empty() { return none }
 
-  var loose = @of(paths.parent(file))
-  if not loose.is_empty() and not is_reordered(changes, chains) {
-    loose.retain(removal => not removal.is_held(changes, chains))
+  // If chains reorder the changes themselves, the trace doesn't show what a removal would find.
+  changes.sort_by(((_, span)) => span.last_line)
+  steps = changes.map(((step, _)) => step)
+  is_as_traced = all_in_turn(steps, (a, b) => not @chains.puts_before(b, a))
+
+  var loose = List<Removal>()
+  for folder in paths.with_folders_above(paths.parent(file)) {
+    removals = @removals.by_path.get(folder) else continue
+    if not is_as_traced {
+      loose.extend(removals)
+    } else if not @chained.has(folder)
+        or not nearest(removals, changes).all(removal => removal.is_held(changes, @chains)) {
+      loose.append(removals.filter(removal => not removal.is_held(changes, @chains)))
+    }
   }
 
   if loose.is_empty() { return none }
@@ -45,15 +70,23 @@ pub fn Removals.imply_deletions(self, file: Str, uses: Uses, chains: Order) -> U
   implied
 }
 
-// Whether chains put a file's changes out of the trace's order. If so, the trace doesn't show what
-// a removal would find.
-fn is_reordered(changes: [(StepId, Span)], chains: Order) -> Bool {
-  steps = changes.sorted_by(((_, span)) => span.last_line).map(((step, _)) => step)
+fn all_in_turn(steps: [StepId], follows: fn(StepId, StepId) -> Bool) -> Bool {
   for i in 1..steps.size {
-    if chains.puts_before(steps[i], steps[i - 1]) { return true }
+    if not follows(steps[i - 1], steps[i]) { return false }
   }
 
-  false
+  true
+}
+
+// The removals among a file's changes, and one on each side. In a chain, those hold all the others
+// in place, which saves checking each removal against each file.
+fn nearest(removals: [Removal], changes: [(StepId, Span)]) -> [Removal] {
+  start =
+    removals.partition_point(removal => changes.all(((_, span)) => removal.line < span.first_line))
+  end = removals.partition_point(
+    removal => changes.any(((_, span)) => removal.line <= span.last_line)
+  )
+  removals[max(start - 1, 0)..min(end + 1, removals.size)]
 }
 
 // Whether chains order the removal with each other step's changes to a file, as the trace has them.
