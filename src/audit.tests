@@ -177,7 +177,7 @@ test "removing a folder is as if each file that another step changes in it were 
 
 test "a step's own removal, and a removal that found nothing, race with no write" {
   expect found(:ordering, "a delete d; a write d/x").is_empty()
-  expect found(:ordering, "a missing d; b write d/x").all(one => not one.contains("shared-write"))
+  expect found(:ordering, "a missing d; b write d/x").is_empty()
 }
 
 test "a removal that a chain keeps in its place adds no finding" {

@@ -241,8 +241,8 @@ data Listing { step: Int, line: Int }
 data Sighting { line: Int, name: Text }
 
 // With no problem reported, each listing sees the same names in every run. The exceptions are
-// README.md's limits: a name that some run leaves to a step that didn't make it in the trace, one
-// that a step can't make because what it renames is gone, and what looks like a scratch folder.
+// README.md's limits: a name that some run leaves to a step that didn't make it in the trace, and
+// what looks like a scratch folder.
 fn check_no_harm(world: World) {
   if world.run_audit().has_problems() { return }
 
@@ -256,12 +256,6 @@ fn check_no_harm(world: World) {
     for step in run {
       for index, event in world.events {
         if event.step != step { continue }
-        if event.verb == "rename" and not disk.paths.has(event.path) {
-          beyond_limit.extend(
-            apparent.filter(one => one.line == index + 1 and one.is_made).map(one => one.name)
-          )
-        }
-
         disk.apply(event, index + 1)
         if not listings.has(Listing { step, line: index + 1 }) { continue }
         for name in disk.paths {
