@@ -1,7 +1,9 @@
 # Notes
 
 ## Open questions about the spec
-None.
+- **Should two steps that remove nested folders, or the same one, need an order if the trace shows
+  no file at stake?** They do, as a `shared-write` on the folder. Otherwise an old file that the trace
+  doesn't show would go with whichever ran first, against rule 9.
 
 ## Rules that must always hold
 1. I'm told of a missing ordering only when no chain of declarations already puts the writer before

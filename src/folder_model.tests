@@ -1,4 +1,4 @@
-// Audits small random builds that list, fill and empty folders, and checks the answers against a
+// Audits small random builds that list, fill and remove folders, and checks the answers against a
 // plain model of a disk. The model shares no code with the program.
 import random
 import ./audit { Audit }
