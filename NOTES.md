@@ -23,7 +23,9 @@
 ## Other rules that a user would notice
 - The build tool works like make: a step reruns if one of its declared inputs has changed by its
   turn, and a rerun changes all of its outputs.
-- A failed lookup of a file that no step makes is a warning, and gets no addition.
+- A failed lookup of a file that no step makes is a warning, and gets no addition, unless it needs an
+  order with a step that removes the file or its folder. If several removals would do, the first in
+  the trace is named.
 - Two steps that each list a folder and change it get one finding. The one that made a name first
   goes first. If neither makes one, it's the one that removed one first.
 - A step's reads of a file that it has already changed aren't inputs. Nor is checking whether a file
@@ -45,8 +47,6 @@
   steps. One about the listing of a subfolder doesn't.
 - An undeclared output that's only in a race with a listing is still a harmless omission, since
   declaring it wouldn't help.
-- Renaming a folder carries along the files that the trace has shown so far, and that are still in
-  it. A tracer has to list any others as renames of their own.
 - If a chain goes against the trace in ordering a file's changes, with each other or with the removal
   of its folder, the removal is taken to delete the file in its declared turn. So the file's readers
   can be reported.

@@ -259,3 +259,35 @@ test "each of a folder's removals needs its order, however far it is from the fi
   expect found(:ordering, events, "extend b; after a; extend c; after a")
     == ["shared-write c d/x [2, 3]"]
 }
+
+test "a step that finds a file missing needs the removal of its folder first" {
+  events = "a {each("delete d", "rename d e", "delete d/p")}; b missing d/p/x"
+  expect worded(events)
+    == ["missing-order: b looks for d/p/x, which a removes, and nothing puts a before b [1, 2]"]
+  expect not audit_of(events).findings.any(finding => finding.needs_manual_fix())
+  expect worded(events, each("extend b; after a", "extend a; after b")).is_empty()
+}
+
+test "a lookup needs no removal if the trace shows that there was no old file" {
+  expect found(:ordering, "b missing d/x; a delete d").is_empty()
+  expect found(:ordering, "c missing d/x; a delete d; b missing d/x").is_empty()
+  expect found(:ordering, "b delete d; b missing d/x").is_empty()
+  expect found(:ordering, "a delete d; b missing dx; b missing e/d/x").is_empty()
+}
+
+test "any one removal before a lookup will do" {
+  events = "a delete d; c delete d; b missing d/x"
+  expect found(:ordering, events, "extend c; after a") == ["missing-order b d/x [1, 3]"]
+  expect found(:ordering, events, "extend c; after a; extend b; after a").is_empty()
+  expect found(:ordering, events, "extend b; after c") == ["shared-write c d [1, 2]"]
+}
+
+test "a lookup races with a removal even if a later step changes the file" {
+  events = "a delete d; b missing d/x; c write d/x; c delete d/x"
+  expect found(:ordering, events, "extend c; after a b") == ["missing-order b d/x [1, 2]"]
+}
+
+test "a lookup that's declared to come before one removal still races with another" {
+  events = "a delete d; b missing d/x; c delete d"
+  expect found(:ordering, events, "extend a; after b c") == ["clobbered-read c d/x [2, 3]"]
+}

@@ -26,6 +26,7 @@ data Disk {
   changes: List<Change> = [],
   written_at: Map<Text, Int> = Map(),
   met: Set<Contents> = Set(),
+  lookups: Map<Int, Bool> = Map(),  // by line, whether a file that was looked for was there
 }
 
 // Adds a path and the folders on the way to it, and returns those that are new and that count.
@@ -50,6 +51,10 @@ fn Disk.meet(edit self, file: Str, line: Int) {
 fn Disk.apply(edit self, event: Event, line: Int) {
   step = event.step
   if event.verb == "read" { @meet(event.path, line) }
+  if event.verb is "found" | "missing" and files.has(event.path) {
+    @lookups[line] = @paths.has(event.path)
+  }
+
   var written: List<Text> = if event.verb == "write" { [event.path] } else { [] }
   if event.verb is "delete" | "rename" {
     for name in @paths.keys().filter(path => is_within(path, event.path)) {
@@ -77,7 +82,7 @@ fn random_events(edit rng: random.Rng, step: Int, disk: Disk) -> List<Event> {
   temporary = "{folder_of(file)}/tmp{step}"
   staging = "/w/d/tmpdir{step}"
   stage = Event { step, verb: "write", path: "{staging}/x" }
-  var events: List<Event> = match rng.below(22) {
+  var events: List<Event> = match rng.below(27) {
     0..=5 => [Event { step, verb: "read", path: folder }]
     6 => [Event { step, verb: "found", path: folder }]
     7 => [Event { step, verb: "read", path: file }]
@@ -91,6 +96,10 @@ fn random_events(edit rng: random.Rng, step: Int, disk: Disk) -> List<Event> {
     18 => [stage, Event { step, verb: "rename", path: staging, to: "/w/d/s" }]
     19 => [Event { step, verb: "delete", path: "/w/d" }]
     20 => [Event { step, verb: "read", path: folder }, Event { step, verb: "delete", path: folder }]
+    21..=25 => {
+      path = files[rng.below(files.size)]
+      [Event { step, verb: if disk.paths.has(path) { "found" } else { "missing" }, path }]
+    }
     else => [
       Event { step, verb: "write", path: temporary },
       Event { step, verb: "rename", path: temporary, to: file },
@@ -98,7 +107,7 @@ fn random_events(edit rng: random.Rng, step: Int, disk: Disk) -> List<Event> {
   }
 
   // Leave out what would have failed.
-  is_possible = (events[0].verb == "write" or disk.paths.has(events[0].path))
+  is_possible = (events[0].verb is "write" | "missing" or disk.paths.has(events[0].path))
     and events.all(event => {
       not (event.verb == "delete" and event.path == "/w")
         and event.to != event.path
@@ -188,7 +197,7 @@ fn World.with_additions(self) -> World {
 fn World.apparent_changes(self) -> List<Change> {
   var disk = Disk {}
   for index, event in @events {
-    if event.verb != "write" { _ = disk.add(event.path) }
+    if event.verb is not "write" | "missing" { _ = disk.add(event.path) }
     disk.apply(event, index + 1)
   }
 
@@ -198,7 +207,7 @@ fn World.apparent_changes(self) -> List<Change> {
 // README.md's limit: a step that began a folder for discounted files alone can remove it unnoticed.
 fn World.is_scratch_removal(self, change: Change) -> Bool {
   var beginner: Int? = none, is_shown = false
-  for event in @events[..change.line - 1] {
+  for event in @events[..change.line - 1].filter(event => event.verb != "missing") {
     if event.verb is "delete" | "rename" and is_within(change.name, event.path) {
       beginner = none
       is_shown = false
@@ -280,18 +289,40 @@ fn check_no_harm(world: World) {
 fn check_same_files(world: World) {
   if world.run_audit().has_problems() { return }
 
-  outcomes = world.allowed_runs().map(run => {
-    var disk = copy world.start
-    for step in run {
-      for index, event in world.events {
-        if event.step == step { disk.apply(event, index + 1) }
-      }
-    }
+  outcomes = world.allowed_runs().map(run => world.replay(run).met)
+  for met in outcomes { expect met == outcomes[0] }
+}
 
-    disk.met
+fn World.replay(self, run: [Int]) -> Disk {
+  var disk = copy @start
+  for step in run {
+    for index, event in @events {
+      if event.step == step { disk.apply(event, index + 1) }
+    }
+  }
+
+  disk
+}
+
+// With no problem reported, each lookup of a file has the same answer in every run. The exception
+// is README.md's limit: a file that came along with its folder before the trace had shown it.
+fn check_same_lookups(world: World) {
+  if world.run_audit().has_problems() { return }
+
+  apparent = world.apparent_changes()
+  disks = world.allowed_runs().map(run => world.replay(run))
+  unlisted = disks.flat_map(disk => disk.changes).filter(change => {
+    event = world.events[change.line - 1]
+    change.is_made
+      and event.verb == "rename"
+      and event.to != change.name
+      and not apparent.has(change)
   })
 
-  for met in outcomes { expect met == outcomes[0] }
+  for line, is_there in disks[0].lookups {
+    if unlisted.any(change => change.name == world.events[line - 1].path) { continue }
+    for disk in disks { expect disk.lookups[line] == is_there }
+  }
 }
 
 fn are_ordered(runs: [List<Int>], a: Int, b: Int) -> Bool {
@@ -327,11 +358,13 @@ fn check_removals(world: World) {
 // The finding that the two steps call for if they're unordered, such as "missing-order 1 0 [2, 5]".
 fn World.race(self, folder: Str, lister: Int, changer: Int) -> Text? {
   // With nothing shown in it, a folder can't be told from a file.
-  is_known = @events.any(
-    event => event.path.starts_with("{folder}/")
-      or event.to.starts_with("{folder}/")
-      or event.to == folder
-  )
+  is_known = @events
+    .filter(event => event.verb != "missing")
+    .any(
+      event => event.path.starts_with("{folder}/")
+        or event.to.starts_with("{folder}/")
+        or event.to == folder
+    )
   if not is_known { return none }
 
   listing = (try @listings(folder).first_where(one => one.step == lister)).line
@@ -395,6 +428,10 @@ test "with no problem left, a listing sees the same names in every allowed run" 
 
 test "with no problem left, a removal takes the same files in every allowed run" (seed: u64) {
   check_same_files(random_world(seed).with_additions())
+}
+
+test "with no problem left, a lookup has the same answer in every allowed run" (seed: u64) {
+  check_same_lookups(random_world(seed).with_additions())
 }
 
 test "each file that races with the removal of its folder is reported" (seed: u64) {

@@ -145,13 +145,17 @@ fn World.with_more(self, more: [Said]) -> World { World { ..self, said: @said + 
 // A read of contents that the step didn't write itself. `writer` is none for what was there before.
 data Sighting { step: Int, file: Int, writer: Int?, exists: Bool }
 
+// `lookups` has whether each `found` or `missing` line would find its file.
+data Replay { sightings: Set<Sighting>, lookups: Map<Int, Bool> }
+
 // Replays what each step did in the trace, in another order.
-fn World.sightings(self, run: [Int]) -> Set<Sighting> {
+fn World.replay(self, run: [Int]) -> Replay {
   traced = @trace_lines().map(line => line.words().map(word => "{word}"))
-  var seen = Set<Sighting>(), exists = copy @existing
+  var seen = Set<Sighting>(), lookups = Map<Int, Bool>(), exists = copy @existing
   var writers = List<Int?>.filled(file_count, none)
   for step in run {
-    for parts in traced.filter(parts => parts[0] == "{step}") {
+    for index, parts in traced {
+      if parts[0] != "{step}" { continue }
       files = parts[2..].map(path => Int(path[path.size - 1] - '0'))
       file = files[0]
       if files.size == 2 and files[1] == file { continue }
@@ -159,6 +163,7 @@ fn World.sightings(self, run: [Int]) -> Set<Sighting> {
         seen.add(Sighting { step, file, writer: writers[file], exists: exists[file] })
       }
 
+      if parts[1] is "found" | "missing" { lookups[index + 1] = exists[file] }
       if parts[1] is "read" | "found" | "missing" { continue }
       for changed in files { writers[changed] = step }
       exists[file] = parts[1] == "write"
@@ -166,7 +171,7 @@ fn World.sightings(self, run: [Int]) -> Set<Sighting> {
     }
   }
 
-  seen
+  Replay { sightings: seen, lookups }
 }
 
 // Follows a run as make would, after a source is edited or the file's writer reruns.
@@ -227,10 +232,10 @@ fn check_no_harm(original: World) {
   if world.run_audit().has_problems() { return }
 
   runs = world.allowed_runs()
-  expected = world.sightings(runs[0])
+  expected = world.replay(runs[0])
   for run in runs {
-    expect world.sightings(run) == expected
-    for sighting in expected {
+    expect world.replay(run) == expected
+    for sighting in expected.sightings {
       // A declared output that wasn't written in this trace stands for its producer's work.
       producer = run.first_where(step => world.said.has(:output(step, sighting.file)))
       writer = sighting.writer else producer
@@ -247,7 +252,7 @@ test "additions make no cycle, and fix all that they say they fix" (seed: u64) {
   check_additions(random_world(seed))
 }
 
-test "with no problem left, every allowed run reads the same, and changes rebuild" (seed: u64) {
+test "with no problem left, every allowed run sees the same, and changes rebuild" (seed: u64) {
   check_no_harm(random_world(seed))
 }
 

@@ -1,5 +1,6 @@
 // Removing a folder takes whatever is in it at the time, which in another order could be any file
-// that the build changes there. This works out which of those deletions have to be reckoned with.
+// that the build changes or looks for there. This works out which of those deletions have to be
+// reckoned with.
 import ./declarations { StepId }
 import ./order { Order }
 import ./paths
@@ -41,8 +42,20 @@ pub fn Removals.ordered_by(self, chains: Order) -> OrderedRemovals {
 // The file's uses as if each removal above it had deleted it, apart from those that chains hold in
 // their place. It's none if they all are.
 pub fn OrderedRemovals.imply_deletions(self, file: Str, uses: Uses) -> Uses? {
+  loose = @racing_changes(file, uses) + @racing_lookups(file, uses)
+  if loose.is_empty() { return none }
+
+  var implied = copy uses
+  for removal in loose {
+    implied.get_or_insert(removal.step, Use.new()).insert_deletion(removal.line)
+  }
+
+  implied
+}
+
+fn OrderedRemovals.racing_changes(self, file: Str, uses: Uses) -> List<Removal> {
   var changes = uses.filter_map((step, use) => (step, try use.change?.span))
-  if changes.is_empty() { return none }
+  if changes.is_empty() { return [] }
 
   // If chains reorder the changes themselves, the trace doesn't show what a removal would find.
   changes.sort_by(((_, span)) => span.last_line)
@@ -60,14 +73,40 @@ pub fn OrderedRemovals.imply_deletions(self, file: Str, uses: Uses) -> Uses? {
     }
   }
 
-  if loose.is_empty() { return none }
+  loose
+}
 
-  var implied = copy uses
-  for removal in loose {
-    implied.get_or_insert(removal.step, Use.new()).insert_deletion(removal.line)
+// A removal that comes before all the uses of a file hides whether an old one was there. So a step
+// that finds the file missing has to follow some removal, or else come before them all.
+fn OrderedRemovals.racing_lookups(self, file: Str, uses: Uses) -> List<Removal> {
+  lookers = uses.filter_map((step, use) => if use.look?.kind == :missing { step } else { none })
+  if lookers.is_empty() { return [] }
+
+  var removals = List<Removal>()
+  for folder in paths.with_folders_above(paths.parent(file)) {
+    of_folder = @removals.by_path.get(folder) else continue
+
+    // In a chain, a step is ordered with every removal that matters if it is with the first.
+    removals.extend(if @chained.has(folder) { of_folder[..1] } else { of_folder })
   }
 
-  implied
+  removals.sort_by(removal => removal.line)
+  first = removals.first() else return []
+  if not uses.all((_, use) => use.comes_after(first.line)) { return [] }
+
+  lookers.filter_map(looker => {
+    is_settled = removals.any(removal => {
+      @chains.puts_before(removal.step, looker)
+        or removal.step == looker and uses[looker].comes_after(removal.line)
+    })
+
+    if is_settled { return none }
+
+    // A step that changes the file is ordered with the looker anyway.
+    removals.first_where(removal => {
+      @chains.leaves_unordered(removal.step, looker) and uses.get(removal.step)?.change is none
+    })
+  })
 }
 
 fn all_in_turn(steps: [StepId], follows: fn(StepId, StepId) -> Bool) -> Bool {

@@ -66,6 +66,11 @@ pub fn Use.insert_deletion(edit self, line: Int) {
   }
 }
 
+pub fn Use.comes_after(self, line: Int) -> Bool {
+  not (@look is some(look) and look.line <= line)
+    and not (@change is some(change) and change.span.first_line <= line)
+}
+
 pub fn Use.has_read(self) -> Bool { @look?.kind == :read }
 pub fn Use.has_written(self) -> Bool { @change?.has_written == true }
 pub fn Use.leaves_file(self) -> Bool { @change?.leaves_file == true }

@@ -32,3 +32,18 @@ awk -v n="$steps" 'BEGIN {
 }' > trace
 "$PROGRAM" steps trace > report
 grep -q '^0 problems' report
+
+# Half the steps remove that folder in turn. The rest, in no order, each find a file missing there.
+awk -v n="$steps" 'BEGIN {
+  print "root /work"
+  for (i = 0; i < n / 2; i++) { print "step s" i; if (i > 0) print "  after s" i - 1; print "step t" i }
+}' > steps
+awk -v n="$steps" 'BEGIN {
+  for (i = 0; i < n / 2; i++) { print "s" i, "delete stage"; print "t" i, "missing stage/" i }
+}' > trace
+code=0
+"$PROGRAM" steps trace --format additions > additions || code=$?
+[ "$code" = 1 ]
+[ "$(grep -c '^  after s0 ' additions)" = $((steps / 2)) ]
+cat additions >> steps
+"$PROGRAM" steps trace > report
