@@ -39,6 +39,8 @@
   reads that came too soon, then listings, and last come steps that only write over each other's
   file. Among listings, new names come before removed ones, and a name made before the listing wins.
   A listing that loses is ordered the other way round, which counts as fixed.
+- A problem isn't called fixed if the additions would leave another in its place, with the same file
+  and steps, unless that one is already marked to be fixed by hand.
 - `out` is proposed only for a file that one step makes from nothing, so a source that's updated in
   place never becomes an output. Such a file gets `in` and `after`.
 - A declaration names one file, and a folder's name doesn't cover the files in it. Listing a folder

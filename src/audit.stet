@@ -1,5 +1,6 @@
 // Runs the whole audit, from the lines of the two inputs to the findings.
 import ./build { Build }
+import ./declarations { Edge, Pair, StepId }
 import ./draft { Addition }
 import ./findings { Finding }
 import ./guarantees { Guarantees }
@@ -47,9 +48,9 @@ pub fn run(declaration_lines: [Text], trace_lines: [Text]) -> Audit {
   var found = needed.lost.map(lost => findings.lost_read(parsed, lost))
   found.append(ordering_findings(parsed, needed.orderings, declared, amended))
   found.append(input_findings(parsed, needed, declared, amended))
-  mark_unsettled(edit found, files_with_problems(traced, amended))
   found.append(extra_outputs(parsed, traced, found))
   found.append(ordering_findings(parsed, folder_races, declared, amended))
+  mark_unsettled(edit found, remaining_subjects(traced, amended))
   found.append(unused_declarations(parsed, traced))
   found.sort_by(finding => (Int(finding.kind.group), finding.lines[finding.lines.size - 1]))
 
@@ -114,38 +115,64 @@ fn input_findings(
   found
 }
 
-// The files that a second audit would complain of, once the additions are taken.
-fn files_with_problems(traced: Trace, amended: Guarantees) -> Set<Text> {
+// What a problem is about, which is how it's recognized in a second audit.
+type Subject = file(Text) | ordering(file: Text, steps: Pair) | rebuild(file: Text, step: StepId)
+
+fn subjects_of(finding: Finding) -> List<Subject> {
+  if finding.kind.group is :ordering and finding.other_step is some(first) {
+    return ordering_subjects(finding.file, Edge { first, then: finding.step })
+  }
+
+  rebuild_subjects(finding.file, finding.step)
+}
+
+fn ordering_subjects(file: Str, edge: Edge) -> List<Subject> {
+  [:file(file), :ordering(file, edge.pair())]
+}
+
+fn rebuild_subjects(file: Str, step: StepId) -> List<Subject> {
+  [:file(file), :rebuild(file, step)]
+}
+
+// What a second audit would complain of, once the additions are taken.
+fn remaining_subjects(traced: Trace, amended: Guarantees) -> Set<Subject> {
   needed = needs.find(
     traced,
     amended.declarations,
     amended.order,
     (a, b) => amended.order.puts_before(a, b),
   )
-  var files = Set.of(needed.lost.map(lost => lost.file))
+  var subjects = Set<Subject>()
+  for lost in needed.lost { subjects.extend(ordering_subjects(lost.file, lost.edge())) }
   for ordering in needed.orderings {
-    if amended.judge(ordering) is not :ordered { files.add(ordering.file) }
+    if amended.judge(ordering) is not :ordered {
+      subjects.extend(ordering_subjects(ordering.file, ordering.edge()))
+    }
   }
 
   for input in needed.inputs {
     if not input.is_failed_lookup() and amended.find_trigger(input) is none {
-      files.add(input.file)
+      subjects.extend(rebuild_subjects(input.file, input.reader))
     }
   }
 
-  files
+  subjects
 }
 
 // Additions can swap two steps that change a file, and so fix each known problem but expose
-// another. Unless some finding already sends the user to that file, none of its problems counts as
-// fixed.
-fn mark_unsettled(edit found: List<Finding>, take unsettled: Set<Text>) {
+// another. Unless some finding already sends the user to its subject, no problem with that subject
+// counts as fixed.
+fn mark_unsettled(edit found: List<Finding>, take unsettled: Set<Subject>) {
   for finding in found {
-    if finding.needs_manual_fix() { _ = unsettled.swap_remove(finding.file) }
+    if not finding.needs_manual_fix() { continue }
+    for subject in subjects_of(finding) { _ = unsettled.swap_remove(subject) }
   }
 
+  if unsettled.is_empty() { return }
   for edit finding in found {
-    if unsettled.has(finding.file) { finding.is_fixed_by_additions = false }
+    if subjects_of(finding).any(subject => unsettled.has(subject)) {
+      finding.is_fixed_by_additions = false
+    }
   }
 }
 

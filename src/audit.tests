@@ -105,6 +105,43 @@ test "a fix that exposes another problem isn't called a fix" {
   expect audit.findings.any(finding => finding.file == "/w/f" and finding.needs_manual_fix())
 }
 
+// Lists the problems that are left for a person, such as "missing-order b f".
+fn left_by_hand(events: Str) -> List<Text> {
+  audit = audit_of(events, "step d")
+  audit.findings.filter(finding => finding.needs_manual_fix()).map(finding => {
+    "{finding.kind.label} {audit.build.show_step(finding.step)} {audit.build.show_file(finding.file)}"
+  })
+}
+
+// With the additions, b runs after a has moved f away. Then it's c's f that b relies on, and not
+// d's.
+test "a stale risk that outlives the additions isn't called fixed, even if its file has another" {
+  expect left_by_hand("b missing g; b missing f; d write f; a rename f h; a write g; c write f")
+    == ["clobbered-read a f", "missed-rebuild b f"]
+}
+
+// The additions do put c before a, but then it's a's f that c needs.
+test "an ordering that the additions leave reversed isn't called fixed" {
+  expect left_by_hand("a write g; d read g; c read f; d write f; c write h; a rename h f")
+    == ["missing-order c f", "clobbered-read a f", "shared-write a f", "missed-rebuild c f"]
+}
+
+// Once a goes first, what c lists is gone.
+test "a listing isn't called fixed if its new order loses it the folder" {
+  audit = audit_of(
+    "a rename d/p/x y; c read d/p; b read d/p; b delete d/p; a delete d",
+    "extend b; after c",
+  )
+  expect audit.findings
+      .filter(finding => finding.message.starts_with("c lists d/p"))
+      .map(finding => finding.needs_manual_fix())
+    == [true]
+}
+
+test "a problem that's fixed says so, even if its two steps have another" {
+  expect left_by_hand("a read f; b delete f; a write f") == ["lost-read a f"]
+}
+
 // Lists the ordering problems as the report words them, with their lines.
 fn worded(events: Str, extra: Str = "") -> List<Text> {
   audit_of(events, extra).findings

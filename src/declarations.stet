@@ -18,6 +18,11 @@ pub data Edge { first: StepId, then: StepId }
 
 pub fn Edge.reversed(self) -> Edge { Edge { first: @then, then: @first } }
 
+// Two steps in either order, with the lower id first.
+pub type Pair = (StepId, StepId)
+
+pub fn Edge.pair(self) -> Pair { (min(@first, @then), max(@first, @then)) }
+
 pub data AlreadyProduced { file: Text, producer: StepId }
 
 pub type Declarations {

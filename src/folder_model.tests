@@ -2,7 +2,7 @@
 // plain model of a disk. The model shares no code with the program.
 import random
 import ./audit { Audit }
-import ./helpers { serial_runs }
+import ./helpers { check_fixes, serial_runs }
 import ./report
 
 const step_count = 4
@@ -418,8 +418,7 @@ fn check_findings(world: World) {
 fn check_additions(world: World) {
   amended = world.with_additions()
   expect not amended.allowed_runs().is_empty()
-  if world.run_audit().findings.any(finding => finding.needs_manual_fix()) { return }
-  expect not amended.run_audit().has_problems()
+  check_fixes(world.run_audit(), amended.run_audit())
 }
 
 test "with no problem left, a listing sees the same names in every allowed run" (seed: u64) {

@@ -2,7 +2,7 @@
 // model shares no code with the program.
 import random
 import ./audit { Audit }
-import ./helpers { serial_runs }
+import ./helpers { check_fixes, serial_runs }
 import ./report
 
 const step_count = 4
@@ -148,8 +148,8 @@ data Sighting { step: Int, file: Int, writer: Int?, exists: Bool }
 // `lookups` has whether each `found` or `missing` line would find its file.
 data Replay { sightings: Set<Sighting>, lookups: Map<Int, Bool> }
 
-// Replays what each step did in the trace, in another order.
-fn World.replay(self, run: [Int]) -> Replay {
+// Replays what each step did in the trace, in another order, and notes what's seen of one file.
+fn World.replay(self, run: [Int], watched: Int) -> Replay {
   traced = @trace_lines().map(line => line.words().map(word => "{word}"))
   var seen = Set<Sighting>(), lookups = Map<Int, Bool>(), exists = copy @existing
   var writers = List<Int?>.filled(file_count, none)
@@ -159,11 +159,11 @@ fn World.replay(self, run: [Int]) -> Replay {
       files = parts[2..].map(path => Int(path[path.size - 1] - '0'))
       file = files[0]
       if files.size == 2 and files[1] == file { continue }
-      if parts[1] is "read" | "rename" and writers[file] != step {
+      if file == watched and parts[1] is "read" | "rename" and writers[file] != step {
         seen.add(Sighting { step, file, writer: writers[file], exists: exists[file] })
       }
 
-      if parts[1] is "found" | "missing" { lookups[index + 1] = exists[file] }
+      if file == watched and parts[1] is "found" | "missing" { lookups[index + 1] = exists[file] }
       if parts[1] is "read" | "found" | "missing" { continue }
       for changed in files { writers[changed] = step }
       exists[file] = parts[1] == "write"
@@ -222,22 +222,31 @@ fn check_additions(world: World) {
   expect world.with_more(added).is_valid()
   expect added.all(said => not world.said.has(said))
   if not audited.has_problems() { expect added.is_empty() }
-  if audited.findings.any(finding => finding.needs_manual_fix()) { return }
-
-  expect not world.with_more(added).run_audit().has_problems()
+  check_fixes(audited, world.with_more(added).run_audit())
 }
 
+// With the additions, harm can only come to a file that the user was told to fix by hand, and that
+// still has a problem in the next audit.
 fn check_no_harm(original: World) {
-  world = original.with_more(additions_in(original.run_audit()))
-  if world.run_audit().has_problems() { return }
+  audited = original.run_audit()
+  world = original.with_more(additions_in(audited))
+  manual = audited.findings.filter(finding => finding.needs_manual_fix())
+  left = world.run_audit().findings.filter(finding => finding.is_problem())
+  for file in 0..file_count {
+    is_known = manual.any(finding => finding.file == "/w/f{file}")
+      and left.any(finding => finding.file == "/w/f{file}")
+    if not is_known { check_file(world, file) }
+  }
+}
 
+fn check_file(world: World, file: Int) {
   runs = world.allowed_runs()
-  expected = world.replay(runs[0])
+  expected = world.replay(runs[0], file)
   for run in runs {
-    expect world.replay(run) == expected
+    expect world.replay(run, file) == expected
     for sighting in expected.sightings {
       // A declared output that wasn't written in this trace stands for its producer's work.
-      producer = run.first_where(step => world.said.has(:output(step, sighting.file)))
+      producer = run.first_where(step => world.said.has(:output(step, file)))
       writer = sighting.writer else producer
       expect writer == sighting.step or world.is_rebuilt(run, Sighting { ..sighting, writer })
     }
@@ -252,7 +261,7 @@ test "additions make no cycle, and fix all that they say they fix" (seed: u64) {
   check_additions(random_world(seed))
 }
 
-test "with no problem left, every allowed run sees the same, and changes rebuild" (seed: u64) {
+test "with the additions, every allowed run sees the same, and changes rebuild" (seed: u64) {
   check_no_harm(random_world(seed))
 }
 

@@ -45,6 +45,8 @@ pub data Needs {
 
 pub fn Ordering.edge(self) -> Edge { Edge { first: @first.step, then: @then.step } }
 
+pub fn LostRead.edge(self) -> Edge { Edge { first: @remover.step, then: @reader.step } }
+
 pub fn Ordering.lines(self) -> List<Int> { (@first.lines + @then.lines).sorted() }
 
 // Finds the step through which a change to the file rebuilds the reader. That's the reader itself

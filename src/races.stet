@@ -1,16 +1,11 @@
 // Works out the orderings that listings and subfolders call for. A chain either way round settles
 // those, so unlike `needs`, this only looks at steps that the declarations leave unordered.
-import ./declarations { Edge, StepId }
+import ./declarations { Pair, StepId }
 import ./naming { NameChange }
 import ./needs { Needs, Ordering, Party, Reason }
 import ./order { Order }
 import ./paths
 import ./trace { Listing, Trace }
-
-// Two steps in either order, with the lower id first.
-type Pair = (StepId, StepId)
-
-fn pair_of(edge: Edge) -> Pair { (min(edge.first, edge.then), max(edge.first, edge.then)) }
 
 pub fn find(trace: Trace, needed: Needs, declared: Order) -> List<Ordering> {
   reported = reported_pairs(needed, declared)
@@ -21,15 +16,15 @@ pub fn find(trace: Trace, needed: Needs, declared: Order) -> List<Ordering> {
       for listing in listed.listings {
         if not declared.leaves_unordered(change.step, listing.step) { continue }
         race = race_between(folder, change, listing)
-        if pairs.add(pair_of(race.edge())) { races.push(race) }
+        if pairs.add(race.edge().pair()) { races.push(race) }
       }
     }
   }
 
   // These come last, since two steps that already have a finding are ordered by its fix.
-  var raced = Set.of(reported.map(((_, pair)) => pair) + races.map(race => pair_of(race.edge())))
+  var raced = Set.of(reported.map(((_, pair)) => pair) + races.map(race => race.edge().pair()))
   for race in subfolder_races(trace, declared) {
-    if raced.add(pair_of(race.edge())) { races.push(race) }
+    if raced.add(race.edge().pair()) { races.push(race) }
   }
 
   races
@@ -37,13 +32,10 @@ pub fn find(trace: Trace, needed: Needs, declared: Order) -> List<Ordering> {
 
 // The file and the two steps of each finding that `needs` calls for.
 fn reported_pairs(needed: Needs, declared: Order) -> List<(Str, Pair)> {
-  var reported = needed.lost.map(lost => {
-    (lost.file[..], pair_of(Edge { first: lost.remover.step, then: lost.reader.step }))
-  })
-
+  var reported = needed.lost.map(lost => (lost.file[..], lost.edge().pair()))
   for ordering in needed.orderings {
     if declared.leaves_unordered(ordering.first.step, ordering.then.step) {
-      reported.push((ordering.file[..], pair_of(ordering.edge())))
+      reported.push((ordering.file[..], ordering.edge().pair()))
     }
   }
 
