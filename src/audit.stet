@@ -1,11 +1,11 @@
 // Runs the whole audit, from the lines of the two inputs to the findings.
 import ./build { Build }
-import ./declarations { Edge, Pair, StepId }
-import ./draft { Addition }
+import ./declarations { Declaration, Declarations, Edge, Pair, StepId }
+import ./draft { Addition, is_declared_or_added, is_part_of }
 import ./findings { Finding }
 import ./guarantees { Guarantees }
 import ./needs { Needs, Ordering }
-import ./order
+import ./order { is_chained }
 import ./proposal
 import ./races
 import ./trace { Trace }
@@ -13,17 +13,39 @@ import ./words { BadLine }
 
 pub type InputError = in_declarations(BadLine) | in_trace(BadLine)
 
-pub data Audit {
-  build: Build,
-  findings: List<Finding>,
-  additions: List<Addition>,
-  untraced_steps: List<Text>,
-  private_file_count: Int,
+pub type Audit {
+  pub readonly build: Build,
+  pub readonly findings: List<Finding>,
+  pub readonly additions: List<Addition>,
+  pub readonly untraced_steps: List<Text>,
+  pub readonly private_file_count: Int,
+  amended: ProofOnly<Declarations>,
 }
+  // The additions can be taken beside all of the user's declarations. None has to make way for one,
+  // as it would if a file were given a second producer.
+  claim every declaration: Declaration {
+    @amended.has(declaration) == is_declared_or_added(declaration, @build.declarations, @additions)
+  }
+  // Taking any or all of the additions makes no cycle.
+  claim every taken: Declarations {
+    if is_part_of(taken, @amended) {
+      every step: Int { not is_chained(taken, step, step) }
+    }
+  }
 
 pub fn Audit.has_problems(self) -> Bool { @findings.any(finding => finding.is_problem()) }
 
+pub fn Audit.keep_only_problems(edit self) {
+  claim @findings == (old @findings).filter(finding => finding.is_problem())
+  claim @additions == old @additions
+
+  @findings.retain(finding => finding.is_problem())
+}
+
 pub fn run(declaration_lines: [Text], trace_lines: [Text]) -> Audit {
+  // The audit is of the user's own declarations, with none taken away.
+  claim if succeeds { identical(result.build, build.parse(declaration_lines)) }
+
   parsed = build.parse(declaration_lines) catch e { fail InputError.in_declarations(e) }
   declared = Guarantees.new(parsed.steps.size, parsed.declarations) catch cycle {
     fail InputError.in_declarations(describe_cycle(parsed, cycle))
@@ -59,12 +81,21 @@ pub fn run(declaration_lines: [Text], trace_lines: [Text]) -> Audit {
     if span is none { untraced_steps.push(parsed.steps[step].name) }
   }
 
+  prove every taken: Declarations {
+    every step: Int {
+      if is_part_of(taken, proposed.amended) { not is_chained(taken, step, step) }
+    }
+  } by {
+    draft.additions_make_no_cycle(proposed, taken, step)
+  }
+
   Audit {
     build: parsed,
     findings: found,
     additions: proposed.additions,
     untraced_steps,
     private_file_count: traced.private_file_count,
+    amended: proof_only(proposed.amended),
   }
 }
 

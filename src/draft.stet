@@ -1,12 +1,26 @@
 // The declarations with some proposed additions. Nothing else can change them, and this module only
 // accepts an addition that fits one fixed serial run. That's why additions never make a cycle.
 import ./declarations { Declaration, Declarations, Edge, StepId }
-import ./order { has_chain }
+import ./order { Chain, is_chained }
 
 part proofs/draft
 
 // `lines` are the trace lines that call for it.
 pub data Addition { declaration: Declaration, lines: List<Int> }
+
+pub spec fn is_declared_or_added(
+  declaration: Declaration,
+  original: Declarations,
+  additions: [Addition],
+) -> Bool {
+  original.has(declaration) or any addition in additions { addition.declaration == declaration }
+}
+
+pub spec fn is_part_of(fewer: Declarations, more: Declarations) -> Bool {
+  every declaration: Declaration {
+    if fewer.has(declaration) { more.has(declaration) }
+  }
+}
 
 pub type Draft {
   pub readonly original: Declarations,
@@ -14,11 +28,10 @@ pub type Draft {
   pub readonly additions: List<Addition>,
   pub readonly positions: List<Int>,  // each step's place in the serial run
 }
-  // No declaration is ever removed.
+  // No declaration is ever removed, and none is added that the user isn't told of.
   claim every declaration: Declaration {
-    if @original.has(declaration) { @amended.has(declaration) }
+    @amended.has(declaration) == is_declared_or_added(declaration, @original, @additions)
   }
-  claim every addition in @additions { @amended.has(addition.declaration) }
   claim every edge: Edge {
     if @amended.orders(edge) { is_forward(edge, @positions) }
   }
@@ -36,6 +49,7 @@ pub fn Draft.new(step_count: Size, original: Declarations, wishes: [Edge]) -> Dr
 // Returns false, and adds nothing, if the declaration doesn't fit the serial run.
 pub fn Draft.add(edit self, addition: Addition) -> Bool {
   claim identical(@original, old @original)
+  claim @additions == if result { old @additions + [addition] } else { old @additions }
 
   if not fits(addition.declaration, @amended, @positions) { return false }
   @amended.add(addition.declaration) catch _ { return false }
@@ -69,20 +83,17 @@ fn is_forward(edge: Edge, positions: [Int]) -> Bool {
 
 // Take the original declarations and any of the additions. Then no chain leads from a step back to
 // itself.
-pub proof fn additions_make_no_cycle(draft: Draft, taken: Declarations, edges: [Edge], step: Int) {
-  require every declaration: Declaration {
-    if taken.has(declaration) {
-      draft.original.has(declaration)
-        or any addition in draft.additions { addition.declaration == declaration }
+pub proof fn additions_make_no_cycle(draft: Draft, taken: Declarations, step: Int) {
+  require is_part_of(taken, draft.amended)
+  claim not is_chained(taken, step, step)
+
+  prove every chain: Chain {
+    if every link in chain.links { taken.orders(link) } { not chain.leads(chain.links, step, step) }
+  } by {
+    prove every link in chain.links { draft.amended.orders(link) } by {
+      keeps_edge(taken, draft.amended, link)
     }
+
+    order.forward_edges_make_no_cycle(chain.links, draft.positions, step)
   }
-
-  require every edge in edges { taken.orders(edge) }
-  claim not has_chain(edges, step, step)
-
-  prove every edge in edges { draft.amended.orders(edge) } by {
-    keeps_edge(taken, draft.amended, edge)
-  }
-
-  order.forward_edges_make_no_cycle(edges, draft.positions, step)
 }

@@ -59,7 +59,7 @@ fn run(options: Options) -> Outcome {
     }
   }
 
-  if options.problems_only { audited.findings.retain(finding => finding.is_problem()) }
+  if options.problems_only { audited.keep_only_problems() }
   output = match options.format {
     :text => report.as_text(audited, trace_lines)
     :json => json_report.write(audited)

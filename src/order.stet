@@ -1,7 +1,7 @@
 // Answers whether a chain of edges puts one step before another.
 import bitset { BitSet }
 import graph { Graph }
-import ./declarations { Edge, StepId }
+import ./declarations { Declarations, Edge, StepId }
 
 part proofs/order
 
@@ -20,6 +20,13 @@ pub spec fn Chain.leads(self, edges: [Edge], first: Int, then: Int) -> Bool {
 
 pub spec fn has_chain(edges: [Edge], first: Int, then: Int) -> Bool {
   any chain: Chain { chain.leads(edges, first, then) }
+}
+
+// Whether a chain of declarations puts one step before the other.
+pub spec fn is_chained(declared: Declarations, first: Int, then: Int) -> Bool {
+  any chain: Chain {
+    chain.leads(chain.links, first, then) and every link in chain.links { declared.orders(link) }
+  }
 }
 
 pub spec fn all_point_forward(edges: [Edge], positions: [Int]) -> Bool {

@@ -1,11 +1,7 @@
 part of draft
 
 proof fn keeps_edge(fewer: Declarations, more: Declarations, edge: Edge) {
-  require every declaration: Declaration {
-    if fewer.has(declaration) { more.has(declaration) }
-  }
-
-  require fewer.orders(edge)
+  require is_part_of(fewer, more), fewer.orders(edge)
   claim more.orders(edge)
 
   prove if fewer.has(:after(edge.then, edge.first)) { more.has(:after(edge.then, edge.first)) }
