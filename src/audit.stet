@@ -3,8 +3,8 @@ import ./build { Build }
 import ./declarations { Declaration, Declarations, Edge, Pair, StepId }
 import ./draft { Addition, is_declared_or_added, is_part_of }
 import ./findings { Finding }
-import ./guarantees { Guarantees }
-import ./needs { Needs, Ordering }
+import ./guarantees { Guarantees, meets }
+import ./needs { LostRead, Needs, Ordering }
 import ./order { is_chained }
 import ./proposal
 import ./races
@@ -26,6 +26,7 @@ pub type Audit {
   claim every declaration: Declaration {
     @amended.has(declaration) == is_declared_or_added(declaration, @build.declarations, @additions)
   }
+  claim are_true_of(@findings, @build.declarations)
   // Taking any or all of the additions makes no cycle.
   claim every taken: Declarations {
     if is_part_of(taken, @amended) {
@@ -46,19 +47,14 @@ pub fn run(declaration_lines: [Text], trace_lines: [Text]) -> Audit {
   // The audit is of the user's own declarations, with none taken away.
   claim if succeeds { identical(result.build, build.parse(declaration_lines)) }
 
-  parsed = build.parse(declaration_lines) catch e { fail InputError.in_declarations(e) }
-  declared = Guarantees.new(parsed.steps.size, parsed.declarations) catch cycle {
-    fail InputError.in_declarations(describe_cycle(parsed, cycle))
+  // Each need that they don't meet is reported, and only called fixed if the additions meet it.
+  claim if succeeds {
+    reports_all(result.findings, gather(result.build, trace_lines), result.amended)
   }
 
-  traced = trace.parse(parsed, trace_lines) catch e { fail InputError.in_trace(e) }
-  needed = needs.find(
-    traced,
-    parsed.declarations,
-    declared.order,
-    (a, b) => declared.order.puts_before(a, b),
-  )
-  folder_races = races.find(traced, needed, declared.order)
+  parsed = build.parse(declaration_lines) catch e { fail InputError.in_declarations(e) }
+  evidence = gather(parsed, trace_lines)
+  Evidence { declared, traced, needed, folder_races } = evidence
 
   // The planner isn't trusted to say what it fixed. Each problem is judged again with the
   // additions.
@@ -67,15 +63,7 @@ pub fn run(declaration_lines: [Text], trace_lines: [Text]) -> Audit {
     panic("a draft has no cycle")
   }
 
-  var found = needed.lost.map(lost => findings.lost_read(parsed, lost))
-  found.append(ordering_findings(parsed, needed.orderings, declared, amended))
-  found.append(input_findings(parsed, needed, declared, amended))
-  found.append(extra_outputs(parsed, traced, found))
-  found.append(ordering_findings(parsed, folder_races, declared, amended))
-  mark_unsettled(edit found, remaining_subjects(traced, amended))
-  found.append(unused_declarations(parsed, traced))
-  found.sort_by(finding => (Int(finding.kind.group), finding.lines[finding.lines.size - 1]))
-
+  found = find_all(parsed, evidence, amended)
   var untraced_steps = List<Text>()
   for step, span in traced.spans {
     if span is none { untraced_steps.push(parsed.steps[step].name) }
@@ -99,6 +87,88 @@ pub fn run(declaration_lines: [Text], trace_lines: [Text]) -> Audit {
   }
 }
 
+// All that the trace requires of the build, before any of it is judged.
+data Evidence { declared: Guarantees, traced: Trace, needed: Needs, folder_races: List<Ordering> }
+
+fn gather(parsed: Build, trace_lines: [Text]) -> Evidence {
+  claim if succeeds { identical(result.declared.declarations, parsed.declarations) }
+
+  declared = Guarantees.new(parsed.steps.size, parsed.declarations) catch cycle {
+    fail InputError.in_declarations(describe_cycle(parsed, cycle))
+  }
+
+  traced = trace.parse(parsed, trace_lines) catch e { fail InputError.in_trace(e) }
+  needed = declared.find_needs(traced)
+  folder_races = races.find(traced, needed, declared.order)
+  Evidence { declared, traced, needed, folder_races }
+}
+
+spec fn reports_all(found: [Finding], evidence: Evidence, amended: Declarations) -> Bool {
+  declared = evidence.declared.declarations
+  reports_orderings(found, evidence.needed.orderings, declared, amended)
+    and reports_orderings(found, evidence.folder_races, declared, amended)
+    and every lost in evidence.needed.lost {
+      any finding in found { finding.reports_lost(lost) }
+    }
+}
+
+spec fn reports_orderings(
+  found: [Finding],
+  orderings: [Ordering],
+  declared: Declarations,
+  amended: Declarations,
+) -> Bool {
+  every ordering in orderings {
+    meets(declared, ordering) or any finding in found {
+      finding.reports_ordering(ordering)
+        and (not finding.is_fixed_by_additions or meets(amended, ordering))
+    }
+  }
+}
+
+spec fn are_true_of(found: [Finding], declared: Declarations) -> Bool {
+  every finding in found { finding.is_true_of(declared) }
+}
+
+fn find_all(parsed: Build, evidence: Evidence, amended: Guarantees) -> List<Finding> {
+  claim are_true_of(result, evidence.declared.declarations)
+  claim reports_all(result, evidence, amended.declarations)
+
+  Evidence { declared, traced, needed, folder_races } = evidence
+  var found = lost_findings(parsed, needed.lost)
+  found.append(ordering_findings(parsed, needed.orderings, declared, amended))
+  found.append(input_findings(parsed, needed, declared, amended))
+  found.append(extra_outputs(parsed, traced, found))
+  found.append(ordering_findings(parsed, folder_races, declared, amended))
+  found.append(unused_declarations(parsed, traced))
+  prove are_true_of(found, declared.declarations)
+  prove reports_all(found, evidence, amended.declarations)
+  mark_unsettled(edit found, remaining_subjects(traced, amended))
+  prove are_true_of(found, declared.declarations)
+  prove reports_all(found, evidence, amended.declarations)
+  found.sort_by(finding => (Int(finding.kind.group), finding.lines[finding.lines.size - 1]))
+  found
+}
+
+fn lost_findings(parsed: Build, lost_reads: [LostRead]) -> List<Finding> {
+  claim every finding in result { finding.kind is :lost_read }
+  claim every lost in lost_reads {
+    any finding in result { finding.reports_lost(lost) }
+  }
+
+  var found = List<Finding>()
+  for done, lost in lost_reads {
+    invariant every finding in found { finding.kind is :lost_read }
+    invariant every earlier in lost_reads[..done] {
+      any finding in found { finding.reports_lost(earlier) }
+    }
+
+    found.push(findings.lost_read(parsed, lost))
+  }
+
+  found
+}
+
 fn describe_cycle(parsed: Build, cycle: order.Cycle) -> BadLine {
   start = cycle.steps[0]
   names = (cycle.steps + [start]).map(step => parsed.show_step(step)).join(" before ")
@@ -111,8 +181,19 @@ fn ordering_findings(
   declared: Guarantees,
   amended: Guarantees,
 ) -> List<Finding> {
+  claim are_true_of(result, declared.declarations)
+  claim reports_orderings(result, orderings, declared.declarations, amended.declarations)
+
   var found = List<Finding>()
-  for ordering in orderings {
+  for done, ordering in orderings {
+    invariant are_true_of(found, declared.declarations)
+    invariant reports_orderings(
+      found,
+      orderings[..done],
+      declared.declarations,
+      amended.declarations,
+    )
+
     finding = match declared.judge(ordering) {
       :ordered => continue
       :unordered => findings.unordered(parsed, ordering)
@@ -131,8 +212,12 @@ fn input_findings(
   declared: Guarantees,
   amended: Guarantees,
 ) -> List<Finding> {
+  claim are_true_of(result, declared.declarations)
+
   var found = List<Finding>()
   for input in needed.inputs {
+    invariant are_true_of(found, declared.declarations)
+
     if declared.find_trigger(input) is some(trigger) {
       if trigger != input.reader and not input.is_failed_lookup() {
         found.push(findings.covered_input(parsed, input, trigger))
@@ -167,12 +252,7 @@ fn rebuild_subjects(file: Str, step: StepId) -> List<Subject> {
 
 // What a second audit would complain of, once the additions are taken.
 fn remaining_subjects(traced: Trace, amended: Guarantees) -> Set<Subject> {
-  needed = needs.find(
-    traced,
-    amended.declarations,
-    amended.order,
-    (a, b) => amended.order.puts_before(a, b),
-  )
+  needed = amended.find_needs(traced)
   var subjects = Set<Subject>()
   for lost in needed.lost { subjects.extend(ordering_subjects(lost.file, lost.edge())) }
   for ordering in needed.orderings {
@@ -194,6 +274,12 @@ fn remaining_subjects(traced: Trace, amended: Guarantees) -> Set<Subject> {
 // another. Unless some finding already sends the user to its subject, no problem with that subject
 // counts as fixed.
 fn mark_unsettled(edit found: List<Finding>, take unsettled: Set<Subject>) {
+  claim found.size == old found.size
+  claim every i in 0..found.size {
+    found[i] == (old found)[i]
+      or found[i] == Finding { ..(old found)[i], is_fixed_by_additions: false }
+  }
+
   for finding in found {
     if not finding.needs_manual_fix() { continue }
     for subject in subjects_of(finding) { _ = unsettled.swap_remove(subject) }
@@ -209,6 +295,8 @@ fn mark_unsettled(edit found: List<Finding>, take unsettled: Set<Subject>) {
 
 // An undeclared output is only called harmless if its file is in none of the problems found so far.
 fn extra_outputs(parsed: Build, traced: Trace, found: [Finding]) -> List<Finding> {
+  claim every finding in result { finding.kind is :extra_output }
+
   troubled =
     Set.of(found.filter_map(finding => if finding.is_problem() { finding.file } else { none }))
   var extra = List<Finding>()
@@ -227,6 +315,8 @@ fn extra_outputs(parsed: Build, traced: Trace, found: [Finding]) -> List<Finding
 
 // The trace says nothing about a step that didn't run, an ignored file or a folder as a whole.
 fn unused_declarations(parsed: Build, traced: Trace) -> List<Finding> {
+  claim every finding in result { finding.kind is :unused_input | :unused_output }
+
   var found = List<Finding>()
   for file, steps in parsed.declarations.consumers {
     if parsed.ignores(file) or traced.tree.is_folder(file) { continue }

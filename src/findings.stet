@@ -1,7 +1,8 @@
 // The kinds of finding, and the words for each.
 import ./build { Build }
-import ./declarations { StepId }
+import ./declarations { Declarations, StepId }
 import ./needs { Input, LostRead, Ordering }
+import ./order { is_chained }
 import ./usage { Change, Span }
 
 // In the order that a report lists them.
@@ -43,6 +44,42 @@ pub data Finding {
 pub fn Finding.is_problem(self) -> Bool { @kind.group.is_problem }
 
 pub fn Finding.needs_manual_fix(self) -> Bool { @is_problem() and not @is_fixed_by_additions }
+
+// An ordering is only called missing if no chain orders its two steps, and only called reversed if
+// a chain puts the reader first and none puts the writer first.
+pub spec fn Finding.is_true_of(self, declared: Declarations) -> Bool {
+  match @kind {
+    :missing_order | :clobbered_read | :shared_write => {
+      @other_step is some(first)
+        and not is_chained(declared, first, @step)
+        and not is_chained(declared, @step, first)
+    }
+    :reversed_order => {
+      @other_step is some(first)
+        and not is_chained(declared, first, @step)
+        and is_chained(declared, @step, first)
+    }
+    else => true
+  }
+}
+
+pub spec fn Finding.reports_ordering(self, ordering: Ordering) -> Bool {
+  @kind is :missing_order | :reversed_order | :clobbered_read | :shared_write
+    and @file == ordering.file
+    and @other_step == ordering.first.step
+    and @step == ordering.then.step
+    and is_permutation(@lines, ordering.first.lines + ordering.then.lines)
+}
+
+// No addition helps a lost read.
+pub spec fn Finding.reports_lost(self, lost: LostRead) -> Bool {
+  @kind is :lost_read
+    and @file == lost.file
+    and @other_step == lost.remover.step
+    and @step == lost.reader.step
+    and is_permutation(@lines, lost.remover.lines + lost.reader.lines)
+    and not @is_fixed_by_additions
+}
 
 pub fn unordered(build: Build, ordering: Ordering) -> Finding {
   first = build.show_step(ordering.first.step)

@@ -1,7 +1,8 @@
 // What a set of declarations guarantees, and so whether it meets a need.
 import ./declarations { Declarations, Edge, StepId }
-import ./needs { Input, Ordering }
-import ./order { Order, has_chain }
+import ./needs { Input, Needs, Ordering }
+import ./order { Order, is_chained }
+import ./trace { Trace }
 
 pub type Guarantees {
   pub readonly declarations: Declarations,
@@ -21,25 +22,34 @@ pub fn Guarantees.new(step_count: Size, declarations: Declarations) -> Guarantee
   }
 }
 
+// What the trace requires of a build that runs in the declared order.
+pub fn Guarantees.find_needs(self, trace: Trace) -> Needs {
+  needs.find(trace, @declarations, @order, (a, b) => @order.puts_before(a, b))
+}
+
+// A chain in the right direction meets an ordering. Only scratch files and listings can do with one
+// in the other.
+pub spec fn meets(declarations: Declarations, ordering: Ordering) -> Bool {
+  is_chained(declarations, ordering.first.step, ordering.then.step)
+    or is_chained(declarations, ordering.then.step, ordering.first.step)
+      and ordering.reason is :shared_scratch | :new_name | :late_new_name | :removed_name
+        | :late_removed_name
+}
+
 pub type Verdict = ordered | unordered | reversed
 
 pub fn Guarantees.judge(self, ordering: Ordering) -> Verdict {
   spec first = ordering.first.step
   spec then = ordering.then.step
+  spec is_forward = is_chained(@declarations, first, then)
+  spec is_backward = is_chained(@declarations, then, first)
 
   // An ordering is called missing exactly when no chain orders its two steps.
-  claim (result is :unordered)
-    == not (has_chain(@order.edges, first, then) or has_chain(@order.edges, then, first))
+  claim (result is :unordered) == not (is_forward or is_backward)
+  claim (result is :ordered) == meets(@declarations, ordering)
 
-  // It's accepted if there's a chain in the right direction. Only scratch files and listings can do
-  // with one in the other.
-  claim if has_chain(@order.edges, first, then) { result is :ordered }
-  claim if has_chain(@order.edges, then, first) and not has_chain(@order.edges, first, then) {
-    (result is :ordered)
-      == (ordering.reason is :shared_scratch | :new_name | :late_new_name | :removed_name
-        | :late_removed_name)
-  }
-
+  proof order.finds_declared_chains(@declarations, @order.edges, first, then)
+  proof order.finds_declared_chains(@declarations, @order.edges, then, first)
   if @order.puts_before(ordering.first.step, ordering.then.step) { return :ordered }
   if not @order.puts_before(ordering.then.step, ordering.first.step) { return :unordered }
   if ordering.reason is :shared_scratch or ordering.reason.is_listing() {

@@ -9,12 +9,7 @@ fn additions_for(events: Str, extra: Str = "") -> List<Text> {
   parsed = build.parse(lines_of("root /w; step a; step b; step c; step d; {extra}"))
   traced = trace.parse(parsed, lines_of(events))
   declared = Guarantees.new(4, parsed.declarations)
-  needed = needs.find(
-    traced,
-    parsed.declarations,
-    declared.order,
-    (x, y) => declared.order.puts_before(x, y),
-  )
+  needed = declared.find_needs(traced)
   folder_races = races.find(traced, needed, declared.order)
   propose(traced, needed, folder_races, declared).additions
     .map(addition => match addition.declaration {
