@@ -3,8 +3,8 @@ import ./build { Build }
 import ./declarations { Declaration, Declarations, Edge, Pair, StepId }
 import ./draft { Addition, is_declared_or_added, is_part_of }
 import ./findings { Finding }
-import ./guarantees { Guarantees, meets }
-import ./needs { LostRead, Needs, Ordering }
+import ./guarantees { Guarantees, meets, rebuilds_reader }
+import ./needs { Input, LostRead, Needs, Ordering }
 import ./order { is_chained }
 import ./proposal
 import ./races
@@ -107,6 +107,7 @@ spec fn reports_all(found: [Finding], evidence: Evidence, amended: Declarations)
   declared = evidence.declared.declarations
   reports_orderings(found, evidence.needed.orderings, declared, amended)
     and reports_orderings(found, evidence.folder_races, declared, amended)
+    and reports_inputs(found, evidence.needed.inputs, declared, amended)
     and every lost in evidence.needed.lost {
       any finding in found { finding.reports_lost(lost) }
     }
@@ -123,6 +124,24 @@ spec fn reports_orderings(
       finding.reports_ordering(ordering)
         and (not finding.is_fixed_by_additions or meets(amended, ordering))
     }
+  }
+}
+
+// A failed lookup of a file that no step makes is only a warning.
+spec fn reports_inputs(
+  found: [Finding],
+  inputs: [Input],
+  declared: Declarations,
+  amended: Declarations,
+) -> Bool {
+  every input in inputs {
+    input.look.kind is :missing and input.writer is none
+      or rebuilds_reader(declared, input.file, input.reader, input.writer?.step)
+      or any finding in found {
+        finding.reports_input(input)
+          and (not finding.is_fixed_by_additions
+            or rebuilds_reader(amended, input.file, input.reader, input.writer?.step))
+      }
   }
 }
 
@@ -213,10 +232,17 @@ fn input_findings(
   amended: Guarantees,
 ) -> List<Finding> {
   claim are_true_of(result, declared.declarations)
+  claim reports_inputs(result, needed.inputs, declared.declarations, amended.declarations)
 
   var found = List<Finding>()
-  for input in needed.inputs {
+  for done, input in needed.inputs {
     invariant are_true_of(found, declared.declarations)
+    invariant reports_inputs(
+      found,
+      needed.inputs[..done],
+      declared.declarations,
+      amended.declarations,
+    )
 
     if declared.find_trigger(input) is some(trigger) {
       if trigger != input.reader and not input.is_failed_lookup() {

@@ -1,6 +1,7 @@
 // The kinds of finding, and the words for each.
 import ./build { Build }
 import ./declarations { Declarations, StepId }
+import ./guarantees { rebuilds_reader }
 import ./needs { Input, LostRead, Ordering }
 import ./order { is_chained }
 import ./usage { Change, Span }
@@ -41,12 +42,19 @@ pub data Finding {
   is_fixed_by_additions: Bool = false,
 }
 
-pub fn Finding.is_problem(self) -> Bool { @kind.group.is_problem }
+pub fn Finding.is_problem(self) -> Bool {
+  claim result
+    == (@kind is :missing_order | :reversed_order | :clobbered_read | :shared_write | :lost_read
+      | :missed_rebuild)
+
+  @kind.group.is_problem
+}
 
 pub fn Finding.needs_manual_fix(self) -> Bool { @is_problem() and not @is_fixed_by_additions }
 
 // An ordering is only called missing if no chain orders its two steps, and only called reversed if
-// a chain puts the reader first and none puts the writer first.
+// a chain puts the reader first and none puts the writer first. An input is only called stale, or
+// covered, if it is.
 pub spec fn Finding.is_true_of(self, declared: Declarations) -> Bool {
   match @kind {
     :missing_order | :clobbered_read | :shared_write => {
@@ -59,7 +67,9 @@ pub spec fn Finding.is_true_of(self, declared: Declarations) -> Bool {
         and not is_chained(declared, first, @step)
         and is_chained(declared, @step, first)
     }
-    else => true
+    :missed_rebuild | :failed_lookup => not rebuilds_reader(declared, @file, @step, @other_step)
+    :covered_input => rebuilds_reader(declared, @file, @step, @other_step)
+    :lost_read | :extra_output | :unused_input | :unused_output => true
   }
 }
 
@@ -69,6 +79,14 @@ pub spec fn Finding.reports_ordering(self, ordering: Ordering) -> Bool {
     and @other_step == ordering.first.step
     and @step == ordering.then.step
     and is_permutation(@lines, ordering.first.lines + ordering.then.lines)
+}
+
+pub spec fn Finding.reports_input(self, input: Input) -> Bool {
+  @kind is :missed_rebuild
+    and @file == input.file
+    and @other_step == input.writer?.step
+    and @step == input.reader
+    and @lines.has(input.look.line)
 }
 
 // No addition helps a lost read.

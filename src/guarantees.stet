@@ -1,7 +1,7 @@
 // What a set of declarations guarantees, and so whether it meets a need.
 import ./declarations { Declarations, Edge, StepId }
 import ./needs { Input, Needs, Ordering }
-import ./order { Order, is_chained }
+import ./order { Order, is_chained, is_fed }
 import ./trace { Trace }
 
 pub type Guarantees {
@@ -11,6 +11,7 @@ pub type Guarantees {
 }
   // The chains are made of exactly the edges that were declared.
   claim every edge: Edge { @order.edges.has(edge) == @declarations.orders(edge) }
+  claim every edge: Edge { @rebuilds.edges.has(edge) == @declarations.feeds(edge) }
 
 pub fn Guarantees.new(step_count: Size, declarations: Declarations) -> Guarantees {
   claim if succeeds { identical(result.declarations, declarations) }
@@ -59,7 +60,38 @@ pub fn Guarantees.judge(self, ordering: Ordering) -> Verdict {
   }
 }
 
+// Whether a change to the file rebuilds its reader. The reader can declare the file. Or else a
+// rerun has to spread to it from the writer, or from a step that declares the file and follows the
+// writer.
+pub spec fn rebuilds_reader(
+  declarations: Declarations,
+  file: Text,
+  reader: StepId,
+  writer: StepId?,
+) -> Bool {
+  declarations.has_input(reader, file)
+    or writer is some(first) and is_fed(declarations, first, reader)
+    or any step: StepId {
+      declarations.has_input(step, file)
+        and is_fed(declarations, step, reader)
+        and (if writer is some(first) { is_chained(declarations, first, step) })
+    }
+}
+
 pub fn Guarantees.find_trigger(self, input: Input) -> StepId? {
+  claim (result is not none)
+    == rebuilds_reader(@declarations, input.file, input.reader, input.writer?.step)
+
+  prove every first: Int {
+    every then: Int {
+      order.has_chain(@order.edges, first, then) == is_chained(@declarations, first, then)
+        and order.has_chain(@rebuilds.edges, first, then) == is_fed(@declarations, first, then)
+    }
+  } by {
+    order.finds_declared_chains(@declarations, @order.edges, first, then)
+    order.finds_fed_chains(@declarations, @rebuilds.edges, first, then)
+  }
+
   input.find_trigger(
     @declarations,
     (first, then) => @order.puts_before(first, then),

@@ -29,6 +29,13 @@ pub spec fn is_chained(declared: Declarations, first: Int, then: Int) -> Bool {
   }
 }
 
+// Whether a rerun spreads from one step to the other, which it does through files and not `after`.
+pub spec fn is_fed(declared: Declarations, first: Int, then: Int) -> Bool {
+  any chain: Chain {
+    chain.leads(chain.links, first, then) and every link in chain.links { declared.feeds(link) }
+  }
+}
+
 pub spec fn all_point_forward(edges: [Edge], positions: [Int]) -> Bool {
   every edge in edges {
     edge.first < positions.size

@@ -92,3 +92,14 @@ pub proof fn finds_declared_chains(declared: Declarations, edges: [Edge], first:
         and every link in chain.links { declared.orders(link) })
   }
 }
+
+pub proof fn finds_fed_chains(declared: Declarations, edges: [Edge], first: Int, then: Int) {
+  require every edge: Edge { edges.has(edge) == declared.feeds(edge) }
+  claim has_chain(edges, first, then) == is_fed(declared, first, then)
+
+  prove every chain: Chain {
+    chain.leads(edges, first, then)
+      == (chain.leads(chain.links, first, then)
+        and every link in chain.links { declared.feeds(link) })
+  }
+}
