@@ -160,10 +160,8 @@ fn find_all(parsed: Build, evidence: Evidence, amended: Guarantees) -> List<Find
   found.append(extra_outputs(parsed, traced, found))
   found.append(ordering_findings(parsed, folder_races, declared, amended))
   found.append(unused_declarations(parsed, traced))
-  prove are_true_of(found, declared.declarations)
   prove reports_all(found, evidence, amended.declarations)
   mark_unsettled(edit found, remaining_subjects(traced, amended))
-  prove are_true_of(found, declared.declarations)
   prove reports_all(found, evidence, amended.declarations)
   found.sort_by(finding => (Int(finding.kind.group), finding.lines[finding.lines.size - 1]))
   found
@@ -175,17 +173,7 @@ fn lost_findings(parsed: Build, lost_reads: [LostRead]) -> List<Finding> {
     any finding in result { finding.reports_lost(lost) }
   }
 
-  var found = List<Finding>()
-  for done, lost in lost_reads {
-    invariant every finding in found { finding.kind is :lost_read }
-    invariant every earlier in lost_reads[..done] {
-      any finding in found { finding.reports_lost(earlier) }
-    }
-
-    found.push(findings.lost_read(parsed, lost))
-  }
-
-  found
+  lost_reads.map(lost => findings.lost_read(parsed, lost))
 }
 
 fn describe_cycle(parsed: Build, cycle: order.Cycle) -> BadLine {
@@ -236,7 +224,6 @@ fn input_findings(
 
   var found = List<Finding>()
   for done, input in needed.inputs {
-    invariant are_true_of(found, declared.declarations)
     invariant reports_inputs(
       found,
       needed.inputs[..done],

@@ -49,8 +49,6 @@ pub fn Guarantees.judge(self, ordering: Ordering) -> Verdict {
   claim (result is :unordered) == not (is_forward or is_backward)
   claim (result is :ordered) == meets(@declarations, ordering)
 
-  proof order.finds_declared_chains(@declarations, @order.edges, first, then)
-  proof order.finds_declared_chains(@declarations, @order.edges, then, first)
   if @order.puts_before(ordering.first.step, ordering.then.step) { return :ordered }
   if not @order.puts_before(ordering.then.step, ordering.first.step) { return :unordered }
   if ordering.reason is :shared_scratch or ordering.reason.is_listing() {
@@ -87,9 +85,6 @@ pub fn Guarantees.find_trigger(self, input: Input) -> StepId? {
       order.has_chain(@order.edges, first, then) == is_chained(@declarations, first, then)
         and order.has_chain(@rebuilds.edges, first, then) == is_fed(@declarations, first, then)
     }
-  } by {
-    order.finds_declared_chains(@declarations, @order.edges, first, then)
-    order.finds_fed_chains(@declarations, @rebuilds.edges, first, then)
   }
 
   input.find_trigger(

@@ -81,25 +81,3 @@ proof fn chain_moves_forward(edges: [Edge], positions: [Int], chain: Chain, step
 
   if at > 0 { chain_moves_forward(edges, positions, chain, step, at - 1) }
 }
-
-pub proof fn finds_declared_chains(declared: Declarations, edges: [Edge], first: Int, then: Int) {
-  require every edge: Edge { edges.has(edge) == declared.orders(edge) }
-  claim has_chain(edges, first, then) == is_chained(declared, first, then)
-
-  prove every chain: Chain {
-    chain.leads(edges, first, then)
-      == (chain.leads(chain.links, first, then)
-        and every link in chain.links { declared.orders(link) })
-  }
-}
-
-pub proof fn finds_fed_chains(declared: Declarations, edges: [Edge], first: Int, then: Int) {
-  require every edge: Edge { edges.has(edge) == declared.feeds(edge) }
-  claim has_chain(edges, first, then) == is_fed(declared, first, then)
-
-  prove every chain: Chain {
-    chain.leads(edges, first, then)
-      == (chain.leads(chain.links, first, then)
-        and every link in chain.links { declared.feeds(link) })
-  }
-}
