@@ -55,6 +55,8 @@
 - Links are taken as fixed, so a trace that renames, replaces or deletes a declared link is refused.
   Leave a link that the build makes undeclared, and trace it as a `write`. Declare a link before any
   that's below it. A path may go through 40 links, as on Linux.
+- A step's `dir` is opened by name at its first line in the trace. From then on, the step goes along
+  with its folder, whichever step renames that.
 - Paths are case-sensitive, and hard links count as different files.
 - An `after` is never reported as unused, since it may be there for a reason that no file shows.
 - A step with no line in the trace is listed as not checked, and its declarations still make chains.

@@ -7,6 +7,7 @@ import ./paths
 import ./removals { Removal, Removals }
 import ./usage { LookKind, Span, Use, Uses }
 import ./words { BadLine, quote }
+import ./working_folders { WorkingFolders }
 
 pub data Listing { step: StepId, line: Int }
 
@@ -28,8 +29,8 @@ pub fn Trace.use_of(self, file: Str, step: StepId) -> Use? { (try @files.get(fil
 
 type Recorder {
   build: read Build,
-  working_folders: List<Text>,
   spans: List<Span?>,
+  working_folders: WorkingFolders = WorkingFolders.new(),
   files: Map<Text, Uses> = Map(),
   tree: FileTree = FileTree.new(),
   name_events: List<Event> = [],
@@ -37,12 +38,7 @@ type Recorder {
 }
 
 pub fn parse(build: Build, lines: [Text]) -> Trace {
-  var recorder = Recorder {
-    build,
-    working_folders: build.steps.map(step => step.folder),
-    spans: List<Span?>.filled(build.steps.size, none),
-  }
-
+  var recorder = Recorder { build, spans: List<Span?>.filled(build.steps.size, none) }
   for index, text in lines {
     parts = words.split(text, index + 1)
     name = parts.first() else continue
@@ -53,6 +49,7 @@ pub fn parse(build: Build, lines: [Text]) -> Trace {
 }
 
 fn Recorder.record(edit self, step: StepId, event: [Text], line: Int) {
+  if @spans[step] is none { @working_folders.enter(step, @build.steps[step].folder) }
   @spans[step] = usage.extend_span(@spans[step], line)
   match event {
     ["read", path] => @look(step, @resolve(step, path, line), :read, line)
@@ -63,7 +60,7 @@ fn Recorder.record(edit self, step: StepId, event: [Text], line: Int) {
     ["rename", from, to] => {
       @rename(step, @resolve_entry(step, from, line), @resolve_entry(step, to, line), line)
     }
-    ["cd", path] => @working_folders[step] = @resolve(step, path, line)
+    ["cd", path] => @working_folders.enter(step, @resolve(step, path, line))
     else => fail BadLine {
       line,
       message: "expected STEP read|write|delete|found|missing|cd PATH, or STEP rename FROM TO",
@@ -72,12 +69,12 @@ fn Recorder.record(edit self, step: StepId, event: [Text], line: Int) {
 }
 
 fn Recorder.resolve(self, step: StepId, path: Str, line: Int) -> Text {
-  @build.resolver.resolve(@working_folders[step], path, line)
+  @build.resolver.resolve(@working_folders.of(step), path, line)
 }
 
 // If a link could move, every later path through it would silently resolve to the wrong file.
 fn Recorder.resolve_entry(self, step: StepId, path: Str, line: Int) -> Text {
-  entry = @build.resolver.resolve_entry(@working_folders[step], path, line)
+  entry = @build.resolver.resolve_entry(@working_folders.of(step), path, line)
   if @build.resolver.holds_link(entry) {
     fail BadLine { line, message: "changing {quote(path)} would change a declared link" }
   }
@@ -133,6 +130,7 @@ fn Recorder.delete(edit self, step: StepId, path: Str, line: Int) {
 fn Recorder.rename(edit self, step: StepId, from: Str, to: Str, line: Int) {
   if from == to { return @look(step, from, :found, line) }
 
+  @working_folders.follow_rename(from, to)
   moved = @remove(step, from, line)
   holders = Set.of(moved.map(entry => paths.parent(entry)))
   for entry in moved {

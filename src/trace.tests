@@ -29,6 +29,21 @@ test "each step has its own working folder" {
     == ["/w/src/x b read@1", "/w/x a read@2", "/w/d/x b read@4", "/w/d/x a found@5"]
 }
 
+test "a working folder goes along when it's renamed, or one above it is" {
+  expect uses_in(
+    "a cd t/p; a write x; a rename /w/t /w/u; a write y; a rename .. ../../v; a write z"
+  )
+      .map(use => "{use.cut(' ').0}")
+      .sorted()
+    == ["/w/v/p/x", "/w/v/p/y", "/w/v/p/z"]
+  expect uses_in("b found /usr; a rename src old; b read x").has("/w/old/x b read@3")
+}
+
+test "a rename doesn't move a step that has left the folder, or hasn't started" {
+  expect uses_in("a cd t; a cd ../tt; a rename /w/t /w/u; a read x").has("/w/tt/x a read@4")
+  expect uses_in("a rename src old; b read x").has("/w/src/x b read@2")
+}
+
 test "only looks at someone else's contents count, and the strongest is kept" {
   expect uses_in("a missing x; a read x; a found x; a read x") == ["/w/x a read@2"]
   expect uses_in("a found x; a write x; a read x") == ["/w/x a leaves@2"]
