@@ -2,6 +2,7 @@
 // plain model of a disk. The model shares no code with the program.
 import random
 import ./audit { Audit }
+import ./disguise { check_disguise }
 import ./helpers { check_fixes, serial_runs }
 import ./report
 
@@ -151,7 +152,7 @@ fn random_world(seed: u64) -> World {
   world
 }
 
-fn World.run_audit(self) -> Audit {
+fn World.declaration_lines(self) -> List<Text> {
   var lines: List<Text> = ["root /w", "ignore d/ignored"]
   for step in 0..step_count { lines.push("step {step}") }
   lines.push("step idle")
@@ -164,8 +165,14 @@ fn World.run_audit(self) -> Audit {
     lines.push("{said.keyword} {said.value}")
   }
 
-  audit.run(lines, @events.map(event => "{event.step} {event.verb} {event.path} {event.to}"))
+  lines
 }
+
+fn World.trace_lines(self) -> List<Text> {
+  @events.map(event => "{event.step} {event.verb} {event.path} {event.to}")
+}
+
+fn World.run_audit(self) -> Audit { audit.run(@declaration_lines(), @trace_lines()) }
 
 fn World.allowed_runs(self) -> List<List<Int>> {
   serial_runs(step_count, (step, earlier) => {
@@ -443,6 +450,11 @@ test "each race with a listing is reported once, and no other listing is" (seed:
 
 test "additions for listings make no cycle, and fix all that they say they fix" (seed: u64) {
   check_additions(random_world(seed))
+}
+
+test "links, working folders and private temporary files change nothing" (seed: u64) {
+  world = random_world(seed)
+  check_disguise(seed, world.declaration_lines(), world.trace_lines())
 }
 
 // Without this, the tests above could pass by having nothing to check.

@@ -2,6 +2,7 @@
 // model shares no code with the program.
 import random
 import ./audit { Audit }
+import ./disguise { check_disguise }
 import ./helpers { check_fixes, serial_runs }
 import ./report
 
@@ -87,8 +88,8 @@ fn World.trace_lines(self) -> List<Text> {
 
     lines.push(match event.action {
       :read => "{event.step} read /w/f{event.file}"
-      :look_for => "{event.step} found ./f{event.file}"
-      :write => "{event.step} write x/../f{event.file}"
+      :look_for => "{event.step} found f{event.file}"
+      :write => "{event.step} write f{event.file}"
       :delete => "{event.step} delete f{event.file}"
       :rename_into(to) => "{event.step} rename f{event.file} f{to}"
     })
@@ -283,6 +284,11 @@ test "hardly any addition is spare" {
   }
 
   expect total > 500 and spare * 100 < total
+}
+
+test "links, working folders and private temporary files change nothing" (seed: u64) {
+  world = random_world(seed)
+  check_disguise(seed, world.declaration_lines(), world.trace_lines())
 }
 
 // Without this, the tests above could pass by having nothing to check.
