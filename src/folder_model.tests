@@ -422,6 +422,20 @@ fn check_findings(world: World) {
   }
 }
 
+// A finding cites both its steps, and only lines about its file, or about something above or in it.
+fn check_citations(world: World) {
+  for finding in world.run_audit().findings {
+    cited = finding.lines.map(line => world.events[line - 1])
+    expect Set.of(cited.map(event => Size(event.step)))
+      == Set.of([finding.step, finding.other_step else finding.step])
+    for event in cited {
+      expect [event.path, event.to].any(path => {
+        path != "" and (is_within(path, finding.file) or is_within(finding.file, path))
+      })
+    }
+  }
+}
+
 fn check_additions(world: World) {
   amended = world.with_additions()
   expect not amended.allowed_runs().is_empty()
@@ -446,6 +460,10 @@ test "each file that races with the removal of its folder is reported" (seed: u6
 
 test "each race with a listing is reported once, and no other listing is" (seed: u64) {
   check_findings(random_world(seed))
+}
+
+test "findings about folders cite their own lines" (seed: u64) {
+  check_citations(random_world(seed))
 }
 
 test "additions for listings make no cycle, and fix all that they say they fix" (seed: u64) {

@@ -18,7 +18,12 @@ type Said =
   | after(step: Int, earlier: Int)
 
 // `events` is in the order of the trace. `existing` has the files that are there at the start.
-data World { said: List<Said>, events: List<Event>, existing: List<Bool> }
+data World {
+  said: List<Said>,
+  events: List<Event>,
+  existing: List<Bool>,
+  is_in_temp_folder: Bool = false,
+}
 
 fn random_world(seed: u64) -> World {
   var rng = random.new(seed)
@@ -60,11 +65,13 @@ fn random_world(seed: u64) -> World {
     world.events.sort_by(event => run.find(event.step) else panic("a run has every step"))
   }
 
+  world.is_in_temp_folder = rng.below(4) == 0
   world
 }
 
 fn World.declaration_lines(self) -> List<Text> {
   var lines: List<Text> = ["root /w"]
+  if @is_in_temp_folder { lines.push("temp .") }
   for step in 0..step_count { lines.push("step {step}") }
   for said in @said {
     lines.append(match said {
@@ -192,9 +199,52 @@ fn World.is_rebuilt(self, run: [Int], sighting: Sighting) -> Bool {
   false
 }
 
+// As README.md defines it.
+fn World.is_private(self, file: Int) -> Bool {
+  if @said.any(said => said is :input(_, named) | :output(_, named) and named == file) {
+    return false
+  }
+
+  var steps = Set<Text>(), has_changed = false, has_written = false, is_left = false
+  for line in @trace_lines() {
+    parts = line.words().list()
+    is_source = parts[2].ends_with("f{file}")
+    is_target = parts[parts.size - 1].ends_with("f{file}")
+    if not is_source and not is_target { continue }
+
+    steps.add(parts[0])
+    verb = if parts[1] == "rename" and is_source and is_target { "found" } else { parts[1] }
+    if verb is "read" | "rename" and is_source and not has_changed { return false }
+    if verb is "read" | "found" | "missing" { continue }
+
+    has_changed = true
+    is_left = verb != "delete" and is_target
+    has_written = has_written or is_left
+  }
+
+  steps.size == 1 and has_written and (@is_in_temp_folder or not is_left)
+}
+
+fn check_private_files(world: World) {
+  audited = world.run_audit()
+  private = List.filled_by(file_count, file => file).filter(file => world.is_private(file))
+  expect audited.private_file_count == private.size
+  for file in private {
+    expect audited.findings.all(finding => finding.file != "/w/f{file}")
+  }
+}
+
 fn check_findings(world: World) {
   lines = world.trace_lines()
   for finding in world.run_audit().findings {
+    file = finding.file[4..].to_int() else panic("files are numbered")
+
+    // A step has no line to cite if it only declares the file as an output.
+    for step in [finding.step, finding.other_step else finding.step] {
+      expect finding.lines.any(line => world.events[line - 1].step == step)
+        or world.said.has(:output(step, file))
+    }
+
     for line in finding.lines {
       step = world.events[line - 1].step
       expect step == finding.step or step == finding.other_step
@@ -202,7 +252,6 @@ fn check_findings(world: World) {
     }
 
     if finding.kind is :missed_rebuild and finding.other_step is none {
-      file = finding.file[4..].to_int() else panic("files are numbered")
       edited = Sighting { step: finding.step, file, writer: none, exists: true }
       expect not world.allowed_runs().any(run => world.is_rebuilt(run, edited))
     }
@@ -258,6 +307,10 @@ test "findings cite their own lines, and no missing ordering has a chain" (seed:
   check_findings(random_world(seed))
 }
 
+test "the private temporary files are discounted, and no others" (seed: u64) {
+  check_private_files(random_world(seed))
+}
+
 test "additions make no cycle, and fix all that they say they fix" (seed: u64) {
   check_additions(random_world(seed))
 }
@@ -304,4 +357,10 @@ test "the random builds have every kind of finding, and many can be fixed" {
   }
 
   expect kinds.size == 11 and fixable > 100
+}
+
+test "the random builds have private temporary files, in temp folders and elsewhere" {
+  is_in_temp_folder = each(false, true)
+  worlds = List.filled_by(1000, seed => random_world(u64(seed)))
+  expect worlds.any(world => world.is_in_temp_folder == is_in_temp_folder and world.is_private(0))
 }
