@@ -122,6 +122,50 @@ fn run_audit(declarations: Str, trace: Str, options: Str = "") -> CommandResult 
   run_command("steps - {options}", input: trace)
 }
 
+test "both reports say which problems are left to fix by hand" with scenarios {
+  with_tool(() => {
+    declarations = "root /w\nstep a\nstep b\n"
+    trace = "a write t\nb read t\na delete t\nb read h\n"
+    expect run_audit(declarations, trace) == CommandResult {
+      exit_code: 1,
+      stdout: """
+        Steps that work by luck (1)
+          lost-read: b uses t, which is gone once a has run
+            trace line 1: a write t
+            trace line 2: b read t
+            trace line 3: a delete t
+            The additions don't fix this. Fix it by hand.
+
+        Stale-output risks (1)
+          missed-rebuild: b uses h, and a change to that wouldn't rebuild b
+            trace line 4: b read h
+
+        Proposed additions (1)
+          extend b
+            in h  # trace line 4
+
+        2 problems in 2 traced steps, with 1 to fix by hand. Discounted 0 private temporary files.
+
+        """,
+    }
+
+    written = run_audit(declarations, trace, "--format json").stdout
+    expect written.contains(`"kind":"lost-read","is_problem":true,"needs_manual_fix":true`)
+    expect written.contains(`"kind":"missed-rebuild","is_problem":true,"needs_manual_fix":false`)
+  })
+}
+
+test "a lookup in a folder that another step removed needs an order" with scenarios {
+  with_tool(() => {
+    declarations = "root /w\nstep clean\nstep cc\n"
+    trace = "clean delete out\ncc missing out/stamp\n"
+    ran = run_audit(declarations, trace, "--format additions")
+    expect ran
+      == CommandResult { exit_code: 1, stdout: "\nextend cc\n  after clean  # trace lines 1, 2\n" }
+    expect run_audit(declarations + ran.stdout, trace, "--format additions") == CommandResult {}
+  })
+}
+
 test "a step that makes a name goes before one that lists the folder" with scenarios {
   with_tool(() => {
     expect run_audit(packing + docs_step, packing_trace + docs_trace) == CommandResult {

@@ -94,6 +94,14 @@ test "a bad line is refused" {
   expect trace_of("a read x; {line}") fails BadLine { line: 2, .. }
 }
 
+test "/ can't be removed, even if no link is declared" {
+  line = each("a delete /", "a rename .. x", "a rename x /w/..")
+  expect parse(build.parse(lines_of("root /w; step a")), lines_of(line)) fails BadLine {
+    line: 1,
+    ..,
+  }
+}
+
 // Lists the changes in the folder that b lists last of all, such as "a makes /w/f/x @1".
 fn changes_in(folder: Str, text: Str) -> List<Text> {
   traced = trace_of("{text}; b read {folder}")

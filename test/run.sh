@@ -33,5 +33,11 @@ expect_text out 'unused-input'
 expect_exit 2 "$PROGRAM" steps missing
 expect_text err 'no such file or folder'
 
+# A report that's lost mustn't pass for one with no problem.
+if [ -w /dev/full ]; then
+  expect_exit 3 sh -c '"$PROGRAM" steps "$1" > /dev/full' sh "$example/trace.txt"
+  expect_text err 'the output is incomplete'
+fi
+
 expect_exit 0 "$PROGRAM" --help
 expect_text out usage
