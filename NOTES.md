@@ -23,9 +23,9 @@
 ## Other rules that a user would notice
 - The build tool works like make: a step reruns if one of its declared inputs has changed by its
   turn, and a rerun changes all of its outputs.
-- A failed lookup of a file that no step makes is a warning, and gets no addition, unless it needs an
-  order with a step that removes the file or its folder. If several removals would do, the first in
-  the trace is named.
+- A failed lookup of a file that no step makes is a warning, and gets no `in`. If it races with the
+  removal of its folder, that's a problem besides, and the removal is put first. If several removals
+  would do, it's the first in the trace.
 - Two steps that each list a folder and change it get one finding. The one that made a name first
   goes first. If neither makes one, it's the one that removed one first.
 - A step's reads of a file that it has already changed aren't inputs. Nor is checking whether a file

@@ -326,5 +326,35 @@ test "a lookup races with a removal even if a later step changes the file" {
 
 test "a lookup that's declared to come before one removal still races with another" {
   events = "a delete d; b missing d/x; c delete d"
-  expect found(:ordering, events, "extend a; after b c") == ["clobbered-read c d/x [2, 3]"]
+  expect found(:ordering, events, "extend a; after b c") == ["missing-order b d/x [2, 3]"]
+}
+
+test "a lookup's race with a removal takes nothing from its other findings" {
+  events = "a delete d; b missing d/x"
+  expect found(:warning, events) == ["failed-lookup b d/x [2]"]
+
+  declared = "extend c; out d/x"
+  expect found(:ordering, events, declared)
+    == ["missing-order b d/x [2]", "missing-order b d/x [1, 2]"]
+  expect found(:stale, events, declared) == ["missed-rebuild b d/x [2]"]
+  expect not audit_of(events, declared).findings.any(finding => finding.needs_manual_fix())
+}
+
+test "a lookup that has to follow a change to its file needs no removal too" {
+  expect found(:ordering, "a delete d; b missing d/x; a write d/x")
+    == ["missing-order b d/x [2, 3]"]
+  expect found(:ordering, "a delete d; b missing d/x; c write d/x", "extend c; after a")
+    == ["missing-order b d/x [2, 3]"]
+  expect found(:ordering, "a delete d; b missing d/x; a write d/x; a delete d/x")
+    == ["clobbered-read a d/x [2, 3, 4]"]
+}
+
+test "a step's own removal only settles its later lookups" {
+  expect found(:ordering, "a delete d; b delete d; b missing d/x") == ["shared-write b d [1, 2]"]
+  expect found(:ordering, "a delete d; b missing d/x; b delete d").has("missing-order b d/x [1, 2]")
+}
+
+test "of the removals that would settle a lookup, the first is named" {
+  expect found(:ordering, "a delete d; c delete d/p; b missing d/p/x", "extend c; after a")
+    == ["missing-order b d/p/x [1, 3]"]
 }

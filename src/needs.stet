@@ -3,6 +3,7 @@
 // elsewhere.
 import ./declarations { Declarations, Edge, StepId }
 import ./order { Order }
+import ./removals { RacingLookup }
 import ./trace { Trace }
 import ./usage { Look, Uses }
 
@@ -114,6 +115,8 @@ pub fn find(
     }
 
     if changers.size > 1 { needs.add_changers(file, uses, changers, first_ordering) }
+    racing = removals.racing_lookups(file, traced_uses)
+    if not racing.is_empty() { needs.add_racing_lookups(file, racing, first_ordering) }
   }
 
   needs
@@ -256,5 +259,26 @@ fn Needs.add_changers(edit self, file: Str, uses: Uses, changers: [Changer], fir
     edge = Edge { first: first.step, then: then.step }
     if covered.has(edge) or covered.has(edge.reversed()) { continue }
     @orderings.push(Ordering { reason, file, first, then })
+  }
+}
+
+// A looker that has to follow a traced change to the file can't find an old one. Nor does it need a
+// second ordering with the same step.
+fn Needs.add_racing_lookups(edit self, file: Str, racing: [RacingLookup], first_ordering: Size) {
+  others = @orderings[first_ordering..]
+  followers =
+    Set.of(others.filter(other => not other.first.lines.is_empty()).map(other => other.then.step))
+  covered = Set.of(others.map(other => other.edge().pair()))
+  for RacingLookup { looker, line, removal } in racing {
+    if followers.has(looker) or covered.has(Edge { first: removal.step, then: looker }.pair()) {
+      continue
+    }
+
+    @orderings.push(Ordering {
+      reason: :removal,
+      file,
+      first: Party { step: removal.step, lines: [removal.line] },
+      then: Party { step: looker, lines: [line] },
+    })
   }
 }

@@ -42,20 +42,8 @@ pub fn Removals.ordered_by(self, chains: Order) -> OrderedRemovals {
 // The file's uses as if each removal above it had deleted it, apart from those that chains hold in
 // their place. It's none if they all are.
 pub fn OrderedRemovals.imply_deletions(self, file: Str, uses: Uses) -> Uses? {
-  loose = @racing_changes(file, uses) + @racing_lookups(file, uses)
-  if loose.is_empty() { return none }
-
-  var implied = copy uses
-  for removal in loose {
-    implied.get_or_insert(removal.step, Use.new()).insert_deletion(removal.line)
-  }
-
-  implied
-}
-
-fn OrderedRemovals.racing_changes(self, file: Str, uses: Uses) -> List<Removal> {
   var changes = uses.filter_map((step, use) => (step, try use.change?.span))
-  if changes.is_empty() { return [] }
+  if changes.is_empty() { return none }
 
   // If chains reorder the changes themselves, the trace doesn't show what a removal would find.
   changes.sort_by(((_, span)) => span.last_line)
@@ -73,14 +61,23 @@ fn OrderedRemovals.racing_changes(self, file: Str, uses: Uses) -> List<Removal> 
     }
   }
 
-  loose
+  if loose.is_empty() { return none }
+
+  var implied = copy uses
+  for removal in loose {
+    implied.get_or_insert(removal.step, Use.new()).insert_deletion(removal.line)
+  }
+
+  implied
 }
+
+// A step that finds a file missing, and a removal that may have taken an old one from it.
+pub data RacingLookup { looker: StepId, line: Int, removal: Removal }
 
 // A removal that comes before all the uses of a file hides whether an old one was there. So a step
 // that finds the file missing has to follow some removal, or else come before them all.
-fn OrderedRemovals.racing_lookups(self, file: Str, uses: Uses) -> List<Removal> {
-  lookers = uses.filter_map((step, use) => if use.look?.kind == :missing { step } else { none })
-  if lookers.is_empty() { return [] }
+pub fn OrderedRemovals.racing_lookups(self, file: Str, uses: Uses) -> List<RacingLookup> {
+  if not uses.any((_, use) => use.look?.kind == :missing) { return [] }
 
   var removals = List<Removal>()
   for folder in paths.with_folders_above(paths.parent(file)) {
@@ -94,18 +91,18 @@ fn OrderedRemovals.racing_lookups(self, file: Str, uses: Uses) -> List<Removal> 
   first = removals.first() else return []
   if not uses.all((_, use) => use.comes_after(first.line)) { return [] }
 
-  lookers.filter_map(looker => {
+  uses.filter_map((looker, use) => {
+    look = try use.look
+    if look.kind is not :missing { return none }
+
     is_settled = removals.any(removal => {
       @chains.puts_before(removal.step, looker)
-        or removal.step == looker and uses[looker].comes_after(removal.line)
+        or removal.step == looker and removal.line < look.line
     })
 
     if is_settled { return none }
-
-    // A step that changes the file is ordered with the looker anyway.
-    removals.first_where(removal => {
-      @chains.leaves_unordered(removal.step, looker) and uses.get(removal.step)?.change is none
-    })
+    removal = try removals.first_where(removal => @chains.leaves_unordered(removal.step, looker))
+    RacingLookup { looker, line: look.line, removal }
   })
 }
 
