@@ -312,6 +312,11 @@ test "a lookup needs no removal if the trace shows that there was no old file" {
   expect found(:ordering, "a delete d; b missing dx; b missing e/d/x").is_empty()
 }
 
+test "a removal that follows a change to the file hides nothing from a lookup" {
+  expect found(:ordering, "a delete d/x; b delete d; c missing d/x", "extend a; after c")
+    == ["shared-write b d/x [1, 2]"]
+}
+
 test "any one removal before a lookup will do" {
   events = "a delete d; c delete d; b missing d/x"
   expect found(:ordering, events, "extend c; after a") == ["missing-order b d/x [1, 3]"]

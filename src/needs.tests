@@ -76,3 +76,7 @@ test "a step that only declares a file isn't taken for the one that really wrote
 test "a step can't count on its old output if that's removed first" {
   expect needs_of("a read f; b delete f; a write f", "extend a; out f; after b").lost.size == 1
 }
+
+test "a reader that's declared to go first doesn't rely on what the trace had before it" {
+  expect orderings_of("a delete f; b missing f", "extend a; after b") == ["b overwrite a"]
+}
