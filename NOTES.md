@@ -4,6 +4,9 @@
 - **Should two steps that remove nested folders, or the same one, need an order if the trace shows
   no file at stake?** They do, as a `shared-write` on the folder. Otherwise an old file that the trace
   doesn't show would go with whichever ran first, against rule 9.
+- **Should rule 5 reach a lookup of a folder, or a file that a folder's rename brings along unseen?**
+  Neither is ordered today, and README.md gives both as limits. So `a rename old new` and then
+  `b read new/x` passes unordered, unless the trace has shown `old/x`.
 
 ## Rules that must always hold
 1. I'm told of a missing ordering only when no chain of declarations already puts the writer before
