@@ -168,6 +168,12 @@ test "each folder and pair of steps has one finding" {
   expect found(:ordering, "a read d; a write d/x").is_empty()
 }
 
+test "an old file that a step rewrites and then removes is a name that goes" {
+  shown = each("found", "delete")
+  expect found(:ordering, "a read d; b {shown} d/t; b write d/t; b delete d/t").size == 1
+  expect found(:ordering, "a read d; b missing d/t; b write d/t; b delete d/t").is_empty()
+}
+
 test "only a finding about a file within the folder covers its listing" {
   expect found(:ordering, "b write d/p/x; a read d; a read d/p/x")
     == ["missing-order a d/p/x [1, 3]"]
