@@ -206,6 +206,7 @@ fn World.is_private(self, file: Int) -> Bool {
   }
 
   var steps = Set<Text>(), has_changed = false, has_written = false, is_left = false
+  var is_old = false
   for line in @trace_lines() {
     parts = line.words().list()
     is_source = parts[2].ends_with("f{file}")
@@ -215,6 +216,7 @@ fn World.is_private(self, file: Int) -> Bool {
     steps.add(parts[0])
     verb = if parts[1] == "rename" and is_source and is_target { "found" } else { parts[1] }
     if verb is "read" | "rename" and is_source and not has_changed { return false }
+    if verb is "found" | "delete" and not has_changed { is_old = true }
     if verb is "read" | "found" | "missing" { continue }
 
     has_changed = true
@@ -222,7 +224,7 @@ fn World.is_private(self, file: Int) -> Bool {
     has_written = has_written or is_left
   }
 
-  steps.size == 1 and has_written and (@is_in_temp_folder or not is_left)
+  steps.size == 1 and has_written and (if is_left { @is_in_temp_folder } else { not is_old })
 }
 
 fn check_private_files(world: World) {
@@ -309,6 +311,24 @@ test "findings cite their own lines, and no missing ordering has a chain" (seed:
 
 test "the private temporary files are discounted, and no others" (seed: u64) {
   check_private_files(random_world(seed))
+}
+
+type LoneAction = Action where it is not :rename_into(_)
+
+// Only a write that comes first hides whether a file was there already.
+test "discounting a file never hides that a name went away" (
+  actions: List<LoneAction>,
+  is_there: Bool,
+  is_in_temp_folder: Bool,
+) {
+  events = actions.map(action => Event { step: 0, action, file: 0 })
+  world = World { said: [], events, existing: List.filled(file_count, is_there), is_in_temp_folder }
+  check_private_files(world)
+
+  last_change = actions.last_where(action => action is :write | :delete)
+  if is_there and last_change == :delete and actions[0] is not :write {
+    expect world.run_audit().private_file_count == 0
+  }
 }
 
 test "additions make no cycle, and fix all that they say they fix" (seed: u64) {
