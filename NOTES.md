@@ -33,6 +33,8 @@
   goes first. If neither makes one, it's the one that removed one first.
 - A step's reads of a file that it has already changed aren't inputs. Nor is checking whether a file
   is there just before replacing it, or reading its own declared output from an earlier build.
+- A file that a step finds or deletes before writing it, and removes in the end, isn't private. One
+  that it writes afresh and leaves in a `temp` folder still is, even if an earlier build left it too.
 - Where the trace's order goes against the declared order, the declared order decides whose contents
   a step reads. Where two steps are unordered, the trace decides.
 - If a step reads or looks for a file before another step makes it, the maker has to go first. If

@@ -26,10 +26,12 @@ pub data Change {
 // `look` is the step's strongest look at contents that weren't its own.
 // `first_read` is the line of its first read of any contents that it didn't go on to remove, which
 // for a folder is a listing.
+// `was_there` is true if the step read, found or removed the file before it had written it.
 pub type Use {
   pub readonly look: Look? = none,
   pub readonly change: Change? = none,
   pub readonly first_read: Int? = none,
+  pub readonly was_there: Bool = false,
 }
 
 // Every use of one file, in the order that the steps first touched it.
@@ -40,6 +42,7 @@ pub fn Use.new() -> Use { Use {} }
 pub fn Use.record_look(edit self, kind: LookKind, line: Int) {
   if kind is :read and @first_read is none { @first_read = line }
   if @change is not none { return }
+  if kind is not :missing { @was_there = true }
   if @look is some(earlier) and Int(earlier.kind) >= Int(kind) { return }
   @look = Look { kind, line }
 }
@@ -48,6 +51,7 @@ pub fn Use.record_change(edit self, leaves_file: Bool, line: Int) {
   // Checking whether a file is there before replacing it doesn't make it an input.
   if not @has_read() { @look = none }
   if not leaves_file { @first_read = none }
+  if not leaves_file and @change is none { @was_there = true }
   @change = Change {
     span: extend_span(@change?.span, line),
     has_written: leaves_file or @has_written(),
@@ -76,10 +80,13 @@ pub fn Use.has_written(self) -> Bool { @change?.has_written == true }
 pub fn Use.leaves_file(self) -> Bool { @change?.leaves_file == true }
 
 // A private temporary file is one that a single step makes from nothing, and then either removes or
-// leaves in a temp folder. If a second step so much as looks for it, it isn't private.
+// leaves in a temp folder. If a second step so much as looks for it, it isn't private. Nor is an
+// old file that ends up gone, since that changes the names in its folder.
 pub fn is_private_temporary(uses: Uses, is_in_temp_folder: Bool) -> Bool {
   uses.size == 1 and uses.all((_, use) => {
-    use.has_written() and not use.has_read() and (is_in_temp_folder or not use.leaves_file())
+    use.has_written()
+      and not use.has_read()
+      and (if use.leaves_file() { is_in_temp_folder } else { not use.was_there })
   })
 }
 
