@@ -369,3 +369,27 @@ test "of the removals that would settle a lookup, the first is named" {
   expect found(:ordering, "a delete d; c delete d/p; b missing d/p/x", "extend c; after a")
     == ["missing-order b d/p/x [1, 3]"]
 }
+
+test "a step that uses something in a folder needs the rename that put the folder there" {
+  shown = each("", "a write t/x;", "a write t/x; a delete t/x;")
+  use = each("read d/y", "found d/y", "write d/y", "delete d/p/y", "rename d/y z", "read d/p")
+  events = "{shown} a rename t d; b {use}"
+  expect worded(events).any(finding => {
+    finding.starts_with("missing-order: b uses d, which a writes, and nothing puts a before b")
+  })
+
+  expect not audit_of(events).findings.any(finding => finding.needs_manual_fix())
+  expect worded(events, "extend b; after a").is_empty()
+}
+
+test "a step that goes through a link needs the step that makes it" {
+  expect worded("a write l; b read l/x", "extend a; out l; extend b; in l/x")
+    == ["missing-order: b uses l, which a writes, and nothing puts a before b [1, 2]"]
+  expect found(:ordering, "a write t; a rename t l; b write l/x") == ["missing-order b l [2, 3]"]
+  expect found(:ordering, "b read l/x; a write l") == ["clobbered-read a l [1, 2]"]
+}
+
+test "a folder has to be emptied before it's replaced" {
+  expect found(:ordering, "b delete d/x; a write t/y; a rename t d")
+    == ["clobbered-read a d [1, 3]"]
+}
