@@ -312,7 +312,7 @@ fn World.replay(self, run: [Int]) -> Disk {
 }
 
 // With no problem reported, each lookup of a file has the same answer in every run. The exception
-// is README.md's limit: a file that came along with its folder before the trace had shown it.
+// is README.md's limit: a file that came along with its folder, and that no step finds.
 fn check_same_lookups(world: World) {
   if world.run_audit().has_problems() { return }
 
@@ -324,6 +324,7 @@ fn check_same_lookups(world: World) {
       and event.verb == "rename"
       and event.to != change.name
       and not apparent.has(change)
+      and not world.events.any(other => other.verb == "found" and other.path == change.name)
   })
 
   for line, is_there in disks[0].lookups {

@@ -1,0 +1,210 @@
+// Audits small random builds that put a folder or a link in place at /w/p, and use what's below it.
+// The answers are checked against a plain model of that path, which shares no code with the
+// program.
+import random
+import ./audit { Audit }
+import ./helpers { check_fixes, serial_runs }
+import ./report
+
+const step_count = 4
+const files = ["p/x", "p/y", "p/s/x"]
+
+// An `old_folder` and a link lead to files that the trace hasn't shown.
+type Thing = link | old_folder | staged_folder
+
+type Action = place(Thing) | clear | list | look_for(Text) | read(Text) | write(Text) | delete(Text)
+data Event { step: Int, action: Action }
+
+// `placed_by` is the event that put p there. It's none if p is missing, or a write began it.
+data Disk { placed_by: Int? = none, is_link: Bool = false, files: Set<Text> = Set() }
+
+fn Disk.allows(self, action: Action) -> Bool {
+  match action {
+    :place(:link) => @is_link or @placed_by is none and @files.is_empty()
+    :place(_) => not @is_link and @files.is_empty()
+    :clear => @placed_by is not none or not @files.is_empty()
+    :list => @files.has("p/s/x")
+    :read(file) | :delete(file) => @files.has(file)
+    :look_for(_) | :write(_) => true
+  }
+}
+
+fn Disk.apply(edit self, action: Action, index: Int) {
+  match action {
+    :place(thing) => {
+      @placed_by = index
+      @is_link = thing is :link
+      @files = Set.of(["p/x", "p/s/x"].map(file => "{file}"))
+    }
+    :clear => self = Disk {}
+    :write(file) => @files.add(file)
+    :delete(file) => _ = @files.swap_remove(file)
+    :list | :look_for(_) | :read(_) => {}
+  }
+}
+
+// `waits` has each step with one that it's declared to run after.
+data World { waits: List<(Int, Int)> = [], events: List<Event> = [], trace: List<Text> = [] }
+
+fn World.allowed_runs(self) -> List<List<Int>> {
+  serial_runs(step_count, (step, earlier) => @waits.has((step, earlier)))
+}
+
+fn random_action(edit rng: random.Rng) -> Action {
+  file: Text = files[rng.below(files.size)]
+  match rng.below(13) {
+    0..=3 => :place(Thing.all[rng.below(Thing.all.size)])
+    4 => :clear
+    5 => :list
+    6 | 7 => :look_for(file)
+    8 | 9 => :read(file)
+    10 | 11 => :write(file)
+    else => :delete(file)
+  }
+}
+
+fn spell(action: Action, disk: Disk, source: Str, is_direct: Bool) -> List<Text> {
+  match action {
+    :place(:link) => if is_direct { ["write p"] } else { ["write {source}", "rename {source} p"] }
+    :place(:old_folder) => ["rename {source} p"]
+    :place(:staged_folder) => ["write {source}/x", "rename {source} p"]
+    :clear => ["delete p"]
+    :list => ["read p/s"]
+    :look_for(file) => ["{if disk.files.has(file) { "found" } else { "missing" }} {file}"]
+    :read(file) => ["read {file}"]
+    :write(file) => ["write {file}"]
+    :delete(file) => ["delete {file}"]
+  }
+}
+
+fn random_world(seed: u64) -> World {
+  var rng = random.new(seed), world = World {}, disk = Disk {}
+  for _ in 0..rng.below(6) {
+    world.waits.push((rng.below(step_count), rng.below(step_count)))
+    if world.allowed_runs().is_empty() { _ = world.waits.pop() }
+  }
+
+  // Half the traces are of a serial run. In the rest, steps overlap and may even defy the
+  // declarations.
+  var turns = List.filled_by(rng.below(12), _ => rng.below(step_count))
+  if rng.below(2) == 0 {
+    runs = world.allowed_runs()
+    run = runs[rng.below(runs.size)]
+    turns.sort_by(step => run.find(step) else panic("a run has every step"))
+  }
+
+  for step in turns {
+    action = random_action(edit rng)
+    if not disk.allows(action) { continue }
+    index = world.events.size
+    lines = spell(action, disk, "t{index}", rng.below(2) == 0)
+    world.trace.append(lines.map(line => "{step} {line}"))
+    world.events.push(Event { step, action })
+    disk.apply(action, index)
+  }
+
+  world
+}
+
+fn World.run_audit(self, additions: Str = "") -> Audit {
+  var lines: List<Text> = ["root /w"]
+  for step in 0..step_count { lines.push("step {step}") }
+
+  // A step that never runs declares the files, so that none is a private temporary one.
+  lines.append(["step idle", "in {files.join(" ")}"])
+  for (step, earlier) in @waits { lines.append(["extend {step}", "after {earlier}"]) }
+  audit.run(lines + additions.lines().map(line => "{line}"), @trace)
+}
+
+// Adds the orderings that the additions give, by `after` or through a file.
+fn World.with_orderings_of(self, audited: Audit) -> World {
+  var world = copy self
+  added = audited.additions.map(addition => addition.declaration)
+  for declaration in added {
+    if declaration is :after(step, earlier) { world.waits.push((step, earlier)) }
+    :input(step, file) = declaration else continue
+    for maker in 0..step_count {
+      if maker != step and added.has(:output(maker, file)) { world.waits.push((step, maker)) }
+    }
+  }
+
+  world
+}
+
+type Outcome = fails_to_run | runs | goes_into(Int?) | finds(Bool)
+
+// What each event meets in one run. README.md's limit leaves out a lookup of a file that the trace
+// never shows to be there. Which names a listing sees is left to the folder model.
+fn World.replay(self, run: [Int]) -> Map<Int, Outcome> {
+  var disk = Disk {}, outcomes = Map<Int, Outcome>()
+  for step in run {
+    for index, event in @events {
+      if event.step != step { continue }
+      outcomes[index] = match event.action {
+        :list => :goes_into(disk.placed_by)
+        _ if not disk.allows(event.action) => :fails_to_run
+        :place(_) | :clear => :runs
+        :look_for(file) => if @shows(file) { :finds(disk.files.has(file)) } else { :runs }
+        else => :goes_into(disk.placed_by)
+      }
+
+      disk.apply(event.action, index)
+    }
+  }
+
+  outcomes
+}
+
+// Whether a step reads, finds or deletes the file before it has written it.
+fn World.shows(self, file: Str) -> Bool {
+  var writers = Set<Text>()
+  for line in @trace {
+    [step, verb, path] = line.words().list() else continue
+    if path != file or verb == "missing" { continue }
+    if verb == "write" { writers.add(step) } else if not writers.has(step) { return true }
+  }
+
+  false
+}
+
+test "with no problem left, each step meets the same folder or link in every run" (seed: u64) {
+  original = random_world(seed)
+  audited = original.run_audit()
+  if original.run_audit(report.as_additions(audited)).has_problems() { return }
+
+  world = original.with_orderings_of(audited)
+  outcomes = world.allowed_runs().map(run => world.replay(run))
+  for outcome in outcomes { expect outcome == outcomes[0] }
+}
+
+test "additions for folders and links fix all that they say they fix" (seed: u64) {
+  world = random_world(seed)
+  audited = world.run_audit()
+  check_fixes(audited, world.run_audit(report.as_additions(audited)))
+}
+
+test "steps that are declared to run one by one, as traced, don't race for the path" (seed: u64) {
+  var world = random_world(seed)
+  steps = world.events.chunks_by(event => event.step).map(turn => turn[0].step)
+  if Set.of(steps).size < steps.size { return }
+
+  world.waits.clear()
+  for i in 1..steps.size { world.waits.push((steps[i], steps[i - 1])) }
+  for finding in world.run_audit().findings {
+    expect finding.file != "/w/p" or finding.kind.group is not :ordering
+  }
+}
+
+// Without this, the tests above could pass by having nothing to check.
+test "many of the random builds race for the path, and can be fixed" {
+  var fixable = 0
+  for seed in 0..300 {
+    found = random_world(u64(seed)).run_audit().findings
+    if found.any(finding => finding.message.contains(" uses p, "))
+        and not found.any(finding => finding.needs_manual_fix()) {
+      fixable += 1
+    }
+  }
+
+  expect fixable > 40
+}
