@@ -4,9 +4,14 @@
 - **Should two steps that remove nested folders, or the same one, need an order if the trace shows
   no file at stake?** They do, as a `shared-write` on the folder. Otherwise an old file that the trace
   doesn't show would go with whichever ran first, against rule 9.
-- **Should rule 5 reach a lookup of a folder, or a file that a folder's rename brings along unseen?**
-  Neither is ordered today, and README.md gives both as limits. So `a rename old new` and then
-  `b read new/x` passes unordered, unless the trace has shown `old/x`.
+- **Should rule 5 reach a lookup of a folder?** It doesn't, so `a write d/x` and then `b found d` or
+  `b cd d` passes unordered, though `b` fails if it runs first and doesn't make `d` itself. The trace
+  has no `mkdir`, so ordering them would raise a false alarm for every `mkdir -p`.
+- **Should a failed lookup wait for a rename that might bring the file?** `b missing new/x` and then
+  `a rename old new` is only a warning, unless the trace shows somewhere that `x` exists. Ordering
+  them always would also flag each search of an include path.
+- **Should the trace say where a new link leads?** It can't, so `gen write v2/x`, `a write latest`
+  and `b read latest/x` orders `b` after `a`, but not after `gen`.
 
 ## Rules that must always hold
 1. I'm told of a missing ordering only when no chain of declarations already puts the writer before
@@ -57,6 +62,8 @@
 - If a chain goes against the trace in ordering a file's changes, with each other or with the removal
   of its folder, the removal is taken to delete the file in its declared turn. So the file's readers
   can be reported.
+- A step that reads a file which no step is seen to write, below a renamed folder or a new link, also
+  needs an order with each removal of that folder or link.
 - Links are taken as fixed, so a trace that renames, replaces or deletes a declared link is refused.
   Leave a link that the build makes undeclared, and trace it as a `write`. Declare a link before any
   that's below it. A path may go through 40 links, as on Linux.

@@ -393,3 +393,46 @@ test "a folder has to be emptied before it's replaced" {
   expect found(:ordering, "b delete d/x; a write t/y; a rename t d")
     == ["clobbered-read a d [1, 3]"]
 }
+
+test "removing a subfolder needs the rename too, but looking one up doesn't" {
+  extra = "extend c; after a b"
+  expect found(:ordering, "a rename t d; b delete d/p; c write d/p/x", extra)
+    == ["missing-order b d [1, 2]"]
+  expect found(:ordering, "a rename t d; b found d/p; c write d/p/x", extra).is_empty()
+}
+
+test "a failed lookup needs the rename if the trace shows the file to exist" {
+  expect found(:ordering, "b missing d/x; a rename t d; c read d/x", "extend c; after a")
+    == ["missing-order b d [1, 2]"]
+  expect found(:ordering, "b missing d/y; a rename t d; c read d/x", "extend c; after a").is_empty()
+}
+
+test "a rename needs no order with a step's private or ignored files" {
+  expect found(:ordering, "a rename t d; b write d/u; b delete d/u; b write d/log", "ignore d/log")
+    .is_empty()
+}
+
+test "a link isn't private if another step goes through it" {
+  expect audit_of("a write l; a read l/x", "temp .").private_file_count == 1
+  expect audit_of("a write l; b read l/x", "temp .").private_file_count == 0
+}
+
+test "a rename gets no finding of its own if one about a file already orders the steps" {
+  expect found(:ordering, "a write t/x; a rename t d; b read d/x; b write d/y")
+    == ["missing-order b d/x [2, 3]"]
+  expect found(:ordering, "a write t/x; a delete d; a rename t d; b write d/y")
+    == ["shared-write b d/y [2, 4]"]
+}
+
+test "a step that's declared to run before the rename that it needs is left for a person" {
+  audit = audit_of("a rename t d; b read d/x", "extend a; after b")
+  expect audit.findings.filter(finding => finding.needs_manual_fix()).map(finding => finding.kind)
+    == [:reversed_order]
+}
+
+// The order of a and b alone would leave c to race with the removal.
+test "a step that reads an unseen file needs an order with each removal of its folder" {
+  events = "a write t/x; a rename t d; b delete d; a write t/x; a rename t d; c read d/y"
+  expect found(:ordering, events, "extend c; after a")
+    == ["shared-write b d/x [2, 3, 5]", "missing-order c d [3, 6]"]
+}

@@ -6,6 +6,7 @@ import ./order { Order }
 import ./removals { RacingLookup }
 import ./trace { Trace }
 import ./usage { Look, Uses }
+import ./visits
 
 // A step's part in a need. It has no lines if it declares the file as an output, but didn't write
 // it in this trace.
@@ -119,6 +120,7 @@ pub fn find(
     if not racing.is_empty() { needs.add_racing_lookups(file, racing, first_ordering) }
   }
 
+  needs.add_unless_covered(visits.find_orderings(trace, chains))
   needs
 }
 
@@ -280,5 +282,18 @@ fn Needs.add_racing_lookups(edit self, file: Str, racing: [RacingLookup], first_
       first: Party { step: removal.step, lines: [removal.line] },
       then: Party { step: looker, lines: [line] },
     })
+  }
+}
+
+// Leaves out an ordering if another need already puts its two steps that way round.
+fn Needs.add_unless_covered(edit self, take more: List<Ordering>) {
+  if more.is_empty() { return }
+  var covered = Set<Edge>()
+  for ordering in @orderings {
+    if ordering.reason is not :shared_scratch { covered.add(ordering.edge()) }
+  }
+
+  for ordering in take more {
+    if covered.add(ordering.edge()) { @orderings.push(ordering) }
   }
 }

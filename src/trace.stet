@@ -4,6 +4,7 @@ import ./declarations { StepId }
 import ./file_tree { FileTree }
 import ./naming { Action, Event, NameChange }
 import ./paths
+import ./placements { PlacedFolder, Placement }
 import ./removals { Removal, Removals }
 import ./usage { LookKind, Span, Use, Uses }
 import ./words { BadLine, quote }
@@ -18,6 +19,7 @@ pub data ListedFolder { listings: List<Listing>, changes: List<NameChange> }
 pub data Trace {
   files: Map<Text, Uses>,
   listed_folders: Map<Text, ListedFolder>,  // only those in which a name changes
+  placed_folders: Map<Text, PlacedFolder>,
   name_changes: List<NameChange>,
   removals: Removals,
   tree: FileTree,
@@ -35,6 +37,7 @@ type Recorder {
   tree: FileTree = FileTree.new(),
   name_events: List<Event> = [],
   removals: Removals = Removals.new(),
+  folder_renames: Map<Text, List<Placement>> = Map(),  // by the folder's new path
 }
 
 pub fn parse(build: Build, lines: [Text]) -> Trace {
@@ -133,6 +136,11 @@ fn Recorder.rename(edit self, step: StepId, from: Str, to: Str, line: Int) {
   @working_folders.follow_rename(from, to)
   moved = @remove(step, from, line)
   holders = Set.of(moved.map(entry => paths.parent(entry)))
+  if @tree.is_folder(from) {
+    brought = Set.of(moved.map(entry => "{to}{entry[from.size..]}"))
+    @folder_renames.get_or_insert(to, []).push(Placement { step, line, brought })
+  }
+
   for entry in moved {
     @update(step, entry, use => {
       use.record_look(:read, line)
@@ -151,7 +159,7 @@ fn Recorder.rename(edit self, step: StepId, from: Str, to: Str, line: Int) {
 fn Recorder.finish(take self) -> Trace {
   var files = Map<Text, Uses>(), private_files = Set<Text>()
   for file, uses in @files {
-    if @tree.is_folder(file) and not uses.any((_, use) => use.has_written()) {
+    if usage.is_plain_folder(uses, @tree.is_folder(file)) {
       files[file] = listings(uses)
     } else if usage.is_private_temporary(uses, @build.is_in_temp_folder(file))
         and not @build.declarations.mentions(file) {
@@ -161,12 +169,22 @@ fn Recorder.finish(take self) -> Trace {
     }
   }
 
+  // A link isn't private if another step goes through it.
+  placed_folders = placements.find(@files, private_files, @tree, @folder_renames)
+  for link, placed in placed_folders {
+    if private_files.has(link) and placed.visits.any((step, _) => not @files[link].has(step)) {
+      _ = private_files.swap_remove(link)
+      files[link] = @files[link]
+    }
+  }
+
   changes =
     naming.find_changes(@name_events, path => private_files.has(path) or @build.ignores(path))
   listed_folders = @group_by_listed_folder(changes)
   Trace {
     files,
     listed_folders,
+    placed_folders,
     name_changes: changes,
     removals: @removals,
     tree: @tree,

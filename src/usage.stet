@@ -79,6 +79,11 @@ pub fn Use.has_read(self) -> Bool { @look?.kind == :read }
 pub fn Use.has_written(self) -> Bool { @change?.has_written == true }
 pub fn Use.leaves_file(self) -> Bool { @change?.leaves_file == true }
 
+// A path that a step wrote is audited as a file, even if it has paths below it, as a link can.
+pub fn is_plain_folder(uses: Uses, has_paths_below: Bool) -> Bool {
+  has_paths_below and not uses.any((_, use) => use.has_written())
+}
+
 // A private temporary file is one that a single step makes from nothing, and then either removes or
 // leaves in a temp folder. If a second step so much as looks for it, it isn't private. Nor is an
 // old file that ends up gone, since that changes the names in its folder.

@@ -1,0 +1,84 @@
+// Renaming a folder or making a link changes where every path below it leads, including those that
+// the trace hasn't shown yet. This finds which steps use such paths.
+import ./declarations { StepId }
+import ./file_tree { FileTree }
+import ./paths
+import ./usage { Uses }
+
+// A line that puts a folder or a link in place. `brought` has the paths that it's known to bring
+// along, which are audited as its writes. `is_write` is true if the path itself is audited as a
+// file.
+pub data Placement { step: StepId, line: Int, is_write: Bool = false, brought: Set<Text> = Set() }
+
+// A line that uses a path below such a folder or link.
+pub data Visit { path: Text, line: Int, kind: VisitKind = :other }
+
+// `unchanged_file` is for a line that reads or finds a file which no step is seen to change.
+pub type VisitKind = failed_lookup | unchanged_file | other
+
+pub data PlacedFolder { placements: List<Placement>, visits: Map<StepId, List<Visit>> = Map() }
+
+// Returns the placed folders that have a visit. `renames` has the renames of known folders, by
+// their new path. A link, or a folder with nothing shown in it, is traced like a file that's
+// written.
+pub fn find(
+  files: Map<Text, Uses>,
+  private_files: Set<Text>,
+  tree: FileTree,
+  renames: Map<Text, List<Placement>>,
+) -> Map<Text, PlacedFolder> {
+  var folders = Map<Text, PlacedFolder>()
+  for path, uses in files {
+    if private_files.has(path) { continue }
+    for folder in paths.with_folders_above(paths.parent(path)) {
+      edit placed = folders.get_or_insert_by(folder, () => {
+        PlacedFolder { placements: placements_of(folder, files, renames) }
+      })
+
+      if placed.placements.is_empty() { continue }
+      for (step, visit) in visits_to(path, uses, tree) {
+        placed.visits.get_or_insert(step, []).push(visit)
+      }
+    }
+  }
+
+  folders.retain((_, placed) => not placed.visits.is_empty())
+  folders
+}
+
+fn placements_of(
+  folder: Str,
+  files: Map<Text, Uses>,
+  renames: Map<Text, List<Placement>>,
+) -> List<Placement> {
+  var placements = List<Placement>()
+  if renames.get(folder) is some(found) { placements.extend(found) }
+  for step, use in files.get(folder) else return placements {
+    if use.change is some(change) and change.has_written {
+      placements.push(Placement { step, line: change.span.first_line, is_write: true })
+    }
+  }
+
+  placements
+}
+
+// Looking up a folder doesn't count. Nor does a failed lookup, unless the file is known to exist.
+fn visits_to(path: Str, uses: Uses, tree: FileTree) -> List<(StepId, Visit)> {
+  is_folder = usage.is_plain_folder(uses, tree.is_folder(path))
+  is_known = uses.any((_, use) => use.was_there)
+  found: VisitKind = if uses.all((_, use) => use.change is none) { :unchanged_file } else { :other }
+  var visits = List<(StepId, Visit)>()
+  for step, use in uses {
+    if is_folder {
+      if use.first_read is some(line) { visits.push((step, Visit { path, line })) }
+    } else if use.look is some(look) and (is_known or look.kind is not :missing) {
+      kind: VisitKind = if look.kind is :missing { :failed_lookup } else { found }
+      visits.push((step, Visit { path, line: look.line, kind }))
+    }
+
+    change = use.change else continue
+    for line in change.span.lines() { visits.push((step, Visit { path, line })) }
+  }
+
+  visits
+}
