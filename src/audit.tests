@@ -436,3 +436,18 @@ test "a step that reads an unseen file needs an order with each removal of its f
   expect found(:ordering, events, "extend c; after a")
     == ["shared-write b d/x [2, 3, 5]", "missing-order c d [3, 6]"]
 }
+
+test "of two steps whose changes overlap, a reader relies on the one that it got the file from" {
+  begin = each("write", "delete")
+  expect worded("a {begin} f; b write f; a write f; c read f") == [
+    "shared-write: b and a both change f, and nothing puts b before a [1, 2, 3]",
+    "missing-order: c uses f, which a writes, and nothing puts a before c [1, 3, 4]",
+  ]
+}
+
+test "a removal that a step's last write outlived takes nothing from its reader" {
+  events = "a delete d/x; b delete d; a write d/x; c read d/x"
+  expect worded(events)
+    .has("shared-write: b and a both change d/x, and nothing puts b before a [1, 2, 3]")
+  expect left_by_hand(events).is_empty()
+}
