@@ -309,11 +309,34 @@ test "findings cite their own lines, and no missing ordering has a chain" (seed:
   check_findings(random_world(seed))
 }
 
+type LoneAction = Action where it is not :rename_into(_)
+type Other = Int where 1 <= it < step_count
+
+// With nothing declared, a step that only reads the file once gets a finding that names its writer.
+// A read of contents that their writer goes on to change is left out, since no order can repeat it.
+test "a read is put down to the step whose contents it got" (turns: List<(Other, LoneAction)>) {
+  events = turns.map(((step, action)) => Event { step, action, file: 0 })
+  for at in 0..=events.size {
+    latest = events[..at].last_where(event => event.action is :write | :delete) else continue
+    is_final = not events[at..].any(event => {
+      event.step == latest.step and event.action is :write | :delete
+    })
+
+    if latest.action is not :write or not is_final { continue }
+    world = World {
+      said: [],
+      events: events[..at] + [Event { step: 0, action: :read, file: 0 }] + events[at..],
+      existing: List.filled(file_count, false),
+    }
+
+    stale = world.run_audit().findings.filter(one => one.step == 0 and one.kind is :missed_rebuild)
+    expect stale.map(finding => finding.other_step) == [Size(latest.step)]
+  }
+}
+
 test "the private temporary files are discounted, and no others" (seed: u64) {
   check_private_files(random_world(seed))
 }
-
-type LoneAction = Action where it is not :rename_into(_)
 
 // Only a write that comes first hides whether a file was there already.
 test "discounting a file never hides that a name went away" (
