@@ -42,6 +42,8 @@
   that it writes afresh and leaves in a `temp` folder still is, even if an earlier build left it too.
 - Where the trace's order goes against the declared order, the declared order decides whose contents
   a step reads. Where two steps are unordered, the trace decides.
+- If two steps' changes to a file overlap in the trace, the one that began first goes first, unless a
+  step then saw what that one finally left.
 - If a step reads or looks for a file before another step makes it, the maker has to go first. If
   the other step only updates or deletes a file that was already there, the reader has to go first.
 - A declared output's readers need their ordering even if its step didn't write it in this trace.

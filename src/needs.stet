@@ -5,7 +5,7 @@ import ./declarations { Declarations, Edge, StepId }
 import ./order { Order }
 import ./removals { RacingLookup }
 import ./trace { Trace }
-import ./usage { Look, Uses }
+import ./usage { Look, Span, Uses }
 import ./visits
 
 // A step's part in a need. It has no lines if it declares the file as an output, but didn't write
@@ -80,7 +80,26 @@ pub fn Input.lines(self) -> List<Int> {
 }
 
 // `makes_file` is false for a step that only updates a file that was already there.
-data Changer { party: Party, first_line: Int, leaves_file: Bool, makes_file: Bool }
+data Changer { party: Party, span: Span, leaves_file: Bool, makes_file: Bool }
+
+// The first and last line of each of a file's changers, in the trace's order, with its position.
+type Timeline { changers: [Changer], changes: List<(Int, Int)> }
+
+fn Timeline.new(changers: [Changer]) -> Timeline {
+  var changes = List<(Int, Int)>()
+  for position, changer in changers {
+    changes.extend([(changer.span.first_line, position), (changer.span.last_line, position)])
+  }
+
+  changes.sort()
+  Timeline { changers, changes }
+}
+
+// The changer that had last been at the file when the look came.
+fn Timeline.met_by(self, look: Look) -> read Changer? {
+  (_, position) = try @changes[..@changes.partition_point(((line, _)) => line < look.line)].last()
+  @changers[position]
+}
 
 // `runs_before` is the order that's already settled, which must be transitive. Where it leaves two
 // steps unordered, the trace decides. `chains` is the part of that order that's declared.
@@ -95,14 +114,16 @@ pub fn find(
   for file, traced_uses in trace.files {
     implied = removals.imply_deletions(file, traced_uses)
     uses = implied else traced_uses
-    changers = in_running_order(
-      changers_of(uses, declarations.producers.get(file), runs_before),
-      runs_before,
-    )
+    unsorted = changers_of(uses, declarations.producers.get(file), runs_before)
+    timeline = Timeline.new(unsorted)
+    changers = in_running_order(timeline.in_traced_order(uses), runs_before)
     first_ordering = needs.orderings.size
     for reader, use in uses {
       look = use.look else continue
-      if remover_seen_by(look, changers) is some(remover) {
+      met = timeline.met_by(look)
+
+      // The reader saw a short-lived copy of the file.
+      if met is some(remover) and not remover.leaves_file and look.kind is not :missing {
         needs.add_lost(file, reader, look, remover)
       } else {
         needs.add_reader(
@@ -110,7 +131,7 @@ pub fn find(
           reader,
           look,
           changers,
-          count_before(reader, look, changers, runs_before),
+          count_before(reader, look, met?.party.step, changers, runs_before),
         )
       }
     }
@@ -134,7 +155,7 @@ fn changers_of(
     change = use.change else continue
     changers.push(Changer {
       party: Party { step, lines: change.span.lines() },
-      first_line: change.span.first_line,
+      span: change.span,
       leaves_file: change.leaves_file,
       makes_file: change.leaves_file and (producer == step or not use.has_read()),
     })
@@ -146,10 +167,28 @@ fn changers_of(
       and uses.get(step)?.change is none
       and not changers.any(changer => runs_before(changer.party.step, step)) {
     party = Party { step, lines: [] }
-    changers.push(Changer { party, first_line: 0, leaves_file: true, makes_file: true })
+    span = Span { first_line: 0, last_line: 0 }
+    changers.push(Changer { party, span, leaves_file: true, makes_file: true })
   }
 
-  changers.sorted_by(changer => changer.first_line)
+  changers
+}
+
+// Where changers overlap, the one that began first goes first. But one whose finished work was seen
+// takes its place from its last line, so that it's still the last before that look.
+fn Timeline.in_traced_order(self, uses: Uses) -> List<Changer> {
+  if @changers.size < 2 { return copy @changers }
+
+  var seen = Set<StepId>()
+  for _, use in uses {
+    look = use.look else continue
+    met = @met_by(look) else continue
+    if met.span.last_line < look.line { seen.add(met.party.step) }
+  }
+
+  @changers.sorted_by(changer => {
+    if seen.has(changer.party.step) { changer.span.last_line } else { changer.span.first_line }
+  })
 }
 
 // Keeps the order of the trace, except where that goes against the settled order.
@@ -166,20 +205,11 @@ fn in_running_order(
   changers
 }
 
-// The step whose short-lived copy of the file the reader saw, if there is one.
-fn remover_seen_by(look: Look, changers: [Changer]) -> read Changer? {
-  if look.kind is :missing { return none }
-  latest = try changers.max_by(changer => {
-    if changer.first_line < look.line { changer.first_line } else { -1 }
-  })
-
-  if latest.first_line < look.line and not latest.leaves_file { latest } else { none }
-}
-
-// How many of the changers go before the reader.
+// How many of the changers go before the reader. `met` is the one that it met in the trace.
 fn count_before(
   reader: StepId,
   look: Look,
+  met: StepId?,
   changers: [Changer],
   runs_before: fn(StepId, StepId) -> Bool,
 ) -> Size {
@@ -188,7 +218,9 @@ fn count_before(
   var count: Size = 0
   for index, changer in changers {
     if runs_before(reader, changer.party.step) { break }
-    if changer.first_line < look.line or runs_before(changer.party.step, reader) {
+    if changer.span.last_line < look.line
+        or changer.party.step == met
+        or runs_before(changer.party.step, reader) {
       count = index + 1
     }
   }
@@ -221,7 +253,7 @@ fn Needs.add_reader(
       return
     }
 
-    reason: Reason = if writer.first_line < look.line { :handoff } else { :early_handoff }
+    reason: Reason = if writer.span.first_line < look.line { :handoff } else { :early_handoff }
     @orderings.push(Ordering { reason, file, first: writer.party, then: party })
     @inputs.push(Input { file, reader, look, writer: writer.party })
     next = position + 1
