@@ -451,3 +451,14 @@ test "a removal that a step's last write outlived takes nothing from its reader"
     .has("shared-write: b and a both change d/x, and nothing puts b before a [1, 2, 3]")
   expect left_by_hand(events).is_empty()
 }
+
+test "making a link again doesn't hide the files below it from its removal" {
+  events = "a write l; a write l/x; a write l; b read l/x; c delete l"
+  expect found(:ordering, events, "extend b; after a; extend c; after a")
+    == ["clobbered-read c l/x [4, 5]"]
+  expect found(
+    :ordering,
+    "a write l; a write l/x; a write l; c delete l; a write l; b read l/x",
+    "extend b; after a; extend c; after a",
+  ) == ["lost-read b l/x [4, 6]"]
+}
