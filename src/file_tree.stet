@@ -21,9 +21,10 @@ pub fn FileTree.add(edit self, path: Str) {
   }
 }
 
-// Like `add`, for a path that's certainly a file now, even if it was once a folder.
+// Like `add`, for a path that's a file now, even if it was once a folder. If there are still paths
+// below it, it's a link, and those stay.
 pub fn FileTree.add_file(edit self, path: Str) {
-  _ = @entries.swap_remove(path)
+  if @entries.get(path)?.is_empty() == true { _ = @entries.swap_remove(path) }
   @add(path)
 }
 
