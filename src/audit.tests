@@ -462,3 +462,10 @@ test "making a link again doesn't hide the files below it from its removal" {
     "extend b; after a; extend c; after a",
   ) == ["lost-read b l/x [4, 6]"]
 }
+
+// Once b follows a, it could find the file or not, by whether c has run.
+test "a failed lookup that has to wait for a link needs an order with its removal too" {
+  events = "b missing l/x; a write l; c delete l; a write l; d read l/x"
+  expect found(:ordering, events, "step d; after c; extend c; after a")
+    == ["missing-order b l [1, 2]", "clobbered-read c l [1, 3]"]
+}
