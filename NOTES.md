@@ -64,8 +64,8 @@
 - If a chain goes against the trace in ordering a file's changes, with each other or with the removal
   of its folder, the removal is taken to delete the file in its declared turn. So the file's readers
   can be reported.
-- A step that reads a file which no step is seen to write, below a renamed folder or a new link, also
-  needs an order with each removal of that folder or link.
+- A step that reads or looks for a file below a renamed folder or a new link also needs an order with
+  each removal of that folder or link, unless the trace shows the rename bringing that file.
 - Links are taken as fixed, so a trace that renames, replaces or deletes a declared link is refused.
   Leave a link that the build makes undeclared, and trace it as a `write`. Declare a link before any
   that's below it. A path may go through 40 links, as on Linux.

@@ -468,4 +468,15 @@ test "a failed lookup that has to wait for a link needs an order with its remova
   events = "b missing l/x; a write l; c delete l; a write l; d read l/x"
   expect found(:ordering, events, "step d; after c; extend c; after a")
     == ["missing-order b l [1, 2]", "clobbered-read c l [1, 3]"]
+
+  // That holds even if the lookup also follows a deletion of its file.
+  deleted = "b missing l/x; a write l; a delete l/x; c delete l; a write l"
+  expect found(:ordering, deleted, "extend b; after a; extend c; after a")
+    == ["clobbered-read c l [1, 4]"]
+}
+
+test "a read through a link needs an order with its removal, even if the file is deleted later" {
+  events = "c delete l; a write l; b read l/x; d delete l/x"
+  expect found(:ordering, events, "step d; after b c; extend b; after a; extend c; after a")
+    == ["missing-order b l [1, 3]"]
 }

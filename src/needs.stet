@@ -317,10 +317,10 @@ fn Needs.add_racing_lookups(edit self, file: Str, racing: [RacingLookup], first_
   }
 }
 
-// Leaves out an ordering if another need already puts its two steps that way round.
+// Leaves out an ordering if another need already has its two steps that way round.
 fn Needs.add_unless_covered(edit self, take more: List<Ordering>) {
   if more.is_empty() { return }
-  var covered = Set<Edge>()
+  var covered = Set.of(@lost.map(lost => lost.edge()))
   for ordering in @orderings {
     if ordering.reason is not :shared_scratch { covered.add(ordering.edge()) }
   }

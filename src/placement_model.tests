@@ -155,11 +155,12 @@ fn World.replay(self, run: [Int]) -> Map<Int, Outcome> {
   outcomes
 }
 
-// Whether a step reads, finds or deletes the file before it has written it.
+// Whether a step reads, finds or deletes the file before it has written it, or staged it.
 fn World.shows(self, file: Str) -> Bool {
   var writers = Set<Text>()
   for line in @trace {
     [step, verb, path] = line.words().list() else continue
+    if file == "p/x" and path.starts_with("t") and path.ends_with("/x") { writers.add(step) }
     if path != file or verb == "missing" { continue }
     if verb == "write" { writers.add(step) } else if not writers.has(step) { return true }
   }

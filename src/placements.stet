@@ -3,18 +3,15 @@
 import ./declarations { StepId }
 import ./file_tree { FileTree }
 import ./paths
-import ./usage { Uses }
+import ./usage { LookKind, Uses }
 
 // A line that puts a folder or a link in place. `brought` has the paths that it's known to bring
 // along, which are audited as its writes. `is_write` is true if the path itself is audited as a
 // file.
 pub data Placement { step: StepId, line: Int, is_write: Bool = false, brought: Set<Text> = Set() }
 
-// A line that uses a path below such a folder or link.
-pub data Visit { path: Text, line: Int, kind: VisitKind = :other }
-
-// `unchanged_file` is for a line that reads or finds a file which no step is seen to change.
-pub type VisitKind = failed_lookup | unchanged_file | other
+// A line that uses a path below such a folder or link. `look` is none for a change or a listing.
+pub data Visit { path: Text, line: Int, look: LookKind? = none }
 
 pub data PlacedFolder { placements: List<Placement>, visits: Map<StepId, List<Visit>> = Map() }
 
@@ -66,14 +63,12 @@ fn placements_of(
 fn visits_to(path: Str, uses: Uses, tree: FileTree) -> List<(StepId, Visit)> {
   is_folder = usage.is_plain_folder(uses, tree.is_folder(path))
   is_known = uses.any((_, use) => use.was_there)
-  found: VisitKind = if uses.all((_, use) => use.change is none) { :unchanged_file } else { :other }
   var visits = List<(StepId, Visit)>()
   for step, use in uses {
     if is_folder {
       if use.first_read is some(line) { visits.push((step, Visit { path, line })) }
     } else if use.look is some(look) and (is_known or look.kind is not :missing) {
-      kind: VisitKind = if look.kind is :missing { :failed_lookup } else { found }
-      visits.push((step, Visit { path, line: look.line, kind }))
+      visits.push((step, Visit { path, line: look.line, look: look.kind }))
     }
 
     change = use.change else continue

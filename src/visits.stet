@@ -24,9 +24,12 @@ pub fn find_orderings(trace: Trace, chains: Order) -> List<Ordering> {
         found.push(visitor.order_with_placement(placement) else continue)
       }
 
-      // A file that some step changes is ordered with the removals already.
-      unchanged = visits.filter(visit => visit.kind is :unchanged_file)
-      visit = unchanged.min_by(visit => visit.line) else continue
+      // If a file may have come unseen, its own changes don't order a look with the removals.
+      looks = visits.filter(visit => {
+        visit.look is not none and not placed.placements.all(one => one.brought.has(visit.path))
+      })
+
+      visit = looks.min_by(visit => visit.line) else continue
       for removal in removals {
         if chains.leaves_unordered(removal.step, step) {
           found.push(visitor.order_with_removal(removal, visit))
@@ -48,7 +51,7 @@ fn Visitor.order_with_placement(self, placement: Placement) -> Ordering? {
   visitor = Party { step: @step, lines: [visit.line] }
   if placement.line < visit.line {
     Ordering { reason: :handoff, file: @folder, first: placer, then: visitor }
-  } else if visit.kind is :failed_lookup {
+  } else if visit.look == :missing {
     Ordering { reason: :early_handoff, file: @folder, first: placer, then: visitor }
   } else {
     Ordering { reason: :overwrite, file: @folder, first: visitor, then: placer }
