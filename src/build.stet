@@ -11,19 +11,17 @@ pub type Build {
   pub readonly steps: List<Step> = [],
   pub readonly declarations: Declarations = Declarations.new(),
   step_ids: Map<Text, StepId> = Map(),
-  ignored: List<Text> = [],
-  temp_folders: List<Text> = [],
+  ignored: Set<Text> = Set(),
+  temp_folders: Set<Text> = Set(),
 }
 
 pub fn Build.find_step(self, name: Str, line: Int) -> StepId {
   @step_ids.get(name) else fail BadLine { line, message: "no step is declared as {quote(name)}" }
 }
 
-pub fn Build.ignores(self, file: Str) -> Bool { @ignored.any(path => paths.is_within(file, path)) }
+pub fn Build.ignores(self, file: Str) -> Bool { paths.is_within_any(file, @ignored) }
 
-pub fn Build.is_in_temp_folder(self, file: Str) -> Bool {
-  @temp_folders.any(folder => paths.is_within(file, folder))
-}
+pub fn Build.is_in_temp_folder(self, file: Str) -> Bool { paths.is_within_any(file, @temp_folders) }
 
 table Keyword | word: Str | usage: Str         | operand_count: Int? {
   root        | "root"    | "root FOLDER"      | 1
@@ -73,8 +71,8 @@ pub fn parse(lines: [Text]) -> Build {
     line = statement.line
     match statement.keyword {
       :root | :link => {}
-      :ignore => build.ignored.append(build.resolve_operands(statement))
-      :temp => build.temp_folders.append(build.resolve_operands(statement))
+      :ignore => build.ignored.extend(build.resolve_operands(statement))
+      :temp => build.temp_folders.extend(build.resolve_operands(statement))
       :step | :extend => current = build.find_step(statement.operands[0], line)
       :dir => build.steps[inside(current, line)].folder = build.resolve_operands(statement)[0]
       :input => for file in build.resolve_operands(statement) {
