@@ -477,3 +477,27 @@ test "a folder has to be listed before another step removes it" with scenarios {
       == CommandResult { exit_code: 1, stdout: "\nextend tidy\n  after pack  # trace lines 2, 4\n" }
   })
 }
+
+const signing = """
+  root /w
+  step cc
+    in a.c
+    out a.o
+  step link
+    in a.o
+    out app
+  step sign
+    in app
+    out app.sig
+
+  """
+
+test "a trace with no event is refused" with scenarios {
+  with_tool(() => {
+    trace = each("", "# tracer started\n\n")
+    write_file("steps", signing)
+    write_file("trace.txt", trace)
+    expect run_command("steps trace.txt") == refusal("trace.txt: the trace has no events")
+    expect run_command("steps -", input: trace) == refusal("-: the trace has no events")
+  })
+}
