@@ -46,6 +46,9 @@ pub fn Audit.keep_only_problems(edit self) {
 }
 
 pub fn run(declaration_lines: [Text], trace_lines: [Text]) -> Audit {
+  // There's no verdict on a trace that has no event.
+  claim if succeeds { trace.has_event(trace_lines) }
+
   // The audit is of the user's own declarations, with none taken away.
   claim if succeeds { identical(result.build, build.parse(declaration_lines)) }
 

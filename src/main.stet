@@ -70,6 +70,9 @@ fn run(options: Options) -> Outcome {
 }
 
 fn main() -> u8 {
+  // Only a finished audit gives a verdict.
+  claim result > 1 or run never called or audit.run returned _
+
   options = cli.read<Options>("buildaudit") catch e { return cli.report(e) }
   outcome = run(options) catch e {
     return io.report(2, "buildaudit: {system.unquoted_line(e.message)}")

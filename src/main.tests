@@ -501,3 +501,39 @@ test "a trace with no event is refused" with scenarios {
     expect run_command("steps -", input: trace) == refusal("-: the trace has no events")
   })
 }
+
+table Filler | text: Str {
+  empty      | "\n"
+  spaces     | " \t\r\n"
+  comment    | "# tracer started\n"
+  old_event  | "  #cc read a.c\n"
+}
+
+// None of these events gives a problem, and some leave nothing to audit.
+table Trifle | text: Str {
+  cd         | "cd ."
+  ignored    | "read /usr/bin/cc"
+  temporary  | "write /tmp/t"
+  lookup     | "missing a.h"
+}
+
+test "it takes one event of any kind to get a verdict, whatever the options" (
+  before: List<Filler>,
+  event: Trifle?,
+  after: List<Filler>,
+  format: Format,
+  is_problems_only: Bool,
+) with scenarios {
+  with_tool(() => {
+    var trace = before.map(filler => filler.text).join("")
+    if event is some(trifle) { trace.add("cc {trifle.text}\n") }
+    trace.add(after.map(filler => filler.text).join(""))
+    options = "--format {format.name} {if is_problems_only { "--problems-only" } else { "" }}"
+    ran = run_audit(signing + "ignore /usr\ntemp /tmp\n", trace, options)
+    if event is none {
+      expect ran == refusal("-: the trace has no events")
+    } else {
+      expect ran.exit_code == 0 and ran.stderr == ""
+    }
+  })
+}

@@ -40,7 +40,15 @@ type Recorder {
   folder_renames: Map<Text, List<Placement>> = Map(),  // by the folder's new path
 }
 
+pub spec fn has_event(lines: [Text]) -> Bool {
+  any text in lines { words.first_word(text) is not none }
+}
+
 pub fn parse(build: Build, lines: [Text]) -> Trace {
+  claim if succeeds {
+    result.spans.any(span => span is not none) == has_event(lines)
+  }
+
   var recorder = Recorder { build, spans: List<Span?>.filled(build.steps.size, none) }
   for index, text in lines {
     parts = words.split(text, index + 1)

@@ -4,8 +4,13 @@ import shlex
 // A mistake in an input. Lines are counted from 1.
 pub data BadLine { line: Int, message: Text }
 
+// What a line begins with, which is none for a blank line or a comment.
+pub spec fn first_word(text: Str) -> Text? { (try shlex.split(text, skip_comments: true)).first() }
+
 // Returns no words for a blank line or a comment.
 pub fn split(text: Str, line: Int) -> List<Text> {
+  claim if succeeds { result.first() == first_word(text) }
+
   words = shlex.split(text, skip_comments: true)
     else fail BadLine { line, message: "a quote or an escape is unfinished or invalid" }
   if words.any(word => word.is_empty()) {
