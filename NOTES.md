@@ -12,9 +12,6 @@
   them always would also flag each search of an include path.
 - **Should the trace say where a new link leads?** It can't, so `gen write v2/x`, `a write latest`
   and `b read latest/x` orders `b` after `a`, but not after `gen`.
-- **Should a trace that's empty, or that leaves steps out, pass?** It exits with 0 if the traced steps
-  have no problem, and the report names the rest as not checked. So a tracer that died gives a green
-  result to a script that only reads the exit code. Failing would rule out auditing part of a build.
 - **Should a second step that writes below a new folder race with a listing too?** By the simple rule
   only the first makes the name. So `pack read dist`, `a write dist/doc/x` and `b write dist/doc/y`
   passes with `a` after `pack` and `b` unordered, though `b` could make `doc` before the listing.
@@ -33,6 +30,7 @@
    declarations allow, within the limits that README.md gives.
 9. If no problem is reported, the removal of a folder takes the same files with it in any order that
    the declarations allow, within those limits too.
+10. An audit that saw no event never exits with 0 or 1.
 
 ## Other rules that a user would notice
 - The build tool works like make: a step reruns if one of its declared inputs has changed by its

@@ -11,7 +11,7 @@ import ./races
 import ./trace
 import ./words { BadLine }
 
-pub type InputError = in_declarations(BadLine) | in_trace(BadLine)
+pub type InputError = in_declarations(BadLine) | in_trace(BadLine) | no_events
 
 pub type Audit {
   pub readonly build: Build,
@@ -100,6 +100,8 @@ fn gather(parsed: Build, trace_lines: [Text]) -> Evidence {
   }
 
   traced = trace.parse(parsed, trace_lines) catch e { fail InputError.in_trace(e) }
+  if traced.spans.all(span => span is none) { fail InputError.no_events }
+
   needed = declared.find_needs(traced)
   folder_races = races.find(traced, needed, declared.order)
   Evidence { declared, traced, needed, folder_races }

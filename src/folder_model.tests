@@ -149,7 +149,8 @@ fn random_world(seed: u64) -> World {
     }
   }
 
-  world
+  // A trace with no event is refused.
+  if world.events.is_empty() { random_world(seed +% 1) } else { world }
 }
 
 fn World.declaration_lines(self) -> List<Text> {

@@ -56,6 +56,7 @@ fn run(options: Options) -> Outcome {
     fail match e {
       :in_declarations(bad) => refuse_line(options.declarations.text(), bad)
       :in_trace(bad) => refuse_line(options.trace.text(), bad)
+      :no_events => Refusal { message: "{options.trace.text()}: the trace has no events" }
     }
   }
 

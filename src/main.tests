@@ -502,6 +502,17 @@ test "a trace with no event is refused" with scenarios {
   })
 }
 
+test "a mistake in an input is reported ahead of a trace with no event" with scenarios {
+  with_tool(() => {
+    expect run_audit("root /w\nin a", "") == refusal("steps:2: expected step NAME before this line")
+    expect run_audit("root /w\nstep a\nafter a", "")
+      == refusal("steps:2: the declarations have a cycle: a before a")
+    expect run_audit(signing, "# '\n'")
+      == refusal("-:2: a quote or an escape is unfinished or invalid")
+    expect run_audit("root /w", "") == refusal("-: the trace has no events")
+  })
+}
+
 table Filler | text: Str {
   empty      | "\n"
   spaces     | " \t\r\n"

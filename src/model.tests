@@ -66,7 +66,9 @@ fn random_world(seed: u64) -> World {
   }
 
   world.is_in_temp_folder = rng.below(4) == 0
-  world
+
+  // A trace with no event is refused.
+  if world.events.is_empty() { random_world(seed +% 1) } else { world }
 }
 
 fn World.declaration_lines(self) -> List<Text> {
@@ -310,6 +312,7 @@ test "findings cite their own lines, and no missing ordering has a chain" (seed:
 }
 
 type LoneAction = Action where it is not :rename_into(_)
+type LoneActions = List<LoneAction> where it.size > 0
 type Other = Int where 1 <= it < step_count
 
 // With nothing declared, a step that only reads the file once gets a finding that names its writer.
@@ -340,7 +343,7 @@ test "the private temporary files are discounted, and no others" (seed: u64) {
 
 // Only a write that comes first hides whether a file was there already.
 test "discounting a file never hides that a name went away" (
-  actions: List<LoneAction>,
+  actions: LoneActions,
   is_there: Bool,
   is_in_temp_folder: Bool,
 ) {

@@ -103,7 +103,8 @@ fn random_world(seed: u64) -> World {
     disk.apply(action, index)
   }
 
-  world
+  // A trace with no event is refused.
+  if world.events.is_empty() { random_world(seed +% 1) } else { world }
 }
 
 fn World.run_audit(self, additions: Str = "") -> Audit {
