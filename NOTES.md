@@ -31,6 +31,7 @@
 9. If no problem is reported, the removal of a folder takes the same files with it in any order that
    the declarations allow, within those limits too.
 10. An audit that saw no event never exits with 0 or 1.
+11. With `--all-steps`, exit 0 means that every declared step was traced and none has a problem.
 
 ## Other rules that a user would notice
 - The build tool works like make: a step reruns if one of its declared inputs has changed by its
@@ -77,4 +78,7 @@
   with its folder, whichever step renames that.
 - Paths are case-sensitive, and hard links count as different files.
 - An `after` is never reported as unused, since it may be there for a reason that no file shows.
-- A step with no line in the trace is listed as not checked, and its declarations still make chains.
+- Without `--all-steps`, a step with no line in the trace is listed as not checked, and its
+  declarations still make chains.
+- A mistake in the declarations or in a trace line is reported ahead of "no events", and that goes
+  ahead of "not in the trace". The steps are then named in the order declared, quoted as in the inputs.

@@ -14,6 +14,7 @@ data Options {
   trace: cli.FileOrDash,   // what each step touched, or - for standard input
   format: Format = :text,  // `additions` prints only the lines to append to DECLARATIONS
   problems_only: Bool,     // leave out warnings, harmless omissions and unused declarations
+  all_steps: Bool,         // refuse a trace that has no line for some declared step
 }
 
 type Format = text | json | additions
@@ -22,7 +23,8 @@ Options is cli.Cli {
   declarations as "DECLARATIONS",
   trace as "TRACE",
   format as "--format",
-  problems_only as "--problems-only"
+  problems_only as "--problems-only",
+  all_steps as "--all-steps"
 }
 
 data Refusal { message: Text }
@@ -58,6 +60,11 @@ fn run(options: Options) -> Outcome {
       :in_trace(bad) => refuse_line(options.trace.text(), bad)
       :no_events => Refusal { message: "{options.trace.text()}: the trace has no events" }
     }
+  }
+
+  if options.all_steps and not audited.untraced_steps.is_empty() {
+    names = report.untraced_names(audited)
+    fail Refusal { message: "{options.trace.text()}: not in the trace: {names}" }
   }
 
   if options.problems_only { audited.keep_only_problems() }

@@ -499,6 +499,8 @@ test "a trace with no event is refused" with scenarios {
     write_file("trace.txt", trace)
     expect run_command("steps trace.txt") == refusal("trace.txt: the trace has no events")
     expect run_command("steps -", input: trace) == refusal("-: the trace has no events")
+    expect run_command("--all-steps --format json steps -", input: trace)
+      == refusal("-: the trace has no events")
   })
 }
 
@@ -510,6 +512,49 @@ test "a mistake in an input is reported ahead of a trace with no event" with sce
     expect run_audit(signing, "# '\n'")
       == refusal("-:2: a quote or an escape is unfinished or invalid")
     expect run_audit("root /w", "") == refusal("-: the trace has no events")
+  })
+}
+
+test "a build that's traced in part is only refused with --all-steps" with scenarios {
+  with_tool(() => {
+    trace = "cc read a.c\ncc write a.o\n"
+    expect run_audit(signing, trace) == CommandResult {
+      stdout: """
+        Not in the trace, so not checked: link sign
+        0 problems in 1 traced step. Discounted 0 private temporary files.
+
+        """,
+    }
+
+    write_file("trace.txt", trace + each("", "cc read a.h\n"))
+    expect run_command("--all-steps steps trace.txt")
+      == refusal("trace.txt: not in the trace: link sign")
+  })
+}
+
+test "a step that runs no command can be traced by a cd" with scenarios {
+  with_tool(() => {
+    trace = """
+      cc read a.c
+      cc write a.o
+      link read a.o
+      link write app
+      sign read app
+      sign write app.sig
+      all cd .
+      """
+    expect run_audit(signing + "step all\n  after sign\n", trace, "--all-steps") == CommandResult {
+      stdout: "0 problems in 4 traced steps. Discounted 0 private temporary files.\n",
+    }
+  })
+}
+
+test "a mistake in an input is reported ahead of a step with no line" with scenarios {
+  with_tool(() => {
+    expect run_audit(signing, "cc read a.c\nlin read a.o", "--all-steps")
+      == refusal("-:2: no step is declared as lin")
+    expect run_audit(signing + "extend cc\n  after link", "cc read a.c", "--all-steps")
+      == refusal("steps:5: the declarations have a cycle: link before cc before link")
   })
 }
 
@@ -528,6 +573,10 @@ table Trifle | text: Str {
   lookup     | "missing a.h"
 }
 
+fn report_options(format: Format, is_problems_only: Bool) -> Text {
+  "--format {format.name}" + if is_problems_only { " --problems-only" } else { "" }
+}
+
 test "it takes one event of any kind to get a verdict, whatever the options" (
   before: List<Filler>,
   event: Trifle?,
@@ -539,12 +588,43 @@ test "it takes one event of any kind to get a verdict, whatever the options" (
     var trace = before.map(filler => filler.text).join("")
     if event is some(trifle) { trace.add("cc {trifle.text}\n") }
     trace.add(after.map(filler => filler.text).join(""))
-    options = "--format {format.name} {if is_problems_only { "--problems-only" } else { "" }}"
+    options = report_options(format, is_problems_only)
     ran = run_audit(signing + "ignore /usr\ntemp /tmp\n", trace, options)
     if event is none {
       expect ran == refusal("-: the trace has no events")
     } else {
       expect ran.exit_code == 0 and ran.stderr == ""
+    }
+  })
+}
+
+// These are declared out of alphabetical order, and run in yet another.
+table Task | word: Str {
+  pack     | "pack"
+  test_all | "'test all'"
+  compile  | "cc"
+}
+
+// A step with no trifle reads a header that it doesn't declare, which is a problem.
+test "--all-steps names each step with no line, and otherwise changes nothing" (
+  turns: List<(Task, Trifle?)>,
+  format: Format,
+  is_problems_only: Bool,
+) with scenarios {
+  with_tool(() => {
+    declarations = "root /w\nignore /usr\ntemp /tmp\n"
+      + Task.all.map(task => "step {task.word}\n").join("")
+      + "extend pack\n  after cc\n"
+    trace = turns.map(((task, trifle)) => "{task.word} {trifle?.text else "read a.h"}\n").join("")
+    untraced = Task.all.filter(task => not turns.any(turn => turn.0 == task))
+    options = report_options(format, is_problems_only)
+    ran = run_audit(declarations, trace, options + " --all-steps")
+    if turns.is_empty() {
+      expect ran == refusal("-: the trace has no events")
+    } else if untraced.is_empty() {
+      expect ran == run_audit(declarations, trace, options)
+    } else {
+      expect ran == refusal("-: not in the trace: {untraced.map(task => task.word).join(" ")}")
     }
   })
 }

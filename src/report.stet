@@ -65,11 +65,14 @@ fn quote_lines(lines: [Int], trace_lines: [Text]) -> Text {
   text
 }
 
+pub fn untraced_names(audit: Audit) -> Text {
+  audit.untraced_steps.map(name => words.quote(name)).join(" ")
+}
+
 fn summary(audit: Audit) -> Text {
   var text = ""
   if not audit.untraced_steps.is_empty() {
-    names = audit.untraced_steps.map(name => words.quote(name)).join(" ")
-    text.add("Not in the trace, so not checked: {names}\n")
+    text.add("Not in the trace, so not checked: {untraced_names(audit)}\n")
   }
 
   problems = audit.findings.count(finding => finding.is_problem())

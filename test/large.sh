@@ -27,6 +27,17 @@ awk -v n="$steps" 'BEGIN {
   }
 }' > trace
 
+# If the tracer dies after the first step, the refusal names every other, however long that is.
+code=0
+grep '^s0 ' trace | "$PROGRAM" --all-steps steps - > report 2> refusal || code=$?
+[ "$code" = 2 ]
+[ ! -s report ]
+awk -v n="$steps" 'BEGIN {
+  printf "buildaudit: -: not in the trace:"
+  for (i = 1; i < n; i++) printf " s%d", i
+  print ""
+}' | cmp - refusal
+
 code=0
 "$PROGRAM" steps trace --format additions > additions || code=$?
 [ "$code" = 1 ]
@@ -38,7 +49,7 @@ code=0
 # What's left is the first step's look at the last step's output, which only a cycle could fix.
 cat additions >> steps
 code=0
-"$PROGRAM" steps trace > report || code=$?
+"$PROGRAM" --all-steps steps trace > report || code=$?
 [ "$code" = 1 ]
 tail -n 1 report | grep -q '^2 problems in .*, with 2 to fix by hand'
 grep -q '^  reversed-order: s0 uses' report
