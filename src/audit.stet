@@ -8,7 +8,7 @@ import ./judging { Evidence, are_true_of, reports_all }
 import ./order { is_chained }
 import ./proposal
 import ./races
-import ./trace
+import ./trace { Trace }
 import ./words { BadLine }
 
 pub type InputError = in_declarations(BadLine) | in_trace(BadLine) | no_events
@@ -49,6 +49,13 @@ pub fn run(declaration_lines: [Text], trace_lines: [Text]) -> Audit {
   // There's no verdict on a trace that has no event.
   claim if succeeds { trace.has_event(trace_lines) }
 
+  // A step is called untraced exactly when no line begins with its name.
+  claim if succeeds {
+    every step in result.build.steps {
+      result.untraced_steps.has(step.name) == not trace.has_line_for(trace_lines, step.name)
+    }
+  }
+
   // The audit is of the user's own declarations, with none taken away.
   claim if succeeds { identical(result.build, build.parse(declaration_lines)) }
 
@@ -69,10 +76,7 @@ pub fn run(declaration_lines: [Text], trace_lines: [Text]) -> Audit {
   }
 
   found = judging.find_all(parsed, evidence, amended)
-  var untraced_steps = List<Text>()
-  for step, span in traced.spans {
-    if span is none { untraced_steps.push(parsed.steps[step].name) }
-  }
+  untraced_steps = find_untraced_steps(parsed, traced)
 
   prove every taken: Declarations {
     every step: Int {
@@ -94,6 +98,9 @@ pub fn run(declaration_lines: [Text], trace_lines: [Text]) -> Audit {
 
 fn gather(parsed: Build, trace_lines: [Text]) -> Evidence {
   claim if succeeds { identical(result.declared.declarations, parsed.declarations) }
+  claim if succeeds {
+    trace.marks_traced_steps(result.traced.spans, parsed, trace_lines)
+  }
 
   declared = Guarantees.new(parsed.steps.size, parsed.declarations) catch cycle {
     fail InputError.in_declarations(describe_cycle(parsed, cycle))
@@ -105,6 +112,20 @@ fn gather(parsed: Build, trace_lines: [Text]) -> Evidence {
   needed = declared.find_needs(traced)
   folder_races = races.find(traced, needed, declared.order)
   Evidence { declared, traced, needed, folder_races }
+}
+
+fn find_untraced_steps(parsed: Build, traced: Trace) -> List<Text> {
+  proved require traced.spans.size == parsed.steps.size
+  claim every step in 0..parsed.steps.size {
+    result.has(parsed.steps[step].name) == (traced.spans[step] is none)
+  }
+
+  var names = List<Text>()
+  for step, span in traced.spans {
+    if span is none { names.push(parsed.steps[step].name) }
+  }
+
+  names
 }
 
 fn describe_cycle(parsed: Build, cycle: order.Cycle) -> BadLine {

@@ -14,8 +14,16 @@ pub type Build {
   ignored: Set<Text> = Set(),
   temp_folders: Set<Text> = Set(),
 }
+  // Each name stands for the one step that has it.
+  claim every name, step in @step_ids { step < @steps.size and @steps[step].name == name }
+  claim every step in 0..@steps.size { @step_ids.get(@steps[step].name) == step }
 
 pub fn Build.find_step(self, name: Str, line: Int) -> StepId {
+  claim if succeeds { result < @steps.size }
+  claim if succeeds {
+    every step in 0..@steps.size { (@steps[step].name == name) == (step == result) }
+  }
+
   @step_ids.get(name) else fail BadLine { line, message: "no step is declared as {quote(name)}" }
 }
 

@@ -44,13 +44,28 @@ pub spec fn has_event(lines: [Text]) -> Bool {
   any text in lines { words.first_word(text) is not none }
 }
 
+pub spec fn has_line_for(lines: [Text], name: Text) -> Bool {
+  any text in lines { words.first_word(text) == name }
+}
+
+pub spec fn marks_traced_steps(spans: [Span?], build: Build, lines: [Text]) -> Bool {
+  spans.size == build.steps.size and every step in 0..spans.size {
+    (spans[step] is not none) == has_line_for(lines, build.steps[step].name)
+  }
+}
+
 pub fn parse(build: Build, lines: [Text]) -> Trace {
   claim if succeeds {
     result.spans.any(span => span is not none) == has_event(lines)
   }
 
+  claim if succeeds { marks_traced_steps(result.spans, build, lines) }
+
   var recorder = Recorder { build, spans: List<Span?>.filled(build.steps.size, none) }
   for index, text in lines {
+    invariant recorder.spans.any(span => span is not none) == has_event(lines[..index])
+    invariant marks_traced_steps(recorder.spans, build, lines[..index])
+
     parts = words.split(text, index + 1)
     name = parts.first() else continue
     recorder.record(build.find_step(name, index + 1), parts[1..], index + 1)
