@@ -628,3 +628,54 @@ test "--all-steps names each step with no line, and otherwise changes nothing" (
     }
   })
 }
+
+const swapping = """
+  root /w
+  step docs
+    in latest/index
+    out latest/notes
+  step swap
+    out latest
+
+  """
+
+const swapping_trace = "docs read latest/index\nswap write latest\ndocs write latest/notes\n"
+
+test "a step that goes through a link before and after it's made can't run first" with scenarios {
+  with_tool(() => {
+    expect run_audit(swapping + "  after docs\n", swapping_trace) == CommandResult {
+      exit_code: 1,
+      stdout: """
+        Steps that work by luck (1)
+          reversed-order: docs uses latest, but is declared to run before swap writes it, so it gets what an earlier build left
+            trace line 2: swap write latest
+            trace line 3: docs write latest/notes
+            The additions don't fix this. Fix it by hand.
+
+        1 problem in 2 traced steps, with 1 to fix by hand. Discounted 0 private temporary files.
+
+        """,
+    }
+  })
+}
+
+test "a step that goes through a link before and after it's made is put second" with scenarios {
+  with_tool(() => {
+    expect run_audit(swapping, swapping_trace) == CommandResult {
+      exit_code: 1,
+      stdout: """
+        Steps that work by luck (1)
+          missing-order: docs uses latest, which swap writes, and nothing puts swap before docs
+            trace line 2: swap write latest
+            trace line 3: docs write latest/notes
+
+        Proposed additions (1)
+          extend docs
+            after swap  # trace lines 2, 3
+
+        1 problem in 2 traced steps, with 0 to fix by hand. Discounted 0 private temporary files.
+
+        """,
+    }
+  })
+}
