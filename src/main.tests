@@ -679,3 +679,33 @@ test "a step that goes through a link before and after it's made is put second" 
     }
   })
 }
+
+test "a step that reads a file between another's two writes is put after it" with scenarios {
+  with_tool(() => {
+    declarations = "root /w\nstep stamp\n  in notes.txt\nstep pack\n  in notes.txt\n  out app.tar\n"
+    trace = """
+      stamp read notes.txt
+      stamp write notes.txt
+      pack read notes.txt
+      stamp write notes.txt
+      pack write app.tar
+      """
+    expect run_audit(declarations, trace) == CommandResult {
+      exit_code: 1,
+      stdout: """
+        Steps that work by luck (1)
+          missing-order: pack uses notes.txt, which stamp writes, and nothing puts stamp before pack
+            trace line 2: stamp write notes.txt
+            trace line 3: pack read notes.txt
+            trace line 4: stamp write notes.txt
+
+        Proposed additions (1)
+          extend pack
+            after stamp  # trace lines 2, 3, 4
+
+        1 problem in 2 traced steps, with 0 to fix by hand. Discounted 0 private temporary files.
+
+        """,
+    }
+  })
+}

@@ -337,6 +337,24 @@ test "a read is put down to the step whose contents it got" (turns: List<(Other,
   }
 }
 
+// The writer may update an old file or make a new one, and may write it again after the read.
+test "a step that read what an unordered step wrote is put after that step" (
+  before: List<LoneAction>,
+  after: List<LoneAction>,
+  is_there: Bool,
+) {
+  actions = before + [:write] + after
+  var events = actions.map(action => Event { step: 1, action, file: 0 })
+  events.insert(before.size + 1, Event { step: 0, action: :read, file: 0 })
+  world = World { said: [], events, existing: List.filled(file_count, is_there) }
+  audited = world.run_audit()
+  if actions.last_where(action => action is :write | :delete) == :write {
+    expect world.with_more(additions_in(audited)).always_runs_before(1, 0)
+  } else {
+    expect audited.findings.any(finding => finding.kind is :lost_read and finding.step == 0)
+  }
+}
+
 test "the private temporary files are discounted, and no others" (seed: u64) {
   check_private_files(random_world(seed))
 }
