@@ -480,3 +480,23 @@ test "a read through a link needs an order with its removal, even if the file is
   expect found(:ordering, events, "step d; after b c; extend b; after a; extend c; after a")
     == ["missing-order b l [1, 3]"]
 }
+
+test "a second look at a path goes through the link that was made since the first" {
+  (first, again) = each(
+    ("read l/x", "read l/x"),
+    ("read l/x", "found l/x"),
+    ("write l/x", "read l/x"),
+    ("read l/s", "read l/s"),
+  )
+
+  events = "b {first}; a write l; b {again}; c read l/s/y"
+  expect found(:ordering, events, "extend c; after a b") == ["missing-order b l [2, 3]"]
+  expect found(:ordering, events, "extend c; after a; extend a; after b")
+    == ["reversed-order b l [2, 3]"]
+}
+
+test "a step's use of an old link doesn't stand for its use of the new one" {
+  events = "{each("b write l;", "b delete l;", "b read l; a read l;")} a write l; b write l/x"
+  expect audit_of(events, "extend a; after b").findings
+    .any(finding => { finding.kind is :reversed_order and finding.file == "/w/l" })
+}
