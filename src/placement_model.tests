@@ -3,7 +3,7 @@
 // program.
 import random
 import ./audit { Audit }
-import ./helpers { check_fixes, serial_runs }
+import ./helpers { check_fixes, lines_of, serial_runs }
 import ./report
 
 const step_count = 4
@@ -209,4 +209,60 @@ test "many of the random builds race for the path, and can be fixed" {
   }
 
   expect fixable > 40
+}
+
+// README.md's limits leave out a failed lookup, and a lookup of a folder.
+table Touch   | text: Str     | is_visit: Bool {
+  read        | "read p/x"    | true
+  find        | "found p/x"   | true
+  write       | "write p/x"   | true
+  delete      | "delete p/x"  | true
+  read_other  | "read p/y"    | true
+  list        | "read p/s"    | true
+  miss        | "missing p/z" | false
+  find_folder | "found p/s"   | false
+  read_link   | "read p"      | false
+  write_link  | "write p"     | false
+  delete_link | "delete p"    | false
+}
+
+// A file that a rename is known to bring is audited like any other, so no touch uses that one.
+table Placing   | text: Str {
+  link          | "0 write p"
+  renamed_link  | "0 write t; 0 rename t p"
+  old_folder    | "0 rename t p"
+  staged_folder | "0 write t/w; 0 rename t p"
+}
+
+type Visit = Touch where it.is_visit
+
+fn World.asks_for_order(self, first: Int, then: Int) -> Bool {
+  @run_audit().findings.any(finding => {
+    finding.kind.group is :ordering and finding.other_step == first and finding.step == then
+  })
+}
+
+// The tests above would pass if every run went into the old folder. This one holds the audit to the
+// trace, whatever else the step did. Step 2 only shows that p/s is a folder.
+test "a step that went below the path once it was in place has to follow the placer" (
+  before: List<Touch>,
+  placing: Placing,
+  reads_old_one: Bool,
+  visit: Visit,
+  after: List<Touch>,
+) {
+  // README.md's limits leave this out, since a later use of the path can stand for such a look.
+  if visit is :find | :list and after.any(touch => touch is :write_link | :delete_link) { return }
+
+  var world = World { waits: [(0, 2), (1, 2)], trace: ["2 read p/s/x"] }
+  world.trace.extend(before.map(touch => "1 {touch.text}"))
+  if reads_old_one { world.trace.push("0 read p") }
+  world.trace.extend(lines_of(placing.text))
+  world.trace.extend(([visit] + after).map(touch => "1 {touch.text}"))
+  expect world.asks_for_order(0, 1)
+
+  // If the step goes on to read the link itself, the declared order decides which one it gets.
+  if after.has(:read_link) { return }
+  world.waits.push((0, 1))
+  expect world.asks_for_order(0, 1)
 }
