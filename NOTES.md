@@ -69,6 +69,9 @@
 - If a chain goes against the trace in ordering a file's changes, with each other or with the removal
   of its folder, the removal is taken to delete the file in its declared turn. So the file's readers
   can be reported.
+- A step that uses a path below a link after it's made has to follow the link's maker, even if it also
+  used such a path, or the old link, before. If it reads or looks up the new link itself, it's ordered
+  as for any file.
 - A step that reads or looks for a file below a renamed folder or a new link also needs an order with
   each removal of that folder or link, unless the trace shows the rename bringing that file.
 - Links are taken as fixed, so a trace that renames, replaces or deletes a declared link is refused.

@@ -495,6 +495,15 @@ test "a second look at a path goes through the link that was made since the firs
     == ["reversed-order b l [2, 3]"]
 }
 
+test "a step that replaces a link needs its maker first, if it went through it" {
+  expect found(:ordering, "a write l; b read l/x; b write l", "extend a; after b")
+    == ["reversed-order b l [1, 2]"]
+  expect found(:ordering, "a write l; b write l; b read l/x", "extend a; after b").is_empty()
+  expect found(:ordering, "c write l; a write l; b read l/x; b write l")
+      .filter(one => one.starts_with("missing-order"))
+    == ["missing-order b l [2, 3]"]
+}
+
 test "a step's use of an old link doesn't stand for its use of the new one" {
   events = "{each("b write l;", "b delete l;", "b read l; a read l;")} a write l; b write l/x"
   expect audit_of(events, "extend a; after b").findings

@@ -10,7 +10,8 @@ import ./usage { LookKind, Uses }
 // file.
 pub data Placement { step: StepId, line: Int, is_write: Bool = false, brought: Set<Text> = Set() }
 
-// A line that uses a path below such a folder or link. `look` is none for a change or a listing.
+// A line that uses a path below such a folder or link. `look` is none for a change, a listing or a
+// repeated look.
 pub data Visit { path: Text, line: Int, look: LookKind? = none }
 
 pub data PlacedFolder { placements: List<Placement>, visits: Map<StepId, List<Visit>> = Map() }
@@ -63,6 +64,7 @@ fn placements_of(
 fn visits_to(path: Str, uses: Uses, tree: FileTree) -> List<(StepId, Visit)> {
   is_folder = usage.is_plain_folder(uses, tree.is_folder(path))
   is_known = uses.any((_, use) => use.was_there)
+  weakest: LookKind = if is_folder { :read } else if is_known { :missing } else { :found }
   var visits = List<(StepId, Visit)>()
   for step, use in uses {
     if is_folder {
@@ -70,6 +72,9 @@ fn visits_to(path: Str, uses: Uses, tree: FileTree) -> List<(StepId, Visit)> {
     } else if use.look is some(look) and (is_known or look.kind is not :missing) {
       visits.push((step, Visit { path, line: look.line, look: look.kind }))
     }
+
+    // By the time that a step looks again, the path may lead to another file.
+    if use.repeated_look(weakest) is some(line) { visits.push((step, Visit { path, line })) }
 
     change = use.change else continue
     for line in change.span.lines() { visits.push((step, Visit { path, line })) }

@@ -32,6 +32,7 @@ pub type Use {
   pub readonly change: Change? = none,
   pub readonly first_read: Int? = none,
   pub readonly was_there: Bool = false,
+  last_look_lines: [Int; 3] = [0; 3],  // by LookKind, and 0 if there's none
 }
 
 // Every use of one file, in the order that the steps first touched it.
@@ -40,6 +41,7 @@ pub type Uses = Map<StepId, Use>
 pub fn Use.new() -> Use { Use {} }
 
 pub fn Use.record_look(edit self, kind: LookKind, line: Int) {
+  @last_look_lines[Int(kind)] = line
   if kind is :read and @first_read is none { @first_read = line }
   if @change is not none { return }
   if kind is not :missing { @was_there = true }
@@ -73,6 +75,12 @@ pub fn Use.insert_deletion(edit self, line: Int) {
 pub fn Use.comes_after(self, line: Int) -> Bool {
   not (@look is some(look) and look.line <= line)
     and not (@change is some(change) and change.span.first_line <= line)
+}
+
+// The line of the last look that's at least this strong, if it follows both `look` and `change`.
+pub fn Use.repeated_look(self, weakest: LookKind) -> Int? {
+  line = try @last_look_lines[Int(weakest)..].max()
+  if line > max(@look?.line else 0, @change?.span.last_line else 0) { line } else { none }
 }
 
 pub fn Use.has_read(self) -> Bool { @look?.kind == :read }
