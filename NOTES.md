@@ -1,20 +1,7 @@
 # Notes
 
 ## Open questions about the spec
-- **Should two steps that remove nested folders, or the same one, need an order if the trace shows
-  no file at stake?** They do, as a `shared-write` on the folder. Otherwise an old file that the trace
-  doesn't show would go with whichever ran first, against rule 9.
-- **Should rule 5 reach a lookup of a folder?** It doesn't, so `a write d/x` and then `b found d` or
-  `b cd d` passes unordered, though `b` fails if it runs first and doesn't make `d` itself. The trace
-  has no `mkdir`, so ordering them would raise a false alarm for every `mkdir -p`.
-- **Should a failed lookup wait for a rename that might bring the file?** `b missing new/x` and then
-  `a rename old new` is only a warning, unless the trace shows somewhere that `x` exists. Ordering
-  them always would also flag each search of an include path.
-- **Should the trace say where a new link leads?** It can't, so `gen write v2/x`, `a write latest`
-  and `b read latest/x` orders `b` after `a`, but not after `gen`.
-- **Should a second step that writes below a new folder race with a listing too?** By the simple rule
-  only the first makes the name. So `pack read dist`, `a write dist/doc/x` and `b write dist/doc/y`
-  passes with `a` after `pack` and `b` unordered, though `b` could make `doc` before the listing.
+None.
 
 ## Rules that must always hold
 1. I'm told of a missing ordering only when no chain of declarations already puts the writer before
@@ -23,11 +10,12 @@
 3. Every finding cites the trace lines behind it.
 4. None of my declarations is ever removed, even an unused one.
 5. If no problem is reported, the traced steps see the same files in any order that the declarations
-   allow, and a change to a file that a step read rebuilds that step.
+   allow, and a change to a file that a step read rebuilds that step, within the limits that
+   README.md gives.
 6. Taking the additions fixes every problem that isn't marked as needing a fix by hand.
 7. Two spellings of one path are one file, and a step's private temporary files are never reported.
 8. If no problem is reported, a step that lists a folder sees the same names in any order that the
-   declarations allow, within the limits that README.md gives.
+   declarations allow, within those limits.
 9. If no problem is reported, the removal of a folder takes the same files with it in any order that
    the declarations allow, within those limits too.
 10. An audit that saw no event never exits with 0 or 1.
