@@ -79,15 +79,17 @@ fn run(options: Options) -> Outcome {
 
 fn main() -> u8 {
   // Only a finished audit gives a verdict.
-  claim result > 1 or run never called or audit.run returned _
+  claim result > 1 or cli.read<Options> failed _ or audit.run returned _
 
   // A build only passes if it has no problem and, with --all-steps, no step went untraced.
-  claim result != 0 or run never called or any cli.read<Options>(_, _, _, _, _) returned options {
-    any audit.run(_, _) returned audited {
-      not audited.findings.any(finding => finding.is_problem())
-        and (if options.all_steps { audited.untraced_steps.is_empty() })
+  claim result != 0
+    or cli.read<Options> failed _
+    or any cli.read<Options>(_, _, _, _, _) returned options {
+      any audit.run(_, _) returned audited {
+        not audited.findings.any(finding => finding.is_problem())
+          and (if options.all_steps { audited.untraced_steps.is_empty() })
+      }
     }
-  }
 
   options = cli.read<Options>("buildaudit") catch e { return cli.report(e) }
   outcome = run(options) catch e {
