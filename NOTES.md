@@ -1,7 +1,9 @@
 # Notes
 
 ## Open questions about the spec
-None.
+- Should a tree reach through a declared link inside it? For now it doesn't, since paths are resolved
+  first. With `link src/inc ../vendor` and `in-tree src`, a read of `src/inc/a.h` is one of `vendor/a.h`,
+  and is reported. That's the safe answer if the build tool doesn't follow links in a tree.
 
 ## Rules that must always hold
 1. I'm told of a missing ordering only when no chain of declarations already puts the writer before
@@ -20,6 +22,10 @@ None.
    the declarations allow, within those limits too.
 10. An audit that saw no event never exits with 0 or 1.
 11. With `--all-steps`, exit 0 means that every declared step was traced and none has a problem.
+12. A tree neither hides a problem nor invents one. I get the same problems as if each path that it
+    covers were declared singly, except that a file in it may still be ignored or private, and that
+    no `out-tree` counts for a path that the trace only shows as `missing`.
+13. With trees too, the declarations are still accepted once I append the additions.
 
 ## Other rules that a user would notice
 - The build tool works like make: a step reruns if one of its declared inputs has changed by its
@@ -48,8 +54,18 @@ None.
   and steps, unless that one is already marked to be fixed by hand.
 - `out` is proposed only for a file that one step makes from nothing, so a source that's updated in
   place never becomes an output. Such a file gets `in` and `after`.
-- A declaration names one file, and a folder's name doesn't cover the files in it. Listing a folder
-  (`read`) is an input, unless the build removes that folder. Looking one up isn't.
+- An `in` or `out` names one path, and a folder's name there doesn't cover the files in it. Listing a
+  folder (`read`) is an input, unless the build removes that folder. Looking one up isn't.
+- A path isn't "only ever `missing`" if the trace shows it to be there in any way that README.md
+  gives, such as by a path below it.
+- An event on a private temporary file uses a tree. So does renaming or deleting a folder above the
+  tree, if that takes or brings a covered path that the trace has shown.
+- An unused `out-tree` is always worded "never writes", even if its step removes the folder. Of the
+  steps that an unused `in-tree` ties its own to, the one whose `step` line comes first is named.
+- A `covered-input` names a step that declares the file by `in` ahead of one that has it in a tree.
+- If two steps' outputs share a path through a tree, the line that's given is the one that names that
+  path: the `out`, or the inner `out-tree`, or the later of two for one folder. A mistake in an
+  `in-tree`, `out-tree` or `except` is reported ahead of one in an `in`, `out` or `after`.
 - A finding about the listed folder itself, or about a file at any depth in it, covers a pair of
   steps. One about the listing of a subfolder doesn't.
 - An undeclared output that's only in a race with a listing is still a harmless omission, since
