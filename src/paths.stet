@@ -83,6 +83,14 @@ pub fn parent(path: Str) -> Str {
   if folder.is_empty() { "/" } else { folder }
 }
 
+// Like `parent`, but there's nothing above /, so a walk upward always ends.
+pub fn above(path: Str) -> Str? {
+  claim if result is some(folder) { folder.size < path.size }
+
+  folder = parent(path)
+  if folder.size < path.size { folder } else { none }
+}
+
 pub fn with_folders_above(path: Str) -> List<Str> {
   var folders: List<Str> = [path], folder = path
   while folder != "/" {
