@@ -509,3 +509,30 @@ test "a step's use of an old link doesn't stand for its use of the new one" {
   expect audit_of(events, "extend a; after b").findings
     .any(finding => { finding.kind is :reversed_order and finding.file == "/w/l" })
 }
+
+test "a path in a step's own in-tree is its input, however it's used" {
+  verb = each("read", "found", "missing")
+  expect audit_of("b {verb} src/x/a.h; b read src", "extend b; in-tree src").findings.is_empty()
+  expect found(:stale, "b read src/x/a.h; b read src2", "extend b; in-tree src; except src/x")
+    == ["missed-rebuild b src/x/a.h [1]", "missed-rebuild b src2 [2]"]
+}
+
+test "an in-tree follows the producers of what it covers, and is rebuilt by them" {
+  events = "a write f; b read f; b read d/y"
+  tied = "extend a; out d/x; extend b; in-tree d"
+  expect not audit_of(events, tied).has_problems()
+  expect found(:ordering, events, tied + "; except d/x") == ["missing-order b f [1, 2]"]
+  expect found(:harmless, "c read d/y", tied + "; out g; extend c; in g")
+    == ["covered-input c d/y [1]"]
+}
+
+test "an undeclared write into an in-tree is still a missing ordering" {
+  expect found(:ordering, "a write d/x; b read d/x", "extend b; in-tree d")
+    == ["missing-order b d/x [1, 2]"]
+  expect found(:stale, "a write d/x; b read d/x", "extend b; in-tree d").is_empty()
+}
+
+test "a file in an in-tree can still be private or ignored" {
+  audit = audit_of("a write d/t; a delete d/t; a write d/log", "ignore d/log; extend a; in-tree d")
+  expect audit.findings.is_empty() and audit.private_file_count == 1
+}

@@ -1,6 +1,7 @@
 // Reads the declarations file. README.md describes its format.
 import ./declarations { AlreadyProduced, Declaration, Declarations, StepId }
 import ./paths { Resolver }
+import ./trees { Trees }
 import ./words { BadLine, quote }
 
 // `folder` is where the step starts, so its relative paths in the trace begin there.
@@ -31,17 +32,19 @@ pub fn Build.ignores(self, file: Str) -> Bool { paths.is_within_any(file, @ignor
 
 pub fn Build.is_in_temp_folder(self, file: Str) -> Bool { paths.is_within_any(file, @temp_folders) }
 
-table Keyword | word: Str | usage: Str         | operand_count: Int? {
-  root        | "root"    | "root FOLDER"      | 1
-  link        | "link"    | "link PATH TARGET" | 2
-  ignore      | "ignore"  | "ignore PATH..."   | none
-  temp        | "temp"    | "temp FOLDER..."   | none
-  step        | "step"    | "step NAME"        | 1
-  extend      | "extend"  | "extend NAME"      | 1
-  dir         | "dir"     | "dir FOLDER"       | 1
-  input       | "in"      | "in FILE..."       | none
-  output      | "out"     | "out FILE..."      | none
-  after       | "after"   | "after STEP..."    | none
+table Keyword | word: Str | usage: Str          | operand_count: Int? {
+  root        | "root"    | "root FOLDER"       | 1
+  link        | "link"    | "link PATH TARGET"  | 2
+  ignore      | "ignore"  | "ignore PATH..."    | none
+  temp        | "temp"    | "temp FOLDER..."    | none
+  step        | "step"    | "step NAME"         | 1
+  extend      | "extend"  | "extend NAME"       | 1
+  dir         | "dir"     | "dir FOLDER"        | 1
+  input       | "in"      | "in FILE..."        | none
+  output      | "out"     | "out FILE..."       | none
+  after       | "after"   | "after STEP..."     | none
+  in_tree     | "in-tree" | "in-tree FOLDER..." | none
+  except      | "except"  | "except PATH..."    | none
 }
 
 data Statement { line: Int, keyword: Keyword, operands: List<Text> }
@@ -74,11 +77,13 @@ pub fn parse(lines: [Text]) -> Build {
     if statement.keyword is :step { build.add_step(statement.operands[0], statement.line) }
   }
 
+  build.declarations = build.declare_trees(build.parse_tree_paths(statements))
+
   var current: StepId? = none
   for statement in statements {
     line = statement.line
     match statement.keyword {
-      :root | :link => {}
+      :root | :link | :in_tree | :except => {}
       :ignore => build.ignored.extend(build.resolve_operands(statement))
       :temp => build.temp_folders.extend(build.resolve_operands(statement))
       :step | :extend => current = build.find_step(statement.operands[0], line)
@@ -116,8 +121,46 @@ fn parse_resolver(statements: [Statement]) -> Resolver {
   resolver
 }
 
-fn inside(step: StepId?, line: Int) -> StepId {
-  step else fail BadLine { line, message: "expected step NAME before this line" }
+// One operand of an `in-tree` or an `except`.
+data TreePath { line: Int, keyword: Keyword, step: StepId, path: Text }
+
+fn Build.parse_tree_paths(self, statements: [Statement]) -> List<TreePath> {
+  var found = List<TreePath>(), current: Size? = none
+  for index, statement in statements {
+    Statement { line, keyword, .. } = statement
+    if keyword is :step | :extend { current = index }
+    if keyword is not :in_tree | :except { continue }
+
+    opening = statements[inside(current, line)]
+    step = @find_step(opening.operands[0], opening.line)
+    for path in @resolve_operands(statement) { found.push(TreePath { line, keyword, step, path }) }
+  }
+
+  found
+}
+
+// Trees are declared all at once, since an `except` may come before or after those that it cuts.
+fn Build.declare_trees(self, tree_paths: [TreePath]) -> Declarations {
+  var inputs = Trees.new()
+  for TreePath { keyword, step, path, .. } in tree_paths {
+    if keyword is :in_tree { inputs.add(step, path) }
+  }
+
+  for TreePath { line, keyword, step, path } in tree_paths {
+    if keyword is not :except { continue }
+    if not paths.with_folders_above(path)[1..].any(folder => inputs.has(step, folder)) {
+      message = "{@show_file(path)} is not below any tree of {@show_step(step)}"
+      fail BadLine { line, message }
+    }
+
+    inputs.add_except(step, path)
+  }
+
+  Declarations.new(inputs)
+}
+
+fn inside(current: Size?, line: Int) -> Size {
+  current else fail BadLine { line, message: "expected step NAME before this line" }
 }
 
 fn Build.resolve_operands(self, statement: Statement) -> List<Text> {

@@ -48,5 +48,37 @@ test "each mistake is reported with its line" {
   expect mistake_in("root /w\nextend b") == "2: no step is declared as b"
   expect mistake_in("root /w\nstep a\nout x\nstep b\nout ./x") == "5: x is already an output of a"
   expect mistake_in("root /w\ninput a")
-    == "2: input isn't one of root, link, ignore, temp, step, extend, dir, in, out, after"
+    == "2: input isn't one of root, link, ignore, temp, step, extend, dir, in, out, after, "
+      + "in-tree, except"
+}
+
+test "trees are resolved like files, and their lines may come in any order" {
+  build = parse_text("""
+    root /w
+    step a
+      dir elsewhere
+      except inc/old
+    link inc v2
+    extend a
+      in-tree ./inc/ /opt
+      in v2/old/kept.h
+    """)
+
+  expect build.declarations.has_input(0, each("/w/v2", "/w/v2/x/y", "/opt/z", "/w/v2/old/kept.h"))
+  expect not build.declarations.has_input(0, each("/w/v2/old", "/w/v2/old/y", "/w/v22", "/w"))
+}
+
+test "an except has to be strictly below a tree of its own step" {
+  path = each("src", ".", "src2/old")
+  expect mistake_in("root /w\nstep a\nin-tree src\nexcept {path}\nstep b\nin-tree src2 /")
+    == "4: {path} is not below any tree of a"
+  expect mistake_in("root /w\nstep a\nin src\nexcept src/x")
+    == "4: src/x is not below any tree of a"
+  expect mistake_in("root /w\nstep a\nin-tree src\nexcept src/x src/x/y") == "none"
+}
+
+test "a tree needs a step and a folder" {
+  expect mistake_in("root /w\nin-tree a") == "2: expected step NAME before this line"
+  expect mistake_in("root /w\nextend b\nin-tree a") == "2: no step is declared as b"
+  expect mistake_in("root /w\nstep a\nin-tree") == "3: expected in-tree FOLDER..."
 }

@@ -1,4 +1,6 @@
 // What the steps of a build say about themselves, and which steps that puts before which.
+import bitset { BitSet }
+import ./trees { Trees }
 
 pub type StepId = Size  // A step's position in the declarations file.
 
@@ -25,16 +27,27 @@ pub fn Edge.pair(self) -> Pair { (min(@first, @then), max(@first, @then)) }
 
 pub data AlreadyProduced { file: Text, producer: StepId }
 
+// `consumers` and `producers` only have the files that are declared singly.
 pub type Declarations {
   pub readonly consumers: Map<Text, Set<StepId>> = Map(),  // the steps with this file as an input
   pub readonly producers: Map<Text, StepId> = Map(),       // the step with this file as an output
   pub readonly waits: Set<Edge> = Set(),
+  pub readonly in_trees: Frozen<Trees>,
 }
 
-pub fn Declarations.new() -> Declarations { Declarations {} }
+pub fn Declarations.new(take in_trees: Trees = Trees.new()) -> Declarations {
+  Declarations { in_trees: Frozen.of(in_trees) }
+}
 
 pub fn Declarations.has_input(self, step: StepId, file: Str) -> Bool {
-  @consumers.get(file) is some(steps) and steps.has(step)
+  (@consumers.get(file) is some(steps) and steps.has(step)) or @in_trees.covers(step, file)
+}
+
+// A step is listed twice if it has the file both singly and in a tree.
+pub fn Declarations.all_consumers(self, file: Str) -> List<StepId> {
+  claim every step: StepId { result.has(step) == @has_input(step, file) }
+
+  (@consumers.get(file)?.keys() else []) + @in_trees.steps_covering(file).list()
 }
 
 pub fn Declarations.has_output(self, step: StepId, file: Str) -> Bool {
@@ -49,6 +62,7 @@ pub fn Declarations.has(self, declaration: Declaration) -> Bool {
   }
 }
 
+// A tree doesn't mention the files that it covers.
 pub fn Declarations.mentions(self, file: Str) -> Bool {
   @consumers.has(file) or @producers.has(file)
 }
@@ -112,31 +126,30 @@ pub fn Declarations.rebuild_edges(self) -> List<Edge> {
     }
 
     first = @producers.get(file) else continue
-    edges.append(edges_from(first, steps))
+    edges.append(edges_from(first, steps.keys()))
   }
 
+  for first, steps in @tree_consumers() { edges.append(edges_from(first, steps.list())) }
   edges
 }
 
-fn edges_from(first: StepId, steps: Set<StepId>) -> List<Edge> {
+// For each step, those with an `in-tree` that covers one of its outputs.
+fn Declarations.tree_consumers(self) -> Map<StepId, BitSet> {
+  var fed = Map<StepId, BitSet>()
+  for file, first in @producers {
+    steps = @in_trees.steps_covering(file)
+    if not steps.is_empty() { fed.get_or_insert(first, BitSet.new()).add_all(steps) }
+  }
+
+  fed
+}
+
+fn edges_from(first: StepId, steps: [StepId]) -> List<Edge> {
   claim every edge: Edge {
     result.has(edge) == (edge.first == first and edge.then != first and steps.has(edge.then))
   }
 
-  var edges = List<Edge>()
-  for then in steps {
-    invariant every edge: Edge {
-      edges.has(edge)
-        == (edge.first == first
-          and edge.then != first
-          and steps.has(edge.then)
-          and not _rest.has(edge.then))
-    }
-
-    if then != first { edges.push(Edge { first, then }) }
-  }
-
-  edges
+  steps.filter(then => then != first).map(then => Edge { first, then })
 }
 
 pub fn Declarations.order_edges(self) -> List<Edge> {

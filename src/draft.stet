@@ -65,8 +65,7 @@ fn fits(declaration: Declaration, declarations: Declarations, positions: [Int]) 
       can_feed(producer, step, positions)
     }
     :output(step, file) => {
-      consumers = declarations.consumers.get(file) else return true
-      consumers.all(consumer => can_feed(step, consumer, positions))
+      declarations.all_consumers(file).all(consumer => can_feed(step, consumer, positions))
     }
   }
 }

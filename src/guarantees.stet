@@ -90,6 +90,6 @@ pub fn Guarantees.find_trigger(self, input: Input) -> StepId? {
   input.find_trigger(
     @declarations,
     (first, then) => @order.puts_before(first, then),
-    (first, then) => @rebuilds.puts_before(first, then),
+    @rebuilds.steps_before(input.reader),
   )
 }

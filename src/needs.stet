@@ -1,6 +1,7 @@
 // Works out what the traced uses require of a build: which steps have to run before which, and
 // which files have to trigger which steps. Whether the declarations provide that is decided
 // elsewhere.
+import bitset { BitSet }
 import ./declarations { Declarations, Edge, StepId }
 import ./order { Order }
 import ./removals { RacingLookup }
@@ -53,22 +54,28 @@ pub fn Ordering.lines(self) -> List<Int> { (@first.lines + @then.lines).sorted()
 
 // Finds the step through which a change to the file rebuilds the reader. That's the reader itself
 // if it declares the file. Otherwise it's one whose rerun spreads to the reader: either the writer,
-// or a step that declares the file and waits for the writer.
+// or a step that declares the file and waits for the writer. `rebuilt_by` has the steps whose rerun
+// spreads to the reader.
 pub fn Input.find_trigger(
   self,
   declarations: Declarations,
   runs_before: fn(StepId, StepId) -> Bool,
-  rebuilds: fn(StepId, StepId) -> Bool,
+  rebuilt_by: BitSet,
 ) -> StepId? {
   if declarations.has_input(@reader, @file) { return @reader }
-  if @writer is some(writer) and rebuilds(writer.step, @reader) { return writer.step }
-  for step in try declarations.consumers.get(@file) {
-    if not rebuilds(step, @reader) { continue }
-    writer = @writer else return step
-    if runs_before(writer.step, step) { return step }
+  if @writer is some(writer) and rebuilt_by.has(writer.step) { return writer.step }
+  if declarations.consumers.get(@file) is some(steps) {
+    for step in steps {
+      if not rebuilt_by.has(step) { continue }
+      writer = @writer else return step
+      if runs_before(writer.step, step) { return step }
+    }
   }
 
-  none
+  var by_tree = declarations.in_trees.steps_covering(@file)
+  by_tree.retain_all(rebuilt_by)
+  writer = @writer else return by_tree.first_from(0)
+  by_tree.list().first_where(step => runs_before(writer.step, step))
 }
 
 // A lookup for a file that isn't there, and that no step makes.

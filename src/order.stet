@@ -94,6 +94,12 @@ pub fn Order.puts_before(self, first: StepId, then: StepId) -> Bool {
   @ancestors[then].has(first)
 }
 
+pub fn Order.steps_before(self, then: StepId) -> read BitSet {
+  claim every first: StepId { result.has(first) == has_chain(@edges, first, then) }
+
+  @ancestors[then]
+}
+
 pub fn Order.leaves_unordered(self, a: StepId, b: StepId) -> Bool {
   claim result == (a != b and not has_chain(@edges, a, b) and not has_chain(@edges, b, a))
 

@@ -68,9 +68,8 @@ fn wishes_of(needed: Needs, races: [Ordering], declared: Guarantees) -> List<Edg
   for input in needed.inputs {
     first = input.writer?.step else continue
     if declared.declarations.producers.has(input.file) { continue }
-    consumers = declared.declarations.consumers.get(input.file) else continue
     if not seen.add((first, input.file)) { continue }
-    for then in consumers { edges.add(Edge { first, then }) }
+    for then in declared.declarations.all_consumers(input.file) { edges.add(Edge { first, then }) }
   }
 
   edges.keys()
@@ -143,7 +142,7 @@ fn Planner.cover(edit self, input: Input) {
   trigger = input.find_trigger(
     @draft.amended,
     (first, then) => @ordered_after[then].has(first),
-    (first, then) => @rebuilt_by[then].has(first),
+    @rebuilt_by[reader],
   )
 
   if writer is some(step) and (trigger is none or not @ordered_after[reader].has(step)) {
@@ -170,7 +169,7 @@ fn Planner.declare_output(edit self, writer: StepId, input: Input) {
     return
   }
 
-  for consumer in @draft.amended.consumers.get(input.file) else return {
+  for consumer in @draft.amended.all_consumers(input.file) {
     if consumer != writer { @agendas[consumer].feeders.push(writer) }
   }
 }

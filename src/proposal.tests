@@ -87,3 +87,16 @@ test "of two listings that would make a cycle, the one that saw the name in the 
     "extend a; in d; extend b; in e",
   ) == ["b after a"]
 }
+
+test "an added output comes before every in-tree that covers it, unless that makes a cycle" {
+  events = "b write d/x; b write d/y; c read d/x; d read d/y"
+  trees = "extend a; in-tree d; extend b; in-tree d; extend c; in-tree d; extend d; in-tree d"
+  expect additions_for(events, trees).size == 1
+  expect additions_for(events, trees + "; extend b; after a").sorted() == ["c after b", "d after b"]
+  expect additions_for("b write d/x; c read d/x", trees + "; after b; extend b; after a")
+    == ["c after b"]
+  expect additions_for(
+    "b write d/x; c read d/x",
+    trees + "; extend b; after a; extend a; except d/x",
+  ) == ["b out d/x"]
+}
