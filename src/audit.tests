@@ -536,3 +536,17 @@ test "a file in an in-tree can still be private or ignored" {
   audit = audit_of("a write d/t; a delete d/t; a write d/log", "ignore d/log; extend a; in-tree d")
   expect audit.findings.is_empty() and audit.private_file_count == 1
 }
+
+test "a path in an out-tree is its step's output, whether or not it was written" {
+  expect audit_of("a write d/x; b read d/x", "extend a; out-tree d; extend b; in d/x").findings
+    .is_empty()
+  expect found(:ordering, "b read d/x", "extend a; out-tree d") == ["missing-order b d/x [1]"]
+  expect found(:ordering, "b write d/x", "extend a; out-tree d") == ["shared-write b d/x [1]"]
+  expect found(:harmless, "a write d/x; a write d/y", "extend a; out-tree d; except d/y")
+    == ["extra-output a d/y [2]"]
+}
+
+test "a file in another step's out-tree can still be private or ignored" {
+  audit = audit_of("b write d/t; b delete d/t; b write d/log", "ignore d/log; extend a; out-tree d")
+  expect audit.findings.is_empty() and audit.private_file_count == 1
+}

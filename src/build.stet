@@ -1,5 +1,5 @@
 // Reads the declarations file. README.md describes its format.
-import ./declarations { AlreadyProduced, Declaration, Declarations, StepId }
+import ./declarations { AlreadyProduced, Declaration, Declarations, SharedFolder, StepId }
 import ./paths { Resolver }
 import ./trees { Trees }
 import ./words { BadLine, quote }
@@ -32,19 +32,20 @@ pub fn Build.ignores(self, file: Str) -> Bool { paths.is_within_any(file, @ignor
 
 pub fn Build.is_in_temp_folder(self, file: Str) -> Bool { paths.is_within_any(file, @temp_folders) }
 
-table Keyword | word: Str | usage: Str          | operand_count: Int? {
-  root        | "root"    | "root FOLDER"       | 1
-  link        | "link"    | "link PATH TARGET"  | 2
-  ignore      | "ignore"  | "ignore PATH..."    | none
-  temp        | "temp"    | "temp FOLDER..."    | none
-  step        | "step"    | "step NAME"         | 1
-  extend      | "extend"  | "extend NAME"       | 1
-  dir         | "dir"     | "dir FOLDER"        | 1
-  input       | "in"      | "in FILE..."        | none
-  output      | "out"     | "out FILE..."       | none
-  after       | "after"   | "after STEP..."     | none
-  in_tree     | "in-tree" | "in-tree FOLDER..." | none
-  except      | "except"  | "except PATH..."    | none
+table Keyword | word: Str  | usage: Str           | operand_count: Int? {
+  root        | "root"     | "root FOLDER"        | 1
+  link        | "link"     | "link PATH TARGET"   | 2
+  ignore      | "ignore"   | "ignore PATH..."     | none
+  temp        | "temp"     | "temp FOLDER..."     | none
+  step        | "step"     | "step NAME"          | 1
+  extend      | "extend"   | "extend NAME"        | 1
+  dir         | "dir"      | "dir FOLDER"         | 1
+  input       | "in"       | "in FILE..."         | none
+  output      | "out"      | "out FILE..."        | none
+  after       | "after"    | "after STEP..."      | none
+  in_tree     | "in-tree"  | "in-tree FOLDER..."  | none
+  out_tree    | "out-tree" | "out-tree FOLDER..." | none
+  except      | "except"   | "except PATH..."     | none
 }
 
 data Statement { line: Int, keyword: Keyword, operands: List<Text> }
@@ -83,7 +84,7 @@ pub fn parse(lines: [Text]) -> Build {
   for statement in statements {
     line = statement.line
     match statement.keyword {
-      :root | :link | :in_tree | :except => {}
+      :root | :link | :in_tree | :out_tree | :except => {}
       :ignore => build.ignored.extend(build.resolve_operands(statement))
       :temp => build.temp_folders.extend(build.resolve_operands(statement))
       :step | :extend => current = build.find_step(statement.operands[0], line)
@@ -121,7 +122,7 @@ fn parse_resolver(statements: [Statement]) -> Resolver {
   resolver
 }
 
-// One operand of an `in-tree` or an `except`.
+// One operand of an `in-tree`, an `out-tree` or an `except`.
 data TreePath { line: Int, keyword: Keyword, step: StepId, path: Text }
 
 fn Build.parse_tree_paths(self, statements: [Statement]) -> List<TreePath> {
@@ -129,7 +130,7 @@ fn Build.parse_tree_paths(self, statements: [Statement]) -> List<TreePath> {
   for index, statement in statements {
     Statement { line, keyword, .. } = statement
     if keyword is :step | :extend { current = index }
-    if keyword is not :in_tree | :except { continue }
+    if keyword is not :in_tree | :out_tree | :except { continue }
 
     opening = statements[inside(current, line)]
     step = @find_step(opening.operands[0], opening.line)
@@ -141,22 +142,30 @@ fn Build.parse_tree_paths(self, statements: [Statement]) -> List<TreePath> {
 
 // Trees are declared all at once, since an `except` may come before or after those that it cuts.
 fn Build.declare_trees(self, tree_paths: [TreePath]) -> Declarations {
-  var inputs = Trees.new()
+  var inputs = Trees.new(), outputs = Trees.new()
   for TreePath { keyword, step, path, .. } in tree_paths {
     if keyword is :in_tree { inputs.add(step, path) }
+    if keyword is :out_tree { outputs.add(step, path) }
   }
 
   for TreePath { line, keyword, step, path } in tree_paths {
     if keyword is not :except { continue }
-    if not paths.with_folders_above(path)[1..].any(folder => inputs.has(step, folder)) {
+    above = paths.with_folders_above(path)[1..]
+    if not above.any(folder => inputs.has(step, folder) or outputs.has(step, folder)) {
       message = "{@show_file(path)} is not below any tree of {@show_step(step)}"
       fail BadLine { line, message }
     }
 
     inputs.add_except(step, path)
+    outputs.add_except(step, path)
   }
 
-  Declarations.new(inputs)
+  Declarations.new(inputs, outputs) catch SharedFolder(e) {
+    tree = tree_paths.last_where(tree => tree.keyword is :out_tree and tree.path == e.folder)
+      else panic("a shared folder was declared")
+    producer = e.steps.first_where(step => step != tree.step) else panic("two steps share it")
+    fail @already_produced(e.folder, producer, tree.line)
+  }
 }
 
 fn inside(current: Size?, line: Int) -> Size {
@@ -178,9 +187,12 @@ fn Build.add_step(edit self, name: Str, line: Int) {
 
 fn Build.declare(edit self, declaration: Declaration, line: Int) {
   @declarations.add(declaration) catch AlreadyProduced(e) {
-    file = @show_file(e.file)
-    fail BadLine { line, message: "{file} is already an output of {@show_step(e.producer)}" }
+    fail @already_produced(e.file, e.producer, line)
   }
+}
+
+fn Build.already_produced(self, file: Str, producer: StepId, line: Int) -> BadLine {
+  BadLine { line, message: "{@show_file(file)} is already an output of {@show_step(producer)}" }
 }
 
 pub fn Build.show_step(self, step: StepId) -> Text { quote(@steps[step].name) }

@@ -7,6 +7,10 @@ fn mistake_in(text: Str) -> Text {
   "none"
 }
 
+fn edges_of(first: Str, second: Str) -> List<Edge> {
+  parse_text("root /w\nstep a\n{first}\nstep b\n{second}").declarations.rebuild_edges()
+}
+
 test "declared paths start at the root, and steps and links may come later" {
   build = parse_text("""
     root /w
@@ -49,7 +53,7 @@ test "each mistake is reported with its line" {
   expect mistake_in("root /w\nstep a\nout x\nstep b\nout ./x") == "5: x is already an output of a"
   expect mistake_in("root /w\ninput a")
     == "2: input isn't one of root, link, ignore, temp, step, extend, dir, in, out, after, "
-      + "in-tree, except"
+      + "in-tree, out-tree, except"
 }
 
 test "trees are resolved like files, and their lines may come in any order" {
@@ -81,4 +85,31 @@ test "a tree needs a step and a folder" {
   expect mistake_in("root /w\nin-tree a") == "2: expected step NAME before this line"
   expect mistake_in("root /w\nextend b\nin-tree a") == "2: no step is declared as b"
   expect mistake_in("root /w\nstep a\nin-tree") == "3: expected in-tree FOLDER..."
+}
+
+test "two steps' outputs can't share a path through a tree" {
+  a = "root /w\nstep a\n"
+  expect mistake_in(a + "out d/x\nstep b\nout-tree d") == "3: d/x is already an output of b"
+  expect mistake_in(a + "out-tree d\nstep b\nout d/") == "5: d is already an output of a"
+  expect mistake_in(a + "out-tree d\nstep b\nout-tree d") == "5: d is already an output of a"
+  expect mistake_in(a + "out-tree d/s\nstep b\nout-tree d") == "3: d/s is already an output of b"
+  expect mistake_in(a + "out-tree d\nexcept d/s/x\nstep b\nout-tree d/s")
+    == "6: d/s is already an output of a"
+
+  expect mistake_in(a + "out-tree d d d/s\nout d/x") == "none"
+  expect mistake_in(a + "out d\nstep b\nout-tree d/s d2") == "none"
+  expect mistake_in(a + "out-tree d/s\nout d/x\nstep b\nexcept d/s d/x\nout-tree d") == "none"
+}
+
+test "a step follows another wherever their declarations meet" {
+  edges = [Edge { first: 0, then: 1 }]
+  expect edges_of("out-tree d", each("in d", "in d/x/y", "in-tree d", "in-tree d/s", "in-tree /"))
+    == edges
+  expect edges_of("out-tree d/s", "in-tree d\nexcept d/s/x") == edges
+  expect edges_of("out-tree d\nexcept d/s/x", "in-tree d/s") == edges
+  expect edges_of("out-tree d\nin-tree d\nin d/x", "in-tree d") == edges
+
+  expect edges_of("out-tree d/s", each("in d", "in-tree d/s2", "in-tree d\nexcept d/s")).is_empty()
+  expect edges_of("out-tree d\nexcept d/s", each("in d/s/x", "in-tree d/s")).is_empty()
+  expect edges_of("out d", "in-tree d/s").is_empty()
 }

@@ -26,6 +26,7 @@ pub type Pair = (StepId, StepId)
 pub fn Edge.pair(self) -> Pair { (min(@first, @then), max(@first, @then)) }
 
 pub data AlreadyProduced { file: Text, producer: StepId }
+pub data SharedFolder { folder: Text, steps: List<StepId> }
 
 // `consumers` and `producers` only have the files that are declared singly.
 pub type Declarations {
@@ -33,10 +34,28 @@ pub type Declarations {
   pub readonly producers: Map<Text, StepId> = Map(),       // the step with this file as an output
   pub readonly waits: Set<Edge> = Set(),
   pub readonly in_trees: Frozen<Trees>,
+  pub readonly out_trees: Frozen<Trees>,
 }
+  // No path is an output of two steps.
+  claim every file: Text {
+    every a: StepId {
+      every b: StepId {
+        if @has_output(a, file) and @has_output(b, file) { a == b }
+      }
+    }
+  }
 
-pub fn Declarations.new(take in_trees: Trees = Trees.new()) -> Declarations {
-  Declarations { in_trees: Frozen.of(in_trees) }
+// The trees are fixed from here on. If two steps' trees share a path, they share one's folder.
+pub fn Declarations.new(
+  take in_trees: Trees = Trees.new(),
+  take out_trees: Trees = Trees.new(),
+) -> Declarations {
+  for folder, _ in out_trees.folders {
+    steps = out_trees.steps_covering(folder).list()
+    if steps.size > 1 { fail SharedFolder { folder, steps } }
+  }
+
+  Declarations { in_trees: Frozen.of(in_trees), out_trees: Frozen.of(out_trees) }
 }
 
 pub fn Declarations.has_input(self, step: StepId, file: Str) -> Bool {
@@ -51,7 +70,13 @@ pub fn Declarations.all_consumers(self, file: Str) -> List<StepId> {
 }
 
 pub fn Declarations.has_output(self, step: StepId, file: Str) -> Bool {
-  @producers.get(file) == step
+  @producers.get(file) == step or @out_trees.covers(step, file)
+}
+
+pub fn Declarations.producer(self, file: Str) -> StepId? {
+  claim every step: StepId { (result == step) == @has_output(step, file) }
+
+  @producers.get(file) else @out_trees.steps_covering(file).first_from(0)
 }
 
 pub fn Declarations.has(self, declaration: Declaration) -> Bool {
@@ -90,7 +115,7 @@ pub fn Declarations.add(edit self, declaration: Declaration) {
   match declaration {
     :input(step, file) => @consumers.get_or_insert(file, Set()).add(step)
     :output(step, file) => {
-      if @producers.get(file) is some(producer) and producer != step {
+      if @producer(file) is some(producer) and producer != step {
         fail AlreadyProduced { file, producer }
       }
 
@@ -125,7 +150,7 @@ pub fn Declarations.rebuild_edges(self) -> List<Edge> {
       }
     }
 
-    first = @producers.get(file) else continue
+    first = @producer(file) else continue
     edges.append(edges_from(first, steps.keys()))
   }
 
@@ -136,12 +161,20 @@ pub fn Declarations.rebuild_edges(self) -> List<Edge> {
 // For each step, those with an `in-tree` that covers one of its outputs.
 fn Declarations.tree_consumers(self) -> Map<StepId, BitSet> {
   var fed = Map<StepId, BitSet>()
-  for file, first in @producers {
+  for (first, file) in @meeting_points() {
     steps = @in_trees.steps_covering(file)
     if not steps.is_empty() { fed.get_or_insert(first, BitSet.new()).add_all(steps) }
   }
 
   fed
+}
+
+// Some outputs, with their producers. An `in-tree` that covers any output of a step covers one of
+// these, since two trees that meet do so at the inner one's folder.
+pub fn Declarations.meeting_points(self) -> List<(StepId, Text)> {
+  if @in_trees.folders.is_empty() { return [] }
+  candidates = @producers.keys() + @out_trees.folders.keys() + @in_trees.folders.keys()
+  candidates.filter_map(file => (try @producer(file), file))
 }
 
 fn edges_from(first: StepId, steps: [StepId]) -> List<Edge> {

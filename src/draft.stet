@@ -61,7 +61,7 @@ fn fits(declaration: Declaration, declarations: Declarations, positions: [Int]) 
   match declaration {
     :after(step, earlier) => is_forward(Edge { first: earlier, then: step }, positions)
     :input(step, file) => {
-      producer = declarations.producers.get(file) else return true
+      producer = declarations.producer(file) else return true
       can_feed(producer, step, positions)
     }
     :output(step, file) => {

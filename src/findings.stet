@@ -196,7 +196,7 @@ pub fn extra_output(build: Build, step: StepId, file: Str, change: Change) -> Fi
 pub fn unused_input(build: Build, step: StepId, file: Str, span: Span) -> Finding {
   var message =
     "from start to end, {build.show_step(step)} never touches its input " + build.show_file(file)
-  if build.declarations.producers.get(file) is some(producer) and producer != step {
+  if build.declarations.producer(file) is some(producer) and producer != step {
     message.add(", though that does tie it to {build.show_step(producer)}")
   }
 

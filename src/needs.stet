@@ -121,7 +121,7 @@ pub fn find(
   for file, traced_uses in trace.files {
     implied = removals.imply_deletions(file, traced_uses)
     uses = implied else traced_uses
-    unsorted = changers_of(uses, declarations.producers.get(file), runs_before)
+    unsorted = changers_of(uses, declarations.producer(file), runs_before)
     timeline = Timeline.new(unsorted)
     changers = in_running_order(timeline.in_traced_order(uses), runs_before)
     first_ordering = needs.orderings.size

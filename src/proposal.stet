@@ -67,8 +67,8 @@ fn wishes_of(needed: Needs, races: [Ordering], declared: Guarantees) -> List<Edg
   var seen = Set<(StepId, Text)>()
   for input in needed.inputs {
     first = input.writer?.step else continue
-    if declared.declarations.producers.has(input.file) { continue }
     if not seen.add((first, input.file)) { continue }
+    if declared.declarations.producer(input.file) is not none { continue }
     for then in declared.declarations.all_consumers(input.file) { edges.add(Edge { first, then }) }
   }
 
@@ -153,7 +153,7 @@ fn Planner.cover(edit self, input: Input) {
     _ = @draft.add(Addition { declaration: :input(reader, input.file), lines: input.lines() })
   }
 
-  if @draft.amended.producers.get(input.file) is some(first)
+  if @draft.amended.producer(input.file) is some(first)
       and first != reader
       and @draft.amended.has_input(reader, input.file) {
     @note_feed(Edge { first, then: reader })
@@ -163,7 +163,7 @@ fn Planner.cover(edit self, input: Input) {
 // A file that several steps write has no one producer. And a source that a step updates mustn't
 // become an output, or cleaning the build would delete it. Those are ordered by `after` instead.
 fn Planner.declare_output(edit self, writer: StepId, input: Input) {
-  if @draft.amended.producers.has(input.file) { return }
+  if @draft.amended.producer(input.file) is not none { return }
   if not usage.is_sole_maker(@trace.files[input.file], writer) { return }
   if not @draft.add(Addition { declaration: :output(writer, input.file), lines: input.lines() }) {
     return

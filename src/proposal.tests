@@ -100,3 +100,10 @@ test "an added output comes before every in-tree that covers it, unless that mak
     trees + "; extend b; after a; extend a; except d/x",
   ) == ["b out d/x"]
 }
+
+test "no output is added in an out-tree, and no input that a tree would make a cycle of" {
+  expect additions_for("a write d/x; b read d/x", "extend a; out-tree d") == ["b in d/x"]
+  expect additions_for("b write d/x; c read d/x", "extend a; out-tree d").sorted()
+    == ["b after a", "c after b", "c in d/x"]
+  expect additions_for("a write d/x; b read d/x", "extend a; out-tree d; after b").is_empty()
+}
