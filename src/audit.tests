@@ -550,3 +550,19 @@ test "a file in another step's out-tree can still be private or ignored" {
   audit = audit_of("b write d/t; b delete d/t; b write d/log", "ignore d/log; extend a; out-tree d")
   expect audit.findings.is_empty() and audit.private_file_count == 1
 }
+
+test "an out-tree doesn't count for a path that's only ever missing" {
+  tree = "extend a; out-tree d"
+  events = "b missing d/x; c missing d/x"
+  expect not audit_of(events, tree).has_problems()
+  expect found(:warning, events, tree) == ["failed-lookup b d/x [1]", "failed-lookup c d/x [2]"]
+  expect found(:ordering, "b missing d/x", tree + "; out d/x") == ["missing-order b d/x [1]"]
+  expect found(:ordering, "c delete d; b missing d/x", tree).has("missing-order b d/x [1, 2]")
+}
+
+test "it counts as soon as any line shows the path to be there" {
+  shows = each("found d/x", "read d/x", "write d/x", "delete d/x/y", "rename empty d/x")
+  events = "a found empty/f; a delete empty/f; b missing d/x; a {shows}"
+  expect found(:stale, events, "extend a; out-tree d")
+    .any(text => { text.starts_with("missed-rebuild b d/x ") })
+}

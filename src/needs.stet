@@ -121,7 +121,7 @@ pub fn find(
   for file, traced_uses in trace.files {
     implied = removals.imply_deletions(file, traced_uses)
     uses = implied else traced_uses
-    unsorted = changers_of(uses, declarations.producer(file), runs_before)
+    unsorted = changers_of(uses, producer_of(file, trace, declarations), runs_before)
     timeline = Timeline.new(unsorted)
     changers = in_running_order(timeline.in_traced_order(uses), runs_before)
     first_ordering = needs.orderings.size
@@ -150,6 +150,15 @@ pub fn find(
 
   needs.add_unless_covered(visits.find_orderings(trace, chains))
   needs
+}
+
+// Compilers probe folders for many files that aren't there, so an `out-tree` doesn't promise those.
+fn producer_of(file: Str, trace: Trace, declarations: Declarations) -> StepId? {
+  if trace.only_missing.has(file) {
+    declarations.producers.get(file)
+  } else {
+    declarations.producer(file)
+  }
 }
 
 fn changers_of(

@@ -23,6 +23,8 @@ pub data Trace {
   name_changes: List<NameChange>,
   removals: Removals,
   tree: FileTree,
+  // the paths that no line shows to be there, if the build has an `out-tree`
+  only_missing: Set<Text>,
   spans: List<Span?>,  // by step, and none for a step that didn't run
   private_file_count: Int,
 }
@@ -204,6 +206,7 @@ fn Recorder.finish(take self) -> Trace {
   changes =
     naming.find_changes(@name_events, path => private_files.has(path) or @build.ignores(path))
   listed_folders = @group_by_listed_folder(changes)
+  only_missing = @find_only_missing()
   Trace {
     files,
     listed_folders,
@@ -211,9 +214,17 @@ fn Recorder.finish(take self) -> Trace {
     name_changes: changes,
     removals: @removals,
     tree: @tree,
+    only_missing,
     spans: @spans,
     private_file_count: private_files.size,
   }
+}
+
+fn Recorder.find_only_missing(self) -> Set<Text> {
+  if @build.declarations.out_trees.folders.is_empty() { return Set() }
+  var shown = FileTree.new()
+  for event in @name_events { shown.add(event.path) }
+  Set.of(@files.keys().filter(path => not shown.has(path)))
 }
 
 fn Recorder.group_by_listed_folder(self, changes: [NameChange]) -> Map<Text, ListedFolder> {
