@@ -566,3 +566,48 @@ test "it counts as soon as any line shows the path to be there" {
   expect found(:stale, events, "extend a; out-tree d")
     .any(text => { text.starts_with("missed-rebuild b d/x ") })
 }
+
+test "an in-tree is unused unless its step has an event on a path that it covers" {
+  tree = "ignore d/log; extend a; in-tree d d/; except d/old"
+  used = each("read d", "found d", "missing d/x/y", "write d/t; a delete d/t", "rename t d/x")
+  expect found(:unused, "b write d/x; a {used}", tree).is_empty()
+
+  idle = each("cd d", "read d/log", "read d/old/x", "read d2", "read .")
+  expect found(:unused, "b write d/x; a {idle}", tree) == ["unused-input a d [2]"]
+}
+
+test "an out-tree is unused unless its step writes or renames to a path that it covers" {
+  tree = "ignore d/log; extend a; out-tree d; except d/old"
+  used = each("write d/t; a delete d/t", "rename t d/x", "write s/old; a rename s d")
+  expect found(:unused, "a {used}", tree).is_empty()
+  expect found(:unused, "a write s/t; a delete s/t; a rename s d/s", tree).is_empty()
+  expect found(:unused, "a write s/e/x; a rename s d", "extend a; out-tree d/e").is_empty()
+
+  idle =
+    each("read d/x", "delete d", "rename d/x y", "write d/log", "write d/old", "rename s d/log")
+  expect found(:unused, "b write s/x; a {idle}", tree) == ["unused-output a d [2]"]
+}
+
+test "each tree is judged alone, unless it's ignored or its step wasn't traced" {
+  expect found(:unused, "a read d/s/x", "extend a; in-tree d d/s d/t") == ["unused-input a d/t [1]"]
+  expect found(:unused, "a read d/s/x", "extend a; in-tree d d/s; except d/s")
+    == ["unused-input a d [1]"]
+  expect found(
+    :unused,
+    "a cd .",
+    "ignore d; extend a; in-tree d; out-tree d/s; extend b; in-tree e",
+  ).is_empty()
+}
+
+fn tie_of(extra: Str) -> Text {
+  [finding] = audit_of("c cd .", extra).findings else panic("c has one input")
+  finding.message.cut_text("does tie it to ").1 else "nobody"
+}
+
+test "an unused input names the first declared step that it ties its own to" {
+  expect tie_of("extend c; in-tree d; extend b; out d/x; extend a; out-tree d/s") == "a"
+  expect tie_of("extend c; in-tree d; except d/s; extend b; out d/x; extend a; out-tree d/s") == "b"
+  expect tie_of("extend c; in-tree d/s; extend b; out-tree d") == "b"
+  expect tie_of("extend c; in d/x; extend b; out-tree d") == "b"
+  expect tie_of("ignore d/x; extend c; in-tree d; out d/x; extend a; out d2") == "nobody"
+}

@@ -193,10 +193,10 @@ pub fn extra_output(build: Build, step: StepId, file: Str, change: Change) -> Fi
 }
 
 // No one line shows that a file wasn't touched, so this cites where the step begins and ends.
-pub fn unused_input(build: Build, step: StepId, file: Str, span: Span) -> Finding {
+pub fn unused_input(build: Build, step: StepId, file: Str, span: Span, tie: StepId?) -> Finding {
   var message =
     "from start to end, {build.show_step(step)} never touches its input " + build.show_file(file)
-  if build.declarations.producer(file) is some(producer) and producer != step {
+  if tie is some(producer) and producer != step {
     message.add(", though that does tie it to {build.show_step(producer)}")
   }
 

@@ -233,7 +233,8 @@ fn extra_outputs(parsed: Build, traced: Trace, found: [Finding]) -> List<Finding
   extra
 }
 
-// The trace says nothing about a step that didn't run, an ignored file or a folder as a whole.
+// The trace says nothing about a step that didn't run, an ignored file or a folder that's declared
+// singly.
 fn unused_declarations(parsed: Build, traced: Trace) -> List<Finding> {
   claim every finding in result { finding.kind is :unused_input | :unused_output }
 
@@ -242,8 +243,16 @@ fn unused_declarations(parsed: Build, traced: Trace) -> List<Finding> {
     if parsed.ignores(file) or traced.tree.is_folder(file) { continue }
     for step in steps {
       if traced.spans[step] is some(span) and traced.use_of(file, step) is none {
-        found.push(findings.unused_input(parsed, step, file, span))
+        tie = parsed.declarations.producer(file)
+        found.push(findings.unused_input(parsed, step, file, span, tie))
       }
+    }
+  }
+
+  ties = traced.unused_trees.ties(parsed.declarations)
+  for (step, folder) in traced.unused_trees.inputs.list() {
+    if traced.spans[step] is some(span) and not parsed.ignores(folder) {
+      found.push(findings.unused_input(parsed, step, folder, span, ties.get((step, folder))))
     }
   }
 
@@ -256,6 +265,12 @@ fn unused_declarations(parsed: Build, traced: Trace) -> List<Finding> {
       }
     } else {
       found.push(findings.unwritten_output(parsed, step, file, span))
+    }
+  }
+
+  for (step, folder) in traced.unused_trees.outputs.list() {
+    if traced.spans[step] is some(span) and not parsed.ignores(folder) {
+      found.push(findings.unwritten_output(parsed, step, folder, span))
     }
   }
 

@@ -6,6 +6,7 @@ import ./naming { Action, Event, NameChange }
 import ./paths
 import ./placements { PlacedFolder, Placement }
 import ./removals { Removal, Removals }
+import ./unused_trees { UnusedTrees }
 import ./usage { LookKind, Span, Use, Uses }
 import ./words { BadLine, quote }
 import ./working_folders { WorkingFolders }
@@ -25,6 +26,7 @@ pub data Trace {
   tree: FileTree,
   // the paths that no line shows to be there, if the build has an `out-tree`
   only_missing: Set<Text>,
+  unused_trees: UnusedTrees,
   spans: List<Span?>,  // by step, and none for a step that didn't run
   private_file_count: Int,
 }
@@ -207,6 +209,7 @@ fn Recorder.finish(take self) -> Trace {
     naming.find_changes(@name_events, path => private_files.has(path) or @build.ignores(path))
   listed_folders = @group_by_listed_folder(changes)
   only_missing = @find_only_missing()
+  unused = unused_trees.find(@build, @files, @folder_renames)
   Trace {
     files,
     listed_folders,
@@ -215,6 +218,7 @@ fn Recorder.finish(take self) -> Trace {
     removals: @removals,
     tree: @tree,
     only_missing,
+    unused_trees: unused,
     spans: @spans,
     private_file_count: private_files.size,
   }

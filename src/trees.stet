@@ -73,3 +73,17 @@ pub fn Trees.steps_covering(self, path: Str) -> BitSet {
     at = paths.above(at) else return found
   }
 }
+
+// Removes each of the step's trees that covers the path, and returns their folders.
+pub fn Trees.remove_covering(edit self, step: StepId, path: Str) -> List<Text> {
+  var removed = List<Text>(), at = path
+  loop {
+    if edit @folders.get(at) is some(steps) and steps.remove(step) { removed.push(at) }
+    if @has_except(step, at) { return removed }
+    at = paths.above(at) else return removed
+  }
+}
+
+pub fn Trees.list(self) -> List<(StepId, Text)> {
+  @folders.keys().flat_map(folder => @folders[folder].list().map(step => (step, folder)))
+}
