@@ -1,0 +1,278 @@
+// Audits small random builds that have trees, and compares each with the same build declared one
+// path at a time. The model shares no code with the program.
+import random
+import ./audit { Audit }
+import ./findings { Finding }
+import ./helpers { check_fixes }
+import ./report
+
+const step_count = 4
+
+// By depth. A rename keeps its depth, so no other path ever turns up.
+const levels: List<List<Text>> = [
+  ["/w"],
+  ["/w/d", "/w/dd"],
+  ["/w/d/s", "/w/d/t", "/w/dd/s", "/w/dd/t"],
+  [
+    "/w/d/s/x", "/w/d/s/y", "/w/d/t/x", "/w/d/t/y", "/w/dd/s/x", "/w/dd/s/y", "/w/dd/t/x",
+    "/w/dd/t/y",
+  ],
+]
+
+const all_paths: List<Text> = levels.flat_map(level => level)
+const ignored = "/w/dd/t"
+
+fn is_within(path: Str, folder: Str) -> Bool { "{path}/".starts_with("{folder}/") }
+fn is_below(path: Str, folder: Str) -> Bool { path.starts_with("{folder}/") }
+
+data Said { step: Int, keyword: Text, value: Text }
+data Event { step: Int, verb: Text, path: Text, to: Text = "" }
+data World { said: List<Said> = [], events: List<Event> = [] }
+
+fn pick(edit rng: random.Rng, choices: [Text]) -> Text { choices[rng.below(choices.size)] }
+
+fn random_said(edit rng: random.Rng) -> Said {
+  step = rng.below(step_count)
+  keyword = pick(edit rng, [
+    "in", "out", "after", "in-tree", "in-tree", "out-tree", "out-tree", "except", "except",
+    "except",
+  ])
+  value = if keyword == "after" {
+    "{rng.below(step_count)}"
+  } else {
+    pick(edit rng, levels[[0, 1, 1, 2, 2, 3][rng.below(6)]])
+  }
+
+  Said { step, keyword, value }
+}
+
+fn random_events(edit rng: random.Rng) -> List<Event> {
+  step = rng.below(step_count)
+  level = levels[[1, 2, 3, 3, 3][rng.below(5)]]
+  path = pick(edit rng, level)
+  verb = pick(edit rng, [
+    "read", "read", "read", "write", "write", "write", "found", "missing", "missing", "delete",
+    "rename", "cd", "private",
+  ])
+  match verb {
+    "rename" => [
+      Event { step, verb, path, to: pick(edit rng, level.filter(other => other != path)) },
+    ]
+    "private" => {
+      file = "{path.cut_last('/').0}/tmp{step}"
+      [Event { step, verb: "write", path: file }, Event { step, verb: "delete", path: file }]
+    }
+    else => [Event { step, verb, path }]
+  }
+}
+
+// Its declarations are valid.
+fn random_world(seed: u64) -> World {
+  var rng = random.new(seed), world = World {}
+  for _ in 0..rng.below(24) {
+    world.said.push(random_said(edit rng))
+    if world.refusal() is not none { _ = world.said.pop() }
+  }
+
+  rng.shuffle(edit world.said)
+  for _ in 0..=rng.below(14) { world.events.append(random_events(edit rng)) }
+  world
+}
+
+fn World.covers(self, tree: Said, path: Str) -> Bool {
+  is_within(path, tree.value) and not @said.any(cut => {
+    cut.step == tree.step
+      and cut.keyword == "except"
+      and is_below(cut.value, tree.value)
+      and is_within(path, cut.value)
+  })
+}
+
+// `keyword` is "in" or "out".
+fn World.declares(self, step: Int, keyword: Str, path: Str) -> Bool {
+  @said.any(said => {
+    said.step == step
+      and (said.keyword == keyword and said.value == path
+        or said.keyword == "{keyword}-tree" and @covers(said, path))
+  })
+}
+
+fn World.steps_with(self, keyword: Str, path: Str) -> List<Int> {
+  List.filled_by(step_count, step => step).filter(step => @declares(step, keyword, path))
+}
+
+// What the message has to say if the declarations are bad.
+fn World.refusal(self) -> Text? {
+  for cut in @said.filter(said => said.keyword == "except") {
+    if not @said.any(
+      tree => tree.step == cut.step
+        and tree.keyword.ends_with("-tree")
+        and is_below(cut.value, tree.value)
+    ) {
+      return "not below"
+    }
+  }
+
+  var edges = @said.filter_map(said => if said.keyword == "after" {
+    (try said.value.to_int(), said.step)
+  } else {
+    none
+  })
+
+  for path in all_paths {
+    producers = @steps_with("out", path)
+    if producers.size > 1 { return "already an output" }
+    first = producers.first() else continue
+    for then in @steps_with("in", path) {
+      if then != first { edges.push((first, then)) }
+    }
+  }
+
+  runs = helpers.serial_runs(step_count, (step, earlier) => edges.has((earlier, step)))
+  if runs.is_empty() { "cycle" } else { none }
+}
+
+// `is_there` is false for a failed lookup.
+data Touch { step: Int, path: Text, is_there: Bool = true, is_write: Bool = false }
+
+// Deleting or renaming a folder also touches what the trace has shown in it.
+fn World.touches(self) -> List<Touch> {
+  var touches = List<Touch>(), known = Set<Text>()
+  for Event { step, verb, path, to } in @events {
+    if verb == "cd" { continue }
+    touches.push(Touch { step, path, is_there: verb != "missing", is_write: verb == "write" })
+    if verb is "read" | "found" | "write" {
+      known.extend(all_paths.filter(above => is_within(path, above)))
+    }
+
+    if verb is not "delete" | "rename" { continue }
+
+    for entry in known.keys().filter(entry => is_below(entry, path)) + [path] {
+      _ = known.swap_remove(entry)
+      touches.push(Touch { step, path: entry })
+      if verb == "delete" { continue }
+      target = to + entry[path.size..]
+      touches.push(Touch { step, path: target, is_write: true })
+      known.extend(all_paths.filter(above => is_within(target, above)))
+    }
+  }
+
+  touches
+}
+
+// No private file is declared here, nor any output that's only ever missing. Such a path still ties
+// its steps together, so each path has a twin that the trace never touches.
+fn World.declared_singly(self) -> World {
+  touches = @touches()
+  var said = @said.filter(one => one.keyword is "in" | "out" | "after")
+  for path in all_paths {
+    is_there = touches.any(touch => touch.is_there and is_within(touch.path, path))
+    for keyword in ["in", "out"] {
+      for step in @steps_with(keyword, path) {
+        said.push(Said { step, keyword, value: "/twin{path}" })
+        if keyword == "in" or is_there { said.push(Said { step, keyword, value: path }) }
+      }
+    }
+  }
+
+  World { said, events: @events }
+}
+
+// A step that never runs declares the paths, so only those with "tmp" in them are private.
+fn World.declaration_lines(self) -> List<Text> {
+  var lines: List<Text> = ["root /w", "ignore {ignored}"]
+  for step in 0..step_count { lines.push("step {step}") }
+  lines.extend(["step idle", "in {all_paths.join(" ")}"])
+  lines + @said.flat_map(said => ["extend {said.step}", "{said.keyword} {said.value}"])
+}
+
+fn World.trace_lines(self) -> List<Text> {
+  @events.map(event => "{event.step} {event.verb} {event.path} {event.to}")
+}
+
+fn World.run_audit(self) -> Audit { audit.run(@declaration_lines(), @trace_lines()) }
+
+// Several steps may cover an input, and any of them may be named.
+fn comparable(audited: Audit) -> List<Finding> {
+  audited.findings.filter(finding => finding.kind.group is not :unused).map(finding => Finding {
+    ..finding,
+    message: if finding.kind is :covered_input { "" } else { finding.message },
+  })
+}
+
+test "a tree neither hides a problem nor invents one" (seed: u64) {
+  world = random_world(seed)
+  (whole, singly) = (world.run_audit(), world.declared_singly().run_audit())
+  expect comparable(whole) == comparable(singly)
+  expect whole.private_file_count == singly.private_file_count
+}
+
+test "declarations are refused exactly when they're bad" (seed: u64) {
+  var world = random_world(seed), rng = random.new(~seed)
+  world.said.insert(rng.below(world.said.size + 1), random_said(edit rng))
+  if world.refusal() is some(words) {
+    expect world.run_audit() fails :in_declarations(bad) and bad.message.contains(words)
+  } else {
+    _ = world.run_audit()
+  }
+}
+
+test "the additions are accepted, repeat no tree, and fix all that they say they fix" (seed: u64) {
+  world = random_world(seed)
+  audited = world.run_audit()
+  var amended = copy world, step = -1
+  for line in report.as_additions(audited).lines() {
+    [keyword, operand, ..] = line.words().list() else continue
+    if keyword == "extend" {
+      step = operand.to_int() else panic("the idle step needs nothing")
+      continue
+    }
+
+    value = if keyword == "after" { "{operand}" } else { "/w/{operand}" }
+    expect keyword is "in" | "out" | "after" and not amended.declares(step, keyword, value)
+    amended.said.push(Said { step, keyword, value })
+  }
+
+  expect amended.refusal() is none
+  check_fixes(audited, amended.run_audit())
+}
+
+fn World.unused_message(self, tree: Said) -> Text? {
+  if is_within(tree.value, ignored) or not @events.any(event => event.step == tree.step) {
+    return none
+  }
+
+  uses = @touches().filter(touch => {
+    touch.step == tree.step and @covers(tree, touch.path) and not is_within(touch.path, ignored)
+  })
+
+  folder = if tree.value == "/w" { "." } else { tree.value[3..] }
+  if tree.keyword == "out-tree" {
+    if uses.any(touch => touch.is_write) { return none }
+    return "from start to end, {tree.step} never writes its output {folder}"
+  }
+
+  if not uses.is_empty() { return none }
+  message = "from start to end, {tree.step} never touches its input {folder}"
+  producers =
+    all_paths.filter(path => @covers(tree, path)).flat_map(path => @steps_with("out", path))
+  tie = producers.filter(step => step != tree.step).min() else return message
+  "{message}, though that does tie it to {tie}"
+}
+
+test "each unused tree gets one finding, and nothing else does" (seed: u64) {
+  drawn = random_world(seed)
+  world = World { ..drawn, said: drawn.said.filter(said => said.keyword is not "in" | "out") }
+  trees = Set.of(world.said.filter(said => said.keyword.ends_with("-tree"))).keys()
+  unused = world.run_audit().findings.filter(finding => finding.kind.group is :unused)
+  expect unused.map(finding => finding.message).sorted()
+    == trees.filter_map(tree => world.unused_message(tree)).sorted()
+}
+
+// Without this, the tests above could pass by having nothing to check.
+test "the random builds have every kind of finding, and trees with excepts" {
+  worlds = List.filled_by(200, seed => random_world(u64(seed)))
+  kinds = Set.of(worlds.flat_map(world => world.run_audit().findings.map(finding => finding.kind)))
+  expect kinds.size == 11
+  expect worlds.count(world => world.said.any(said => said.keyword == "except")) > 50
+}
