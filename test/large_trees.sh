@@ -1,0 +1,46 @@
+#!/bin/sh
+# Audits builds of 20,000 steps that share one `in-tree` with the built program, $PROGRAM. Each takes
+# a few seconds, unless each step is paired with each header or with each other step.
+set -eu
+steps=${STEPS:-20000}
+
+# Declares the steps, with the given lines in each. A % stands for the step's number.
+declare_steps() {
+  awk -v n="$steps" -v lines="$1" 'BEGIN {
+    print "root /work"
+    count = split(lines, parts, "%")
+    for (i = 0; i < n; i++) {
+      text = parts[1]
+      for (k = 2; k <= count; k++) text = text i parts[k]
+      print "step s" i; print text
+    }
+  }' > steps
+}
+
+# Audits a trace, and checks the exit code and how the last line begins.
+expect_audit() {
+  code=0
+  timeout 30 "$PROGRAM" steps "$1" > report 2>&1 || code=$?
+  [ "$code" = "$2" ]
+  tail -n 1 report | grep -q "^$3"
+}
+
+awk -v n="$steps" 'BEGIN {
+  for (i = 0; i < n; i++) {
+    for (h = 0; h < 40; h++) print "s" i, "read include/" (i + h * 125) % 5000 ".h"
+    print "s" i, "write obj/" i "/a.o"
+  }
+}' > trace
+
+# Each step reads 40 of the 5,000 headers.
+declare_steps 'in-tree include\nout obj/%/a.o'
+expect_audit trace 0 '0 problems'
+[ "$(wc -l < report)" = 1 ]
+
+# The tree is above every output, one step makes the headers, and another takes all the outputs.
+declare_steps 'in-tree .\nexcept obj notes/%\nout-tree obj/%'
+awk 'BEGIN {
+  print "step link"; print "in-tree obj"; print "step gen"
+  for (h = 0; h < 5000; h++) print "out include/" h ".h"
+}' >> steps
+expect_audit trace 0 '0 problems'
