@@ -28,6 +28,7 @@ type Planner {
   agendas: List<Agenda>,
   ordered_after: List<BitSet>,
   rebuilt_by: List<BitSet>,
+  tried_outputs: Set<Text> = Set(),  // so that each reader doesn't try one that was refused
 }
 
 pub fn propose(trace: Trace, needed: Needs, races: [Ordering], declared: Guarantees) -> Draft {
@@ -64,12 +65,24 @@ fn wishes_of(needed: Needs, races: [Ordering], declared: Guarantees) -> List<Edg
   var edges = Set.of(unmet.map(ordering => ordering.edge()))
 
   // A file can only be declared as an output if every step that lists it as an input comes later.
-  var seen = Set<(StepId, Text)>()
+  var seen = Set<(StepId, Text)>(), seen_trees = Set<(StepId, List<u64>)>()
   for input in needed.inputs {
     first = input.writer?.step else continue
     if not seen.add((first, input.file)) { continue }
     if declared.declarations.producer(input.file) is not none { continue }
-    for then in declared.declarations.all_consumers(input.file) { edges.add(Edge { first, then }) }
+    if declared.declarations.consumers.get(input.file) is some(consumers) {
+      for then in consumers { edges.add(Edge { first, then }) }
+    }
+
+    // A tree may have every step. So those are wished for once, and not if one has to come first.
+    by_tree = declared.declarations.in_trees.steps_covering(input.file)
+    if by_tree.is_empty() or not seen_trees.add((first, by_tree.key())) { continue }
+    wanted = by_tree.list().filter(then => then != first).map(then => Edge { first, then })
+    if not wanted.any(
+      edge => edges.has(edge.reversed()) or declared.order.puts_before(edge.then, first)
+    ) {
+      edges.extend(wanted)
+    }
   }
 
   edges.keys()
@@ -165,6 +178,7 @@ fn Planner.cover(edit self, input: Input) {
 fn Planner.declare_output(edit self, writer: StepId, input: Input) {
   if @draft.amended.producer(input.file) is not none { return }
   if not usage.is_sole_maker(@trace.files[input.file], writer) { return }
+  if not @tried_outputs.add(input.file) { return }
   if not @draft.add(Addition { declaration: :output(writer, input.file), lines: input.lines() }) {
     return
   }

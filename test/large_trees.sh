@@ -44,3 +44,19 @@ awk 'BEGIN {
   for (h = 0; h < 5000; h++) print "out include/" h ".h"
 }' >> steps
 expect_audit trace 0 '0 problems'
+
+# The headers' maker doesn't declare them, and can't, since it follows a step that has their tree.
+declare_steps 'in-tree include\nout obj/%/a.o'
+printf 'step tool\nin-tree include\nstep gen\nafter tool\n' >> steps
+awk 'BEGIN { for (h = 0; h < 5000; h++) print "gen write include/" h ".h" }' | cat - trace > generated
+expect_audit generated 1 '[0-9,]* problems in .*, with 0 to fix by hand'
+[ "$(grep -c '^    after gen' report)" = "$steps" ]
+
+# Every step writes into the shared tree without declaring it. Only one can be put before the rest.
+declare_steps 'in-tree src'
+printf 'step link\nin-tree src\n' >> steps
+awk -v n="$steps" 'BEGIN {
+  for (i = 0; i < n; i++) { print "s" i, "write src/" i ".o"; print "link read src/" i ".o" }
+}' > beside
+expect_audit beside 1 '[0-9,]* problems in .*, with 0 to fix by hand'
+[ "$(grep -c '^    out ' report)" = 1 ]
