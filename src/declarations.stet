@@ -169,12 +169,12 @@ fn Declarations.tree_consumers(self) -> Map<StepId, BitSet> {
   fed
 }
 
-// Some outputs, with their producers. An `in-tree` that covers any output of a step covers one of
-// these, since two trees that meet do so at the inner one's folder.
+// Some outputs, in the order of their producers. An `in-tree` that covers any output of a step
+// covers one of these, since two trees that meet do so at the inner one's folder.
 pub fn Declarations.meeting_points(self) -> List<(StepId, Text)> {
   if @in_trees.folders.is_empty() { return [] }
   candidates = @producers.keys() + @out_trees.folders.keys() + @in_trees.folders.keys()
-  candidates.filter_map(file => (try @producer(file), file))
+  candidates.filter_map(file => (try @producer(file), file)).sorted_by(point => point.0)
 }
 
 fn edges_from(first: StepId, steps: [StepId]) -> List<Edge> {

@@ -192,11 +192,13 @@ fn World.trace_lines(self) -> List<Text> {
 
 fn World.run_audit(self) -> Audit { audit.run(@declaration_lines(), @trace_lines()) }
 
-// Several steps may cover an input, and any of them may be named.
+// Several steps may cover an input, and any of them may be named. Which problems the additions fix
+// can depend on the order of the `in` lines, even with no tree.
 fn comparable(audited: Audit) -> List<Finding> {
   audited.findings.filter(finding => finding.kind.group is not :unused).map(finding => Finding {
     ..finding,
     message: if finding.kind is :covered_input { "" } else { finding.message },
+    is_fixed_by_additions: false,
   })
 }
 
@@ -205,6 +207,17 @@ test "a tree neither hides a problem nor invents one" (seed: u64) {
   (whole, singly) = (world.run_audit(), world.declared_singly().run_audit())
   expect comparable(whole) == comparable(singly)
   expect whole.private_file_count == singly.private_file_count
+}
+
+test "the order of the trees' lines doesn't matter" (seed: u64) {
+  world = random_world(seed)
+  singles = world.said.filter(said => said.keyword is "in" | "out" | "after")
+  others = world.said.filter(said => not singles.has(said))
+  (first, second) =
+    (world.run_audit(), World { ..world, said: others.reversed() + singles }.run_audit())
+  expect first.findings.sorted_by(one => one.message)
+    == second.findings.sorted_by(one => one.message)
+  expect first.additions == second.additions
 }
 
 test "declarations are refused exactly when they're bad" (seed: u64) {

@@ -43,7 +43,7 @@ fn UnusedTrees.note_use(edit self, step: StepId, path: Str, is_write: Bool) {
 // For each unused `in-tree`, the first declared of the other steps that produce a path in it.
 pub fn UnusedTrees.ties(self, declarations: Declarations) -> Map<(StepId, Text), StepId> {
   var untied = copy @inputs, ties = Map<(StepId, Text), StepId>()
-  for (producer, file) in declarations.meeting_points().sorted_by(point => point.0) {
+  for (producer, file) in declarations.meeting_points() {
     for step in untied.steps_covering(file).list() {
       if step == producer { continue }
       for folder in untied.remove_covering(step, file) { ties[(step, folder)] = producer }
