@@ -158,6 +158,18 @@ pub fn Declarations.rebuild_edges(self) -> List<Edge> {
   edges
 }
 
+// Finds two steps that each have an output in an `in-tree` of the other, with the later one first.
+pub fn Declarations.find_tree_cycle(self) -> Edge? {
+  fed = @tree_consumers()
+  for then, steps in fed {
+    for first in steps.iter_from(then + 1) {
+      if fed.get(first) is some(others) and others.has(then) { return Edge { first, then } }
+    }
+  }
+
+  none
+}
+
 // For each step, those with an `in-tree` that covers one of its outputs.
 fn Declarations.tree_consumers(self) -> Map<StepId, BitSet> {
   var fed = Map<StepId, BitSet>()

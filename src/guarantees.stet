@@ -1,7 +1,7 @@
 // What a set of declarations guarantees, and so whether it meets a need.
 import ./declarations { Declarations, Edge, StepId }
 import ./needs { Input, Needs, Ordering }
-import ./order { Order, is_chained, is_fed }
+import ./order { Cycle, Order, is_chained, is_fed }
 import ./trace { Trace }
 
 pub type Guarantees {
@@ -15,6 +15,9 @@ pub type Guarantees {
 
 pub fn Guarantees.new(step_count: Size, declarations: Declarations) -> Guarantees {
   claim if succeeds { identical(result.declarations, declarations) }
+
+  // One forgotten `except` can tie every step to every other, which is too many edges to list.
+  if declarations.find_tree_cycle() is some(edge) { fail Cycle { steps: [edge.first, edge.then] } }
 
   Guarantees {
     declarations,

@@ -60,3 +60,7 @@ awk -v n="$steps" 'BEGIN {
 }' > beside
 expect_audit beside 1 '[0-9,]* problems in .*, with 0 to fix by hand'
 [ "$(grep -c '^    out ' report)" = 1 ]
+
+# With no `except`, each step waits for every other.
+declare_steps 'in-tree .\nout obj/%/a.o'
+expect_audit trace 2 'buildaudit: steps:[0-9]*: the declarations have a cycle: s1 before s0 before s1$'
