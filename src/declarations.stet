@@ -51,15 +51,25 @@ pub fn Declarations.new(
   take out_trees: Trees = Trees.new(),
 ) -> Declarations {
   for folder, _ in out_trees.folders {
+    invariant every done: Text {
+      if out_trees.folders.has(done) and not _rest.has(done) { out_trees.is_unshared(done) }
+    }
+
     steps = out_trees.steps_covering(folder).list()
     if steps.size > 1 { fail SharedFolder { folder, steps } }
   }
+
+  prove every file: Text { out_trees.is_unshared(file) } by { trees.share_nothing(out_trees, file) }
 
   Declarations { in_trees: Frozen.of(in_trees), out_trees: Frozen.of(out_trees) }
 }
 
 pub fn Declarations.has_input(self, step: StepId, file: Str) -> Bool {
-  (@consumers.get(file) is some(steps) and steps.has(step)) or @in_trees.covers(step, file)
+  @names_input(step, file) or @in_trees.covers(step, file)
+}
+
+fn Declarations.names_input(self, step: StepId, file: Str) -> Bool {
+  @consumers.get(file) is some(steps) and steps.has(step)
 }
 
 // A step is listed twice if it has the file both singly and in a tree.
@@ -67,6 +77,35 @@ pub fn Declarations.all_consumers(self, file: Str) -> List<StepId> {
   claim every step: StepId { result.has(step) == @has_input(step, file) }
 
   (@consumers.get(file)?.keys() else []) + @in_trees.steps_covering(file).list()
+}
+
+// Finds one of `among` that has the file as an input, and that's wanted. One that declares it
+// singly comes first.
+pub fn Declarations.find_consumer(
+  self,
+  file: Str,
+  among: BitSet,
+  is_wanted: fn(StepId) -> Bool,
+) -> StepId? {
+  claim if result is some(step) {
+    among.has(step) and @has_input(step, file) and is_wanted(step)
+  }
+
+  claim if result is none {
+    every step: StepId {
+      if among.has(step) and @has_input(step, file) { not is_wanted(step) }
+    }
+  }
+
+  if @consumers.get(file) is some(steps) {
+    for step in steps {
+      if among.has(step) and is_wanted(step) { return step }
+    }
+  }
+
+  var by_tree = @in_trees.steps_covering(file)
+  by_tree.retain_all(among)
+  by_tree.list().first_where(is_wanted)
 }
 
 pub fn Declarations.has_output(self, step: StepId, file: Str) -> Bool {
@@ -141,12 +180,30 @@ pub spec fn Declarations.orders(self, edge: Edge) -> Bool { @feeds(edge) or @wai
 pub fn Declarations.rebuild_edges(self) -> List<Edge> {
   claim every edge: Edge { result.has(edge) == @feeds(edge) }
 
+  @single_edges() + @tree_edges()
+}
+
+spec fn Declarations.feeds_singly(self, edge: Edge) -> Bool {
+  any file: Text { @feeds_through(edge, file) and @names_input(edge.then, file) }
+}
+
+spec fn Declarations.feeds_tree(self, first: StepId, then: StepId) -> Bool {
+  any file: Text {
+    @has_output(first, file) and @in_trees.is_covered(then, file)
+  }
+}
+
+fn Declarations.single_edges(self) -> List<Edge> {
+  claim every edge: Edge { result.has(edge) == @feeds_singly(edge) }
+
   var edges = List<Edge>()
   for file, steps in @consumers {
-    invariant every edge in edges { @feeds(edge) }
+    invariant every edge in edges { @feeds_singly(edge) }
     invariant every done: Text {
       every edge: Edge {
-        if not _rest.has(done) and @feeds_through(edge, done) { edges.has(edge) }
+        if not _rest.has(done) and @names_input(edge.then, done) and @feeds_through(edge, done) {
+          edges.has(edge)
+        }
       }
     }
 
@@ -154,7 +211,27 @@ pub fn Declarations.rebuild_edges(self) -> List<Edge> {
     edges.append(edges_from(first, steps.keys()))
   }
 
-  for first, steps in @tree_consumers() { edges.append(edges_from(first, steps.list())) }
+  edges
+}
+
+fn Declarations.tree_edges(self) -> List<Edge> {
+  claim every edge: Edge {
+    result.has(edge) == (edge.first != edge.then and @feeds_tree(edge.first, edge.then))
+  }
+
+  fed = @tree_consumers()
+  var edges = List<Edge>()
+  for first, steps in fed {
+    invariant every edge: Edge {
+      edges.has(edge)
+        == (edge.first != edge.then
+          and not _rest.has(edge.first)
+          and lists(fed, edge.first, edge.then))
+    }
+
+    edges.append(edges_from(first, steps.list()))
+  }
+
   edges
 }
 
@@ -170,10 +247,29 @@ pub fn Declarations.find_tree_cycle(self) -> Edge? {
   none
 }
 
+spec fn lists(fed: Map<StepId, BitSet>, first: StepId, then: StepId) -> Bool {
+  fed.get(first) is some(steps) and steps.has(then)
+}
+
+spec fn Declarations.meets_at(self, points: [(StepId, Text)], first: StepId, then: StepId) -> Bool {
+  any point in points { point.0 == first and @in_trees.is_covered(then, point.1) }
+}
+
 // For each step, those with an `in-tree` that covers one of its outputs.
 fn Declarations.tree_consumers(self) -> Map<StepId, BitSet> {
+  claim every first: StepId {
+    every then: StepId { lists(result, first, then) == @feeds_tree(first, then) }
+  }
+
+  points = @meeting_points()
   var fed = Map<StepId, BitSet>()
-  for (first, file) in @meeting_points() {
+  for done, (first, file) in points {
+    invariant every producer: StepId {
+      every then: StepId {
+        lists(fed, producer, then) == @meets_at(points[..done], producer, then)
+      }
+    }
+
     steps = @in_trees.steps_covering(file)
     if not steps.is_empty() { fed.get_or_insert(first, BitSet.new()).add_all(steps) }
   }
@@ -184,9 +280,33 @@ fn Declarations.tree_consumers(self) -> Map<StepId, BitSet> {
 // Some outputs, in the order of their producers. An `in-tree` that covers any output of a step
 // covers one of these, since two trees that meet do so at the inner one's folder.
 pub fn Declarations.meeting_points(self) -> List<(StepId, Text)> {
+  claim every first: StepId {
+    every then: StepId { @meets_at(result, first, then) == @feeds_tree(first, then) }
+  }
+
   if @in_trees.folders.is_empty() { return [] }
   candidates = @producers.keys() + @out_trees.folders.keys() + @in_trees.folders.keys()
-  candidates.filter_map(file => (try @producer(file), file)).sorted_by(point => point.0)
+  points = candidates.filter_map(file => (try @producer(file), file)).sorted_by(point => point.0)
+  prove every point in points { @has_output(point.0, point.1) }
+  prove every file in candidates {
+    every first: StepId {
+      if @has_output(first, file) { points.has((first, file)) }
+    }
+  }
+
+  prove every first: StepId {
+    every then: StepId {
+      every file: Text {
+        if @out_trees.is_covered(first, file) and @in_trees.is_covered(then, file) {
+          @meets_at(points, first, then)
+        }
+      }
+    }
+  } by {
+    trees.meet_at_a_folder(@out_trees.value, first, @in_trees.value, then, file)
+  }
+
+  points
 }
 
 fn edges_from(first: StepId, steps: [StepId]) -> List<Edge> {

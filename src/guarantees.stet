@@ -90,9 +90,27 @@ pub fn Guarantees.find_trigger(self, input: Input) -> StepId? {
     }
   }
 
-  input.find_trigger(
-    @declarations,
-    (first, then) => @order.puts_before(first, then),
-    @rebuilds.steps_before(input.reader),
-  )
+  rebuilt_by = @rebuilds.steps_before(input.reader)
+  prove every step: StepId {
+    rebuilt_by.has(step) == is_fed(@declarations, step, input.reader)
+  }
+
+  found =
+    input.find_trigger(@declarations, (first, then) => @order.puts_before(first, then), rebuilt_by)
+  prove if found is some(step) and step != input.reader {
+    is_fed(@declarations, step, input.reader)
+  }
+
+  prove if found is some(step) {
+    @declarations.has_input(step, input.file) or input.writer?.step == step
+  }
+
+  prove if found is some(step)
+      and step != input.reader
+      and input.writer is some(writer)
+      and writer.step != step {
+    is_chained(@declarations, writer.step, step)
+  }
+
+  found
 }

@@ -64,18 +64,10 @@ pub fn Input.find_trigger(
 ) -> StepId? {
   if declarations.has_input(@reader, @file) { return @reader }
   if @writer is some(writer) and rebuilt_by.has(writer.step) { return writer.step }
-  if declarations.consumers.get(@file) is some(steps) {
-    for step in steps {
-      if not rebuilt_by.has(step) { continue }
-      writer = @writer else return step
-      if runs_before(writer.step, step) { return step }
-    }
-  }
-
-  var by_tree = declarations.in_trees.steps_covering(@file)
-  by_tree.retain_all(rebuilt_by)
-  writer = @writer else return by_tree.first_from(0)
-  by_tree.list().first_where(step => runs_before(writer.step, step))
+  declarations.find_consumer(@file, rebuilt_by, step => {
+    writer = @writer else return true
+    runs_before(writer.step, step)
+  })
 }
 
 // A lookup for a file that isn't there, and that no step makes.

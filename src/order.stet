@@ -97,6 +97,12 @@ pub fn Order.puts_before(self, first: StepId, then: StepId) -> Bool {
 pub fn Order.steps_before(self, then: StepId) -> read BitSet {
   claim every first: StepId { result.has(first) == has_chain(@edges, first, then) }
 
+  prove every first: StepId {
+    if has_chain(@edges, first, then) { then < @ancestors.size and @ancestors[then].has(first) }
+  } by {
+    finds_chains(@edges, @ancestors, first, then)
+  }
+
   @ancestors[then]
 }
 

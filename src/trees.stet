@@ -4,6 +4,8 @@ import bitset { BitSet }
 import ./declarations { StepId }
 import ./paths
 
+part proofs/trees
+
 pub type Trees {
   pub readonly folders: Map<Text, BitSet> = Map(),  // the steps with a tree at this folder
   excepts: Map<Text, BitSet> = Map(),               // the steps with an `except` of this path
@@ -29,6 +31,7 @@ pub fn Trees.has_except(self, step: StepId, path: Str) -> Bool {
 
 // On the way up from the path, a tree of the step comes no later than any `except` of the step.
 pub spec fn Trees.is_covered(self, step: StepId, path: Str) -> Bool {
+  claim if result { not @folders.is_empty() }
   decreases path.size
 
   if @has(step, path) { return true }
