@@ -26,6 +26,8 @@ pub type Audit {
   claim every declaration: Declaration {
     @amended.has(declaration) == is_declared_or_added(declaration, @build.declarations, @additions)
   }
+  // None repeats what a tree, or any other declaration, already says.
+  claim every addition in @additions { not @build.declarations.has(addition.declaration) }
   // Taking any or all of the additions makes no cycle.
   claim every taken: Declarations {
     if is_part_of(taken, @amended) {

@@ -32,6 +32,7 @@ pub type Draft {
   claim every declaration: Declaration {
     @amended.has(declaration) == is_declared_or_added(declaration, @original, @additions)
   }
+  claim every addition in @additions { not @original.has(addition.declaration) }
   claim every edge: Edge {
     if @amended.orders(edge) { is_forward(edge, @positions) }
   }
@@ -46,11 +47,13 @@ pub fn Draft.new(step_count: Size, original: Declarations, wishes: [Edge]) -> Dr
   Draft { original, amended: original, additions: [], positions }
 }
 
-// Returns false, and adds nothing, if the declaration doesn't fit the serial run.
+// Returns false, and adds nothing, if the declaration doesn't fit the serial run, or is already
+// there.
 pub fn Draft.add(edit self, addition: Addition) -> Bool {
   claim identical(@original, old @original)
   claim @additions == if result { old @additions + [addition] } else { old @additions }
 
+  if @amended.has(addition.declaration) { return false }
   if not fits(addition.declaration, @amended, @positions) { return false }
   @amended.add(addition.declaration) catch _ { return false }
   @additions.push(addition)

@@ -1,5 +1,53 @@
 part of trees
 
+spec fn is_at_or_below(path: Str, folder: Str) -> Bool {
+  claim if result { path == folder or path.size > folder.size }
+  decreases path.size
+
+  path == folder or (paths.above(path) is some(parent) and is_at_or_below(parent, folder))
+}
+
+spec fn Trees.cuts(self, step: StepId, except_path: Str, folder: Str, path: Str) -> Bool {
+  @has_except(step, except_path)
+    and except_path != folder
+    and is_at_or_below(except_path, folder)
+    and is_at_or_below(path, except_path)
+}
+
+spec fn Trees.reaches(self, step: StepId, folder: Str, path: Str) -> Bool {
+  @has(step, folder)
+    and is_at_or_below(path, folder)
+    and not any except_path: Text { @cuts(step, except_path, folder, path) }
+}
+
+// A tree covers its folder and all below it. An `except` takes its path, and all below it, out of
+// each tree of its step whose folder is strictly above that path.
+pub proof fn covers_as_documented(trees: Trees, step: StepId, path: Str) {
+  claim trees.is_covered(step, path) == any folder: Text { trees.reaches(step, folder, path) }
+  decreases path.size
+
+  if trees.has(step, path) {
+    prove trees.reaches(step, path, path)
+  } else if trees.has_except(step, path) {
+    prove every folder: Text {
+      if trees.has(step, folder) and is_at_or_below(path, folder) {
+        trees.cuts(step, path, folder, path)
+      }
+    }
+  } else if paths.above(path) is some(parent) {
+    covers_as_documented(trees, step, parent)
+    prove every folder: Text {
+      every cut: Text {
+        trees.cuts(step, cut, folder, path) == trees.cuts(step, cut, folder, parent)
+      }
+    }
+
+    prove every folder: Text {
+      trees.reaches(step, folder, path) == trees.reaches(step, folder, parent)
+    }
+  }
+}
+
 // If two steps' trees share a path, they share the folder of one of them.
 pub proof fn meet_at_a_folder(a: Trees, a_step: StepId, b: Trees, b_step: StepId, path: Str) {
   require a.is_covered(a_step, path), b.is_covered(b_step, path)
