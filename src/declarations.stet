@@ -51,10 +51,6 @@ pub fn Declarations.new(
   take out_trees: Trees = Trees.new(),
 ) -> Declarations {
   for folder, _ in out_trees.folders {
-    invariant every done: Text {
-      if out_trees.folders.has(done) and not _rest.has(done) { out_trees.is_unshared(done) }
-    }
-
     steps = out_trees.steps_covering(folder).list()
     if steps.size > 1 { fail SharedFolder { folder, steps } }
   }

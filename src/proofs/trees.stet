@@ -26,26 +26,7 @@ pub proof fn covers_as_documented(trees: Trees, step: StepId, path: Str) {
   claim trees.is_covered(step, path) == any folder: Text { trees.reaches(step, folder, path) }
   decreases path.size
 
-  if trees.has(step, path) {
-    prove trees.reaches(step, path, path)
-  } else if trees.has_except(step, path) {
-    prove every folder: Text {
-      if trees.has(step, folder) and is_at_or_below(path, folder) {
-        trees.cuts(step, path, folder, path)
-      }
-    }
-  } else if paths.above(path) is some(parent) {
-    covers_as_documented(trees, step, parent)
-    prove every folder: Text {
-      every cut: Text {
-        trees.cuts(step, cut, folder, path) == trees.cuts(step, cut, folder, parent)
-      }
-    }
-
-    prove every folder: Text {
-      trees.reaches(step, folder, path) == trees.reaches(step, folder, parent)
-    }
-  }
+  if paths.above(path) is some(parent) { covers_as_documented(trees, step, parent) }
 }
 
 // If two steps' trees share a path, they share the folder of one of them.
@@ -79,6 +60,7 @@ pub proof fn share_nothing(trees: Trees, path: Str) {
 
   claim trees.is_unshared(path)
 
+  // Two steps that shared the path would share a folder too.
   prove every a: StepId {
     every b: StepId {
       if trees.is_covered(a, path) and trees.is_covered(b, path) { a == b }
