@@ -65,24 +65,35 @@ fn wishes_of(needed: Needs, races: [Ordering], declared: Guarantees) -> List<Edg
   var edges = Set.of(unmet.map(ordering => ordering.edge()))
 
   // A file can only be declared as an output if every step that lists it as an input comes later.
-  var seen = Set<(StepId, Text)>(), seen_trees = Set<(StepId, List<u64>)>()
+  var seen = Set<(StepId, Text)>(), undeclared = List<(StepId, Str)>()
   for input in needed.inputs {
     first = input.writer?.step else continue
     if not seen.add((first, input.file)) { continue }
     if declared.declarations.producer(input.file) is not none { continue }
-    if declared.declarations.consumers.get(input.file) is some(consumers) {
-      for then in consumers { edges.add(Edge { first, then }) }
+    undeclared.push((first, input.file))
+    consumers = declared.declarations.consumers.get(input.file) else continue
+    for then in consumers { edges.add(Edge { first, then }) }
+  }
+
+  edges.extend(tree_wishes(undeclared, edges.keys(), declared))
+  edges.keys()
+}
+
+// So must each step with an `in-tree` that covers it, which may be every step. To keep the wishes
+// few, a file gets none if one of those steps already goes before its writer.
+fn tree_wishes(outputs: [(StepId, Str)], earlier: [Edge], declared: Guarantees) -> List<Edge> {
+  trees = declared.declarations.in_trees
+  if trees.folders.is_empty() { return [] }
+
+  var edges = Set.of(wishes.grant(declared.order.edges, earlier)), seen = Set<(StepId, List<u64>)>()
+  for (first, file) in outputs {
+    steps = trees.steps_covering(file)
+    if steps.has_any(declared.order.steps_before(first)) or not seen.add((first, steps.key())) {
+      continue
     }
 
-    // A tree may have every step. So those are wished for once, and not if one has to come first.
-    by_tree = declared.declarations.in_trees.steps_covering(input.file)
-    if by_tree.is_empty() or not seen_trees.add((first, by_tree.key())) { continue }
-    wanted = by_tree.list().filter(then => then != first).map(then => Edge { first, then })
-    if not wanted.any(
-      edge => edges.has(edge.reversed()) or declared.order.puts_before(edge.then, first)
-    ) {
-      edges.extend(wanted)
-    }
+    wanted = steps.list().filter(then => then != first).map(then => Edge { first, then })
+    if not wanted.any(edge => edges.has(edge.reversed())) { edges.extend(wanted) }
   }
 
   edges.keys()

@@ -107,3 +107,8 @@ test "no output is added in an out-tree, and no input that a tree would make a c
     == ["b after a", "c after b", "c in d/x"]
   expect additions_for("a write d/x; b read d/x", "extend a; out-tree d; after b").is_empty()
 }
+
+test "an output in an in-tree isn't given up for a need that lost to another" {
+  trees = "extend a; in-tree d; extend c; in-tree d"
+  expect additions_for("b read g; b write d/x; c read d/x; c write g", trees) == ["b out d/x"]
+}
