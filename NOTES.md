@@ -1,9 +1,9 @@
 # Notes
 
 ## Open questions about the spec
-- Should a tree reach through a declared link inside it? For now it doesn't, since paths are resolved
-  first. With `link src/inc ../vendor` and `in-tree src`, a read of `src/inc/a.h` is one of `vendor/a.h`,
-  and is reported. That's the safe answer if the build tool doesn't follow links in a tree.
+- Should `--fold` propose an `except` where a tree would make a cycle? For now it doesn't. The ticket
+  folds every folder with N lines, but rules 2, 6 and 13 come first, so such a folder keeps its `in`
+  lines. The lines on `--fold` below have the other two cases in which those rules win.
 
 ## Rules that must always hold
 1. I'm told of a missing ordering only when no chain of declarations already puts the writer before
@@ -26,6 +26,8 @@
     covers were declared singly, except that a file in it may still be ignored or private, and that
     no `out-tree` counts for a path that the trace only shows as `missing`.
 13. With trees too, the declarations are still accepted once I append the additions.
+14. `--fold` changes only the additions. The findings, the summary and the exit code are the same as
+    without it, and the rules above hold for the folded additions too.
 
 ## Other rules that a user would notice
 - The build tool works like make: a step reruns if one of its declared inputs has changed by its
@@ -89,3 +91,12 @@
   declarations still make chains.
 - A mistake in the declarations or in a trace line is reported ahead of "no events", and that goes
   ahead of "not in the trace". The steps are then named in the order declared, quoted as in the inputs.
+- A tree doesn't reach through a declared link that leads out of it. With `link src/inc ../vendor` and
+  `in-tree src`, a read of `src/inc/a.h` is one of `vendor/a.h`, and is reported.
+- `--fold` leaves a folder alone if its tree would make a cycle, with the declarations or with the other
+  additions. A folder inside it may still be folded. If several trees only make a cycle together, the
+  steps take turns in the order declared, except that those which a step has to follow go right after it.
+- An `in` line that the step's own `except` would cut out of the tree stays, and doesn't count towards
+  that folder's N. Such lines can get a tree of their own, at or below the `except`.
+- If the orderings that the folded trees add would bring back a problem that's called fixed, only the
+  trees that add no ordering are proposed.
