@@ -204,5 +204,6 @@ pub fn Build.spell(self, declaration: Declaration) -> (Text, Text) {
     :input(_, file) => (Keyword.input.word, @resolver.shorten(file))
     :output(_, file) => (Keyword.output.word, @resolver.shorten(file))
     :after(_, earlier) => (Keyword.after.word, @steps[earlier].name)
+    :input_tree(_, folder) => (Keyword.in_tree.word, @resolver.shorten(folder))
   }
 }

@@ -8,10 +8,11 @@ pub type Declaration =
   | input(step: StepId, file: Text)
   | output(step: StepId, file: Text)
   | after(step: StepId, earlier: StepId)
+  | input_tree(step: StepId, folder: Text)
 
 pub fn Declaration.step(self) -> StepId {
   match self {
-    :input(step, _) | :output(step, _) | :after(step, _) => step
+    :input(step, _) | :output(step, _) | :after(step, _) | :input_tree(step, _) => step
   }
 }
 
@@ -45,7 +46,8 @@ pub type Declarations {
     }
   }
 
-// The trees are fixed from here on. If two steps' trees share a path, they share one's folder.
+// The `out-tree`s and `except`s are fixed from here on. If two steps' trees share a path, they
+// share one's folder.
 pub fn Declarations.new(
   take in_trees: Trees = Trees.new(),
   take out_trees: Trees = Trees.new(),
@@ -119,7 +121,17 @@ pub fn Declarations.has(self, declaration: Declaration) -> Bool {
     :input(step, file) => @has_input(step, file)
     :output(step, file) => @has_output(step, file)
     :after(step, earlier) => @waits.has(Edge { first: earlier, then: step })
+    :input_tree(step, folder) => @in_trees.has(step, folder)
   }
+}
+
+// A tree also declares each input that it would cover, given the `except`s here.
+pub spec fn Declarations.implies(self, added: Declaration, other: Declaration) -> Bool {
+  added == other
+    or added is :input_tree(step, folder)
+      and other is :input(reader, file)
+      and reader == step
+      and trees.would_cover(@in_trees.excepts, step, folder, file)
 }
 
 // A tree doesn't mention the files that it covers.
@@ -130,9 +142,10 @@ pub fn Declarations.mentions(self, file: Str) -> Bool {
 // There's no way to take a declaration back.
 pub fn Declarations.add(edit self, declaration: Declaration) {
   claim if fails { identical(self, old self) }
+  claim identical(@in_trees.excepts, old @in_trees.excepts)
   claim if succeeds {
     every other: Declaration {
-      @has(other) == ((old self).has(other) or other == declaration)
+      @has(other) == ((old self).has(other) or (old self).implies(declaration, other))
     }
   }
 
@@ -140,7 +153,8 @@ pub fn Declarations.add(edit self, declaration: Declaration) {
     every step: StepId {
       every file: Text {
         @has_input(step, file)
-            == ((old self).has_input(step, file) or declaration == :input(step, file))
+            == ((old self).has_input(step, file)
+              or (old self).implies(declaration, :input(step, file)))
           and @has_output(step, file)
             == ((old self).has_output(step, file) or declaration == :output(step, file))
       }
@@ -157,6 +171,7 @@ pub fn Declarations.add(edit self, declaration: Declaration) {
       @producers[file] = step
     }
     :after(step, earlier) => @waits.add(Edge { first: earlier, then: step })
+    :input_tree(step, folder) => @in_trees.edit_value(inputs => inputs.add(step, folder))
   }
 }
 
@@ -317,4 +332,17 @@ pub fn Declarations.order_edges(self) -> List<Edge> {
   claim every edge: Edge { result.has(edge) == @orders(edge) }
 
   @rebuild_edges() + @waits.keys()
+}
+
+// Tests each edge without listing those of the trees, which can be far more than fit in memory.
+pub fn Declarations.all_edges(self, is_right: fn(Edge) -> Bool) -> Bool {
+  claim if result {
+    every edge: Edge {
+      if @orders(edge) { is_right(edge) }
+    }
+  }
+
+  @waits.all(is_right)
+    and @single_edges().all(is_right)
+    and @tree_consumers().all((first, steps) => edges_from(first, steps.list()).all(is_right))
 }

@@ -1,7 +1,8 @@
 // The declarations with some proposed additions. Nothing else can change them, and this module only
-// accepts an addition that fits one fixed serial run. That's why additions never make a cycle.
+// accepts additions that fit one serial run. That's why additions never make a cycle.
 import ./declarations { Declaration, Declarations, Edge, StepId }
 import ./order { Chain, is_chained }
+import ./trees { Trees }
 
 part proofs/draft
 
@@ -13,7 +14,8 @@ pub spec fn is_declared_or_added(
   original: Declarations,
   additions: [Addition],
 ) -> Bool {
-  original.has(declaration) or any addition in additions { addition.declaration == declaration }
+  original.has(declaration)
+    or any addition in additions { original.implies(addition.declaration, declaration) }
 }
 
 pub spec fn is_part_of(fewer: Declarations, more: Declarations) -> Bool {
@@ -32,6 +34,7 @@ pub type Draft {
   claim every declaration: Declaration {
     @amended.has(declaration) == is_declared_or_added(declaration, @original, @additions)
   }
+  claim identical(@amended.in_trees.excepts, @original.in_trees.excepts)
   claim every addition in @additions { not @original.has(addition.declaration) }
   claim every edge: Edge {
     if @amended.orders(edge) { is_forward(edge, @positions) }
@@ -60,6 +63,34 @@ pub fn Draft.add(edit self, addition: Addition) -> Bool {
   true
 }
 
+// Puts each of the trees in the place of the first added input that it covers, and drops the
+// others. The trees may call for another serial run, and the result is none unless they fit
+// `positions`.
+pub fn Draft.fold(self, folds: Trees, positions: [Int]) -> Draft? {
+  claim if result is some(folded) {
+    identical(folded.original, @original) and is_part_of(@amended, folded.amended)
+  }
+
+  var amended = copy @original, additions = List<Addition>()
+  for Addition { declaration, lines } in @additions {
+    if amended.has(declaration) { continue }
+    folded = fold_one(declaration, @original, folds)
+    amended.add(folded) catch _ { panic("each added output was accepted once already") }
+    additions.push(Addition { declaration: folded, lines })
+  }
+
+  if not amended.all_edges(edge => is_forward(edge, positions)) { return none }
+  Draft { original: @original, amended, additions, positions }
+}
+
+fn fold_one(declaration: Declaration, original: Declarations, folds: Trees) -> Declaration {
+  claim original.implies(result, declaration)
+
+  :input(step, file) = declaration else return declaration
+  folder = original.in_trees.find_covering(folds, step, file) else return declaration
+  :input_tree(step, folder)
+}
+
 fn fits(declaration: Declaration, declarations: Declarations, positions: [Int]) -> Bool {
   match declaration {
     :after(step, earlier) => is_forward(Edge { first: earlier, then: step }, positions)
@@ -70,6 +101,7 @@ fn fits(declaration: Declaration, declarations: Declarations, positions: [Int]) 
     :output(step, file) => {
       declarations.all_consumers(file).all(consumer => can_feed(step, consumer, positions))
     }
+    :input_tree(_, _) => false  // Only `fold` adds trees, and it checks them all at once.
   }
 }
 

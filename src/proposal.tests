@@ -16,6 +16,7 @@ fn additions_for(events: Str, extra: Str = "") -> List<Text> {
       :input(step, file) => "{names[step]} in {parsed.show_file(file)}"
       :output(step, file) => "{names[step]} out {parsed.show_file(file)}"
       :after(step, earlier) => "{names[step]} after {names[earlier]}"
+      :input_tree(_, _) => panic("the planner proposes no tree")
     })
 }
 

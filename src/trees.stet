@@ -8,7 +8,7 @@ part proofs/trees
 
 pub type Trees {
   pub readonly folders: Map<Text, BitSet> = Map(),  // the steps with a tree at this folder
-  excepts: Map<Text, BitSet> = Map(),               // the steps with an `except` of this path
+  pub readonly excepts: Map<Text, BitSet> = Map(),  // the steps with an `except` of this path
 }
 
 pub fn Trees.new() -> Trees { Trees {} }
@@ -75,6 +75,30 @@ pub fn Trees.steps_covering(self, path: Str) -> BitSet {
     if @excepts.get(at) is some(steps) { excepted.add_all(steps) }
     at = paths.above(at) else return found
   }
+}
+
+// Whether a tree of the step at this folder would cover the path.
+pub spec fn would_cover(excepts: Map<Text, BitSet>, step: StepId, folder: Str, path: Str) -> Bool {
+  decreases path.size
+
+  if path == folder { return true }
+  if excepts.get(path) is some(steps) and steps.has(step) { return false }
+  parent = paths.above(path) else return false
+  would_cover(excepts, step, folder, parent)
+}
+
+// Finds the folder of one of the step's trees in `others` that would cover the path if it were
+// here.
+pub fn Trees.find_covering(self, others: Trees, step: StepId, path: Str) -> Text? {
+  claim if result is some(folder) { would_cover(@excepts, step, folder, path) }
+
+  var at = path
+  while not others.has(step, at) {
+    if @has_except(step, at) { return none }
+    at = try paths.above(at)
+  }
+
+  at
 }
 
 // Removes each of the step's trees that covers the path, and returns their folders.
