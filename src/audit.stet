@@ -3,6 +3,7 @@ import ./build { Build }
 import ./declarations { Declaration, Declarations }
 import ./draft { Addition, is_declared_or_added, is_part_of }
 import ./findings { Finding }
+import ./folding { Threshold }
 import ./guarantees { Guarantees }
 import ./judging { Evidence, are_true_of, reports_all }
 import ./order { is_chained }
@@ -47,7 +48,7 @@ pub fn Audit.keep_only_problems(edit self) {
   @findings.retain(finding => finding.is_problem())
 }
 
-pub fn run(declaration_lines: [Text], trace_lines: [Text]) -> Audit {
+pub fn run(declaration_lines: [Text], trace_lines: [Text], fold_at: Threshold? = none) -> Audit {
   // There's no verdict on a trace that has no event.
   claim if succeeds { trace.has_event(trace_lines) }
 
@@ -72,13 +73,16 @@ pub fn run(declaration_lines: [Text], trace_lines: [Text]) -> Audit {
 
   // The planner isn't trusted to say what it fixed. Each problem is judged again with the
   // additions.
-  proposed = proposal.propose(traced, needed, folder_races, declared)
+  var proposed = proposal.propose(traced, needed, folder_races, declared)
   amended = Guarantees.new(parsed.steps.size, proposed.amended) catch _ {
     panic("a draft has no cycle")
   }
 
   found = judging.find_all(parsed, evidence, amended)
   untraced_steps = find_untraced_steps(parsed, traced)
+  if fold_at is some(threshold) {
+    proposed = folding.fold(parsed, proposed, amended, threshold)
+  }
 
   prove every taken: Declarations {
     every step: Int {

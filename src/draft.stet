@@ -80,7 +80,7 @@ pub fn Draft.fold(self, folds: Trees, positions: [Int]) -> Draft? {
   }
 
   if not amended.all_edges(edge => is_forward(edge, positions)) { return none }
-  Draft { original: @original, amended, additions, positions }
+  Draft { original: copy @original, amended, additions, positions }
 }
 
 fn fold_one(declaration: Declaration, original: Declarations, folds: Trees) -> Declaration {

@@ -3,6 +3,7 @@ import cli
 import io
 import system
 import ./audit
+import ./folding { Threshold }
 import ./json_report
 import ./report
 import ./words { BadLine }
@@ -15,6 +16,7 @@ data Options {
   format: Format = :text,  // `additions` prints only the lines to append to DECLARATIONS
   problems_only: Bool,     // leave out warnings, harmless omissions and unused declarations
   all_steps: Bool,         // refuse a trace that has no line for some declared step
+  fold: Threshold?,        // propose an `in-tree` for N or more of a step's inputs in one folder
 }
 
 type Format = text | json | additions
@@ -24,7 +26,8 @@ Options is cli.Cli {
   trace as "TRACE",
   format as "--format",
   problems_only as "--problems-only",
-  all_steps as "--all-steps"
+  all_steps as "--all-steps",
+  fold as "--fold N"
 }
 
 data Refusal { message: Text }
@@ -54,7 +57,7 @@ data Outcome { output: Text, has_problems: Bool }
 fn run(options: Options) -> Outcome {
   declaration_lines = read_lines(options.declarations.path(), options.declarations.text())
   trace_lines = read_lines(options.trace.path(), options.trace.text())
-  var audited = audit.run(declaration_lines, trace_lines) catch e {
+  var audited = audit.run(declaration_lines, trace_lines, options.fold) catch e {
     fail match e {
       :in_declarations(bad) => refuse_line(options.declarations.text(), bad)
       :in_trace(bad) => refuse_line(options.trace.text(), bad)
@@ -85,7 +88,7 @@ fn main() -> u8 {
   claim result != 0
     or cli.read<Options> failed _
     or any cli.read<Options>(_, _, _, _, _) returned options {
-      any audit.run(_, _) returned audited {
+      any audit.run(_, _, _) returned audited {
         not audited.findings.any(finding => finding.is_problem())
           and (if options.all_steps { audited.untraced_steps.is_empty() })
       }
