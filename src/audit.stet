@@ -81,7 +81,9 @@ pub fn run(declaration_lines: [Text], trace_lines: [Text], fold_at: Threshold? =
   found = judging.find_all(parsed, evidence, amended)
   untraced_steps = find_untraced_steps(parsed, traced)
   if fold_at is some(threshold) {
-    proposed = folding.fold(parsed, proposed, amended, threshold)
+    proposed = folding.fold(parsed, proposed, amended, threshold, stricter => {
+      judging.keeps_fixes(found, traced, amended, stricter)
+    })
   }
 
   prove every taken: Declarations {

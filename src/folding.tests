@@ -81,3 +81,40 @@ test "a later step's output is no obstacle to the step that has an except for it
     "extend a; in-tree .; except inc inc/gen; extend c; after a b; out inc/gen/z",
   ) == ["a in-tree inc", "b in inc/x", "b in inc/y"]
 }
+
+test "a folder is folded even if that puts its step after an unrelated one" {
+  step = each("a", "b", "c")
+  output = each("out inc/z", "out-tree inc/deep")
+  expect folded("{step} read inc/x; {step} read inc/y", "extend b; {output}")
+    == ["{step} in-tree inc"]
+}
+
+test "of trees that only make a cycle together, all but one are kept" {
+  events = "c read pa/x; c read pa/y; b read pc/x; b read pc/y; a read pb/x; a read pb/y"
+  expect folded(events, "extend a; out pa/o; extend b; out pb/o; extend c; out pc/o")
+    == ["a in-tree pb", "b in-tree pc", "c in pa/x", "c in pa/y"]
+}
+
+test "such a cycle may go through other steps" {
+  expect folded(
+    "a read p/x; a read p/y; c read q/x; c read q/y",
+    "extend b; after c; out p/o; extend d; after a; out q/o",
+  ) == ["a in-tree p", "c in q/x", "c in q/y"]
+}
+
+test "only one of the steps that write into a folder can have its tree" {
+  expect folded(
+    "{two_headers}; b read inc/x; b read inc/y; c read inc/x; c read inc/y",
+    "extend a; out inc/a.o; extend b; out inc/b.o",
+  ) == ["a in-tree inc", "b in inc/x", "b in inc/y", "c in-tree inc"]
+}
+
+// Once b follows a, which deletes f, an earlier run of b no longer explains the f that c finds.
+test "a tree isn't proposed if its ordering would bring back a fixed problem" {
+  declared =
+    "step e; extend a; out inc/z; extend b; after c; out f; extend c; out g; extend d; after e"
+  events = "c found f; a read g; e write f; a delete f; d write g; e write g"
+  more = "b read inc/x; b read inc/y; b read lib/x; b read lib/y"
+  expect folded("{events}; {more}", declared).filter(line => line.starts_with("b "))
+    == ["b in inc/x", "b in inc/y", "b in-tree lib"]
+}

@@ -4,6 +4,7 @@ import ./declarations { Declarations, Edge, Pair, StepId }
 import ./findings { Finding }
 import ./guarantees { Guarantees, meets, rebuilds_reader }
 import ./needs { Input, LostRead, Needs, Ordering }
+import ./order { Order }
 import ./trace { Trace }
 
 // All that the trace requires of the build, before any of it is judged.
@@ -74,7 +75,7 @@ pub fn find_all(parsed: Build, evidence: Evidence, amended: Guarantees) -> List<
   found.append(ordering_findings(parsed, folder_races, declared, amended))
   found.append(unused_declarations(parsed, traced))
   prove reports_all(found, evidence, amended.declarations)
-  mark_unsettled(edit found, remaining_subjects(traced, amended))
+  mark_unsettled(edit found, unsettled_subjects(found, amended.find_needs(traced), amended))
   prove reports_all(found, evidence, amended.declarations)
   found.sort_by(finding => (Int(finding.kind.group), finding.lines[finding.lines.size - 1]))
   found
@@ -170,9 +171,9 @@ fn rebuild_subjects(file: Str, step: StepId) -> List<Subject> {
   [:file(file), :rebuild(file, step)]
 }
 
-// What a second audit would complain of, once the additions are taken.
-fn remaining_subjects(traced: Trace, amended: Guarantees) -> Set<Subject> {
-  needed = amended.find_needs(traced)
+// What a second audit would complain of, once the additions are taken, and that no finding sends
+// the user to. `needed` has that audit's needs.
+fn unsettled_subjects(found: [Finding], needed: Needs, amended: Guarantees) -> Set<Subject> {
   var subjects = Set<Subject>()
   for lost in needed.lost { subjects.extend(ordering_subjects(lost.file, lost.edge())) }
   for ordering in needed.orderings {
@@ -187,22 +188,22 @@ fn remaining_subjects(traced: Trace, amended: Guarantees) -> Set<Subject> {
     }
   }
 
+  for finding in found {
+    if not finding.needs_manual_fix() { continue }
+    for subject in subjects_of(finding) { _ = subjects.swap_remove(subject) }
+  }
+
   subjects
 }
 
 // Additions can swap two steps that change a file, and so fix each known problem but expose
 // another. Unless some finding already sends the user to its subject, no problem with that subject
 // counts as fixed.
-fn mark_unsettled(edit found: List<Finding>, take unsettled: Set<Subject>) {
+fn mark_unsettled(edit found: List<Finding>, unsettled: Set<Subject>) {
   claim found.size == old found.size
   claim every i in 0..found.size {
     found[i] == (old found)[i]
       or found[i] == Finding { ..(old found)[i], is_fixed_by_additions: false }
-  }
-
-  for finding in found {
-    if not finding.needs_manual_fix() { continue }
-    for subject in subjects_of(finding) { _ = unsettled.swap_remove(subject) }
   }
 
   if unsettled.is_empty() { return }
@@ -211,6 +212,16 @@ fn mark_unsettled(edit found: List<Finding>, take unsettled: Set<Subject>) {
       finding.is_fixed_by_additions = false
     }
   }
+}
+
+// Whether each problem that's called fixed stays so if more steps are ordered than `amended`
+// orders. That can change whose contents a step reads.
+pub fn keeps_fixes(found: [Finding], traced: Trace, amended: Guarantees, stricter: Order) -> Bool {
+  needed = needs.find(traced, amended.declarations, stricter, (a, b) => stricter.puts_before(a, b))
+  unsettled = unsettled_subjects(found, needed, amended)
+  unsettled.is_empty() or not found.any(finding => {
+    finding.is_problem() and subjects_of(finding).any(subject => unsettled.has(subject))
+  })
 }
 
 // An undeclared output is only called harmless if its file is in none of the problems found so far.
