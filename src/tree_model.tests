@@ -3,6 +3,7 @@
 import random
 import ./audit { Audit }
 import ./findings { Finding }
+import ./folding { Threshold }
 import ./helpers { check_fixes }
 import ./report
 
@@ -67,9 +68,9 @@ fn random_events(edit rng: random.Rng) -> List<Event> {
 }
 
 // Its declarations are valid.
-fn random_world(seed: u64) -> World {
+fn random_world(seed: u64, said_limit: Int = 24) -> World {
   var rng = random.new(seed), world = World {}
-  for _ in 0..rng.below(24) {
+  for _ in 0..rng.below(said_limit) {
     world.said.push(random_said(edit rng))
     if world.refusal() is not none { _ = world.said.pop() }
   }
@@ -190,7 +191,29 @@ fn World.trace_lines(self) -> List<Text> {
   @events.map(event => "{event.step} {event.verb} {event.path} {event.to}")
 }
 
-fn World.run_audit(self) -> Audit { audit.run(@declaration_lines(), @trace_lines()) }
+fn World.run_audit(self, fold_at: Threshold? = none) -> Audit {
+  audit.run(@declaration_lines(), @trace_lines(), fold_at)
+}
+
+data Proposed { said: Said, comment: Text }
+
+// Reads the additions back from the text that a user would append.
+fn proposed_in(audited: Audit) -> List<Proposed> {
+  var proposed = List<Proposed>(), step = -1
+  for line in report.as_additions(audited).lines() {
+    [keyword, operand, ..] = line.words().list() else continue
+    if keyword == "extend" {
+      step = operand.to_int() else panic("the idle step needs nothing")
+      continue
+    }
+
+    value = if keyword == "after" { "{operand}" } else { "/w/{operand}".trim_suffix("/.") }
+    comment = line.cut('#').1 else panic("an addition cites the trace")
+    proposed.push(Proposed { said: Said { step, keyword, value }, comment })
+  }
+
+  proposed
+}
 
 // Several steps may cover an input, and any of them may be named. Which problems the additions fix
 // can depend on the order of the `in` lines, even with no tree.
@@ -233,17 +256,11 @@ test "declarations are refused exactly when they're bad" (seed: u64) {
 test "the additions are accepted, repeat no tree, and fix all that they say they fix" (seed: u64) {
   world = random_world(seed)
   audited = world.run_audit()
-  var amended = copy world, step = -1
-  for line in report.as_additions(audited).lines() {
-    [keyword, operand, ..] = line.words().list() else continue
-    if keyword == "extend" {
-      step = operand.to_int() else panic("the idle step needs nothing")
-      continue
-    }
-
-    value = if keyword == "after" { "{operand}" } else { "/w/{operand}" }
-    expect keyword is "in" | "out" | "after" and not amended.declares(step, keyword, value)
-    amended.said.push(Said { step, keyword, value })
+  var amended = copy world
+  for Proposed { said, .. } in proposed_in(audited) {
+    expect said.keyword is "in" | "out" | "after"
+    expect not amended.declares(said.step, said.keyword, said.value)
+    amended.said.push(said)
   }
 
   expect amended.refusal() is none
@@ -288,4 +305,105 @@ test "the random builds have every kind of finding, and trees with excepts" {
   kinds = Set.of(worlds.flat_map(world => world.run_audit().findings.map(finding => finding.kind)))
   expect kinds.size == 11
   expect worlds.count(world => world.said.any(said => said.keyword == "except")) > 50
+}
+
+// Has many reads to fold, outputs among them, and few enough other events that most of its
+// problems can be fixed.
+fn crowded_world(seed: u64) -> World {
+  var world = random_world(seed, said_limit: 12), rng = random.new(~seed)
+  for _ in 0..rng.below(12) {
+    world.said.push(Said {
+      step: rng.below(step_count),
+      keyword: "out",
+      value: pick(edit rng, levels[3]),
+    })
+
+    if world.refusal() is not none { _ = world.said.pop() }
+  }
+
+  world.events.truncate(rng.below(8))
+  for _ in 0..4 + rng.below(8) {
+    step = rng.below(step_count)
+    folder = pick(edit rng, levels[0] + levels[1] + levels[2])
+    for path in all_paths.filter(path => is_within(path, folder) and rng.below(3) > 0) {
+      world.events.insert(rng.below(world.events.size + 1), Event { step, verb: "read", path })
+    }
+  }
+
+  world
+}
+
+fn World.with_more(self, more: [Said]) -> World { World { said: @said + more, events: @events } }
+
+fn World.replaces(self, tree: Said, line: Said) -> Bool {
+  line.step == tree.step and line.keyword == "in" and @covers(tree, line.value)
+}
+
+// The trees that the ticket asks for, before any is left out for a cycle or for an outer one.
+fn World.wanted_trees(self, plain: [Proposed], threshold: Int) -> List<Said> {
+  var wanted = List<Said>()
+  for step in 0..step_count {
+    for folder in levels[1] + levels[2] {
+      tree = Said { step, keyword: "in-tree", value: folder }
+      count = plain.count(line => {
+        line.said.value.cut_last('/').0 == folder and @replaces(tree, line.said)
+      })
+
+      if count >= threshold { wanted.push(tree) }
+    }
+  }
+
+  wanted
+}
+
+// `cyclic` and `missed` are the wanted trees that weren't proposed, by whether they'd make a cycle.
+data Folding { trees: List<Said>, cyclic: List<Said>, missed: List<Said> }
+
+fn check_folding(world: World, threshold: Int) -> Folding {
+  (plain, folded) = (world.run_audit(), world.run_audit(Threshold { count: threshold }))
+  expect folded.findings == plain.findings and folded.untraced_steps == plain.untraced_steps
+  expect folded.private_file_count == plain.private_file_count
+
+  (before, after) = (proposed_in(plain), proposed_in(folded))
+  trees = after.map(line => line.said).filter(said => said.keyword == "in-tree")
+  wanted = world.wanted_trees(before, threshold)
+  for tree in trees {
+    expect wanted.has(tree)
+    expect not trees.any(outer => {
+      outer != tree and outer.step == tree.step and world.covers(outer, tree.value)
+    })
+  }
+
+  var expected = List<Proposed>()
+  for line in before {
+    said = trees.first_where(tree => world.replaces(tree, line.said)) else line.said
+    if not expected.any(other => other.said == said) { expected.push(Proposed { ..line, said }) }
+  }
+
+  expect after == expected
+
+  amended = world.with_more(after.map(line => line.said))
+  expect amended.refusal() is none
+  check_fixes(folded, amended.run_audit())
+
+  left = wanted.filter(tree => {
+    not trees.any(outer => outer.step == tree.step and world.covers(outer, tree.value))
+  })
+
+  cyclic = left.filter(tree => amended.with_more([tree]).refusal() == "cycle")
+  Folding { trees, cyclic, missed: left.filter(tree => not cyclic.has(tree)) }
+}
+
+// A tree can only bring a fixed problem back beside one that's left to fix by hand.
+test "folding changes only the additions, and they still fix what they say" (seed: u64) {
+  world = crowded_world(seed)
+  expect check_folding(world, each(2, 3)).missed.is_empty()
+    or world.run_audit().findings.any(finding => finding.needs_manual_fix())
+}
+
+test "in these builds, every crowded folder is folded unless that makes a cycle" {
+  foldings = List.filled_by(300, seed => check_folding(crowded_world(u64(seed)), 2))
+  expect foldings.all(folding => folding.missed.is_empty())
+  expect foldings.count(folding => not folding.trees.is_empty()) > 100
+  expect foldings.count(folding => not folding.cyclic.is_empty()) > 30
 }
