@@ -84,6 +84,8 @@ pub fn run(declaration_lines: [Text], trace_lines: [Text], fold_at: Threshold? =
     proposed = folding.fold(parsed, proposed, amended, threshold, stricter => {
       judging.keeps_fixes(found, traced, amended, stricter)
     })
+
+    proof judging.reports_all_with_more(found, evidence, amended.declarations, proposed.amended)
   }
 
   prove every taken: Declarations {
@@ -101,6 +103,22 @@ pub fn run(declaration_lines: [Text], trace_lines: [Text], fold_at: Threshold? =
     untraced_steps,
     private_file_count: traced.private_file_count,
     amended: proof_only(proposed.amended),
+  }
+}
+
+// Folding changes only the additions.
+pub proof fn folding_keeps_verdict(
+  declaration_lines: [Text],
+  trace_lines: [Text],
+  threshold: Threshold,
+) {
+  claim if run(declaration_lines, trace_lines) returns plain {
+    if run(declaration_lines, trace_lines, threshold) returns folded {
+      folded.findings == plain.findings
+        and folded.untraced_steps == plain.untraced_steps
+        and folded.private_file_count == plain.private_file_count
+        and identical(folded.build, plain.build)
+    }
   }
 }
 

@@ -1,6 +1,7 @@
 // Judges each need against the declarations and the additions, and makes the findings.
 import ./build { Build }
 import ./declarations { Declarations, Edge, Pair, StepId }
+import ./draft
 import ./findings { Finding }
 import ./guarantees { Guarantees, meets, rebuilds_reader }
 import ./needs { Input, LostRead, Needs, Ordering }
@@ -57,6 +58,18 @@ spec fn reports_inputs(
             or rebuilds_reader(amended, input.file, input.reader, input.writer?.step))
       }
   }
+}
+
+pub proof fn reports_all_with_more(
+  found: [Finding],
+  evidence: Evidence,
+  fewer: Declarations,
+  more: Declarations,
+) {
+  require reports_all(found, evidence, fewer), draft.is_part_of(fewer, more)
+  claim reports_all(found, evidence, more)
+
+  draft.keeps_chains(fewer, more)
 }
 
 pub spec fn are_true_of(found: [Finding], declared: Declarations) -> Bool {

@@ -14,6 +14,18 @@ pub type Trees {
 pub fn Trees.new() -> Trees { Trees {} }
 
 pub fn Trees.add(edit self, step: StepId, folder: Str) {
+  claim identical(@excepts, old @excepts)
+  claim gains_tree(old self, self, step, folder)
+  claim every other: StepId {
+    every path: Text {
+      @is_covered(other, path)
+        == ((old self).is_covered(other, path)
+          or other == step and would_cover(@excepts, step, folder, path))
+    }
+  } by {
+    gains_cover(old self, self, step, folder, other, path)
+  }
+
   @folders.get_or_insert(folder, BitSet.new()).add(step)
 }
 
@@ -94,6 +106,10 @@ pub fn Trees.find_covering(self, others: Trees, step: StepId, path: Str) -> Text
 
   var at = path
   while not others.has(step, at) {
+    invariant every folder: Text {
+      if would_cover(@excepts, step, folder, at) { would_cover(@excepts, step, folder, path) }
+    }
+
     if @has_except(step, at) { return none }
     at = try paths.above(at)
   }

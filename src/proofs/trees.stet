@@ -69,3 +69,38 @@ pub proof fn share_nothing(trees: Trees, path: Str) {
     meet_at_a_folder(trees, a, trees, b, path)
   }
 }
+
+pub spec fn gains_tree(before: Trees, after: Trees, step: StepId, folder: Str) -> Bool {
+  every other: StepId {
+    every path: Text {
+      after.has(other, path) == (before.has(other, path) or other == step and path == folder)
+    }
+  }
+}
+
+proof fn gains_cover(
+  before: Trees,
+  after: Trees,
+  step: StepId,
+  folder: Str,
+  other: StepId,
+  path: Str,
+) {
+  require identical(after.excepts, before.excepts), gains_tree(before, after, step, folder)
+  claim after.is_covered(other, path)
+    == (before.is_covered(other, path)
+      or other == step and would_cover(after.excepts, step, folder, path))
+  decreases path.size
+
+  if paths.above(path) is some(parent) { gains_cover(before, after, step, folder, other, parent) }
+}
+
+pub proof fn covers_what_it_would(trees: Trees, step: StepId, folder: Str, path: Str) {
+  require trees.has(step, folder), would_cover(trees.excepts, step, folder, path)
+  claim trees.is_covered(step, path)
+  decreases path.size
+
+  if path != folder and paths.above(path) is some(parent) {
+    covers_what_it_would(trees, step, folder, parent)
+  }
+}
