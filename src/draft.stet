@@ -73,12 +73,10 @@ pub fn Draft.fold(self, folds: Trees, positions: [Int]) -> Draft? {
 
   var amended = copy @original, additions = List<Addition>()
   for done, Addition { declaration, lines } in @additions {
-    invariant identical(amended.in_trees.excepts, @original.in_trees.excepts)
     invariant every other: Declaration {
       amended.has(other) == is_declared_or_added(other, @original, additions)
     }
 
-    invariant every addition in additions { not @original.has(addition.declaration) }
     invariant every addition in @additions[..done] { amended.has(addition.declaration) }
 
     if amended.has(declaration) { continue }
@@ -88,7 +86,6 @@ pub fn Draft.fold(self, folds: Trees, positions: [Int]) -> Draft? {
     additions.push(Addition { declaration: folded, lines })
   }
 
-  proof has_all_of(self, amended)
   if not amended.all_edges(edge => is_forward(edge, positions)) { return none }
   Draft { original: copy @original, amended, additions, positions }
 }

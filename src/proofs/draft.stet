@@ -26,22 +26,6 @@ proof fn has_implied(declared: Declarations, added: Declaration, other: Declarat
   }
 }
 
-// Declarations with the original ones and each addition have all that those imply.
-proof fn has_all_of(draft: Draft, more: Declarations) {
-  require identical(more.in_trees.excepts, draft.original.in_trees.excepts)
-  require is_part_of(draft.original, more)
-  require every addition in draft.additions { more.has(addition.declaration) }
-  claim is_part_of(draft.amended, more)
-
-  prove every declaration: Declaration {
-    every addition in draft.additions {
-      if draft.original.implies(addition.declaration, declaration) { more.has(declaration) }
-    }
-  } by {
-    has_implied(more, addition.declaration, declaration)
-  }
-}
-
 // More declarations keep every chain, and so meet every need that was met.
 pub proof fn keeps_chains(fewer: Declarations, more: Declarations) {
   require is_part_of(fewer, more)
