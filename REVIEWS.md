@@ -93,3 +93,108 @@ README.md or NOTES.md allows each of these, but they could hurt. All but the las
 8. **`--fold` does almost nothing where objects are built beside the headers.** Of 20,000 steps that read
    `src/*.h` and write `src/N.o`, one is folded, and so has to wait for all the rest. 399,981 additions
    remain, and nothing says why. This is the open question in NOTES.md.
+
+## 2027-01-09, of 8e63935
+Six more bugs, none of them in `--fold`. The code is the same as in the review above, so its bugs still
+stand. The notation is the same too.
+
+### What I tried
+- Auditing large builds again once their additions are taken, which found bug 1. About twenty other
+  large shapes, such as caches, locks and scratch folders, took under 10 seconds, apart from gap 5.
+- What a later, partial rebuild would do, and declared outputs whose step is untraced or writes nothing.
+  I tried those by hand, and saw bugs 3 and 5 go stale under a real `make`.
+- 250,000 random builds whose steps overlap. Where every problem was called fixed, the next audit
+  passed. I replayed the passing ones in other interleavings. Under 200 saw different things, and the
+  shortest of those were documented limits, or came from my model dropping empty folders.
+- 60,000 random builds with `except`s and declared links, against a separate model of the folding. It
+  only differed where the model's trees made a cycle.
+- A real `strace` of `gcc` and `ar`, 1,500 sets of odd names taken through the additions and back, and
+  appending the additions straight to the declarations. All were right.
+
+### Bugs
+**1. A few hundred steps that update one declared input take minutes.**
+
+    declarations: step s0; in db; step s1; in db; after s0; step s2; in db; after s1; and so on
+    trace:        s0 read db; s0 write db; s1 read db; s1 write db; and so on
+
+These are just the declarations that the program proposes for this trace, in 0.1 seconds, so anyone who
+takes its advice gets here. Auditing them should be as quick. The answer, "0 problems", takes 10 seconds
+for 300 steps and 74 for 500, which is a trace of 1,000 lines. I stopped 1,000 steps after 400 seconds.
+With 20,000 steps and two such files, it was killed with no message, and a second run had reached 12 GB
+when I stopped it. It's as slow without the `after` lines, but takes 0.1 seconds if `s0` has `out db`.
+README.md only warns of minutes for missing orderings that would make cycles, and none is missing here.
+
+**2. A source is proposed as an `out` if its folder is renamed and then renamed back.**
+
+    declarations: step pack; step cc; in src/main.c
+    trace:        pack rename src app; pack read app/main.c; pack rename app src; cc read src/main.c
+
+That's `mv src app; tar cf app.tar app; mv app src`. No line writes a file, and NOTES.md says that `out`
+is only proposed for one that a step makes from nothing. With `pack found src/main.c` as a first line, the
+program rightly proposes `in src/main.c` for `pack`, and an `after` for `cc`. Without it, `pack` gets `out
+src/main.c` and `in app/main.c`, and the next audit passes. So cleaning the build would delete the source,
+and an edit to it doesn't rebuild `pack`. Putting one file back does it too: `hide rename cfg cfg.bak;
+restore rename cfg.bak cfg; cc read cfg` proposes `out cfg`.
+
+**3. An undeclared listing is called harmless, though a new name wouldn't rebuild the step.**
+
+    declarations: step scan; in d; out list; step gen; after scan; out d/a; step pack; in list; after gen
+    trace:        scan read d; scan write list; gen write d/a; pack read list; pack read d
+
+When `gen` reruns and makes a new name in `d`, `scan` has had its turn. So `pack` isn't rebuilt, and that
+build ends with it stale. This is a `missed-rebuild` and exit 1 (NOTES.md, rule 5). The program says that
+a change to `d` "reaches it through scan", proposes nothing and exits with 0. For a file, it does require
+that the covering step follow the writer.
+
+**4. A declared output loses its ordering if an earlier step changed the file and its own step didn't.**
+
+    declarations: step clean; step gen; after clean; out f; step use; after clean
+    trace:        clean delete f; gen cd .; use missing f
+
+Nothing orders `use` with `gen`. NOTES.md says that "a declared output's readers need their ordering even
+if its step didn't write it in this trace", so this is a `missing-order`. The program gives exit 0, even
+with `--all-steps`, though it reports the race if the first line is `clean cd .`. It also passes when
+`gen` is untraced, or when the earlier step writes a default `f` that `use` reads and is rebuilt by. The
+test "a step that only declares a file isn't taken for the one that really wrote it" expects no ordering
+in that last case. The same thing fails a correct build that has an untraced step:
+
+    declarations: step clean; step gen; after clean; out f; step use; in f
+    trace:        clean delete f; use read f
+
+The read worked, and `gen` is declared to make `f` in between, so there's no problem. The program reports
+a `lost-read`, to fix by hand, and exits with 1.
+
+**5. A file with two writers is called covered, though only one of them rebuilds its reader.**
+
+    declarations: step a; in a.in; step b; after a; out f stamp; step c; in stamp
+    trace:        a read a.in; a write f; b write f; b write stamp; c read stamp; c read f
+
+`a` writes a default, and `b` overrides it. An edit to `a.in` reruns `a` alone, which changes `f` and
+doesn't rebuild `c`, so by rule 5 this is a `missed-rebuild`. The program calls it a `covered-input`, says
+that `a`'s write "puts no traced step at risk", and exits with 0. README.md lists as proved that the rerun
+of a step that writes the file reaches the reader, but that only holds for the last writer.
+
+**6. A problem that the additions do fix is marked to be fixed by hand.**
+
+    declarations: step a; in A B; step b; in A B
+    trace:        a read A; a write A; b read A; b write A; b read B; b write B; a read B; a write B
+
+The program proposes `after a` for `b`, and with that the next audit has no problem. But it says of `B`,
+"The additions don't fix this. Fix it by hand." For 20,000 steps that update two such files, 16 at a time,
+it sends the user to 9,496 problems, though it proposes one chain through all the steps.
+
+### Gaps for the owner to decide
+README.md or NOTES.md allows each of these, but they could hurt.
+1. **A `clean` step fails a clean build.** There, `rm -f a.o` is traced as `clean missing a.o`. With `cc`
+   declared after `clean`, `cc write a.o` then gives two problems to fix by hand. If the two are unordered,
+   the fix is `in a.o` for `clean`, which makes it run after `cc` and delete the object.
+2. **An undeclared file that its reader deletes is harmless.** `a write t.o; b read t.o; b delete t.o`
+   passes if `a` feeds `b` by a stamp. But when `b` alone reruns, `t.o` is gone and the build fails.
+3. **A listing can catch another step's temporary file.** `cc write obj/t; pack read obj; cc delete obj/t`
+   passes unordered, though `pack` saw that name, and may then fail to open it.
+4. **A probe that loses its race with a rename passes.** `cc missing vendor/lib.h; restore rename cache
+   vendor` is only a warning, though `cc` may find the header when it runs second. And a path such as
+   `cur/../a.h` needs no order with the step that makes the link `cur`.
+5. **Listing races take memory by the square of the steps.** If 5,000 unordered steps each list `obj` and
+   write a file there, a trace of 10,000 lines gives 12.5 million findings, in 21 seconds and 7 GB. At that
+   rate, 20,000 steps would need over 100 GB.
