@@ -28,6 +28,7 @@
 13. With trees too, the declarations are still accepted once I append the additions.
 14. `--fold` changes only the additions. The findings, the summary and the exit code are the same as
     without it, and the rules above hold for the folded additions too.
+15. An `ignore` or `temp` above the root never changes what I'm told about a file in the root.
 
 ## Other rules that a user would notice
 - The build tool works like make: a step reruns if one of its declared inputs has changed by its
@@ -85,6 +86,8 @@
   that's below it. A path may go through 40 links, as on Linux.
 - A step's `dir` is opened by name at its first line in the trace. From then on, the step goes along
   with its folder, whichever step renames that.
+- Removing a folder above the root races with what's in the root, even if that folder is ignored. It's
+  never a scratch folder.
 - Paths are case-sensitive, and hard links count as different files.
 - An `after` is never reported as unused, since it may be there for a reason that no file shows.
 - Without `--all-steps`, a step with no line in the trace is listed as not checked, and its

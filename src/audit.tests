@@ -611,3 +611,10 @@ test "an unused input names the first declared step that it ties its own to" {
   expect tie_of("extend c; in d/x; extend b; out-tree d") == "b"
   expect tie_of("ignore d/x; extend c; in-tree d; out d/x; extend a; out d2") == "nobody"
 }
+
+test "removing an ignored folder above the root still takes what's in the root" {
+  events = "a delete /u; b write t/x; b delete t/x; b rename t d; c read /"
+  audit = run(lines_of("root /u/w; ignore /u; step a; step b; step c; in /"), lines_of(events))
+  expect audit.findings.map(finding => finding.message)
+    == ["a and b both change d, and nothing puts a before b"]
+}

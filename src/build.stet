@@ -28,9 +28,19 @@ pub fn Build.find_step(self, name: Str, line: Int) -> StepId {
   @step_ids.get(name) else fail BadLine { line, message: "no step is declared as {quote(name)}" }
 }
 
-pub fn Build.ignores(self, file: Str) -> Bool { paths.is_within_any(file, @ignored) }
+pub fn Build.ignores(self, file: Str) -> Bool { @is_discounted_by(@ignored, file) }
 
-pub fn Build.is_in_temp_folder(self, file: Str) -> Bool { paths.is_within_any(file, @temp_folders) }
+pub fn Build.is_in_temp_folder(self, file: Str) -> Bool { @is_discounted_by(@temp_folders, file) }
+
+// A folder that's strictly above the root leaves out the root, and everything in it.
+fn Build.is_discounted_by(self, folders: Set<Text>, file: Str) -> Bool {
+  for folder in paths.with_folders_above(file) {
+    if folders.has(folder) { return true }
+    if folder == @resolver.root { break }
+  }
+
+  false
+}
 
 table Keyword | word: Str  | usage: Str           | operand_count: Int? {
   root        | "root"     | "root FOLDER"        | 1

@@ -54,8 +54,12 @@ fn World.findings(self, more: [Text]) -> List<Finding> {
   audit.run(@declarations + more, @trace).findings
 }
 
+// Only a problem is ever reported as fixed or not.
 fn in_root(found: [Finding]) -> List<Finding> {
-  found.filter(finding => is_within(finding.file, root))
+  found.filter(finding => is_within(finding.file, root)).map(finding => Finding {
+    ..finding,
+    is_fixed_by_additions: finding.is_problem() and finding.is_fixed_by_additions,
+  })
 }
 
 test "an ignore or a temp above the root changes no finding about a path in it" (seed: u64) {

@@ -13,8 +13,13 @@ pub data Event { step: StepId, line: Int, action: Action, path: Text }
 pub data NameChange { step: StepId, line: Int, name: Text, is_made: Bool }
 
 // Returns the changes in the order of the trace. Writing a discounted file neither makes nor shows
-// the folders on its way, which leaves them to be made by the first write that counts.
-pub fn find_changes(events: [Event], is_discounted: fn(Str) -> Bool) -> List<NameChange> {
+// the folders on its way, which leaves them to be made by the first write that counts. Removing
+// a folder above the root always counts, since the root goes with it.
+pub fn find_changes(
+  events: [Event],
+  root: Str,
+  is_discounted: fn(Str) -> Bool,
+) -> List<NameChange> {
   var shown = FileTree.new(), changes = List<NameChange>()
 
   // The paths that a step began for discounted files alone. It can remove those unnoticed.
@@ -23,7 +28,8 @@ pub fn find_changes(events: [Event], is_discounted: fn(Str) -> Bool) -> List<Nam
     Event { step, line, action, path } = event
     if action is :removes {
       _ = shown.remove(path)
-      if scratch.swap_remove(path) == step or is_discounted(path) { continue }
+      is_unnoticed = scratch.swap_remove(path) == step or is_discounted(path)
+      if is_unnoticed and not paths.is_within(paths.parent(root), path) { continue }
       changes.push(NameChange { step, line, name: path, is_made: false })
       continue
     }

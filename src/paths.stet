@@ -74,10 +74,6 @@ pub fn is_within(path: Str, folder: Str) -> Bool {
   folder == "/" or rest.is_empty() or rest.starts_with("/")
 }
 
-pub fn is_within_any(path: Str, folders: Set<Text>) -> Bool {
-  with_folders_above(path).any(folder => folders.has(folder))
-}
-
 pub fn parent(path: Str) -> Str {
   folder = path.cut_last('/').0
   if folder.is_empty() { "/" } else { folder }

@@ -85,12 +85,11 @@ table reason_for(is_made: Bool, is_before_listing: Bool) -> Reason {
 // removal of it, or of a folder above it. If a file in it is at stake, `needs` orders them already.
 fn subfolder_races(trace: Trace, declared: Order) -> List<Ordering> {
   changed = changed_paths(trace)
-  removed = trace.name_changes.filter(change => not change.is_made).group_by(change => change.name)
   var races = List<Ordering>()
   for change in trace.name_changes {
     if changed.has((change.step, change.name)) { continue }
     for folder in paths.with_folders_above(change.name) {
-      for removal in removed.get(folder) else continue {
+      for removal in trace.removed_names.get(folder) else continue {
         if not declared.leaves_unordered(change.step, removal.step) { continue }
         if not change.is_made and changed.has((removal.step, change.name)) { continue }
 

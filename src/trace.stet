@@ -22,6 +22,7 @@ pub data Trace {
   listed_folders: Map<Text, ListedFolder>,  // only those in which a name changes
   placed_folders: Map<Text, PlacedFolder>,
   name_changes: List<NameChange>,
+  removed_names: Map<Text, List<NameChange>>,  // with those of ignored folders above the root
   removals: Removals,
   tree: FileTree,
   // the paths that no line shows to be there, if the build has an `out-tree`
@@ -205,8 +206,12 @@ fn Recorder.finish(take self) -> Trace {
     }
   }
 
-  changes =
-    naming.find_changes(@name_events, path => private_files.has(path) or @build.ignores(path))
+  var changes = naming.find_changes(@name_events, @build.resolver.root, path => {
+    private_files.has(path) or @build.ignores(path)
+  })
+
+  removed_names = changes.filter(change => not change.is_made).group_by(change => change.name)
+  changes.retain(change => not @build.ignores(change.name))
   listed_folders = @group_by_listed_folder(changes)
   only_missing = @find_only_missing()
   unused = unused_trees.find(@build, @files, @folder_renames)
@@ -215,6 +220,7 @@ fn Recorder.finish(take self) -> Trace {
     listed_folders,
     placed_folders,
     name_changes: changes,
+    removed_names,
     removals: @removals,
     tree: @tree,
     only_missing,
