@@ -1304,3 +1304,58 @@ test "a temp folder above the root leaves the root out" with scenarios {
     }
   })
 }
+
+test "a source whose folder is renamed away and back isn't proposed as an output" with scenarios {
+  with_tool(() => {
+    declarations = """
+      root /w
+      step pack
+      step cc
+        in src/main.c
+      """
+    trace = """
+      pack rename src app
+      pack read app/main.c
+      pack rename app src
+      cc read src/main.c
+      """
+    expect run_audit(declarations, trace, "--format additions") == CommandResult {
+      exit_code: 1,
+      stdout: """
+
+        extend pack
+          in src/main.c  # trace line 1
+        extend cc
+          after pack  # trace lines 1, 3, 4
+
+        """,
+    }
+  })
+}
+
+test "steps that put a file away and back can be declared" with scenarios {
+  with_tool(() => {
+    declarations = """
+      root /w
+      step hide
+        in cfg
+        out cfg.bak
+      step restore
+        in cfg.bak
+      step cc
+        in cfg
+        after restore
+      """
+    trace = """
+      hide rename cfg cfg.bak
+      restore rename cfg.bak cfg
+      cc read cfg
+      """
+    expect run_audit(declarations, trace, "--problems-only") == CommandResult {
+      stdout: """
+        0 problems in 3 traced steps. Discounted 0 private temporary files.
+
+        """,
+    }
+  })
+}

@@ -113,3 +113,13 @@ test "an output in an in-tree isn't given up for a need that lost to another" {
   trees = "extend a; in-tree d; extend c; in-tree d"
   expect additions_for("b read g; b write d/x; c read d/x; c write g", trees) == ["b out d/x"]
 }
+
+test "a file that one step moves away and another puts back isn't an output" {
+  expect additions_for("a rename f g; b rename g f; c read f")
+    == ["a in f", "a out g", "b in g", "c in f", "c after b"]
+}
+
+test "a file that's made in a folder while it's away is still an output" {
+  expect additions_for("a rename d e; a read e/x; a write e/y; a rename e d; b read d/y")
+    == ["a in d/x", "a out d/y", "b in d/y"]
+}
