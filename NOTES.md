@@ -29,6 +29,7 @@
 14. `--fold` changes only the additions. The findings, the summary and the exit code are the same as
     without it, and the rules above hold for the folded additions too.
 15. An `ignore` or `temp` above the root never changes what I'm told about a file in the root.
+16. No `out` is proposed for a file that was only moved away and put back.
 
 ## Other rules that a user would notice
 - The build tool works like make: a step reruns if one of its declared inputs has changed by its
@@ -47,7 +48,8 @@
 - If two steps' changes to a file overlap in the trace, the one that began first goes first, unless a
   step then saw what that one finally left.
 - If a step reads or looks for a file before another step makes it, the maker has to go first. If
-  the other step only updates or deletes a file that was already there, the reader has to go first.
+  the other step only updates, puts back or deletes a file that was already there, the reader has to go
+  first.
 - A declared output's readers need their ordering even if its step didn't write it in this trace.
 - If the wanted orderings would make a cycle, a handoff that worked in the trace wins. Next come
   reads that came too soon, then listings, and last come steps that only write over each other's

@@ -78,7 +78,7 @@ pub fn Input.lines(self) -> List<Int> {
   (writer.lines + [@look.line]).sorted()
 }
 
-// `makes_file` is false for a step that only updates a file that was already there.
+// `makes_file` is false for a step that only updates, or puts back, a file that was already there.
 data Changer { party: Party, span: Span, leaves_file: Bool, makes_file: Bool }
 
 // The first and last line of each of a file's changers, in the trace's order, with its position.
@@ -165,7 +165,7 @@ fn changers_of(
       party: Party { step, lines: change.span.lines() },
       span: change.span,
       leaves_file: change.leaves_file,
-      makes_file: change.leaves_file and (producer == step or not use.has_read()),
+      makes_file: change.leaves_file and (producer == step or not use.keeps_old_file()),
     })
   }
 

@@ -2,6 +2,7 @@
 import ./build { Build }
 import ./declarations { StepId }
 import ./file_tree { FileTree }
+import ./journeys { Journeys }
 import ./naming { Action, Event, NameChange }
 import ./paths
 import ./placements { PlacedFolder, Placement }
@@ -34,9 +35,15 @@ pub data Trace {
 
 pub fn Trace.use_of(self, file: Str, step: StepId) -> Use? { (try @files.get(file)).get(step) }
 
+// By line, the files that a rename takes along before the trace has shown them, and that come back.
+type Stowaways = Map<Int, List<Text>>
+
 type Recorder {
   build: read Build,
   spans: List<Span?>,
+  known_stowaways: Stowaways,
+  found_stowaways: Stowaways = Map(),
+  journeys: Journeys = Journeys.new(),
   working_folders: WorkingFolders = WorkingFolders.new(),
   files: Map<Text, Uses> = Map(),
   tree: FileTree = FileTree.new(),
@@ -66,7 +73,24 @@ pub fn parse(build: Build, lines: [Text]) -> Trace {
 
   claim if succeeds { marks_traced_steps(result.spans, build, lines) }
 
-  var recorder = Recorder { build, spans: List<Span?>.filled(build.steps.size, none) }
+  // A stowaway is only found when it comes back, which is too late to record how it left.
+  var recorder = record_all(build, lines, Map())
+  if not recorder.found_stowaways.is_empty() {
+    recorder = record_all(build, lines, recorder.found_stowaways)
+  }
+
+  recorder.finish()
+}
+
+fn record_all(build: Build, lines: [Text], take known_stowaways: Stowaways) -> Recorder {
+  claim if succeeds {
+    result.spans.any(span => span is not none) == has_event(lines)
+  }
+
+  claim if succeeds { marks_traced_steps(result.spans, build, lines) }
+
+  spans = List<Span?>.filled(build.steps.size, none)
+  var recorder = Recorder { build, spans, known_stowaways }
   for index, text in lines {
     invariant recorder.spans.any(span => span is not none) == has_event(lines[..index])
     invariant marks_traced_steps(recorder.spans, build, lines[..index])
@@ -76,7 +100,7 @@ pub fn parse(build: Build, lines: [Text]) -> Trace {
     recorder.record(build.find_step(name, index + 1), parts[1..], index + 1)
   }
 
-  recorder.finish()
+  recorder
 }
 
 fn Recorder.record(edit self, step: StepId, event: [Text], line: Int) {
@@ -86,7 +110,11 @@ fn Recorder.record(edit self, step: StepId, event: [Text], line: Int) {
     ["read", path] => @look(step, @resolve(step, path, line), :read, line)
     ["found", path] => @look(step, @resolve(step, path, line), :found, line)
     ["missing", path] => @look(step, @resolve(step, path, line), :missing, line)
-    ["write", path] => @write(step, @resolve(step, path, line), line)
+    ["write", path] => {
+      file = @resolve(step, path, line)
+      @journeys.note_write(step, file)
+      @write(step, file, line)
+    }
     ["delete", path] => @delete(step, @resolve_entry(step, path, line), line)
     ["rename", from, to] => {
       @rename(step, @resolve_entry(step, from, line), @resolve_entry(step, to, line), line)
@@ -126,13 +154,19 @@ fn Recorder.note(edit self, step: StepId, action: Action, path: Str, line: Int) 
   @name_events.push(Event { step, line, action, path })
 }
 
+fn Recorder.show(edit self, step: StepId, path: Str, line: Int) {
+  @journeys.discover(path)
+  @tree.add(path)
+  @note(step, :shows, path, line)
+}
+
 fn Recorder.look(edit self, step: StepId, file: Str, kind: LookKind, line: Int) {
   // A second look at a file shows nothing new, but a folder may only be known by discounted files.
   if kind is not :missing and (not @tree.has(file) or @tree.is_folder(file)) {
-    @tree.add(file)
-    @note(step, :shows, file, line)
+    @show(step, file, line)
   }
 
+  if kind is :read { @journeys.note_read(step, file) }
   @update(step, file, use => use.record_look(kind, line))
 }
 
@@ -153,6 +187,7 @@ fn Recorder.remove(edit self, step: StepId, path: Str, line: Int) -> List<Text> 
 
 fn Recorder.delete(edit self, step: StepId, path: Str, line: Int) {
   for entry in @remove(step, path, line) {
+    @journeys.note_deletion(entry)
     @update(step, entry, use => use.record_change(leaves_file: false, line: line))
   }
 }
@@ -161,6 +196,7 @@ fn Recorder.delete(edit self, step: StepId, path: Str, line: Int) {
 fn Recorder.rename(edit self, step: StepId, from: Str, to: Str, line: Int) {
   if from == to { return @look(step, from, :found, line) }
 
+  for file in @known_stowaways.swap_remove(line) else [] { @show(step, file, line) }
   @working_folders.follow_rename(from, to)
   moved = @remove(step, from, line)
   holders = Set.of(moved.map(entry => paths.parent(entry)))
@@ -180,6 +216,16 @@ fn Recorder.rename(edit self, step: StepId, from: Str, to: Str, line: Int) {
       @write(step, target, line)
     } else if not holders.has(entry) {
       @note(step, :writes, target, line)  // An empty folder has no file to carry its name along.
+    }
+  }
+
+  for entry in reverse moved {
+    target = "{to}{entry[from.size..]}"
+    departure = @journeys.note_rename(step, entry, target, line) else continue
+    if @tree.is_folder(entry) { continue }
+    @update(step, target, use => use.record_return(departure.line))
+    if not departure.was_shown {
+      @found_stowaways.get_or_insert(departure.line, []).push(target)
     }
   }
 }

@@ -32,6 +32,7 @@ pub type Use {
   pub readonly change: Change? = none,
   pub readonly first_read: Int? = none,
   pub readonly was_there: Bool = false,
+  has_put_back: Bool = false,
   last_look_lines: [Int; 3] = [0; 3],  // by LookKind, and 0 if there's none
 }
 
@@ -61,6 +62,12 @@ pub fn Use.record_change(edit self, leaves_file: Bool, line: Int) {
   }
 }
 
+// Notes that the step's last write only brought back the file that had left on this line. If the
+// step had changed the path before that, the file may be its own work.
+pub fn Use.record_return(edit self, left_at: Int) {
+  if @change is some(change) and left_at <= change.span.first_line { @has_put_back = true }
+}
+
 // Has the effect that a deletion on this line would have had, though later lines are already in.
 pub fn Use.insert_deletion(edit self, line: Int) {
   if @look is some(look) and (look.kind is not :read or look.line > line) { @look = none }
@@ -87,6 +94,9 @@ pub fn Use.has_read(self) -> Bool { @look?.kind == :read }
 pub fn Use.has_written(self) -> Bool { @change?.has_written == true }
 pub fn Use.leaves_file(self) -> Bool { @change?.leaves_file == true }
 
+// Whether what the step writes is a file that was there before, which it updates or puts back.
+pub fn Use.keeps_old_file(self) -> Bool { @has_read() or @has_put_back }
+
 // A path that a step wrote is audited as a file, even if it has paths below it, as a link can.
 pub fn is_plain_folder(uses: Uses, has_paths_below: Bool) -> Bool {
   has_paths_below and not uses.any((_, use) => use.has_written())
@@ -105,5 +115,5 @@ pub fn is_private_temporary(uses: Uses, is_in_temp_folder: Bool) -> Bool {
 
 // Whether this step makes the file from nothing, and no other step writes it.
 pub fn is_sole_maker(uses: Uses, maker: StepId) -> Bool {
-  not uses[maker].has_read() and uses.all((step, use) => use.has_written() == (step == maker))
+  not uses[maker].keeps_old_file() and uses.all((step, use) => use.has_written() == (step == maker))
 }
