@@ -618,3 +618,10 @@ test "removing an ignored folder above the root still takes what's in the root" 
   expect audit.findings.map(finding => finding.message)
     == ["a and b both change d, and nothing puts a before b"]
 }
+
+test "a reader of a replaced folder needs the step that replaced it, and the additions fix that" {
+  events = "a {each("delete", "write")} d/x; a delete d; a rename t d; b read d/x"
+  expect found(:ordering, events) == ["missing-order b d [2, 4]"]
+  expect found(:stale, events, "extend a; in t") == ["missed-rebuild b d/x [4]"]
+  expect left_by_hand(events).is_empty()
+}

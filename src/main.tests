@@ -1359,3 +1359,98 @@ test "steps that put a file away and back can be declared" with scenarios {
     }
   })
 }
+
+test "an undeclared read through a replaced link is a stale risk" with scenarios {
+  with_tool(() => {
+    declarations = """
+      root /w
+      step x86
+        in asm/types.h
+      step arm
+        after x86
+      """
+    trace = """
+      x86 write asm
+      x86 read asm/types.h
+      arm delete asm
+      arm write asm
+      arm read asm/types.h
+      """
+    expect run_audit(declarations, trace, "--problems-only") == CommandResult {
+      exit_code: 1,
+      stdout: """
+        Stale-output risks (1)
+          missed-rebuild: arm uses asm/types.h, and a change to that wouldn't rebuild arm
+            trace line 5: arm read asm/types.h
+
+        Proposed additions (1)
+          extend arm
+            in asm/types.h  # trace line 5
+
+        1 problem in 2 traced steps, with 0 to fix by hand. Discounted 0 private temporary files.
+
+        """,
+    }
+  })
+}
+
+test "an undeclared read in a replaced folder is a stale risk" with scenarios {
+  with_tool(() => {
+    declarations = """
+      root /w
+      step cc
+        in cache
+      """
+    trace = """
+      cc delete vendor/lib.h
+      cc delete vendor
+      cc rename cache vendor
+      cc read vendor/lib.h
+      """
+    expect run_audit(declarations, trace, "--format additions") == CommandResult {
+      exit_code: 1,
+      stdout: """
+
+        extend cc
+          in vendor/lib.h  # trace line 4
+
+        """,
+    }
+  })
+}
+
+test "a reader that follows a replaced folder or link passes" with scenarios {
+  with_tool(() => {
+    declarations = """
+      root /w
+      step restore
+        in cache
+        out vendor
+      step cc
+        in vendor vendor/lib.h
+      step old
+        in cur/x
+      step relink
+        after old
+      step new
+        after relink
+        in cur/x
+      """
+    trace = """
+      restore delete vendor/lib.h
+      restore delete vendor
+      restore rename cache vendor
+      cc read vendor/lib.h
+      old read cur/x
+      relink delete cur
+      relink write cur
+      new read cur/x
+      """
+    expect run_audit(declarations, trace, "--problems-only") == CommandResult {
+      stdout: """
+        0 problems in 5 traced steps. Discounted 0 private temporary files.
+
+        """,
+    }
+  })
+}
