@@ -77,7 +77,7 @@ fn spell(action: Action, disk: Disk, source: Str, is_direct: Bool) -> List<Text>
   }
 }
 
-fn random_world(seed: u64) -> World {
+fn random_world(seed: u64, turn_limit: Int = 12) -> World {
   var rng = random.new(seed), world = World {}, disk = Disk {}
   for _ in 0..rng.below(6) {
     world.waits.push((rng.below(step_count), rng.below(step_count)))
@@ -86,7 +86,7 @@ fn random_world(seed: u64) -> World {
 
   // Half the traces are of a serial run. In the rest, steps overlap and may even defy the
   // declarations.
-  var turns = List.filled_by(rng.below(12), _ => rng.below(step_count))
+  var turns = List.filled_by(rng.below(turn_limit), _ => rng.below(step_count))
   if rng.below(2) == 0 {
     runs = world.allowed_runs()
     run = runs[rng.below(runs.size)]
@@ -104,7 +104,7 @@ fn random_world(seed: u64) -> World {
   }
 
   // A trace with no event is refused.
-  if world.events.is_empty() { random_world(seed +% 1) } else { world }
+  if world.events.is_empty() { random_world(seed +% 1, turn_limit) } else { world }
 }
 
 fn World.run_audit(self, additions: Str = "") -> Audit {
@@ -185,15 +185,63 @@ test "additions for folders and links fix all that they say they fix" (seed: u64
   check_fixes(audited, world.run_audit(report.as_additions(audited)))
 }
 
-test "steps that are declared to run one by one, as traced, don't race for the path" (seed: u64) {
-  var world = random_world(seed)
-  steps = world.events.chunks_by(event => event.step).map(turn => turn[0].step)
-  if Set.of(steps).size < steps.size { return }
+// Declares the steps to run one by one, as traced. It's none if they overlap.
+fn World.chained(self) -> World? {
+  steps = @events.chunks_by(event => event.step).map(turn => turn[0].step)
+  if Set.of(steps).size < steps.size { return none }
+  World { ..self, waits: List.filled_by(steps.size - 1, i => (steps[i + 1], steps[i])) }
+}
 
-  world.waits.clear()
-  for i in 1..steps.size { world.waits.push((steps[i], steps[i - 1])) }
+test "steps that are declared to run one by one, as traced, don't race for the path" (seed: u64) {
+  world = random_world(seed).chained() else return
   for finding in world.run_audit().findings {
     expect finding.file != "/w/p" or finding.kind.group is not :ordering
+  }
+}
+
+// Long enough for p to be cleared and replaced a few times.
+const many_turns = 30
+
+test "no read is lost in a build that's declared to run as it did" (seed: u64) {
+  world = random_world(seed, many_turns).chained() else return
+  expect not world.run_audit().findings.any(finding => finding.kind is :lost_read)
+}
+
+// The positions of the reads of a file that no step has written, or none since it was removed.
+fn World.source_reads(self) -> List<Int> {
+  var written = Set<Text>(), reads = List<Int>()
+  for index, event in @events {
+    match event.action {
+      :place(:staged_folder) => written.add("p/x")
+      :write(file) => written.add(file)
+      :delete(file) => _ = written.swap_remove(file)
+      :clear => written.clear()
+      :read(file) => if not written.has(file) { reads.push(index) }
+      :place(_) | :list | :look_for(_) => {}
+    }
+  }
+
+  reads
+}
+
+// No step declares an input. One that's only written later is taken for an old output.
+test "an undeclared source is reported, whatever was at its path before" (seed: u64) {
+  drawn = random_world(seed, many_turns)
+  chained = drawn.chained() else return
+  for world in [chained, World { ..drawn, waits: [] }] {
+    stale = world.run_audit().findings.filter(finding => finding.kind is :missed_rebuild)
+    for index in world.source_reads() {
+      Event { step, action: :read(file) } = world.events[index] else panic("it's a read")
+      is_written_later = world.events[index..].any(later => {
+        later.action == :write(file) or later.action is :place(:staged_folder)
+      })
+
+      expect stale.any(finding => {
+        finding.step == step
+          and finding.file == "/w/{file}"
+          and (finding.other_step is none or is_written_later)
+      })
+    }
   }
 }
 
