@@ -83,6 +83,11 @@
   as for any file.
 - A step that reads or looks for a file below a renamed folder or a new link also needs an order with
   each removal of that folder or link, unless the trace shows the rename bringing that file.
+- A file that came with a replaced folder or link isn't private just because the old one was. Its path
+  gets no `out` for the old one, and a step that reads several sources there gets one finding. An `out`
+  of it counts as for any unwritten output, unless that step wrote another file at the path.
+- If a chain puts a step that used the old file after the replacement, or one that used the new file
+  before it, that step needs an order with the other file's users, where either changes the file.
 - Links are taken as fixed, so a trace that renames, replaces or deletes a declared link is refused.
   Leave a link that the build makes undeclared, and trace it as a `write`. Declare a link before any
   that's below it. A path may go through 40 links, as on Linux.

@@ -460,7 +460,7 @@ test "making a link again doesn't hide the files below it from its removal" {
     :ordering,
     "a write l; a write l/x; a write l; c delete l; a write l; b read l/x",
     "extend b; after a; extend c; after a",
-  ) == ["lost-read b l/x [4, 6]"]
+  ) == ["missing-order b l [4, 6]"]
 }
 
 // Once b follows a, it could find the file or not, by whether c has run.
@@ -624,4 +624,64 @@ test "a reader of a replaced folder needs the step that replaced it, and the add
   expect found(:ordering, events) == ["missing-order b d [2, 4]"]
   expect found(:stale, events, "extend a; in t") == ["missed-rebuild b d/x [4]"]
   expect left_by_hand(events).is_empty()
+}
+
+test "a file comes with a folder or link that's put anywhere above it, however the old one went" {
+  remove = each("delete d/p/x", "delete d/p", "delete d", "rename d/p/x y", "rename d old")
+  place = each("write d", "rename t d", "write d/p", "write t/y; a rename t d")
+  look = each("read d/p/x", "found d/p/x", "rename d/p/x z")
+  stale = found(:stale, "a write d/p/x; a {remove}; a {place}; a {look}", "extend a; in t d d/p")
+  expect stale.size == 1 and stale[0].starts_with("missed-rebuild a d/p/x ")
+}
+
+test "a file that's brought or written since isn't a source" {
+  fed = "extend a; out stamp; extend b; in stamp"
+  expect not audit_of("a delete d/x; a write t/x; a rename t d; b read d/x", fed).has_problems()
+  expect not audit_of("a delete d/x; a write d; a write d/x; b read d/x", fed).has_problems()
+  expect found(:stale, "a delete d/x; a write d; b read d/x", fed) == ["missed-rebuild b d/x [3]"]
+}
+
+test "a removal after the replacement counts as for any source" {
+  replaced = "a delete d/x; a delete d; a rename t d"
+  expect found(:ordering, "{replaced}; b read d/x; c delete d", "extend b; after a")
+    .has("clobbered-read c d/x [4, 5]")
+  expect left_by_hand("{replaced}; b read d/x; c delete d").is_empty()
+
+  chained = "extend c; after a; extend b; after c"
+  remove = each("delete d/x", "delete d")
+  expect found(:ordering, "{replaced}; b read d/x; c {remove}", chained)
+    == ["lost-read b d/x [4, 5]"]
+  expect found(:ordering, "{replaced}; c {remove}; b read d/x", chained)[0].starts_with("lost-read")
+}
+
+test "a step that reads one source after another at a path is told once" {
+  expect found(:stale, "a write l; a read l/x; a delete l; a write l; a read l/x")
+    == ["missed-rebuild a l/x [2]"]
+}
+
+test "the step that wrote the old file doesn't cover the new one" {
+  events = "a write d/x; b delete d; b rename t d; c read d/x"
+  extra = "extend a; out d/x stamp; extend b; after a; in t; extend c; after b; in stamp"
+  expect found(:stale, events, extra) == ["missed-rebuild c d/x [4]"]
+  expect not audit_of(events, extra + " d/x").has_problems()
+}
+
+test "a step that replaces a folder may declare what comes with it" {
+  events = "a delete d/x; a delete d; b rename t d; c read d/x"
+  extra = "extend b; in t; out-tree d; extend c; in d/x"
+  expect not audit_of(events, extra + "; extend b; after a").has_problems()
+  expect not audit_of(events, extra).findings.any(finding => finding.needs_manual_fix())
+}
+
+test "a removal that's declared to follow the replacement races with the new file's readers" {
+  events = "a delete d/x; b write d; c read d/x"
+  expect worded(events, "extend a; after b; extend c; after b") == [
+    "clobbered-read: a replaces or removes d/x, which c uses, and nothing puts c before a [1, 3]",
+  ]
+}
+
+test "a lookup that has to wait for the replacement races with the new file's removal" {
+  events = "a delete d/x; b missing d/x; a write d; c read d/x; c delete d/x"
+  expect found(:ordering, events, "extend b; after a; extend c; after a")
+    == ["clobbered-read c d/x [2, 5]"]
 }

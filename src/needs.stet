@@ -3,8 +3,10 @@
 // elsewhere.
 import bitset { BitSet }
 import ./declarations { Declarations, Edge, StepId }
+import ./lives { Life }
 import ./order { Order }
-import ./removals { RacingLookup }
+import ./removals { OrderedRemovals, RacingLookup }
+import ./strays
 import ./trace { Trace }
 import ./usage { Look, Span, Uses }
 import ./visits
@@ -109,39 +111,96 @@ pub fn find(
   runs_before: fn(StepId, StepId) -> Bool,
 ) -> Needs {
   removals = trace.removals.ordered_by(chains)
-  var needs = Needs {}
+  var needs = Needs {}, stray_orderings = List<Ordering>()
   for file, traced_uses in trace.files {
-    implied = removals.imply_deletions(file, traced_uses)
-    uses = implied else traced_uses
-    unsorted = changers_of(uses, producer_of(file, trace, declarations), runs_before)
-    timeline = Timeline.new(unsorted)
-    changers = in_running_order(timeline.in_traced_order(uses), runs_before)
+    producer = producer_of(file, trace, declarations)
     first_ordering = needs.orderings.size
-    for reader, use in uses {
-      look = use.look else continue
-      met = timeline.met_by(look)
-
-      // The reader saw a short-lived copy of the file.
-      if met is some(remover) and not remover.leaves_file and look.kind is not :missing {
-        needs.add_lost(file, reader, look, remover)
-      } else {
-        needs.add_reader(
-          file,
-          reader,
-          look,
-          changers,
-          count_before(reader, look, met?.party.step, changers, runs_before),
-        )
-      }
+    lives = trace.lives.of(file)
+    if lives.is_empty() {
+      implied = removals.imply_deletions(file, traced_uses, _ => true)
+      needs.add_file(file, implied else traced_uses, producer, runs_before)
+    } else {
+      needs.add_lives(file, lives, producer, removals, runs_before)
+      stray_orderings.append(strays.find_orderings(file, lives, chains, runs_before))
     }
 
-    if changers.size > 1 { needs.add_changers(file, uses, changers, first_ordering) }
     racing = removals.racing_lookups(file, traced_uses)
     if not racing.is_empty() { needs.add_racing_lookups(file, racing, first_ordering) }
   }
 
   needs.add_unless_covered(visits.find_orderings(trace, chains))
+  needs.add_unless_paired(stray_orderings)
   needs
+}
+
+fn Needs.add_file(
+  edit self,
+  file: Str,
+  uses: Uses,
+  producer: StepId?,
+  runs_before: fn(StepId, StepId) -> Bool,
+) {
+  unsorted = changers_of(uses, producer, runs_before)
+  timeline = Timeline.new(unsorted)
+  changers = in_running_order(timeline.in_traced_order(uses), runs_before)
+  first_ordering = @orderings.size
+  for reader, use in uses {
+    look = use.look else continue
+    met = timeline.met_by(look)
+
+    // The reader saw a short-lived copy of the file.
+    if met is some(remover) and not remover.leaves_file and look.kind is not :missing {
+      @add_lost(file, reader, look, remover)
+    } else {
+      @add_reader(
+        file,
+        reader,
+        look,
+        changers,
+        count_before(reader, look, met?.party.step, changers, runs_before),
+      )
+    }
+  }
+
+  if changers.size > 1 { @add_changers(file, uses, changers, first_ordering) }
+}
+
+// Each life is audited as a file of its own. It's `visits` that orders one with the next, through
+// the step that puts the folder or link in place.
+fn Needs.add_lives(
+  edit self,
+  file: Str,
+  lives: [Life],
+  producer: StepId?,
+  removals: OrderedRemovals,
+  runs_before: fn(StepId, StepId) -> Bool,
+) {
+  is_written =
+    producer is some(step) and lives.any(life => life.uses.get(step)?.has_written() == true)
+  var found = Needs {}
+  for life in lives {
+    // The producer isn't taken to have made this file if it's known to write or bring another.
+    own_producer = if producer is some(step)
+        and life.uses.get(step)?.change is none
+        and (is_written or life.next_arrival?.step == step) {
+      none
+    } else {
+      producer
+    }
+
+    implied =
+      removals.imply_deletions(file, life.uses, removal => life.can_meet(removal, runs_before))
+    found.add_file(file, implied else life.uses, own_producer, runs_before)
+  }
+
+  // One declaration covers a step's reads of all the sources.
+  var seen = Set<(StepId, StepId?, Bool)>()
+  found.inputs.retain(
+    input => seen.add((input.reader, input.writer?.step, input.is_failed_lookup()))
+  )
+  @inputs.append(found.inputs)
+  @orderings.append(found.orderings)
+  @lost.append(found.lost)
 }
 
 // Compilers probe folders for many files that aren't there, so an `out-tree` doesn't promise those.
@@ -335,5 +394,14 @@ fn Needs.add_unless_covered(edit self, take more: List<Ordering>) {
 
   for ordering in take more {
     if covered.add(ordering.edge()) { @orderings.push(ordering) }
+  }
+}
+
+// Leaves out an ordering if another has its two steps, either way round.
+fn Needs.add_unless_paired(edit self, take more: List<Ordering>) {
+  if more.is_empty() { return }
+  var paired = Set.of(@orderings.map(ordering => ordering.edge().pair()))
+  for ordering in take more {
+    if paired.add(ordering.edge().pair()) { @orderings.push(ordering) }
   }
 }

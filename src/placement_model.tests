@@ -7,6 +7,8 @@ import ./helpers { check_fixes, lines_of, serial_runs }
 import ./report
 
 const step_count = 4
+const few_turns = 12
+const many_turns = 30  // enough for p to be cleared and replaced a few times
 const files = ["p/x", "p/y", "p/s/x"]
 
 // An `old_folder` and a link lead to files that the trace hasn't shown.
@@ -77,7 +79,7 @@ fn spell(action: Action, disk: Disk, source: Str, is_direct: Bool) -> List<Text>
   }
 }
 
-fn random_world(seed: u64, turn_limit: Int = 12) -> World {
+fn random_world(seed: u64, turn_limit: Int = few_turns) -> World {
   var rng = random.new(seed), world = World {}, disk = Disk {}
   for _ in 0..rng.below(6) {
     world.waits.push((rng.below(step_count), rng.below(step_count)))
@@ -170,7 +172,7 @@ fn World.shows(self, file: Str) -> Bool {
 }
 
 test "with no problem left, each step meets the same folder or link in every run" (seed: u64) {
-  original = random_world(seed)
+  original = random_world(seed, each(few_turns, many_turns))
   audited = original.run_audit()
   if original.run_audit(report.as_additions(audited)).has_problems() { return }
 
@@ -180,7 +182,7 @@ test "with no problem left, each step meets the same folder or link in every run
 }
 
 test "additions for folders and links fix all that they say they fix" (seed: u64) {
-  world = random_world(seed)
+  world = random_world(seed, each(few_turns, many_turns))
   audited = world.run_audit()
   check_fixes(audited, world.run_audit(report.as_additions(audited)))
 }
@@ -198,9 +200,6 @@ test "steps that are declared to run one by one, as traced, don't race for the p
     expect finding.file != "/w/p" or finding.kind.group is not :ordering
   }
 }
-
-// Long enough for p to be cleared and replaced a few times.
-const many_turns = 30
 
 test "no read is lost in a build that's declared to run as it did" (seed: u64) {
   world = random_world(seed, many_turns).chained() else return

@@ -10,7 +10,6 @@ import ./guarantees { Guarantees }
 import ./needs { Input, Needs, Ordering }
 import ./order { Order }
 import ./trace { Trace }
-import ./usage
 import ./wishes
 
 // What's known about a step before it's visited.
@@ -188,7 +187,7 @@ fn Planner.cover(edit self, input: Input) {
 // become an output, or cleaning the build would delete it. Those are ordered by `after` instead.
 fn Planner.declare_output(edit self, writer: StepId, input: Input) {
   if @draft.amended.producer(input.file) is not none { return }
-  if not usage.is_sole_maker(@trace.files[input.file], writer) { return }
+  if not @trace.is_sole_maker(input.file, writer) { return }
   if not @tried_outputs.add(input.file) { return }
   if not @draft.add(Addition { declaration: :output(writer, input.file), lines: input.lines() }) {
     return

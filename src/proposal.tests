@@ -123,3 +123,11 @@ test "a file that's made in a folder while it's away is still an output" {
   expect additions_for("a rename d e; a read e/x; a write e/y; a rename e d; b read d/y")
     == ["a in d/x", "a out d/y", "b in d/y"]
 }
+
+test "a path that ends up with a source doesn't become an output" {
+  replaced = "a write l/x; b read l/x; c delete l; c write l"
+  expect additions_for(replaced).has("a out l/x")
+  expect not additions_for("{replaced}; d read l/x").has("a out l/x")
+  expect not additions_for("a delete l/x; a write l; a read l/x; a write l/x; b read l/x")
+    .has("a out l/x")
+}

@@ -25,6 +25,11 @@ pub fn Removals.of(self, folder: Str) -> List<Removal> {
   found
 }
 
+// The last line that removes the path, alone or with a folder above it.
+pub fn Removals.last_line(self, path: Str) -> Int? {
+  paths.with_folders_above(path).filter_map(above => @by_path.get(above)?.last()?.line).max()
+}
+
 // The removals as some declarations order them. `chained` has each path whose removals are bound to
 // come in the trace's order.
 pub type OrderedRemovals { removals: read Removals, chains: read Order, chained: Set<Text> }
@@ -40,8 +45,13 @@ pub fn Removals.ordered_by(self, chains: Order) -> OrderedRemovals {
 }
 
 // The file's uses as if each removal above it had deleted it, apart from those that chains hold in
-// their place. It's none if they all are.
-pub fn OrderedRemovals.imply_deletions(self, file: Str, uses: Uses) -> Uses? {
+// their place. It's none if they all are. Only the removals that `can_meet` the file count.
+pub fn OrderedRemovals.imply_deletions(
+  self,
+  file: Str,
+  uses: Uses,
+  can_meet: fn(Removal) -> Bool,
+) -> Uses? {
   var changes = uses.filter_map((step, use) => (step, try use.change?.span))
   if changes.is_empty() { return none }
 
@@ -61,6 +71,7 @@ pub fn OrderedRemovals.imply_deletions(self, file: Str, uses: Uses) -> Uses? {
     }
   }
 
+  loose.retain(can_meet)
   if loose.is_empty() { return none }
 
   var implied = copy uses

@@ -3,6 +3,7 @@ import ./build { Build }
 import ./declarations { StepId }
 import ./file_tree { FileTree }
 import ./journeys { Journeys }
+import ./lives { Arrival, Lives }
 import ./naming { Action, Event, NameChange }
 import ./paths
 import ./placements { PlacedFolder, Placement }
@@ -19,7 +20,8 @@ pub data Listing { step: StepId, line: Int }
 pub data ListedFolder { listings: List<Listing>, changes: List<NameChange> }
 
 pub data Trace {
-  files: Map<Text, Uses>,
+  files: Map<Text, Uses>,  // by path, whichever files were there
+  lives: Lives,
   listed_folders: Map<Text, ListedFolder>,  // only those in which a name changes
   placed_folders: Map<Text, PlacedFolder>,
   name_changes: List<NameChange>,
@@ -35,6 +37,15 @@ pub data Trace {
 
 pub fn Trace.use_of(self, file: Str, step: StepId) -> Use? { (try @files.get(file)).get(step) }
 
+// Whether this step makes the file from nothing, and no other file takes over its path.
+pub fn Trace.is_sole_maker(self, file: Str, maker: StepId) -> Bool {
+  if @lives.of(file).last() is some(life) and not usage.is_sole_maker(life.uses, maker) {
+    return false
+  }
+
+  usage.is_sole_maker(@files[file], maker)
+}
+
 // By line, the files that a rename takes along before the trace has shown them, and that come back.
 type Stowaways = Map<Int, List<Text>>
 
@@ -44,6 +55,7 @@ type Recorder {
   known_stowaways: Stowaways,
   found_stowaways: Stowaways = Map(),
   journeys: Journeys = Journeys.new(),
+  lives: Lives = Lives.new(),
   working_folders: WorkingFolders = WorkingFolders.new(),
   files: Map<Text, Uses> = Map(),
   tree: FileTree = FileTree.new(),
@@ -148,6 +160,7 @@ fn Recorder.resolve_entry(self, step: StepId, path: Str, line: Int) -> Text {
 fn Recorder.update(edit self, step: StepId, file: Str, change: fn(edit Use)) {
   if @build.ignores(file) { return }
   change(edit @files.get_or_insert(file, Map()).get_or_insert(step, Use.new()))
+  @lives.update(step, file, change)
 }
 
 fn Recorder.note(edit self, step: StepId, action: Action, path: Str, line: Int) {
@@ -156,8 +169,13 @@ fn Recorder.note(edit self, step: StepId, action: Action, path: Str, line: Int) 
 
 fn Recorder.show(edit self, step: StepId, path: Str, line: Int) {
   @journeys.discover(path)
+  @discover_life(path)
   @tree.add(path)
   @note(step, :shows, path, line)
+}
+
+fn Recorder.discover_life(edit self, path: Str) {
+  if not @tree.has(path) { @lives.discover(path, @files, @removals) }
 }
 
 fn Recorder.look(edit self, step: StepId, file: Str, kind: LookKind, line: Int) {
@@ -172,6 +190,7 @@ fn Recorder.look(edit self, step: StepId, file: Str, kind: LookKind, line: Int) 
 
 fn Recorder.write(edit self, step: StepId, file: Str, line: Int) {
   @tree.add_file(file)
+  @lives.note_arrival(file, Arrival { step, line })
   @note(step, :writes, file, line)
   @update(step, file, use => use.record_change(leaves_file: true, line: line))
 }
@@ -198,7 +217,9 @@ fn Recorder.rename(edit self, step: StepId, from: Str, to: Str, line: Int) {
 
   for file in @known_stowaways.swap_remove(line) else [] { @show(step, file, line) }
   @working_folders.follow_rename(from, to)
+  @discover_life(from)
   moved = @remove(step, from, line)
+  @lives.note_arrival(to, Arrival { step, line })
   holders = Set.of(moved.map(entry => paths.parent(entry)))
   if @tree.is_folder(from) {
     brought = Set.of(moved.map(entry => "{to}{entry[from.size..]}"))
@@ -235,8 +256,8 @@ fn Recorder.finish(take self) -> Trace {
   for file, uses in @files {
     if usage.is_plain_folder(uses, @tree.is_folder(file)) {
       files[file] = listings(uses)
-    } else if usage.is_private_temporary(uses, @build.is_in_temp_folder(file))
-        and not @build.declarations.mentions(file) {
+      @lives.forget(file)
+    } else if @is_private(file, uses) {
       private_files.add(file)
     } else {
       files[file] = uses
@@ -263,6 +284,7 @@ fn Recorder.finish(take self) -> Trace {
   unused = unused_trees.find(@build, @files, @folder_renames)
   Trace {
     files,
+    lives: @lives,
     listed_folders,
     placed_folders,
     name_changes: changes,
@@ -274,6 +296,16 @@ fn Recorder.finish(take self) -> Trace {
     spans: @spans,
     private_file_count: private_files.size,
   }
+}
+
+// A file that came with a folder or a link isn't private just because an earlier one was.
+fn Recorder.is_private(self, file: Str, uses: Uses) -> Bool {
+  is_in_temp_folder = @build.is_in_temp_folder(file)
+  usage.is_private_temporary(uses, is_in_temp_folder)
+    and not @build.declarations.mentions(file)
+    and @lives.of(file).all(life => {
+      life.arrival is none or usage.is_private_temporary(life.uses, is_in_temp_folder)
+    })
 }
 
 fn Recorder.find_only_missing(self) -> Set<Text> {

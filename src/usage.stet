@@ -115,5 +115,6 @@ pub fn is_private_temporary(uses: Uses, is_in_temp_folder: Bool) -> Bool {
 
 // Whether this step makes the file from nothing, and no other step writes it.
 pub fn is_sole_maker(uses: Uses, maker: StepId) -> Bool {
-  not uses[maker].keeps_old_file() and uses.all((step, use) => use.has_written() == (step == maker))
+  uses.get(maker)?.keeps_old_file() == false
+    and uses.all((step, use) => use.has_written() == (step == maker))
 }

@@ -1,0 +1,61 @@
+// A path can hold one file after another. If a step finds a removed file again, once a folder or a
+// link has been put in place above it, that's another file, which came with the folder or link.
+// This keeps the uses of each apart, as one life of the path.
+import ./declarations { StepId }
+import ./paths
+import ./removals { Removal, Removals }
+import ./usage { Use, Uses }
+
+// A line that renames something to a path, or writes it, as making a link does.
+pub data Arrival { step: StepId, line: Int }
+
+// `arrival` brought the file, and `next_arrival` brought the one after it.
+pub data Life { uses: Uses, arrival: Arrival? = none, next_arrival: Arrival? = none }
+
+// Whether the removal of a folder above the file could take this one, and not just an earlier or a
+// later one.
+pub fn Life.can_meet(self, removal: Removal, runs_before: fn(StepId, StepId) -> Bool) -> Bool {
+  if @arrival is some(start) and removal.line < start.line {
+    runs_before(start.step, removal.step)
+  } else if @next_arrival is some(end) and end.line < removal.line {
+    runs_before(removal.step, end.step)
+  } else {
+    true
+  }
+}
+
+// `by_file` only has the paths that a file has come to in that way.
+pub type Lives { by_file: Map<Text, List<Life>> = Map(), last_arrivals: Map<Text, Arrival> = Map() }
+
+pub fn Lives.new() -> Lives { Lives {} }
+
+pub fn Lives.of(self, file: Str) -> [Life] { @by_file.get(file) else [] }
+
+pub fn Lives.forget(edit self, path: Str) { _ = @by_file.swap_remove(path) }
+
+pub fn Lives.note_arrival(edit self, path: Str, arrival: Arrival) { @last_arrivals[path] = arrival }
+
+// Call this when a step finds a file that wasn't known to be there. `files` has the uses so far.
+pub fn Lives.discover(edit self, file: Str, files: Map<Text, Uses>, removals: Removals) {
+  above = paths.with_folders_above(paths.parent(file))
+  arrival =
+    above.filter_map(folder => @last_arrivals.get(folder)).max_by(one => one.line) else return
+  removed_at = removals.last_line(file) else return
+  if arrival.line <= removed_at { return }
+
+  edit lives = @by_file.get_or_insert_by(file, () => [Life { uses: files.get(file) else Map() }])
+  edit last = lives[lives.size - 1]
+
+  // If the trace never showed an old file, its failed lookups are of this one.
+  if last.uses.all((_, use) => use.change is none) {
+    last.arrival = arrival
+  } else {
+    last.next_arrival = arrival
+    lives.push(Life { uses: Map(), arrival })
+  }
+}
+
+pub fn Lives.update(edit self, step: StepId, file: Str, change: fn(edit Use)) {
+  edit lives = @by_file.get(file) else return
+  change(edit lives[lives.size - 1].uses.get_or_insert(step, Use.new()))
+}
