@@ -1454,3 +1454,18 @@ test "a reader that follows a replaced folder or link passes" with scenarios {
     }
   })
 }
+
+test "400 steps that update one file pass with the proposed additions" with scenarios {
+  with_tool(() => {
+    var declarations = "root /w\n", trace = ""
+    for i in 0..400 {
+      declarations.add("step s{i}\n  in db\n")
+      if i > 0 { declarations.add("  after s{i - 1}\n") }
+      trace.add("s{i} read db\ns{i} write db\n")
+    }
+
+    expect run_audit(declarations, trace, "--problems-only") == CommandResult {
+      stdout: "0 problems in 400 traced steps. Discounted 0 private temporary files.\n",
+    }
+  })
+}
