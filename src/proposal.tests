@@ -131,3 +131,41 @@ test "a path that ends up with a source doesn't become an output" {
   expect not additions_for("a delete l/x; a write l; a read l/x; a write l/x; b read l/x")
     .has("a out l/x")
 }
+
+table Deed | text: Str {
+  read     | "read d/db"
+  find     | "found d/db"
+  write    | "write d/db"
+  replace  | "rename d/new d/db"
+  delete   | "delete d/db"
+}
+
+table Coverage | text: Str {
+  nothing      | ""
+  single       | "in d/db"
+  tree         | "in-tree d"
+}
+
+data Habit { deeds: [Deed?; 3], coverage: Coverage }
+
+// Granting wishes costs more than their number, so one for each pair of steps is a stall. A step
+// can need an order with a file's writer, its next changer and its last, and one more to take an
+// `out`.
+test "steps that share a file call for a few wishes each, whatever they do and declare" (
+  habits: [Habit; 2],
+  is_chained: Bool,
+) {
+  step_count = 30
+  var declarations = "root /w; ignore d/new", events = "0 cd ."
+  for step in 0..step_count {
+    habit = habits[step % 2]
+    declarations.add("; step {step}; {habit.coverage.text}")
+    if is_chained and step > 0 { declarations.add("; after {step - 1}") }
+    for deed in habit.deeds { events.add("; {step} {(deed else continue).text}") }
+  }
+
+  parsed = build.parse(lines_of(declarations))
+  traced = trace.parse(parsed, lines_of(events))
+  declared = Guarantees.new(step_count, parsed.declarations)
+  expect wishes_of(declared.find_needs(traced), [], declared).size <= 4 * step_count
+}
