@@ -34,7 +34,7 @@ pub fn propose(trace: Trace, needed: Needs, races: [Ordering], declared: Guarant
   claim identical(result.original, declared.declarations)
 
   step_count = trace.spans.size
-  granted = wishes.grant(declared.order.edges, wishes_of(needed, races, declared))
+  granted = wishes.grant(declared.order.edges, wishes_of(trace, needed, races, declared))
   empty = Draft.new(step_count, declared.declarations, granted) catch _ {
     panic("granted wishes make no cycle")
   }
@@ -57,18 +57,21 @@ pub fn propose(trace: Trace, needed: Needs, races: [Ordering], declared: Guarant
 }
 
 // The edges that we'd like the serial run to respect, with the most important first.
-fn wishes_of(needed: Needs, races: [Ordering], declared: Guarantees) -> List<Edge> {
+fn wishes_of(trace: Trace, needed: Needs, races: [Ordering], declared: Guarantees) -> List<Edge> {
   var unmet = needed.orderings.filter(ordering => declared.judge(ordering) is :unordered)
   unmet.extend(races)
   unmet.sort_by(ordering => Int(ordering.reason))
   var edges = Set.of(unmet.map(ordering => ordering.edge()))
 
   // A file can only be declared as an output if every step that lists it as an input comes later.
+  // One that can't be an output anyway needs no such wishes, which would pair each of its writers
+  // with each of those steps.
   var seen = Set<(StepId, Text)>(), undeclared = List<(StepId, Str)>()
   for input in needed.inputs {
     first = input.writer?.step else continue
     if not seen.add((first, input.file)) { continue }
     if declared.declarations.producer(input.file) is not none { continue }
+    if not trace.is_sole_maker(input.file, first) { continue }
     undeclared.push((first, input.file))
     consumers = declared.declarations.consumers.get(input.file) else continue
     for then in consumers { edges.add(Edge { first, then }) }

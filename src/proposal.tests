@@ -167,5 +167,5 @@ test "steps that share a file call for a few wishes each, whatever they do and d
   parsed = build.parse(lines_of(declarations))
   traced = trace.parse(parsed, lines_of(events))
   declared = Guarantees.new(step_count, parsed.declarations)
-  expect wishes_of(declared.find_needs(traced), [], declared).size <= 4 * step_count
+  expect wishes_of(traced, declared.find_needs(traced), [], declared).size <= 4 * step_count
 }
