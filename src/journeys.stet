@@ -50,11 +50,11 @@ pub fn Journeys.note_rename(edit self, step: StepId, from: Str, to: Str, line: I
   }
 
   // Renaming onto a file that the step has read is an update too, as by `sed -i`.
-  if @by_path.get(to) is some(replaced) and replaced.readers.has(step) {
-    for path, departure in replaced.departures { journey.departures[path] = departure }
-    journey.readers.add(step)
+  if edit @by_path.get(to) is some(updated) and updated.readers.has(step) {
+    for path, departure in journey.departures { updated.departures[path] = departure }
+  } else {
+    @by_path[to] = journey
   }
 
-  @by_path[to] = journey
   undone
 }
