@@ -1,9 +1,12 @@
 # Notes
 
 ## Open questions about the spec
-- Should `--fold` propose an `except` where a tree would make a cycle? For now it doesn't. The ticket
-  folds every folder with N lines, but rules 2, 6 and 13 come first, so such a folder keeps its `in`
-  lines. The lines on `--fold` below have the other two cases in which those rules win.
+- May the name that a file has while it's away be an output? For now it may, so `hide rename cfg cfg.bak;
+  restore rename cfg.bak cfg` gets `out cfg.bak`, and rule 16 is about `cfg`. But if a build stops between
+  those steps, cleaning it would delete the only copy.
+- Should it be a `lost-read` if the declarations, against the trace, put an old file's removal between
+  its folder's replacement and a reader? For now it isn't, since the trace says that the file came with
+  the new folder. The removal and the reader only have to be ordered.
 
 ## Rules that must always hold
 1. I'm told of a missing ordering only when no chain of declarations already puts the writer before
@@ -39,8 +42,9 @@
   would do, it's the first in the trace.
 - Two steps that each list a folder and change it get one finding. The one that made a name first
   goes first. If neither makes one, it's the one that removed one first.
-- A step's reads of a file that it has already changed aren't inputs. Nor is checking whether a file
-  is there just before replacing it, or reading its own declared output from an earlier build.
+- A step's reads of a file that it has already changed aren't inputs, unless a new folder or link has
+  brought another since. Nor is checking whether a file is there just before replacing it, or reading
+  its own declared output from an earlier build.
 - A file that a step finds or deletes before writing it, and removes in the end, isn't private. One
   that it writes afresh and leaves in a `temp` folder still is, even if an earlier build left it too.
 - Where the trace's order goes against the declared order, the declared order decides whose contents
@@ -59,6 +63,8 @@
   and steps, unless that one is already marked to be fixed by hand.
 - `out` is proposed only for a file that one step makes from nothing, so a source that's updated in
   place never becomes an output. Such a file gets `in` and `after`.
+- A file that's away stays the same file if a step reads it and then writes it, or renames another onto
+  it. If it's deleted there, what's later renamed to its old name is a new file.
 - An `in` or `out` names one path, and a folder's name there doesn't cover the files in it. Listing a
   folder (`read`) is an input, unless the build removes that folder. Looking one up isn't.
 - A path isn't "only ever `missing`" if the trace shows it to be there in any way that README.md
@@ -104,8 +110,9 @@
 - A tree doesn't reach through a declared link that leads out of it. With `link src/inc ../vendor` and
   `in-tree src`, a read of `src/inc/a.h` is one of `vendor/a.h`, and is reported.
 - `--fold` leaves a folder alone if its tree would make a cycle, with the declarations or with the other
-  additions. A folder inside it may still be folded. If several trees only make a cycle together, the
-  steps take turns in the order declared, except that those which a step has to follow go right after it.
+  additions, and never proposes an `except`. A folder inside it may still be folded. If several trees only
+  make a cycle together, the steps take turns in the order declared, except that those which a step has
+  to follow go right after it.
 - An `in` line that the step's own `except` would cut out of the tree stays, and doesn't count towards
   that folder's N. Such lines can get a tree of their own, at or below the `except`.
 - If the orderings that the folded trees add would bring back a problem that's called fixed, only the
