@@ -100,7 +100,8 @@
 - A step's `dir` is opened by name at its first line in the trace. From then on, the step goes along
   with its folder, whichever step renames that.
 - Removing a folder above the root races with what's in the root, even if that folder is ignored. It's
-  never a scratch folder.
+  never a scratch folder. An ignored file gets no findings or additions, so one that would have covered
+  a problem in the root no longer does.
 - Paths are case-sensitive, and hard links count as different files.
 - An `after` is never reported as unused, since it may be there for a reason that no file shows.
 - Without `--all-steps`, a step with no line in the trace is listed as not checked, and its
