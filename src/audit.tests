@@ -685,3 +685,10 @@ test "a lookup that has to wait for the replacement races with the new file's re
   expect found(:ordering, events, "extend b; after a; extend c; after a")
     == ["clobbered-read c d/x [2, 5]"]
 }
+
+test "renaming a folder uses a tree in it, if a file there is shown while it's away and comes back" {
+  tree = "extend a; in-tree d/s"
+  expect found(:unused, "a rename d e; b read e/s/x; c rename e/s d/s", tree).is_empty()
+  expect found(:unused, "a rename d e; {each("b read e/s/x", "c rename e d")}", tree)
+    == ["unused-input a d/s [1]"]
+}

@@ -167,11 +167,12 @@ fn World.declared_singly(self) -> World {
   touches = @touches()
   var said = @said.filter(one => one.keyword is "in" | "out" | "after")
   for path in all_paths {
-    is_there = touches.any(touch => touch.is_there and is_within(touch.path, path))
+    is_only_missing = touches.any(touch => touch.path == path)
+      and not touches.any(touch => touch.is_there and is_within(touch.path, path))
     for keyword in ["in", "out"] {
       for step in @steps_with(keyword, path) {
         said.push(Said { step, keyword, value: "/twin{path}" })
-        if keyword == "in" or is_there { said.push(Said { step, keyword, value: path }) }
+        if keyword == "in" or not is_only_missing { said.push(Said { step, keyword, value: path }) }
       }
     }
   }
@@ -267,12 +268,33 @@ test "the additions are accepted, repeat no tree, and fix all that they say they
   check_fixes(audited, amended.run_audit())
 }
 
-fn World.unused_message(self, tree: Said) -> Text? {
+// What the renames would touch of each path that they take away and bring back. That only counts if
+// the trace shows a file there meanwhile, which is left to the model of round trips.
+fn World.round_trip_touches(self) -> List<Touch> {
+  renames = @events.filter(event => event.verb == "rename")
+  var touches = List<Touch>()
+  for position, first in renames {
+    for home in all_paths.filter(path => is_below(path, first.path)) {
+      var at = copy home, trip = List<Touch>()
+      for Event { step, path, to, .. } in renames[position..] {
+        if not is_within(at, path) { continue }
+        trip.push(Touch { step, path: at })
+        at = to + at[path.size..]
+        trip.push(Touch { step, path: at, is_write: true })
+        if at == home { touches.extend(trip) }
+      }
+    }
+  }
+
+  touches
+}
+
+fn World.unused_message(self, tree: Said, touches: [Touch]) -> Text? {
   if is_within(tree.value, ignored) or not @events.any(event => event.step == tree.step) {
     return none
   }
 
-  uses = @touches().filter(touch => {
+  uses = touches.filter(touch => {
     touch.step == tree.step and @covers(tree, touch.path) and not is_within(touch.path, ignored)
   })
 
@@ -295,8 +317,15 @@ test "each unused tree gets one finding, and nothing else does" (seed: u64) {
   world = World { ..drawn, said: drawn.said.filter(said => said.keyword is not "in" | "out") }
   trees = Set.of(world.said.filter(said => said.keyword.ends_with("-tree"))).keys()
   unused = world.run_audit().findings.filter(finding => finding.kind.group is :unused)
-  expect unused.map(finding => finding.message).sorted()
-    == trees.filter_map(tree => world.unused_message(tree)).sorted()
+  messages = unused.map(finding => finding.message)
+  (certain, possible) = (world.touches(), world.touches() + world.round_trip_touches())
+  expected = trees.filter_map(tree => {
+    message = try world.unused_message(tree, certain)
+    is_in_doubt = world.unused_message(tree, possible) is none
+    if is_in_doubt and not messages.has(message) { none } else { message }
+  })
+
+  expect messages.sorted() == expected.sorted()
 }
 
 // Without this, the tests above could pass by having nothing to check.
