@@ -692,3 +692,13 @@ test "renaming a folder uses a tree in it, if a file there is shown while it's a
   expect found(:unused, "a rename d e; {each("b read e/s/x", "c rename e d")}", tree)
     == ["unused-input a d/s [1]"]
 }
+
+test "an empty folder that's been renamed uses a tree when it goes on with the folder above it" {
+  emptied = "a write t/x; a delete t/x; a rename t d/s"
+  expect found(:unused, "{emptied}; b {each("delete d", "rename d e")}", "extend b; in-tree d/s")
+    .is_empty()
+  expect found(:unused, "{emptied}; b rename d e; c rename e f", "extend c; out-tree f/s")
+    .is_empty()
+  expect found(:unused, "{emptied}; b delete d; c delete d", "extend c; in-tree d/s")
+    == ["unused-input c d/s [5]"]
+}
