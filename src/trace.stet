@@ -8,7 +8,7 @@ import ./naming { Action, Event, NameChange }
 import ./paths
 import ./placements { PlacedFolder, Placement }
 import ./removals { Removal, Removals }
-import ./unused_trees { UnusedTrees }
+import ./unused_trees { EmptyFolders, UnusedTrees }
 import ./usage { LookKind, Span, Use, Uses }
 import ./words { BadLine, quote }
 import ./working_folders { WorkingFolders }
@@ -59,6 +59,7 @@ type Recorder {
   working_folders: WorkingFolders = WorkingFolders.new(),
   files: Map<Text, Uses> = Map(),
   tree: FileTree = FileTree.new(),
+  empty_folders: EmptyFolders = EmptyFolders.new(),
   name_events: List<Event> = [],
   removals: Removals = Removals.new(),
   folder_renames: Map<Text, List<Placement>> = Map(),  // by the folder's new path
@@ -205,6 +206,7 @@ fn Recorder.remove(edit self, step: StepId, path: Str, line: Int) -> List<Text> 
 }
 
 fn Recorder.delete(edit self, step: StepId, path: Str, line: Int) {
+  @empty_folders.carry(step, path, none)
   for entry in @remove(step, path, line) {
     @journeys.note_deletion(entry)
     @update(step, entry, use => use.record_change(leaves_file: false, line: line))
@@ -217,6 +219,7 @@ fn Recorder.rename(edit self, step: StepId, from: Str, to: Str, line: Int) {
 
   for file in @known_stowaways.swap_remove(line) else [] { @show(step, file, line) }
   @working_folders.follow_rename(from, to)
+  @empty_folders.carry(step, from, to)
   @discover_life(from)
   moved = @remove(step, from, line)
   @lives.note_arrival(to, Arrival { step, line })
@@ -237,6 +240,7 @@ fn Recorder.rename(edit self, step: StepId, from: Str, to: Str, line: Int) {
       @write(step, target, line)
     } else if not holders.has(entry) {
       @note(step, :writes, target, line)  // An empty folder has no file to carry its name along.
+      @empty_folders.add(target)
     }
   }
 
@@ -281,7 +285,7 @@ fn Recorder.finish(take self) -> Trace {
   changes.retain(change => not @build.ignores(change.name))
   listed_folders = @group_by_listed_folder(changes)
   only_missing = @find_only_missing()
-  unused = unused_trees.find(@build, @files, @folder_renames)
+  unused = unused_trees.find(@build, @files, @folder_renames, @empty_folders)
   Trace {
     files,
     lives: @lives,

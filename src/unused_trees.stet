@@ -1,17 +1,40 @@
 // Finds the trees that the trace doesn't bear out.
 import ./build { Build }
 import ./declarations { Declarations, StepId }
+import ./file_tree { FileTree }
 import ./placements { Placement }
 import ./trees { Trees }
 import ./usage { Uses }
 
 pub data UnusedTrees { inputs: Trees, outputs: Trees }
 
+data Touch { step: StepId, path: Text, is_write: Bool }
+
+// A renamed folder with no file in it is known to nothing else, but still uses a tree when it goes
+// along with a folder above it.
+pub type EmptyFolders { tree: FileTree = FileTree.new(), touches: List<Touch> = [] }
+
+pub fn EmptyFolders.new() -> EmptyFolders { EmptyFolders {} }
+
+pub fn EmptyFolders.add(edit self, folder: Str) { @tree.add(folder) }
+
+// `to` is none for a deletion.
+pub fn EmptyFolders.carry(edit self, step: StepId, from: Str, to: Str?) {
+  if not @tree.has(from) { return }
+  for folder in @tree.remove(from) {
+    @touches.push(Touch { step, path: folder, is_write: false })
+    target = "{to else continue}{folder[from.size..]}"
+    @touches.push(Touch { step, path: target, is_write: true })
+    @tree.add(target)
+  }
+}
+
 // `files` has every path with an event that isn't ignored, so private files and folders count too.
 pub fn find(
   build: Build,
   files: Map<Text, Uses>,
   folder_renames: Map<Text, List<Placement>>,
+  empty_folders: EmptyFolders,
 ) -> UnusedTrees {
   var unused = UnusedTrees {
     inputs: build.declarations.in_trees.value,
@@ -30,6 +53,10 @@ pub fn find(
         if not build.ignores(path) { unused.note_use(placement.step, path, is_write: true) }
       }
     }
+  }
+
+  for Touch { step, path, is_write } in empty_folders.touches {
+    if not build.ignores(path) { unused.note_use(step, path, is_write) }
   }
 
   unused
