@@ -161,18 +161,47 @@ fn World.touches(self) -> List<Touch> {
   touches
 }
 
+// What the renames would touch of each path that they take away and bring back. That only counts if
+// the trace shows a file there meanwhile, which is left to the model of round trips. These traces
+// can rename a path that's already gone, so a file is followed from every place that it has been.
+fn World.round_trip_touches(self) -> List<Touch> {
+  renames = @events.filter(event => event.verb == "rename")
+  var touches = List<Touch>()
+  for position, first in renames {
+    for home in all_paths.filter(path => is_below(path, first.path)) {
+      var places = Set.of([home]), trip = List<Touch>()
+      for Event { step, path, to, .. } in renames[position..] {
+        for place in places.keys().filter(place => is_within(place, path)) {
+          target = to + place[path.size..]
+          places.add(target)
+          trip.extend([Touch { step, path: place }, Touch { step, path: target, is_write: true }])
+        }
+      }
+
+      if trip.any(touch => touch.is_write and touch.path == home) { touches.append(trip) }
+    }
+  }
+
+  touches
+}
+
+fn is_only_missing(path: Str, touches: [Touch]) -> Bool {
+  touches.any(touch => touch.path == path)
+    and not touches.any(touch => touch.is_there and is_within(touch.path, path))
+}
+
 // No private file is declared here, nor any output that's only ever missing. Such a path still ties
 // its steps together, so each path has a twin that the trace never touches.
 fn World.declared_singly(self) -> World {
   touches = @touches()
   var said = @said.filter(one => one.keyword is "in" | "out" | "after")
   for path in all_paths {
-    is_only_missing = touches.any(touch => touch.path == path)
-      and not touches.any(touch => touch.is_there and is_within(touch.path, path))
     for keyword in ["in", "out"] {
       for step in @steps_with(keyword, path) {
         said.push(Said { step, keyword, value: "/twin{path}" })
-        if keyword == "in" or not is_only_missing { said.push(Said { step, keyword, value: path }) }
+        if keyword == "in" or not is_only_missing(path, touches) {
+          said.push(Said { step, keyword, value: path })
+        }
       }
     }
   }
@@ -228,6 +257,11 @@ fn comparable(audited: Audit) -> List<Finding> {
 
 test "a tree neither hides a problem nor invents one" (seed: u64) {
   world = random_world(seed)
+
+  // The model can't tell whether such a path was ever there.
+  touches = world.touches()
+  if world.round_trip_touches().any(touch => is_only_missing(touch.path, touches)) { return }
+
   (whole, singly) = (world.run_audit(), world.declared_singly().run_audit())
   expect comparable(whole) == comparable(singly)
   expect whole.private_file_count == singly.private_file_count
@@ -266,27 +300,6 @@ test "the additions are accepted, repeat no tree, and fix all that they say they
 
   expect amended.refusal() is none
   check_fixes(audited, amended.run_audit())
-}
-
-// What the renames would touch of each path that they take away and bring back. That only counts if
-// the trace shows a file there meanwhile, which is left to the model of round trips.
-fn World.round_trip_touches(self) -> List<Touch> {
-  renames = @events.filter(event => event.verb == "rename")
-  var touches = List<Touch>()
-  for position, first in renames {
-    for home in all_paths.filter(path => is_below(path, first.path)) {
-      var at = copy home, trip = List<Touch>()
-      for Event { step, path, to, .. } in renames[position..] {
-        if not is_within(at, path) { continue }
-        trip.push(Touch { step, path: at })
-        at = to + at[path.size..]
-        trip.push(Touch { step, path: at, is_write: true })
-        if at == home { touches.extend(trip) }
-      }
-    }
-  }
-
-  touches
 }
 
 fn World.unused_message(self, tree: Said, touches: [Touch]) -> Text? {
