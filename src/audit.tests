@@ -702,3 +702,15 @@ test "an empty folder that's been renamed uses a tree when it goes on with the f
   expect found(:unused, "{emptied}; b delete d; c delete d", "extend c; in-tree d/s")
     == ["unused-input c d/s [5]"]
 }
+
+test "an old removal of the folder that's declared to come late only races with the new file" {
+  events = "a delete l; b write l; c read l/x; c write l/x"
+  expect found(:ordering, events, "extend a; after c; extend c; after b").is_empty()
+  expect found(:ordering, events, "extend a; after b; extend c; after b")
+    == ["missing-order c l [1, 3]"]
+  expect found(
+    :ordering,
+    "a delete l; b write l; b read l/x; c delete l/x",
+    "extend a; after b; extend c; after b",
+  ) == ["shared-write a l/x [1, 4]"]
+}
