@@ -3,7 +3,7 @@
 // This keeps the uses of each apart, as one life of the path.
 import ./declarations { StepId }
 import ./paths
-import ./removals { Removal, Removals }
+import ./removals { Removals }
 import ./usage { Use, Uses }
 
 // A line that renames something to a path, or writes it, as making a link does.
@@ -12,16 +12,9 @@ pub data Arrival { step: StepId, line: Int }
 // `arrival` brought the file, and `next_arrival` brought the one after it.
 pub data Life { uses: Uses, arrival: Arrival? = none, next_arrival: Arrival? = none }
 
-// Whether the removal of a folder above the file could take this one, and not just an earlier or a
-// later one.
-pub fn Life.can_meet(self, removal: Removal, runs_before: fn(StepId, StepId) -> Bool) -> Bool {
-  if @arrival is some(start) and removal.line < start.line {
-    runs_before(start.step, removal.step)
-  } else if @next_arrival is some(end) and end.line < removal.line {
-    runs_before(removal.step, end.step)
-  } else {
-    true
-  }
+pub fn Life.has_line(self, line: Int) -> Bool {
+  not (@arrival is some(start) and line < start.line)
+    and not (@next_arrival is some(end) and end.line < line)
 }
 
 // `by_file` only has the paths that a file has come to in that way.

@@ -110,21 +110,21 @@ pub fn find(
   chains: Order,
   runs_before: fn(StepId, StepId) -> Bool,
 ) -> Needs {
-  removals = trace.removals.ordered_by(chains)
+  ordered = trace.removals.ordered_by(chains)
   var needs = Needs {}, stray_orderings = List<Ordering>()
   for file, traced_uses in trace.files {
     producer = producer_of(file, trace, declarations)
     first_ordering = needs.orderings.size
     lives = trace.lives.of(file)
     if lives.is_empty() {
-      implied = removals.imply_deletions(file, traced_uses, _ => true)
+      implied = removals.imply_deletions(traced_uses, ordered.find_loose(file, traced_uses))
       needs.add_file(file, implied else traced_uses, producer, runs_before)
     } else {
-      needs.add_lives(file, lives, producer, removals, runs_before)
-      stray_orderings.append(strays.find_orderings(file, lives, chains, runs_before))
+      needs.add_lives(file, lives, producer, ordered, runs_before)
+      stray_orderings.append(strays.find_orderings(file, lives, ordered, chains, runs_before))
     }
 
-    racing = removals.racing_lookups(file, traced_uses)
+    racing = ordered.racing_lookups(file, traced_uses)
     if not racing.is_empty() { needs.add_racing_lookups(file, racing, first_ordering) }
   }
 
@@ -172,7 +172,7 @@ fn Needs.add_lives(
   file: Str,
   lives: [Life],
   producer: StepId?,
-  removals: OrderedRemovals,
+  ordered: OrderedRemovals,
   runs_before: fn(StepId, StepId) -> Bool,
 ) {
   is_written =
@@ -188,8 +188,8 @@ fn Needs.add_lives(
       producer
     }
 
-    implied =
-      removals.imply_deletions(file, life.uses, removal => life.can_meet(removal, runs_before))
+    loose = ordered.find_loose(file, life.uses).filter(removal => life.has_line(removal.line))
+    implied = removals.imply_deletions(life.uses, loose)
     found.add_file(file, implied else life.uses, own_producer, runs_before)
   }
 

@@ -44,16 +44,10 @@ pub fn Removals.ordered_by(self, chains: Order) -> OrderedRemovals {
   OrderedRemovals { removals: self, chains, chained }
 }
 
-// The file's uses as if each removal above it had deleted it, apart from those that chains hold in
-// their place. It's none if they all are. Only the removals that `can_meet` the file count.
-pub fn OrderedRemovals.imply_deletions(
-  self,
-  file: Str,
-  uses: Uses,
-  can_meet: fn(Removal) -> Bool,
-) -> Uses? {
+// The removals above a file that chains don't hold in their place among its changes.
+pub fn OrderedRemovals.find_loose(self, file: Str, uses: Uses) -> List<Removal> {
   var changes = uses.filter_map((step, use) => (step, try use.change?.span))
-  if changes.is_empty() { return none }
+  if changes.is_empty() { return [] }
 
   // If chains reorder the changes themselves, the trace doesn't show what a removal would find.
   changes.sort_by(((_, span)) => span.last_line)
@@ -71,7 +65,11 @@ pub fn OrderedRemovals.imply_deletions(
     }
   }
 
-  loose.retain(can_meet)
+  loose
+}
+
+// A file's uses as if each of these removals had deleted it. It's none if there are none.
+pub fn imply_deletions(uses: Uses, loose: [Removal]) -> Uses? {
   if loose.is_empty() { return none }
 
   var implied = copy uses
