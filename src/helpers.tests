@@ -29,9 +29,13 @@ pub fn check_fixes(first: Audit, second: Audit) {
     // What was called fixed is gone. It can't come back as another kind either, such as a missing
     // ordering that's now reversed, unless that's a second problem which was left for the user.
     is_known = manual.any(finding => finding.file == left.file and has_same_steps(finding, left))
+
+    // A path that holds one file after another can have the same problem with each.
+    is_left_as_it_was =
+      manual.any(finding => finding.message == left.message and finding.lines == left.lines)
     for finding in fixed {
       if finding.file == left.file and has_same_steps(finding, left) {
-        expect is_known and finding.kind != left.kind
+        expect is_known and (finding.kind != left.kind or is_left_as_it_was)
       }
     }
 
