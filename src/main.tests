@@ -1469,3 +1469,143 @@ test "400 steps that update one file pass with the proposed additions" with scen
     }
   })
 }
+
+test "a step that lists an old folder and removes it goes before its replacement" with scenarios {
+  with_tool(() => {
+    declarations = """
+      root /w
+      step clean
+      step restore
+      step cc
+      """
+    trace = """
+      clean read vendor
+      clean delete vendor/lib.h
+      clean delete vendor
+      restore rename cache vendor
+      cc read vendor/lib.h
+      """
+    expect run_audit(declarations, trace, "--format additions") == CommandResult {
+      exit_code: 1,
+      stdout: """
+
+        extend restore
+          in cache  # trace line 4
+          after clean  # trace lines 3, 4
+        extend cc
+          in vendor/lib.h  # trace line 5
+          after restore  # trace lines 4, 5
+
+        """,
+    }
+  })
+}
+
+test "a build that's declared to clean a folder and then restore it passes" with scenarios {
+  with_tool(() => {
+    declarations = """
+      root /w
+      step clean
+      step restore
+        after clean
+        in cache
+        out vendor
+      step cc
+        in vendor vendor/lib.h
+      """
+    trace = """
+      clean found vendor
+      clean read vendor
+      clean delete vendor/lib.h
+      clean delete vendor
+      restore rename cache vendor
+      cc read vendor/lib.h
+      """
+    expect run_audit(declarations, trace, "--problems-only") == CommandResult {
+      stdout: "0 problems in 3 traced steps. Discounted 0 private temporary files.\n",
+    }
+  })
+}
+
+test "a step that lists an old folder and removes it goes before a link there" with scenarios {
+  with_tool(() => {
+    declarations = """
+      root /w
+      step clean
+      step ln
+      step cc
+        in vendor/lib.h
+      """
+    trace = """
+      clean read vendor
+      clean delete vendor/lib.h
+      clean delete vendor
+      ln write vendor
+      cc read vendor/lib.h
+      """
+    expect run_audit(declarations, trace, "--format additions") == CommandResult {
+      exit_code: 1,
+      stdout: """
+
+        extend ln
+          after clean  # trace lines 3, 4
+        extend cc
+          after ln  # trace lines 4, 5
+
+        """,
+    }
+  })
+}
+
+test "a step that renames an old folder away goes before its replacement" with scenarios {
+  with_tool(() => {
+    declarations = """
+      root /w
+      step backup
+      step restore
+        in cache
+      step cc
+        in vendor/lib.h
+      """
+    trace = """
+      backup rename vendor old
+      restore rename cache vendor
+      cc read vendor/lib.h
+      """
+    expect run_audit(declarations, trace, "--format additions") == CommandResult {
+      exit_code: 1,
+      stdout: """
+
+        extend restore
+          after backup  # trace lines 1, 2
+        extend cc
+          after restore  # trace lines 2, 3
+
+        """,
+    }
+  })
+}
+
+test "a later step may write a file at the name that a folder had while away" with scenarios {
+  with_tool(() => {
+    declarations = """
+      root /w
+      step pack
+        in src/main.c
+        out src.tar
+      step link
+        after pack
+        in src/main.c
+        out app
+      """
+    trace = """
+      pack rename src app
+      pack read app/main.c
+      pack write src.tar
+      pack rename app src
+      link read src/main.c
+      link write app
+      """
+    expect run_audit(declarations, trace, "--format additions") == CommandResult {}
+  })
+}
