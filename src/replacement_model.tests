@@ -1,0 +1,190 @@
+// Audits small random builds that clear away the old folder /w/v, replace it and read what's in it.
+// The answers are checked against a plain model of that path, which shares no code with the
+// program.
+import random
+import ./audit { Audit }
+import ./helpers { check_fixes, serial_runs }
+import ./report
+
+const step_count = 5
+const files: List<Text> = ["v/x", "v/s/y"]
+
+// Only a `staged_folder` has files that the trace has shown before it's in place.
+type Thing = link | old_folder | staged_folder
+
+// `check_and_rename` looks a file up first, so that the rename is known to take it along.
+type Clearing = delete | list_and_delete | rename | check_and_rename | empty
+
+type Job = clear(Clearing) | place(Thing) | away_and_back | read(Text)
+data Turn { step: Int, job: Job }
+
+// Each folder and link comes with all the files.
+type Disk = missing | empty | full
+
+// It's none if the job would fail.
+fn Disk.after(self, job: Job) -> Disk? {
+  match (job, self) {
+    (:clear(:empty), :full) => :empty
+    (:clear(:delete | :rename), :empty) | (:clear(_), :full) => :missing
+    (:place(:link), :missing) | (:place(:old_folder | :staged_folder), :missing | :empty) => :full
+    (:away_and_back, :empty | :full) | (:read(_), :full) => self
+    else => none
+  }
+}
+
+// `own` is a name that no other turn uses.
+fn Job.spell(self, own: Str) -> List<Text> {
+  match self {
+    :clear(:delete) => ["delete v"]
+    :clear(:list_and_delete) => {
+      ["read v", "delete v/x", "read v/s", "delete v/s/y", "delete v/s", "delete v"]
+    }
+    :clear(:rename) => ["rename v {own}"]
+    :clear(:check_and_rename) => ["found v/x", "rename v {own}"]
+    :clear(:empty) => ["delete v/x", "delete v/s"]
+    :place(:link) => ["write v"]
+    :place(:old_folder) => ["rename {own} v"]
+    :place(:staged_folder) => ["write {own}/x", "rename {own} v"]
+    :away_and_back => ["rename v {own}", "rename {own} v"]
+    :read(file) => ["read {file}"]
+  }
+}
+
+// `waits` has each step with one that it's declared to run after.
+data World { turns: List<Turn> = [], waits: List<(Int, Int)> = [] }
+
+fn random_job(edit rng: random.Rng) -> Job {
+  match rng.below(8) {
+    0..=2 => :clear(Clearing.all[rng.below(Clearing.all.size)])
+    3..=5 => :place(Thing.all[rng.below(Thing.all.size)])
+    6 => :away_and_back
+    else => :read(files[rng.below(files.size)])
+  }
+}
+
+// The steps take their turns one by one. The last reads a file, once the folder has been replaced.
+fn random_world(seed: u64) -> World {
+  var rng = random.new(seed), world = World {}, disk = Disk.full
+  for step in 0..step_count - 1 {
+    for _ in 0..=rng.below(4) {
+      job = random_job(edit rng)
+      disk = disk.after(job) else continue
+      world.turns.push(Turn { step, job })
+    }
+  }
+
+  world.turns.push(Turn { step: step_count - 1, job: :read(files[rng.below(files.size)]) })
+  is_replaced = disk is :full and world.turns.any(turn => turn.job is :place(_))
+  if is_replaced { world } else { random_world(seed +% 1) }
+}
+
+// A step that reads an old file, which another goes on to make, is rightly told to wait for that.
+fn World.without_early_reads(self) -> World {
+  last = @turns.find_last_where(turn => turn.job is :place(_)) else panic("v is replaced")
+  turns = @turns[..last].filter(turn => turn.job is not :read(_)) + @turns[last..]
+  World { ..self, turns }
+}
+
+fn World.chained(self) -> World {
+  World { ..self, waits: List.filled_by(step_count - 1, step => (step + 1, step)) }
+}
+
+fn World.trace(self) -> List<Text> {
+  var lines = List<Text>()
+  for index, turn in @turns {
+    lines.append(turn.job.spell("t{index}").map(line => "{turn.step} {line}"))
+  }
+
+  lines
+}
+
+fn World.declarations(self, more: Str = "") -> List<Text> {
+  var lines = ["root /w"] + List.filled_by(step_count, step => "step {step}")
+  for (step, earlier) in @waits { lines.append(["extend {step}", "after {earlier}"]) }
+  lines + more.lines().map(line => "{line}")
+}
+
+fn World.run_audit(self, more: Str = "") -> Audit { audit.run(@declarations(more), @trace()) }
+
+// The additions are read back from the text that a user would append.
+fn World.with_orderings_of(self, additions: Str) -> World {
+  var world = copy self, step = -1, inputs = List<(Int, Str)>(), makers = Map<Text, Int>()
+  for line in additions.lines() {
+    match line.words().list() {
+      ["extend", name] => step = name.to_int() else panic("steps are numbered")
+      ["after", name, ..] => world.waits.push((step, name.to_int() else panic("it's a step")))
+      ["in", file, ..] => inputs.push((step, file))
+      ["out", file, ..] => makers[file] = step
+      else => {}
+    }
+  }
+
+  for (reader, file) in inputs {
+    if makers.get(file) is some(maker) and maker != reader { world.waits.push((reader, maker)) }
+  }
+
+  world
+}
+
+fn World.allowed_runs(self) -> List<List<Int>> {
+  serial_runs(step_count, (step, earlier) => @waits.has((step, earlier)))
+}
+
+fn World.works_in(self, run: [Int]) -> Bool {
+  var disk = Disk.full
+  for step in run {
+    for turn in @turns.filter(turn => turn.step == step) {
+      disk = disk.after(turn.job) else return false
+    }
+  }
+
+  true
+}
+
+test "a build that's declared to run as it did only lacks some inputs" (seed: u64) {
+  world = random_world(seed).without_early_reads().chained()
+  audited = world.run_audit()
+  for finding in audited.findings.filter(finding => finding.is_problem()) {
+    expect finding.kind is :missed_rebuild and not finding.needs_manual_fix()
+
+    // A folder is only an input if another step has put it there.
+    if finding.file is "/w/v" | "/w/v/s" { expect finding.other_step is not none }
+  }
+
+  expect not world.run_audit(report.as_additions(audited)).has_problems()
+}
+
+test "the additions make a build work in every run, if it had no order declared" (seed: u64) {
+  drawn = random_world(seed).without_early_reads()
+  audited = drawn.run_audit()
+  additions = report.as_additions(audited)
+  world = drawn.with_orderings_of(additions)
+  for run in world.allowed_runs() { expect world.works_in(run) }
+  expect not audited.findings.any(finding => finding.needs_manual_fix())
+  expect not drawn.run_audit(additions).has_problems()
+}
+
+fn World.with_random_waits(self, seed: u64) -> World {
+  var rng = random.new(~seed), world = copy self
+  for _ in 0..rng.below(10) {
+    world.waits.push((rng.below(step_count), rng.below(step_count)))
+    if world.allowed_runs().is_empty() { _ = world.waits.pop() }
+  }
+
+  world
+}
+
+test "listing the old folder to remove it changes no finding, whatever is declared" (seed: u64) {
+  world = random_world(seed).with_random_waits(seed)
+  first = world.turns.first_where(turn => turn.job is not :read(_)) else panic("v is replaced")
+  if first.job != :clear(:list_and_delete) { return }
+
+  var unlisted = world.trace()
+  for folder in ["v", "v/s"] {
+    at = unlisted.find("{first.step} read {folder}") else panic("the job lists it")
+    unlisted[at] = "{first.step} cd ."
+  }
+
+  (listed, plain) = (world.run_audit(), audit.run(world.declarations(), unlisted))
+  expect Set.of(listed.findings) == Set.of(plain.findings)
+}
