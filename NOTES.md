@@ -33,6 +33,8 @@
     without it, and the rules above hold for the folded additions too.
 15. An `ignore` or `temp` above the root never changes what I'm told about a file in the root.
 16. No `out` is proposed for a file that was only moved away and put back.
+17. A build that's declared to run as it did isn't failed because a step empties and removes, or renames
+    away, an old folder that a later step replaces.
 
 ## Other rules that a user would notice
 - The build tool works like make: a step reruns if one of its declared inputs has changed by its
@@ -89,6 +91,8 @@
   as for any file.
 - A step that reads or looks for a file below a renamed folder or a new link also needs an order with
   each removal of that folder or link, unless the trace shows the rename bringing that file.
+- Writing a file in a folder doesn't count as putting the folder there. Nor does renaming a folder above
+  it, or one whose files the trace has shown, though those files are then audited as that step's writes.
 - A file that came with a replaced folder or link isn't private just because the old one was. Its path
   gets no `out` for the old one, and a step that reads several sources there gets one finding. An `out`
   of it counts as for any unwritten output, unless that step wrote another file at the path.

@@ -7,7 +7,8 @@ import ./removals { Removals }
 import ./usage { Use, Uses }
 
 // A line that renames something to a path, or writes it, as making a link does.
-pub data Arrival { step: StepId, line: Int }
+// `is_return` is true if it only puts back what was renamed away.
+pub data Arrival { step: StepId, line: Int, is_return: Bool = false }
 
 // `arrival` brought the file, and `next_arrival` brought the one after it.
 pub data Life { uses: Uses, arrival: Arrival? = none, next_arrival: Arrival? = none }
@@ -18,7 +19,10 @@ pub fn Life.has_line(self, line: Int) -> Bool {
 }
 
 // `by_file` only has the paths that a file has come to in that way.
-pub type Lives { by_file: Map<Text, List<Life>> = Map(), last_arrivals: Map<Text, Arrival> = Map() }
+pub type Lives {
+  by_file: Map<Text, List<Life>> = Map(),
+  arrivals: Map<Text, List<Arrival>> = Map(),
+}
 
 pub fn Lives.new() -> Lives { Lives {} }
 
@@ -26,13 +30,29 @@ pub fn Lives.of(self, file: Str) -> [Life] { @by_file.get(file) else [] }
 
 pub fn Lives.forget(edit self, path: Str) { _ = @by_file.swap_remove(path) }
 
-pub fn Lives.note_arrival(edit self, path: Str, arrival: Arrival) { @last_arrivals[path] = arrival }
+pub fn Lives.note_arrival(edit self, path: Str, arrival: Arrival) {
+  edit arrivals = @arrivals.get_or_insert(path, [])
+  if arrivals.last() != arrival { arrivals.push(arrival) }
+}
+
+pub fn Lives.note_return(edit self, path: Str, line: Int) {
+  edit arrivals = @arrivals.get(path) else return
+  edit last = arrivals[arrivals.size - 1]
+  if last.line == line { last.is_return = true }
+}
+
+// For each path, the last line that puts something new there.
+pub fn Lives.last_replacements(self) -> Map<Text, Int> {
+  Map.of_pairs(@arrivals.filter_map((path, arrivals) => {
+    (path, (try arrivals.last_where(arrival => not arrival.is_return)).line)
+  }))
+}
 
 // Call this when a step finds a file that wasn't known to be there. `files` has the uses so far.
 pub fn Lives.discover(edit self, file: Str, files: Map<Text, Uses>, removals: Removals) {
   above = paths.with_folders_above(paths.parent(file))
   arrival =
-    above.filter_map(folder => @last_arrivals.get(folder)).max_by(one => one.line) else return
+    above.filter_map(folder => @arrivals.get(folder)?.last()).max_by(one => one.line) else return
   removed_at = removals.last_line(file) else return
   if arrival.line <= removed_at { return }
 
@@ -51,4 +71,11 @@ pub fn Lives.discover(edit self, file: Str, files: Map<Text, Uses>, removals: Re
 pub fn Lives.update(edit self, step: StepId, file: Str, change: fn(edit Use)) {
   edit lives = @by_file.get(file) else return
   change(edit lives[lives.size - 1].uses.get_or_insert(step, Use.new()))
+}
+
+// Like `update`, for a use that was recorded on an earlier line.
+pub fn Lives.update_on(edit self, line: Int, step: StepId, file: Str, change: fn(edit Use)) {
+  edit lives = @by_file.get(file) else return
+  position = lives.partition_point(life => life.next_arrival is some(end) and end.line < line)
+  if edit lives[position].uses.get(step) is some(use) { change(edit use) }
 }

@@ -75,6 +75,19 @@ pub fn Input.find_trigger(
 // A lookup for a file that isn't there, and that no step makes.
 pub fn Input.is_failed_lookup(self) -> Bool { @look.kind is :missing and @writer is none }
 
+// A file that's moved aside to make way for its producer is left from an earlier build. An `in` of
+// it would put the producer first.
+fn Input.is_old_output(
+  self,
+  declarations: Declarations,
+  runs_before: fn(StepId, StepId) -> Bool,
+) -> Bool {
+  @look.is_moved_aside
+    and @writer is none
+    and declarations.producer(@file) is some(producer)
+    and not runs_before(producer, @reader)
+}
+
 pub fn Input.lines(self) -> List<Int> {
   writer = @writer else return [@look.line]
   (writer.lines + [@look.line]).sorted()
@@ -128,6 +141,7 @@ pub fn find(
     if not racing.is_empty() { needs.add_racing_lookups(file, racing, first_ordering) }
   }
 
+  needs.inputs.retain(input => not input.is_old_output(declarations, runs_before))
   needs.add_unless_covered(visits.find_orderings(trace, chains))
   needs.add_unless_paired(stray_orderings)
   needs
@@ -296,10 +310,13 @@ fn count_before(
 }
 
 // The position of the changer whose contents the reader relies on. If the file isn't in place by
-// the reader's turn, that's whoever makes it next: the reader just ran too soon.
-fn find_writer(changers: [Changer], count_before: Size) -> Size? {
+// the reader's turn, that's whoever makes it next: the reader just ran too soon. But a step that
+// moves an old folder aside isn't waiting for the new one.
+fn find_writer(look: Look, changers: [Changer], count_before: Size) -> Size? {
   if count_before > 0 and changers[count_before - 1].leaves_file { return count_before - 1 }
-  count_before + (try changers[count_before..].find_where(changer => changer.makes_file))
+  count_before + (try changers[count_before..].find_where(changer => {
+    changer.makes_file and not (look.is_moved_aside and look.line < changer.span.first_line)
+  }))
 }
 
 fn Needs.add_reader(
@@ -312,7 +329,7 @@ fn Needs.add_reader(
 ) {
   party = Party { step: reader, lines: [look.line] }
   var next = count_before
-  if find_writer(changers, count_before) is some(position) {
+  if find_writer(look, changers, count_before) is some(position) {
     writer = changers[position]
     if writer.party.step == reader {
       // It read its own output from an earlier build, which is fine unless that's removed first.

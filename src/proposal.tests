@@ -169,3 +169,8 @@ test "steps that share a file call for a few wishes each, whatever they do and d
   declared = Guarantees.new(step_count, parsed.declarations)
   expect wishes_of(traced, declared.find_needs(traced), [], declared).size <= 4 * step_count
 }
+
+test "an emptied folder that goes away and back twice isn't an output" {
+  trips = "a rename d e; a rename e d; a delete d/x; a rename d e; a rename e f; a rename f d"
+  expect not additions_for("a found d/x; {trips}; b read d").has("a out d")
+}

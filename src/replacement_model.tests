@@ -174,7 +174,8 @@ fn World.with_random_waits(self, seed: u64) -> World {
   world
 }
 
-test "listing the old folder to remove it changes no finding, whatever is declared" (seed: u64) {
+// A lookup stands in for the listing, since ties are settled by which path the trace names first.
+test "listing the old folder to remove it changes nothing, whatever is declared" (seed: u64) {
   world = random_world(seed).with_random_waits(seed)
   first = world.turns.first_where(turn => turn.job is not :read(_)) else panic("v is replaced")
   if first.job != :clear(:list_and_delete) { return }
@@ -182,9 +183,9 @@ test "listing the old folder to remove it changes no finding, whatever is declar
   var unlisted = world.trace()
   for folder in ["v", "v/s"] {
     at = unlisted.find("{first.step} read {folder}") else panic("the job lists it")
-    unlisted[at] = "{first.step} cd ."
+    unlisted[at] = "{first.step} found {folder}"
   }
 
   (listed, plain) = (world.run_audit(), audit.run(world.declarations(), unlisted))
-  expect Set.of(listed.findings) == Set.of(plain.findings)
+  expect listed.findings == plain.findings and listed.additions == plain.additions
 }

@@ -5,6 +5,7 @@ import ./file_tree { FileTree }
 import ./journeys { Journeys }
 import ./lives { Arrival, Lives }
 import ./naming { Action, Event, NameChange }
+import ./old_folders
 import ./paths
 import ./placements { PlacedFolder, Placement }
 import ./removals { Removal, Removals }
@@ -230,11 +231,7 @@ fn Recorder.rename(edit self, step: StepId, from: Str, to: Str, line: Int) {
   }
 
   for entry in moved {
-    @update(step, entry, use => {
-      use.record_look(:read, line)
-      use.record_change(leaves_file: false, line: line)
-    })
-
+    @update(step, entry, use => use.record_departure(line))
     target = "{to}{entry[from.size..]}"
     if not @tree.is_folder(entry) {
       @write(step, target, line)
@@ -247,6 +244,7 @@ fn Recorder.rename(edit self, step: StepId, from: Str, to: Str, line: Int) {
   for entry in reverse moved {
     target = "{to}{entry[from.size..]}"
     departure = @journeys.note_rename(step, entry, target, line) else continue
+    @lives.note_return(target, line)
     if @tree.is_folder(entry) { continue }
     @update(step, target, use => use.record_return(departure.line))
     if not departure.was_shown {
@@ -256,6 +254,11 @@ fn Recorder.rename(edit self, step: StepId, from: Str, to: Str, line: Int) {
 }
 
 fn Recorder.finish(take self) -> Trace {
+  var shown = FileTree.new()
+  for event in @name_events { shown.add(event.path) }
+  old_folders.drop_reads(@name_events, shown, edit @files, edit @lives)
+  old_folders.mark_files_moved_aside(@name_events, edit @files, edit @lives)
+
   var files = Map<Text, Uses>(), private_files = Set<Text>()
   for file, uses in @files {
     if usage.is_plain_folder(uses, @tree.is_folder(file)) {
@@ -284,7 +287,7 @@ fn Recorder.finish(take self) -> Trace {
   removed_names = changes.filter(change => not change.is_made).group_by(change => change.name)
   changes.retain(change => not @build.ignores(change.name))
   listed_folders = @group_by_listed_folder(changes)
-  only_missing = @find_only_missing()
+  only_missing = @find_only_missing(shown)
   unused = unused_trees.find(@build, @files, @folder_renames, @empty_folders)
   Trace {
     files,
@@ -312,10 +315,8 @@ fn Recorder.is_private(self, file: Str, uses: Uses) -> Bool {
     })
 }
 
-fn Recorder.find_only_missing(self) -> Set<Text> {
+fn Recorder.find_only_missing(self, shown: FileTree) -> Set<Text> {
   if @build.declarations.out_trees.folders.is_empty() { return Set() }
-  var shown = FileTree.new()
-  for event in @name_events { shown.add(event.path) }
   Set.of(@files.keys().filter(path => not shown.has(path)))
 }
 

@@ -4,7 +4,8 @@ import ./declarations { StepId }
 // From the weakest evidence that a step depends on a file to the strongest.
 pub type LookKind = missing | found | read
 
-pub data Look { kind: LookKind, line: Int }
+// `is_moved_aside` is true if the file only went along with a folder that's later replaced.
+pub data Look { kind: LookKind, line: Int, is_moved_aside: Bool = false }
 
 // The first and last of some trace lines.
 pub data Span { first_line: Int, last_line: Int }
@@ -33,6 +34,7 @@ pub type Use {
   pub readonly first_read: Int? = none,
   pub readonly was_there: Bool = false,
   has_put_back: Bool = false,
+  began_with_rename: Bool = false,
   last_look_lines: [Int; 3] = [0; 3],  // by LookKind, and 0 if there's none
 }
 
@@ -62,10 +64,29 @@ pub fn Use.record_change(edit self, leaves_file: Bool, line: Int) {
   }
 }
 
+// A rename carries contents along, so it reads and deletes the old name.
+pub fn Use.record_departure(edit self, line: Int) {
+  if @change is none { @began_with_rename = true }
+  @record_look(:read, line)
+  @record_change(leaves_file: false, line: line)
+}
+
 // Notes that the step's last write only brought back the file that had left on this line. If the
-// step had changed the path before that, the file may be its own work.
+// step had written or deleted the path before it moved any, the file may be its own work.
 pub fn Use.record_return(edit self, left_at: Int) {
-  if @change is some(change) and left_at <= change.span.first_line { @has_put_back = true }
+  change = @change else return
+  if @began_with_rename or left_at <= change.span.first_line { @has_put_back = true }
+}
+
+// Drops a read that came after the line `since`, if the step's first change is this removal.
+pub fn Use.drop_read(edit self, since: Int, removed_at: Int) {
+  if @look is some(look) and since < look.line and @change?.span.first_line == removed_at {
+    @look = none
+  }
+}
+
+pub fn Use.mark_moved_aside(edit self, line: Int) {
+  if edit @look is some(look) and look.line == line { look.is_moved_aside = true }
 }
 
 // Has the effect that a deletion on this line would have had, though later lines are already in.
@@ -108,7 +129,7 @@ pub fn is_plain_folder(uses: Uses, has_paths_below: Bool) -> Bool {
 pub fn is_private_temporary(uses: Uses, is_in_temp_folder: Bool) -> Bool {
   uses.size == 1 and uses.all((_, use) => {
     use.has_written()
-      and not use.has_read()
+      and not use.keeps_old_file()
       and (if use.leaves_file() { is_in_temp_folder } else { not use.was_there })
   })
 }

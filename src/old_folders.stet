@@ -1,0 +1,61 @@
+// To clear a folder away, a step lists it or renames it, and both count as reads. But it takes
+// whatever is there, so it isn't waiting for what a later step puts in its place. This finds those
+// reads. That has to wait until the whole trace has been read, since only then is it known which
+// paths are folders.
+import ./declarations { StepId }
+import ./file_tree { FileTree }
+import ./lives { Lives }
+import ./naming { Event }
+import ./paths
+import ./usage { Use, Uses }
+
+// The step that last put something at a path, and the line that removed that, if one has.
+data Placed { step: StepId, removed_at: Int? = none }
+
+// Drops each such read of the folder itself, unless another step had put it there. `shown` has each
+// path that the trace ever shows.
+pub fn drop_reads(
+  events: [Event],
+  shown: FileTree,
+  edit files: Map<Text, Uses>,
+  edit lives: Lives,
+) {
+  var last_placed = Map<Text, Placed>()
+  for event in events {
+    Event { step, line, action, path } = event
+    if not shown.is_folder(path) { continue }
+    if action is :writes { last_placed[path] = Placed { step } }
+    if action is not :removes { continue }
+
+    var since = 0
+    if edit last_placed.get(path) is some(placed) {
+      removed_at = placed.removed_at else line
+      placed.removed_at = removed_at
+      if placed.step != step { since = removed_at }
+    }
+
+    update(event, edit files, edit lives, use => use.drop_read(since, line))
+  }
+}
+
+// Marks the read of each file that a rename takes along, if its folder is replaced later.
+pub fn mark_files_moved_aside(events: [Event], edit files: Map<Text, Uses>, edit lives: Lives) {
+  replaced_at = lives.last_replacements()
+  for of_line in events.chunks_by(event => event.line) {
+    // A line removes the path that it names ahead of those below it.
+    named = of_line.find_where(event => event.action is :removes) else continue
+    for event in of_line[named + 1..] {
+      if event.action is not :removes { continue }
+      above = paths.with_folders_above(paths.parent(event.path))
+      if above.any(folder => replaced_at.get(folder) is some(line) and event.line < line) {
+        update(event, edit files, edit lives, use => use.mark_moved_aside(event.line))
+      }
+    }
+  }
+}
+
+fn update(event: Event, edit files: Map<Text, Uses>, edit lives: Lives, change: fn(edit Use)) {
+  edit uses = files.get(event.path) else return  // It's ignored.
+  change(edit uses[event.step])
+  lives.update_on(event.line, event.step, event.path, change)
+}
