@@ -1609,3 +1609,70 @@ test "a later step may write a file at the name that a folder had while away" wi
     expect run_audit(declarations, trace, "--format additions") == CommandResult {}
   })
 }
+
+test "an old removal that's declared between the replacement and a reader loses the read"
+    with scenarios {
+  with_tool(() => {
+    declarations = """
+      root /w
+      step restore
+        in cache
+      step clean
+        after restore
+      step cc
+        in vendor/lib.h
+        after clean
+      """
+    trace = """
+      clean delete vendor
+      restore rename cache vendor
+      cc read vendor/lib.h
+      """
+    expect run_audit(declarations, trace, "--problems-only") == CommandResult {
+      exit_code: 1,
+      stdout: """
+        Steps that work by luck (1)
+          lost-read: cc uses vendor/lib.h, which is gone once clean has run
+            trace line 1: clean delete vendor
+            trace line 3: cc read vendor/lib.h
+            The additions don't fix this. Fix it by hand.
+
+        1 problem in 3 traced steps, with 1 to fix by hand. Discounted 0 private temporary files.
+
+        """,
+    }
+
+    expect run_audit(declarations, "clean delete vendor/lib.h\n{trace}", "--format additions")
+      == CommandResult { exit_code: 1 }
+  })
+}
+
+test "a reader goes before an old removal that's declared to follow the replacement"
+    with scenarios {
+  with_tool(() => {
+    declarations = """
+      root /w
+      step restore
+        in cache
+      step clean
+        after restore
+      step cc
+        in vendor/lib.h
+        after restore
+      """
+    trace = """
+      clean delete vendor
+      restore rename cache vendor
+      cc read vendor/lib.h
+      """
+    expect run_audit(declarations, trace, "--format additions") == CommandResult {
+      exit_code: 1,
+      stdout: """
+
+        extend clean
+          after cc  # trace lines 1, 3
+
+        """,
+    }
+  })
+}
