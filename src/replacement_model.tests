@@ -3,7 +3,7 @@
 // program.
 import random
 import ./audit { Audit }
-import ./helpers { check_fixes, serial_runs }
+import ./helpers { check_fixes, lines_of, serial_runs }
 import ./report
 
 const step_count = 5
@@ -188,4 +188,110 @@ test "listing the old folder to remove it changes nothing, whatever is declared"
 
   (listed, plain) = (world.run_audit(), audit.run(world.declarations(), unlisted))
   expect listed.findings == plain.findings and listed.additions == plain.additions
+}
+
+// In some of these the steps overlap, and in some a chain runs them all in a drawn order.
+fn contrary_world(seed: u64) -> World {
+  var rng = random.new(seed +% 1), world = random_world(seed)
+  if rng.below(4) == 0 {
+    for edit turn in world.turns { turn.step = rng.below(step_count) }
+  }
+
+  if rng.below(2) == 0 { return world.with_random_waits(seed) }
+  var run = List.filled_by(step_count, step => step)
+  rng.shuffle(edit run)
+  World { ..world, waits: List.filled_by(step_count - 1, i => (run[i + 1], run[i])) }
+}
+
+// The positions of the turns that bring or take files, in the order of a run, up to this turn.
+fn World.changes_before(self, position: Int, run: [Int]) -> List<Int> {
+  positions = List.filled_by(@turns.size, at => at)
+  in_run = run.flat_map(step => positions.filter(at => @turns[at].step == step))
+  end = in_run.find(position) else panic("each turn is in the run")
+  in_run[..end].filter(at => @turns[at].job is :clear(_) | :place(_))
+}
+
+// The position of the turn that brought what this turn read in the trace.
+fn World.replacement_for(self, position: Int) -> Size? {
+  if @turns[position].job is not :read(_) { return none }
+  @turns[..position].find_last_where(turn => turn.job is :place(_))
+}
+
+// Whether an old removal runs between a replacement and its reader, with nothing put there since.
+fn World.loses_read(self, run: [Int]) -> Bool {
+  List.filled_by(@turns.size, at => at).any(read => {
+    placed = @replacement_for(read) else return false
+    changes = @changes_before(read, run)
+    since = changes[changes.find(placed) else return false..]
+    since.any(at => at < placed and @turns[at].job is :clear(_))
+      and @turns[since[since.size - 1]].job is :clear(_)
+  })
+}
+
+test "no build passes with an old removal between a replacement and its reader" (seed: u64) {
+  var world = contrary_world(seed), added = ""
+  for _ in 0..3 {
+    audited = world.run_audit(added)
+    if not audited.has_problems() {
+      for run in world.with_orderings_of(added).allowed_runs() { expect not world.loses_read(run) }
+      return
+    }
+
+    added.add(report.as_additions(audited))
+  }
+}
+
+test "additions for old removals fix all that they say they fix" (seed: u64) {
+  world = contrary_world(seed)
+  audited = world.run_audit()
+  check_fixes(audited, world.run_audit(report.as_additions(audited)))
+}
+
+// Without this, the tests above could pass by having nothing to check.
+test "many of the random builds lose a read, and many pass with their additions" {
+  worlds = List.filled_by(300, seed => contrary_world(u64(seed)))
+  expect worlds.count(world => world.allowed_runs().any(run => world.loses_read(run))) > 50
+  expect worlds.count(world => {
+    not world.run_audit(report.as_additions(world.run_audit())).has_problems()
+  }) > 30
+}
+
+table Removing | text: Str {
+  file         | "1 delete v/s/y"
+  subfolder    | "1 delete v/s"
+  folder       | "1 delete v"
+  tree         | "1 delete v/s/y; 1 delete v/s; 1 delete v"
+}
+
+table Placing   | text: Str {
+  link          | "0 write v"
+  old_folder    | "0 rename t v"
+  staged_folder | "0 write t/s/y; 0 rename t v"
+}
+
+table Reading | text: Str {
+  read        | "read v/s/y"
+  find        | "found v/s/y"
+  update      | "read v/s/y; 2 write v/s/y"
+}
+
+// The findings about the file that name its readers, which are steps 2 and 3.
+fn readers_findings(world: World, trace: Str) -> Set<Text> {
+  found = audit.run(world.declarations(), lines_of(trace)).findings.filter(finding => {
+    finding.file == "/w/v/s/y" and (finding.step >= 2 or (finding.other_step else 0) >= 2)
+  })
+
+  Set.of(found.map(finding => finding.message))
+}
+
+test "an old removal that's declared to follow the replacement is like any later one" {
+  (removing, placing) = (each(Removing.all).text, each(Placing.all).text)
+  reads = "2 {each(Reading.all).text}; 3 read v/s/y"
+  var world = World { waits: [(1, 0), (2, 0), (3, 0)] }
+  for reader in [2, 3] {
+    if each(none, (reader, 1), (1, reader)) is some(wait) { world.waits.push(wait) }
+  }
+
+  expect readers_findings(world, "{removing}; {placing}; {reads}")
+    == readers_findings(world, "{placing}; {reads}; {removing}")
 }
