@@ -4,9 +4,9 @@
 - May the name that a file has while it's away be an output? For now it may, so `hide rename cfg cfg.bak;
   restore rename cfg.bak cfg` gets `out cfg.bak`, and rule 16 is about `cfg`. But if a build stops between
   those steps, cleaning it would delete the only copy.
-- Should it be a `lost-read` if the declarations, against the trace, put an old file's removal between
-  its folder's replacement and a reader? For now it isn't, since the trace says that the file came with
-  the new folder. The removal and the reader only have to be ordered.
+- Is a file "put back" by a folder or link that the trace never shows to hold it? For now it isn't. So
+  in `a delete l; a write l; b delete l; b write l; c read l/x`, declared to run `b`, `a`, `c`, the read
+  is lost, though `a`'s link may well have an `x`.
 
 ## Rules that must always hold
 1. I'm told of a missing ordering only when no chain of declarations already puts the writer before
@@ -35,6 +35,8 @@
 16. No `out` is proposed for a file that was only moved away and put back.
 17. A build that's declared to run as it did isn't failed because a step empties and removes, or renames
     away, an old folder that a later step replaces.
+18. A build doesn't pass if its declarations, or the additions, put an old folder's removal between its
+    replacement and a step that reads a file from the new one.
 
 ## Other rules that a user would notice
 - The build tool works like make: a step reruns if one of its declared inputs has changed by its
@@ -60,7 +62,8 @@
 - If the wanted orderings would make a cycle, a handoff that worked in the trace wins. Next come
   reads that came too soon, then listings, and last come steps that only write over each other's
   file. Among listings, new names come before removed ones, and a name made before the listing wins.
-  A listing that loses is ordered the other way round, which counts as fixed.
+  A listing that loses is ordered the other way round, which counts as fixed. But if the winners would
+  leave an old removal between a replacement and its reader, that removal keeps its place in the trace.
 - A problem isn't called fixed if the additions would leave another in its place, with the same file
   and steps, unless that one is already marked to be fixed by hand.
 - `out` is proposed only for a file that one step makes from nothing, so a source that's updated in

@@ -460,14 +460,14 @@ test "making a link again doesn't hide the files below it from its removal" {
     :ordering,
     "a write l; a write l/x; a write l; c delete l; a write l; b read l/x",
     "extend b; after a; extend c; after a",
-  ) == ["missing-order b l [4, 6]"]
+  ) == ["clobbered-read c l/x [4, 6]"]
 }
 
 // Once b follows a, it could find the file or not, by whether c has run.
 test "a failed lookup that has to wait for a link needs an order with its removal too" {
   events = "b missing l/x; a write l; c delete l; a write l; d read l/x"
   expect found(:ordering, events, "step d; after c; extend c; after a")
-    == ["missing-order b l [1, 2]", "clobbered-read c l [1, 3]"]
+    == ["missing-order b l [1, 2]", "clobbered-read c l [1, 3]", "lost-read d l/x [3, 5]"]
 
   // That holds even if the lookup also follows a deletion of its file.
   deleted = "b missing l/x; a write l; a delete l/x; c delete l; a write l"
@@ -478,7 +478,7 @@ test "a failed lookup that has to wait for a link needs an order with its remova
 test "a read through a link needs an order with its removal, even if the file is deleted later" {
   events = "c delete l; a write l; b read l/x; d delete l/x"
   expect found(:ordering, events, "step d; after b c; extend b; after a; extend c; after a")
-    == ["missing-order b l [1, 3]"]
+    == ["clobbered-read c l/x [1, 3]"]
 }
 
 test "a second look at a path goes through the link that was made since the first" {
@@ -703,11 +703,11 @@ test "an empty folder that's been renamed uses a tree when it goes on with the f
     == ["unused-input c d/s [5]"]
 }
 
-test "an old removal of the folder that's declared to come late only races with the new file" {
+test "an old removal of the folder that's declared to come late races with the new file's changers" {
   events = "a delete l; b write l; c read l/x; c write l/x"
   expect found(:ordering, events, "extend a; after c; extend c; after b").is_empty()
   expect found(:ordering, events, "extend a; after b; extend c; after b")
-    == ["missing-order c l [1, 3]"]
+    == ["shared-write a l/x [1, 4]"]
   expect found(
     :ordering,
     "a delete l; b write l; b read l/x; c delete l/x",
@@ -771,4 +771,50 @@ test "it's still read too soon if the folder isn't replaced, or if the file is m
 
   expect found(:ordering, events, "extend b; after a")
     .any(text => { text.starts_with("reversed-order a d/x ") })
+}
+
+const late = "extend a; after b; extend c; in d d/x; extend b; in t"
+
+test "a late removal takes the folder itself from a step that looks it up" {
+  events = "a delete d; b rename t d; c found d; c read d/x"
+  expect found(:ordering, events, "{late}; extend c; after a")
+    == ["lost-read c d [1, 3]", "lost-read c d/x [1, 4]"]
+  expect found(:ordering, events, "{late}; extend c; after b")
+    == ["clobbered-read a d [1, 3]", "clobbered-read a d/x [1, 4]"]
+}
+
+test "a late removal loses no read if the file is put back in between" {
+  replace = each("b rename t d", "b write t/x; b rename t d")
+  events = each(
+    "a rename d e; a rename e d; z delete d; {replace}; c read d/x",
+    "a rename d e; y rename e d; z delete d; {replace}; c read d/x",
+    "a delete d; y write d/x; z delete d; {replace}; c read d/x",
+    "a delete d; {replace}; c read d/x; y write d/x",
+  )
+
+  between = "step z; step y; after a; extend b; after z; extend c; after y"
+  expect not found(:ordering, events, "{late}; {between}").any(text => text.starts_with("lost"))
+}
+
+test "a folder or link only puts a file back if the trace shows the file in it" {
+  chained = "{late}; extend c; after a; extend a; in d/x"
+  relinked = "b delete d; b write d; c read d/x"
+  expect not found(:ordering, "a delete d; a write d; a read d/x; {relinked}", chained)
+    .any(text => text.starts_with("lost-read c"))
+  expect found(:ordering, "a delete d; a write d; {relinked}", chained)
+    == ["lost-read c d/x [1, 5]"]
+  expect found(:ordering, "a rename d e; a delete e/x; a rename e d; {relinked}", chained)
+    == ["lost-read c d/x [1, 6]"]
+}
+
+test "a reader goes before a late step that would replace the link again" {
+  events = "a delete d; a write d; b delete d; b write d; c read d/x"
+  expect found(:ordering, events, "{late}; extend c; after b") == ["clobbered-read a d/x [1, 5]"]
+  expect not audit_of(events, "{late}; extend c; after b; extend a; after c").has_problems()
+}
+
+test "a late removal loses its own step's read too" {
+  replace = each("write d", "write t/x; b rename t d", "write d; b write d/x")
+  events = "a {each("delete d", "delete d/x")}; b {replace}; a read d/x{each("", "; a write d/x")}"
+  expect found(:ordering, events, late).any(text => text.starts_with("lost-read a d/x [1, "))
 }

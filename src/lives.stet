@@ -7,8 +7,7 @@ import ./removals { Removals }
 import ./usage { Use, Uses }
 
 // A line that renames something to a path, or writes it, as making a link does.
-// `is_return` is true if it only puts back what was renamed away.
-pub data Arrival { step: StepId, line: Int, is_return: Bool = false }
+pub data Arrival { step: StepId, line: Int }
 
 // `arrival` brought the file, and `next_arrival` brought the one after it.
 pub data Life { uses: Uses, arrival: Arrival? = none, next_arrival: Arrival? = none }
@@ -18,10 +17,25 @@ pub fn Life.has_line(self, line: Int) -> Bool {
     and not (@next_arrival is some(end) and end.line < line)
 }
 
-// `by_file` only has the paths that a file has come to in that way.
+// By path, in the order of the trace.
+pub type Arrivals { by_path: Map<Text, List<Arrival>> = Map() }
+
+pub fn Arrivals.has(self, path: Str) -> Bool { @by_path.has(path) }
+
+// The last arrival at any of these paths, before a line.
+pub fn Arrivals.last(self, folders: [Str], before: Int = Int.max_value()) -> Arrival? {
+  folders
+    .filter_map(folder => {
+      arrivals = try @by_path.get(folder)
+      arrivals[..arrivals.partition_point(arrival => arrival.line < before)].last()
+    })
+    .max_by(arrival => arrival.line)
+}
+
 pub type Lives {
-  by_file: Map<Text, List<Life>> = Map(),
-  arrivals: Map<Text, List<Arrival>> = Map(),
+  by_file: Map<Text, List<Life>> = Map(),  // only the paths that a file has come to in that way
+  pub readonly replacements: Arrivals = Arrivals {},
+  pub readonly returns: Arrivals = Arrivals {},  // those that only put back what was renamed away
 }
 
 pub fn Lives.new() -> Lives { Lives {} }
@@ -31,28 +45,23 @@ pub fn Lives.of(self, file: Str) -> [Life] { @by_file.get(file) else [] }
 pub fn Lives.forget(edit self, path: Str) { _ = @by_file.swap_remove(path) }
 
 pub fn Lives.note_arrival(edit self, path: Str, arrival: Arrival) {
-  edit arrivals = @arrivals.get_or_insert(path, [])
+  edit arrivals = @replacements.by_path.get_or_insert(path, [])
   if arrivals.last() != arrival { arrivals.push(arrival) }
 }
 
-pub fn Lives.note_return(edit self, path: Str, line: Int) {
-  edit arrivals = @arrivals.get(path) else return
-  edit last = arrivals[arrivals.size - 1]
-  if last.line == line { last.is_return = true }
-}
-
-// For each path, the last line that puts something new there.
-pub fn Lives.last_replacements(self) -> Map<Text, Int> {
-  Map.of_pairs(@arrivals.filter_map((path, arrivals) => {
-    (path, (try arrivals.last_where(arrival => not arrival.is_return)).line)
-  }))
+// Call this if the arrival turns out to be a return.
+pub fn Lives.note_return(edit self, path: Str, arrival: Arrival) {
+  edit arrivals = @replacements.by_path.get(path) else return
+  if arrivals.last() != arrival { return }
+  _ = arrivals.pop()
+  @returns.by_path.get_or_insert(path, []).push(arrival)
 }
 
 // Call this when a step finds a file that wasn't known to be there. `files` has the uses so far.
 pub fn Lives.discover(edit self, file: Str, files: Map<Text, Uses>, removals: Removals) {
   above = paths.with_folders_above(paths.parent(file))
-  arrival =
-    above.filter_map(folder => @arrivals.get(folder)?.last()).max_by(one => one.line) else return
+  latest = [@replacements.last(above), @returns.last(above)].filter_map(one => one)
+  arrival = latest.max_by(one => one.line) else return
   removed_at = removals.last_line(file) else return
   if arrival.line <= removed_at { return }
 

@@ -3,9 +3,11 @@
 // elsewhere.
 import bitset { BitSet }
 import ./declarations { Declarations, Edge, StepId }
+import ./late_removals { Threat }
 import ./lives { Life }
 import ./order { Order }
 import ./removals { OrderedRemovals, RacingLookup }
+import ./sightings
 import ./strays
 import ./trace { Trace }
 import ./usage { Look, Span, Uses }
@@ -28,6 +30,8 @@ pub type Reason =
   | late_removed_name  // `first` lists the folder, from which `then` removes a name
   | shared_scratch  // both change the file, but nobody depends on which goes first
 
+pub fn Reason.is_handoff(self) -> Bool { self is :handoff | :early_handoff }
+
 pub fn Reason.is_listing(self) -> Bool {
   self is :new_name | :late_new_name | :removed_name | :late_removed_name
 }
@@ -42,10 +46,12 @@ pub data Input { file: Text, reader: StepId, look: Look, writer: Party? }
 // The reader saw a file that the other step doesn't leave in place, so no ordering can help.
 pub data LostRead { file: Text, reader: Party, remover: Party }
 
+// `safeguards` has the orders which, as in the trace, would keep a late removal from losing a read.
 pub data Needs {
   orderings: List<Ordering> = [],
   inputs: List<Input> = [],
   lost: List<LostRead> = [],
+  safeguards: List<Edge> = [],
 }
 
 pub fn Ordering.edge(self) -> Edge { Edge { first: @first.step, then: @then.step } }
@@ -94,7 +100,14 @@ pub fn Input.lines(self) -> List<Int> {
 }
 
 // `makes_file` is false for a step that only updates, or puts back, a file that was already there.
-data Changer { party: Party, span: Span, leaves_file: Bool, makes_file: Bool }
+// `is_late` is true for an old removal that's settled to follow the replacement of its folder.
+data Changer {
+  party: Party,
+  span: Span,
+  leaves_file: Bool,
+  makes_file: Bool,
+  is_late: Bool = false,
+}
 
 // The first and last line of each of a file's changers, in the trace's order, with its position.
 type Timeline { changers: [Changer], changes: List<(Int, Int)> }
@@ -124,27 +137,47 @@ pub fn find(
   runs_before: fn(StepId, StepId) -> Bool,
 ) -> Needs {
   ordered = trace.removals.ordered_by(chains)
-  var needs = Needs {}, stray_orderings = List<Ordering>()
+  var needs = Needs {}, stray_orderings = List<Ordering>(), standing = List<Threat>()
   for file, traced_uses in trace.files {
     producer = producer_of(file, trace, declarations)
-    first_ordering = needs.orderings.size
     lives = trace.lives.of(file)
+    var found = Needs {}, threats = List<Threat>()
     if lives.is_empty() {
-      implied = removals.imply_deletions(traced_uses, ordered.find_loose(file, traced_uses))
-      needs.add_file(file, implied else traced_uses, producer, runs_before)
+      seen = sightings.find(file, traced_uses, has_arrived: false, trace: trace)
+      threats = late_removals.find_threats(file, seen, ordered, runs_before)
+      loose = ordered.find_loose(file, traced_uses)
+      lasting = late_removals.unless_undone(loose, file, traced_uses, threats, ordered)
+      implied = removals.imply_deletions(traced_uses, lasting)
+      found.add_file(file, implied else traced_uses, producer, threats, runs_before)
     } else {
-      needs.add_lives(file, lives, producer, ordered, runs_before)
-      stray_orderings.append(strays.find_orderings(file, lives, ordered, chains, runs_before))
+      threats = found.add_lives(file, lives, producer, trace, ordered, runs_before)
+      threatened = Set.of(threats.map(threat => threat.edge()))
+      for ordering in strays.find_orderings(file, lives, ordered, chains, runs_before) {
+        if not threatened.has(ordering.edge()) { stray_orderings.push(ordering) }
+      }
+    }
+
+    if not threats.is_empty() {
+      standing.append(late_removals.add_needs(edit found, file, threats, trace, runs_before))
     }
 
     racing = ordered.racing_lookups(file, traced_uses)
-    if not racing.is_empty() { needs.add_racing_lookups(file, racing, first_ordering) }
+    if not racing.is_empty() { found.add_racing_lookups(file, racing) }
+    needs.append(found)
   }
 
   needs.inputs.retain(input => not input.is_old_output(declarations, runs_before))
-  needs.add_unless_covered(visits.find_orderings(trace, chains))
-  needs.add_unless_paired(stray_orderings)
+  visit_orderings = visits.find_orderings(trace, chains)
+  needs.add_unless_covered(late_removals.unless_spoiling(visit_orderings, standing, runs_before))
+  needs.add_unless_paired(late_removals.unless_spoiling(stray_orderings, standing, runs_before))
   needs
+}
+
+fn Needs.append(edit self, take more: Needs) {
+  @inputs.append(more.inputs)
+  @orderings.append(more.orderings)
+  @lost.append(more.lost)
+  @safeguards.append(more.safeguards)
 }
 
 fn Needs.add_file(
@@ -152,11 +185,12 @@ fn Needs.add_file(
   file: Str,
   uses: Uses,
   producer: StepId?,
+  threats: [Threat],
   runs_before: fn(StepId, StepId) -> Bool,
 ) {
   unsorted = changers_of(uses, producer, runs_before)
   timeline = Timeline.new(unsorted)
-  changers = in_running_order(timeline.in_traced_order(uses), runs_before)
+  changers = in_running_order(with_late_last(timeline.in_traced_order(uses), threats), runs_before)
   first_ordering = @orderings.size
   for reader, use in uses {
     look = use.look else continue
@@ -180,18 +214,20 @@ fn Needs.add_file(
 }
 
 // Each life is audited as a file of its own. It's `visits` that orders one with the next, through
-// the step that puts the folder or link in place.
+// the step that puts the folder or link in place. These needs are just the file's. Returns the
+// threats to its readers.
 fn Needs.add_lives(
   edit self,
   file: Str,
   lives: [Life],
   producer: StepId?,
+  trace: Trace,
   ordered: OrderedRemovals,
   runs_before: fn(StepId, StepId) -> Bool,
-) {
+) -> List<Threat> {
   is_written =
     producer is some(step) and lives.any(life => life.uses.get(step)?.has_written() == true)
-  var found = Needs {}
+  var all_threats = List<Threat>()
   for life in lives {
     // The producer isn't taken to have made this file if it's known to write or bring another.
     own_producer = if producer is some(step)
@@ -204,17 +240,16 @@ fn Needs.add_lives(
 
     loose = ordered.find_loose(file, life.uses).filter(removal => life.has_line(removal.line))
     implied = removals.imply_deletions(life.uses, loose)
-    found.add_file(file, implied else life.uses, own_producer, runs_before)
+    seen = sightings.find(file, life.uses, life.arrival is not none, trace)
+    threats = late_removals.find_threats(file, seen, ordered, runs_before)
+    @add_file(file, implied else life.uses, own_producer, threats, runs_before)
+    all_threats.append(threats)
   }
 
   // One declaration covers a step's reads of all the sources.
-  var seen = Set<(StepId, StepId?, Bool)>()
-  found.inputs.retain(
-    input => seen.add((input.reader, input.writer?.step, input.is_failed_lookup()))
-  )
-  @inputs.append(found.inputs)
-  @orderings.append(found.orderings)
-  @lost.append(found.lost)
+  var kept = Set<(StepId, StepId?, Bool)>()
+  @inputs.retain(input => kept.add((input.reader, input.writer?.step, input.is_failed_lookup())))
+  all_threats
 }
 
 // Compilers probe folders for many files that aren't there, so an `out-tree` doesn't promise those.
@@ -272,6 +307,18 @@ fn Timeline.in_traced_order(self, uses: Uses) -> List<Changer> {
   })
 }
 
+// A late removal is like one at the end of the trace.
+fn with_late_last(take changers: List<Changer>, threats: [Threat]) -> List<Changer> {
+  if threats.is_empty() { return changers }
+  late_lines = Set.of(threats.map(threat => threat.removal.line))
+  for edit changer in changers {
+    changer.is_late = not changer.leaves_file and late_lines.has(changer.span.last_line)
+  }
+
+  changers.sort_by(changer => changer.is_late)
+  changers
+}
+
 // Keeps the order of the trace, except where that goes against the settled order.
 fn in_running_order(
   take traced: List<Changer>,
@@ -299,7 +346,7 @@ fn count_before(
   var count: Size = 0
   for index, changer in changers {
     if runs_before(reader, changer.party.step) { break }
-    if changer.span.last_line < look.line
+    if changer.span.last_line < look.line and not changer.is_late
         or changer.party.step == met
         or runs_before(changer.party.step, reader) {
       count = index + 1
@@ -381,9 +428,9 @@ fn Needs.add_changers(edit self, file: Str, uses: Uses, changers: [Changer], fir
 }
 
 // A looker that has to follow a traced change to the file can't find an old one. Nor does it need a
-// second ordering with the same step.
-fn Needs.add_racing_lookups(edit self, file: Str, racing: [RacingLookup], first_ordering: Size) {
-  others = @orderings[first_ordering..]
+// second ordering with the same step. These needs are just the file's.
+fn Needs.add_racing_lookups(edit self, file: Str, racing: [RacingLookup]) {
+  others = @orderings
   followers =
     Set.of(others.filter(other => not other.first.lines.is_empty()).map(other => other.then.step))
   covered = Set.of(others.map(other => other.edge().pair()))

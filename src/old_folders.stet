@@ -40,14 +40,13 @@ pub fn drop_reads(
 
 // Marks the read of each file that a rename takes along, if its folder is replaced later.
 pub fn mark_files_moved_aside(events: [Event], edit files: Map<Text, Uses>, edit lives: Lives) {
-  replaced_at = lives.last_replacements()
   for of_line in events.chunks_by(event => event.line) {
     // A line removes the path that it names ahead of those below it.
     named = of_line.find_where(event => event.action is :removes) else continue
     for event in of_line[named + 1..] {
       if event.action is not :removes { continue }
       above = paths.with_folders_above(paths.parent(event.path))
-      if above.any(folder => replaced_at.get(folder) is some(line) and event.line < line) {
+      if lives.replacements.last(above) is some(replacement) and event.line < replacement.line {
         update(event, edit files, edit lives, use => use.mark_moved_aside(event.line))
       }
     }

@@ -34,14 +34,10 @@ pub fn propose(trace: Trace, needed: Needs, races: [Ordering], declared: Guarant
   claim identical(result.original, declared.declarations)
 
   step_count = trace.spans.size
-  granted = wishes.grant(declared.order.edges, wishes_of(trace, needed, races, declared))
-  empty = Draft.new(step_count, declared.declarations, granted) catch _ {
-    panic("granted wishes make no cycle")
-  }
-
+  (empty, planned) = plan_run(trace, wishes_of(trace, needed, races, declared), declared)
   var planner = Planner {
     trace,
-    agendas: agendas_of(trace, races, declared.order, empty),
+    agendas: agendas_of(planned, races, empty),
     draft: empty,
     ordered_after: List.filled(step_count, BitSet.new()),
     rebuilt_by: List.filled(step_count, BitSet.new()),
@@ -54,6 +50,35 @@ pub fn propose(trace: Trace, needed: Needs, races: [Ordering], declared: Guarant
   }
 
   take planner.draft
+}
+
+// Picks the serial run, and works the needs out again for it. If it had to swap two steps that
+// change a file, that changes which steps are next to each other there. If it would put an old
+// removal between a replacement and its reader, the removal is held in its place, ahead of any
+// wish.
+fn plan_run(trace: Trace, wanted: [Edge], declared: Guarantees) -> (Draft, Needs) {
+  claim identical(result.0.original, declared.declarations)
+
+  var held = Set<Edge>()
+  loop {
+    granted = wishes.grant(declared.order.edges, held.keys() + wanted)
+    empty = Draft.new(trace.spans.size, declared.declarations, granted) catch _ {
+      panic("granted wishes make no cycle")
+    }
+
+    planned = needs.find(
+      trace,
+      empty.original,
+      declared.order,
+      (a, b) => empty.positions[a] < empty.positions[b],
+    )
+    more = planned.safeguards.filter(edge => {
+      declared.order.leaves_unordered(edge.first, edge.then) and not held.has(edge)
+    })
+
+    if more.is_empty() { return (empty, planned) }
+    held.extend(more)
+  }
 }
 
 // The edges that we'd like the serial run to respect, with the most important first.
@@ -101,15 +126,12 @@ fn tree_wishes(outputs: [(StepId, Str)], earlier: [Edge], declared: Guarantees) 
   edges.keys()
 }
 
-// The needs are worked out again for the serial run. If it had to swap two steps that change a
-// file, that changes which steps are next to each other there.
-fn agendas_of(trace: Trace, races: [Ordering], chains: Order, empty: Draft) -> List<Agenda> {
-  var agendas = List.filled(trace.spans.size, Agenda {})
+fn agendas_of(take planned: Needs, races: [Ordering], empty: Draft) -> List<Agenda> {
+  var agendas = List.filled(empty.positions.size, Agenda {})
   for edge in empty.original.rebuild_edges() { agendas[edge.then].feeders.push(edge.first) }
   for edge in empty.original.waits { agendas[edge.then].awaited.push(edge.first) }
 
-  Needs { orderings, inputs, .. } =
-    needs.find(trace, empty.original, chains, (a, b) => empty.positions[a] < empty.positions[b])
+  Needs { orderings, inputs, .. } = take planned
   for ordering in take orderings { agendas[ordering.then.step].orderings.push(ordering) }
   for input in take inputs {
     if not input.is_failed_lookup() { agendas[input.reader].inputs.push(input) }

@@ -174,3 +174,10 @@ test "an emptied folder that goes away and back twice isn't an output" {
   trips = "a rename d e; a rename e d; a delete d/x; a rename d e; a rename e f; a rename f d"
   expect not additions_for("a found d/x; {trips}; b read d").has("a out d")
 }
+
+// On its own, the read of f would put a after b.
+test "the additions don't put an old removal between a replacement and its reader" {
+  events = "a read f; a delete d; b rename t d; b write f; c read d/x"
+  expect additions_for(events, "extend b; in t; extend c; after a; in d/x")
+    == ["b after a", "c after b"]
+}

@@ -9,12 +9,33 @@ import ./usage { Span, Use, Uses }
 // A line that deletes a path or renames it away.
 pub data Removal { step: StepId, line: Int }
 
-pub type Removals { by_path: Map<Text, List<Removal>> = Map() }
+// A line that puts back what was renamed away. `from` is the name that it had until then.
+pub data Return { step: StepId, line: Int, from: Text }
+
+pub type Removals {
+  by_path: Map<Text, List<Removal>> = Map(),
+  returns: Map<(Text, Int), Return> = Map(),  // by the path and the line that it had left on
+}
 
 pub fn Removals.new() -> Removals { Removals {} }
 
 pub fn Removals.add(edit self, path: Str, removal: Removal) {
   @by_path.get_or_insert(path, []).push(removal)
+}
+
+pub fn Removals.add_return(edit self, path: Str, left_at: Int, take back: Return) {
+  @returns[(path, left_at)] = back
+}
+
+// The line that brings a file back from a removal, alone or with a folder that it has stayed in.
+pub fn Removals.find_return(self, file: Str, removal: Removal) -> Return? {
+  for path in paths.with_folders_above(file) {
+    back = @returns.get((path, removal.line)) else continue
+    while_away = @of("{back.from}{file[path.size..]}")
+    if not while_away.any(other => removal.line < other.line < back.line) { return back }
+  }
+
+  none
 }
 
 // The removals of a folder, and of those above it.
@@ -32,7 +53,11 @@ pub fn Removals.last_line(self, path: Str) -> Int? {
 
 // The removals as some declarations order them. `chained` has each path whose removals are bound to
 // come in the trace's order.
-pub type OrderedRemovals { removals: read Removals, chains: read Order, chained: Set<Text> }
+pub type OrderedRemovals {
+  pub readonly removals: read Removals,
+  pub readonly chains: read Order,
+  chained: Set<Text>,
+}
 
 pub fn Removals.ordered_by(self, chains: Order) -> OrderedRemovals {
   var chained = Set<Text>()
@@ -66,6 +91,28 @@ pub fn OrderedRemovals.find_loose(self, file: Str, uses: Uses) -> List<Removal> 
   }
 
   loose
+}
+
+// The removals of a file, alone or with a folder, that the trace has before a line, but whose steps
+// run later. `is_later` has to agree with the chains.
+pub fn OrderedRemovals.find_late(
+  self,
+  file: Str,
+  line: Int,
+  is_later: fn(StepId) -> Bool,
+) -> List<Removal> {
+  var late = List<Removal>()
+  for path in paths.with_folders_above(file) {
+    removals = @removals.by_path.get(path) else continue
+    earlier = removals[..removals.partition_point(removal => removal.line < line)]
+    if @chained.has(path) {
+      late.extend(earlier[earlier.partition_point(removal => not is_later(removal.step))..])
+    } else {
+      late.append(earlier.filter(removal => is_later(removal.step)))
+    }
+  }
+
+  late.sorted_by(removal => removal.line)
 }
 
 // A file's uses as if each of these removals had deleted it. It's none if there are none.

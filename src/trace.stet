@@ -8,7 +8,7 @@ import ./naming { Action, Event, NameChange }
 import ./old_folders
 import ./paths
 import ./placements { PlacedFolder, Placement }
-import ./removals { Removal, Removals }
+import ./removals { Removal, Removals, Return }
 import ./unused_trees { EmptyFolders, UnusedTrees }
 import ./usage { LookKind, Span, Use, Uses }
 import ./words { BadLine, quote }
@@ -244,7 +244,8 @@ fn Recorder.rename(edit self, step: StepId, from: Str, to: Str, line: Int) {
   for entry in reverse moved {
     target = "{to}{entry[from.size..]}"
     departure = @journeys.note_rename(step, entry, target, line) else continue
-    @lives.note_return(target, line)
+    @lives.note_return(target, Arrival { step, line })
+    @removals.add_return(target, departure.line, Return { step, line, from: entry })
     if @tree.is_folder(entry) { continue }
     @update(step, target, use => use.record_return(departure.line))
     if not departure.was_shown {

@@ -34,6 +34,7 @@ pub type Use {
   pub readonly first_read: Int? = none,
   pub readonly was_there: Bool = false,
   has_put_back: Bool = false,
+  reread: Int? = none,  // the line of its first read of a file that it had removed
   began_with_rename: Bool = false,
   last_look_lines: [Int; 3] = [0; 3],  // by LookKind, and 0 if there's none
 }
@@ -46,7 +47,11 @@ pub fn Use.new() -> Use { Use {} }
 pub fn Use.record_look(edit self, kind: LookKind, line: Int) {
   @last_look_lines[Int(kind)] = line
   if kind is :read and @first_read is none { @first_read = line }
-  if @change is not none { return }
+  if @change is some(change) {
+    if kind is :read and not change.leaves_file and @reread is none { @reread = line }
+    return
+  }
+
   if kind is not :missing { @was_there = true }
   if @look is some(earlier) and Int(earlier.kind) >= Int(kind) { return }
   @look = Look { kind, line }
@@ -109,6 +114,21 @@ pub fn Use.comes_after(self, line: Int) -> Bool {
 pub fn Use.repeated_look(self, weakest: LookKind) -> Int? {
   line = try @last_look_lines[Int(weakest)..].max()
   if line > max(@look?.line else 0, @change?.span.last_line else 0) { line } else { none }
+}
+
+// The lines on which the step is known to have seen a file, other than before replacing it.
+pub fn Use.sighting_lines(self) -> List<Int> {
+  var lines = List<Int>()
+  if @look is some(look) and look.kind is not :missing { lines.push(look.line) }
+  if @reread is some(line) { lines.push(line) }
+  if @repeated_look(:found) is some(line) { lines.push_unique(line) }
+  lines
+}
+
+pub fn Use.may_write_on(self, line: Int) -> Bool {
+  @change is some(change)
+    and change.has_written
+    and change.span.first_line <= line <= change.span.last_line
 }
 
 pub fn Use.has_read(self) -> Bool { @look?.kind == :read }

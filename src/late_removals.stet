@@ -1,0 +1,155 @@
+// A removal that the trace has before a folder or link is replaced may be settled to run after
+// that. It's then late, and takes the new files too. This works out which reads it could spoil.
+import ./declarations { Edge, StepId }
+import ./needs { LostRead, Needs, Ordering, Party, Reason }
+import ./removals { OrderedRemovals, Removal }
+import ./sightings { Act, Sighting }
+import ./trace { Trace }
+import ./usage { Uses }
+
+pub data Threat { sighting: Sighting, removal: Removal }
+
+// The order that keeps the read safe.
+pub fn Threat.edge(self) -> Edge { Edge { first: @sighting.reader, then: @removal.step } }
+
+pub fn find_threats(
+  file: Str,
+  seen: [Sighting],
+  ordered: OrderedRemovals,
+  runs_before: fn(StepId, StepId) -> Bool,
+) -> List<Threat> {
+  // The step that replaces the folder is done before any late removal.
+  exposed = seen.filter(sighting => sighting.reader != sighting.arrival.step)
+  var threats = List<Threat>()
+  for arrival, group in exposed.group_by(sighting => sighting.arrival) {
+    for removal in ordered.find_late(file, arrival.line, step => runs_before(arrival.step, step)) {
+      for sighting in group {
+        // A file that's written later is ordered with other steps' removals, as in any folder.
+        if sighting.came_along or sighting.reader == removal.step {
+          threats.push(Threat { sighting, removal })
+        }
+      }
+    }
+  }
+
+  threats
+}
+
+// Adds what the threats call for to one file's needs, and returns those that stand. A reader that
+// has to follow the removal loses the file, and any other goes first.
+pub fn add_needs(
+  edit found: Needs,
+  file: Str,
+  threats: [Threat],
+  trace: Trace,
+  runs_before: fn(StepId, StepId) -> Bool,
+) -> List<Threat> {
+  handoffs = found.orderings.filter(ordering => ordering.reason.is_handoff())
+  standing = unless_put_back(file, threats, handoffs, trace, runs_before)
+  var losers = Set.of(found.lost.map(lost => lost.reader.step)), lost_lines = Set<Int>()
+  var covered = Set.of(found.orderings.map(ordering => ordering.edge()))
+  for threat in standing {
+    Threat { sighting, removal } = threat
+    reader = Party { step: sighting.reader, lines: [sighting.line] }
+    remover = Party { step: removal.step, lines: [removal.line] }
+    if remover.step == reader.step or runs_before(remover.step, reader.step) {
+      lost_lines.add(sighting.line)
+      found.safeguards.push(Edge { first: remover.step, then: sighting.arrival.step })
+      if losers.add(reader.step) { found.lost.push(LostRead { file, reader, remover }) }
+    } else if covered.add(threat.edge()) {
+      reason: Reason = if sighting.changes is none { :overwrite } else { :shared_write }
+      first = Party { ..reader, lines: sighting.changes?.lines() else reader.lines }
+      found.orderings.push(Ordering { reason, file, first, then: remover })
+    }
+  }
+
+  // No declaration helps a read that's lost.
+  found.inputs.retain(input => not lost_lines.has(input.look.line))
+  found.orderings.retain(ordering => {
+    not (ordering.reason.is_handoff() and lost_lines.has(ordering.then.lines[0]))
+  })
+
+  standing
+}
+
+// Leaves out each threat whose file is put back between the removal and the read, and stays. A
+// writer counts if the reader needs it first anyway, as `handoffs` says.
+fn unless_put_back(
+  file: Str,
+  threats: [Threat],
+  handoffs: [Ordering],
+  trace: Trace,
+  runs_before: fn(StepId, StepId) -> Bool,
+) -> List<Threat> {
+  (puts, removals) = (sightings.find_puts(file, trace), trace.removals.of(file))
+  by_reader = handoffs.group_by(handoff => handoff.then.step)
+  threats.filter(threat => {
+    removal = act_of(threat.removal)
+    look = Act { step: threat.sighting.reader, line: threat.sighting.line }
+    if precedes(look, removal, runs_before) { return true }
+
+    var earlier = puts.filter(put => precedes(put, look, runs_before))
+    if trace.removals.find_return(file, threat.removal) is some(back) {
+      put = Act { step: back.step, line: back.line }
+      if precedes(put, look, runs_before) { earlier.push(put) }
+    }
+
+    for Ordering { first, .. } in by_reader.get(look.step) else [] {
+      earlier.push(Act { step: first.step, line: first.lines.last() else continue })
+    }
+
+    not earlier.any(put => {
+      precedes(removal, put, runs_before) and not removals.any(again => {
+        precedes(put, act_of(again), runs_before)
+          and precedes(act_of(again), look, runs_before)
+          and trace.removals.find_return(file, again) is none
+      })
+    })
+  })
+}
+
+fn act_of(removal: Removal) -> Act { Act { step: removal.step, line: removal.line } }
+
+fn precedes(a: Act, b: Act, runs_before: fn(StepId, StepId) -> Bool) -> Bool {
+  if a.step == b.step { a.line < b.line } else { runs_before(a.step, b.step) }
+}
+
+// Leaves out each ordering that would put a reader after a late removal, just because the trace
+// has its two lines on either side of the replacement.
+pub fn unless_spoiling(
+  take orderings: List<Ordering>,
+  threats: [Threat],
+  runs_before: fn(StepId, StepId) -> Bool,
+) -> List<Ordering> {
+  by_reader = threats.group_by(threat => threat.sighting.reader)
+  orderings.retain(ordering => {
+    Ordering { first, then, .. } = ordering
+    own = by_reader.get(then.step) else return true
+    not own.any(threat => {
+      (threat.removal.step == first.step or runs_before(threat.removal.step, first.step))
+        and first.lines.all(line => line < threat.sighting.arrival.line)
+        and then.lines.all(line => threat.sighting.arrival.line < line)
+    })
+  })
+
+  orderings
+}
+
+// The loose removals that have to count as deletions of a file. A late one that's undone needn't,
+// if chains already order it with all the file's users.
+pub fn unless_undone(
+  take loose: List<Removal>,
+  file: Str,
+  uses: Uses,
+  threats: [Threat],
+  ordered: OrderedRemovals,
+) -> List<Removal> {
+  late = Set.of(threats.map(threat => threat.removal))
+  loose.retain(removal => {
+    not late.has(removal)
+      or ordered.removals.find_return(file, removal) is none
+      or uses.any((step, _) => ordered.chains.leaves_unordered(step, removal.step))
+  })
+
+  loose
+}

@@ -1,0 +1,76 @@
+// Works out which renamed folder or new link a file was in, each time that a step saw it.
+import ./declarations { StepId }
+import ./lives { Arrival, Lives }
+import ./paths
+import ./trace { Trace }
+import ./usage { Span, Uses }
+
+// A line that reads or finds a file below the folder or link of `arrival`, or that folder itself.
+pub data Sighting {
+  reader: StepId,
+  line: Int,
+  changes: Span?,  // the reader's own, to that file
+  arrival: Arrival,
+  is_return: Bool,   // whether the arrival only put a folder back
+  came_along: Bool,  // false if the file was written later
+}
+
+// `uses` are those of one of the path's files. `has_arrived` is true if that came unseen with a
+// folder or link, in place of a removed one.
+pub fn find(file: Str, uses: Uses, has_arrived: Bool, trace: Trace) -> List<Sighting> {
+  Lives { replacements, returns, .. } = trace.lives
+  lowest = if trace.tree.is_folder(file) { file } else { paths.parent(file) }
+  folders = paths.with_folders_above(lowest)
+  if not folders.any(folder => replacements.has(folder) or returns.has(folder)) { return [] }
+
+  first_change = uses.filter_map((_, use) => use.change?.span.first_line).min()
+  var found = List<Sighting>()
+  for reader, use in uses {
+    for line in use.sighting_lines() {
+      // A folder that has come back since the last replacement may be that one, or an older one.
+      replacement = replacements.last(folders, line)
+      for candidate in [replacement, returns.last(folders, line)] {
+        arrival = candidate else continue
+        if arrival.line < (replacement?.line else 0) { continue }
+        found.push(Sighting {
+          reader,
+          line,
+          changes: use.change?.span,
+          arrival,
+          is_return: replacement != arrival,
+          came_along: has_arrived
+            or uses.get(arrival.step)?.may_write_on(arrival.line) == true
+            or line <= (first_change else line),
+        })
+      }
+    }
+  }
+
+  found
+}
+
+// A line of the trace, with its step.
+pub data Act { step: StepId, line: Int }
+
+// The lines that are known to put a file at the path, whether or not one was there before.
+pub fn find_puts(file: Str, trace: Trace) -> List<Act> {
+  lives = trace.lives.of(file)
+  if lives.is_empty() { return puts_among(file, trace.files[file], false, trace) }
+  lives.flat_map(life => puts_among(file, life.uses, life.arrival is not none, trace))
+}
+
+fn puts_among(file: Str, uses: Uses, has_arrived: Bool, trace: Trace) -> List<Act> {
+  var puts = Set<Act>()
+  for Sighting { arrival, is_return, came_along, .. } in find(file, uses, has_arrived, trace) {
+    if came_along and not is_return { puts.add(Act { step: arrival.step, line: arrival.line }) }
+  }
+
+  for step, use in uses {
+    change = use.change else continue
+    line = change.span.last_line
+    is_return = trace.lives.returns.last([file], line + 1)?.line == line
+    if change.leaves_file and not use.has_read() and not is_return { puts.add(Act { step, line }) }
+  }
+
+  puts.keys()
+}
