@@ -818,3 +818,10 @@ test "a late removal loses its own step's read too" {
   events = "a {each("delete d", "delete d/x")}; b {replace}; a read d/x{each("", "; a write d/x")}"
   expect found(:ordering, events, late).any(text => text.starts_with("lost-read a d/x [1, "))
 }
+
+test "a folder's removal needs an order with a replacement that only shows discounted files" {
+  events =
+    "a delete d; b write t/log; b rename t d; {each("b delete d/log", "b write d/tmp")}; c read d/x"
+  extra = "temp d; extend c; after a b; in d/x"
+  expect found(:ordering, events, extra) == ["shared-write b d [1, 3]"]
+}

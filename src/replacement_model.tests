@@ -9,8 +9,9 @@ import ./report
 const step_count = 5
 const files: List<Text> = ["v/x", "v/s/y"]
 
-// Only a `staged_folder` has files that the trace has shown before it's in place.
-type Thing = link | old_folder | staged_folder
+// The trace shows a file in a `staged_folder` before it's in place, and a private one in a
+// `locked_folder`.
+type Thing = link | old_folder | staged_folder | locked_folder
 
 // `check_and_rename` looks a file up first, so that the rename is known to take it along.
 type Clearing = delete | list_and_delete | rename | check_and_rename | empty
@@ -26,7 +27,8 @@ fn Disk.after(self, job: Job) -> Disk? {
   match (job, self) {
     (:clear(:empty), :full) => :empty
     (:clear(:delete | :rename), :empty) | (:clear(_), :full) => :missing
-    (:place(:link), :missing) | (:place(:old_folder | :staged_folder), :missing | :empty) => :full
+    (:place(:link), :missing)
+      | (:place(:old_folder | :staged_folder | :locked_folder), :missing | :empty) => :full
     (:away_and_back, :empty | :full) | (:read(_), :full) => self
     else => none
   }
@@ -45,6 +47,7 @@ fn Job.spell(self, own: Str) -> List<Text> {
     :place(:link) => ["write v"]
     :place(:old_folder) => ["rename {own} v"]
     :place(:staged_folder) => ["write {own}/x", "rename {own} v"]
+    :place(:locked_folder) => ["write {own}/{own}", "rename {own} v", "delete v/{own}"]
     :away_and_back => ["rename v {own}", "rename {own} v"]
     :read(file) => ["read {file}"]
   }
