@@ -5,6 +5,7 @@ import ./naming { NameChange }
 import ./needs { Needs, Ordering, Party, Reason }
 import ./order { Order }
 import ./paths
+import ./placements { Placement }
 import ./trace { Listing, Trace }
 
 pub fn find(trace: Trace, needed: Needs, declared: Order) -> List<Ordering> {
@@ -23,7 +24,8 @@ pub fn find(trace: Trace, needed: Needs, declared: Order) -> List<Ordering> {
 
   // These come last, since two steps that already have a finding are ordered by its fix.
   var raced = Set.of(reported.map(((_, pair)) => pair) + races.map(race => race.edge().pair()))
-  for race in subfolder_races(trace, declared) {
+  changed = changed_paths(trace)
+  for race in subfolder_races(trace, changed, declared) + rename_races(trace, changed, declared) {
     if raced.add(race.edge().pair()) { races.push(race) }
   }
 
@@ -83,8 +85,7 @@ table reason_for(is_made: Bool, is_before_listing: Bool) -> Reason {
 
 // A folder may hold files that the trace never shows, so making or removing one races with another
 // removal of it, or of a folder above it. If a file in it is at stake, `needs` orders them already.
-fn subfolder_races(trace: Trace, declared: Order) -> List<Ordering> {
-  changed = changed_paths(trace)
+fn subfolder_races(trace: Trace, changed: Set<(StepId, Text)>, declared: Order) -> List<Ordering> {
   var races = List<Ordering>()
   for change in trace.name_changes {
     if changed.has((change.step, change.name)) { continue }
@@ -92,24 +93,35 @@ fn subfolder_races(trace: Trace, declared: Order) -> List<Ordering> {
       for removal in trace.removed_names.get(folder) else continue {
         if not declared.leaves_unordered(change.step, removal.step) { continue }
         if not change.is_made and changed.has((removal.step, change.name)) { continue }
-
-        (first, then) = if change.line < removal.line {
-          (change, removal)
-        } else {
-          (removal, change)
-        }
-
-        races.push(Ordering {
-          reason: :shared_write,
-          file: change.name,
-          first: party_of(first),
-          then: party_of(then),
-        })
+        races.push(in_traced_order(change.name, party_of(change), party_of(removal)))
       }
     }
   }
 
   races
+}
+
+// A rename that only brings discounted files makes no name. But if the build uses another path in
+// that folder, the rename still races with its removals.
+fn rename_races(trace: Trace, changed: Set<(StepId, Text)>, declared: Order) -> List<Ordering> {
+  var races = List<Ordering>()
+  for folder, placed in trace.placed_folders {
+    for Placement { step, line, is_write, .. } in placed.placements {
+      if is_write or changed.has((step, folder)) { continue }
+      for removal in trace.removals.of(folder) {
+        if not declared.leaves_unordered(step, removal.step) { continue }
+        remover = Party { step: removal.step, lines: [removal.line] }
+        races.push(in_traced_order(folder, Party { step, lines: [line] }, remover))
+      }
+    }
+  }
+
+  races
+}
+
+fn in_traced_order(folder: Str, a: Party, b: Party) -> Ordering {
+  (first, then) = if a.lines[0] < b.lines[0] { (a, b) } else { (b, a) }
+  Ordering { reason: :shared_write, file: folder, first, then }
 }
 
 // Each step with the files that it changes, and with the folders above them.
