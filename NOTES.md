@@ -99,6 +99,10 @@
 - A file that came with a replaced folder or link isn't private just because the old one was. Its path
   gets no `out` for the old one, and a step that reads several sources there gets one finding. An `out`
   of it counts as for any unwritten output, unless that step wrote another file at the path.
+- A step that removes a folder, and then reads from another step's replacement of it, can't work in any
+  serial run. That's a `lost-read`, unless it's declared to go first or has put a folder or link there itself.
+- A rename that only brings ignored or private files still races with the removals of its folder, if the
+  build uses another path there.
 - If a chain puts a step that used the old file after the replacement, or one that used the new file
   before it, that step needs an order with the other file's users, where either changes the file.
 - Links are taken as fixed, so a trace that renames, replaces or deletes a declared link is refused.

@@ -813,10 +813,11 @@ test "a reader goes before a late step that would replace the link again" {
   expect not audit_of(events, "{late}; extend c; after b; extend a; after c").has_problems()
 }
 
-test "a late removal loses its own step's read too" {
+test "an old removal loses its own step's read too, unless it's declared to go first" {
   replace = each("write d", "write t/x; b rename t d", "write d; b write d/x")
   events = "a {each("delete d", "delete d/x")}; b {replace}; a read d/x{each("", "; a write d/x")}"
-  expect found(:ordering, events, late).any(text => text.starts_with("lost-read a d/x [1, "))
+  expect found(:ordering, events, each(late, ""))
+    .any(text => text.starts_with("lost-read a d/x [1, "))
 }
 
 test "a folder's removal needs an order with a replacement that only shows discounted files" {
@@ -824,4 +825,9 @@ test "a folder's removal needs an order with a replacement that only shows disco
     "a delete d; b write t/log; b rename t d; {each("b delete d/log", "b write d/tmp")}; c read d/x"
   extra = "temp d; extend c; after a b; in d/x"
   expect found(:ordering, events, extra) == ["shared-write b d [1, 3]"]
+}
+
+test "steps that each replace a link as they overlap only need an order" {
+  events = "a delete d; a write d; b delete d; b write d; a read d/x"
+  expect not audit_of(events, "extend a; after b; in d/x").has_problems()
 }

@@ -2,6 +2,7 @@
 // that. It's then late, and takes the new files too. This works out which reads it could spoil.
 import ./declarations { Edge, StepId }
 import ./needs { LostRead, Needs, Ordering, Party, Reason }
+import ./paths
 import ./removals { OrderedRemovals, Removal }
 import ./sightings { Act, Sighting }
 import ./trace { Trace }
@@ -22,10 +23,22 @@ pub fn find_threats(
   exposed = seen.filter(sighting => sighting.reader != sighting.arrival.step)
   var threats = List<Threat>()
   for arrival, group in exposed.group_by(sighting => sighting.arrival) {
-    for removal in ordered.find_late(file, arrival.line, step => runs_before(arrival.step, step)) {
+    by_reader = group.group_by(sighting => sighting.reader)
+    for removal in ordered.find_unsettled(
+      file,
+      arrival.line,
+      step => step == arrival.step or runs_before(step, arrival.step),
+    ) {
+      // A step's own removal spoils its read in any run that has the replacement before that.
+      for sighting in by_reader.get(removal.step) else [] {
+        threats.push(Threat { sighting, removal })
+      }
+
+      if not runs_before(arrival.step, removal.step) { continue }
+
+      // A file that's written later is ordered with other steps' removals, as in any folder.
       for sighting in group {
-        // A file that's written later is ordered with other steps' removals, as in any folder.
-        if sighting.came_along or sighting.reader == removal.step {
+        if sighting.came_along and sighting.reader != removal.step {
           threats.push(Threat { sighting, removal })
         }
       }
@@ -54,7 +67,10 @@ pub fn add_needs(
     remover = Party { step: removal.step, lines: [removal.line] }
     if remover.step == reader.step or runs_before(remover.step, reader.step) {
       lost_lines.add(sighting.line)
-      found.safeguards.push(Edge { first: remover.step, then: sighting.arrival.step })
+      if remover.step != reader.step {
+        found.safeguards.push(Edge { first: remover.step, then: sighting.arrival.step })
+      }
+
       if losers.add(reader.step) { found.lost.push(LostRead { file, reader, remover }) }
     } else if covered.add(threat.edge()) {
       reason: Reason = if sighting.changes is none { :overwrite } else { :shared_write }
@@ -82,11 +98,18 @@ fn unless_put_back(
   runs_before: fn(StepId, StepId) -> Bool,
 ) -> List<Threat> {
   (puts, removals) = (sightings.find_puts(file, trace), trace.removals.of(file))
+  folders = paths.with_folders_above(paths.parent(file))
   by_reader = handoffs.group_by(handoff => handoff.then.step)
   threats.filter(threat => {
     removal = act_of(threat.removal)
     look = Act { step: threat.sighting.reader, line: threat.sighting.line }
     if precedes(look, removal, runs_before) { return true }
+
+    // A step that replaces the folder itself is taken to bring what it goes on to read.
+    if look.step == removal.step
+        and trace.lives.replacements.has_between(folders, look.step, removal.line, look.line) {
+      return false
+    }
 
     var earlier = puts.filter(put => precedes(put, look, runs_before))
     if trace.removals.find_return(file, threat.removal) is some(back) {

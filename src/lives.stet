@@ -32,6 +32,16 @@ pub fn Arrivals.last(self, folders: [Str], before: Int = Int.max_value()) -> Arr
     .max_by(arrival => arrival.line)
 }
 
+// Whether the step has an arrival at any of these paths, between two lines.
+pub fn Arrivals.has_between(self, folders: [Str], step: StepId, after: Int, before: Int) -> Bool {
+  folders.any(folder => {
+    arrivals = @by_path.get(folder) else return false
+    start = arrivals.partition_point(arrival => arrival.line <= after)
+    end = arrivals.partition_point(arrival => arrival.line < before)
+    arrivals[start..end].any(arrival => arrival.step == step)
+  })
+}
+
 pub type Lives {
   by_file: Map<Text, List<Life>> = Map(),  // only the paths that a file has come to in that way
   pub readonly replacements: Arrivals = Arrivals {},

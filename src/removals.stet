@@ -94,25 +94,25 @@ pub fn OrderedRemovals.find_loose(self, file: Str, uses: Uses) -> List<Removal> 
 }
 
 // The removals of a file, alone or with a folder, that the trace has before a line, but whose steps
-// run later. `is_later` has to agree with the chains.
-pub fn OrderedRemovals.find_late(
+// may not be done by then. `is_done` has to agree with the chains.
+pub fn OrderedRemovals.find_unsettled(
   self,
   file: Str,
   line: Int,
-  is_later: fn(StepId) -> Bool,
+  is_done: fn(StepId) -> Bool,
 ) -> List<Removal> {
-  var late = List<Removal>()
+  var found = List<Removal>()
   for path in paths.with_folders_above(file) {
     removals = @removals.by_path.get(path) else continue
     earlier = removals[..removals.partition_point(removal => removal.line < line)]
     if @chained.has(path) {
-      late.extend(earlier[earlier.partition_point(removal => not is_later(removal.step))..])
+      found.extend(earlier[earlier.partition_point(removal => is_done(removal.step))..])
     } else {
-      late.append(earlier.filter(removal => is_later(removal.step)))
+      found.append(earlier.filter(removal => not is_done(removal.step)))
     }
   }
 
-  late.sorted_by(removal => removal.line)
+  found.sorted_by(removal => removal.line)
 }
 
 // A file's uses as if each of these removals had deleted it. It's none if there are none.
