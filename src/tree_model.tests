@@ -136,53 +136,168 @@ fn World.refusal(self) -> Text? {
 // `is_there` is false for a failed lookup.
 data Touch { step: Int, path: Text, is_there: Bool = true, is_write: Bool = false }
 
-// Deleting or renaming a folder also touches what the trace has shown in it.
-fn World.touches(self) -> List<Touch> {
-  var touches = List<Touch>(), known = Set<Text>()
-  for Event { step, verb, path, to } in @events {
-    if verb == "cd" { continue }
-    touches.push(Touch { step, path, is_there: verb != "missing", is_write: verb == "write" })
-    if verb is "read" | "found" | "write" {
-      known.extend(all_paths.filter(above => is_within(path, above)))
-    }
+// The position of a rename, and a path that it took away.
+data Departure { at: Int, path: Text, was_known: Bool }
 
-    if verb is not "delete" | "rename" { continue }
+// The paths that a thing has left, and not come back to. A write by one of its `readers` only
+// updates it.
+data Trail { departures: List<Departure> = [], readers: Set<Int> = Set() }
 
-    for entry in known.keys().filter(entry => is_below(entry, path)) + [path] {
-      _ = known.swap_remove(entry)
-      touches.push(Touch { step, path: entry })
-      if verb == "delete" { continue }
-      target = to + entry[path.size..]
-      touches.push(Touch { step, path: target, is_write: true })
-      known.extend(all_paths.filter(above => is_within(target, above)))
-    }
-  }
-
-  touches
+// `known` has the paths that the trace has shown, and that are still there. `folders` has those
+// that it has shown something in. `returned` says how each file that came back had left.
+data Disk {
+  touches: List<Touch> = [],
+  known: Set<Text> = Set(),
+  folders: Set<Text> = Set(),
+  trails: Map<Text, Trail> = Map(),
+  returned: List<Departure> = [],
 }
 
-// What the renames would touch of each path that they take away and bring back. That only counts if
-// the trace shows a file there meanwhile, which is left to the model of round trips. These traces
-// can rename a path that's already gone, so a file is followed from every place that it has been.
-fn World.round_trip_touches(self) -> List<Touch> {
-  renames = @events.filter(event => event.verb == "rename")
-  var touches = List<Touch>()
-  for position, first in renames {
-    for home in all_paths.filter(path => is_below(path, first.path)) {
-      var places = Set.of([home]), trip = List<Touch>()
-      for Event { step, path, to, .. } in renames[position..] {
-        for place in places.keys().filter(place => is_within(place, path)) {
-          target = to + place[path.size..]
-          places.add(target)
-          trip.extend([Touch { step, path: place }, Touch { step, path: target, is_write: true }])
-        }
-      }
+fn Disk.add(edit self, path: Str) {
+  @known.extend(all_paths.filter(above => is_within(path, above)))
+  @folders.extend(all_paths.filter(above => is_below(path, above)))
+}
 
-      if trip.any(touch => touch.is_write and touch.path == home) { touches.append(trip) }
+fn Disk.write(edit self, path: Str) {
+  if not @known.any(other => is_below(other, path)) { _ = @folders.swap_remove(path) }
+  @add(path)
+}
+
+// A thing with no trail of its own has been wherever its folder has.
+fn Disk.trail(self, path: Str) -> Trail? {
+  if @trails.get(path) is some(own) { return own }
+  (folder, some(name)) = path.cut_last('/') else return none
+  departures = (try @trail(folder)).departures
+  Trail {
+    departures: departures.map(one => Departure {
+      ..one,
+      path: "{one.path}/{name}",
+      was_known: false,
+    }),
+  }
+}
+
+fn Disk.show(edit self, path: Str) {
+  is_news = not @known.has(path) or @folders.has(path)
+  if is_news and @trail(path) is some(trail) { @trails[path] = trail }
+  @add(path)
+}
+
+fn Disk.has_reader(self, path: Str, step: Int) -> Bool {
+  @trails.get(path)?.readers.has(step) == true
+}
+
+// Deleting or renaming a folder also touches what the trace has shown in it.
+fn Disk.apply(edit self, event: Event, at: Int) {
+  Event { step, verb, path, to } = event
+  if verb == "cd" { return }
+  @touches.push(Touch { step, path, is_there: verb != "missing", is_write: verb == "write" })
+  if verb is "read" | "found" { @show(path) }
+  if verb == "read" and @trails.get(path)?.departures.is_empty() == false {
+    @trails[path].readers.add(step)
+  }
+
+  if verb == "write" {
+    @write(path)
+    if not @has_reader(path, step) { @trails[path] = Trail {} }
+  }
+
+  if verb is not "delete" | "rename" { return }
+  entries = all_paths.filter(entry => is_below(entry, path) and @known.has(entry)).reversed()
+  for entry in entries + [path] {
+    @touches.push(Touch { step, path: entry })
+    if verb == "rename" { @move(step, entry, to + entry[path.size..], at) }
+    _ = @known.swap_remove(entry)
+    _ = @trails.swap_remove(entry)
+  }
+}
+
+fn Trail.note(edit self, departure: Departure) {
+  @departures.retain(other => other.path != departure.path)
+  @departures.push(departure)
+}
+
+fn Disk.move(edit self, step: Int, from: Str, to: Str, at: Int) {
+  @touches.push(Touch { step, path: to, is_write: true })
+  var trail = @trail(from) else Trail {}
+  trail.note(Departure { at, path: from, was_known: true })
+  if @folders.has(from) { @add(to) } else { @write(to) }
+  if trail.departures.first_where(departure => departure.path == to) is some(start) {
+    if not @folders.has(from) { @returned.push(start) }
+    trail.departures = trail.departures.filter(departure => departure.at < start.at)
+  }
+
+  if @has_reader(to, step) {
+    for departure in trail.departures { @trails[to].note(departure) }
+  } else {
+    @trails[to] = trail
+  }
+}
+
+// Each of the `stowaways` is taken to have been shown just before it left.
+fn World.replay(self, stowaways: [Departure]) -> Disk {
+  var disk = Disk {}
+  for at, event in @events {
+    for stowaway in stowaways.filter(one => one.at == at and not one.was_known) {
+      disk.show(stowaway.path)
+    }
+
+    disk.apply(event, at)
+  }
+
+  disk
+}
+
+// A file that's put back goes along with its folder all the way, even before the trace shows it.
+fn World.touches(self) -> List<Touch> { @replay(@replay([]).returned).touches }
+
+// Whether each path is there, where the events so far have settled that.
+data Facts { is_there: Map<Text, Bool> = Map() }
+
+// Returns false if the event couldn't happen. A write makes the folders on its way, and may make a
+// link to anything.
+fn Facts.admit(edit self, event: Event) -> Bool {
+  Event { verb, path, to, .. } = event
+  if verb == "cd" or path.contains("tmp") and verb == "delete" { return true }
+  if verb == "missing" and @is_there.get(path) == true { return false }
+  if verb is not "missing" | "write" and @is_there.get(path) == false { return false }
+
+  if verb != "missing" { @note_there(path) }
+  if verb == "write" { @is_there.retain((other, _) => not is_below(other, path)) }
+  if verb == "rename" {
+    @note_there(to)
+    for entry in all_paths.filter(entry => is_within(entry, path)) {
+      target = to + entry[path.size..]
+      _ = @is_there.swap_remove(target)
+      @is_there[target] = @is_there.get(entry) else continue
     }
   }
 
-  touches
+  if verb is "missing" | "delete" | "rename" {
+    for entry in all_paths.filter(entry => is_within(entry, path)) { @is_there[entry] = false }
+  }
+
+  true
+}
+
+fn Facts.note_there(edit self, path: Str) {
+  for above in all_paths.filter(above => is_within(path, above)) { @is_there[above] = true }
+}
+
+// Its trace could really happen, and has many renames, so that files often come back.
+fn travelled_world(seed: u64) -> World {
+  var world = World { ..random_world(seed), events: [] }, rng = random.new(~seed), facts = Facts {}
+  while world.events.size < 12 {
+    level = levels[[1, 1, 1, 2][rng.below(4)]]
+    from = pick(edit rng, level)
+    to = pick(edit rng, level.filter(other => other != from))
+    rename = Event { step: rng.below(step_count), verb: "rename", path: from, to }
+    for event in if rng.below(4) == 0 { [rename] } else { random_events(edit rng) } {
+      if facts.admit(event) { world.events.push(event) }
+    }
+  }
+
+  world
 }
 
 fn is_only_missing(path: Str, touches: [Touch]) -> Bool {
@@ -256,12 +371,7 @@ fn comparable(audited: Audit) -> List<Finding> {
 }
 
 test "a tree neither hides a problem nor invents one" (seed: u64) {
-  world = random_world(seed)
-
-  // The model can't tell whether such a path was ever there.
-  touches = world.touches()
-  if world.round_trip_touches().any(touch => is_only_missing(touch.path, touches)) { return }
-
+  world = if each(false, true) { travelled_world(seed) } else { random_world(seed) }
   (whole, singly) = (world.run_audit(), world.declared_singly().run_audit())
   expect comparable(whole) == comparable(singly)
   expect whole.private_file_count == singly.private_file_count
@@ -326,19 +436,13 @@ fn World.unused_message(self, tree: Said, touches: [Touch]) -> Text? {
 }
 
 test "each unused tree gets one finding, and nothing else does" (seed: u64) {
-  drawn = random_world(seed)
+  drawn = if each(false, true) { travelled_world(seed) } else { random_world(seed) }
   world = World { ..drawn, said: drawn.said.filter(said => said.keyword is not "in" | "out") }
   trees = Set.of(world.said.filter(said => said.keyword.ends_with("-tree"))).keys()
   unused = world.run_audit().findings.filter(finding => finding.kind.group is :unused)
-  messages = unused.map(finding => finding.message)
-  (certain, possible) = (world.touches(), world.touches() + world.round_trip_touches())
-  expected = trees.filter_map(tree => {
-    message = try world.unused_message(tree, certain)
-    is_in_doubt = world.unused_message(tree, possible) is none
-    if is_in_doubt and not messages.has(message) { none } else { message }
-  })
-
-  expect messages.sorted() == expected.sorted()
+  touches = world.touches()
+  expect unused.map(finding => finding.message).sorted()
+    == trees.filter_map(tree => world.unused_message(tree, touches)).sorted()
 }
 
 // Without this, the tests above could pass by having nothing to check.
@@ -347,6 +451,11 @@ test "the random builds have every kind of finding, and trees with excepts" {
   kinds = Set.of(worlds.flat_map(world => world.run_audit().findings.map(finding => finding.kind)))
   expect kinds.size == 11
   expect worlds.count(world => world.said.any(said => said.keyword == "except")) > 50
+}
+
+test "in many of the travelled builds, a file comes back that the trace hadn't shown" {
+  worlds = List.filled_by(200, seed => travelled_world(u64(seed)))
+  expect worlds.count(world => world.replay([]).returned.any(one => not one.was_known)) > 20
 }
 
 // Has many reads to fold, outputs among them, and few enough other events that most of its
