@@ -831,3 +831,14 @@ test "steps that each replace a link as they overlap only need an order" {
   events = "a delete d; a write d; b delete d; b write d; a read d/x"
   expect not audit_of(events, "extend a; after b; in d/x").has_problems()
 }
+
+test "an empty folder that goes along with its parent is shown at its new path" {
+  events = "a write t/x; a delete t/x; a rename t e/s; b missing d/s; a rename e d"
+  expect found(:ordering, events, "extend c; out-tree d/s").has("missing-order b d/s [4]")
+}
+
+test "a file isn't taken to have been in an empty folder that once had its folder's path" {
+  gone = each("delete e", "rename e old")
+  events = "a write d/s/t; a delete d/s/t; b rename d e; c {gone}; c rename f e; c read e/s/x; c rename e d"
+  expect not found(:stale, events).any(text => text.starts_with("missed-rebuild b d/s/x"))
+}
