@@ -207,7 +207,7 @@ fn Recorder.remove(edit self, step: StepId, path: Str, line: Int) -> List<Text> 
 }
 
 fn Recorder.delete(edit self, step: StepId, path: Str, line: Int) {
-  @empty_folders.carry(step, path, none)
+  for folder in @empty_folders.carry(step, path, none) { @journeys.note_deletion(folder) }
   for entry in @remove(step, path, line) {
     @journeys.note_deletion(entry)
     @update(step, entry, use => use.record_change(leaves_file: false, line: line))
@@ -220,7 +220,12 @@ fn Recorder.rename(edit self, step: StepId, from: Str, to: Str, line: Int) {
 
   for file in @known_stowaways.swap_remove(line) else [] { @show(step, file, line) }
   @working_folders.follow_rename(from, to)
-  @empty_folders.carry(step, from, to)
+  for folder in reverse @empty_folders.carry(step, from, to) {
+    if folder != from and not @tree.has(folder) {
+      _ = @journeys.note_rename(step, folder, "{to}{folder[from.size..]}", line)
+    }
+  }
+
   @discover_life(from)
   moved = @remove(step, from, line)
   @lives.note_arrival(to, Arrival { step, line })
@@ -318,7 +323,8 @@ fn Recorder.is_private(self, file: Str, uses: Uses) -> Bool {
 
 fn Recorder.find_only_missing(self, shown: FileTree) -> Set<Text> {
   if @build.declarations.out_trees.folders.is_empty() { return Set() }
-  Set.of(@files.keys().filter(path => not shown.has(path)))
+  carried = @empty_folders.paths()
+  Set.of(@files.keys().filter(path => not shown.has(path) and not carried.has(path)))
 }
 
 fn Recorder.group_by_listed_folder(self, changes: [NameChange]) -> Map<Text, ListedFolder> {

@@ -18,16 +18,22 @@ pub fn EmptyFolders.new() -> EmptyFolders { EmptyFolders {} }
 
 pub fn EmptyFolders.add(edit self, folder: Str) { @tree.add(folder) }
 
-// `to` is none for a deletion.
-pub fn EmptyFolders.carry(edit self, step: StepId, from: Str, to: Str?) {
-  if not @tree.has(from) { return }
-  for folder in @tree.remove(from) {
+// `to` is none for a deletion. Returns the old paths, with each folder ahead of those in it.
+pub fn EmptyFolders.carry(edit self, step: StepId, from: Str, to: Str?) -> List<Text> {
+  if not @tree.has(from) { return [] }
+  carried = @tree.remove(from)
+  for folder in carried {
     @touches.push(Touch { step, path: folder, is_write: false })
     target = "{to else continue}{folder[from.size..]}"
     @touches.push(Touch { step, path: target, is_write: true })
     @tree.add(target)
   }
+
+  carried
 }
+
+// Each path that such a folder has gone along to, or left.
+pub fn EmptyFolders.paths(self) -> Set<Text> { Set.of(@touches.map(touch => touch.path)) }
 
 // `files` has every path with an event that isn't ignored, so private files and folders count too.
 pub fn find(
