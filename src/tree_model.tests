@@ -149,6 +149,7 @@ data Disk {
   touches: List<Touch> = [],
   known: Set<Text> = Set(),
   folders: Set<Text> = Set(),
+  moved_folders: Set<Text> = Set(),  // those that no line has named since a folder came there
   trails: Map<Text, Trail> = Map(),
   returned: List<Departure> = [],
 }
@@ -192,6 +193,7 @@ fn Disk.apply(edit self, event: Event, at: Int) {
   Event { step, verb, path, to } = event
   if verb == "cd" { return }
   @touches.push(Touch { step, path, is_there: verb != "missing", is_write: verb == "write" })
+  if verb != "missing" { _ = @moved_folders.swap_remove(path) }
   if verb is "read" | "found" { @show(path) }
   if verb == "read" and @trails.get(path)?.departures.is_empty() == false {
     @trails[path].readers.add(step)
@@ -208,6 +210,7 @@ fn Disk.apply(edit self, event: Event, at: Int) {
     @touches.push(Touch { step, path: entry })
     if verb == "rename" { @move(step, entry, to + entry[path.size..], at) }
     _ = @known.swap_remove(entry)
+    _ = @moved_folders.swap_remove(entry)
     _ = @trails.swap_remove(entry)
   }
 }
@@ -221,9 +224,12 @@ fn Disk.move(edit self, step: Int, from: Str, to: Str, at: Int) {
   @touches.push(Touch { step, path: to, is_write: true })
   var trail = @trail(from) else Trail {}
   trail.note(Departure { at, path: from, was_known: true })
-  if @folders.has(from) { @add(to) } else { @write(to) }
+  is_folder = @folders.has(from) or @moved_folders.has(from)
+  _ = @moved_folders.swap_remove(to)
+  if is_folder and not @known.has(to) { @moved_folders.add(to) }
+  if is_folder { @add(to) } else { @write(to) }
   if trail.departures.first_where(departure => departure.path == to) is some(start) {
-    if not @folders.has(from) { @returned.push(start) }
+    if not is_folder { @returned.push(start) }
     trail.departures = trail.departures.filter(departure => departure.at < start.at)
   }
 
