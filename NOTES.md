@@ -11,31 +11,28 @@
 ## Rules that must always hold
 1. I'm told of a missing ordering only when no chain of declarations already puts the writer before
    the reader.
-2. Taking the proposed additions never gives my build a cycle.
+2. Once I append the additions, my declarations are still accepted and have no cycle, and every problem
+   is fixed that isn't marked as needing a fix by hand.
 3. Every finding cites the trace lines behind it.
 4. None of my declarations is ever removed, even an unused one.
-5. If no problem is reported, the traced steps see the same files in any order that the declarations
-   allow, and a change to a file that a step read rebuilds that step, within the limits that
-   README.md gives.
-6. Taking the additions fixes every problem that isn't marked as needing a fix by hand.
-7. Two spellings of one path are one file, and a step's private temporary files are never reported.
-8. If no problem is reported, a step that lists a folder sees the same names in any order that the
-   declarations allow, within those limits.
-9. If no problem is reported, the removal of a folder takes the same files with it in any order that
-   the declarations allow, within those limits too.
-10. An audit that saw no event never exits with 0 or 1.
-11. With `--all-steps`, exit 0 means that every declared step was traced and none has a problem.
-12. A tree neither hides a problem nor invents one. I get the same problems as if each path that it
-    covers were declared singly, except that a file in it may still be ignored or private, and that
-    no `out-tree` counts for a path that the trace only shows as `missing`.
-13. With trees too, the declarations are still accepted once I append the additions.
-14. `--fold` changes only the additions. The findings, the summary and the exit code are the same as
-    without it, and the rules above hold for the folded additions too.
-15. An `ignore` or `temp` above the root never changes what I'm told about a file in the root.
-16. No `out` is proposed for a file that was only moved away and put back.
-17. A build that's declared to run as it did isn't failed because a step empties and removes, or renames
+5. If no problem is reported, then in any order that the declarations allow, the traced steps see the same
+   files, a listing sees the same names, and a folder's removal takes the same files. A change to a file
+   that a step read also rebuilds that step. All of this holds within the limits that README.md gives.
+6. Two spellings of one path are one file, and a step's private temporary files are never reported.
+7. An audit that saw no event never exits with 0 or 1. With `--all-steps`, exit 0 means that every
+   declared step was traced and none has a problem.
+8. A tree neither hides a problem nor invents one. I get the same problems as if each path that it
+   covers were declared singly, except that a file in it may still be ignored or private, and that
+   no `out-tree` counts for a path that the trace only shows as `missing`.
+9. `--fold` changes only the additions. The findings, the summary and the exit code are the same as
+   without it, and these rules hold for the folded additions too.
+10. An `ignore` or `temp` above the root never changes what I'm told about a file in the root, except
+    that an ignored file gets no finding or addition that could have covered a problem there. Removing
+    a folder above the root still races with what's in the root, and is never a scratch folder's removal.
+11. No `out` is proposed for a file that was only moved away and put back.
+12. A build that's declared to run as it did isn't failed because a step empties and removes, or renames
     away, an old folder that a later step replaces.
-18. A build doesn't pass if its declarations, or the additions, put an old folder's removal between its
+13. A build doesn't pass if its declarations, or the additions, put an old folder's removal between its
     replacement and a step that reads a file from the new one.
 
 ## Other rules that a user would notice
@@ -110,9 +107,6 @@
   that's below it. A path may go through 40 links, as on Linux.
 - A step's `dir` is opened by name at its first line in the trace. From then on, the step goes along
   with its folder, whichever step renames that.
-- Removing a folder above the root races with what's in the root, even if that folder is ignored. It's
-  never a scratch folder. An ignored file gets no findings or additions, so one that would have covered
-  a problem in the root no longer does.
 - Paths are case-sensitive, and hard links count as different files.
 - An `after` is never reported as unused, since it may be there for a reason that no file shows.
 - Without `--all-steps`, a step with no line in the trace is listed as not checked, and its
