@@ -21,7 +21,7 @@ pub fn Journeys.discover(edit self, path: Str) {
   folder = paths.with_folders_above(path).first_where(folder => @by_path.has(folder)) else return
   var journey = Journey {}
   for from, Departure { line, .. } in @by_path[folder].departures {
-    journey.departures["{from}{path[folder.size..]}"] = Departure { line, was_shown: false }
+    journey.departures[paths.renamed(path, folder, from)] = Departure { line, was_shown: false }
   }
 
   @by_path[path] = journey

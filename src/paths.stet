@@ -74,6 +74,9 @@ pub fn is_within(path: Str, folder: Str) -> Bool {
   folder == "/" or rest.is_empty() or rest.starts_with("/")
 }
 
+// Where a path ends up when it, or a folder above it, is renamed.
+pub fn renamed(path: Str, from: Str, to: Str) -> Text { "{to}{path[from.size..]}" }
+
 pub fn parent(path: Str) -> Str {
   folder = path.cut_last('/').0
   if folder.is_empty() { "/" } else { folder }

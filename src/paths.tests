@@ -47,3 +47,8 @@ test "a path that's printed resolves to the same file" (names: List<Name>) {
   expect resolver.resolve("/w", resolver.shorten(path), 1) == path
   expect path == "/" or path[1..].split('/').all(name => name is not "" | "." | "..")
 }
+
+test renamed {
+  "/w/d", "/w/d", "/e"       => "/e"
+  "/w/d/s/x", "/w/d", "/w/e" => "/w/e/s/x"
+}

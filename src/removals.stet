@@ -31,7 +31,7 @@ pub fn Removals.add_return(edit self, path: Str, left_at: Int, take back: Return
 pub fn Removals.find_return(self, file: Str, removal: Removal) -> Return? {
   for path in paths.with_folders_above(file) {
     back = @returns.get((path, removal.line)) else continue
-    while_away = @of("{back.from}{file[path.size..]}")
+    while_away = @of(paths.renamed(file, path, back.from))
     if not while_away.any(other => removal.line < other.line < back.line) { return back }
   }
 

@@ -1,6 +1,7 @@
 // Reads the trace, and keeps the uses that are worth auditing. README.md describes its format.
 import ./build { Build }
 import ./declarations { StepId }
+import ./empty_folders { EmptyFolders }
 import ./file_tree { FileTree }
 import ./journeys { Journeys }
 import ./lives { Arrival, Lives }
@@ -9,7 +10,7 @@ import ./old_folders
 import ./paths
 import ./placements { PlacedFolder, Placement }
 import ./removals { Removal, Removals, Return }
-import ./unused_trees { EmptyFolders, UnusedTrees }
+import ./unused_trees { UnusedTrees }
 import ./usage { LookKind, Span, Use, Uses }
 import ./words { BadLine, quote }
 import ./working_folders { WorkingFolders }
@@ -222,7 +223,7 @@ fn Recorder.rename(edit self, step: StepId, from: Str, to: Str, line: Int) {
   @working_folders.follow_rename(from, to)
   for folder in reverse @empty_folders.carry(step, from, to) {
     if folder != from and not @tree.has(folder) {
-      _ = @journeys.note_rename(step, folder, "{to}{folder[from.size..]}", line)
+      _ = @journeys.note_rename(step, folder, paths.renamed(folder, from, to), line)
     }
   }
 
@@ -231,13 +232,13 @@ fn Recorder.rename(edit self, step: StepId, from: Str, to: Str, line: Int) {
   @lives.note_arrival(to, Arrival { step, line })
   holders = Set.of(moved.map(entry => paths.parent(entry)))
   if @tree.is_folder(from) {
-    brought = Set.of(moved.map(entry => "{to}{entry[from.size..]}"))
+    brought = Set.of(moved.map(entry => paths.renamed(entry, from, to)))
     @folder_renames.get_or_insert(to, []).push(Placement { step, line, brought })
   }
 
   for entry in moved {
     @update(step, entry, use => use.record_departure(line))
-    target = "{to}{entry[from.size..]}"
+    target = paths.renamed(entry, from, to)
     if not @tree.is_folder(entry) {
       @write(step, target, line)
     } else if not holders.has(entry) {
@@ -247,7 +248,7 @@ fn Recorder.rename(edit self, step: StepId, from: Str, to: Str, line: Int) {
   }
 
   for entry in reverse moved {
-    target = "{to}{entry[from.size..]}"
+    target = paths.renamed(entry, from, to)
     departure = @journeys.note_rename(step, entry, target, line) else continue
     @lives.note_return(target, Arrival { step, line })
     @removals.add_return(target, departure.line, Return { step, line, from: entry })

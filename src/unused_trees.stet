@@ -1,39 +1,12 @@
 // Finds the trees that the trace doesn't bear out.
 import ./build { Build }
 import ./declarations { Declarations, StepId }
-import ./file_tree { FileTree }
+import ./empty_folders { EmptyFolders, Touch }
 import ./placements { Placement }
 import ./trees { Trees }
 import ./usage { Uses }
 
 pub data UnusedTrees { inputs: Trees, outputs: Trees }
-
-data Touch { step: StepId, path: Text, is_write: Bool }
-
-// A renamed folder with no file in it is known to nothing else, but still uses a tree when it goes
-// along with a folder above it.
-pub type EmptyFolders { tree: FileTree = FileTree.new(), touches: List<Touch> = [] }
-
-pub fn EmptyFolders.new() -> EmptyFolders { EmptyFolders {} }
-
-pub fn EmptyFolders.add(edit self, folder: Str) { @tree.add(folder) }
-
-// `to` is none for a deletion. Returns the old paths, with each folder ahead of those in it.
-pub fn EmptyFolders.carry(edit self, step: StepId, from: Str, to: Str?) -> List<Text> {
-  if not @tree.has(from) { return [] }
-  carried = @tree.remove(from)
-  for folder in carried {
-    @touches.push(Touch { step, path: folder, is_write: false })
-    target = "{to else continue}{folder[from.size..]}"
-    @touches.push(Touch { step, path: target, is_write: true })
-    @tree.add(target)
-  }
-
-  carried
-}
-
-// Each path that such a folder has gone along to, or left.
-pub fn EmptyFolders.paths(self) -> Set<Text> { Set.of(@touches.map(touch => touch.path)) }
 
 // `files` has every path with an event that isn't ignored, so private files and folders count too.
 pub fn find(

@@ -22,6 +22,6 @@ pub fn WorkingFolders.enter(edit self, step: StepId, folder: Str) {
 pub fn WorkingFolders.follow_rename(edit self, from: Str, to: Str) {
   for step in @visitors.swap_remove(from) else return {
     folder = @by_step[step]
-    if paths.is_within(folder, from) { @enter(step, "{to}{folder[from.size..]}") }
+    if paths.is_within(folder, from) { @enter(step, paths.renamed(folder, from, to)) }
   }
 }
