@@ -40,9 +40,9 @@ pub spec fn meets(declarations: Declarations, ordering: Ordering) -> Bool {
         | :late_removed_name
 }
 
-pub type Verdict = ordered | unordered | reversed
+pub type OrderStatus = ordered | unordered | reversed
 
-pub fn Guarantees.judge(self, ordering: Ordering) -> Verdict {
+pub fn Guarantees.judge(self, ordering: Ordering) -> OrderStatus {
   spec first = ordering.first.step
   spec then = ordering.then.step
   spec is_forward = is_chained(@declarations, first, then)

@@ -264,7 +264,7 @@ fn unused_declarations(parsed: Build, traced: Trace) -> List<Finding> {
 
   var found = List<Finding>()
   for file, steps in parsed.declarations.consumers {
-    if parsed.ignores(file) or traced.tree.is_folder(file) { continue }
+    if parsed.ignores(file) or traced.known.is_folder(file) { continue }
     for step in steps {
       if traced.spans[step] is some(span) and traced.use_of(file, step) is none {
         tie = parsed.declarations.producer(file)
@@ -281,7 +281,7 @@ fn unused_declarations(parsed: Build, traced: Trace) -> List<Finding> {
   }
 
   for file, step in parsed.declarations.producers {
-    if parsed.ignores(file) or traced.tree.is_folder(file) { continue }
+    if parsed.ignores(file) or traced.known.is_folder(file) { continue }
     span = traced.spans[step] else continue
     if traced.use_of(file, step)?.change is some(change) {
       if not change.leaves_file {

@@ -1,7 +1,7 @@
 // Works out which names each step makes and removes in each folder. That has to wait until the
 // whole trace has been read, since only then is it known which files are private.
 import ./declarations { StepId }
-import ./file_tree { FileTree }
+import ./known_paths { KnownPaths }
 import ./paths
 
 // `shows` is for a line that shows a path to be there, without writing it.
@@ -20,7 +20,7 @@ pub fn find_changes(
   root: Str,
   is_discounted: fn(Str) -> Bool,
 ) -> List<NameChange> {
-  var shown = FileTree.new(), changes = List<NameChange>()
+  var shown = KnownPaths.new(), changes = List<NameChange>()
 
   // The paths that a step began for discounted files alone. It can remove those unnoticed.
   var scratch = Map<Text, StepId>()

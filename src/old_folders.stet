@@ -3,7 +3,7 @@
 // reads. That has to wait until the whole trace has been read, since only then is it known which
 // paths are folders.
 import ./declarations { StepId }
-import ./file_tree { FileTree }
+import ./known_paths { KnownPaths }
 import ./lives { Lives }
 import ./naming { Event }
 import ./paths
@@ -16,7 +16,7 @@ data Placed { step: StepId, removed_at: Int? = none }
 // path that the trace ever shows.
 pub fn drop_reads(
   events: [Event],
-  shown: FileTree,
+  shown: KnownPaths,
   edit files: Map<Text, Uses>,
   edit lives: Lives,
 ) {

@@ -1,7 +1,7 @@
 // Renaming a folder or making a link changes where every path below it leads, including those that
 // the trace hasn't shown yet. This finds which steps use such paths.
 import ./declarations { StepId }
-import ./file_tree { FileTree }
+import ./known_paths { KnownPaths }
 import ./paths
 import ./usage { LookKind, Uses }
 
@@ -22,7 +22,7 @@ pub data PlacedFolder { placements: List<Placement>, visits: Map<StepId, List<Vi
 pub fn find(
   files: Map<Text, Uses>,
   private_files: Set<Text>,
-  tree: FileTree,
+  known: KnownPaths,
   renames: Map<Text, List<Placement>>,
 ) -> Map<Text, PlacedFolder> {
   var folders = Map<Text, PlacedFolder>()
@@ -34,7 +34,7 @@ pub fn find(
       })
 
       if placed.placements.is_empty() { continue }
-      for (step, visit) in visits_to(path, uses, tree) {
+      for (step, visit) in visits_to(path, uses, known) {
         placed.visits.get_or_insert(step, []).push(visit)
       }
     }
@@ -61,15 +61,15 @@ fn placements_of(
 }
 
 // Looking up a folder doesn't count. Nor does a failed lookup, unless the file is known to exist.
-fn visits_to(path: Str, uses: Uses, tree: FileTree) -> List<(StepId, Visit)> {
-  is_folder = usage.is_plain_folder(uses, tree.is_folder(path))
-  is_known = uses.any((_, use) => use.was_there)
-  weakest: LookKind = if is_folder { :read } else if is_known { :missing } else { :found }
+fn visits_to(path: Str, uses: Uses, known: KnownPaths) -> List<(StepId, Visit)> {
+  is_folder = usage.is_plain_folder(uses, known.is_folder(path))
+  was_there = uses.any((_, use) => use.was_there)
+  weakest: LookKind = if is_folder { :read } else if was_there { :missing } else { :found }
   var visits = List<(StepId, Visit)>()
   for step, use in uses {
     if is_folder {
       if use.first_read is some(line) { visits.push((step, Visit { path, line })) }
-    } else if use.look is some(look) and (is_known or look.kind is not :missing) {
+    } else if use.look is some(look) and (was_there or look.kind is not :missing) {
       visits.push((step, Visit { path, line: look.line, look: look.kind }))
     }
 

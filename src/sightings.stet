@@ -19,7 +19,7 @@ pub data Sighting {
 // folder or link, in place of a removed one.
 pub fn find(file: Str, uses: Uses, has_arrived: Bool, trace: Trace) -> List<Sighting> {
   Lives { replacements, returns, .. } = trace.lives
-  lowest = if trace.tree.is_folder(file) { file } else { paths.parent(file) }
+  lowest = if trace.known.is_folder(file) { file } else { paths.parent(file) }
   folders = paths.with_folders_above(lowest)
   if not folders.any(folder => replacements.has(folder) or returns.has(folder)) { return [] }
 

@@ -2,7 +2,7 @@
 import ./build { Build }
 import ./declarations { StepId }
 import ./empty_folders { EmptyFolders }
-import ./file_tree { FileTree }
+import ./known_paths { KnownPaths }
 import ./journeys { Journeys }
 import ./lives { Arrival, Lives }
 import ./naming { Action, Event, NameChange }
@@ -29,7 +29,7 @@ pub data Trace {
   name_changes: List<NameChange>,
   removed_names: Map<Text, List<NameChange>>,  // with those of ignored folders above the root
   removals: Removals,
-  tree: FileTree,
+  known: KnownPaths,
   // the paths that no line shows to be there, if the build has an `out-tree`
   only_missing: Set<Text>,
   unused_trees: UnusedTrees,
@@ -60,7 +60,7 @@ type Recorder {
   lives: Lives = Lives.new(),
   working_folders: WorkingFolders = WorkingFolders.new(),
   files: Map<Text, Uses> = Map(),
-  tree: FileTree = FileTree.new(),
+  known: KnownPaths = KnownPaths.new(),
   empty_folders: EmptyFolders = EmptyFolders.new(),
   name_events: List<Event> = [],
   removals: Removals = Removals.new(),
@@ -173,17 +173,17 @@ fn Recorder.note(edit self, step: StepId, action: Action, path: Str, line: Int) 
 fn Recorder.show(edit self, step: StepId, path: Str, line: Int) {
   @journeys.discover(path)
   @discover_life(path)
-  @tree.add(path)
+  @known.add(path)
   @note(step, :shows, path, line)
 }
 
 fn Recorder.discover_life(edit self, path: Str) {
-  if not @tree.has(path) { @lives.discover(path, @files, @removals) }
+  if not @known.has(path) { @lives.discover(path, @files, @removals) }
 }
 
 fn Recorder.look(edit self, step: StepId, file: Str, kind: LookKind, line: Int) {
   // A second look at a file shows nothing new, but a folder may only be known by discounted files.
-  if kind is not :missing and (not @tree.has(file) or @tree.is_folder(file)) {
+  if kind is not :missing and (not @known.has(file) or @known.is_folder(file)) {
     @show(step, file, line)
   }
 
@@ -192,7 +192,7 @@ fn Recorder.look(edit self, step: StepId, file: Str, kind: LookKind, line: Int) 
 }
 
 fn Recorder.write(edit self, step: StepId, file: Str, line: Int) {
-  @tree.add_file(file)
+  @known.add_file(file)
   @lives.note_arrival(file, Arrival { step, line })
   @note(step, :writes, file, line)
   @update(step, file, use => use.record_change(leaves_file: true, line: line))
@@ -200,9 +200,9 @@ fn Recorder.write(edit self, step: StepId, file: Str, line: Int) {
 
 // Returns the path and all that's known to be below it.
 fn Recorder.remove(edit self, step: StepId, path: Str, line: Int) -> List<Text> {
-  if not @tree.has(path) { @note(step, :shows, path, line) }
+  if not @known.has(path) { @note(step, :shows, path, line) }
   @removals.add(path, Removal { step, line })
-  removed = @tree.remove(path)
+  removed = @known.remove(path)
   for entry in removed { @note(step, :removes, entry, line) }
   removed
 }
@@ -222,7 +222,7 @@ fn Recorder.rename(edit self, step: StepId, from: Str, to: Str, line: Int) {
   for file in @known_stowaways.swap_remove(line) else [] { @show(step, file, line) }
   @working_folders.follow_rename(from, to)
   for folder in reverse @empty_folders.carry(step, from, to) {
-    if folder != from and not @tree.has(folder) {
+    if folder != from and not @known.has(folder) {
       _ = @journeys.note_rename(step, folder, paths.renamed(folder, from, to), line)
     }
   }
@@ -231,7 +231,7 @@ fn Recorder.rename(edit self, step: StepId, from: Str, to: Str, line: Int) {
   moved = @remove(step, from, line)
   @lives.note_arrival(to, Arrival { step, line })
   holders = Set.of(moved.map(entry => paths.parent(entry)))
-  if @tree.is_folder(from) {
+  if @known.is_folder(from) {
     brought = Set.of(moved.map(entry => paths.renamed(entry, from, to)))
     @folder_renames.get_or_insert(to, []).push(Placement { step, line, brought })
   }
@@ -239,7 +239,7 @@ fn Recorder.rename(edit self, step: StepId, from: Str, to: Str, line: Int) {
   for entry in moved {
     @update(step, entry, use => use.record_departure(line))
     target = paths.renamed(entry, from, to)
-    if not @tree.is_folder(entry) {
+    if not @known.is_folder(entry) {
       @write(step, target, line)
     } else if not holders.has(entry) {
       @note(step, :writes, target, line)  // An empty folder has no file to carry its name along.
@@ -252,7 +252,7 @@ fn Recorder.rename(edit self, step: StepId, from: Str, to: Str, line: Int) {
     departure = @journeys.note_rename(step, entry, target, line) else continue
     @lives.note_return(target, Arrival { step, line })
     @removals.add_return(target, departure.line, Return { step, line, from: entry })
-    if @tree.is_folder(entry) { continue }
+    if @known.is_folder(entry) { continue }
     @update(step, target, use => use.record_return(departure.line))
     if not departure.was_shown {
       @found_stowaways.get_or_insert(departure.line, []).push(target)
@@ -261,14 +261,14 @@ fn Recorder.rename(edit self, step: StepId, from: Str, to: Str, line: Int) {
 }
 
 fn Recorder.finish(take self) -> Trace {
-  var shown = FileTree.new()
+  var shown = KnownPaths.new()
   for event in @name_events { shown.add(event.path) }
   old_folders.drop_reads(@name_events, shown, edit @files, edit @lives)
   old_folders.mark_files_moved_aside(@name_events, edit @files, edit @lives)
 
   var files = Map<Text, Uses>(), private_files = Set<Text>()
   for file, uses in @files {
-    if usage.is_plain_folder(uses, @tree.is_folder(file)) {
+    if usage.is_plain_folder(uses, @known.is_folder(file)) {
       files[file] = listings(uses)
       @lives.forget(file)
     } else if @is_private(file, uses) {
@@ -279,7 +279,7 @@ fn Recorder.finish(take self) -> Trace {
   }
 
   // A link isn't private if another step goes through it.
-  placed_folders = placements.find(@files, private_files, @tree, @folder_renames)
+  placed_folders = placements.find(@files, private_files, @known, @folder_renames)
   for link, placed in placed_folders {
     if private_files.has(link) and placed.visits.any((step, _) => not @files[link].has(step)) {
       _ = private_files.swap_remove(link)
@@ -304,7 +304,7 @@ fn Recorder.finish(take self) -> Trace {
     name_changes: changes,
     removed_names,
     removals: @removals,
-    tree: @tree,
+    known: @known,
     only_missing,
     unused_trees: unused,
     spans: @spans,
@@ -322,7 +322,7 @@ fn Recorder.is_private(self, file: Str, uses: Uses) -> Bool {
     })
 }
 
-fn Recorder.find_only_missing(self, shown: FileTree) -> Set<Text> {
+fn Recorder.find_only_missing(self, shown: KnownPaths) -> Set<Text> {
   if @build.declarations.out_trees.folders.is_empty() { return Set() }
   carried = @empty_folders.paths()
   Set.of(@files.keys().filter(path => not shown.has(path) and not carried.has(path)))
@@ -332,7 +332,7 @@ fn Recorder.group_by_listed_folder(self, changes: [NameChange]) -> Map<Text, Lis
   by_folder = changes.group_by(change => "{paths.parent(change.name)}")
   var folders = Map<Text, ListedFolder>()
   for folder, uses in @files {
-    if not by_folder.has(folder) and not @tree.is_folder(folder) { continue }
+    if not by_folder.has(folder) and not @known.is_folder(folder) { continue }
     found = uses.filter_map((step, use) => Listing { step, line: try use.first_read })
     if found.is_empty() { continue }
 

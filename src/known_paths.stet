@@ -1,18 +1,19 @@
-// Tracks the files that the trace has shown to exist, so that renaming a folder can move them.
+// Tracks the paths that the trace has shown to exist, so that renaming a folder can move them.
 import ./paths
 
 // A path is taken to be a folder once something has been seen inside it.
-pub type FileTree { entries: Map<Text, Set<Text>> = Map() }  // each folder's entries, as full paths
+// each folder's entries, as full paths
+pub type KnownPaths { entries: Map<Text, Set<Text>> = Map() }
 
-pub fn FileTree.new() -> FileTree { FileTree {} }
+pub fn KnownPaths.new() -> KnownPaths { KnownPaths {} }
 
-pub fn FileTree.is_folder(self, path: Str) -> Bool { @entries.has(path) }
+pub fn KnownPaths.is_folder(self, path: Str) -> Bool { @entries.has(path) }
 
-pub fn FileTree.has(self, path: Str) -> Bool {
+pub fn KnownPaths.has(self, path: Str) -> Bool {
   path == "/" or (@entries.get(paths.parent(path)) is some(siblings) and siblings.has(path))
 }
 
-pub fn FileTree.add(edit self, path: Str) {
+pub fn KnownPaths.add(edit self, path: Str) {
   var entry = path
   while entry != "/" {
     folder = paths.parent(entry)
@@ -23,13 +24,13 @@ pub fn FileTree.add(edit self, path: Str) {
 
 // Like `add`, for a path that's a file now, even if it was once a folder. If there are still paths
 // below it, it's a link, and those stay.
-pub fn FileTree.add_file(edit self, path: Str) {
+pub fn KnownPaths.add_file(edit self, path: Str) {
   if @entries.get(path)?.is_empty() == true { _ = @entries.swap_remove(path) }
   @add(path)
 }
 
 // Removes a path and all that's below it, and returns those. A folder is still known as a folder.
-pub fn FileTree.remove(edit self, path: Str) -> List<Text> {
+pub fn KnownPaths.remove(edit self, path: Str) -> List<Text> {
   if edit @entries.get(paths.parent(path)) is some(siblings) { _ = siblings.swap_remove(path) }
 
   var removed = List<Text>(), pending: List<Text> = [path]
