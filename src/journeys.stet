@@ -1,5 +1,6 @@
 // Follows each file and folder through its renames, to tell when one is only put back where it was.
 // Ignored paths count too, since a file may be parked in one.
+import ./acts { Act }
 import ./declarations { StepId }
 import ./paths
 
@@ -40,17 +41,17 @@ pub fn Journeys.note_deletion(edit self, path: Str) { _ = @by_path.swap_remove(p
 
 // Call this for a folder's entries before the folder itself. If the rename puts the entry back, the
 // result is how it had left.
-pub fn Journeys.note_rename(edit self, step: StepId, from: Str, to: Str, line: Int) -> Departure? {
+pub fn Journeys.note_rename(edit self, act: Act, from: Str, to: Str) -> Departure? {
   @discover(from)
   var journey = @by_path.swap_remove(from) else Journey {}
-  journey.departures[from] = Departure { line, was_shown: true }
+  journey.departures[from] = Departure { line: act.line, was_shown: true }
   undone = journey.departures.get(to)
   if undone is some(first) {
     journey.departures.retain((_, later) => later.line < first.line)
   }
 
   // Renaming onto a file that the step has read is an update too, as by `sed -i`.
-  if edit @by_path.get(to) is some(updated) and updated.readers.has(step) {
+  if edit @by_path.get(to) is some(updated) and updated.readers.has(act.step) {
     for path, departure in journey.departures { updated.departures[path] = departure }
   } else {
     @by_path[to] = journey

@@ -1,17 +1,18 @@
 // A removal that the trace has before a folder or link is replaced may be settled to run after
 // that. It's then late, and takes the new files too. This works out which reads it could spoil.
+import ./acts { Act }
 import ./declarations { Edge, StepId }
-import ./needs { LostRead, Needs, Ordering, Party, Reason }
+import ./needs { LostRead, Needs, Ordering, Reason }
 import ./paths
-import ./removals { OrderedRemovals, Removal }
-import ./sightings { Act, Sighting }
+import ./removals { OrderedRemovals }
+import ./sightings { Sighting }
 import ./trace { Trace }
 import ./usage { Uses }
 
-pub data Threat { sighting: Sighting, removal: Removal }
+pub data Threat { sighting: Sighting, removal: Act }
 
 // The order that keeps the read safe.
-pub fn Threat.edge(self) -> Edge { Edge { first: @sighting.reader, then: @removal.step } }
+pub fn Threat.edge(self) -> Edge { Edge { first: @sighting.look.step, then: @removal.step } }
 
 pub fn find_threats(
   file: Str,
@@ -20,10 +21,10 @@ pub fn find_threats(
   runs_before: fn(StepId, StepId) -> Bool,
 ) -> List<Threat> {
   // The step that replaces the folder is done before any late removal.
-  exposed = seen.filter(sighting => sighting.reader != sighting.arrival.step)
+  exposed = seen.filter(sighting => sighting.look.step != sighting.arrival.step)
   var threats = List<Threat>()
   for arrival, group in exposed.group_by(sighting => sighting.arrival) {
-    by_reader = group.group_by(sighting => sighting.reader)
+    by_reader = group.group_by(sighting => sighting.look.step)
     for removal in ordered.find_unsettled(
       file,
       arrival.line,
@@ -38,7 +39,7 @@ pub fn find_threats(
 
       // A file that's written later is ordered with other steps' removals, as in any folder.
       for sighting in group {
-        if sighting.came_along and sighting.reader != removal.step {
+        if sighting.came_along and sighting.look.step != removal.step {
           threats.push(Threat { sighting, removal })
         }
       }
@@ -63,10 +64,9 @@ pub fn add_needs(
   var covered = Set.of(found.orderings.map(ordering => ordering.edge()))
   for threat in standing {
     Threat { sighting, removal } = threat
-    reader = Party { step: sighting.reader, lines: [sighting.line] }
-    remover = Party { step: removal.step, lines: [removal.line] }
+    (reader, remover) = (sighting.look.party(), removal.party())
     if remover.step == reader.step or runs_before(remover.step, reader.step) {
-      lost_lines.add(sighting.line)
+      lost_lines.add(sighting.look.line)
       if remover.step != reader.step {
         found.safeguards.push(Edge { first: remover.step, then: sighting.arrival.step })
       }
@@ -74,7 +74,7 @@ pub fn add_needs(
       if losers.add(reader.step) { found.lost.push(LostRead { file, reader, remover }) }
     } else if covered.add(threat.edge()) {
       reason: Reason = if sighting.changes is none { :overwrite } else { :shared_write }
-      first = Party { ..reader, lines: sighting.changes?.lines() else reader.lines }
+      first = sighting.changes?.party(reader.step) else reader
       found.orderings.push(Ordering { reason, file, first, then: remover })
     }
   }
@@ -101,9 +101,8 @@ fn unless_put_back(
   folders = paths.with_folders_above(paths.parent(file))
   by_reader = handoffs.group_by(handoff => handoff.then.step)
   threats.filter(threat => {
-    removal = act_of(threat.removal)
-    look = Act { step: threat.sighting.reader, line: threat.sighting.line }
-    if precedes(look, removal, runs_before) { return true }
+    (removal, look) = (threat.removal, threat.sighting.look)
+    if look.precedes(removal, runs_before) { return true }
 
     // A step that replaces the folder itself is taken to bring what it goes on to read.
     if look.step == removal.step
@@ -111,10 +110,10 @@ fn unless_put_back(
       return false
     }
 
-    var earlier = puts.filter(put => precedes(put, look, runs_before))
-    if trace.removals.find_return(file, threat.removal) is some(back) {
-      put = Act { step: back.step, line: back.line }
-      if precedes(put, look, runs_before) { earlier.push(put) }
+    var earlier = puts.filter(put => put.precedes(look, runs_before))
+    if trace.removals.find_return(file, removal) is some(back)
+        and back.precedes(look, runs_before) {
+      earlier.push(back)
     }
 
     for Ordering { first, .. } in by_reader.get(look.step) else [] {
@@ -122,19 +121,13 @@ fn unless_put_back(
     }
 
     not earlier.any(put => {
-      precedes(removal, put, runs_before) and not removals.any(again => {
-        precedes(put, act_of(again), runs_before)
-          and precedes(act_of(again), look, runs_before)
+      removal.precedes(put, runs_before) and not removals.any(again => {
+        put.precedes(again, runs_before)
+          and again.precedes(look, runs_before)
           and trace.removals.find_return(file, again) is none
       })
     })
   })
-}
-
-fn act_of(removal: Removal) -> Act { Act { step: removal.step, line: removal.line } }
-
-fn precedes(a: Act, b: Act, runs_before: fn(StepId, StepId) -> Bool) -> Bool {
-  if a.step == b.step { a.line < b.line } else { runs_before(a.step, b.step) }
 }
 
 // Leaves out each ordering that would put a reader after a late removal, just because the trace
@@ -144,7 +137,7 @@ pub fn unless_spoiling(
   threats: [Threat],
   runs_before: fn(StepId, StepId) -> Bool,
 ) -> List<Ordering> {
-  by_reader = threats.group_by(threat => threat.sighting.reader)
+  by_reader = threats.group_by(threat => threat.sighting.look.step)
   orderings.retain(ordering => {
     Ordering { first, then, .. } = ordering
     own = by_reader.get(then.step) else return true
@@ -161,12 +154,12 @@ pub fn unless_spoiling(
 // The loose removals that have to count as deletions of a file. A late one that's undone needn't,
 // if chains already order it with all the file's users.
 pub fn unless_undone(
-  take loose: List<Removal>,
+  take loose: List<Act>,
   file: Str,
   uses: Uses,
   threats: [Threat],
   ordered: OrderedRemovals,
-) -> List<Removal> {
+) -> List<Act> {
   late = Set.of(threats.map(threat => threat.removal))
   loose.retain(removal => {
     not late.has(removal)

@@ -1,16 +1,14 @@
 // A path can hold one file after another. If a step finds a removed file again, once a folder or a
 // link has been put in place above it, that's another file, which came with the folder or link.
 // This keeps the uses of each apart, as one life of the path.
+import ./acts { Act }
 import ./declarations { StepId }
 import ./paths
 import ./removals { Removals }
 import ./usage { Use, Uses }
 
-// A line that renames something to a path, or writes it, as making a link does.
-pub data Arrival { step: StepId, line: Int }
-
 // `arrival` brought the file, and `next_arrival` brought the one after it.
-pub data Life { uses: Uses, arrival: Arrival? = none, next_arrival: Arrival? = none }
+pub data Life { uses: Uses, arrival: Act? = none, next_arrival: Act? = none }
 
 pub fn Life.has_line(self, line: Int) -> Bool {
   not (@arrival is some(start) and line < start.line)
@@ -18,12 +16,12 @@ pub fn Life.has_line(self, line: Int) -> Bool {
 }
 
 // By path, in the order of the trace.
-pub type Arrivals { by_path: Map<Text, List<Arrival>> = Map() }
+pub type Arrivals { by_path: Map<Text, List<Act>> = Map() }
 
 pub fn Arrivals.has(self, path: Str) -> Bool { @by_path.has(path) }
 
 // The last arrival at any of these paths, before a line.
-pub fn Arrivals.last(self, folders: [Str], before: Int = Int.max_value()) -> Arrival? {
+pub fn Arrivals.last(self, folders: [Str], before: Int = Int.max_value()) -> Act? {
   folders
     .filter_map(folder => {
       arrivals = try @by_path.get(folder)
@@ -54,13 +52,13 @@ pub fn Lives.of(self, file: Str) -> [Life] { @by_file.get(file) else [] }
 
 pub fn Lives.forget(edit self, path: Str) { _ = @by_file.swap_remove(path) }
 
-pub fn Lives.note_arrival(edit self, path: Str, arrival: Arrival) {
+pub fn Lives.note_arrival(edit self, path: Str, arrival: Act) {
   edit arrivals = @replacements.by_path.get_or_insert(path, [])
   if arrivals.last() != arrival { arrivals.push(arrival) }
 }
 
 // Call this if the arrival turns out to be a return.
-pub fn Lives.note_return(edit self, path: Str, arrival: Arrival) {
+pub fn Lives.note_return(edit self, path: Str, arrival: Act) {
   edit arrivals = @replacements.by_path.get(path) else return
   if arrivals.last() != arrival { return }
   _ = arrivals.pop()

@@ -2,6 +2,7 @@
 // which files have to trigger which steps. Whether the declarations provide that is decided
 // elsewhere.
 import bitset { BitSet }
+import ./acts { Party }
 import ./declarations { Declarations, Edge, StepId }
 import ./late_removals { Threat }
 import ./lives { Life }
@@ -12,10 +13,6 @@ import ./strays
 import ./trace { Trace }
 import ./usage { Look, Span, Uses }
 import ./visits
-
-// A step's part in a need. It has no lines if it declares the file as an output, but didn't write
-// it in this trace.
-pub data Party { step: StepId, lines: List<Int> }
 
 // If the orderings can't all be met, those with an earlier reason are met first.
 pub type Reason =
@@ -270,7 +267,7 @@ fn changers_of(
   for step, use in uses {
     change = use.change else continue
     changers.push(Changer {
-      party: Party { step, lines: change.span.lines() },
+      party: change.span.party(step),
       span: change.span,
       leaves_file: change.leaves_file,
       makes_file: change.leaves_file and (producer == step or not use.keeps_old_file()),
@@ -374,7 +371,7 @@ fn Needs.add_reader(
   changers: [Changer],
   count_before: Size,
 ) {
-  party = Party { step: reader, lines: [look.line] }
+  party = look.party(reader)
   var next = count_before
   if find_writer(look, changers, count_before) is some(position) {
     writer = changers[position]
@@ -404,11 +401,7 @@ fn Needs.add_reader(
 }
 
 fn Needs.add_lost(edit self, file: Str, reader: StepId, look: Look, remover: Changer) {
-  @lost.push(LostRead {
-    file,
-    reader: Party { step: reader, lines: [look.line] },
-    remover: remover.party,
-  })
+  @lost.push(LostRead { file, reader: look.party(reader), remover: remover.party })
 }
 
 // Ordering each changer after the one before it orders them all. The file's other orderings begin
@@ -434,7 +427,8 @@ fn Needs.add_racing_lookups(edit self, file: Str, racing: [RacingLookup]) {
   followers =
     Set.of(others.filter(other => not other.first.lines.is_empty()).map(other => other.then.step))
   covered = Set.of(others.map(other => other.edge().pair()))
-  for RacingLookup { looker, line, removal } in racing {
+  for RacingLookup { lookup, removal } in racing {
+    looker = lookup.step
     if followers.has(looker) or covered.has(Edge { first: removal.step, then: looker }.pair()) {
       continue
     }
@@ -442,8 +436,8 @@ fn Needs.add_racing_lookups(edit self, file: Str, racing: [RacingLookup]) {
     @orderings.push(Ordering {
       reason: :removal,
       file,
-      first: Party { step: removal.step, lines: [removal.line] },
-      then: Party { step: looker, lines: [line] },
+      first: removal.party(),
+      then: lookup.party(),
     })
   }
 }

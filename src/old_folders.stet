@@ -2,6 +2,7 @@
 // whatever is there, so it isn't waiting for what a later step puts in its place. This finds those
 // reads. That has to wait until the whole trace has been read, since only then is it known which
 // paths are folders.
+import ./acts { Act }
 import ./declarations { StepId }
 import ./known_paths { KnownPaths }
 import ./lives { Lives }
@@ -22,10 +23,10 @@ pub fn drop_reads(
 ) {
   var last_placed = Map<Text, Placed>()
   for event in events {
-    Event { step, line, action, path } = event
+    Event { act: Act { step, line }, effect, path } = event
     if not shown.is_folder(path) { continue }
-    if action is :writes { last_placed[path] = Placed { step } }
-    if action is not :removes { continue }
+    if effect is :writes { last_placed[path] = Placed { step } }
+    if effect is not :removes { continue }
 
     var since = 0
     if edit last_placed.get(path) is some(placed) {
@@ -40,14 +41,14 @@ pub fn drop_reads(
 
 // Marks the read of each file that a rename takes along, if its folder is replaced later.
 pub fn mark_files_moved_aside(events: [Event], edit files: Map<Text, Uses>, edit lives: Lives) {
-  for of_line in events.chunks_by(event => event.line) {
+  for of_line in events.chunks_by(event => event.act.line) {
     // A line removes the path that it names ahead of those below it.
-    named = of_line.find_where(event => event.action is :removes) else continue
+    named = of_line.find_where(event => event.effect is :removes) else continue
     for event in of_line[named + 1..] {
-      if event.action is not :removes { continue }
+      if event.effect is not :removes { continue }
       above = paths.with_folders_above(paths.parent(event.path))
-      if lives.replacements.last(above) is some(replacement) and event.line < replacement.line {
-        update(event, edit files, edit lives, use => use.mark_moved_aside(event.line))
+      if lives.replacements.last(above) is some(replacement) and event.act.line < replacement.line {
+        update(event, edit files, edit lives, use => use.mark_moved_aside(event.act.line))
       }
     }
   }
@@ -55,6 +56,6 @@ pub fn mark_files_moved_aside(events: [Event], edit files: Map<Text, Uses>, edit
 
 fn update(event: Event, edit files: Map<Text, Uses>, edit lives: Lives, change: fn(edit Use)) {
   edit uses = files.get(event.path) else return  // It's ignored.
-  change(edit uses[event.step])
-  lives.update_on(event.line, event.step, event.path, change)
+  change(edit uses[event.act.step])
+  lives.update_on(event.act.line, event.act.step, event.path, change)
 }

@@ -1,5 +1,6 @@
 // Renaming a folder or making a link changes where every path below it leads, including those that
 // the trace hasn't shown yet. This finds which steps use such paths.
+import ./acts { Act }
 import ./declarations { StepId }
 import ./known_paths { KnownPaths }
 import ./paths
@@ -8,11 +9,11 @@ import ./usage { LookKind, Uses }
 // A line that puts a folder or a link in place. `brought` has the paths that it's known to bring
 // along, which are audited as its writes. `is_write` is true if the path itself is audited as a
 // file.
-pub data Placement { step: StepId, line: Int, is_write: Bool = false, brought: Set<Text> = Set() }
+pub data Placement { act: Act, is_write: Bool = false, brought: Set<Text> = Set() }
 
 // A line that uses a path below such a folder or link. `look` is none for a change, a listing or a
 // repeated look.
-pub data Visit { path: Text, line: Int, look: LookKind? = none }
+pub data Visit { path: Text, act: Act, look: LookKind? = none }
 
 pub data PlacedFolder { placements: List<Placement>, visits: Map<StepId, List<Visit>> = Map() }
 
@@ -34,8 +35,8 @@ pub fn find(
       })
 
       if placed.placements.is_empty() { continue }
-      for (step, visit) in visits_to(path, uses, known) {
-        placed.visits.get_or_insert(step, []).push(visit)
+      for visit in visits_to(path, uses, known) {
+        placed.visits.get_or_insert(visit.act.step, []).push(visit)
       }
     }
   }
@@ -53,7 +54,7 @@ fn placements_of(
   if renames.get(folder) is some(found) { placements.extend(found) }
   for step, use in files.get(folder) else return placements {
     if use.change is some(change) and change.has_written {
-      placements.push(Placement { step, line: change.span.first_line, is_write: true })
+      placements.push(Placement { act: Act { step, line: change.span.first_line }, is_write: true })
     }
   }
 
@@ -61,23 +62,25 @@ fn placements_of(
 }
 
 // Looking up a folder doesn't count. Nor does a failed lookup, unless the file is known to exist.
-fn visits_to(path: Str, uses: Uses, known: KnownPaths) -> List<(StepId, Visit)> {
+fn visits_to(path: Str, uses: Uses, known: KnownPaths) -> List<Visit> {
   is_folder = usage.is_plain_folder(uses, known.is_folder(path))
   was_there = uses.any((_, use) => use.was_there)
   weakest: LookKind = if is_folder { :read } else if was_there { :missing } else { :found }
-  var visits = List<(StepId, Visit)>()
+  var visits = List<Visit>()
   for step, use in uses {
     if is_folder {
-      if use.first_read is some(line) { visits.push((step, Visit { path, line })) }
+      if use.first_read is some(line) { visits.push(Visit { path, act: Act { step, line } }) }
     } else if use.look is some(look) and (was_there or look.kind is not :missing) {
-      visits.push((step, Visit { path, line: look.line, look: look.kind }))
+      visits.push(Visit { path, act: Act { step, line: look.line }, look: look.kind })
     }
 
     // By the time that a step looks again, the path may lead to another file.
-    if use.repeated_look(weakest) is some(line) { visits.push((step, Visit { path, line })) }
+    if use.repeated_look(weakest) is some(line) {
+      visits.push(Visit { path, act: Act { step, line } })
+    }
 
     change = use.change else continue
-    for line in change.span.lines() { visits.push((step, Visit { path, line })) }
+    for line in change.span.lines() { visits.push(Visit { path, act: Act { step, line } }) }
   }
 
   visits

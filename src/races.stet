@@ -1,12 +1,13 @@
 // Works out the orderings that listings and subfolders call for. A chain either way round settles
 // those, so unlike `needs`, this only looks at steps that the declarations leave unordered.
+import ./acts { Act }
 import ./declarations { Pair, StepId }
 import ./naming { NameChange }
-import ./needs { Needs, Ordering, Party, Reason }
+import ./needs { Needs, Ordering, Reason }
 import ./order { Order }
 import ./paths
 import ./placements { Placement }
-import ./trace { Listing, Trace }
+import ./trace { Trace }
 
 pub fn find(trace: Trace, needed: Needs, declared: Order) -> List<Ordering> {
   reported = reported_pairs(needed, declared)
@@ -15,7 +16,7 @@ pub fn find(trace: Trace, needed: Needs, declared: Order) -> List<Ordering> {
     edit pairs = covered.get_or_insert(folder, Set())
     for change in deciding_changes(listed.changes) {
       for listing in listed.listings {
-        if not declared.leaves_unordered(change.step, listing.step) { continue }
+        if not declared.leaves_unordered(change.act.step, listing.step) { continue }
         race = race_between(folder, change, listing)
         if pairs.add(race.edge().pair()) { races.push(race) }
       }
@@ -61,16 +62,15 @@ fn covered_pairs(trace: Trace, reported: [(Str, Pair)]) -> Map<Text, Set<Pair>> 
 fn deciding_changes(changes: [NameChange]) -> List<NameChange> {
   var steps = Set<StepId>(), deciding = List<NameChange>()
   for change in changes.sorted_by(change => not change.is_made) {
-    if steps.add(change.step) { deciding.push(change) }
+    if steps.add(change.act.step) { deciding.push(change) }
   }
 
   deciding
 }
 
-fn race_between(folder: Str, change: NameChange, listing: Listing) -> Ordering {
-  changer = party_of(change)
-  lister = Party { step: listing.step, lines: [listing.line] }
-  reason = reason_for(change.is_made, change.line < listing.line)
+fn race_between(folder: Str, change: NameChange, listing: Act) -> Ordering {
+  (changer, lister) = (change.act.party(), listing.party())
+  reason = reason_for(change.is_made, change.act.line < listing.line)
   (first, then) = if reason is :late_removed_name { (lister, changer) } else { (changer, lister) }
   name: Text? = if change.name == folder { none } else { change.name }
   Ordering { reason, file: folder, name, first, then }
@@ -88,12 +88,12 @@ table reason_for(is_made: Bool, is_before_listing: Bool) -> Reason {
 fn subfolder_races(trace: Trace, changed: Set<(StepId, Text)>, declared: Order) -> List<Ordering> {
   var races = List<Ordering>()
   for change in trace.name_changes {
-    if changed.has((change.step, change.name)) { continue }
+    if changed.has((change.act.step, change.name)) { continue }
     for folder in paths.with_folders_above(change.name) {
-      for removal in trace.removed_names.get(folder) else continue {
-        if not declared.leaves_unordered(change.step, removal.step) { continue }
+      for NameChange { act: removal, .. } in trace.removed_names.get(folder) else continue {
+        if not declared.leaves_unordered(change.act.step, removal.step) { continue }
         if not change.is_made and changed.has((removal.step, change.name)) { continue }
-        races.push(in_traced_order(change.name, party_of(change), party_of(removal)))
+        races.push(in_traced_order(change.name, change.act, removal))
       }
     }
   }
@@ -106,12 +106,11 @@ fn subfolder_races(trace: Trace, changed: Set<(StepId, Text)>, declared: Order) 
 fn rename_races(trace: Trace, changed: Set<(StepId, Text)>, declared: Order) -> List<Ordering> {
   var races = List<Ordering>()
   for folder, placed in trace.placed_folders {
-    for Placement { step, line, is_write, .. } in placed.placements {
-      if is_write or changed.has((step, folder)) { continue }
+    for Placement { act, is_write, .. } in placed.placements {
+      if is_write or changed.has((act.step, folder)) { continue }
       for removal in trace.removals.of(folder) {
-        if not declared.leaves_unordered(step, removal.step) { continue }
-        remover = Party { step: removal.step, lines: [removal.line] }
-        races.push(in_traced_order(folder, Party { step, lines: [line] }, remover))
+        if not declared.leaves_unordered(act.step, removal.step) { continue }
+        races.push(in_traced_order(folder, act, removal))
       }
     }
   }
@@ -119,9 +118,9 @@ fn rename_races(trace: Trace, changed: Set<(StepId, Text)>, declared: Order) -> 
   races
 }
 
-fn in_traced_order(folder: Str, a: Party, b: Party) -> Ordering {
-  (first, then) = if a.lines[0] < b.lines[0] { (a, b) } else { (b, a) }
-  Ordering { reason: :shared_write, file: folder, first, then }
+fn in_traced_order(folder: Str, a: Act, b: Act) -> Ordering {
+  (first, then) = if a.line < b.line { (a, b) } else { (b, a) }
+  Ordering { reason: :shared_write, file: folder, first: first.party(), then: then.party() }
 }
 
 // Each step with the files that it changes, and with the folders above them.
@@ -136,5 +135,3 @@ fn changed_paths(trace: Trace) -> Set<(StepId, Text)> {
 
   changed
 }
-
-fn party_of(change: NameChange) -> Party { Party { step: change.step, lines: [change.line] } }

@@ -1,25 +1,23 @@
 // Removing a folder takes whatever is in it at the time, which in another order could be any file
 // that the build changes or looks for there. This works out which of those deletions have to be
 // reckoned with.
+import ./acts { Act }
 import ./declarations { StepId }
 import ./order { Order }
 import ./paths
 import ./usage { Span, Use, Uses }
 
-// A line that deletes a path or renames it away.
-pub data Removal { step: StepId, line: Int }
-
 // A line that puts back what was renamed away. `from` is the name that it had until then.
-pub data Return { step: StepId, line: Int, from: Text }
+pub data Return { act: Act, from: Text }
 
 pub type Removals {
-  by_path: Map<Text, List<Removal>> = Map(),
+  by_path: Map<Text, List<Act>> = Map(),
   returns: Map<(Text, Int), Return> = Map(),  // by the path and the line that it had left on
 }
 
 pub fn Removals.new() -> Removals { Removals {} }
 
-pub fn Removals.add(edit self, path: Str, removal: Removal) {
+pub fn Removals.add(edit self, path: Str, removal: Act) {
   @by_path.get_or_insert(path, []).push(removal)
 }
 
@@ -28,19 +26,19 @@ pub fn Removals.add_return(edit self, path: Str, left_at: Int, take back: Return
 }
 
 // The line that brings a file back from a removal, alone or with a folder that it has stayed in.
-pub fn Removals.find_return(self, file: Str, removal: Removal) -> Return? {
+pub fn Removals.find_return(self, file: Str, removal: Act) -> Act? {
   for path in paths.with_folders_above(file) {
     back = @returns.get((path, removal.line)) else continue
     while_away = @of(paths.renamed(file, path, back.from))
-    if not while_away.any(other => removal.line < other.line < back.line) { return back }
+    if not while_away.any(other => removal.line < other.line < back.act.line) { return back.act }
   }
 
   none
 }
 
 // The removals of a folder, and of those above it.
-pub fn Removals.of(self, folder: Str) -> List<Removal> {
-  var found = List<Removal>()
+pub fn Removals.of(self, folder: Str) -> List<Act> {
+  var found = List<Act>()
   for path in paths.with_folders_above(folder) { found.extend(@by_path.get(path) else continue) }
 
   found
@@ -70,7 +68,7 @@ pub fn Removals.ordered_by(self, chains: Order) -> OrderedRemovals {
 }
 
 // The removals above a file that chains don't hold in their place among its changes.
-pub fn OrderedRemovals.find_loose(self, file: Str, uses: Uses) -> List<Removal> {
+pub fn OrderedRemovals.find_loose(self, file: Str, uses: Uses) -> List<Act> {
   var changes = uses.filter_map((step, use) => (step, try use.change?.span))
   if changes.is_empty() { return [] }
 
@@ -79,14 +77,14 @@ pub fn OrderedRemovals.find_loose(self, file: Str, uses: Uses) -> List<Removal> 
   steps = changes.map(((step, _)) => step)
   is_as_traced = all_in_turn(steps, (a, b) => not @chains.puts_before(b, a))
 
-  var loose = List<Removal>()
+  var loose = List<Act>()
   for folder in paths.with_folders_above(paths.parent(file)) {
     removals = @removals.by_path.get(folder) else continue
     if not is_as_traced {
       loose.extend(removals)
     } else if not @chained.has(folder)
-        or not nearest(removals, changes).all(removal => removal.is_held(changes, @chains)) {
-      loose.append(removals.filter(removal => not removal.is_held(changes, @chains)))
+        or not nearest(removals, changes).all(removal => is_held(removal, changes, @chains)) {
+      loose.append(removals.filter(removal => not is_held(removal, changes, @chains)))
     }
   }
 
@@ -100,8 +98,8 @@ pub fn OrderedRemovals.find_unsettled(
   file: Str,
   line: Int,
   is_done: fn(StepId) -> Bool,
-) -> List<Removal> {
-  var found = List<Removal>()
+) -> List<Act> {
+  var found = List<Act>()
   for path in paths.with_folders_above(file) {
     removals = @removals.by_path.get(path) else continue
     earlier = removals[..removals.partition_point(removal => removal.line < line)]
@@ -116,7 +114,7 @@ pub fn OrderedRemovals.find_unsettled(
 }
 
 // A file's uses as if each of these removals had deleted it. It's none if there are none.
-pub fn imply_deletions(uses: Uses, loose: [Removal]) -> Uses? {
+pub fn imply_deletions(uses: Uses, loose: [Act]) -> Uses? {
   if loose.is_empty() { return none }
 
   var implied = copy uses
@@ -128,14 +126,14 @@ pub fn imply_deletions(uses: Uses, loose: [Removal]) -> Uses? {
 }
 
 // A step that finds a file missing, and a removal that may have taken an old one from it.
-pub data RacingLookup { looker: StepId, line: Int, removal: Removal }
+pub data RacingLookup { lookup: Act, removal: Act }
 
 // A removal that comes before all the uses of a file hides whether an old one was there. So a step
 // that finds the file missing has to follow some removal, or else come before them all.
 pub fn OrderedRemovals.racing_lookups(self, file: Str, uses: Uses) -> List<RacingLookup> {
   if not uses.any((_, use) => use.look?.kind == :missing) { return [] }
 
-  var removals = List<Removal>()
+  var removals = List<Act>()
   for folder in paths.with_folders_above(paths.parent(file)) {
     of_folder = @removals.by_path.get(folder) else continue
 
@@ -158,7 +156,7 @@ pub fn OrderedRemovals.racing_lookups(self, file: Str, uses: Uses) -> List<Racin
 
     if is_settled { return none }
     removal = try removals.first_where(removal => @chains.leaves_unordered(removal.step, looker))
-    RacingLookup { looker, line: look.line, removal }
+    RacingLookup { lookup: Act { step: looker, line: look.line }, removal }
   })
 }
 
@@ -172,7 +170,7 @@ fn all_in_turn(steps: [StepId], follows: fn(StepId, StepId) -> Bool) -> Bool {
 
 // The removals among a file's changes, and one on each side. In a chain, those hold all the others
 // in place, which saves checking each removal against each file.
-fn nearest(removals: [Removal], changes: [(StepId, Span)]) -> [Removal] {
+fn nearest(removals: [Act], changes: [(StepId, Span)]) -> [Act] {
   start =
     removals.partition_point(removal => changes.all(((_, span)) => removal.line < span.first_line))
   end = removals.partition_point(
@@ -182,10 +180,10 @@ fn nearest(removals: [Removal], changes: [(StepId, Span)]) -> [Removal] {
 }
 
 // Whether chains order the removal with each other step's changes to a file, as the trace has them.
-fn Removal.is_held(self, changes: [(StepId, Span)], chains: Order) -> Bool {
+fn is_held(removal: Act, changes: [(StepId, Span)], chains: Order) -> Bool {
   changes.all(((step, span)) => {
-    step == @step
-      or (span.last_line < @line and chains.puts_before(step, @step))
-      or (@line < span.first_line and chains.puts_before(@step, step))
+    step == removal.step
+      or (span.last_line < removal.line and chains.puts_before(step, removal.step))
+      or (removal.line < span.first_line and chains.puts_before(removal.step, step))
   })
 }

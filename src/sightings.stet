@@ -1,16 +1,16 @@
 // Works out which renamed folder or new link a file was in, each time that a step saw it.
+import ./acts { Act }
 import ./declarations { StepId }
-import ./lives { Arrival, Lives }
+import ./lives { Lives }
 import ./paths
 import ./trace { Trace }
 import ./usage { Span, Uses }
 
 // A line that reads or finds a file below the folder or link of `arrival`, or that folder itself.
 pub data Sighting {
-  reader: StepId,
-  line: Int,
+  look: Act,
   changes: Span?,  // the reader's own, to that file
-  arrival: Arrival,
+  arrival: Act,
   is_return: Bool,   // whether the arrival only put a folder back
   came_along: Bool,  // false if the file was written later
 }
@@ -33,8 +33,7 @@ pub fn find(file: Str, uses: Uses, has_arrived: Bool, trace: Trace) -> List<Sigh
         arrival = candidate else continue
         if arrival.line < (replacement?.line else 0) { continue }
         found.push(Sighting {
-          reader,
-          line,
+          look: Act { step: reader, line },
           changes: use.change?.span,
           arrival,
           is_return: replacement != arrival,
@@ -49,9 +48,6 @@ pub fn find(file: Str, uses: Uses, has_arrived: Bool, trace: Trace) -> List<Sigh
   found
 }
 
-// A line of the trace, with its step.
-pub data Act { step: StepId, line: Int }
-
 // The lines that are known to put a file at the path, whether or not one was there before.
 pub fn find_puts(file: Str, trace: Trace) -> List<Act> {
   lives = trace.lives.of(file)
@@ -62,7 +58,7 @@ pub fn find_puts(file: Str, trace: Trace) -> List<Act> {
 fn puts_among(file: Str, uses: Uses, has_arrived: Bool, trace: Trace) -> List<Act> {
   var puts = Set<Act>()
   for Sighting { arrival, is_return, came_along, .. } in find(file, uses, has_arrived, trace) {
-    if came_along and not is_return { puts.add(Act { step: arrival.step, line: arrival.line }) }
+    if came_along and not is_return { puts.add(arrival) }
   }
 
   for step, use in uses {

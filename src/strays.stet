@@ -1,11 +1,12 @@
 // A step that used one of a path's files, or removed its folder, may be settled to run on the other
 // side of the step that replaces the folder or link. It then strays into another life of the path,
 // and races with the steps that use that file.
+import ./acts { Act, Party }
 import ./declarations { StepId }
 import ./lives { Life }
-import ./needs { Ordering, Party, Reason }
+import ./needs { Ordering, Reason }
 import ./order { Order }
-import ./removals { OrderedRemovals, Removal }
+import ./removals { OrderedRemovals }
 import ./usage { Use }
 
 data User { party: Party, is_changer: Bool }
@@ -58,10 +59,11 @@ fn find_strays(
       }
     }
 
-    for Removal { step, line } in removals.find_loose(file, life.uses) {
+    for removal in removals.find_loose(file, life.uses) {
+      Act { step, line } = removal
       if life.arrival is some(start) and line < start.line and runs_before(start.step, step)
           or life.next_arrival is some(end) and end.line < line and runs_before(step, end.step) {
-        strays.push((User { party: Party { step, lines: [line] }, is_changer: true }, own))
+        strays.push((User { party: removal.party(), is_changer: true }, own))
       }
     }
   }
@@ -70,6 +72,8 @@ fn find_strays(
 }
 
 fn user_of(step: StepId, use: Use) -> User {
-  lines = use.change?.span.lines() else [use.look?.line else panic("a use is a look or a change")]
-  User { party: Party { step, lines }, is_changer: use.change is not none }
+  party = use.change?.span.party(step)
+    else use.look?.party(step)
+    else panic("a use is a look or a change")
+  User { party, is_changer: use.change is not none }
 }

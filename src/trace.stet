@@ -1,25 +1,24 @@
 // Reads the trace, and keeps the uses that are worth auditing. README.md describes its format.
+import ./acts { Act }
 import ./build { Build }
 import ./declarations { StepId }
 import ./empty_folders { EmptyFolders }
 import ./known_paths { KnownPaths }
 import ./journeys { Journeys }
-import ./lives { Arrival, Lives }
-import ./naming { Action, Event, NameChange }
+import ./lives { Lives }
+import ./naming { Effect, Event, NameChange }
 import ./old_folders
 import ./paths
 import ./placements { PlacedFolder, Placement }
-import ./removals { Removal, Removals, Return }
+import ./removals { Removals, Return }
 import ./unused_trees { UnusedTrees }
 import ./usage { LookKind, Span, Use, Uses }
 import ./words { BadLine, quote }
 import ./working_folders { WorkingFolders }
 
-pub data Listing { step: StepId, line: Int }
-
 // Each step's first listing of a folder, and the changes to the names in it, in the trace's order.
 // A removal of the whole folder is a change that has the folder's own name.
-pub data ListedFolder { listings: List<Listing>, changes: List<NameChange> }
+pub data ListedFolder { listings: List<Act>, changes: List<NameChange> }
 
 pub data Trace {
   files: Map<Text, Uses>,  // by path, whichever files were there
@@ -110,31 +109,33 @@ fn record_all(build: Build, lines: [Text], take known_stowaways: Stowaways) -> R
     invariant recorder.spans.any(span => span is not none) == has_event(lines[..index])
     invariant marks_traced_steps(recorder.spans, build, lines[..index])
 
-    parts = words.split(text, index + 1)
+    line = index + 1
+    parts = words.split(text, line)
     name = parts.first() else continue
-    recorder.record(build.find_step(name, index + 1), parts[1..], index + 1)
+    recorder.record(Act { step: build.find_step(name, line), line }, parts[1..])
   }
 
   recorder
 }
 
-fn Recorder.record(edit self, step: StepId, event: [Text], line: Int) {
+fn Recorder.record(edit self, act: Act, event: [Text]) {
+  Act { step, line } = act
   if @spans[step] is none { @working_folders.enter(step, @build.steps[step].folder) }
   @spans[step] = usage.extend_span(@spans[step], line)
   match event {
-    ["read", path] => @look(step, @resolve(step, path, line), :read, line)
-    ["found", path] => @look(step, @resolve(step, path, line), :found, line)
-    ["missing", path] => @look(step, @resolve(step, path, line), :missing, line)
+    ["read", path] => @look(act, @resolve(act, path), :read)
+    ["found", path] => @look(act, @resolve(act, path), :found)
+    ["missing", path] => @look(act, @resolve(act, path), :missing)
     ["write", path] => {
-      file = @resolve(step, path, line)
+      file = @resolve(act, path)
       @journeys.note_write(step, file)
-      @write(step, file, line)
+      @write(act, file)
     }
-    ["delete", path] => @delete(step, @resolve_entry(step, path, line), line)
+    ["delete", path] => @delete(act, @resolve_entry(act, path))
     ["rename", from, to] => {
-      @rename(step, @resolve_entry(step, from, line), @resolve_entry(step, to, line), line)
+      @rename(act, @resolve_entry(act, from), @resolve_entry(act, to))
     }
-    ["cd", path] => @working_folders.enter(step, @resolve(step, path, line))
+    ["cd", path] => @working_folders.enter(step, @resolve(act, path))
     else => fail BadLine {
       line,
       message: "expected STEP read|write|delete|found|missing|cd PATH, or STEP rename FROM TO",
@@ -142,19 +143,19 @@ fn Recorder.record(edit self, step: StepId, event: [Text], line: Int) {
   }
 }
 
-fn Recorder.resolve(self, step: StepId, path: Str, line: Int) -> Text {
-  @build.resolver.resolve(@working_folders.of(step), path, line)
+fn Recorder.resolve(self, act: Act, path: Str) -> Text {
+  @build.resolver.resolve(@working_folders.of(act.step), path, act.line)
 }
 
 // If a link could move, every later path through it would silently resolve to the wrong file.
-fn Recorder.resolve_entry(self, step: StepId, path: Str, line: Int) -> Text {
-  entry = @build.resolver.resolve_entry(@working_folders.of(step), path, line)
+fn Recorder.resolve_entry(self, act: Act, path: Str) -> Text {
+  entry = @build.resolver.resolve_entry(@working_folders.of(act.step), path, act.line)
   if @build.resolver.holds_link(entry) {
-    fail BadLine { line, message: "changing {quote(path)} would change a declared link" }
+    fail BadLine { line: act.line, message: "changing {quote(path)} would change a declared link" }
   }
 
   if entry == "/" {
-    fail BadLine { line, message: "/ can't be renamed, replaced or deleted" }
+    fail BadLine { line: act.line, message: "/ can't be renamed, replaced or deleted" }
   }
 
   entry
@@ -166,94 +167,92 @@ fn Recorder.update(edit self, step: StepId, file: Str, change: fn(edit Use)) {
   @lives.update(step, file, change)
 }
 
-fn Recorder.note(edit self, step: StepId, action: Action, path: Str, line: Int) {
-  @name_events.push(Event { step, line, action, path })
+fn Recorder.note(edit self, act: Act, effect: Effect, path: Str) {
+  @name_events.push(Event { act, effect, path })
 }
 
-fn Recorder.show(edit self, step: StepId, path: Str, line: Int) {
+fn Recorder.show(edit self, act: Act, path: Str) {
   @journeys.discover(path)
   @discover_life(path)
   @known.add(path)
-  @note(step, :shows, path, line)
+  @note(act, :shows, path)
 }
 
 fn Recorder.discover_life(edit self, path: Str) {
   if not @known.has(path) { @lives.discover(path, @files, @removals) }
 }
 
-fn Recorder.look(edit self, step: StepId, file: Str, kind: LookKind, line: Int) {
+fn Recorder.look(edit self, act: Act, file: Str, kind: LookKind) {
   // A second look at a file shows nothing new, but a folder may only be known by discounted files.
-  if kind is not :missing and (not @known.has(file) or @known.is_folder(file)) {
-    @show(step, file, line)
-  }
+  if kind is not :missing and (not @known.has(file) or @known.is_folder(file)) { @show(act, file) }
 
-  if kind is :read { @journeys.note_read(step, file) }
-  @update(step, file, use => use.record_look(kind, line))
+  if kind is :read { @journeys.note_read(act.step, file) }
+  @update(act.step, file, use => use.record_look(kind, act.line))
 }
 
-fn Recorder.write(edit self, step: StepId, file: Str, line: Int) {
+fn Recorder.write(edit self, act: Act, file: Str) {
   @known.add_file(file)
-  @lives.note_arrival(file, Arrival { step, line })
-  @note(step, :writes, file, line)
-  @update(step, file, use => use.record_change(leaves_file: true, line: line))
+  @lives.note_arrival(file, act)
+  @note(act, :writes, file)
+  @update(act.step, file, use => use.record_change(leaves_file: true, line: act.line))
 }
 
 // Returns the path and all that's known to be below it.
-fn Recorder.remove(edit self, step: StepId, path: Str, line: Int) -> List<Text> {
-  if not @known.has(path) { @note(step, :shows, path, line) }
-  @removals.add(path, Removal { step, line })
+fn Recorder.remove(edit self, act: Act, path: Str) -> List<Text> {
+  if not @known.has(path) { @note(act, :shows, path) }
+  @removals.add(path, act)
   removed = @known.remove(path)
-  for entry in removed { @note(step, :removes, entry, line) }
+  for entry in removed { @note(act, :removes, entry) }
   removed
 }
 
-fn Recorder.delete(edit self, step: StepId, path: Str, line: Int) {
-  for folder in @empty_folders.carry(step, path, none) { @journeys.note_deletion(folder) }
-  for entry in @remove(step, path, line) {
+fn Recorder.delete(edit self, act: Act, path: Str) {
+  for folder in @empty_folders.carry(act.step, path, none) { @journeys.note_deletion(folder) }
+  for entry in @remove(act, path) {
     @journeys.note_deletion(entry)
-    @update(step, entry, use => use.record_change(leaves_file: false, line: line))
+    @update(act.step, entry, use => use.record_change(leaves_file: false, line: act.line))
   }
 }
 
 // A rename carries contents along, so it reads and deletes each old name, and writes the new one.
-fn Recorder.rename(edit self, step: StepId, from: Str, to: Str, line: Int) {
-  if from == to { return @look(step, from, :found, line) }
+fn Recorder.rename(edit self, act: Act, from: Str, to: Str) {
+  if from == to { return @look(act, from, :found) }
 
-  for file in @known_stowaways.swap_remove(line) else [] { @show(step, file, line) }
+  for file in @known_stowaways.swap_remove(act.line) else [] { @show(act, file) }
   @working_folders.follow_rename(from, to)
-  for folder in reverse @empty_folders.carry(step, from, to) {
+  for folder in reverse @empty_folders.carry(act.step, from, to) {
     if folder != from and not @known.has(folder) {
-      _ = @journeys.note_rename(step, folder, paths.renamed(folder, from, to), line)
+      _ = @journeys.note_rename(act, folder, paths.renamed(folder, from, to))
     }
   }
 
   @discover_life(from)
-  moved = @remove(step, from, line)
-  @lives.note_arrival(to, Arrival { step, line })
+  moved = @remove(act, from)
+  @lives.note_arrival(to, act)
   holders = Set.of(moved.map(entry => paths.parent(entry)))
   if @known.is_folder(from) {
     brought = Set.of(moved.map(entry => paths.renamed(entry, from, to)))
-    @folder_renames.get_or_insert(to, []).push(Placement { step, line, brought })
+    @folder_renames.get_or_insert(to, []).push(Placement { act, brought })
   }
 
   for entry in moved {
-    @update(step, entry, use => use.record_departure(line))
+    @update(act.step, entry, use => use.record_departure(act.line))
     target = paths.renamed(entry, from, to)
     if not @known.is_folder(entry) {
-      @write(step, target, line)
+      @write(act, target)
     } else if not holders.has(entry) {
-      @note(step, :writes, target, line)  // An empty folder has no file to carry its name along.
+      @note(act, :writes, target)  // An empty folder has no file to carry its name along.
       @empty_folders.add(target)
     }
   }
 
   for entry in reverse moved {
     target = paths.renamed(entry, from, to)
-    departure = @journeys.note_rename(step, entry, target, line) else continue
-    @lives.note_return(target, Arrival { step, line })
-    @removals.add_return(target, departure.line, Return { step, line, from: entry })
+    departure = @journeys.note_rename(act, entry, target) else continue
+    @lives.note_return(target, act)
+    @removals.add_return(target, departure.line, Return { act, from: entry })
     if @known.is_folder(entry) { continue }
-    @update(step, target, use => use.record_return(departure.line))
+    @update(act.step, target, use => use.record_return(departure.line))
     if not departure.was_shown {
       @found_stowaways.get_or_insert(departure.line, []).push(target)
     }
@@ -333,16 +332,16 @@ fn Recorder.group_by_listed_folder(self, changes: [NameChange]) -> Map<Text, Lis
   var folders = Map<Text, ListedFolder>()
   for folder, uses in @files {
     if not by_folder.has(folder) and not @known.is_folder(folder) { continue }
-    found = uses.filter_map((step, use) => Listing { step, line: try use.first_read })
+    found = uses.filter_map((step, use) => Act { step, line: try use.first_read })
     if found.is_empty() { continue }
 
     var listed = ListedFolder { listings: found.sorted_by(listing => listing.line), changes: [] }
     if by_folder.get(folder) is some(inside) { listed.changes.extend(inside) }
-    for Removal { step, line } in @removals.of(folder) {
-      listed.changes.push(NameChange { step, line, name: folder, is_made: false })
+    for act in @removals.of(folder) {
+      listed.changes.push(NameChange { act, name: folder, is_made: false })
     }
 
-    listed.changes.sort_by(change => change.line)
+    listed.changes.sort_by(change => change.act.line)
     if not listed.changes.is_empty() { folders[folder] = listed }
   }
 

@@ -108,7 +108,7 @@ fn changes_in(folder: Str, text: Str) -> List<Text> {
   listed = traced.listed_folders.get(folder) else return []
   listed.changes.map(change => {
     verb = if change.is_made { "makes" } else { "removes" }
-    "{["a", "b"][change.step]} {verb} {change.name} @{change.line}"
+    "{["a", "b"][change.act.step]} {verb} {change.name} @{change.act.line}"
   })
 }
 
@@ -145,13 +145,13 @@ test "discounted files change no names, and nor do the folders that only they pa
 test "each step's first listing is kept, unless it goes on to remove the folder" {
   listed = trace_of("b found /w/f; a write f; a read f; b read /w/f; a read f; a write f/x")
   expect listed.listed_folders["/w/f"].listings
-    == [Listing { step: 0, line: 3 }, Listing { step: 1, line: 4 }]
+    == [Act { step: 0, line: 3 }, Act { step: 1, line: 4 }]
   expect trace_of("a found f; a write f/x").listed_folders.is_empty()
 
   remove = each("delete f/p", "rename f/p g", "delete f")
   text = "a read f/p; b read /w/f/p; a {remove}; a write f/p/x; a read f/p"
   expect trace_of(text).listed_folders["/w/f/p"].listings
-    == [Listing { step: 1, line: 2 }, Listing { step: 0, line: 5 }]
+    == [Act { step: 1, line: 2 }, Act { step: 0, line: 5 }]
 }
 
 test "removing a folder, or one above it, changes the names in it" {

@@ -29,7 +29,7 @@ pub fn find(
   for _, placements in folder_renames {
     for placement in placements {
       for path in placement.brought {
-        if not build.ignores(path) { unused.note_use(placement.step, path, is_write: true) }
+        if not build.ignores(path) { unused.note_use(placement.act.step, path, is_write: true) }
       }
     }
   }

@@ -1,4 +1,5 @@
 // Sums up what one step did to one file.
+import ./acts { Party }
 import ./declarations { StepId }
 
 // From the weakest evidence that a step depends on a file to the strongest.
@@ -6,6 +7,8 @@ pub type LookKind = missing | found | read
 
 // `is_moved_aside` is true if the file only went along with a folder that's later replaced.
 pub data Look { kind: LookKind, line: Int, is_moved_aside: Bool = false }
+
+pub fn Look.party(self, step: StepId) -> Party { Party { step, lines: [@line] } }
 
 // The first and last of some trace lines.
 pub data Span { first_line: Int, last_line: Int }
@@ -17,6 +20,8 @@ pub fn extend_span(span: Span?, line: Int) -> Span {
 pub fn Span.lines(self) -> List<Int> {
   if @first_line == @last_line { [@first_line] } else { [@first_line, @last_line] }
 }
+
+pub fn Span.party(self, step: StepId) -> Party { Party { step, lines: @lines() } }
 
 pub data Change {
   span: Span,

@@ -1,10 +1,10 @@
-type Act = look(LookKind) | write | delete
+type Deed = look(LookKind) | write | delete
 
-// Each act has an even line, which leaves the odd ones for a deletion.
-fn Use.record_all(edit self, acts: [Act], first_index: Int) {
-  for index, act in acts {
+// Each deed has an even line, which leaves the odd ones for a deletion.
+fn Use.record_all(edit self, deeds: [Deed], first_index: Int) {
+  for index, deed in deeds {
     line = 2 * (first_index + index + 1)
-    match act {
+    match deed {
       :look(kind) => @record_look(kind, line)
       :write => @record_change(leaves_file: true, line: line)
       :delete => @record_change(leaves_file: false, line: line)
@@ -13,8 +13,8 @@ fn Use.record_all(edit self, acts: [Act], first_index: Int) {
 }
 
 test "a deletion that's inserted counts as if it had been traced" (
-  before: List<Act>,
-  after: List<Act>,
+  before: List<Deed>,
+  after: List<Deed>,
 ) {
   line = 2 * before.size + 1
   var traced = Use.new()
