@@ -97,7 +97,7 @@ fn unless_put_back(
   trace: Trace,
   runs_before: fn(StepId, StepId) -> Bool,
 ) -> List<Threat> {
-  (puts, removals) = (sightings.find_puts(file, trace), trace.removals.of(file))
+  (puts, removals) = (sightings.find_puts(file, trace), trace.moves.removals.at_or_above(file))
   folders = paths.with_folders_above(paths.parent(file))
   by_reader = handoffs.group_by(handoff => handoff.then.step)
   threats.filter(threat => {
@@ -106,13 +106,12 @@ fn unless_put_back(
 
     // A step that replaces the folder itself is taken to bring what it goes on to read.
     if look.step == removal.step
-        and trace.lives.replacements.has_between(folders, look.step, removal.line, look.line) {
+        and trace.moves.arrivals.has_between(folders, look.step, removal.line, look.line) {
       return false
     }
 
     var earlier = puts.filter(put => put.precedes(look, runs_before))
-    if trace.removals.find_return(file, removal) is some(back)
-        and back.precedes(look, runs_before) {
+    if trace.moves.find_return(file, removal) is some(back) and back.precedes(look, runs_before) {
       earlier.push(back)
     }
 
@@ -124,7 +123,7 @@ fn unless_put_back(
       removal.precedes(put, runs_before) and not removals.any(again => {
         put.precedes(again, runs_before)
           and again.precedes(look, runs_before)
-          and trace.removals.find_return(file, again) is none
+          and trace.moves.find_return(file, again) is none
       })
     })
   })
@@ -158,12 +157,13 @@ pub fn unless_undone(
   file: Str,
   uses: Uses,
   threats: [Threat],
+  trace: Trace,
   ordered: OrderedRemovals,
 ) -> List<Act> {
   late = Set.of(threats.map(threat => threat.removal))
   loose.retain(removal => {
     not late.has(removal)
-      or ordered.removals.find_return(file, removal) is none
+      or trace.moves.find_return(file, removal) is none
       or uses.any((step, _) => ordered.chains.leaves_unordered(step, removal.step))
   })
 

@@ -133,7 +133,7 @@ pub fn find(
   chains: Order,
   runs_before: fn(StepId, StepId) -> Bool,
 ) -> Needs {
-  ordered = trace.removals.ordered_by(chains)
+  ordered = OrderedRemovals.new(trace.moves.removals, chains)
   var needs = Needs {}, stray_orderings = List<Ordering>(), standing = List<Threat>()
   for file, traced_uses in trace.files {
     producer = producer_of(file, trace, declarations)
@@ -143,7 +143,7 @@ pub fn find(
       seen = sightings.find(file, traced_uses, has_arrived: false, trace: trace)
       threats = late_removals.find_threats(file, seen, ordered, runs_before)
       loose = ordered.find_loose(file, traced_uses)
-      lasting = late_removals.unless_undone(loose, file, traced_uses, threats, ordered)
+      lasting = late_removals.unless_undone(loose, file, traced_uses, threats, trace, ordered)
       implied = removals.imply_deletions(traced_uses, lasting)
       found.add_file(file, implied else traced_uses, producer, threats, runs_before)
     } else {

@@ -6,6 +6,7 @@ import ./acts { Act }
 import ./declarations { StepId }
 import ./known_paths { KnownPaths }
 import ./lives { Lives }
+import ./moves { Moves }
 import ./naming { Event }
 import ./paths
 import ./usage { Use, Uses }
@@ -40,14 +41,19 @@ pub fn drop_reads(
 }
 
 // Marks the read of each file that a rename takes along, if its folder is replaced later.
-pub fn mark_files_moved_aside(events: [Event], edit files: Map<Text, Uses>, edit lives: Lives) {
+pub fn mark_files_moved_aside(
+  events: [Event],
+  moves: Moves,
+  edit files: Map<Text, Uses>,
+  edit lives: Lives,
+) {
   for of_line in events.chunks_by(event => event.act.line) {
     // A line removes the path that it names ahead of those below it.
     named = of_line.find_where(event => event.effect is :removes) else continue
     for event in of_line[named + 1..] {
       if event.effect is not :removes { continue }
       above = paths.with_folders_above(paths.parent(event.path))
-      if lives.replacements.last(above) is some(replacement) and event.act.line < replacement.line {
+      if moves.arrivals.last(above) is some(replacement) and event.act.line < replacement.line {
         update(event, edit files, edit lives, use => use.mark_moved_aside(event.act.line))
       }
     }

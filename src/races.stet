@@ -108,7 +108,7 @@ fn rename_races(trace: Trace, changed: Set<(StepId, Text)>, declared: Order) -> 
   for folder, placed in trace.placed_folders {
     for Placement { act, is_write, .. } in placed.placements {
       if is_write or changed.has((act.step, folder)) { continue }
-      for removal in trace.removals.of(folder) {
+      for removal in trace.moves.removals.at_or_above(folder) {
         if not declared.leaves_unordered(act.step, removal.step) { continue }
         races.push(in_traced_order(folder, act, removal))
       }

@@ -3,68 +3,27 @@
 // reckoned with.
 import ./acts { Act }
 import ./declarations { StepId }
+import ./moves { ActsByPath }
 import ./order { Order }
 import ./paths
 import ./usage { Span, Use, Uses }
 
-// A line that puts back what was renamed away. `from` is the name that it had until then.
-pub data Return { act: Act, from: Text }
-
-pub type Removals {
-  by_path: Map<Text, List<Act>> = Map(),
-  returns: Map<(Text, Int), Return> = Map(),  // by the path and the line that it had left on
-}
-
-pub fn Removals.new() -> Removals { Removals {} }
-
-pub fn Removals.add(edit self, path: Str, removal: Act) {
-  @by_path.get_or_insert(path, []).push(removal)
-}
-
-pub fn Removals.add_return(edit self, path: Str, left_at: Int, take back: Return) {
-  @returns[(path, left_at)] = back
-}
-
-// The line that brings a file back from a removal, alone or with a folder that it has stayed in.
-pub fn Removals.find_return(self, file: Str, removal: Act) -> Act? {
-  for path in paths.with_folders_above(file) {
-    back = @returns.get((path, removal.line)) else continue
-    while_away = @of(paths.renamed(file, path, back.from))
-    if not while_away.any(other => removal.line < other.line < back.act.line) { return back.act }
-  }
-
-  none
-}
-
-// The removals of a folder, and of those above it.
-pub fn Removals.of(self, folder: Str) -> List<Act> {
-  var found = List<Act>()
-  for path in paths.with_folders_above(folder) { found.extend(@by_path.get(path) else continue) }
-
-  found
-}
-
-// The last line that removes the path, alone or with a folder above it.
-pub fn Removals.last_line(self, path: Str) -> Int? {
-  paths.with_folders_above(path).filter_map(above => @by_path.get(above)?.last()?.line).max()
-}
-
 // The removals as some declarations order them. `chained` has each path whose removals are bound to
 // come in the trace's order.
 pub type OrderedRemovals {
-  pub readonly removals: read Removals,
+  removals: read ActsByPath,
   pub readonly chains: read Order,
   chained: Set<Text>,
 }
 
-pub fn Removals.ordered_by(self, chains: Order) -> OrderedRemovals {
+pub fn OrderedRemovals.new(all: ActsByPath, chains: Order) -> OrderedRemovals {
   var chained = Set<Text>()
-  for path, removals in @by_path {
+  for path, removals in all.by_path {
     steps = removals.map(removal => removal.step)
     if all_in_turn(steps, (a, b) => a == b or chains.puts_before(a, b)) { chained.add(path) }
   }
 
-  OrderedRemovals { removals: self, chains, chained }
+  OrderedRemovals { removals: all, chains, chained }
 }
 
 // The removals above a file that chains don't hold in their place among its changes.

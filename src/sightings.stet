@@ -1,7 +1,7 @@
 // Works out which renamed folder or new link a file was in, each time that a step saw it.
 import ./acts { Act }
 import ./declarations { StepId }
-import ./lives { Lives }
+import ./moves { Moves }
 import ./paths
 import ./trace { Trace }
 import ./usage { Span, Uses }
@@ -18,20 +18,21 @@ pub data Sighting {
 // `uses` are those of one of the path's files. `has_arrived` is true if that came unseen with a
 // folder or link, in place of a removed one.
 pub fn find(file: Str, uses: Uses, has_arrived: Bool, trace: Trace) -> List<Sighting> {
-  Lives { replacements, returns, .. } = trace.lives
+  Moves { arrivals, returns, .. } = trace.moves
   lowest = if trace.known.is_folder(file) { file } else { paths.parent(file) }
   folders = paths.with_folders_above(lowest)
-  if not folders.any(folder => replacements.has(folder) or returns.has(folder)) { return [] }
+  if not folders.any(folder => arrivals.has(folder) or returns.has(folder)) { return [] }
 
   first_change = uses.filter_map((_, use) => use.change?.span.first_line).min()
   var found = List<Sighting>()
   for reader, use in uses {
     for line in use.sighting_lines() {
       // A folder that has come back since the last replacement may be that one, or an older one.
-      replacement = replacements.last(folders, line)
-      for candidate in [replacement, returns.last(folders, line)] {
+      replacement = arrivals.last(folders, line)
+      back = returns.last(folders, line)
+      is_back_since = (back?.line else 0) > (replacement?.line else 0)
+      for candidate in [replacement, if is_back_since { back } else { none }] {
         arrival = candidate else continue
-        if arrival.line < (replacement?.line else 0) { continue }
         found.push(Sighting {
           look: Act { step: reader, line },
           changes: use.change?.span,
@@ -64,7 +65,7 @@ fn puts_among(file: Str, uses: Uses, has_arrived: Bool, trace: Trace) -> List<Ac
   for step, use in uses {
     change = use.change else continue
     line = change.span.last_line
-    is_return = trace.lives.returns.last([file], line + 1)?.line == line
+    is_return = trace.moves.returns.last([file], line + 1)?.line == line
     if change.leaves_file and not use.has_read() and not is_return { puts.add(Act { step, line }) }
   }
 

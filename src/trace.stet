@@ -6,11 +6,11 @@ import ./empty_folders { EmptyFolders }
 import ./known_paths { KnownPaths }
 import ./journeys { Journeys }
 import ./lives { Lives }
+import ./moves { Moves, Return }
 import ./naming { Effect, Event, NameChange }
 import ./old_folders
 import ./paths
 import ./placements { PlacedFolder, Placement }
-import ./removals { Removals, Return }
 import ./unused_trees { UnusedTrees }
 import ./usage { LookKind, Span, Use, Uses }
 import ./words { BadLine, quote }
@@ -27,7 +27,7 @@ pub data Trace {
   placed_folders: Map<Text, PlacedFolder>,
   name_changes: List<NameChange>,
   removed_names: Map<Text, List<NameChange>>,  // with those of ignored folders above the root
-  removals: Removals,
+  moves: Moves,
   known: KnownPaths,
   // the paths that no line shows to be there, if the build has an `out-tree`
   only_missing: Set<Text>,
@@ -62,7 +62,7 @@ type Recorder {
   known: KnownPaths = KnownPaths.new(),
   empty_folders: EmptyFolders = EmptyFolders.new(),
   name_events: List<Event> = [],
-  removals: Removals = Removals.new(),
+  moves: Moves = Moves.new(),
   folder_renames: Map<Text, List<Placement>> = Map(),  // by the folder's new path
 }
 
@@ -179,7 +179,8 @@ fn Recorder.show(edit self, act: Act, path: Str) {
 }
 
 fn Recorder.discover_life(edit self, path: Str) {
-  if not @known.has(path) { @lives.discover(path, @files, @removals) }
+  if @known.has(path) { return }
+  @lives.discover(path, @moves.find_replacement(path) else return, @files)
 }
 
 fn Recorder.look(edit self, act: Act, file: Str, kind: LookKind) {
@@ -192,7 +193,7 @@ fn Recorder.look(edit self, act: Act, file: Str, kind: LookKind) {
 
 fn Recorder.write(edit self, act: Act, file: Str) {
   @known.add_file(file)
-  @lives.note_arrival(file, act)
+  @moves.add_arrival(file, act)
   @note(act, :writes, file)
   @update(act.step, file, use => use.record_change(leaves_file: true, line: act.line))
 }
@@ -200,7 +201,7 @@ fn Recorder.write(edit self, act: Act, file: Str) {
 // Returns the path and all that's known to be below it.
 fn Recorder.remove(edit self, act: Act, path: Str) -> List<Text> {
   if not @known.has(path) { @note(act, :shows, path) }
-  @removals.add(path, act)
+  @moves.add_removal(path, act)
   removed = @known.remove(path)
   for entry in removed { @note(act, :removes, entry) }
   removed
@@ -228,7 +229,7 @@ fn Recorder.rename(edit self, act: Act, from: Str, to: Str) {
 
   @discover_life(from)
   moved = @remove(act, from)
-  @lives.note_arrival(to, act)
+  @moves.add_arrival(to, act)
   holders = Set.of(moved.map(entry => paths.parent(entry)))
   if @known.is_folder(from) {
     brought = Set.of(moved.map(entry => paths.renamed(entry, from, to)))
@@ -249,8 +250,7 @@ fn Recorder.rename(edit self, act: Act, from: Str, to: Str) {
   for entry in reverse moved {
     target = paths.renamed(entry, from, to)
     departure = @journeys.note_rename(act, entry, target) else continue
-    @lives.note_return(target, act)
-    @removals.add_return(target, departure.line, Return { act, from: entry })
+    @moves.add_return(target, Return { act, from: entry, left_at: departure.line })
     if @known.is_folder(entry) { continue }
     @update(act.step, target, use => use.record_return(departure.line))
     if not departure.was_shown {
@@ -263,7 +263,7 @@ fn Recorder.finish(take self) -> Trace {
   var shown = KnownPaths.new()
   for event in @name_events { shown.add(event.path) }
   old_folders.drop_reads(@name_events, shown, edit @files, edit @lives)
-  old_folders.mark_files_moved_aside(@name_events, edit @files, edit @lives)
+  old_folders.mark_files_moved_aside(@name_events, @moves, edit @files, edit @lives)
 
   var files = Map<Text, Uses>(), private_files = Set<Text>()
   for file, uses in @files {
@@ -302,7 +302,7 @@ fn Recorder.finish(take self) -> Trace {
     placed_folders,
     name_changes: changes,
     removed_names,
-    removals: @removals,
+    moves: @moves,
     known: @known,
     only_missing,
     unused_trees: unused,
@@ -337,7 +337,7 @@ fn Recorder.group_by_listed_folder(self, changes: [NameChange]) -> Map<Text, Lis
 
     var listed = ListedFolder { listings: found.sorted_by(listing => listing.line), changes: [] }
     if by_folder.get(folder) is some(inside) { listed.changes.extend(inside) }
-    for act in @removals.of(folder) {
+    for act in @moves.removals.at_or_above(folder) {
       listed.changes.push(NameChange { act, name: folder, is_made: false })
     }
 

@@ -11,7 +11,7 @@ import ./usage { Use }
 pub fn find_orderings(trace: Trace, chains: Order) -> List<Ordering> {
   var found = List<Ordering>()
   for folder, placed in trace.placed_folders {
-    removals = trace.removals.of(folder)
+    removals = trace.moves.removals.at_or_above(folder)
     placed_at = placed.placements.map(placement => placement.act.line).sorted()
     for step, visits in placed.visits {
       own = StepVisits { folder, list: visits }
