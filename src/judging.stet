@@ -244,9 +244,9 @@ fn extra_outputs(parsed: Build, traced: Trace, found: [Finding]) -> List<Finding
   troubled =
     Set.of(found.filter_map(finding => if finding.is_problem() { finding.file } else { none }))
   var extra = List<Finding>()
-  for file, uses in traced.files {
+  for file, history in traced.histories {
     if troubled.has(file) { continue }
-    for step, use in uses {
+    for step, use in history.uses() {
       change = use.change else continue
       if change.leaves_file and not parsed.declarations.has_output(step, file) {
         extra.push(findings.extra_output(parsed, step, file, change))

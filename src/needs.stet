@@ -5,7 +5,7 @@ import bitset { BitSet }
 import ./acts { Party }
 import ./declarations { Declarations, Edge, StepId }
 import ./late_removals { Threat }
-import ./lives { Life }
+import ./histories { History }
 import ./order { Order }
 import ./removals { OrderedRemovals, RacingLookup }
 import ./sightings
@@ -135,21 +135,13 @@ pub fn find(
 ) -> Needs {
   ordered = OrderedRemovals.new(trace.moves.removals, chains)
   var needs = Needs {}, stray_orderings = List<Ordering>(), standing = List<Threat>()
-  for file, traced_uses in trace.files {
+  for file, history in trace.histories {
     producer = producer_of(file, trace, declarations)
-    lives = trace.lives.of(file)
-    var found = Needs {}, threats = List<Threat>()
-    if lives.is_empty() {
-      seen = sightings.find(file, traced_uses, has_arrived: false, trace: trace)
-      threats = late_removals.find_threats(file, seen, ordered, runs_before)
-      loose = ordered.find_loose(file, traced_uses)
-      lasting = late_removals.unless_undone(loose, file, traced_uses, threats, trace, ordered)
-      implied = removals.imply_deletions(traced_uses, lasting)
-      found.add_file(file, implied else traced_uses, producer, threats, runs_before)
-    } else {
-      threats = found.add_lives(file, lives, producer, trace, ordered, runs_before)
+    var found = Needs {}
+    threats = found.add_lives(file, history, producer, trace, ordered, runs_before)
+    if history.is_replaced() {
       threatened = Set.of(threats.map(threat => threat.edge()))
-      for ordering in strays.find_orderings(file, lives, ordered, chains, runs_before) {
+      for ordering in strays.find_orderings(file, history.lives, ordered, chains, runs_before) {
         if not threatened.has(ordering.edge()) { stray_orderings.push(ordering) }
       }
     }
@@ -158,7 +150,7 @@ pub fn find(
       standing.append(late_removals.add_needs(edit found, file, threats, trace, runs_before))
     }
 
-    racing = ordered.racing_lookups(file, traced_uses)
+    racing = ordered.racing_lookups(file, history.uses())
     if not racing.is_empty() { found.add_racing_lookups(file, racing) }
     needs.append(found)
   }
@@ -216,12 +208,13 @@ fn Needs.add_file(
 fn Needs.add_lives(
   edit self,
   file: Str,
-  lives: [Life],
+  history: History,
   producer: StepId?,
   trace: Trace,
   ordered: OrderedRemovals,
   runs_before: fn(StepId, StepId) -> Bool,
 ) -> List<Threat> {
+  lives = history.lives
   is_written =
     producer is some(step) and lives.any(life => life.uses.get(step)?.has_written() == true)
   var all_threats = List<Threat>()
@@ -235,17 +228,24 @@ fn Needs.add_lives(
       producer
     }
 
-    loose = ordered.find_loose(file, life.uses).filter(removal => life.has_line(removal.line))
+    threats =
+      late_removals.find_threats(file, sightings.find(file, life, trace), ordered, runs_before)
+    var loose = ordered.find_loose(file, life.uses).filter(removal => life.has_line(removal.line))
+    if not history.is_replaced() {
+      loose = late_removals.unless_undone(loose, file, life.uses, threats, trace, ordered)
+    }
+
     implied = removals.imply_deletions(life.uses, loose)
-    seen = sightings.find(file, life.uses, life.arrival is not none, trace)
-    threats = late_removals.find_threats(file, seen, ordered, runs_before)
     @add_file(file, implied else life.uses, own_producer, threats, runs_before)
     all_threats.append(threats)
   }
 
   // One declaration covers a step's reads of all the sources.
-  var kept = Set<(StepId, StepId?, Bool)>()
-  @inputs.retain(input => kept.add((input.reader, input.writer?.step, input.is_failed_lookup())))
+  if lives.size > 1 {
+    var kept = Set<(StepId, StepId?, Bool)>()
+    @inputs.retain(input => kept.add((input.reader, input.writer?.step, input.is_failed_lookup())))
+  }
+
   all_threats
 }
 

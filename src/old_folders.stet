@@ -5,23 +5,18 @@
 import ./acts { Act }
 import ./declarations { StepId }
 import ./known_paths { KnownPaths }
-import ./lives { Lives }
+import ./histories { Histories }
 import ./moves { Moves }
 import ./naming { Event }
 import ./paths
-import ./usage { Use, Uses }
+import ./usage { Use }
 
 // The step that last put something at a path, and the line that removed that, if one has.
 data Placed { step: StepId, removed_at: Int? = none }
 
 // Drops each such read of the folder itself, unless another step had put it there. `shown` has each
 // path that the trace ever shows.
-pub fn drop_reads(
-  events: [Event],
-  shown: KnownPaths,
-  edit files: Map<Text, Uses>,
-  edit lives: Lives,
-) {
+pub fn drop_reads(events: [Event], shown: KnownPaths, edit histories: Histories) {
   var last_placed = Map<Text, Placed>()
   for event in events {
     Event { act: Act { step, line }, effect, path } = event
@@ -36,17 +31,12 @@ pub fn drop_reads(
       if placed.step != step { since = removed_at }
     }
 
-    update(event, edit files, edit lives, use => use.drop_read(since, line))
+    update(event, edit histories, use => use.drop_read(since, line))
   }
 }
 
 // Marks the read of each file that a rename takes along, if its folder is replaced later.
-pub fn mark_files_moved_aside(
-  events: [Event],
-  moves: Moves,
-  edit files: Map<Text, Uses>,
-  edit lives: Lives,
-) {
+pub fn mark_files_moved_aside(events: [Event], moves: Moves, edit histories: Histories) {
   for of_line in events.chunks_by(event => event.act.line) {
     // A line removes the path that it names ahead of those below it.
     named = of_line.find_where(event => event.effect is :removes) else continue
@@ -54,14 +44,13 @@ pub fn mark_files_moved_aside(
       if event.effect is not :removes { continue }
       above = paths.with_folders_above(paths.parent(event.path))
       if moves.arrivals.last(above) is some(replacement) and event.act.line < replacement.line {
-        update(event, edit files, edit lives, use => use.mark_moved_aside(event.act.line))
+        update(event, edit histories, use => use.mark_moved_aside(event.act.line))
       }
     }
   }
 }
 
-fn update(event: Event, edit files: Map<Text, Uses>, edit lives: Lives, change: fn(edit Use)) {
-  edit uses = files.get(event.path) else return  // It's ignored.
-  change(edit uses[event.act.step])
-  lives.update_on(event.act.line, event.act.step, event.path, change)
+fn update(event: Event, edit histories: Histories, change: fn(edit Use)) {
+  edit history = histories.get(event.path) else return  // It's ignored.
+  history.update(event.act, change)
 }

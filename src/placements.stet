@@ -2,6 +2,7 @@
 // the trace hasn't shown yet. This finds which steps use such paths.
 import ./acts { Act }
 import ./declarations { StepId }
+import ./histories { Histories }
 import ./known_paths { KnownPaths }
 import ./paths
 import ./usage { LookKind, Uses }
@@ -21,21 +22,21 @@ pub data PlacedFolder { placements: List<Placement>, visits: Map<StepId, List<Vi
 // their new path. A link, or a folder with nothing shown in it, is traced like a file that's
 // written.
 pub fn find(
-  files: Map<Text, Uses>,
+  histories: Histories,
   private_files: Set<Text>,
   known: KnownPaths,
   renames: Map<Text, List<Placement>>,
 ) -> Map<Text, PlacedFolder> {
   var folders = Map<Text, PlacedFolder>()
-  for path, uses in files {
+  for path, history in histories {
     if private_files.has(path) { continue }
     for folder in paths.with_folders_above(paths.parent(path)) {
       edit placed = folders.get_or_insert_by(folder, () => {
-        PlacedFolder { placements: placements_of(folder, files, renames) }
+        PlacedFolder { placements: placements_of(folder, histories, renames) }
       })
 
       if placed.placements.is_empty() { continue }
-      for visit in visits_to(path, uses, known) {
+      for visit in visits_to(path, history.uses(), known) {
         placed.visits.get_or_insert(visit.act.step, []).push(visit)
       }
     }
@@ -47,12 +48,13 @@ pub fn find(
 
 fn placements_of(
   folder: Str,
-  files: Map<Text, Uses>,
+  histories: Histories,
   renames: Map<Text, List<Placement>>,
 ) -> List<Placement> {
   var placements = List<Placement>()
   if renames.get(folder) is some(found) { placements.extend(found) }
-  for step, use in files.get(folder) else return placements {
+  history = histories.get(folder) else return placements
+  for step, use in history.uses() {
     if use.change is some(change) and change.has_written {
       placements.push(Placement { act: Act { step, line: change.span.first_line }, is_write: true })
     }

@@ -96,7 +96,7 @@ fn wishes_of(trace: Trace, needed: Needs, races: [Ordering], declared: Guarantee
     first = input.writer?.step else continue
     if not seen.add((first, input.file)) { continue }
     if declared.declarations.producer(input.file) is not none { continue }
-    if not trace.is_sole_maker(input.file, first) { continue }
+    if not trace.histories[input.file].is_sole_maker(first) { continue }
     undeclared.push((first, input.file))
     consumers = declared.declarations.consumers.get(input.file) else continue
     for then in consumers { edges.add(Edge { first, then }) }
@@ -212,7 +212,7 @@ fn Planner.cover(edit self, input: Input) {
 // become an output, or cleaning the build would delete it. Those are ordered by `after` instead.
 fn Planner.declare_output(edit self, writer: StepId, input: Input) {
   if @draft.amended.producer(input.file) is not none { return }
-  if not @trace.is_sole_maker(input.file, writer) { return }
+  if not @trace.histories[input.file].is_sole_maker(writer) { return }
   if not @tried_outputs.add(input.file) { return }
   if not @draft.add(Addition { declaration: :output(writer, input.file), lines: input.lines() }) {
     return

@@ -126,8 +126,8 @@ fn in_traced_order(folder: Str, a: Act, b: Act) -> Ordering {
 // Each step with the files that it changes, and with the folders above them.
 fn changed_paths(trace: Trace) -> Set<(StepId, Text)> {
   var changed = Set<(StepId, Text)>()
-  for file, uses in trace.files {
-    for step, use in uses {
+  for file, history in trace.histories {
+    for step, use in history.uses() {
       if use.change is none { continue }
       for path in paths.with_folders_above(file) { changed.add((step, path)) }
     }

@@ -1,10 +1,11 @@
 // Works out which renamed folder or new link a file was in, each time that a step saw it.
 import ./acts { Act }
 import ./declarations { StepId }
+import ./histories { Life }
 import ./moves { Moves }
 import ./paths
 import ./trace { Trace }
-import ./usage { Span, Uses }
+import ./usage { Span }
 
 // A line that reads or finds a file below the folder or link of `arrival`, or that folder itself.
 pub data Sighting {
@@ -15,14 +16,13 @@ pub data Sighting {
   came_along: Bool,  // false if the file was written later
 }
 
-// `uses` are those of one of the path's files. `has_arrived` is true if that came unseen with a
-// folder or link, in place of a removed one.
-pub fn find(file: Str, uses: Uses, has_arrived: Bool, trace: Trace) -> List<Sighting> {
+pub fn find(file: Str, life: Life, trace: Trace) -> List<Sighting> {
   Moves { arrivals, returns, .. } = trace.moves
   lowest = if trace.known.is_folder(file) { file } else { paths.parent(file) }
   folders = paths.with_folders_above(lowest)
   if not folders.any(folder => arrivals.has(folder) or returns.has(folder)) { return [] }
 
+  uses = life.uses
   first_change = uses.filter_map((_, use) => use.change?.span.first_line).min()
   var found = List<Sighting>()
   for reader, use in uses {
@@ -38,7 +38,7 @@ pub fn find(file: Str, uses: Uses, has_arrived: Bool, trace: Trace) -> List<Sigh
           changes: use.change?.span,
           arrival,
           is_return: replacement != arrival,
-          came_along: has_arrived
+          came_along: life.arrival is not none
             or uses.get(arrival.step)?.may_write_on(arrival.line) == true
             or line <= (first_change else line),
         })
@@ -51,18 +51,16 @@ pub fn find(file: Str, uses: Uses, has_arrived: Bool, trace: Trace) -> List<Sigh
 
 // The lines that are known to put a file at the path, whether or not one was there before.
 pub fn find_puts(file: Str, trace: Trace) -> List<Act> {
-  lives = trace.lives.of(file)
-  if lives.is_empty() { return puts_among(file, trace.files[file], false, trace) }
-  lives.flat_map(life => puts_among(file, life.uses, life.arrival is not none, trace))
+  trace.histories[file].lives.flat_map(life => puts_during(life, file, trace))
 }
 
-fn puts_among(file: Str, uses: Uses, has_arrived: Bool, trace: Trace) -> List<Act> {
+fn puts_during(life: Life, file: Str, trace: Trace) -> List<Act> {
   var puts = Set<Act>()
-  for Sighting { arrival, is_return, came_along, .. } in find(file, uses, has_arrived, trace) {
+  for Sighting { arrival, is_return, came_along, .. } in find(file, life, trace) {
     if came_along and not is_return { puts.add(arrival) }
   }
 
-  for step, use in uses {
+  for step, use in life.uses {
     change = use.change else continue
     line = change.span.last_line
     is_return = trace.moves.returns.last([file], line + 1)?.line == line

@@ -3,7 +3,7 @@
 // and races with the steps that use that file.
 import ./acts { Act, Party }
 import ./declarations { StepId }
-import ./lives { Life }
+import ./histories { Life }
 import ./needs { Ordering, Reason }
 import ./order { Order }
 import ./removals { OrderedRemovals }

@@ -5,7 +5,7 @@ import ./declarations { StepId }
 import ./empty_folders { EmptyFolders }
 import ./known_paths { KnownPaths }
 import ./journeys { Journeys }
-import ./lives { Lives }
+import ./histories { Histories, History, Life }
 import ./moves { Moves, Return }
 import ./naming { Effect, Event, NameChange }
 import ./old_folders
@@ -21,8 +21,7 @@ import ./working_folders { WorkingFolders }
 pub data ListedFolder { listings: List<Act>, changes: List<NameChange> }
 
 pub data Trace {
-  files: Map<Text, Uses>,  // by path, whichever files were there
-  lives: Lives,
+  histories: Histories,
   listed_folders: Map<Text, ListedFolder>,  // only those in which a name changes
   placed_folders: Map<Text, PlacedFolder>,
   name_changes: List<NameChange>,
@@ -36,15 +35,8 @@ pub data Trace {
   private_file_count: Int,
 }
 
-pub fn Trace.use_of(self, file: Str, step: StepId) -> Use? { (try @files.get(file)).get(step) }
-
-// Whether this step makes the file from nothing, and no other file takes over its path.
-pub fn Trace.is_sole_maker(self, file: Str, maker: StepId) -> Bool {
-  if @lives.of(file).last() is some(life) and not usage.is_sole_maker(life.uses, maker) {
-    return false
-  }
-
-  usage.is_sole_maker(@files[file], maker)
+pub fn Trace.use_of(self, file: Str, step: StepId) -> Use? {
+  (try @histories.get(file)).uses().get(step)
 }
 
 // By line, the files that a rename takes along before the trace has shown them, and that come back.
@@ -56,9 +48,9 @@ type Recorder {
   known_stowaways: Stowaways,
   found_stowaways: Stowaways = Map(),
   journeys: Journeys = Journeys.new(),
-  lives: Lives = Lives.new(),
   working_folders: WorkingFolders = WorkingFolders.new(),
-  files: Map<Text, Uses> = Map(),
+  histories: Histories = Map(),
+  first_arrivals: Map<Text, Act> = Map(),  // of the files that came before their path was used
   known: KnownPaths = KnownPaths.new(),
   empty_folders: EmptyFolders = EmptyFolders.new(),
   name_events: List<Event> = [],
@@ -161,10 +153,13 @@ fn Recorder.resolve_entry(self, act: Act, path: Str) -> Text {
   entry
 }
 
-fn Recorder.update(edit self, step: StepId, file: Str, change: fn(edit Use)) {
+fn Recorder.update(edit self, act: Act, file: Str, change: fn(edit Use)) {
   if @build.ignores(file) { return }
-  change(edit @files.get_or_insert(file, Map()).get_or_insert(step, Use.new()))
-  @lives.update(step, file, change)
+  edit history = @histories.get_or_insert_by(file, () => {
+    History.new(Life { arrival: @first_arrivals.get(file) })
+  })
+
+  history.update(act, change)
 }
 
 fn Recorder.note(edit self, act: Act, effect: Effect, path: Str) {
@@ -180,7 +175,12 @@ fn Recorder.show(edit self, act: Act, path: Str) {
 
 fn Recorder.discover_life(edit self, path: Str) {
   if @known.has(path) { return }
-  @lives.discover(path, @moves.find_replacement(path) else return, @files)
+  arrival = @moves.find_replacement(path) else return
+  if edit @histories.get(path) is some(history) {
+    history.begin_life(arrival)
+  } else {
+    @first_arrivals[path] = arrival
+  }
 }
 
 fn Recorder.look(edit self, act: Act, file: Str, kind: LookKind) {
@@ -188,14 +188,14 @@ fn Recorder.look(edit self, act: Act, file: Str, kind: LookKind) {
   if kind is not :missing and (not @known.has(file) or @known.is_folder(file)) { @show(act, file) }
 
   if kind is :read { @journeys.note_read(act.step, file) }
-  @update(act.step, file, use => use.record_look(kind, act.line))
+  @update(act, file, use => use.record_look(kind, act.line))
 }
 
 fn Recorder.write(edit self, act: Act, file: Str) {
   @known.add_file(file)
   @moves.add_arrival(file, act)
   @note(act, :writes, file)
-  @update(act.step, file, use => use.record_change(leaves_file: true, line: act.line))
+  @update(act, file, use => use.record_change(leaves_file: true, line: act.line))
 }
 
 // Returns the path and all that's known to be below it.
@@ -211,7 +211,7 @@ fn Recorder.delete(edit self, act: Act, path: Str) {
   for folder in @empty_folders.carry(act.step, path, none) { @journeys.note_deletion(folder) }
   for entry in @remove(act, path) {
     @journeys.note_deletion(entry)
-    @update(act.step, entry, use => use.record_change(leaves_file: false, line: act.line))
+    @update(act, entry, use => use.record_change(leaves_file: false, line: act.line))
   }
 }
 
@@ -237,7 +237,7 @@ fn Recorder.rename(edit self, act: Act, from: Str, to: Str) {
   }
 
   for entry in moved {
-    @update(act.step, entry, use => use.record_departure(act.line))
+    @update(act, entry, use => use.record_departure(act.line))
     target = paths.renamed(entry, from, to)
     if not @known.is_folder(entry) {
       @write(act, target)
@@ -252,7 +252,7 @@ fn Recorder.rename(edit self, act: Act, from: Str, to: Str) {
     departure = @journeys.note_rename(act, entry, target) else continue
     @moves.add_return(target, Return { act, from: entry, left_at: departure.line })
     if @known.is_folder(entry) { continue }
-    @update(act.step, target, use => use.record_return(departure.line))
+    @update(act, target, use => use.record_return(departure.line))
     if not departure.was_shown {
       @found_stowaways.get_or_insert(departure.line, []).push(target)
     }
@@ -262,27 +262,28 @@ fn Recorder.rename(edit self, act: Act, from: Str, to: Str) {
 fn Recorder.finish(take self) -> Trace {
   var shown = KnownPaths.new()
   for event in @name_events { shown.add(event.path) }
-  old_folders.drop_reads(@name_events, shown, edit @files, edit @lives)
-  old_folders.mark_files_moved_aside(@name_events, @moves, edit @files, edit @lives)
+  old_folders.drop_reads(@name_events, shown, edit @histories)
+  old_folders.mark_files_moved_aside(@name_events, @moves, edit @histories)
 
-  var files = Map<Text, Uses>(), private_files = Set<Text>()
-  for file, uses in @files {
-    if usage.is_plain_folder(uses, @known.is_folder(file)) {
-      files[file] = listings(uses)
-      @lives.forget(file)
-    } else if @is_private(file, uses) {
+  var audited = Histories(), private_files = Set<Text>()
+  for file, history in @histories {
+    if usage.is_plain_folder(history.uses(), @known.is_folder(file)) {
+      audited[file] = History.new(Life { uses: listings(history.uses()) })
+    } else if history.is_private_temporary(@build.is_in_temp_folder(file))
+        and not @build.declarations.mentions(file) {
       private_files.add(file)
     } else {
-      files[file] = uses
+      audited[file] = history
     }
   }
 
   // A link isn't private if another step goes through it.
-  placed_folders = placements.find(@files, private_files, @known, @folder_renames)
+  placed_folders = placements.find(@histories, private_files, @known, @folder_renames)
   for link, placed in placed_folders {
-    if private_files.has(link) and placed.visits.any((step, _) => not @files[link].has(step)) {
+    if private_files.has(link)
+        and placed.visits.any((step, _) => not @histories[link].uses().has(step)) {
       _ = private_files.swap_remove(link)
-      files[link] = @files[link]
+      audited[link] = @histories[link]
     }
   }
 
@@ -294,10 +295,9 @@ fn Recorder.finish(take self) -> Trace {
   changes.retain(change => not @build.ignores(change.name))
   listed_folders = @group_by_listed_folder(changes)
   only_missing = @find_only_missing(shown)
-  unused = unused_trees.find(@build, @files, @folder_renames, @empty_folders)
+  unused = unused_trees.find(@build, @histories, @folder_renames, @empty_folders)
   Trace {
-    files,
-    lives: @lives,
+    histories: audited,
     listed_folders,
     placed_folders,
     name_changes: changes,
@@ -311,28 +311,18 @@ fn Recorder.finish(take self) -> Trace {
   }
 }
 
-// A file that came with a folder or a link isn't private just because an earlier one was.
-fn Recorder.is_private(self, file: Str, uses: Uses) -> Bool {
-  is_in_temp_folder = @build.is_in_temp_folder(file)
-  usage.is_private_temporary(uses, is_in_temp_folder)
-    and not @build.declarations.mentions(file)
-    and @lives.of(file).all(life => {
-      life.arrival is none or usage.is_private_temporary(life.uses, is_in_temp_folder)
-    })
-}
-
 fn Recorder.find_only_missing(self, shown: KnownPaths) -> Set<Text> {
   if @build.declarations.out_trees.folders.is_empty() { return Set() }
   carried = @empty_folders.paths()
-  Set.of(@files.keys().filter(path => not shown.has(path) and not carried.has(path)))
+  Set.of(@histories.keys().filter(path => not shown.has(path) and not carried.has(path)))
 }
 
 fn Recorder.group_by_listed_folder(self, changes: [NameChange]) -> Map<Text, ListedFolder> {
   by_folder = changes.group_by(change => "{paths.parent(change.name)}")
   var folders = Map<Text, ListedFolder>()
-  for folder, uses in @files {
+  for folder, history in @histories {
     if not by_folder.has(folder) and not @known.is_folder(folder) { continue }
-    found = uses.filter_map((step, use) => Act { step, line: try use.first_read })
+    found = history.uses().filter_map((step, use) => Act { step, line: try use.first_read })
     if found.is_empty() { continue }
 
     var listed = ListedFolder { listings: found.sorted_by(listing => listing.line), changes: [] }

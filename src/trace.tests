@@ -7,8 +7,8 @@ fn trace_of(text: Str) -> Trace { parse(build.parse(lines_of(declared)), lines_o
 // Lists each use that was kept, such as "/w/x a read@1 leaves@2".
 fn uses_in(text: Str) -> List<Text> {
   var described = List<Text>()
-  for file, uses in trace_of(text).files {
-    for step, use in uses {
+  for file, history in trace_of(text).histories {
+    for step, use in history.uses() {
       var entry = "{file} {["a", "b"][step]}"
       if use.look is some(look) { entry.add(" {look.kind.name}@{look.line}") }
       if use.change is some(change) {

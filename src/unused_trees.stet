@@ -2,16 +2,17 @@
 import ./build { Build }
 import ./declarations { Declarations, StepId }
 import ./empty_folders { EmptyFolders, Touch }
+import ./histories { Histories }
 import ./placements { Placement }
 import ./trees { Trees }
-import ./usage { Uses }
 
 pub data UnusedTrees { inputs: Trees, outputs: Trees }
 
-// `files` has every path with an event that isn't ignored, so private files and folders count too.
+// `histories` has every path with an event that isn't ignored, so private files and folders count
+// too.
 pub fn find(
   build: Build,
-  files: Map<Text, Uses>,
+  histories: Histories,
   folder_renames: Map<Text, List<Placement>>,
   empty_folders: EmptyFolders,
 ) -> UnusedTrees {
@@ -21,8 +22,8 @@ pub fn find(
   }
 
   if unused.inputs.folders.is_empty() and unused.outputs.folders.is_empty() { return unused }
-  for file, uses in files {
-    for step, use in uses { unused.note_use(step, file, use.has_written()) }
+  for file, history in histories {
+    for step, use in history.uses() { unused.note_use(step, file, use.has_written()) }
   }
 
   // A rename is only recorded as a write of the files that it brings, and not of the folders.
