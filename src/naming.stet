@@ -13,6 +13,13 @@ pub data Event { act: Act, effect: Effect, path: Text }
 // `name` is the full path of the file or folder that came or went.
 pub data NameChange { act: Act, name: Text, is_made: Bool }
 
+// Each path that the trace ever shows, even if it's gone by the end.
+pub fn shown_paths(events: [Event]) -> KnownPaths {
+  var shown = KnownPaths.new()
+  for event in events { shown.add(event.path) }
+  shown
+}
+
 // Returns the changes in the order of the trace. Writing a discounted file neither makes nor shows
 // the folders on its way, which leaves them to be made by the first write that counts. Removing
 // a folder above the root always counts, since the root goes with it.

@@ -14,9 +14,14 @@ import ./usage { Use }
 // The step that last put something at a path, and the line that removed that, if one has.
 data Placed { step: StepId, removed_at: Int? = none }
 
-// Drops each such read of the folder itself, unless another step had put it there. `shown` has each
-// path that the trace ever shows.
-pub fn drop_reads(events: [Event], shown: KnownPaths, edit histories: Histories) {
+// `shown` has each path that the trace ever shows.
+pub fn discount_reads(events: [Event], shown: KnownPaths, moves: Moves, edit histories: Histories) {
+  drop_reads(events, shown, edit histories)
+  mark_files_moved_aside(events, moves, edit histories)
+}
+
+// Drops each such read of the folder itself, unless another step had put it there.
+fn drop_reads(events: [Event], shown: KnownPaths, edit histories: Histories) {
   var last_placed = Map<Text, Placed>()
   for event in events {
     Event { act: Act { step, line }, effect, path } = event
@@ -36,7 +41,7 @@ pub fn drop_reads(events: [Event], shown: KnownPaths, edit histories: Histories)
 }
 
 // Marks the read of each file that a rename takes along, if its folder is replaced later.
-pub fn mark_files_moved_aside(events: [Event], moves: Moves, edit histories: Histories) {
+fn mark_files_moved_aside(events: [Event], moves: Moves, edit histories: Histories) {
   for of_line in events.chunks_by(event => event.act.line) {
     // A line removes the path that it names ahead of those below it.
     named = of_line.find_where(event => event.effect is :removes) else continue

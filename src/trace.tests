@@ -1,4 +1,5 @@
 import ./helpers { lines_of }
+import ./words { BadLine }
 
 const declared = "root /w; ignore /usr; temp /tmp; link l d; step a; out a.o; step b; dir src"
 

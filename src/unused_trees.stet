@@ -1,33 +1,26 @@
 // Finds the trees that the trace doesn't bear out.
 import ./build { Build }
 import ./declarations { Declarations, StepId }
-import ./empty_folders { EmptyFolders, Touch }
-import ./histories { Histories }
-import ./placements { Placement }
+import ./empty_folders { Touch }
+import ./recorder { Recording }
 import ./trees { Trees }
 
 pub data UnusedTrees { inputs: Trees, outputs: Trees }
 
-// `histories` has every path with an event that isn't ignored, so private files and folders count
-// too.
-pub fn find(
-  build: Build,
-  histories: Histories,
-  folder_renames: Map<Text, List<Placement>>,
-  empty_folders: EmptyFolders,
-) -> UnusedTrees {
+// The recording has every path that isn't ignored, so private files and folders count too.
+pub fn find(build: Build, recording: Recording) -> UnusedTrees {
   var unused = UnusedTrees {
     inputs: build.declarations.in_trees.value,
     outputs: build.declarations.out_trees.value,
   }
 
   if unused.inputs.folders.is_empty() and unused.outputs.folders.is_empty() { return unused }
-  for file, history in histories {
+  for file, history in recording.histories {
     for step, use in history.uses() { unused.note_use(step, file, use.has_written()) }
   }
 
   // A rename is only recorded as a write of the files that it brings, and not of the folders.
-  for _, placements in folder_renames {
+  for _, placements in recording.folder_renames {
     for placement in placements {
       for path in placement.brought {
         if not build.ignores(path) { unused.note_use(placement.act.step, path, is_write: true) }
@@ -35,7 +28,7 @@ pub fn find(
     }
   }
 
-  for Touch { step, path, is_write } in empty_folders.touches {
+  for Touch { step, path, is_write } in recording.empty_folders.touches {
     if not build.ignores(path) { unused.note_use(step, path, is_write) }
   }
 
