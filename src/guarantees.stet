@@ -3,6 +3,7 @@ import ./declarations { Declarations, Edge, StepId }
 import ./needs { Input, Needs, Ordering }
 import ./order { Cycle, Order, is_chained, is_fed }
 import ./trace { Trace }
+import ./triggers
 
 pub type Guarantees {
   pub readonly declarations: Declarations,
@@ -95,8 +96,12 @@ pub fn Guarantees.find_trigger(self, input: Input) -> StepId? {
     rebuilt_by.has(step) == is_fed(@declarations, step, input.reader)
   }
 
-  found =
-    input.find_trigger(@declarations, (first, then) => @order.puts_before(first, then), rebuilt_by)
+  found = triggers.find(
+    input,
+    @declarations,
+    (first, then) => @order.puts_before(first, then),
+    rebuilt_by,
+  )
   prove if found is some(step) and step != input.reader {
     is_fed(@declarations, step, input.reader)
   }

@@ -1,7 +1,6 @@
 // Works out what the traced uses require of a build: which steps have to run before which, and
 // which files have to trigger which steps. Whether the declarations provide that is decided
 // elsewhere.
-import bitset { BitSet }
 import ./acts { Party }
 import ./declarations { Declarations, Edge, StepId }
 import ./late_removals { Threat }
@@ -10,8 +9,9 @@ import ./order { Order }
 import ./removals { OrderedRemovals, RacingLookup }
 import ./sightings
 import ./strays
+import ./timeline { Changer, Timeline }
 import ./trace { Trace }
-import ./usage { Look, Span, Uses }
+import ./usage { Look, Uses }
 import ./visits
 
 // If the orderings can't all be met, those with an earlier reason are met first.
@@ -57,24 +57,6 @@ pub fn LostRead.edge(self) -> Edge { Edge { first: @remover.step, then: @reader.
 
 pub fn Ordering.lines(self) -> List<Int> { (@first.lines + @then.lines).sorted() }
 
-// Finds the step through which a change to the file rebuilds the reader. That's the reader itself
-// if it declares the file. Otherwise it's one whose rerun spreads to the reader: either the writer,
-// or a step that declares the file and waits for the writer. `rebuilt_by` has the steps whose rerun
-// spreads to the reader.
-pub fn Input.find_trigger(
-  self,
-  declarations: Declarations,
-  runs_before: fn(StepId, StepId) -> Bool,
-  rebuilt_by: BitSet,
-) -> StepId? {
-  if declarations.has_input(@reader, @file) { return @reader }
-  if @writer is some(writer) and rebuilt_by.has(writer.step) { return writer.step }
-  declarations.find_consumer(@file, rebuilt_by, step => {
-    writer = @writer else return true
-    runs_before(writer.step, step)
-  })
-}
-
 // A lookup for a file that isn't there, and that no step makes.
 pub fn Input.is_failed_lookup(self) -> Bool { @look.kind is :missing and @writer is none }
 
@@ -94,35 +76,6 @@ fn Input.is_old_output(
 pub fn Input.lines(self) -> List<Int> {
   writer = @writer else return [@look.line]
   (writer.lines + [@look.line]).sorted()
-}
-
-// `makes_file` is false for a step that only updates, or puts back, a file that was already there.
-// `is_late` is true for an old removal that's settled to follow the replacement of its folder.
-data Changer {
-  party: Party,
-  span: Span,
-  leaves_file: Bool,
-  makes_file: Bool,
-  is_late: Bool = false,
-}
-
-// The first and last line of each of a file's changers, in the trace's order, with its position.
-type Timeline { changers: [Changer], changes: List<(Int, Int)> }
-
-fn Timeline.new(changers: [Changer]) -> Timeline {
-  var changes = List<(Int, Int)>()
-  for position, changer in changers {
-    changes.extend([(changer.span.first_line, position), (changer.span.last_line, position)])
-  }
-
-  changes.sort()
-  Timeline { changers, changes }
-}
-
-// The changer that had last been at the file when the look came.
-fn Timeline.met_by(self, look: Look) -> read Changer? {
-  (_, position) = try @changes[..@changes.partition_point(((line, _)) => line < look.line)].last()
-  @changers[position]
 }
 
 // `runs_before` is the order that's already settled, which must be transitive. Where it leaves two
@@ -177,13 +130,14 @@ fn Needs.add_file(
   threats: [Threat],
   runs_before: fn(StepId, StepId) -> Bool,
 ) {
-  unsorted = changers_of(uses, producer, runs_before)
-  timeline = Timeline.new(unsorted)
-  changers = in_running_order(with_late_last(timeline.in_traced_order(uses), threats), runs_before)
+  late_lines = Set.of(threats.map(threat => threat.removal.line))
+  unsorted = timeline.changers_of(uses, producer, late_lines, runs_before)
+  traced = Timeline.new(unsorted)
+  changers = traced.in_running_order(uses, runs_before)
   first_ordering = @orderings.size
   for reader, use in uses {
     look = use.look else continue
-    met = timeline.met_by(look)
+    met = traced.met_by(look)
 
     // The reader saw a short-lived copy of the file.
     if met is some(remover) and not remover.leaves_file and look.kind is not :missing {
@@ -194,7 +148,7 @@ fn Needs.add_file(
         reader,
         look,
         changers,
-        count_before(reader, look, met?.party.step, changers, runs_before),
+        timeline.count_before(reader, look, met?.party.step, changers, runs_before),
       )
     }
   }
@@ -258,111 +212,6 @@ fn producer_of(file: Str, trace: Trace, declarations: Declarations) -> StepId? {
   }
 }
 
-fn changers_of(
-  uses: Uses,
-  producer: StepId?,
-  runs_before: fn(StepId, StepId) -> Bool,
-) -> List<Changer> {
-  var changers = List<Changer>()
-  for step, use in uses {
-    change = use.change else continue
-    changers.push(Changer {
-      party: change.span.party(step),
-      span: change.span,
-      leaves_file: change.leaves_file,
-      makes_file: change.leaves_file and (producer == step or not use.keeps_old_file()),
-    })
-  }
-
-  // If the declared producer didn't write the file this time, it's taken to have done so in an
-  // earlier build. That can't explain what's there if it runs after a step that changed the file.
-  if producer is some(step)
-      and uses.get(step)?.change is none
-      and not changers.any(changer => runs_before(changer.party.step, step)) {
-    party = Party { step, lines: [] }
-    span = Span { first_line: 0, last_line: 0 }
-    changers.push(Changer { party, span, leaves_file: true, makes_file: true })
-  }
-
-  changers
-}
-
-// Where changers overlap, the one that began first goes first. But one whose finished work was seen
-// takes its place from its last line, so that it's still the last before that look.
-fn Timeline.in_traced_order(self, uses: Uses) -> List<Changer> {
-  if @changers.size < 2 { return copy @changers }
-
-  var seen = Set<StepId>()
-  for _, use in uses {
-    look = use.look else continue
-    met = @met_by(look) else continue
-    if met.span.last_line < look.line { seen.add(met.party.step) }
-  }
-
-  @changers.sorted_by(changer => {
-    if seen.has(changer.party.step) { changer.span.last_line } else { changer.span.first_line }
-  })
-}
-
-// A late removal is like one at the end of the trace.
-fn with_late_last(take changers: List<Changer>, threats: [Threat]) -> List<Changer> {
-  if threats.is_empty() { return changers }
-  late_lines = Set.of(threats.map(threat => threat.removal.line))
-  for edit changer in changers {
-    changer.is_late = not changer.leaves_file and late_lines.has(changer.span.last_line)
-  }
-
-  changers.sort_by(changer => changer.is_late)
-  changers
-}
-
-// Keeps the order of the trace, except where that goes against the settled order.
-fn in_running_order(
-  take traced: List<Changer>,
-  runs_before: fn(StepId, StepId) -> Bool,
-) -> List<Changer> {
-  var changers = List<Changer>()
-  for changer in take traced {
-    later = changers.find_where(other => runs_before(changer.party.step, other.party.step))
-    changers.insert(later else changers.size, changer)
-  }
-
-  changers
-}
-
-// How many of the changers go before the reader. `met` is the one that it met in the trace.
-fn count_before(
-  reader: StepId,
-  look: Look,
-  met: StepId?,
-  changers: [Changer],
-  runs_before: fn(StepId, StepId) -> Bool,
-) -> Size {
-  if changers.find_where(changer => changer.party.step == reader) is some(own) { return own }
-
-  var count: Size = 0
-  for index, changer in changers {
-    if runs_before(reader, changer.party.step) { break }
-    if changer.span.last_line < look.line and not changer.is_late
-        or changer.party.step == met
-        or runs_before(changer.party.step, reader) {
-      count = index + 1
-    }
-  }
-
-  count
-}
-
-// The position of the changer whose contents the reader relies on. If the file isn't in place by
-// the reader's turn, that's whoever makes it next: the reader just ran too soon. But a step that
-// moves an old folder aside isn't waiting for the new one.
-fn find_writer(look: Look, changers: [Changer], count_before: Size) -> Size? {
-  if count_before > 0 and changers[count_before - 1].leaves_file { return count_before - 1 }
-  count_before + (try changers[count_before..].find_where(changer => {
-    changer.makes_file and not (look.is_moved_aside and look.line < changer.span.first_line)
-  }))
-}
-
 fn Needs.add_reader(
   edit self,
   file: Str,
@@ -373,7 +222,7 @@ fn Needs.add_reader(
 ) {
   party = look.party(reader)
   var next = count_before
-  if find_writer(look, changers, count_before) is some(position) {
+  if timeline.find_writer(look, changers, count_before) is some(position) {
     writer = changers[position]
     if writer.party.step == reader {
       // It read its own output from an earlier build, which is fine unless that's removed first.

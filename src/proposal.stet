@@ -10,6 +10,7 @@ import ./guarantees { Guarantees }
 import ./needs { Input, Needs, Ordering }
 import ./order { Order }
 import ./trace { Trace }
+import ./triggers
 import ./wishes
 
 // What's known about a step before it's visited.
@@ -187,7 +188,8 @@ fn Planner.cover(edit self, input: Input) {
   // Nothing can be added for a reader that has to run before its writer.
   if writer is some(step) and @draft.positions[step] > @draft.positions[reader] { return }
 
-  trigger = input.find_trigger(
+  trigger = triggers.find(
+    input,
     @draft.amended,
     (first, then) => @ordered_after[then].has(first),
     @rebuilt_by[reader],
