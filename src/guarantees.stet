@@ -1,5 +1,6 @@
 // What a set of declarations guarantees, and so whether it meets a need.
 import ./declarations { Declarations, Edge, StepId }
+import ./need_finder
 import ./needs { Input, Needs, Ordering }
 import ./order { Cycle, Order, is_chained, is_fed }
 import ./trace { Trace }
@@ -29,7 +30,7 @@ pub fn Guarantees.new(step_count: Size, declarations: Declarations) -> Guarantee
 
 // What the trace requires of a build that runs in the declared order.
 pub fn Guarantees.find_needs(self, trace: Trace) -> Needs {
-  needs.find(trace, @declarations, @order, (a, b) => @order.puts_before(a, b))
+  need_finder.find(trace, @declarations, @order, (a, b) => @order.puts_before(a, b))
 }
 
 // A chain in the right direction meets an ordering. Only scratch files and listings can do with one

@@ -4,6 +4,7 @@ import ./declarations { Declarations, Edge, Pair, StepId }
 import ./draft
 import ./findings { Finding }
 import ./guarantees { Guarantees, meets, rebuilds_reader }
+import ./need_finder
 import ./needs { Input, LostRead, Needs, Ordering }
 import ./order { Order }
 import ./trace { Trace }
@@ -230,7 +231,8 @@ fn mark_unsettled(edit found: List<Finding>, unsettled: Set<Subject>) {
 // Whether each problem that's called fixed stays so if more steps are ordered than `amended`
 // orders. That can change whose contents a step reads.
 pub fn keeps_fixes(found: [Finding], traced: Trace, amended: Guarantees, stricter: Order) -> Bool {
-  needed = needs.find(traced, amended.declarations, stricter, (a, b) => stricter.puts_before(a, b))
+  needed =
+    need_finder.find(traced, amended.declarations, stricter, (a, b) => stricter.puts_before(a, b))
   unsettled = unsettled_subjects(found, needed, amended)
   unsettled.is_empty() or not found.any(finding => {
     finding.is_problem() and subjects_of(finding).any(subject => unsettled.has(subject))

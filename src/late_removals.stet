@@ -2,6 +2,7 @@
 // that. It's then late, and takes the new files too. This works out which reads it could spoil.
 import ./acts { Act }
 import ./declarations { Edge, StepId }
+import ./histories { Life }
 import ./needs { LostRead, Needs, Ordering, Reason }
 import ./paths
 import ./removals { OrderedRemovals }
@@ -16,12 +17,14 @@ pub fn Threat.edge(self) -> Edge { Edge { first: @sighting.look.step, then: @rem
 
 pub fn find_threats(
   file: Str,
-  seen: [Sighting],
+  life: Life,
+  trace: Trace,
   ordered: OrderedRemovals,
   runs_before: fn(StepId, StepId) -> Bool,
 ) -> List<Threat> {
   // The step that replaces the folder is done before any late removal.
-  exposed = seen.filter(sighting => sighting.look.step != sighting.arrival.step)
+  exposed = sightings.find(file, life, trace)
+    .filter(sighting => sighting.look.step != sighting.arrival.step)
   var threats = List<Threat>()
   for arrival, group in exposed.group_by(sighting => sighting.arrival) {
     by_reader = group.group_by(sighting => sighting.look.step)
@@ -58,6 +61,7 @@ pub fn add_needs(
   trace: Trace,
   runs_before: fn(StepId, StepId) -> Bool,
 ) -> List<Threat> {
+  if threats.is_empty() { return [] }
   handoffs = found.orderings.filter(ordering => ordering.reason.is_handoff())
   standing = unless_put_back(file, threats, handoffs, trace, runs_before)
   var losers = Set.of(found.lost.map(lost => lost.reader.step)), lost_lines = Set<Int>()

@@ -7,6 +7,7 @@ import bitset { BitSet }
 import ./declarations { Edge, StepId }
 import ./draft { Addition, Draft }
 import ./guarantees { Guarantees }
+import ./need_finder
 import ./needs { Input, Needs, Ordering }
 import ./order { Order }
 import ./trace { Trace }
@@ -67,7 +68,7 @@ fn plan_run(trace: Trace, wanted: [Edge], declared: Guarantees) -> (Draft, Needs
       panic("granted wishes make no cycle")
     }
 
-    planned = needs.find(
+    planned = need_finder.find(
       trace,
       empty.original,
       declared.order,

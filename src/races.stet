@@ -1,5 +1,5 @@
 // Works out the orderings that listings and subfolders call for. A chain either way round settles
-// those, so unlike `needs`, this only looks at steps that the declarations leave unordered.
+// those, so unlike `need_finder`, this only looks at steps that the declarations leave unordered.
 import ./acts { Act }
 import ./declarations { Pair, StepId }
 import ./naming { NameChange }
@@ -33,7 +33,7 @@ pub fn find(trace: Trace, needed: Needs, declared: Order) -> List<Ordering> {
   races
 }
 
-// The file and the two steps of each finding that `needs` calls for.
+// The file and the two steps of each finding that the needs call for.
 fn reported_pairs(needed: Needs, declared: Order) -> List<(Str, Pair)> {
   var reported = needed.lost.map(lost => (lost.file[..], lost.edge().pair()))
   for ordering in needed.orderings {
@@ -84,7 +84,8 @@ table reason_for(is_made: Bool, is_before_listing: Bool) -> Reason {
 }
 
 // A folder may hold files that the trace never shows, so making or removing one races with another
-// removal of it, or of a folder above it. If a file in it is at stake, `needs` orders them already.
+// removal of it, or of a folder above it. If a file in it is at stake, its needs order them
+// already.
 fn subfolder_races(trace: Trace, changed: Set<(StepId, Text)>, declared: Order) -> List<Ordering> {
   var races = List<Ordering>()
   for change in trace.name_changes {

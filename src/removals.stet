@@ -84,39 +84,16 @@ pub fn imply_deletions(uses: Uses, loose: [Act]) -> Uses? {
   implied
 }
 
-// A step that finds a file missing, and a removal that may have taken an old one from it.
-pub data RacingLookup { lookup: Act, removal: Act }
-
-// A removal that comes before all the uses of a file hides whether an old one was there. So a step
-// that finds the file missing has to follow some removal, or else come before them all.
-pub fn OrderedRemovals.racing_lookups(self, file: Str, uses: Uses) -> List<RacingLookup> {
-  if not uses.any((_, use) => use.look?.kind == :missing) { return [] }
-
-  var removals = List<Act>()
+// The removals of the folders above a file, in the trace's order. In a chain, a step is ordered
+// with every removal that matters if it is with the first, so the others are left out.
+pub fn OrderedRemovals.leading_above(self, file: Str) -> List<Act> {
+  var found = List<Act>()
   for folder in paths.with_folders_above(paths.parent(file)) {
-    of_folder = @removals.by_path.get(folder) else continue
-
-    // In a chain, a step is ordered with every removal that matters if it is with the first.
-    removals.extend(if @chained.has(folder) { of_folder[..1] } else { of_folder })
+    removals = @removals.by_path.get(folder) else continue
+    found.extend(if @chained.has(folder) { removals[..1] } else { removals })
   }
 
-  removals.sort_by(removal => removal.line)
-  first = removals.first() else return []
-  if not uses.all((_, use) => use.comes_after(first.line)) { return [] }
-
-  uses.filter_map((looker, use) => {
-    look = try use.look
-    if look.kind is not :missing { return none }
-
-    is_settled = removals.any(removal => {
-      @chains.puts_before(removal.step, looker)
-        or removal.step == looker and removal.line < look.line
-    })
-
-    if is_settled { return none }
-    removal = try removals.first_where(removal => @chains.leaves_unordered(removal.step, looker))
-    RacingLookup { lookup: Act { step: looker, line: look.line }, removal }
-  })
+  found.sorted_by(removal => removal.line)
 }
 
 fn all_in_turn(steps: [StepId], follows: fn(StepId, StepId) -> Bool) -> Bool {

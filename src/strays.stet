@@ -3,27 +3,31 @@
 // and races with the steps that use that file.
 import ./acts { Act, Party }
 import ./declarations { StepId }
-import ./histories { Life }
-import ./needs { Ordering, Reason }
-import ./order { Order }
+import ./histories { History, Life }
+import ./late_removals { Threat }
+import ./needs { Needs, Ordering, Reason }
 import ./removals { OrderedRemovals }
 import ./usage { Use }
 
 data User { party: Party, is_changer: Bool }
 
-// A chain either way round settles such a race, so this leaves out those that `chains` orders.
+// A chain either way round settles such a race, so this leaves out those that one orders.
 pub fn find_orderings(
   file: Str,
-  lives: [Life],
+  history: History,
+  threats: [Threat],
   removals: OrderedRemovals,
-  chains: Order,
   runs_before: fn(StepId, StepId) -> Bool,
 ) -> List<Ordering> {
+  if not history.is_replaced() { return [] }
+
+  lives = history.lives
+  threatened = Set.of(threats.map(threat => threat.edge()))
   var found = List<Ordering>()
   for (stray, position) in find_strays(file, lives, removals, runs_before) {
     for step, use in lives[position].uses {
       if not stray.is_changer and use.change is none { continue }
-      if not chains.leaves_unordered(stray.party.step, step) { continue }
+      if not removals.chains.leaves_unordered(stray.party.step, step) { continue }
 
       // If it's free to, the stray leaves the file as it is until the other step is done.
       goes_first = runs_before(stray.party.step, step)
@@ -31,11 +35,21 @@ pub fn find_orderings(
       other = user_of(step, use)
       (first, then) = if goes_first { (stray, other) } else { (other, stray) }
       reason: Reason = if first.is_changer { :shared_write } else { :overwrite }
-      found.push(Ordering { reason, file, first: first.party, then: then.party })
+      ordering = Ordering { reason, file, first: first.party, then: then.party }
+      if not threatened.has(ordering.edge()) { found.push(ordering) }
     }
   }
 
   found
+}
+
+// Either order settles a stray's race, so any other ordering of its two steps covers it.
+pub fn add_needs(edit found: Needs, take orderings: List<Ordering>) {
+  if orderings.is_empty() { return }
+  var paired = Set.of(found.orderings.map(ordering => ordering.edge().pair()))
+  for ordering in take orderings {
+    if paired.add(ordering.edge().pair()) { found.orderings.push(ordering) }
+  }
 }
 
 // Each stray, with the position of a life that it strays into.

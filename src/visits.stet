@@ -1,6 +1,6 @@
 // Works out the orderings that a step needs when it uses a path below a renamed folder or a link.
 import ./acts { Act }
-import ./needs { Ordering }
+import ./needs { Needs, Ordering }
 import ./order { Order }
 import ./placements { Placement, Visit }
 import ./removals
@@ -50,6 +50,20 @@ pub fn find_orderings(trace: Trace, chains: Order) -> List<Ordering> {
   }
 
   found
+}
+
+// A visit needs its two steps one way round, so only a need that has them that way covers it. One
+// about a scratch file doesn't, since either order meets that.
+pub fn add_needs(edit found: Needs, take orderings: List<Ordering>) {
+  if orderings.is_empty() { return }
+  var covered = Set.of(found.lost.map(lost => lost.edge()))
+  for ordering in found.orderings {
+    if ordering.reason is not :shared_scratch { covered.add(ordering.edge()) }
+  }
+
+  for ordering in take orderings {
+    if covered.add(ordering.edge()) { found.orderings.push(ordering) }
+  }
 }
 
 // One step's visits below one folder or link.
