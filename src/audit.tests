@@ -842,3 +842,14 @@ test "a file isn't taken to have been in an empty folder that once had its folde
   events = "a write d/s/t; a delete d/s/t; b rename d e; c {gone}; c rename f e; c read e/s/x; c rename e d"
   expect not found(:stale, events).any(text => text.starts_with("missed-rebuild b d/s/x"))
 }
+
+test "on a replaced path, a late removal that's undone still counts as a deletion" {
+  away_and_back = "c rename d e; c rename e d"
+  events = "{away_and_back}; b write d; a write d/x; c read d/x; a delete d; a write d; c read d/x"
+  expect left_by_hand(events) == ["clobbered-read a d"]
+}
+
+test "the additions don't put a reader after a late removal, even for the removal's own output" {
+  audit = audit_of("c delete d; b rename t d; a rename d/x y", "extend c; after b; out d/x")
+  expect audit.additions.map(addition => addition.declaration) == [:input(1, "/w/t"), :after(0, 1)]
+}

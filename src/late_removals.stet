@@ -1,14 +1,16 @@
 // A removal that the trace has before a folder or link is replaced may be settled to run after
 // that. It's then late, and takes the new files too. This works out which reads it could spoil.
+//
+// It has the last word on a late removal and a step that saw the file, since only it knows whether
+// the read is lost or the file is put back. strays.stet orders the removal with every other step.
 import ./acts { Act }
 import ./declarations { Edge, StepId }
-import ./histories { Life }
+import ./histories { History, Life }
 import ./needs { LostRead, Needs, Ordering, Reason }
 import ./paths
 import ./removals { OrderedRemovals }
 import ./sightings { Sighting }
 import ./trace { Trace }
-import ./usage { Uses }
 
 pub data Threat { sighting: Sighting, removal: Act }
 
@@ -154,22 +156,26 @@ pub fn unless_spoiling(
   orderings
 }
 
-// The loose removals that have to count as deletions of a file. A late one that's undone needn't,
-// if chains already order it with all the file's users.
-pub fn unless_undone(
-  take loose: List<Act>,
+// The loose removals that have to count as deletions of the file of this life. A late one that's
+// undone needn't, if chains already order it with all the file's users.
+//
+// On a replaced path, the lives do that sorting: a removal from before the file came is outside its
+// life, and one within it did take that very file, even if only for a while. So those all count.
+pub fn find_deletions(
   file: Str,
-  uses: Uses,
+  history: History,
+  life: Life,
   threats: [Threat],
   trace: Trace,
   ordered: OrderedRemovals,
 ) -> List<Act> {
+  loose = ordered.find_loose(file, life.uses)
+  if history.is_replaced() { return loose.filter(removal => life.has_line(removal.line)) }
+
   late = Set.of(threats.map(threat => threat.removal))
-  loose.retain(removal => {
+  loose.filter(removal => {
     not late.has(removal)
       or trace.moves.find_return(file, removal) is none
-      or uses.any((step, _) => ordered.chains.leaves_unordered(step, removal.step))
+      or life.uses.any((step, _) => ordered.chains.leaves_unordered(step, removal.step))
   })
-
-  loose
 }

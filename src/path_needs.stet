@@ -23,12 +23,8 @@ pub fn find(
   var found = Needs {}, all_threats = List<Threat>()
   for life in history.lives {
     threats = late_removals.find_threats(path, life, trace, ordered, runs_before)
-    var loose = ordered.find_loose(path, life.uses).filter(removal => life.has_line(removal.line))
-    if not history.is_replaced() {
-      loose = late_removals.unless_undone(loose, path, life.uses, threats, trace, ordered)
-    }
-
-    implied = removals.imply_deletions(life.uses, loose)
+    deletions = late_removals.find_deletions(path, history, life, threats, trace, ordered)
+    implied = removals.imply_deletions(life.uses, deletions)
     maker = if may_make(producer, life, is_written) { producer } else { none }
     late_lines = Set.of(threats.map(threat => threat.removal.line))
     file_needs.add(edit found, path, implied else life.uses, maker, late_lines, runs_before)

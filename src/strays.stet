@@ -1,6 +1,10 @@
 // A step that used one of a path's files, or removed its folder, may be settled to run on the other
 // side of the step that replaces the folder or link. It then strays into another life of the path,
 // and races with the steps that use that file.
+//
+// A late removal is a stray too, but whether a step that saw the file has to go before it is for
+// late_removals.stet to say. Where that asks for no such order, as when the file is put back, this
+// mustn't either. What's left here is the steps that only change the file or find it missing.
 import ./acts { Act, Party }
 import ./declarations { StepId }
 import ./histories { History, Life }
