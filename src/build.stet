@@ -34,6 +34,7 @@ pub fn Build.is_in_temp_folder(self, file: Str) -> Bool { @is_discounted_by(@tem
 
 // A folder that's strictly above the root leaves out the root, and everything in it.
 fn Build.is_discounted_by(self, folders: Set<Text>, file: Str) -> Bool {
+  if folders.is_empty() { return false }
   for folder in paths.with_folders_above(file) {
     if folders.has(folder) { return true }
     if folder == @resolver.root { break }

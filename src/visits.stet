@@ -3,7 +3,6 @@ import ./acts { Act }
 import ./needs { Needs, Ordering }
 import ./order { Order }
 import ./placements { Placement, Visit }
-import ./removals
 import ./trace { Trace }
 import ./usage { Use }
 
