@@ -1,18 +1,5 @@
 import ./helpers { lines_of }
-
-// `extra` has more declarations for the steps a, b and c.
-fn audit_of(events: Str, extra: Str = "") -> Audit {
-  run(lines_of("root /w; step a; step b; step c; {extra}"), lines_of(events))
-}
-
-// Lists the findings of one group, such as "missing-order b f [1, 2]".
-fn found(group: findings.Group, events: Str, extra: Str = "") -> List<Text> {
-  audit = audit_of(events, extra)
-  audit.findings.filter(finding => finding.kind.group == group).map(finding => {
-    step = audit.build.show_step(finding.step)
-    "{finding.kind.label} {step} {audit.build.show_file(finding.file)} {finding.lines}"
-  })
-}
+import ./rules/audits { audit_of, found, worded }
 
 test "an ordering is missing unless a chain provides it" {
   events = "a write f; c read f"
@@ -105,25 +92,29 @@ test "a fix that exposes another problem isn't called a fix" {
   expect audit.findings.any(finding => finding.file == "/w/f" and finding.needs_manual_fix())
 }
 
-// Lists the problems that are left for a person, such as "missing-order b f".
-fn left_by_hand(events: Str) -> List<Text> {
-  audit = audit_of(events, "step d")
-  audit.findings.filter(finding => finding.needs_manual_fix()).map(finding => {
-    "{finding.kind.label} {audit.build.show_step(finding.step)} {audit.build.show_file(finding.file)}"
-  })
-}
-
 // With the additions, b runs after a has moved f away. Then it's c's f that b relies on, and not
 // d's.
 test "a stale risk that outlives the additions isn't called fixed, even if its file has another" {
-  expect left_by_hand("b missing g; b missing f; d write f; a rename f h; a write g; c write f")
-    == ["clobbered-read a f", "missed-rebuild b f"]
+  expect found(
+    :by_hand,
+    "b missing g; b missing f; d write f; a rename f h; a write g; c write f",
+    "step d",
+  ) == ["clobbered-read a f [2, 4]", "missed-rebuild b f [2, 3]"]
 }
 
 // The additions do put c before a, but then it's a's f that c needs.
 test "an ordering that the additions leave reversed isn't called fixed" {
-  expect left_by_hand("a write g; d read g; c read f; d write f; c write h; a rename h f")
-    == ["missing-order c f", "clobbered-read a f", "shared-write a f", "missed-rebuild c f"]
+  expect found(
+    :by_hand,
+    "a write g; d read g; c read f; d write f; c write h; a rename h f",
+    "step d",
+  )
+    == [
+      "missing-order c f [3, 4]",
+      "clobbered-read a f [3, 6]",
+      "shared-write a f [4, 6]",
+      "missed-rebuild c f [3, 4]",
+    ]
 }
 
 // Once a goes first, what c lists is gone.
@@ -139,14 +130,7 @@ test "a listing isn't called fixed if its new order loses it the folder" {
 }
 
 test "a problem that's fixed says so, even if its two steps have another" {
-  expect left_by_hand("a read f; b delete f; a write f") == ["lost-read a f"]
-}
-
-// Lists the ordering problems as the report words them, with their lines.
-fn worded(events: Str, extra: Str = "") -> List<Text> {
-  audit_of(events, extra).findings
-    .filter(finding => finding.kind.group is :ordering)
-    .map(finding => "{finding.kind.label}: {finding.message} {finding.lines}")
+  expect found(:by_hand, "a read f; b delete f; a write f") == ["lost-read a f [1, 2]"]
 }
 
 test "a step that only removes names keeps its place in the trace" {
@@ -307,7 +291,7 @@ test "a step that finds a file missing needs the removal of its folder first" {
   events = "a {each("delete d", "rename d e", "delete d/p")}; b missing d/p/x"
   expect worded(events)
     == ["missing-order: b looks for d/p/x, which a removes, and nothing puts a before b [1, 2]"]
-  expect not audit_of(events).findings.any(finding => finding.needs_manual_fix())
+  expect found(:by_hand, events).is_empty()
   expect worded(events, each("extend b; after a", "extend a; after b")).is_empty()
 }
 
@@ -348,7 +332,7 @@ test "a lookup's race with a removal takes nothing from its other findings" {
   expect found(:ordering, events, declared)
     == ["missing-order b d/x [2]", "missing-order b d/x [1, 2]"]
   expect found(:stale, events, declared) == ["missed-rebuild b d/x [2]"]
-  expect not audit_of(events, declared).findings.any(finding => finding.needs_manual_fix())
+  expect found(:by_hand, events, declared).is_empty()
 }
 
 test "a lookup that has to follow a change to its file needs no removal too" {
@@ -378,7 +362,7 @@ test "a step that uses something in a folder needs the rename that put the folde
     finding.starts_with("missing-order: b uses d, which a writes, and nothing puts a before b")
   })
 
-  expect not audit_of(events).findings.any(finding => finding.needs_manual_fix())
+  expect found(:by_hand, events).is_empty()
   expect worded(events, "extend b; after a").is_empty()
 }
 
@@ -449,7 +433,7 @@ test "a removal that a step's last write outlived takes nothing from its reader"
   events = "a delete d/x; b delete d; a write d/x; c read d/x"
   expect worded(events)
     .has("shared-write: b and a both change d/x, and nothing puts b before a [1, 2, 3]")
-  expect left_by_hand(events).is_empty()
+  expect found(:by_hand, events).is_empty()
 }
 
 test "making a link again doesn't hide the files below it from its removal" {
@@ -623,7 +607,7 @@ test "a reader of a replaced folder needs the step that replaced it, and the add
   events = "a {each("delete", "write")} d/x; a delete d; a rename t d; b read d/x"
   expect found(:ordering, events) == ["missing-order b d [2, 4]"]
   expect found(:stale, events, "extend a; in t") == ["missed-rebuild b d/x [4]"]
-  expect left_by_hand(events).is_empty()
+  expect found(:by_hand, events).is_empty()
 }
 
 test "a file comes with a folder or link that's put anywhere above it, however the old one went" {
@@ -645,7 +629,7 @@ test "a removal after the replacement counts as for any source" {
   replaced = "a delete d/x; a delete d; a rename t d"
   expect found(:ordering, "{replaced}; b read d/x; c delete d", "extend b; after a")
     .has("clobbered-read c d/x [4, 5]")
-  expect left_by_hand("{replaced}; b read d/x; c delete d").is_empty()
+  expect found(:by_hand, "{replaced}; b read d/x; c delete d").is_empty()
 
   chained = "extend c; after a; extend b; after c"
   remove = each("delete d/x", "delete d")
@@ -670,7 +654,7 @@ test "a step that replaces a folder may declare what comes with it" {
   events = "a delete d/x; a delete d; b rename t d; c read d/x"
   extra = "extend b; in t; out-tree d; extend c; in d/x"
   expect not audit_of(events, extra + "; extend b; after a").has_problems()
-  expect not audit_of(events, extra).findings.any(finding => finding.needs_manual_fix())
+  expect found(:by_hand, events, extra).is_empty()
 }
 
 test "a removal that's declared to follow the replacement races with the new file's readers" {
@@ -846,7 +830,7 @@ test "a file isn't taken to have been in an empty folder that once had its folde
 test "on a replaced path, a late removal that's undone still counts as a deletion" {
   away_and_back = "c rename d e; c rename e d"
   events = "{away_and_back}; b write d; a write d/x; c read d/x; a delete d; a write d; c read d/x"
-  expect left_by_hand(events) == ["clobbered-read a d"]
+  expect found(:by_hand, events) == ["clobbered-read a d [5, 6]"]
 }
 
 test "the additions don't put a reader after a late removal, even for the removal's own output" {
