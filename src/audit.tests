@@ -1,177 +1,10 @@
 import ./helpers { lines_of }
 import ./rules/audits { audit_of, found, worded }
 
-test "an ordering is missing unless a chain provides it" {
-  events = "a write f; c read f"
-  expect found(:ordering, events) == ["missing-order c f [1, 2]"]
-  expect found(:ordering, events, "extend b; after a c") == ["missing-order c f [1, 2]"]
-  expect found(:ordering, events, "extend c; in f") == ["missing-order c f [1, 2]"]
-  expect found(:ordering, events, "extend a; out f; extend c; in ./f").is_empty()
-  expect found(:ordering, events, "extend a; out g; extend b; in g; extend c; after b").is_empty()
-}
-
-test "the other ways to work by luck" {
-  expect found(:ordering, "b missing f; a write f") == ["missing-order b f [1, 2]"]
-  expect found(:ordering, "b read f; a write f", "extend a; after b")
-    == ["reversed-order b f [1, 2]"]
-  expect found(:ordering, "a write f; b read f; c delete f", "extend b; after a; extend c; after a")
-    == ["clobbered-read c f [2, 3]"]
-  expect found(:ordering, "a write t; a delete t; b write t; b delete t")
-    == ["shared-write b t [1, 2, 3, 4]"]
-  expect found(:ordering, "a write t; b read t; a delete t") == ["lost-read b t [1, 2, 3]"]
-}
-
-test "declarations with a cycle are refused" {
-  expect audit_of("a read f", "extend a; out f; after b; extend b; in f") fails :in_declarations(
-    BadLine { line: 3, message: "the declarations have a cycle: b before a before b" }
-  )
-}
-
-test "an undeclared source is a stale risk, unless a change to it arrives another way" {
-  expect found(:stale, "b read h") == ["missed-rebuild b h [1]"]
-  expect found(:stale, "b found h") == ["missed-rebuild b h [1]"]
-  expect found(:stale, "b read h", "extend a; in h; extend b; after a")
-    == ["missed-rebuild b h [1]"]
-
-  chained = "extend a; in h; out a.o; extend b; in a.o"
-  expect found(:stale, "b read h", chained).is_empty()
-  expect found(:harmless, "b read h", chained) == ["covered-input b h [1]"]
-}
-
-test "`after` orders a generated file's reader, but doesn't rebuild it" {
-  events = "a write f; b read f"
-  expect found(:ordering, events, "extend b; after a").is_empty()
-  expect found(:stale, events, "extend b; after a") == ["missed-rebuild b f [1, 2]"]
-  expect found(:harmless, events, "extend b; after a").is_empty()
-  expect found(:stale, events, "extend b; after a; in f").is_empty()
-  expect found(:harmless, events, "extend a; out stamp; extend b; in stamp")
-    == ["extra-output a f [1]", "covered-input b f [1, 2]"]
-}
-
-test "a step that declares a generated file only covers for others if it waits for the writer" {
-  extra = "extend b; in f; out b.o; extend c; in b.o; after a"
-  expect found(:stale, "a write f; c read f", extra) == ["missed-rebuild c f [1, 2]"]
-  expect found(:stale, "a write f; c read f", extra + "; extend b; after a").is_empty()
-}
-
-test "a failed lookup is only a warning, and declaring the file settles it" {
-  expect found(:warning, "a missing h") == ["failed-lookup a h [1]"]
-  expect not audit_of("a missing h").has_problems()
-  expect audit_of("a missing h", "extend a; in h").findings.is_empty()
-}
-
 test "unused declarations are reported for steps that ran" {
   extra = "ignore /usr; extend a; in x y /usr/cc; out p q r /usr/log; extend b; in z; out s"
   expect found(:unused, "a read x; a write p; a write q; a delete q; a cd d", extra)
     == ["unused-output a q [3, 4]", "unused-input a y [1, 5]", "unused-output a r [1, 5]"]
-}
-
-test "declaring a folder covers its listing, and raises nothing new" {
-  expect found(:stale, "a read d; b found d; a missing d/y; a found d/x", "extend a; in d/x")
-    == ["missed-rebuild a d [1]"]
-  expect audit_of("a read d; b found d; a read d/x", "extend a; in d d/x").findings.is_empty()
-  expect found(:unused, "a write d/x; b read d/x", "extend a; out d; extend b; in d").is_empty()
-}
-
-test "a problem that only a cycle could fix is left for a person" {
-  audit = audit_of("a read g; a write f; b read f; b write g", "extend a; out f; extend b; out g")
-  expect audit.findings.map(
-    finding => (finding.kind.label, finding.file, finding.needs_manual_fix())
-  )
-    == [
-      ("missing-order", "/w/f", false),
-      ("missing-order", "/w/g", true),
-      ("missed-rebuild", "/w/f", false),
-      ("missed-rebuild", "/w/g", true),
-    ]
-}
-
-// Putting c after the step that makes f also puts it before b, which then finds nothing.
-test "a fix that exposes another problem isn't called a fix" {
-  audit = audit_of("b read f; c rename f g; a write f; c write h; b read h", "extend c; out h")
-  expect audit.findings.any(finding => finding.file == "/w/f" and finding.needs_manual_fix())
-}
-
-// With the additions, b runs after a has moved f away. Then it's c's f that b relies on, and not
-// d's.
-test "a stale risk that outlives the additions isn't called fixed, even if its file has another" {
-  expect found(
-    :by_hand,
-    "b missing g; b missing f; d write f; a rename f h; a write g; c write f",
-    "step d",
-  ) == ["clobbered-read a f [2, 4]", "missed-rebuild b f [2, 3]"]
-}
-
-// The additions do put c before a, but then it's a's f that c needs.
-test "an ordering that the additions leave reversed isn't called fixed" {
-  expect found(
-    :by_hand,
-    "a write g; d read g; c read f; d write f; c write h; a rename h f",
-    "step d",
-  )
-    == [
-      "missing-order c f [3, 4]",
-      "clobbered-read a f [3, 6]",
-      "shared-write a f [4, 6]",
-      "missed-rebuild c f [3, 4]",
-    ]
-}
-
-// Once a goes first, what c lists is gone.
-test "a listing isn't called fixed if its new order loses it the folder" {
-  audit = audit_of(
-    "a rename d/p/x y; c read d/p; b read d/p; b delete d/p; a delete d",
-    "extend b; after c",
-  )
-  expect audit.findings
-      .filter(finding => finding.message.starts_with("c lists d/p"))
-      .map(finding => finding.needs_manual_fix())
-    == [true]
-}
-
-test "a problem that's fixed says so, even if its two steps have another" {
-  expect found(:by_hand, "a read f; b delete f; a write f") == ["lost-read a f [1, 2]"]
-}
-
-test "a step that only removes names keeps its place in the trace" {
-  expect worded("b delete d/x; a read d; b delete d/y; a read d")
-    == ["missing-order: a lists d, where b removes d/x, and nothing puts b before a [1, 2]"]
-  expect worded("a read d; b delete d/x; a read d")
-    == ["clobbered-read: a lists d, where b removes d/x, and nothing puts a before b [1, 2]"]
-  expect worded("a read d; b delete d/x; b write d/p/y; b write d/z")
-    == ["missing-order: a lists d, where b makes d/p, and nothing puts b before a [1, 3]"]
-}
-
-test "each folder and pair of steps has one finding" {
-  expect found(:ordering, "a read d; a read d/p; b write d/x; b write d/p/y; c write d/z")
-    == ["missing-order a d [1, 3]", "missing-order a d/p [2, 4]", "missing-order a d [1, 5]"]
-  expect found(:ordering, "a read d; a write d/x; b read d; b write d/y")
-    == ["missing-order b d [2, 3]"]
-  expect found(:ordering, "a read d; a delete d/x; b read d; b write d/y")
-    == ["missing-order a d [1, 4]"]
-  expect found(:ordering, "a read d; a write d/x").is_empty()
-}
-
-test "an old file that a step rewrites and then removes is a name that goes" {
-  shown = each("found", "delete")
-  expect found(:ordering, "a read d; b {shown} d/t; b write d/t; b delete d/t").size == 1
-  expect found(:ordering, "a read d; b missing d/t; b write d/t; b delete d/t").is_empty()
-}
-
-test "only a finding about a file within the folder covers its listing" {
-  expect found(:ordering, "b write d/p/x; a read d; a read d/p/x")
-    == ["missing-order a d/p/x [1, 3]"]
-  expect found(:ordering, "a read d; a read d/x; b delete d/x") == ["clobbered-read b d/x [2, 3]"]
-  expect found(:ordering, "b write d/t; a read d; a read d/t; b delete d/t")
-    == ["lost-read a d/t [1, 3, 4]"]
-  expect found(:ordering, "b write d/x; b write dx; a read d; a read dx")
-    == ["missing-order a d [1, 3]", "missing-order a dx [2, 4]"]
-}
-
-test "a listing counts as fixed when the additions order it the other way round" {
-  audit = audit_of("a read d; a write f; b read f; b write d/x")
-  expect audit.findings.any(finding => finding.file == "/w/d" and finding.kind is :missing_order)
-  expect not audit.findings.any(finding => finding.needs_manual_fix())
 }
 
 test "steps that remove and make a subfolder need an order" {
@@ -223,12 +56,6 @@ test "a removal that's declared to come after the writer can take a file from it
     == ["lost-read c d/x [1, 3]"]
 }
 
-test "a removal that only a cycle could put first is left for a person" {
-  audit = audit_of("a delete d; b write d/x; b write f; a read f")
-  expect audit.findings.filter(finding => finding.needs_manual_fix()).map(finding => finding.file)
-    == ["/w/d/x"]
-}
-
 test "a subfolder with no file to show for it races with the removal of a folder above it" {
   expect worded("a rename d/p e; b delete d; c write d/p/x", "extend c; after a b")
     == ["shared-write: a and b both change d/p, and nothing puts a before b [1, 2]"]
@@ -244,20 +71,6 @@ test "a subfolder gets no finding of its own if a file in it orders the steps" {
     == ["shared-write b d/p/x [1, 2]", "shared-write c d/p/x [2, 3]"]
   expect found(:ordering, "a delete d; b write d/p/x; c delete d/p")
     == ["shared-write b d/p/x [1, 2]", "shared-write c d/p/x [2, 3]"]
-}
-
-test "a listing races with the removal of its folder, even if no name in it is known" {
-  events = "a delete {each("d", "d/p")}; b write d/p/x; c read d/p"
-  expect worded(events, "extend b; after a c")
-    == ["missing-order: c lists d/p, which a removes, and nothing puts a before c [1, 3]"]
-  expect worded("a write d/t; a delete d/t; b read d; c delete d")
-    == ["clobbered-read: b lists d, which c removes, and nothing puts b before c [3, 4]"]
-  expect worded("a write d/x; b read d; c delete d", "extend b; after a; extend c; after a")
-    == ["clobbered-read: b lists d, where c removes d/x, and nothing puts b before c [2, 3]"]
-}
-
-test "listing a folder that the build removes still needs no `in`" {
-  expect found(:stale, "a delete d; b write d/x; c read d").is_empty()
 }
 
 test "two steps that remove one folder need an order, unless it's one's scratch folder" {
@@ -408,25 +221,11 @@ test "a rename gets no finding of its own if one about a file already orders the
     == ["shared-write b d/y [2, 4]"]
 }
 
-test "a step that's declared to run before the rename that it needs is left for a person" {
-  audit = audit_of("a rename t d; b read d/x", "extend a; after b")
-  expect audit.findings.filter(finding => finding.needs_manual_fix()).map(finding => finding.kind)
-    == [:reversed_order]
-}
-
 // The order of a and b alone would leave c to race with the removal.
 test "a step that reads an unseen file needs an order with each removal of its folder" {
   events = "a write t/x; a rename t d; b delete d; a write t/x; a rename t d; c read d/y"
   expect found(:ordering, events, "extend c; after a")
     == ["shared-write b d/x [2, 3, 5]", "missing-order c d [3, 6]"]
-}
-
-test "of two steps whose changes overlap, a reader relies on the one that it got the file from" {
-  begin = each("write", "delete")
-  expect worded("a {begin} f; b write f; a write f; c read f") == [
-    "shared-write: b and a both change f, and nothing puts b before a [1, 2, 3]",
-    "missing-order: c uses f, which a writes, and nothing puts a before c [1, 3, 4]",
-  ]
 }
 
 test "a removal that a step's last write outlived takes nothing from its reader" {

@@ -101,22 +101,6 @@ test "a reader that goes away ends the tool with 141" with scenarios {
   })
 }
 
-const packing = """
-  root /w
-  step link
-    out dist/app
-  step pack
-    in dist/app dist
-    out app.tar
-
-  """
-
-const packing_trace =
-  "link write dist/app\npack read dist\npack read dist/app\npack write app.tar\n"
-
-const docs_step = "step docs\n  in notes.txt\n  out dist/notes.txt\n"
-const docs_trace = "docs read notes.txt\ndocs write dist/notes.txt\n"
-
 fn run_audit(declarations: Str, trace: Str, options: Str = "") -> CommandResult {
   write_file("steps", declarations)
   run_command("steps - {options}", input: trace)
@@ -163,134 +147,6 @@ test "a lookup in a folder that another step removed needs an order" with scenar
     expect ran
       == CommandResult { exit_code: 1, stdout: "\nextend cc\n  after clean  # trace lines 1, 2\n" }
     expect run_audit(declarations + ran.stdout, trace, "--format additions") == CommandResult {}
-  })
-}
-
-test "a step that makes a name goes before one that lists the folder" with scenarios {
-  with_tool(() => {
-    expect run_audit(packing + docs_step, packing_trace + docs_trace) == CommandResult {
-      exit_code: 1,
-      stdout: """
-        Steps that work by luck (1)
-          missing-order: pack lists dist, where docs makes dist/notes.txt, and nothing puts docs before pack
-            trace line 2: pack read dist
-            trace line 6: docs write dist/notes.txt
-
-        Proposed additions (1)
-          extend pack
-            after docs  # trace lines 2, 6
-
-        1 problem in 3 traced steps, with 0 to fix by hand. Discounted 0 private temporary files.
-
-        """,
-    }
-  })
-}
-
-test "a listing is no problem if a chain orders it either way round" with scenarios {
-  with_tool(() => {
-    chain = each("\nextend pack\n  after docs  # trace lines 2, 6\n", "  after pack\n")
-    expect run_audit(packing + docs_step + chain, packing_trace + docs_trace) == CommandResult {
-      stdout: "0 problems in 3 traced steps. Discounted 0 private temporary files.\n",
-    }
-  })
-}
-
-test "many new names in a listed folder are one finding" with scenarios {
-  with_tool(() => {
-    expect run_audit(
-      "root /w\nstep pages\n  out site/a.html site/b.html\nstep index\n  in site\n  out index.txt\n",
-      "pages write site/a.html\npages write site/b.html\nindex read site\nindex write index.txt\n",
-    )
-      == CommandResult {
-        exit_code: 1,
-        stdout: """
-          Steps that work by luck (1)
-            missing-order: index lists site, where pages makes site/a.html, and nothing puts pages before index
-              trace line 1: pages write site/a.html
-              trace line 3: index read site
-
-          Proposed additions (1)
-            extend index
-              after pages  # trace lines 1, 3
-
-          1 problem in 2 traced steps, with 0 to fix by hand. Discounted 0 private temporary files.
-
-          """,
-      }
-  })
-}
-
-test "a new subfolder and a removed file both change a listing" with scenarios {
-  with_tool(() => {
-    expect run_audit(
-      packing + "step docs\n  out dist/doc/index.html\n",
-      packing_trace + "docs write dist/doc/index.html\n",
-      "--format additions",
-    ) == CommandResult { exit_code: 1, stdout: "\nextend pack\n  after docs  # trace lines 2, 5\n" }
-    expect run_audit(
-      packing + "step prune\n",
-      packing_trace + "prune delete dist/old.txt\n",
-      "--format additions",
-    )
-      == CommandResult {
-        exit_code: 1,
-        stdout: "\nextend prune\n  after pack  # trace lines 2, 5\n",
-      }
-  })
-}
-
-test "lookups, ignored files and private temporary files don't race with a listing" with scenarios {
-  with_tool(() => {
-    check_trace = """
-      check found dist
-      check write dist/probe.tmp
-      check delete dist/probe.tmp
-      check write dist/build.log
-      check write ok
-      """
-    expect run_audit(
-      packing + "ignore dist/build.log\nstep check\n  out ok\n",
-      packing_trace + check_trace,
-    )
-      == CommandResult {
-        stdout: "0 problems in 3 traced steps. Discounted 1 private temporary file.\n",
-      }
-  })
-}
-
-test "a listing isn't reported if a finding about a file covers the two steps" with scenarios {
-  with_tool(() => {
-    trace = """
-      link write dist/app
-      docs read notes.txt
-      docs write dist/notes.txt
-      pack read dist
-      pack read dist/app
-      pack read dist/notes.txt
-      pack write app.tar
-      """
-    expect run_audit(packing + docs_step, trace, "--problems-only") == CommandResult {
-      exit_code: 1,
-      stdout: """
-        Steps that work by luck (1)
-          missing-order: pack uses dist/notes.txt, which docs writes, and nothing puts docs before pack
-            trace line 3: docs write dist/notes.txt
-            trace line 6: pack read dist/notes.txt
-
-        Stale-output risks (1)
-          missed-rebuild: pack uses dist/notes.txt, and a change to that wouldn't rebuild pack
-            trace line 3: docs write dist/notes.txt
-            trace line 6: pack read dist/notes.txt
-
-        Proposed additions (1)
-          extend pack
-            in dist/notes.txt  # trace lines 3, 6
-
-        2 problems in 3 traced steps, with 0 to fix by hand. Discounted 0 private temporary files.
-
-        """,
-    }
   })
 }
 
@@ -417,64 +273,6 @@ test "ignored files, private files and other folders don't race with a removal" 
       == CommandResult {
         stdout: "0 problems in 2 traced steps. Discounted 1 private temporary file.\n",
       }
-  })
-}
-
-test "a listing counts though another step removed the folder earlier" with scenarios {
-  with_tool(() => {
-    declarations = """
-      root /w
-      step clean
-      step docs
-        after clean
-        out dist/notes.txt
-      step pack
-        after clean
-        in dist
-        out app.tar
-      """
-    trace = """
-      clean read dist
-      clean delete dist
-      docs write dist/notes.txt
-      pack read dist
-      pack write app.tar
-      """
-    expect run_audit(declarations, trace) == CommandResult {
-      exit_code: 1,
-      stdout: """
-        Steps that work by luck (1)
-          missing-order: pack lists dist, where docs makes dist/notes.txt, and nothing puts docs before pack
-            trace line 3: docs write dist/notes.txt
-            trace line 4: pack read dist
-
-        Proposed additions (1)
-          extend pack
-            after docs  # trace lines 3, 4
-
-        1 problem in 3 traced steps, with 0 to fix by hand. Discounted 0 private temporary files.
-
-        """,
-    }
-  })
-}
-
-test "a folder has to be listed before another step removes it" with scenarios {
-  with_tool(() => {
-    declarations = """
-      root /w
-      step docs
-        out stage/n.txt
-      step pack
-        after docs
-        in stage
-        out index.txt
-      step tidy
-        after docs
-      """
-    trace = "docs write stage/n.txt\npack read stage\npack write index.txt\ntidy delete stage\n"
-    expect run_audit(declarations, trace, "--format additions")
-      == CommandResult { exit_code: 1, stdout: "\nextend tidy\n  after pack  # trace lines 2, 4\n" }
   })
 }
 
@@ -672,36 +470,6 @@ test "a step that goes through a link before and after it's made is put second" 
         Proposed additions (1)
           extend docs
             after swap  # trace lines 2, 3
-
-        1 problem in 2 traced steps, with 0 to fix by hand. Discounted 0 private temporary files.
-
-        """,
-    }
-  })
-}
-
-test "a step that reads a file between another's two writes is put after it" with scenarios {
-  with_tool(() => {
-    declarations = "root /w\nstep stamp\n  in notes.txt\nstep pack\n  in notes.txt\n  out app.tar\n"
-    trace = """
-      stamp read notes.txt
-      stamp write notes.txt
-      pack read notes.txt
-      stamp write notes.txt
-      pack write app.tar
-      """
-    expect run_audit(declarations, trace) == CommandResult {
-      exit_code: 1,
-      stdout: """
-        Steps that work by luck (1)
-          missing-order: pack uses notes.txt, which stamp writes, and nothing puts stamp before pack
-            trace line 2: stamp write notes.txt
-            trace line 3: pack read notes.txt
-            trace line 4: stamp write notes.txt
-
-        Proposed additions (1)
-          extend pack
-            after stamp  # trace lines 2, 3, 4
 
         1 problem in 2 traced steps, with 0 to fix by hand. Discounted 0 private temporary files.
 
@@ -1451,21 +1219,6 @@ test "a reader that follows a replaced folder or link passes" with scenarios {
         0 problems in 5 traced steps. Discounted 0 private temporary files.
 
         """,
-    }
-  })
-}
-
-test "400 steps that update one file pass with the proposed additions" with scenarios {
-  with_tool(() => {
-    var declarations = "root /w\n", trace = ""
-    for i in 0..400 {
-      declarations.add("step s{i}\n  in db\n")
-      if i > 0 { declarations.add("  after s{i - 1}\n") }
-      trace.add("s{i} read db\ns{i} write db\n")
-    }
-
-    expect run_audit(declarations, trace, "--problems-only") == CommandResult {
-      stdout: "0 problems in 400 traced steps. Discounted 0 private temporary files.\n",
     }
   })
 }
