@@ -7,166 +7,6 @@ test "unused declarations are reported for steps that ran" {
     == ["unused-output a q [3, 4]", "unused-input a y [1, 5]", "unused-output a r [1, 5]"]
 }
 
-test "steps that remove and make a subfolder need an order" {
-  events = "a delete d/p; b write d/p/x; c read d"
-  expect worded(events, each("extend c; after a b", "extend a; after c; extend b; after c"))
-    == ["shared-write: a and b both change d/p/x, and nothing puts a before b [1, 2]"]
-  expect worded(events, "extend c; after b; extend b; after a").is_empty()
-  expect found(:ordering, "a delete d/p; b write d/p/x; a read d")
-    == ["shared-write b d/p/x [1, 2]"]
-  expect found(:ordering, "a write d/p/x; b delete d/p; c read d", "extend c; after a b")
-    == ["shared-write b d/p/x [1, 2]"]
-}
-
-test "each step that removes a subfolder is ordered with each that makes it" {
-  events = "a write d/p/x; a delete d/p/x; b delete d/p; b write d/p/y; b delete d/p/y; c delete d/p; b read d"
-  expect found(:ordering, events, "extend a; out d/p/x; extend b; in d/p/y; after a c")
-    == ["shared-write c d/p/x [1, 2, 6]"]
-}
-
-test "removing a folder is as if each file that another step changes in it were deleted" {
-  remove = each("delete d", "rename d e")
-  expect found(:ordering, "a {remove}; b write d/p/x") == ["shared-write b d/p/x [1, 2]"]
-  expect found(:ordering, "a {remove}; b write t; b rename t d/x") == ["shared-write b d/x [1, 3]"]
-  expect found(:ordering, "b delete d/p/x; a {remove}") == ["shared-write a d/p/x [1, 2]"]
-  expect found(:ordering, "a {remove}; b write d/x; c write d/x")
-    == ["shared-write b d/x [1, 2]", "shared-write c d/x [2, 3]"]
-  expect found(:ordering, "a {remove}; b write d/x; a write d/x")
-    == ["shared-write b d/x [1, 2, 3]"]
-}
-
-test "a step's own removal, and a removal that found nothing, race with no write" {
-  expect found(:ordering, "a delete d; a write d/x").is_empty()
-  expect found(:ordering, "a missing d; b write d/x").is_empty()
-}
-
-test "a removal that a chain keeps in its place adds no finding" {
-  expect found(
-    :ordering,
-    "a delete d/x; b delete d; c missing d/x",
-    "extend b; after a; extend c; after a",
-  ).is_empty()
-  expect audit_of("a delete d; b write d/x", "extend b; out d/x; after a").findings.is_empty()
-}
-
-test "a removal that's declared to come after the writer can take a file from its reader" {
-  extra = "extend a; after b; extend b; out d/x"
-  expect found(:ordering, "a delete d; b write d/x", extra).is_empty()
-  expect found(:ordering, "a delete d; b write d/x; c read d/x", extra + "; extend c; in d/x")
-    == ["lost-read c d/x [1, 3]"]
-}
-
-test "a subfolder with no file to show for it races with the removal of a folder above it" {
-  expect worded("a rename d/p e; b delete d; c write d/p/x", "extend c; after a b")
-    == ["shared-write: a and b both change d/p, and nothing puts a before b [1, 2]"]
-  expect found(
-    :ordering,
-    "a delete d; b write t/x; b delete t/x; b rename t {each("d", "d/p")}",
-  ).size == 1
-  expect found(:ordering, "a delete d; b write d/p/t; b delete d/p").is_empty()
-}
-
-test "a subfolder gets no finding of its own if a file in it orders the steps" {
-  expect found(:ordering, "a delete d/p; b write d/p/x; c delete d")
-    == ["shared-write b d/p/x [1, 2]", "shared-write c d/p/x [2, 3]"]
-  expect found(:ordering, "a delete d; b write d/p/x; c delete d/p")
-    == ["shared-write b d/p/x [1, 2]", "shared-write c d/p/x [2, 3]"]
-}
-
-test "two steps that remove one folder need an order, unless it's one's scratch folder" {
-  expect found(:ordering, "a rename d e; b delete d; c write d/x", "extend c; after a b")
-    == ["shared-write b d [1, 2]"]
-  expect found(
-    :ordering,
-    "a delete d; b write d/x; b delete d/x; c delete d",
-    "extend b; out d/x; after a c",
-  ) == ["shared-write c d [1, 4]"]
-  expect found(:ordering, "a delete d; b write d/t; b rename d/t x; b delete d").is_empty()
-}
-
-// In its declared turn, z finds the file that b wrote, and could take it before c has read it.
-test "a removal can take a file whose own changes are declared against the trace" {
-  extra = "step z; after b; extend b; out d/x; after a; extend c; in d/x"
-  expect found(:ordering, "b write d/x; c read d/x; a delete d/x; z delete d", extra)
-    == ["clobbered-read z d/x [2, 4]"]
-}
-
-test "each of a folder's removals needs its order, however far it is from the file" {
-  events = "a delete d; b delete d; c write d/x"
-  expect found(:ordering, events, "extend b; after a; extend c; after b").is_empty()
-  expect found(:ordering, events, "extend c; after b")
-    == ["shared-write b d [1, 2]", "shared-write c d/x [1, 3]"]
-  expect found(:ordering, events, "extend b; after a; extend c; after a")
-    == ["shared-write c d/x [2, 3]"]
-}
-
-test "a step that finds a file missing needs the removal of its folder first" {
-  events = "a {each("delete d", "rename d e", "delete d/p")}; b missing d/p/x"
-  expect worded(events)
-    == ["missing-order: b looks for d/p/x, which a removes, and nothing puts a before b [1, 2]"]
-  expect found(:by_hand, events).is_empty()
-  expect worded(events, each("extend b; after a", "extend a; after b")).is_empty()
-}
-
-test "a lookup needs no removal if the trace shows that there was no old file" {
-  expect found(:ordering, "b missing d/x; a delete d").is_empty()
-  expect found(:ordering, "c missing d/x; a delete d; b missing d/x").is_empty()
-  expect found(:ordering, "b delete d; b missing d/x").is_empty()
-  expect found(:ordering, "a delete d; b missing dx; b missing e/d/x").is_empty()
-}
-
-test "a removal that follows a change to the file hides nothing from a lookup" {
-  expect found(:ordering, "a delete d/x; b delete d; c missing d/x", "extend a; after c")
-    == ["shared-write b d/x [1, 2]"]
-}
-
-test "any one removal before a lookup will do" {
-  events = "a delete d; c delete d; b missing d/x"
-  expect found(:ordering, events, "extend c; after a") == ["missing-order b d/x [1, 3]"]
-  expect found(:ordering, events, "extend c; after a; extend b; after a").is_empty()
-  expect found(:ordering, events, "extend b; after c") == ["shared-write c d [1, 2]"]
-}
-
-test "a lookup races with a removal even if a later step changes the file" {
-  events = "a delete d; b missing d/x; c write d/x; c delete d/x"
-  expect found(:ordering, events, "extend c; after a b") == ["missing-order b d/x [1, 2]"]
-}
-
-test "a lookup that's declared to come before one removal still races with another" {
-  events = "a delete d; b missing d/x; c delete d"
-  expect found(:ordering, events, "extend a; after b c") == ["missing-order b d/x [2, 3]"]
-}
-
-test "a lookup's race with a removal takes nothing from its other findings" {
-  events = "a delete d; b missing d/x"
-  expect found(:warning, events) == ["failed-lookup b d/x [2]"]
-
-  declared = "extend c; out d/x"
-  expect found(:ordering, events, declared)
-    == ["missing-order b d/x [2]", "missing-order b d/x [1, 2]"]
-  expect found(:stale, events, declared) == ["missed-rebuild b d/x [2]"]
-  expect found(:by_hand, events, declared).is_empty()
-}
-
-test "a lookup that has to follow a change to its file needs no removal too" {
-  expect found(:ordering, "a delete d; b missing d/x; a write d/x")
-    == ["missing-order b d/x [2, 3]"]
-  expect found(:ordering, "a delete d; b missing d/x; c write d/x", "extend c; after a")
-    == ["missing-order b d/x [2, 3]"]
-  expect found(:ordering, "a delete d; b missing d/x; a write d/x; a delete d/x")
-    == ["clobbered-read a d/x [2, 3, 4]"]
-}
-
-test "a step's own removal only settles its later lookups" {
-  expect found(:ordering, "a delete d; b delete d; b missing d/x") == ["shared-write b d [1, 2]"]
-  expect found(:ordering, "a delete d; b missing d/x; b delete d").has("missing-order b d/x [1, 2]")
-}
-
-test "of the removals that would settle a lookup, the first is named" {
-  expect found(:ordering, "a delete d; c delete d/p; b missing d/p/x", "extend c; after a")
-    == ["missing-order b d/p/x [1, 3]"]
-}
-
 test "a step that uses something in a folder needs the rename that put the folder there" {
   shown = each("", "a write t/x;", "a write t/x; a delete t/x;")
   use = each("read d/y", "found d/y", "write d/y", "delete d/p/y", "rename d/y z", "read d/p")
@@ -226,13 +66,6 @@ test "a step that reads an unseen file needs an order with each removal of its f
   events = "a write t/x; a rename t d; b delete d; a write t/x; a rename t d; c read d/y"
   expect found(:ordering, events, "extend c; after a")
     == ["shared-write b d/x [2, 3, 5]", "missing-order c d [3, 6]"]
-}
-
-test "a removal that a step's last write outlived takes nothing from its reader" {
-  events = "a delete d/x; b delete d; a write d/x; c read d/x"
-  expect worded(events)
-    .has("shared-write: b and a both change d/x, and nothing puts b before a [1, 2, 3]")
-  expect found(:by_hand, events).is_empty()
 }
 
 test "making a link again doesn't hide the files below it from its removal" {

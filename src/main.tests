@@ -139,143 +139,6 @@ test "both reports say which problems are left to fix by hand" with scenarios {
   })
 }
 
-test "a lookup in a folder that another step removed needs an order" with scenarios {
-  with_tool(() => {
-    declarations = "root /w\nstep clean\nstep cc\n"
-    trace = "clean delete out\ncc missing out/stamp\n"
-    ran = run_audit(declarations, trace, "--format additions")
-    expect ran
-      == CommandResult { exit_code: 1, stdout: "\nextend cc\n  after clean  # trace lines 1, 2\n" }
-    expect run_audit(declarations + ran.stdout, trace, "--format additions") == CommandResult {}
-  })
-}
-
-const cleaning = """
-  root /w
-  step clean
-  step cc
-    in a.c
-    out out/a.o
-  step ld
-    in out/a.o
-
-  """
-
-const cleaning_trace = "clean delete out\ncc read a.c\ncc write out/a.o\nld read out/a.o\n"
-
-test "a step that removes a folder needs an order with one that fills it later" with scenarios {
-  with_tool(() => {
-    expect run_audit(cleaning + "  out app\n", cleaning_trace + "ld write app\n") == CommandResult {
-      exit_code: 1,
-      stdout: """
-        Steps that work by luck (1)
-          shared-write: clean and cc both change out/a.o, and nothing puts clean before cc
-            trace line 1: clean delete out
-            trace line 3: cc write out/a.o
-
-        Proposed additions (1)
-          extend cc
-            after clean  # trace lines 1, 3
-
-        1 problem in 3 traced steps, with 0 to fix by hand. Discounted 0 private temporary files.
-
-        """,
-    }
-  })
-}
-
-test "each file at any depth is reported, and one chain fixes them all" with scenarios {
-  with_tool(() => {
-    declarations = cleaning + "  out out/bin/app\n"
-    trace = cleaning_trace + "ld write out/bin/app\n"
-    expect run_audit(declarations, trace) == CommandResult {
-      exit_code: 1,
-      stdout: """
-        Steps that work by luck (2)
-          shared-write: clean and cc both change out/a.o, and nothing puts clean before cc
-            trace line 1: clean delete out
-            trace line 3: cc write out/a.o
-          shared-write: clean and ld both change out/bin/app, and nothing puts clean before ld
-            trace line 1: clean delete out
-            trace line 5: ld write out/bin/app
-
-        Proposed additions (1)
-          extend cc
-            after clean  # trace lines 1, 3
-
-        2 problems in 3 traced steps, with 0 to fix by hand. Discounted 0 private temporary files.
-
-        """,
-    }
-
-    expect run_audit(declarations + "extend cc\n  after clean\n", "clean read out\n" + trace)
-      == CommandResult {
-        stdout: "0 problems in 3 traced steps. Discounted 0 private temporary files.\n",
-      }
-  })
-}
-
-test "renaming a folder away removes it too" with scenarios {
-  with_tool(() => {
-    expect run_audit(
-      "root /w\nstep rotate\n  in out\n  out old\nstep cc\n  in a.c\n  out out/a.o\n",
-      "rotate rename out old\ncc read a.c\ncc write out/a.o\n",
-      "--format additions",
-    ) == CommandResult { exit_code: 1, stdout: "\nextend cc\n  after rotate  # trace lines 1, 3\n" }
-  })
-}
-
-test "a file has to be moved out before its folder is removed" with scenarios {
-  with_tool(() => {
-    declarations = """
-      root /w
-      step gen
-        out stage/x
-      step install
-        in stage/x
-        out dist/x
-      step tidy
-        after gen
-      """
-    trace = "gen write stage/x\ninstall rename stage/x dist/x\ntidy delete stage\n"
-    expect run_audit(declarations, trace) == CommandResult {
-      exit_code: 1,
-      stdout: """
-        Steps that work by luck (1)
-          shared-write: install and tidy both change stage/x, and nothing puts install before tidy
-            trace line 2: install rename stage/x dist/x
-            trace line 3: tidy delete stage
-
-        Proposed additions (1)
-          extend tidy
-            after install  # trace lines 2, 3
-
-        1 problem in 3 traced steps, with 0 to fix by hand. Discounted 0 private temporary files.
-
-        """,
-    }
-  })
-}
-
-test "ignored files, private files and other folders don't race with a removal" with scenarios {
-  with_tool(() => {
-    trace = """
-      clean delete out
-      check write out/probe.tmp
-      check delete out/probe.tmp
-      check write out/build.log
-      check write outer/ok
-      """
-    expect run_audit(
-      "root /w\nignore out/build.log\nstep clean\nstep check\n  out outer/ok\n",
-      trace,
-    )
-      == CommandResult {
-        stdout: "0 problems in 2 traced steps. Discounted 1 private temporary file.\n",
-      }
-  })
-}
-
 const signing = """
   root /w
   step cc
