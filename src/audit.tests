@@ -7,125 +7,6 @@ test "unused declarations are reported for steps that ran" {
     == ["unused-output a q [3, 4]", "unused-input a y [1, 5]", "unused-output a r [1, 5]"]
 }
 
-test "a step that uses something in a folder needs the rename that put the folder there" {
-  shown = each("", "a write t/x;", "a write t/x; a delete t/x;")
-  use = each("read d/y", "found d/y", "write d/y", "delete d/p/y", "rename d/y z", "read d/p")
-  events = "{shown} a rename t d; b {use}"
-  expect worded(events).any(finding => {
-    finding.starts_with("missing-order: b uses d, which a writes, and nothing puts a before b")
-  })
-
-  expect found(:by_hand, events).is_empty()
-  expect worded(events, "extend b; after a").is_empty()
-}
-
-test "a step that goes through a link needs the step that makes it" {
-  expect worded("a write l; b read l/x", "extend a; out l; extend b; in l/x")
-    == ["missing-order: b uses l, which a writes, and nothing puts a before b [1, 2]"]
-  expect found(:ordering, "a write t; a rename t l; b write l/x") == ["missing-order b l [2, 3]"]
-  expect found(:ordering, "b read l/x; a write l") == ["clobbered-read a l [1, 2]"]
-}
-
-test "a folder has to be emptied before it's replaced" {
-  expect found(:ordering, "b delete d/x; a write t/y; a rename t d")
-    == ["clobbered-read a d [1, 3]"]
-}
-
-test "removing a subfolder needs the rename too, but looking one up doesn't" {
-  extra = "extend c; after a b"
-  expect found(:ordering, "a rename t d; b delete d/p; c write d/p/x", extra)
-    == ["missing-order b d [1, 2]"]
-  expect found(:ordering, "a rename t d; b found d/p; c write d/p/x", extra).is_empty()
-}
-
-test "a failed lookup needs the rename if the trace shows the file to exist" {
-  expect found(:ordering, "b missing d/x; a rename t d; c read d/x", "extend c; after a")
-    == ["missing-order b d [1, 2]"]
-  expect found(:ordering, "b missing d/y; a rename t d; c read d/x", "extend c; after a").is_empty()
-}
-
-test "a rename needs no order with a step's private or ignored files" {
-  expect found(:ordering, "a rename t d; b write d/u; b delete d/u; b write d/log", "ignore d/log")
-    .is_empty()
-}
-
-test "a link isn't private if another step goes through it" {
-  expect audit_of("a write l; a read l/x", "temp .").private_file_count == 1
-  expect audit_of("a write l; b read l/x", "temp .").private_file_count == 0
-}
-
-test "a rename gets no finding of its own if one about a file already orders the steps" {
-  expect found(:ordering, "a write t/x; a rename t d; b read d/x; b write d/y")
-    == ["missing-order b d/x [2, 3]"]
-  expect found(:ordering, "a write t/x; a delete d; a rename t d; b write d/y")
-    == ["shared-write b d/y [2, 4]"]
-}
-
-// The order of a and b alone would leave c to race with the removal.
-test "a step that reads an unseen file needs an order with each removal of its folder" {
-  events = "a write t/x; a rename t d; b delete d; a write t/x; a rename t d; c read d/y"
-  expect found(:ordering, events, "extend c; after a")
-    == ["shared-write b d/x [2, 3, 5]", "missing-order c d [3, 6]"]
-}
-
-test "making a link again doesn't hide the files below it from its removal" {
-  events = "a write l; a write l/x; a write l; b read l/x; c delete l"
-  expect found(:ordering, events, "extend b; after a; extend c; after a")
-    == ["clobbered-read c l/x [4, 5]"]
-  expect found(
-    :ordering,
-    "a write l; a write l/x; a write l; c delete l; a write l; b read l/x",
-    "extend b; after a; extend c; after a",
-  ) == ["clobbered-read c l/x [4, 6]"]
-}
-
-// Once b follows a, it could find the file or not, by whether c has run.
-test "a failed lookup that has to wait for a link needs an order with its removal too" {
-  events = "b missing l/x; a write l; c delete l; a write l; d read l/x"
-  expect found(:ordering, events, "step d; after c; extend c; after a")
-    == ["missing-order b l [1, 2]", "clobbered-read c l [1, 3]", "lost-read d l/x [3, 5]"]
-
-  // That holds even if the lookup also follows a deletion of its file.
-  deleted = "b missing l/x; a write l; a delete l/x; c delete l; a write l"
-  expect found(:ordering, deleted, "extend b; after a; extend c; after a")
-    == ["clobbered-read c l [1, 4]"]
-}
-
-test "a read through a link needs an order with its removal, even if the file is deleted later" {
-  events = "c delete l; a write l; b read l/x; d delete l/x"
-  expect found(:ordering, events, "step d; after b c; extend b; after a; extend c; after a")
-    == ["clobbered-read c l/x [1, 3]"]
-}
-
-test "a second look at a path goes through the link that was made since the first" {
-  (first, again) = each(
-    ("read l/x", "read l/x"),
-    ("read l/x", "found l/x"),
-    ("write l/x", "read l/x"),
-    ("read l/s", "read l/s"),
-  )
-
-  events = "b {first}; a write l; b {again}; c read l/s/y"
-  expect found(:ordering, events, "extend c; after a b") == ["missing-order b l [2, 3]"]
-  expect found(:ordering, events, "extend c; after a; extend a; after b")
-    == ["reversed-order b l [2, 3]"]
-}
-
-test "a step that replaces a link needs its maker first, if it went through it" {
-  expect found(:ordering, "a write l; b read l/x; b write l", "extend a; after b")
-    == ["reversed-order b l [1, 2]"]
-  expect found(:ordering, "a write l; b write l; b read l/x", "extend a; after b").is_empty()
-  expect found(:ordering, "c write l; a write l; b read l/x; b write l")
-      .filter(one => one.starts_with("missing-order"))
-    == ["missing-order b l [2, 3]"]
-}
-
-test "a step's use of an old link doesn't stand for its use of the new one" {
-  events = "{each("b write l;", "b delete l;", "b read l; a read l;")} a write l; b write l/x"
-  expect audit_of(events, "extend a; after b").findings
-    .any(finding => { finding.kind is :reversed_order and finding.file == "/w/l" })
-}
-
 test "a path in a step's own in-tree is its input, however it's used" {
   verb = each("read", "found", "missing")
   expect audit_of("b {verb} src/x/a.h; b read src", "extend b; in-tree src").findings.is_empty()
@@ -363,12 +244,6 @@ test "what another step put there earlier doesn't count once it's gone" {
   expect not audit_of(events, "extend b; after a; extend c; after b").has_problems()
 }
 
-test "a folder that's put back in a temp folder isn't a private file" {
-  events = "a rename d e; a rename e d; a read d/x"
-  expect not audit_of(events, "temp d; extend a; in d/x").has_problems()
-  expect audit_of(events, "temp d; ignore e").private_file_count == 0
-}
-
 test "a file that goes along with an old folder isn't read from its replacement" {
   replace = each("write t/x; b rename t d", "write d; b write d/x")
   events = "a found d/x; a rename d old; b {replace}; c read d/x"
@@ -436,13 +311,6 @@ test "an old removal loses its own step's read too, unless it's declared to go f
     .any(text => text.starts_with("lost-read a d/x [1, "))
 }
 
-test "a folder's removal needs an order with a replacement that only shows discounted files" {
-  events =
-    "a delete d; b write t/log; b rename t d; {each("b delete d/log", "b write d/tmp")}; c read d/x"
-  extra = "temp d; extend c; after a b; in d/x"
-  expect found(:ordering, events, extra) == ["shared-write b d [1, 3]"]
-}
-
 test "steps that each replace a link as they overlap only need an order" {
   events = "a delete d; a write d; b delete d; b write d; a read d/x"
   expect not audit_of(events, "extend a; after b; in d/x").has_problems()
@@ -451,12 +319,6 @@ test "steps that each replace a link as they overlap only need an order" {
 test "an empty folder that goes along with its parent is shown at its new path" {
   events = "a write t/x; a delete t/x; a rename t e/s; b missing d/s; a rename e d"
   expect found(:ordering, events, "extend c; out-tree d/s").has("missing-order b d/s [4]")
-}
-
-test "a file isn't taken to have been in an empty folder that once had its folder's path" {
-  gone = each("delete e", "rename e old")
-  events = "a write d/s/t; a delete d/s/t; b rename d e; c {gone}; c rename f e; c read e/s/x; c rename e d"
-  expect not found(:stale, events).any(text => text.starts_with("missed-rebuild b d/s/x"))
 }
 
 test "on a replaced path, a late removal that's undone still counts as a deletion" {

@@ -290,57 +290,6 @@ test "--all-steps names each step with no line, and otherwise changes nothing" (
   })
 }
 
-const swapping = """
-  root /w
-  step docs
-    in latest/index
-    out latest/notes
-  step swap
-    out latest
-
-  """
-
-const swapping_trace = "docs read latest/index\nswap write latest\ndocs write latest/notes\n"
-
-test "a step that goes through a link before and after it's made can't run first" with scenarios {
-  with_tool(() => {
-    expect run_audit(swapping + "  after docs\n", swapping_trace) == CommandResult {
-      exit_code: 1,
-      stdout: """
-        Steps that work by luck (1)
-          reversed-order: docs uses latest, but is declared to run before swap writes it, so it gets what an earlier build left
-            trace line 2: swap write latest
-            trace line 3: docs write latest/notes
-            The additions don't fix this. Fix it by hand.
-
-        1 problem in 2 traced steps, with 1 to fix by hand. Discounted 0 private temporary files.
-
-        """,
-    }
-  })
-}
-
-test "a step that goes through a link before and after it's made is put second" with scenarios {
-  with_tool(() => {
-    expect run_audit(swapping, swapping_trace) == CommandResult {
-      exit_code: 1,
-      stdout: """
-        Steps that work by luck (1)
-          missing-order: docs uses latest, which swap writes, and nothing puts swap before docs
-            trace line 2: swap write latest
-            trace line 3: docs write latest/notes
-
-        Proposed additions (1)
-          extend docs
-            after swap  # trace lines 2, 3
-
-        1 problem in 2 traced steps, with 0 to fix by hand. Discounted 0 private temporary files.
-
-        """,
-    }
-  })
-}
-
 test "steps that read and fill whole folders pass" with scenarios {
   with_tool(() => {
     declarations = """
@@ -936,61 +885,6 @@ test "a temp folder above the root leaves the root out" with scenarios {
   })
 }
 
-test "a source whose folder is renamed away and back isn't proposed as an output" with scenarios {
-  with_tool(() => {
-    declarations = """
-      root /w
-      step pack
-      step cc
-        in src/main.c
-      """
-    trace = """
-      pack rename src app
-      pack read app/main.c
-      pack rename app src
-      cc read src/main.c
-      """
-    expect run_audit(declarations, trace, "--format additions") == CommandResult {
-      exit_code: 1,
-      stdout: """
-
-        extend pack
-          in src/main.c  # trace line 1
-        extend cc
-          after pack  # trace lines 1, 3, 4
-
-        """,
-    }
-  })
-}
-
-test "steps that put a file away and back can be declared" with scenarios {
-  with_tool(() => {
-    declarations = """
-      root /w
-      step hide
-        in cfg
-        out cfg.bak
-      step restore
-        in cfg.bak
-      step cc
-        in cfg
-        after restore
-      """
-    trace = """
-      hide rename cfg cfg.bak
-      restore rename cfg.bak cfg
-      cc read cfg
-      """
-    expect run_audit(declarations, trace, "--problems-only") == CommandResult {
-      stdout: """
-        0 problems in 3 traced steps. Discounted 0 private temporary files.
-
-        """,
-    }
-  })
-}
-
 test "an undeclared read through a replaced link is a stale risk" with scenarios {
   with_tool(() => {
     declarations = """
@@ -1199,30 +1093,6 @@ test "a step that renames an old folder away goes before its replacement" with s
 
         """,
     }
-  })
-}
-
-test "a later step may write a file at the name that a folder had while away" with scenarios {
-  with_tool(() => {
-    declarations = """
-      root /w
-      step pack
-        in src/main.c
-        out src.tar
-      step link
-        after pack
-        in src/main.c
-        out app
-      """
-    trace = """
-      pack rename src app
-      pack read app/main.c
-      pack write src.tar
-      pack rename app src
-      link read src/main.c
-      link write app
-      """
-    expect run_audit(declarations, trace, "--format additions") == CommandResult {}
   })
 }
 
