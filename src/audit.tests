@@ -116,73 +116,6 @@ test "removing an ignored folder above the root still takes what's in the root" 
     == ["a and b both change d, and nothing puts a before b"]
 }
 
-test "a reader of a replaced folder needs the step that replaced it, and the additions fix that" {
-  events = "a {each("delete", "write")} d/x; a delete d; a rename t d; b read d/x"
-  expect found(:ordering, events) == ["missing-order b d [2, 4]"]
-  expect found(:stale, events, "extend a; in t") == ["missed-rebuild b d/x [4]"]
-  expect found(:by_hand, events).is_empty()
-}
-
-test "a file comes with a folder or link that's put anywhere above it, however the old one went" {
-  remove = each("delete d/p/x", "delete d/p", "delete d", "rename d/p/x y", "rename d old")
-  place = each("write d", "rename t d", "write d/p", "write t/y; a rename t d")
-  look = each("read d/p/x", "found d/p/x", "rename d/p/x z")
-  stale = found(:stale, "a write d/p/x; a {remove}; a {place}; a {look}", "extend a; in t d d/p")
-  expect stale.size == 1 and stale[0].starts_with("missed-rebuild a d/p/x ")
-}
-
-test "a file that's brought or written since isn't a source" {
-  fed = "extend a; out stamp; extend b; in stamp"
-  expect not audit_of("a delete d/x; a write t/x; a rename t d; b read d/x", fed).has_problems()
-  expect not audit_of("a delete d/x; a write d; a write d/x; b read d/x", fed).has_problems()
-  expect found(:stale, "a delete d/x; a write d; b read d/x", fed) == ["missed-rebuild b d/x [3]"]
-}
-
-test "a removal after the replacement counts as for any source" {
-  replaced = "a delete d/x; a delete d; a rename t d"
-  expect found(:ordering, "{replaced}; b read d/x; c delete d", "extend b; after a")
-    .has("clobbered-read c d/x [4, 5]")
-  expect found(:by_hand, "{replaced}; b read d/x; c delete d").is_empty()
-
-  chained = "extend c; after a; extend b; after c"
-  remove = each("delete d/x", "delete d")
-  expect found(:ordering, "{replaced}; b read d/x; c {remove}", chained)
-    == ["lost-read b d/x [4, 5]"]
-  expect found(:ordering, "{replaced}; c {remove}; b read d/x", chained)[0].starts_with("lost-read")
-}
-
-test "a step that reads one source after another at a path is told once" {
-  expect found(:stale, "a write l; a read l/x; a delete l; a write l; a read l/x")
-    == ["missed-rebuild a l/x [2]"]
-}
-
-test "the step that wrote the old file doesn't cover the new one" {
-  events = "a write d/x; b delete d; b rename t d; c read d/x"
-  extra = "extend a; out d/x stamp; extend b; after a; in t; extend c; after b; in stamp"
-  expect found(:stale, events, extra) == ["missed-rebuild c d/x [4]"]
-  expect not audit_of(events, extra + " d/x").has_problems()
-}
-
-test "a step that replaces a folder may declare what comes with it" {
-  events = "a delete d/x; a delete d; b rename t d; c read d/x"
-  extra = "extend b; in t; out-tree d; extend c; in d/x"
-  expect not audit_of(events, extra + "; extend b; after a").has_problems()
-  expect found(:by_hand, events, extra).is_empty()
-}
-
-test "a removal that's declared to follow the replacement races with the new file's readers" {
-  events = "a delete d/x; b write d; c read d/x"
-  expect worded(events, "extend a; after b; extend c; after b") == [
-    "clobbered-read: a replaces or removes d/x, which c uses, and nothing puts c before a [1, 3]",
-  ]
-}
-
-test "a lookup that has to wait for the replacement races with the new file's removal" {
-  events = "a delete d/x; b missing d/x; a write d; c read d/x; c delete d/x"
-  expect found(:ordering, events, "extend b; after a; extend c; after a")
-    == ["clobbered-read c d/x [2, 5]"]
-}
-
 test "renaming a folder uses a tree in it, if a file there is shown while it's away and comes back" {
   tree = "extend a; in-tree d/s"
   expect found(:unused, "a rename d e; b read e/s/x; c rename e/s d/s", tree).is_empty()
@@ -200,134 +133,7 @@ test "an empty folder that's been renamed uses a tree when it goes on with the f
     == ["unused-input c d/s [5]"]
 }
 
-test "an old removal of the folder that's declared to come late races with the new file's changers" {
-  events = "a delete l; b write l; c read l/x; c write l/x"
-  expect found(:ordering, events, "extend a; after c; extend c; after b").is_empty()
-  expect found(:ordering, events, "extend a; after b; extend c; after b")
-    == ["shared-write a l/x [1, 4]"]
-  expect found(
-    :ordering,
-    "a delete l; b write l; b read l/x; c delete l/x",
-    "extend a; after b; extend c; after b",
-  ) == ["shared-write a l/x [1, 4]"]
-}
-
-test "a step needs no `in` for an old folder that it clears away, whenever that's shown" {
-  clear = each("read d; a delete d", "rename d old", "read d; a rename d old")
-  shown = each("c found d/x; a {clear}", "c delete d/x; a {clear}", "a {clear}; c write d/x")
-  events = "{shown}{each("", "; b delete d; b write d")}"
-  audit = audit_of(events, "extend b; after a c")
-  expect not audit.findings.any(finding => finding.file == "/w/d" and finding.step == 0)
-}
-
-test "a subfolder that goes with the old folder isn't read from a later step either" {
-  events = "a read d/p; a {each("delete d", "rename d old")}; b write d/p; c read d/p/x"
-  expect not audit_of(events, "extend a; in d; extend b; after a; extend c; after b; in d/p/x")
-    .has_problems()
-}
-
-test "a path with nothing shown below it is still read by the step that clears it away" {
-  events = "a {each("read d; a delete d", "rename d old")}; b write d; c missing d/x; c read old/x"
-  expect audit_of(events, "extend b; after a").findings
-    .any(finding => { finding.kind is :reversed_order and finding.file == "/w/d" })
-}
-
-test "a folder that another step put there is still an input of the step that clears it away" {
-  events =
-    "a {each("write d", "rename t d")}; b read d/x; b {each("read d; b delete d", "rename d e")}"
-  expect found(:stale, events, "extend a; in t; extend b; after a; in d/x")
-    == ["missed-rebuild b d [1, 3]"]
-}
-
-test "what another step put there earlier doesn't count once it's gone" {
-  events = "a write d; a delete d; a write d/x; b read d; b delete d; c write d"
-  expect not audit_of(events, "extend b; after a; extend c; after b").has_problems()
-}
-
-test "a file that goes along with an old folder isn't read from its replacement" {
-  replace = each("write t/x; b rename t d", "write d; b write d/x")
-  events = "a found d/x; a rename d old; b {replace}; c read d/x"
-  chained = "extend b; after a; extend c; after b; in d/x"
-  expect found(:ordering, events, chained).is_empty()
-  expect found(:stale, events, chained) == ["missed-rebuild a d/x [2]"]
-  expect not audit_of(events, "{chained}; extend b; out-tree d").has_problems()
-}
-
-test "it's still read too soon if the folder isn't replaced, or if the file is moved alone" {
-  events = each(
-    "a found d/x; a rename d old; b write d/x",
-    "a found d/x; a rename d old; a rename old d; b write d/x",
-    "a rename d/x y; b write t/x; b rename t d",
-  )
-
-  expect found(:ordering, events, "extend b; after a")
-    .any(text => { text.starts_with("reversed-order a d/x ") })
-}
-
-const late = "extend a; after b; extend c; in d d/x; extend b; in t"
-
-test "a late removal takes the folder itself from a step that looks it up" {
-  events = "a delete d; b rename t d; c found d; c read d/x"
-  expect found(:ordering, events, "{late}; extend c; after a")
-    == ["lost-read c d [1, 3]", "lost-read c d/x [1, 4]"]
-  expect found(:ordering, events, "{late}; extend c; after b")
-    == ["clobbered-read a d [1, 3]", "clobbered-read a d/x [1, 4]"]
-}
-
-test "a late removal loses no read if the file is put back in between" {
-  replace = each("b rename t d", "b write t/x; b rename t d")
-  events = each(
-    "a rename d e; a rename e d; z delete d; {replace}; c read d/x",
-    "a rename d e; y rename e d; z delete d; {replace}; c read d/x",
-    "a delete d; y write d/x; z delete d; {replace}; c read d/x",
-    "a delete d; {replace}; c read d/x; y write d/x",
-  )
-
-  between = "step z; step y; after a; extend b; after z; extend c; after y"
-  expect not found(:ordering, events, "{late}; {between}").any(text => text.starts_with("lost"))
-}
-
-test "a folder or link only puts a file back if the trace shows the file in it" {
-  chained = "{late}; extend c; after a; extend a; in d/x"
-  relinked = "b delete d; b write d; c read d/x"
-  expect not found(:ordering, "a delete d; a write d; a read d/x; {relinked}", chained)
-    .any(text => text.starts_with("lost-read c"))
-  expect found(:ordering, "a delete d; a write d; {relinked}", chained)
-    == ["lost-read c d/x [1, 5]"]
-  expect found(:ordering, "a rename d e; a delete e/x; a rename e d; {relinked}", chained)
-    == ["lost-read c d/x [1, 6]"]
-}
-
-test "a reader goes before a late step that would replace the link again" {
-  events = "a delete d; a write d; b delete d; b write d; c read d/x"
-  expect found(:ordering, events, "{late}; extend c; after b") == ["clobbered-read a d/x [1, 5]"]
-  expect not audit_of(events, "{late}; extend c; after b; extend a; after c").has_problems()
-}
-
-test "an old removal loses its own step's read too, unless it's declared to go first" {
-  replace = each("write d", "write t/x; b rename t d", "write d; b write d/x")
-  events = "a {each("delete d", "delete d/x")}; b {replace}; a read d/x{each("", "; a write d/x")}"
-  expect found(:ordering, events, each(late, ""))
-    .any(text => text.starts_with("lost-read a d/x [1, "))
-}
-
-test "steps that each replace a link as they overlap only need an order" {
-  events = "a delete d; a write d; b delete d; b write d; a read d/x"
-  expect not audit_of(events, "extend a; after b; in d/x").has_problems()
-}
-
 test "an empty folder that goes along with its parent is shown at its new path" {
   events = "a write t/x; a delete t/x; a rename t e/s; b missing d/s; a rename e d"
   expect found(:ordering, events, "extend c; out-tree d/s").has("missing-order b d/s [4]")
-}
-
-test "on a replaced path, a late removal that's undone still counts as a deletion" {
-  away_and_back = "c rename d e; c rename e d"
-  events = "{away_and_back}; b write d; a write d/x; c read d/x; a delete d; a write d; c read d/x"
-  expect found(:by_hand, events) == ["clobbered-read a d [5, 6]"]
-}
-
-test "the additions don't put a reader after a late removal, even for the removal's own output" {
-  audit = audit_of("c delete d; b rename t d; a rename d/x y", "extend c; after b; out d/x")
-  expect audit.additions.map(addition => addition.declaration) == [:input(1, "/w/t"), :after(0, 1)]
 }

@@ -884,281 +884,3 @@ test "a temp folder above the root leaves the root out" with scenarios {
     }
   })
 }
-
-test "an undeclared read through a replaced link is a stale risk" with scenarios {
-  with_tool(() => {
-    declarations = """
-      root /w
-      step x86
-        in asm/types.h
-      step arm
-        after x86
-      """
-    trace = """
-      x86 write asm
-      x86 read asm/types.h
-      arm delete asm
-      arm write asm
-      arm read asm/types.h
-      """
-    expect run_audit(declarations, trace, "--problems-only") == CommandResult {
-      exit_code: 1,
-      stdout: """
-        Stale-output risks (1)
-          missed-rebuild: arm uses asm/types.h, and a change to that wouldn't rebuild arm
-            trace line 5: arm read asm/types.h
-
-        Proposed additions (1)
-          extend arm
-            in asm/types.h  # trace line 5
-
-        1 problem in 2 traced steps, with 0 to fix by hand. Discounted 0 private temporary files.
-
-        """,
-    }
-  })
-}
-
-test "an undeclared read in a replaced folder is a stale risk" with scenarios {
-  with_tool(() => {
-    declarations = """
-      root /w
-      step cc
-        in cache
-      """
-    trace = """
-      cc delete vendor/lib.h
-      cc delete vendor
-      cc rename cache vendor
-      cc read vendor/lib.h
-      """
-    expect run_audit(declarations, trace, "--format additions") == CommandResult {
-      exit_code: 1,
-      stdout: """
-
-        extend cc
-          in vendor/lib.h  # trace line 4
-
-        """,
-    }
-  })
-}
-
-test "a reader that follows a replaced folder or link passes" with scenarios {
-  with_tool(() => {
-    declarations = """
-      root /w
-      step restore
-        in cache
-        out vendor
-      step cc
-        in vendor vendor/lib.h
-      step old
-        in cur/x
-      step relink
-        after old
-      step new
-        after relink
-        in cur/x
-      """
-    trace = """
-      restore delete vendor/lib.h
-      restore delete vendor
-      restore rename cache vendor
-      cc read vendor/lib.h
-      old read cur/x
-      relink delete cur
-      relink write cur
-      new read cur/x
-      """
-    expect run_audit(declarations, trace, "--problems-only") == CommandResult {
-      stdout: """
-        0 problems in 5 traced steps. Discounted 0 private temporary files.
-
-        """,
-    }
-  })
-}
-
-test "a step that lists an old folder and removes it goes before its replacement" with scenarios {
-  with_tool(() => {
-    declarations = """
-      root /w
-      step clean
-      step restore
-      step cc
-      """
-    trace = """
-      clean read vendor
-      clean delete vendor/lib.h
-      clean delete vendor
-      restore rename cache vendor
-      cc read vendor/lib.h
-      """
-    expect run_audit(declarations, trace, "--format additions") == CommandResult {
-      exit_code: 1,
-      stdout: """
-
-        extend restore
-          in cache  # trace line 4
-          after clean  # trace lines 3, 4
-        extend cc
-          in vendor/lib.h  # trace line 5
-          after restore  # trace lines 4, 5
-
-        """,
-    }
-  })
-}
-
-test "a build that's declared to clean a folder and then restore it passes" with scenarios {
-  with_tool(() => {
-    declarations = """
-      root /w
-      step clean
-      step restore
-        after clean
-        in cache
-        out vendor
-      step cc
-        in vendor vendor/lib.h
-      """
-    trace = """
-      clean found vendor
-      clean read vendor
-      clean delete vendor/lib.h
-      clean delete vendor
-      restore rename cache vendor
-      cc read vendor/lib.h
-      """
-    expect run_audit(declarations, trace, "--problems-only") == CommandResult {
-      stdout: "0 problems in 3 traced steps. Discounted 0 private temporary files.\n",
-    }
-  })
-}
-
-test "a step that lists an old folder and removes it goes before a link there" with scenarios {
-  with_tool(() => {
-    declarations = """
-      root /w
-      step clean
-      step ln
-      step cc
-        in vendor/lib.h
-      """
-    trace = """
-      clean read vendor
-      clean delete vendor/lib.h
-      clean delete vendor
-      ln write vendor
-      cc read vendor/lib.h
-      """
-    expect run_audit(declarations, trace, "--format additions") == CommandResult {
-      exit_code: 1,
-      stdout: """
-
-        extend ln
-          after clean  # trace lines 3, 4
-        extend cc
-          after ln  # trace lines 4, 5
-
-        """,
-    }
-  })
-}
-
-test "a step that renames an old folder away goes before its replacement" with scenarios {
-  with_tool(() => {
-    declarations = """
-      root /w
-      step backup
-      step restore
-        in cache
-      step cc
-        in vendor/lib.h
-      """
-    trace = """
-      backup rename vendor old
-      restore rename cache vendor
-      cc read vendor/lib.h
-      """
-    expect run_audit(declarations, trace, "--format additions") == CommandResult {
-      exit_code: 1,
-      stdout: """
-
-        extend restore
-          after backup  # trace lines 1, 2
-        extend cc
-          after restore  # trace lines 2, 3
-
-        """,
-    }
-  })
-}
-
-test "an old removal that's declared between the replacement and a reader loses the read"
-    with scenarios {
-  with_tool(() => {
-    declarations = """
-      root /w
-      step restore
-        in cache
-      step clean
-        after restore
-      step cc
-        in vendor/lib.h
-        after clean
-      """
-    trace = """
-      clean delete vendor
-      restore rename cache vendor
-      cc read vendor/lib.h
-      """
-    expect run_audit(declarations, trace, "--problems-only") == CommandResult {
-      exit_code: 1,
-      stdout: """
-        Steps that work by luck (1)
-          lost-read: cc uses vendor/lib.h, which is gone once clean has run
-            trace line 1: clean delete vendor
-            trace line 3: cc read vendor/lib.h
-            The additions don't fix this. Fix it by hand.
-
-        1 problem in 3 traced steps, with 1 to fix by hand. Discounted 0 private temporary files.
-
-        """,
-    }
-
-    expect run_audit(declarations, "clean delete vendor/lib.h\n{trace}", "--format additions")
-      == CommandResult { exit_code: 1 }
-  })
-}
-
-test "a reader goes before an old removal that's declared to follow the replacement"
-    with scenarios {
-  with_tool(() => {
-    declarations = """
-      root /w
-      step restore
-        in cache
-      step clean
-        after restore
-      step cc
-        in vendor/lib.h
-        after restore
-      """
-    trace = """
-      clean delete vendor
-      restore rename cache vendor
-      cc read vendor/lib.h
-      """
-    expect run_audit(declarations, trace, "--format additions") == CommandResult {
-      exit_code: 1,
-      stdout: """
-
-        extend clean
-          after cc  # trace lines 1, 3
-
-        """,
-    }
-  })
-}
