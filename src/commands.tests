@@ -21,3 +21,7 @@ pub fn failing(report: Str) -> CommandResult {
 
 // For `--format additions`.
 pub fn proposing(additions: Str) -> CommandResult { failing("\n{additions}") }
+
+pub fn refusal(message: Str) -> CommandResult {
+  CommandResult { exit_code: 2, stderr: "buildaudit: {message}\n" }
+}

@@ -1,5 +1,6 @@
 // These tests run the real main on a simulated machine.
 import server/scenarios { CommandResult, run_command, start_command, write_file }
+import ./commands { refusal }
 
 const steps = """
   root /w
@@ -13,10 +14,6 @@ const steps = """
 fn with_tool(scene: fn()) {
   files = [("steps", steps), ("clean", "generate write api.h\r\ncompile read /w/api.h\r\n")]
   scenarios.run(main, autostart: false, files: files.map(x => (x.0, x.1.bytes)), scene)
-}
-
-fn refusal(message: Str) -> CommandResult {
-  CommandResult { exit_code: 2, stderr: "buildaudit: {message}\n" }
 }
 
 test "a sound build exits with 0" with scenarios {
@@ -290,265 +287,6 @@ test "--all-steps names each step with no line, and otherwise changes nothing" (
   })
 }
 
-test "steps that read and fill whole folders pass" with scenarios {
-  with_tool(() => {
-    declarations = """
-      root /w
-      step javac
-        in-tree src
-        out-tree build/classes
-      step docs
-        in notes.txt
-        out build/notes.txt
-      step jar
-        in-tree build/
-        out app.jar
-      """
-    trace = """
-      javac read src
-      javac read src/bank/Fee.java
-      javac missing src/bank/Rate.java
-      javac write build/classes/bank/Fee.tmp
-      javac rename build/classes/bank/Fee.tmp build/classes/bank/Fee.class
-      docs read notes.txt
-      docs write build/notes.txt
-      jar read build
-      jar read build/classes/bank/Fee.class
-      jar read build/notes.txt
-      jar write app.jar
-      """
-    expect run_audit(declarations, trace) == CommandResult {
-      stdout: """
-        0 problems in 3 traced steps. Discounted 1 private temporary file.
-
-        """,
-    }
-  })
-}
-
-test "a reader of an out-tree needs its input, but a probe there doesn't" with scenarios {
-  with_tool(() => {
-    declarations = """
-      root /w
-      step gen
-        in rates.csv
-        out-tree gen
-      step fee
-        in fee.c
-        out fee.o
-      step main
-        in main.c
-        out main.o
-      """
-    trace = """
-      gen read rates.csv
-      gen write gen/rates.h
-      fee read fee.c
-      fee read gen/rates.h
-      fee write fee.o
-      main read main.c
-      main missing gen/stdio.h
-      main write main.o
-      """
-    expect run_audit(declarations, trace) == CommandResult {
-      exit_code: 1,
-      stdout: """
-        Steps that work by luck (1)
-          missing-order: fee uses gen/rates.h, which gen writes, and nothing puts gen before fee
-            trace line 2: gen write gen/rates.h
-            trace line 4: fee read gen/rates.h
-
-        Stale-output risks (1)
-          missed-rebuild: fee uses gen/rates.h, and a change to that wouldn't rebuild fee
-            trace line 2: gen write gen/rates.h
-            trace line 4: fee read gen/rates.h
-
-        Lookups that found nothing (1)
-          failed-lookup: main looks for gen/stdio.h, and creating that wouldn't rebuild main
-            trace line 7: main missing gen/stdio.h
-
-        Proposed additions (1)
-          extend fee
-            in gen/rates.h  # trace lines 2, 4
-
-        2 problems in 3 traced steps, with 0 to fix by hand. Discounted 0 private temporary files.
-
-        """,
-    }
-  })
-}
-
-test "an except cuts a hole in its step's trees" with scenarios {
-  with_tool(() => {
-    declarations = """
-      root /w
-      step api
-        in builder.c
-        out-tree build/site/api
-      step site
-        except build build/site/api
-        in-tree .
-        out-tree build/site
-      step pack
-        in-tree build/site
-        out build/site.tar
-      """
-    trace = """
-      api read builder.c
-      api write build/site/api/index.html
-      site read builder.c
-      site read build/theme.css
-      site write build/site/index.html
-      pack read build/site/index.html
-      pack read build/site/api/index.html
-      pack write build/site.tar
-      """
-    expect run_audit(declarations, trace) == CommandResult {
-      exit_code: 1,
-      stdout: """
-        Stale-output risks (1)
-          missed-rebuild: site uses build/theme.css, and a change to that wouldn't rebuild site
-            trace line 4: site read build/theme.css
-
-        Proposed additions (1)
-          extend site
-            in build/theme.css  # trace line 4
-
-        1 problem in 3 traced steps, with 0 to fix by hand. Discounted 0 private temporary files.
-
-        """,
-    }
-  })
-}
-
-test "an added output is left out where an in-tree would make it a cycle" with scenarios {
-  with_tool(() => {
-    declarations = """
-      root /w
-      step tool
-        in-tree src
-        out tool
-      step gen
-        in tool
-      step version
-      step cc
-        in-tree src inc
-        out a.o
-      """
-    trace = """
-      tool read src/tool.c
-      tool write tool
-      gen read tool
-      gen write src/rates.h
-      version write inc/version.h
-      cc read src/rates.h
-      cc read inc/version.h
-      cc write a.o
-      """
-    expect run_audit(declarations, trace, "--format additions") == CommandResult {
-      exit_code: 1,
-      stdout: """
-
-        extend version
-          out inc/version.h  # trace lines 5, 7
-        extend cc
-          after gen  # trace lines 4, 6
-
-        """,
-    }
-  })
-}
-
-test "an unused tree gets one finding" with scenarios {
-  with_tool(() => {
-    declarations = """
-      root /w
-      step gen
-        in rates.csv
-        out-tree gen
-      step cc
-        in-tree gen src
-        out-tree obj
-      """
-    trace = """
-      gen read rates.csv
-      cc read src/a.c
-      cc write obj/a.o
-      """
-    expect run_audit(declarations, trace) == CommandResult {
-      stdout: """
-        Unused declarations, which are left in place (2)
-          unused-output: from start to end, gen never writes its output gen
-            trace line 1: gen read rates.csv
-          unused-input: from start to end, cc never touches its input gen, though that does tie it to gen
-            trace line 2: cc read src/a.c
-            trace line 3: cc write obj/a.o
-
-        0 problems in 2 traced steps. Discounted 0 private temporary files.
-
-        """,
-    }
-  })
-}
-
-test "an output in another step's out-tree is refused" with scenarios {
-  with_tool(() => {
-    declarations = """
-      root /w
-      step docs
-        out dist/doc/index.html
-      step site
-        out-tree dist
-      """
-    trace = """
-      docs write dist/doc/index.html
-      site write dist/index.html
-      """
-    expect run_audit(declarations, trace)
-      == refusal("steps:3: dist/doc/index.html is already an output of site")
-  })
-}
-
-test "trees that make a cycle are refused" with scenarios {
-  with_tool(() => {
-    declarations = """
-      root /w
-      step gen
-        in-tree tools
-        out-tree src/gen
-      step cc
-        in-tree src
-        out-tree tools/bin
-      """
-    trace = """
-      gen cd .
-      cc cd .
-      """
-    expect run_audit(declarations, trace)
-      == refusal("steps:5: the declarations have a cycle: cc before gen before cc")
-  })
-}
-
-test "an except that's below no tree of its step is refused" with scenarios {
-  with_tool(() => {
-    declarations = """
-      root /w
-      step cc
-        in-tree src
-        except src2/old
-        out a.o
-      step lint
-        in-tree src2
-      """
-    trace = """
-      cc read src/a.c
-      cc write a.o
-      """
-    expect run_audit(declarations, trace)
-      == refusal("steps:4: src2/old is not below any tree of cc")
-  })
-}
-
 test "--fold replaces enough inputs in one folder with a tree, and counts what's left"
     with scenarios {
   with_tool(() => {
@@ -804,83 +542,5 @@ test "--fold has no upper limit" with scenarios {
   with_tool(() => {
     expect run_audit(one_header, one_header_trace, "--fold 99999999999999999999")
       == run_audit(one_header, one_header_trace)
-  })
-}
-
-test "an ignore above the root leaves the root out" with scenarios {
-  with_tool(() => {
-    declarations = """
-      root /usr/src/app
-      ignore /usr vendor
-      step gen
-      step cc
-      """
-    trace = """
-      gen write x.h
-      cc read /usr/include/stdio.h
-      cc read /usr/src/app2/y.h
-      cc read vendor/z.h
-      cc read x.h
-      """
-    expect run_audit(declarations, trace) == CommandResult {
-      exit_code: 1,
-      stdout: """
-        Steps that work by luck (1)
-          missing-order: cc uses x.h, which gen writes, and nothing puts gen before cc
-            trace line 1: gen write x.h
-            trace line 5: cc read x.h
-
-        Stale-output risks (1)
-          missed-rebuild: cc uses x.h, and a change to that wouldn't rebuild cc
-            trace line 1: gen write x.h
-            trace line 5: cc read x.h
-
-        Proposed additions (2)
-          extend gen
-            out x.h  # trace lines 1, 5
-          extend cc
-            in x.h  # trace lines 1, 5
-
-        2 problems in 2 traced steps, with 0 to fix by hand. Discounted 0 private temporary files.
-
-        """,
-    }
-  })
-}
-
-test "a temp folder above the root leaves the root out" with scenarios {
-  with_tool(() => {
-    declarations = """
-      root /tmp/app
-      temp /tmp
-      step doc
-      step pack
-        in dist
-      """
-    trace = """
-      doc write dist/a.html
-      doc write /tmp/scratch
-      pack read dist
-      """
-    expect run_audit(declarations, trace) == CommandResult {
-      exit_code: 1,
-      stdout: """
-        Steps that work by luck (1)
-          missing-order: pack lists dist, where doc makes dist/a.html, and nothing puts doc before pack
-            trace line 1: doc write dist/a.html
-            trace line 3: pack read dist
-
-        Harmless omissions (1)
-          extra-output: doc doesn't declare that it writes dist/a.html, but that puts no traced step at risk
-            trace line 1: doc write dist/a.html
-
-        Proposed additions (1)
-          extend pack
-            after doc  # trace lines 1, 3
-
-        1 problem in 2 traced steps, with 0 to fix by hand. Discounted 1 private temporary file.
-
-        """,
-    }
   })
 }

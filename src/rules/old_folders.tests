@@ -105,7 +105,7 @@ test "a file that goes along with an old folder isn't read from its replacement"
   expect not audit_of(events, "{chained}; extend b; out-tree d").has_problems()
 }
 
-test "it's still read too soon if the folder isn't replaced, or if the file is moved alone" {
+test "a moved file is still read too soon if its folder isn't replaced, or if it's moved alone" {
   events = each(
     "a found d/x; a rename d old; b write d/x",
     "a found d/x; a rename d old; a rename old d; b write d/x",
