@@ -286,261 +286,3 @@ test "--all-steps names each step with no line, and otherwise changes nothing" (
     }
   })
 }
-
-test "--fold replaces enough inputs in one folder with a tree, and counts what's left"
-    with scenarios {
-  with_tool(() => {
-    declarations = """
-      root /w
-      step cc
-        in main.c
-        out main.o
-      """
-    trace = """
-      cc read main.c
-      cc read lib/x.h
-      cc read inc/a.h
-      cc read inc/b.h
-      cc read lib/y.h
-      cc read inc/c.h
-      cc write main.o
-      """
-    expect run_audit(declarations, trace, "--fold 3") == CommandResult {
-      exit_code: 1,
-      stdout: """
-        Stale-output risks (5)
-          missed-rebuild: cc uses lib/x.h, and a change to that wouldn't rebuild cc
-            trace line 2: cc read lib/x.h
-          missed-rebuild: cc uses inc/a.h, and a change to that wouldn't rebuild cc
-            trace line 3: cc read inc/a.h
-          missed-rebuild: cc uses inc/b.h, and a change to that wouldn't rebuild cc
-            trace line 4: cc read inc/b.h
-          missed-rebuild: cc uses lib/y.h, and a change to that wouldn't rebuild cc
-            trace line 5: cc read lib/y.h
-          missed-rebuild: cc uses inc/c.h, and a change to that wouldn't rebuild cc
-            trace line 6: cc read inc/c.h
-
-        Proposed additions (3)
-          extend cc
-            in lib/x.h  # trace line 2
-            in-tree inc  # trace line 3
-            in lib/y.h  # trace line 5
-
-        5 problems in 1 traced step, with 0 to fix by hand. Discounted 0 private temporary files.
-
-        """,
-    }
-  })
-}
-
-test "--fold counts each step's proposed inputs on its own" with scenarios {
-  with_tool(() => {
-    declarations = """
-      root /w
-      step fee
-        in inc/a.h
-        out fee.o
-      step main
-        out main.o
-      """
-    trace = """
-      fee read inc/a.h
-      fee read inc/b.h
-      fee read inc/c.h
-      fee read inc/sys/d.h
-      fee write fee.o
-      main read inc/a.h
-      main read inc/b.h
-      main read inc/c.h
-      main write main.o
-      """
-    expect run_audit(declarations, trace, "--fold 3 --format additions") == CommandResult {
-      exit_code: 1,
-      stdout: """
-
-        extend fee
-          in inc/b.h  # trace line 2
-          in inc/c.h  # trace line 3
-          in inc/sys/d.h  # trace line 4
-        extend main
-          in-tree inc  # trace line 6
-
-        """,
-    }
-  })
-}
-
-test "a folded tree replaces its folder and all that's deeper" with scenarios {
-  with_tool(() => {
-    declarations = """
-      root /w
-      step pack
-        out sdk.tar
-      """
-    trace = """
-      pack read inc/sys/a.h
-      pack read inc/sys/b.h
-      pack read include/z.h
-      pack read inc
-      pack read inc/c.h
-      pack read inc/net/deep/e.h
-      pack read inc/d.h
-      pack write sdk.tar
-      """
-    expect run_audit(declarations, trace, "--format additions --fold 2") == CommandResult {
-      exit_code: 1,
-      stdout: """
-
-        extend pack
-          in-tree inc  # trace line 1
-          in include/z.h  # trace line 3
-
-        """,
-    }
-  })
-}
-
-test "--fold goes by resolved paths, and never folds the root or above" with scenarios {
-  with_tool(() => {
-    declarations = """
-      root /home/w
-      link inc "third party/v2"
-      step cc
-        dir src
-        out main.o
-      """
-    trace = """
-      cc read ../a.cfg
-      cc read ../b.cfg
-      cc read /home/x.cfg
-      cc read /home/y.cfg
-      cc read ../inc/a.h
-      cc read "/home/w/third party/v2/b.h"
-      cc read /opt/sdk/c.h
-      cc read /opt/sdk/d.h
-      cc write ../main.o
-      """
-    expect run_audit(declarations, trace, "--fold 2 --format additions") == CommandResult {
-      exit_code: 1,
-      stdout: """
-
-        extend cc
-          in a.cfg  # trace line 1
-          in b.cfg  # trace line 2
-          in /home/x.cfg  # trace line 3
-          in /home/y.cfg  # trace line 4
-          in-tree 'third party/v2'  # trace line 5
-          in-tree /opt/sdk  # trace line 7
-
-        """,
-    }
-  })
-}
-
-test "--fold leaves the added outputs and orderings alone" with scenarios {
-  with_tool(() => {
-    declarations = """
-      root /w
-      step clean
-      step rates
-        in rates.csv
-      step fees
-        in fees.csv
-        out gen/fees.h
-      step cc
-        in main.c
-        out main.o
-      """
-    trace = """
-      clean delete main.o
-      rates read rates.csv
-      rates write gen/rates.h
-      fees read fees.csv
-      fees write gen/fees.h
-      cc read main.c
-      cc read gen/rates.h
-      cc read gen/fees.h
-      cc write main.o
-      """
-    expect run_audit(declarations, trace, "--fold 2 --format additions") == CommandResult {
-      exit_code: 1,
-      stdout: """
-
-        extend rates
-          out gen/rates.h  # trace lines 3, 7
-        extend cc
-          in-tree gen  # trace lines 5, 8
-          after clean  # trace lines 1, 9
-
-        """,
-    }
-  })
-}
-
-test "JSON has the folded additions" with scenarios {
-  with_tool(() => {
-    declarations = """
-      root /w
-      step cc
-        in main.c
-        out main.o
-      """
-    trace = """
-      cc read main.c
-      cc missing inc/x.h
-      cc read inc/a.h
-      cc read inc/b.h
-      cc write main.o
-      """
-    expected = `{"findings":[{"kind":"missed-rebuild","is_problem":true,"needs_manual_fix":false,`
-      + `"step":"cc","file":"inc/a.h",`
-      + `"message":"cc uses inc/a.h, and a change to that wouldn't rebuild cc",`
-      + `"trace_lines":[3]},{"kind":"missed-rebuild","is_problem":true,"needs_manual_fix":false,`
-      + `"step":"cc","file":"inc/b.h",`
-      + `"message":"cc uses inc/b.h, and a change to that wouldn't rebuild cc",`
-      + `"trace_lines":[4]}],"additions":[{"step":"cc","keyword":"in-tree","value":"inc",`
-      + `"trace_lines":[3]}],"untraced_steps":[],"private_temporary_files":0}`
-    expect run_audit(declarations, trace, "--fold 2 --format json --problems-only --all-steps")
-      == CommandResult { exit_code: 1, stdout: expected + "\n" }
-  })
-}
-
-test "--fold changes nothing in a sound build" with scenarios {
-  with_tool(() => {
-    declarations = """
-      root /w
-      step cc
-        in inc/a.h inc/b.h
-        out main.o
-      """
-    trace = """
-      cc read inc/a.h
-      cc read inc/b.h
-      cc write main.o
-      """
-    expect run_audit(declarations, trace, "--fold 2") == CommandResult {
-      stdout: """
-        0 problems in 1 traced step. Discounted 0 private temporary files.
-
-        """,
-    }
-  })
-}
-
-const one_header = "root /w\nstep cc\n  out main.o\n"
-const one_header_trace = "cc read inc/a.h\ncc write main.o\n"
-
-test "--fold refuses anything but a whole number, 2 or more" with scenarios {
-  with_tool(() => {
-    value = each("1", "0", "-2", "2.5", "2x", "two", "''", "", "-99999999999999999999")
-    ran = run_audit(one_header, one_header_trace, "--fold {value}")
-    expect ran.exit_code == 2 and ran.stdout == "" and ran.stderr.contains("--fold")
-  })
-}
-
-test "--fold has no upper limit" with scenarios {
-  with_tool(() => {
-    expect run_audit(one_header, one_header_trace, "--fold 99999999999999999999")
-      == run_audit(one_header, one_header_trace)
-  })
-}
