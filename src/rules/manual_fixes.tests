@@ -1,5 +1,36 @@
 // Which problems the additions leave to be fixed by hand.
+import server/scenarios
+import ../commands { failing, run_audit }
 import ./audits { audit_of, found }
+
+with scenarios
+
+test "both reports say which problems are left to fix by hand" {
+  declarations = "root /w; step a; step b"
+  trace = "a write t; b read t; a delete t; b read h"
+  expect run_audit(declarations, trace) == failing("""
+    Steps that work by luck (1)
+      lost-read: b uses t, which is gone once a has run
+        trace line 1: a write t
+        trace line 2: b read t
+        trace line 3: a delete t
+        The additions don't fix this. Fix it by hand.
+
+    Stale-output risks (1)
+      missed-rebuild: b uses h, and a change to that wouldn't rebuild b
+        trace line 4: b read h
+
+    Proposed additions (1)
+      extend b
+        in h  # trace line 4
+
+    2 problems in 2 traced steps, with 1 to fix by hand. Discounted 0 private temporary files.
+    """)
+
+  written = run_audit(declarations, trace, "--format json").stdout
+  expect written.contains(`"kind":"lost-read","is_problem":true,"needs_manual_fix":true`)
+  expect written.contains(`"kind":"missed-rebuild","is_problem":true,"needs_manual_fix":false`)
+}
 
 test "a problem that only a cycle could fix is left for a person" {
   audit = audit_of("a read g; a write f; b read f; b write g", "extend a; out f; extend b; out g")
