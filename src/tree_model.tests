@@ -496,7 +496,7 @@ fn World.replaces(self, tree: Said, line: Said) -> Bool {
   line.step == tree.step and line.keyword == "in" and @covers(tree, line.value)
 }
 
-// The trees that the ticket asks for, before any is left out for a cycle or for an outer one.
+// The trees that README.md calls for, before any is left out for a cycle or for an outer one.
 fn World.wanted_trees(self, plain: [Proposed], threshold: Int) -> List<Said> {
   var wanted = List<Said>()
   for step in 0..step_count {

@@ -1,5 +1,5 @@
-// Audits small random builds, and checks the answers against a plain model of a build tool. The
-// model shares no code with the program.
+// Audits small random builds that read and write single files, and checks the answers against a
+// plain model of a build tool. The model shares no code with the program.
 import random
 import ./audit { Audit }
 import ./disguise { check_disguise }
