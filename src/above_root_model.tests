@@ -3,17 +3,18 @@
 import random
 import ./audit
 import ./findings { Finding }
+import ./scaffold { is_within, pick }
 
 const step_count = 3
 const root = "/u/s/w"
 const above_root = ["/u/s", "/u", "/"]
 
 // A rename keeps to one of these lists, so that no folder is moved into itself.
-const folders = ["/u/s/w/d", "/u/s/w/e", "/u/s/w2"]
-const files = ["/u/s/w/f", "/u/s/w/d/x", "/u/s/w/d/y", "/u/s/w/e/x", "/u/s/w2/x", "/u/x"]
+const folders: List<Text> = ["/u/s/w/d", "/u/s/w/e", "/u/s/w2"]
 
-fn is_within(path: Str, folder: Str) -> Bool { folder == "/" or "{path}/".starts_with("{folder}/") }
-fn pick(edit rng: random.Rng, choices: [Str]) -> Text { choices[rng.below(choices.size)] }
+const files: List<Text> = [
+  "/u/s/w/f", "/u/s/w/d/x", "/u/s/w/d/y", "/u/s/w/e/x", "/u/s/w2/x", "/u/x",
+]
 
 fn random_event(edit rng: random.Rng) -> Text {
   match rng.below(12) {

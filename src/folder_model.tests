@@ -3,8 +3,8 @@
 import random
 import ./audit { Audit }
 import ./disguise { check_disguise }
-import ./helpers { check_fixes, serial_runs }
-import ./report
+import ./helpers { check_fixes }
+import ./scaffold { Event, Said, is_within }
 
 const step_count = 4
 const folders = ["/w", "/w/d", "/w/d/s"]
@@ -13,10 +13,8 @@ const files = ["/w/d/x", "/w/d/y", "/w/d/s/x", "/w/d/s/y", "/w/d/t/x", "/w/d/t/y
 // A step that never runs declares the files, so only the paths with "tmp" in them are private.
 fn is_discounted(path: Str) -> Bool { path.contains("tmp") or path == "/w/d/ignored" }
 
-fn is_within(path: Str, folder: Str) -> Bool { "{path}/".starts_with("{folder}/") }
 fn folder_of(path: Str) -> Str { path.cut_last('/').0 }
 
-data Event { step: Int, verb: Text, path: Text, to: Text = "" }
 data Change { step: Int, line: Int, name: Text, is_made: Bool }
 
 // A file that a line read or removed. `written_at` is none if it was there from the start.
@@ -72,8 +70,6 @@ fn Disk.apply(edit self, event: Event, line: Int) {
   }
 }
 
-data Said { step: Int, keyword: Text, value: Text }
-
 // `events` is in the order of the trace, and `start` is the disk before it.
 data World { said: List<Said> = [], events: List<Event> = [], start: Disk = Disk {} }
 
@@ -126,20 +122,9 @@ fn random_world(seed: u64) -> World {
     if rng.below(3) == 0 { _ = world.start.add(file) }
   }
 
-  for _ in 0..rng.below(6) {
-    value = "{rng.below(step_count)}"
-    world.said.push(Said { step: rng.below(step_count), keyword: "after", value })
-    if world.allowed_runs().is_empty() { _ = world.said.pop() }
-  }
-
-  // Half the traces are of a serial run. In the rest, steps overlap and may even defy the
-  // declarations.
+  world.said = scaffold.as_afters(scaffold.random_waits(edit rng, step_count, limit: 6))
   var turns = List.filled_by(rng.below(16), _ => rng.below(step_count))
-  if rng.below(2) == 0 {
-    runs = world.allowed_runs()
-    run = runs[rng.below(runs.size)]
-    turns.sort_by(step => run.find(step) else panic("a run has every step"))
-  }
+  scaffold.maybe_serialize(edit rng, edit turns, world.allowed_runs(), step => step)
 
   var disk = copy world.start
   for step in turns {
@@ -154,51 +139,25 @@ fn random_world(seed: u64) -> World {
 }
 
 fn World.declaration_lines(self) -> List<Text> {
-  var lines: List<Text> = ["root /w", "ignore d/ignored"]
-  for step in 0..step_count { lines.push("step {step}") }
+  var lines = ["root /w", "ignore d/ignored"] + scaffold.step_lines(step_count)
   lines.push("step idle")
 
   // It looks like a file if a folder with nothing shown in it is renamed to it.
   lines.push("in /w/d/t")
   for file in files { lines.push("in {file}") }
-  for said in @said {
-    lines.push("extend {said.step}")
-    lines.push("{said.keyword} {said.value}")
-  }
-
-  lines
+  lines + scaffold.said_lines(@said)
 }
 
-fn World.trace_lines(self) -> List<Text> {
-  @events.map(event => "{event.step} {event.verb} {event.path} {event.to}")
-}
+fn World.trace_lines(self) -> List<Text> { scaffold.event_lines(@events) }
 
 fn World.run_audit(self) -> Audit { audit.run(@declaration_lines(), @trace_lines()) }
 
 fn World.allowed_runs(self) -> List<List<Int>> {
-  serial_runs(step_count, (step, earlier) => {
-    @said.has(Said { step, keyword: "after", value: "{earlier}" })
-      or step != earlier and @said.any(said => {
-        said.step == earlier
-          and said.keyword == "out"
-          and @said.has(Said { step, keyword: "in", value: said.value })
-      })
-  })
+  scaffold.serial_runs(step_count, scaffold.waits_in(@said))
 }
 
-// Reads the additions back from the text that a user would append.
 fn World.with_additions(self) -> World {
-  var world = copy self, step = -1
-  for line in report.as_additions(@run_audit()).lines() {
-    [keyword, value, ..] = line.words().list() else continue
-    if keyword == "extend" {
-      step = value.to_int() else panic("the idle step needs nothing")
-    } else {
-      world.said.push(Said { step, keyword, value })
-    }
-  }
-
-  world
+  World { ..self, said: @said + scaffold.additions_in(@run_audit()) }
 }
 
 // The changes as README.md defines them: nothing is there until the trace has shown it.

@@ -3,8 +3,9 @@
 // program.
 import random
 import ./audit { Audit }
-import ./helpers { check_fixes, lines_of, serial_runs }
+import ./helpers { check_fixes, lines_of }
 import ./report
+import ./scaffold { Wait }
 
 const step_count = 4
 const few_turns = 12
@@ -15,9 +16,9 @@ const files = ["p/x", "p/y", "p/s/x"]
 type Thing = link | old_folder | staged_folder
 
 type Action = place(Thing) | clear | list | look_for(Text) | read(Text) | write(Text) | delete(Text)
-data Event { step: Int, action: Action }
+data Turn { step: Int, action: Action }
 
-// `placed_by` is the event that put p there. It's none if p is missing, or a write began it.
+// `placed_by` is the turn that put p there. It's none if p is missing, or a write began it.
 data Disk { placed_by: Int? = none, is_link: Bool = false, files: Set<Text> = Set() }
 
 fn Disk.allows(self, action: Action) -> Bool {
@@ -45,12 +46,9 @@ fn Disk.apply(edit self, action: Action, index: Int) {
   }
 }
 
-// `waits` has each step with one that it's declared to run after.
-data World { waits: List<(Int, Int)> = [], events: List<Event> = [], trace: List<Text> = [] }
+data World { waits: List<Wait> = [], turns: List<Turn> = [], trace: List<Text> = [] }
 
-fn World.allowed_runs(self) -> List<List<Int>> {
-  serial_runs(step_count, (step, earlier) => @waits.has((step, earlier)))
-}
+fn World.allowed_runs(self) -> List<List<Int>> { scaffold.serial_runs(step_count, @waits) }
 
 fn random_action(edit rng: random.Rng) -> Action {
   file: Text = files[rng.below(files.size)]
@@ -81,77 +79,50 @@ fn spell(action: Action, disk: Disk, source: Str, is_direct: Bool) -> List<Text>
 
 fn random_world(seed: u64, turn_limit: Int = few_turns) -> World {
   var rng = random.new(seed), world = World {}, disk = Disk {}
-  for _ in 0..rng.below(6) {
-    world.waits.push((rng.below(step_count), rng.below(step_count)))
-    if world.allowed_runs().is_empty() { _ = world.waits.pop() }
-  }
-
-  // Half the traces are of a serial run. In the rest, steps overlap and may even defy the
-  // declarations.
-  var turns = List.filled_by(rng.below(turn_limit), _ => rng.below(step_count))
-  if rng.below(2) == 0 {
-    runs = world.allowed_runs()
-    run = runs[rng.below(runs.size)]
-    turns.sort_by(step => run.find(step) else panic("a run has every step"))
-  }
-
-  for step in turns {
+  world.waits = scaffold.random_waits(edit rng, step_count, limit: 6)
+  var takers = List.filled_by(rng.below(turn_limit), _ => rng.below(step_count))
+  scaffold.maybe_serialize(edit rng, edit takers, world.allowed_runs(), step => step)
+  for step in takers {
     action = random_action(edit rng)
     if not disk.allows(action) { continue }
-    index = world.events.size
+    index = world.turns.size
     lines = spell(action, disk, "t{index}", rng.below(2) == 0)
     world.trace.append(lines.map(line => "{step} {line}"))
-    world.events.push(Event { step, action })
+    world.turns.push(Turn { step, action })
     disk.apply(action, index)
   }
 
   // A trace with no event is refused.
-  if world.events.is_empty() { random_world(seed +% 1, turn_limit) } else { world }
+  if world.turns.is_empty() { random_world(seed +% 1, turn_limit) } else { world }
 }
 
 fn World.run_audit(self, additions: Str = "") -> Audit {
-  var lines: List<Text> = ["root /w"]
-  for step in 0..step_count { lines.push("step {step}") }
+  var lines = ["root /w"] + scaffold.step_lines(step_count)
 
   // A step that never runs declares the files, so that none is a private temporary one.
   lines.append(["step idle", "in {files.join(" ")}"])
-  for (step, earlier) in @waits { lines.append(["extend {step}", "after {earlier}"]) }
+  lines.append(scaffold.said_lines(scaffold.as_afters(@waits)))
   audit.run(lines + additions.lines().map(line => "{line}"), @trace)
-}
-
-// Adds the orderings that the additions give, by `after` or through a file.
-fn World.with_orderings_of(self, audited: Audit) -> World {
-  var world = copy self
-  added = audited.additions.map(addition => addition.declaration)
-  for declaration in added {
-    if declaration is :after(step, earlier) { world.waits.push((step, earlier)) }
-    :input(step, file) = declaration else continue
-    for maker in 0..step_count {
-      if maker != step and added.has(:output(maker, file)) { world.waits.push((step, maker)) }
-    }
-  }
-
-  world
 }
 
 type Outcome = fails_to_run | runs | goes_into(Int?) | finds(Bool)
 
-// What each event meets in one run. README.md's limit leaves out a lookup of a file that the trace
+// What each turn meets in one run. README.md's limit leaves out a lookup of a file that the trace
 // never shows to be there. Which names a listing sees is left to the folder model.
 fn World.replay(self, run: [Int]) -> Map<Int, Outcome> {
   var disk = Disk {}, outcomes = Map<Int, Outcome>()
   for step in run {
-    for index, event in @events {
-      if event.step != step { continue }
-      outcomes[index] = match event.action {
+    for index, turn in @turns {
+      if turn.step != step { continue }
+      outcomes[index] = match turn.action {
         :list => :goes_into(disk.placed_by)
-        _ if not disk.allows(event.action) => :fails_to_run
+        _ if not disk.allows(turn.action) => :fails_to_run
         :place(_) | :clear => :runs
         :look_for(file) => if @shows(file) { :finds(disk.files.has(file)) } else { :runs }
         else => :goes_into(disk.placed_by)
       }
 
-      disk.apply(event.action, index)
+      disk.apply(turn.action, index)
     }
   }
 
@@ -176,8 +147,8 @@ test "with no problem left, each step meets the same folder or link in every run
   audited = original.run_audit()
   if original.run_audit(report.as_additions(audited)).has_problems() { return }
 
-  world = original.with_orderings_of(audited)
-  outcomes = world.allowed_runs().map(run => world.replay(run))
+  waits = original.waits + scaffold.waits_in(scaffold.additions_in(audited))
+  outcomes = scaffold.serial_runs(step_count, waits).map(run => original.replay(run))
   for outcome in outcomes { expect outcome == outcomes[0] }
 }
 
@@ -189,9 +160,9 @@ test "additions for folders and links fix all that they say they fix" (seed: u64
 
 // Declares the steps to run one by one, as traced. It's none if they overlap.
 fn World.chained(self) -> World? {
-  steps = @events.chunks_by(event => event.step).map(turn => turn[0].step)
+  steps = @turns.chunks_by(turn => turn.step).map(turn => turn[0].step)
   if Set.of(steps).size < steps.size { return none }
-  World { ..self, waits: List.filled_by(steps.size - 1, i => (steps[i + 1], steps[i])) }
+  World { ..self, waits: scaffold.chain(steps) }
 }
 
 test "steps that are declared to run one by one, as traced, don't race for the path" (seed: u64) {
@@ -209,8 +180,8 @@ test "no read is lost in a build that's declared to run as it did" (seed: u64) {
 // The positions of the reads of a file that no step has written, or none since it was removed.
 fn World.source_reads(self) -> List<Int> {
   var written = Set<Text>(), reads = List<Int>()
-  for index, event in @events {
-    match event.action {
+  for index, turn in @turns {
+    match turn.action {
       :place(:staged_folder) => written.add("p/x")
       :write(file) => written.add(file)
       :delete(file) => _ = written.swap_remove(file)
@@ -230,8 +201,8 @@ test "an undeclared source is reported, whatever was at its path before" (seed: 
   for world in [chained, World { ..drawn, waits: [] }] {
     stale = world.run_audit().findings.filter(finding => finding.kind is :missed_rebuild)
     for index in world.source_reads() {
-      Event { step, action: :read(file) } = world.events[index] else panic("it's a read")
-      is_written_later = world.events[index..].any(later => {
+      Turn { step, action: :read(file) } = world.turns[index] else panic("it's a read")
+      is_written_later = world.turns[index..].any(later => {
         later.action == :write(file) or later.action is :place(:staged_folder)
       })
 

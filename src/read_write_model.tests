@@ -3,24 +3,22 @@
 import random
 import ./audit { Audit }
 import ./disguise { check_disguise }
-import ./helpers { check_fixes, serial_runs }
-import ./report
+import ./helpers { check_fixes }
+import ./scaffold { Said, additions_in }
 
 const step_count = 4
 const file_count = 4
 
 type Action = read | look_for | write | delete | rename_into(Int)
-data Event { step: Int, action: Action, file: Int }
+data Turn { step: Int, action: Action, file: Int }
 
-type Said =
-  | input(step: Int, file: Int)
-  | output(step: Int, file: Int)
-  | after(step: Int, earlier: Int)
+fn input(step: Int, file: Int) -> Said { Said { step, keyword: "in", value: "f{file}" } }
+fn output(step: Int, file: Int) -> Said { Said { step, keyword: "out", value: "f{file}" } }
 
-// `events` is in the order of the trace. `existing` has the files that are there at the start.
+// `turns` is in the order of the trace. `existing` has the files that are there at the start.
 data World {
   said: List<Said>,
-  events: List<Event>,
+  turns: List<Turn>,
   existing: List<Bool>,
   is_in_temp_folder: Bool = false,
 }
@@ -29,16 +27,16 @@ fn random_world(seed: u64) -> World {
   var rng = random.new(seed)
   var world = World {
     said: [],
-    events: [],
+    turns: [],
     existing: List.filled_by(file_count, _ => rng.below(2) == 0),
   }
 
   for _ in 0..rng.below(10) {
     step = rng.below(step_count)
-    said: Said = match rng.below(5) {
-      0 | 1 => :input(step, rng.below(file_count))
-      2 | 3 => :output(step, rng.below(file_count))
-      else => :after(step, rng.below(step_count))
+    said = match rng.below(5) {
+      0 | 1 => input(step, rng.below(file_count))
+      2 | 3 => output(step, rng.below(file_count))
+      else => Said { step, keyword: "after", value: "{rng.below(step_count)}" }
     }
 
     world.said.push(said)
@@ -54,57 +52,41 @@ fn random_world(seed: u64) -> World {
       else => :rename_into(rng.below(file_count))
     }
 
-    world.events.push(Event { step: rng.below(step_count), action, file: rng.below(file_count) })
+    world.turns.push(Turn { step: rng.below(step_count), action, file: rng.below(file_count) })
   }
 
-  // Half the traces are of a serial run. In the rest, steps overlap and may even defy the
-  // declarations.
-  if rng.below(2) == 0 {
-    runs = world.allowed_runs()
-    run = runs[rng.below(runs.size)]
-    world.events.sort_by(event => run.find(event.step) else panic("a run has every step"))
-  }
-
+  scaffold.maybe_serialize(edit rng, edit world.turns, world.allowed_runs(), turn => turn.step)
   world.is_in_temp_folder = rng.below(4) == 0
 
   // A trace with no event is refused.
-  if world.events.is_empty() { random_world(seed +% 1) } else { world }
+  if world.turns.is_empty() { random_world(seed +% 1) } else { world }
 }
 
 fn World.declaration_lines(self) -> List<Text> {
   var lines: List<Text> = ["root /w"]
   if @is_in_temp_folder { lines.push("temp .") }
-  for step in 0..step_count { lines.push("step {step}") }
-  for said in @said {
-    lines.append(match said {
-      :input(step, file) => ["extend {step}", "in f{file}"]
-      :output(step, file) => ["extend {step}", "out f{file}"]
-      :after(step, earlier) => ["extend {step}", "after {earlier}"]
-    })
-  }
-
-  lines
+  lines + scaffold.step_lines(step_count) + scaffold.said_lines(@said)
 }
 
-// Each event has one line. An attempt on a file that isn't there is traced as `missing`.
+// Each turn has one line. An attempt on a file that isn't there is traced as `missing`.
 fn World.trace_lines(self) -> List<Text> {
   var lines = List<Text>(), exists = copy @existing
-  for event in @events {
-    if not exists[event.file] and event.action is not :write {
-      lines.push("{event.step} missing f{event.file}")
+  for turn in @turns {
+    if not exists[turn.file] and turn.action is not :write {
+      lines.push("{turn.step} missing f{turn.file}")
       continue
     }
 
-    lines.push(match event.action {
-      :read => "{event.step} read /w/f{event.file}"
-      :look_for => "{event.step} found f{event.file}"
-      :write => "{event.step} write f{event.file}"
-      :delete => "{event.step} delete f{event.file}"
-      :rename_into(to) => "{event.step} rename f{event.file} f{to}"
+    lines.push(match turn.action {
+      :read => "{turn.step} read /w/f{turn.file}"
+      :look_for => "{turn.step} found f{turn.file}"
+      :write => "{turn.step} write f{turn.file}"
+      :delete => "{turn.step} delete f{turn.file}"
+      :rename_into(to) => "{turn.step} rename f{turn.file} f{to}"
     })
 
-    exists[event.file] = event.action is not :delete | :rename_into(_)
-    if event.action is :rename_into(to) { exists[to] = true }
+    exists[turn.file] = turn.action is not :delete | :rename_into(_)
+    if turn.action is :rename_into(to) { exists[to] = true }
   }
 
   lines
@@ -112,42 +94,17 @@ fn World.trace_lines(self) -> List<Text> {
 
 fn World.run_audit(self) -> Audit { audit.run(@declaration_lines(), @trace_lines()) }
 
-fn World.waits_for(self, step: Int, earlier: Int) -> Bool {
-  @said.has(:after(step, earlier))
-    or step != earlier and @said.any(said => {
-      said is :output(producer, file) and producer == earlier and @said.has(:input(step, file))
-    })
-}
-
 fn World.allowed_runs(self) -> List<List<Int>> {
-  serial_runs(step_count, (step, earlier) => @waits_for(step, earlier))
+  scaffold.serial_runs(step_count, scaffold.waits_in(@said))
 }
 
 fn World.is_valid(self) -> Bool {
-  outputs = @said.filter_map(said => if said is :output(_, file) { file } else { none })
+  outputs = @said.filter(said => said.keyword == "out").map(said => said.value)
   Set.of(outputs).size == outputs.size and not @allowed_runs().is_empty()
 }
 
 fn World.always_runs_before(self, first: Int, then: Int) -> Bool {
   @allowed_runs().all(run => run.first_where(step => step == first or step == then) == first)
-}
-
-// Reads the additions back from the text that a user would append.
-fn additions_in(audited: Audit) -> List<Said> {
-  var added = List<Said>(), step = -1
-  for line in report.as_additions(audited).lines() {
-    [keyword, operand, ..] = line.words().list() else continue
-    number = operand.trim_prefix("f").to_int() else panic("names are numbers")
-    match keyword {
-      "extend" => step = number
-      "in" => added.push(:input(step, number))
-      "out" => added.push(:output(step, number))
-      "after" => added.push(:after(step, number))
-      else => panic("an addition only adds")
-    }
-  }
-
-  added
 }
 
 fn World.with_more(self, more: [Said]) -> World { World { ..self, said: @said + more } }
@@ -190,11 +147,11 @@ fn World.is_rebuilt(self, run: [Int], sighting: Sighting) -> Bool {
   if sighting.writer is none { changed.add(sighting.file) }
   for step in run {
     is_writer = sighting.writer == step
-    if not is_writer and not changed.any(file => @said.has(:input(step, file))) { continue }
+    if not is_writer and not changed.any(file => @said.has(input(step, file))) { continue }
     if step == sighting.step { return true }
     if is_writer { changed.add(sighting.file) }
     for file in 0..file_count {
-      if @said.has(:output(step, file)) { changed.add(file) }
+      if @said.has(output(step, file)) { changed.add(file) }
     }
   }
 
@@ -203,9 +160,7 @@ fn World.is_rebuilt(self, run: [Int], sighting: Sighting) -> Bool {
 
 // As README.md defines it.
 fn World.is_private(self, file: Int) -> Bool {
-  if @said.any(said => said is :input(_, named) | :output(_, named) and named == file) {
-    return false
-  }
+  if @said.any(said => said.value == "f{file}") { return false }
 
   var steps = Set<Text>(), has_changed = false, has_written = false, is_left = false
   var is_old = false
@@ -245,12 +200,12 @@ fn check_findings(world: World) {
 
     // A step has no line to cite if it only declares the file as an output.
     for step in [finding.step, finding.other_step else finding.step] {
-      expect finding.lines.any(line => world.events[line - 1].step == step)
-        or world.said.has(:output(step, file))
+      expect finding.lines.any(line => world.turns[line - 1].step == step)
+        or world.said.has(output(step, file))
     }
 
     for line in finding.lines {
-      step = world.events[line - 1].step
+      step = world.turns[line - 1].step
       expect step == finding.step or step == finding.other_step
       if finding.kind.group is not :unused { expect lines[line - 1].contains(finding.file[3..]) }
     }
@@ -274,7 +229,7 @@ fn check_additions(world: World) {
   audited = world.run_audit()
   added = additions_in(audited)
   expect world.with_more(added).is_valid()
-  expect added.all(said => not world.said.has(said))
+  expect added.all(said => said.keyword is "in" | "out" | "after" and not world.said.has(said))
   if not audited.has_problems() { expect added.is_empty() }
   check_fixes(audited, world.with_more(added).run_audit())
 }
@@ -300,7 +255,7 @@ fn check_file(world: World, file: Int) {
     expect world.replay(run, file) == expected
     for sighting in expected.sightings {
       // A declared output that wasn't written in this trace stands for its producer's work.
-      producer = run.first_where(step => world.said.has(:output(step, file)))
+      producer = run.first_where(step => world.said.has(output(step, file)))
       writer = sighting.writer else producer
       expect writer == sighting.step or world.is_rebuilt(run, Sighting { ..sighting, writer })
     }
@@ -317,18 +272,17 @@ type Other = Int where 1 <= it < step_count
 
 // With nothing declared, a step that only reads the file once gets a finding that names its writer.
 // A read of contents that their writer goes on to change is left out, since no order can repeat it.
-test "a read is put down to the step whose contents it got" (turns: List<(Other, LoneAction)>) {
-  events = turns.map(((step, action)) => Event { step, action, file: 0 })
-  for at in 0..=events.size {
-    latest = events[..at].last_where(event => event.action is :write | :delete) else continue
-    is_final = not events[at..].any(event => {
-      event.step == latest.step and event.action is :write | :delete
-    })
+test "a read is put down to the step whose contents it got" (drawn: List<(Other, LoneAction)>) {
+  turns = drawn.map(((step, action)) => Turn { step, action, file: 0 })
+  for at in 0..=turns.size {
+    latest = turns[..at].last_where(turn => turn.action is :write | :delete) else continue
+    is_final =
+      not turns[at..].any(turn => { turn.step == latest.step and turn.action is :write | :delete })
 
     if latest.action is not :write or not is_final { continue }
     world = World {
       said: [],
-      events: events[..at] + [Event { step: 0, action: :read, file: 0 }] + events[at..],
+      turns: turns[..at] + [Turn { step: 0, action: :read, file: 0 }] + turns[at..],
       existing: List.filled(file_count, false),
     }
 
@@ -344,9 +298,9 @@ test "a step that read what an unordered step wrote is put after that step" (
   is_there: Bool,
 ) {
   actions = before + [:write] + after
-  var events = actions.map(action => Event { step: 1, action, file: 0 })
-  events.insert(before.size + 1, Event { step: 0, action: :read, file: 0 })
-  world = World { said: [], events, existing: List.filled(file_count, is_there) }
+  var turns = actions.map(action => Turn { step: 1, action, file: 0 })
+  turns.insert(before.size + 1, Turn { step: 0, action: :read, file: 0 })
+  world = World { said: [], turns, existing: List.filled(file_count, is_there) }
   audited = world.run_audit()
   if actions.last_where(action => action is :write | :delete) == :write {
     expect world.with_more(additions_in(audited)).always_runs_before(1, 0)
@@ -365,8 +319,8 @@ test "discounting a file never hides that a name went away" (
   is_there: Bool,
   is_in_temp_folder: Bool,
 ) {
-  events = actions.map(action => Event { step: 0, action, file: 0 })
-  world = World { said: [], events, existing: List.filled(file_count, is_there), is_in_temp_folder }
+  turns = actions.map(action => Turn { step: 0, action, file: 0 })
+  world = World { said: [], turns, existing: List.filled(file_count, is_there), is_in_temp_folder }
   check_private_files(world)
 
   last_change = actions.last_where(action => action is :write | :delete)
@@ -393,7 +347,7 @@ test "hardly any addition is spare" {
 
     // An `out` is added beside each `in` on purpose, since a clean build has to know the producer.
     added = additions_in(audited)
-    for dropped in added.filter(said => said is not :output(_, _)) {
+    for dropped in added.filter(said => said.keyword != "out") {
       total += 1
       fewer = world.with_more(added.filter(said => said != dropped))
       if not fewer.run_audit().has_problems() { spare += 1 }

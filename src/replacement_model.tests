@@ -3,8 +3,8 @@
 // program.
 import random
 import ./audit { Audit }
-import ./helpers { check_fixes, lines_of, serial_runs }
-import ./report
+import ./helpers { check_fixes, lines_of }
+import ./scaffold { Said, Wait, additions_in }
 
 const step_count = 5
 const files: List<Text> = ["v/x", "v/s/y"]
@@ -53,8 +53,7 @@ fn Job.spell(self, own: Str) -> List<Text> {
   }
 }
 
-// `waits` has each step with one that it's declared to run after.
-data World { turns: List<Turn> = [], waits: List<(Int, Int)> = [] }
+data World { turns: List<Turn> = [], waits: List<Wait> = [] }
 
 fn random_job(edit rng: random.Rng) -> Job {
   match rng.below(8) {
@@ -89,7 +88,7 @@ fn World.without_early_reads(self) -> World {
 }
 
 fn World.chained(self) -> World {
-  World { ..self, waits: List.filled_by(step_count - 1, step => (step + 1, step)) }
+  World { ..self, waits: scaffold.chain(List.filled_by(step_count, step => step)) }
 }
 
 fn World.trace(self) -> List<Text> {
@@ -101,36 +100,16 @@ fn World.trace(self) -> List<Text> {
   lines
 }
 
-fn World.declarations(self, more: Str = "") -> List<Text> {
-  var lines = ["root /w"] + List.filled_by(step_count, step => "step {step}")
-  for (step, earlier) in @waits { lines.append(["extend {step}", "after {earlier}"]) }
-  lines + more.lines().map(line => "{line}")
+fn World.declarations(self, more: [Said] = []) -> List<Text> {
+  ["root /w"]
+    + scaffold.step_lines(step_count)
+    + scaffold.said_lines(scaffold.as_afters(@waits) + more)
 }
 
-fn World.run_audit(self, more: Str = "") -> Audit { audit.run(@declarations(more), @trace()) }
+fn World.run_audit(self, more: [Said] = []) -> Audit { audit.run(@declarations(more), @trace()) }
 
-// The additions are read back from the text that a user would append.
-fn World.with_orderings_of(self, additions: Str) -> World {
-  var world = copy self, step = -1, inputs = List<(Int, Str)>(), makers = Map<Text, Int>()
-  for line in additions.lines() {
-    match line.words().list() {
-      ["extend", name] => step = name.to_int() else panic("steps are numbered")
-      ["after", name, ..] => world.waits.push((step, name.to_int() else panic("it's a step")))
-      ["in", file, ..] => inputs.push((step, file))
-      ["out", file, ..] => makers[file] = step
-      else => {}
-    }
-  }
-
-  for (reader, file) in inputs {
-    if makers.get(file) is some(maker) and maker != reader { world.waits.push((reader, maker)) }
-  }
-
-  world
-}
-
-fn World.allowed_runs(self) -> List<List<Int>> {
-  serial_runs(step_count, (step, earlier) => @waits.has((step, earlier)))
+fn World.allowed_runs(self, more: [Said] = []) -> List<List<Int>> {
+  scaffold.serial_runs(step_count, @waits + scaffold.waits_in(more))
 }
 
 fn World.works_in(self, run: [Int]) -> Bool {
@@ -154,27 +133,21 @@ test "a build that's declared to run as it did only lacks some inputs" (seed: u6
     if finding.file is "/w/v" | "/w/v/s" { expect finding.other_step is not none }
   }
 
-  expect not world.run_audit(report.as_additions(audited)).has_problems()
+  expect not world.run_audit(additions_in(audited)).has_problems()
 }
 
 test "the additions make a build work in every run, if it had no order declared" (seed: u64) {
   drawn = random_world(seed).without_early_reads()
   audited = drawn.run_audit()
-  additions = report.as_additions(audited)
-  world = drawn.with_orderings_of(additions)
-  for run in world.allowed_runs() { expect world.works_in(run) }
+  additions = additions_in(audited)
+  for run in drawn.allowed_runs(additions) { expect drawn.works_in(run) }
   expect not audited.findings.any(finding => finding.needs_manual_fix())
   expect not drawn.run_audit(additions).has_problems()
 }
 
 fn World.with_random_waits(self, seed: u64) -> World {
-  var rng = random.new(~seed), world = copy self
-  for _ in 0..rng.below(10) {
-    world.waits.push((rng.below(step_count), rng.below(step_count)))
-    if world.allowed_runs().is_empty() { _ = world.waits.pop() }
-  }
-
-  world
+  var rng = random.new(~seed)
+  World { ..self, waits: scaffold.random_waits(edit rng, step_count, limit: 10) }
 }
 
 // A lookup stands in for the listing, since ties are settled by which path the trace names first.
@@ -203,7 +176,7 @@ fn contrary_world(seed: u64) -> World {
   if rng.below(2) == 0 { return world.with_random_waits(seed) }
   var run = List.filled_by(step_count, step => step)
   rng.shuffle(edit run)
-  World { ..world, waits: List.filled_by(step_count - 1, i => (run[i + 1], run[i])) }
+  World { ..world, waits: scaffold.chain(run) }
 }
 
 // The positions of the turns that bring or take files, in the order of a run, up to this turn.
@@ -232,22 +205,22 @@ fn World.loses_read(self, run: [Int]) -> Bool {
 }
 
 test "no build passes with an old removal between a replacement and its reader" (seed: u64) {
-  var world = contrary_world(seed), added = ""
+  var world = contrary_world(seed), added = List<Said>()
   for _ in 0..3 {
     audited = world.run_audit(added)
     if not audited.has_problems() {
-      for run in world.with_orderings_of(added).allowed_runs() { expect not world.loses_read(run) }
+      for run in world.allowed_runs(added) { expect not world.loses_read(run) }
       return
     }
 
-    added.add(report.as_additions(audited))
+    added.append(additions_in(audited))
   }
 }
 
 test "additions for old removals fix all that they say they fix" (seed: u64) {
   world = contrary_world(seed)
   audited = world.run_audit()
-  check_fixes(audited, world.run_audit(report.as_additions(audited)))
+  check_fixes(audited, world.run_audit(additions_in(audited)))
 }
 
 // Without this, the tests above could pass by having nothing to check.
@@ -255,7 +228,7 @@ test "many of the random builds lose a read, and many pass with their additions"
   worlds = List.filled_by(300, seed => contrary_world(u64(seed)))
   expect worlds.count(world => world.allowed_runs().any(run => world.loses_read(run))) > 50
   expect worlds.count(world => {
-    not world.run_audit(report.as_additions(world.run_audit())).has_problems()
+    not world.run_audit(additions_in(world.run_audit())).has_problems()
   }) > 30
 }
 

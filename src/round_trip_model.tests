@@ -4,6 +4,7 @@ import random
 import ./audit { Audit }
 import ./helpers { check_fixes, lines_of }
 import ./report
+import ./scaffold { is_within }
 
 const step_count = 4
 
@@ -26,7 +27,7 @@ fn Disk.has_folder_of(self, path: Str) -> Bool {
 }
 
 fn Disk.rename(edit self, from: Str, to: Str) {
-  for path in @inodes.keys().filter(path => "{path}/".starts_with("{from}/")) {
+  for path in @inodes.keys().filter(path => is_within(path, from)) {
     @inodes[to + path[from.size..]] = @inodes.swap_remove(path) else panic("it was listed")
   }
 }
@@ -81,7 +82,7 @@ fn random_world(seed: u64) -> World {
 }
 
 fn audit_of(trace: [Text], more: Str = "") -> Audit {
-  declarations = ["root /w"] + List.filled_by(step_count, step => "step {step}")
+  declarations = ["root /w"] + scaffold.step_lines(step_count)
   audit.run(declarations + more.lines().map(line => "{line}"), trace)
 }
 

@@ -5,7 +5,7 @@ import ./audit { Audit }
 import ./findings { Finding }
 import ./folding { Threshold }
 import ./helpers { check_fixes }
-import ./report
+import ./scaffold { Event, Proposed, Said, is_within, pick }
 
 const step_count = 4
 
@@ -23,14 +23,9 @@ const levels: List<List<Text>> = [
 const all_paths: List<Text> = levels.flat_map(level => level)
 const ignored = "/w/dd/t"
 
-fn is_within(path: Str, folder: Str) -> Bool { "{path}/".starts_with("{folder}/") }
 fn is_below(path: Str, folder: Str) -> Bool { path.starts_with("{folder}/") }
 
-data Said { step: Int, keyword: Text, value: Text }
-data Event { step: Int, verb: Text, path: Text, to: Text = "" }
 data World { said: List<Said> = [], events: List<Event> = [] }
-
-fn pick(edit rng: random.Rng, choices: [Text]) -> Text { choices[rng.below(choices.size)] }
 
 fn random_said(edit rng: random.Rng) -> Said {
   step = rng.below(step_count)
@@ -114,23 +109,17 @@ fn World.refusal(self) -> Text? {
     }
   }
 
-  var edges = @said.filter_map(said => if said.keyword == "after" {
-    (try said.value.to_int(), said.step)
-  } else {
-    none
-  })
-
+  var waits = scaffold.waits_in(@said.filter(said => said.keyword == "after"))
   for path in all_paths {
     producers = @steps_with("out", path)
     if producers.size > 1 { return "already an output" }
     first = producers.first() else continue
     for then in @steps_with("in", path) {
-      if then != first { edges.push((first, then)) }
+      if then != first { waits.push((then, first)) }
     }
   }
 
-  runs = helpers.serial_runs(step_count, (step, earlier) => edges.has((earlier, step)))
-  if runs.is_empty() { "cycle" } else { none }
+  if scaffold.serial_runs(step_count, waits).is_empty() { "cycle" } else { none }
 }
 
 // `is_there` is false for a failed lookup.
@@ -332,35 +321,22 @@ fn World.declared_singly(self) -> World {
 
 // A step that never runs declares the paths, so only those with "tmp" in them are private.
 fn World.declaration_lines(self) -> List<Text> {
-  var lines: List<Text> = ["root /w", "ignore {ignored}"]
-  for step in 0..step_count { lines.push("step {step}") }
-  lines.extend(["step idle", "in {all_paths.join(" ")}"])
-  lines + @said.flat_map(said => ["extend {said.step}", "{said.keyword} {said.value}"])
-}
-
-fn World.trace_lines(self) -> List<Text> {
-  @events.map(event => "{event.step} {event.verb} {event.path} {event.to}")
+  idle: List<Text> = ["step idle", "in {all_paths.join(" ")}"]
+  ["root /w", "ignore {ignored}"]
+    + scaffold.step_lines(step_count)
+    + idle
+    + scaffold.said_lines(@said)
 }
 
 fn World.run_audit(self, fold_at: Threshold? = none) -> Audit {
-  audit.run(@declaration_lines(), @trace_lines(), fold_at)
+  audit.run(@declaration_lines(), scaffold.event_lines(@events), fold_at)
 }
 
-data Proposed { said: Said, comment: Text }
-
-// Reads the additions back from the text that a user would append.
+// The additions, with their paths made absolute, as this model has them.
 fn proposed_in(audited: Audit) -> List<Proposed> {
-  var proposed = List<Proposed>(), step = -1
-  for line in report.as_additions(audited).lines() {
-    [keyword, operand, ..] = line.words().list() else continue
-    if keyword == "extend" {
-      step = operand.to_int() else panic("the idle step needs nothing")
-      continue
-    }
-
-    value = if keyword == "after" { "{operand}" } else { "/w/{operand}".trim_suffix("/.") }
-    comment = line.cut('#').1 else panic("an addition cites the trace")
-    proposed.push(Proposed { said: Said { step, keyword, value }, comment })
+  var proposed = scaffold.proposed_in(audited)
+  for edit line in proposed {
+    if line.said.keyword != "after" { line.said.value = "/w/{line.said.value}".trim_suffix("/.") }
   }
 
   proposed
