@@ -2,6 +2,7 @@
 # Audits a large build with the built program, $PROGRAM: 20,000 steps and over a million trace lines.
 # Every step appends to one log and depends on the step before it, which is the worst case for chains.
 set -eu
+. "$(dirname "$0")/helpers.sh"
 steps=${STEPS:-20000}
 
 awk -v n="$steps" 'BEGIN {
@@ -28,9 +29,7 @@ awk -v n="$steps" 'BEGIN {
 }' > trace
 
 # If the tracer dies after the first step, the refusal names every other, however long that is.
-code=0
-grep '^s0 ' trace | "$PROGRAM" --all-steps steps - > report 2> refusal || code=$?
-[ "$code" = 2 ]
+grep '^s0 ' trace | expect_exit 2 "$PROGRAM" --all-steps steps - > report 2> refusal
 [ ! -s report ]
 awk -v n="$steps" 'BEGIN {
   printf "buildaudit: -: not in the trace:"
@@ -38,9 +37,7 @@ awk -v n="$steps" 'BEGIN {
   print ""
 }' | cmp - refusal
 
-code=0
-"$PROGRAM" steps trace --format additions > additions || code=$?
-[ "$code" = 1 ]
+expect_exit 1 "$PROGRAM" steps trace --format additions > additions
 
 # Each tenth step lacks one input, and adding that puts the log's writers in order too.
 [ "$(grep -c '^  in obj/' additions)" = $((steps / 10 - 1)) ]
@@ -48,8 +45,6 @@ code=0
 
 # What's left is the first step's look at the last step's output, which only a cycle could fix.
 cat additions >> steps
-code=0
-"$PROGRAM" --all-steps steps trace > report || code=$?
-[ "$code" = 1 ]
+expect_exit 1 "$PROGRAM" --all-steps steps trace > report
 tail -n 1 report | grep -q '^2 problems in .*, with 2 to fix by hand'
 grep -q '^  reversed-order: s0 uses' report

@@ -2,6 +2,7 @@
 # Audits a build in which 20,000 steps read from a folder that's cleaned away and restored, with the built
 # program, $PROGRAM.
 set -eu
+. "$(dirname "$0")/helpers.sh"
 steps=${STEPS:-20000}
 
 awk -v n="$steps" 'BEGIN {
@@ -21,9 +22,7 @@ declare_steps() {
 
 # Checks how many additions match the pattern, that there are no more than the total, and that they work.
 check_additions() {
-  code=0
-  "$PROGRAM" steps trace --format additions > additions || code=$?
-  [ "$code" = 1 ]
+  expect_exit 1 "$PROGRAM" steps trace --format additions > additions
   [ "$(grep -c "$1" additions)" = "$steps" ]
   [ "$(grep -c '^  ' additions)" = "$2" ]
   cat additions >> steps
@@ -40,7 +39,5 @@ check_additions '^  after s[0-9]' "$steps"
 
 # If the readers have to follow it too, each read is lost.
 declare_steps "after restore" "after clean"
-code=0
-"$PROGRAM" steps trace > report || code=$?
-[ "$code" = 1 ]
+expect_exit 1 "$PROGRAM" steps trace > report
 [ "$(grep -c '^  lost-read: ' report)" = $((steps * 5)) ]

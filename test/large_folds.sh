@@ -2,6 +2,7 @@
 # Folds the additions of 20,000 steps with the built program, $PROGRAM. Each audit takes a few
 # seconds, unless each step is paired with each other step.
 set -eu
+. "$(dirname "$0")/helpers.sh"
 steps=${STEPS:-20000}
 
 # Declares the steps. Each has its output in one of two folders, by whether its number is even.
@@ -23,9 +24,7 @@ trace_steps() {
 
 # Checks how many `in-tree` and `in` lines are proposed.
 expect_lines() {
-  code=0
-  timeout 30 "$PROGRAM" --fold 10 --format additions steps trace > additions || code=$?
-  [ "$code" = 1 ]
+  expect_exit 1 timeout 30 "$PROGRAM" --fold 10 --format additions steps trace > additions
   [ "$(grep -c '^  in-tree ' additions)" = "$1" ]
   [ "$(grep -c '^  in ' additions)" = "$2" ]
 }

@@ -1,6 +1,7 @@
 #!/bin/sh
 # Audits listings in a build of 20,000 steps with the built program, $PROGRAM.
 set -eu
+. "$(dirname "$0")/helpers.sh"
 steps=${STEPS:-20000}
 
 # One step lists the folder that all the others fill, and is ordered with none of them.
@@ -13,9 +14,7 @@ awk -v n="$steps" 'BEGIN {
   for (i = 0; i < n; i++) print "s" i, "write obj/" i ".o"
 }' > trace
 
-code=0
-"$PROGRAM" steps trace --format additions > additions || code=$?
-[ "$code" = 1 ]
+expect_exit 1 "$PROGRAM" steps trace --format additions > additions
 [ "$(grep -c '^extend' additions)" = 1 ]
 [ "$(grep -c '^  after s' additions)" = "$steps" ]
 cat additions >> steps

@@ -1,6 +1,7 @@
 #!/bin/sh
 # Audits the removal of folders in builds of 20,000 steps with the built program, $PROGRAM.
 set -eu
+. "$(dirname "$0")/helpers.sh"
 steps=${STEPS:-20000}
 
 # One step removes the folder that all the others fill, and one lists it. Nothing is ordered.
@@ -14,9 +15,7 @@ awk -v n="$steps" 'BEGIN {
   print "pack read out"
 }' > trace
 
-code=0
-"$PROGRAM" steps trace --format additions > additions || code=$?
-[ "$code" = 1 ]
+expect_exit 1 "$PROGRAM" steps trace --format additions > additions
 [ "$(grep -c '^  after clean' additions)" = "$steps" ]
 [ "$(grep -c '^  after s' additions)" = "$steps" ]
 cat additions >> steps
@@ -41,9 +40,7 @@ awk -v n="$steps" 'BEGIN {
 awk -v n="$steps" 'BEGIN {
   for (i = 0; i < n / 2; i++) { print "s" i, "delete stage"; print "t" i, "missing stage/" i }
 }' > trace
-code=0
-"$PROGRAM" steps trace --format additions > additions || code=$?
-[ "$code" = 1 ]
+expect_exit 1 "$PROGRAM" steps trace --format additions > additions
 [ "$(grep -c '^  after s0 ' additions)" = $((steps / 2)) ]
 cat additions >> steps
 "$PROGRAM" steps trace > report

@@ -2,6 +2,7 @@
 # Audits replaced links and folders that come back, in builds of 20,000 steps, with the built program,
 # $PROGRAM.
 set -eu
+. "$(dirname "$0")/helpers.sh"
 steps=${STEPS:-20000}
 
 # Each step in a chain points one link at its own headers, and reads five of them.
@@ -16,9 +17,7 @@ awk -v n="$steps" 'BEGIN {
   }
 }' > trace
 
-code=0
-"$PROGRAM" steps trace --format additions > additions || code=$?
-[ "$code" = 1 ]
+expect_exit 1 "$PROGRAM" steps trace --format additions > additions
 [ "$(grep -c '^  in asm/' additions)" = $((steps * 5)) ]
 [ "$(grep -c '^  ' additions)" = $((steps * 5)) ]
 cat additions >> steps
@@ -36,9 +35,7 @@ awk -v n="$steps" 'BEGIN {
   for (i = 0; i < n; i++) print "s" i, "read src/" i ".c"
 }' > trace
 
-code=0
-"$PROGRAM" steps trace --format additions > additions || code=$?
-[ "$code" = 1 ]
+expect_exit 1 "$PROGRAM" steps trace --format additions > additions
 [ "$(grep -c '^  in src/' additions)" = "$steps" ]
 [ "$(grep -c '^  after pack ' additions)" = "$steps" ]
 [ "$(grep -c '^  ' additions)" = $((steps * 2)) ]

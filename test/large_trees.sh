@@ -2,6 +2,7 @@
 # Audits builds of 20,000 steps that share one `in-tree` with the built program, $PROGRAM. Each takes
 # a few seconds, unless each step is paired with each header or with each other step.
 set -eu
+. "$(dirname "$0")/helpers.sh"
 steps=${STEPS:-20000}
 
 # Declares the steps, with the given lines in each. A % stands for the step's number.
@@ -19,9 +20,7 @@ declare_steps() {
 
 # Audits a trace, and checks the exit code and how the last line begins.
 expect_audit() {
-  code=0
-  timeout 30 "$PROGRAM" steps "$1" > report 2>&1 || code=$?
-  [ "$code" = "$2" ]
+  expect_exit "$2" timeout 30 "$PROGRAM" steps "$1" > report 2>&1
   tail -n 1 report | grep -q "^$3"
 }
 
