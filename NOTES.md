@@ -1,13 +1,5 @@
 # Notes
 
-## Open questions about the spec
-- Is a file "put back" by a folder or link that the trace never shows to hold it? For now it isn't. So
-  in `a delete l; a write l; b delete l; b write l; c read l/x`, declared to run `b`, `a`, `c`, the read
-  is lost, though `a`'s link may well have an `x`.
-- Does writing files in a folder that's been renamed away count as replacing it? For now only a rename or
-  a link does. So in `backup found out/x; backup rename out old; gen write out/x`, `backup` is still taken
-  to have read `out/x` too soon, as it would be if it had renamed just that file.
-
 ## Rules that must always hold
 1. I'm told of a missing ordering only when no chain of declarations already puts the writer before
    the reader.
