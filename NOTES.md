@@ -28,26 +28,51 @@
     replacement and a step that reads a file from the new one.
 
 ## Other rules that a user would notice
+README.md gives the main rules, and they aren't repeated here.
+
+### Paths and refusals
+- Paths are case-sensitive, and hard links count as different files.
+- An `in` or `out` names one path, and a folder's name there doesn't cover the files in it.
+- Declared links are taken as fixed, so a trace that renames, replaces or deletes one is refused. Leave a
+  link that the build makes undeclared. Declare a link before any that's below it. A path may go through 40
+  links, as on Linux.
+- A step's `dir` is opened by name at its first line in the trace. From then on, the step goes along
+  with its folder, whichever step renames that.
+- A mistake in the declarations or in a trace line is reported ahead of "no events", and that goes
+  ahead of "not in the trace". The steps are then named in the order declared, quoted as in the inputs.
+  A mistake in an `in-tree`, `out-tree` or `except` is reported ahead of one in an `in`, `out` or `after`.
+- If two steps' outputs share a path through a tree, the line that's given is the one that names that
+  path: the `out`, or the inner `out-tree`, or the later of two for one folder.
+
+### Inputs and rebuilds
 - The build tool works like make: a step reruns if one of its declared inputs has changed by its
   turn, and a rerun changes all of its outputs.
-- A failed lookup of a file that no step makes is a warning, and gets no `in`. If it races with the
-  removal of its folder, that's a problem besides, and the removal is put first. If several removals
-  would do, it's the first in the trace.
-- Two steps that each list a folder and change it get one finding. The one that made a name first
-  goes first. If neither makes one, it's the one that removed one first.
 - A step's reads of a file that it has already changed aren't inputs, unless a new folder or link has
-  brought another since. Nor is checking whether a file is there just before replacing it, or reading
-  its own declared output from an earlier build.
+  brought another since. Nor is checking whether a file is there just before replacing it, reading its
+  own declared output from an earlier build, or looking a folder up. Listing a folder is an input.
+- A failed lookup of a file that no step makes gets no `in`. It's still a warning if it also races with
+  the removal of its folder. If several removals would settle that race, the first in the trace is named.
 - A file that a step finds or deletes before writing it, and removes in the end, isn't private. One
-  that it writes afresh and leaves in a `temp` folder still is, even if an earlier build left it too.
+  that it writes afresh and leaves in a `temp` folder is, even if an earlier build left it too.
+
+### Who goes first
 - Where the trace's order goes against the declared order, the declared order decides whose contents
-  a step reads. Where two steps are unordered, the trace decides.
+  a step reads, and a folder's removal is taken to delete its files in its declared turn. Where two steps
+  are unordered, the trace decides.
 - If two steps' changes to a file overlap in the trace, the one that began first goes first, unless a
   step then saw what that one finally left.
 - If a step reads or looks for a file before another step makes it, the maker has to go first. If
   the other step only updates, puts back or deletes a file that was already there, the reader has to go
   first.
-- A declared output's readers need their ordering even if its step didn't write it in this trace.
+- A declared output's readers need their ordering even if its step didn't write it in this trace, within
+  the limits that README.md gives.
+- Of two steps that each list a folder and change it, the one that made a name first goes first. If
+  neither makes one, it's the one that removed one first. A finding about the listing of a subfolder
+  doesn't stand for one about its folder.
+
+### The additions
+- `out` is proposed only for a file that one step makes from nothing. A source that's updated in place
+  gets `in` and `after`.
 - If the wanted orderings would make a cycle, a handoff that worked in the trace wins. Next come
   reads that came too soon, then listings, and last come steps that only write over each other's
   file. Among listings, new names come before removed ones, and a name made before the listing wins.
@@ -55,63 +80,37 @@
   leave an old removal between a replacement and its reader, that removal keeps its place in the trace.
 - A problem isn't called fixed if the additions would leave another in its place, with the same file
   and steps, unless that one is already marked to be fixed by hand.
-- `out` is proposed only for a file that one step makes from nothing, so a source that's updated in
-  place never becomes an output. Such a file gets `in` and `after`.
-- A file that's away stays the same file if a step reads it and then writes it, or renames another onto
-  it. If it's deleted there, what's later renamed to its old name is a new file.
-- An `in` or `out` names one path, and a folder's name there doesn't cover the files in it. Listing a
-  folder (`read`) is an input, unless the build removes that folder. Looking one up isn't.
-- A path isn't "only ever `missing`" if the trace shows it to be there in any way that README.md
-  gives, such as by a path below it.
-- An event on a private temporary file uses a tree. So does renaming or deleting a folder above the
-  tree, if that takes or brings a covered path that the trace has shown.
+- `--fold` never proposes an `except`. If several trees only make a cycle together, the steps take turns
+  in the order declared, except that those which a step has to follow go right after it.
+
+### Trees, omissions and unused declarations
+- A path isn't "only ever `missing`" if the trace shows it to be there in any way, such as by a path
+  below it.
+- Renaming or deleting a folder above a tree uses the tree, if that takes or brings a covered path that
+  the trace has shown.
 - An unused `out-tree` is always worded "never writes", even if its step removes the folder. Of the
   steps that an unused `in-tree` ties its own to, the one whose `step` line comes first is named.
+- An `after` is never reported as unused, since it may be there for a reason that no file shows.
 - A `covered-input` names a step that declares the file by `in` ahead of one that has it in a tree.
-- If two steps' outputs share a path through a tree, the line that's given is the one that names that
-  path: the `out`, or the inner `out-tree`, or the later of two for one folder. A mistake in an
-  `in-tree`, `out-tree` or `except` is reported ahead of one in an `in`, `out` or `after`.
-- A finding about the listed folder itself, or about a file at any depth in it, covers a pair of
-  steps. One about the listing of a subfolder doesn't.
-- An undeclared output that's only in a race with a listing is still a harmless omission, since
-  declaring it wouldn't help.
-- If a chain goes against the trace in ordering a file's changes, with each other or with the removal
-  of its folder, the removal is taken to delete the file in its declared turn. So the file's readers
-  can be reported.
-- A step that uses a path below a link after it's made has to follow the link's maker, even if it also
-  used such a path, or the old link, before. If it reads or looks up the new link itself, it's ordered
-  as for any file.
+- An undeclared output that's only in a race with a listing is a harmless omission, since declaring it
+  wouldn't help.
+
+### Folders and links that move
+- A file that's away stays the same file if a step reads it and then writes it, or renames another onto
+  it. If it's deleted there, what's later renamed to its old name is a new file.
+- A step that uses a path below a link after it's made has to follow the link's maker, even if it used
+  the old link before. If it reads or looks up the new link itself, it's ordered as for any file.
 - A step that reads or looks for a file below a renamed folder or a new link also needs an order with
   each removal of that folder or link, unless the trace shows the rename bringing that file.
-- Writing a file in a folder doesn't count as putting the folder there. Nor does renaming a folder above
-  it, or one whose files the trace has shown, though those files are then audited as that step's writes.
+- A rename that only brings ignored or private files races with the removals of its folder, if the
+  build uses another path there.
+- When an old folder is cleared away, another step hasn't "put it there" by writing a file in it. Nor has
+  it by renaming a folder above it, or one whose files the trace has shown, though those files are then
+  audited as that step's writes.
 - A file that came with a replaced folder or link isn't private just because the old one was. Its path
   gets no `out` for the old one, and a step that reads several sources there gets one finding. An `out`
   of it counts as for any unwritten output, unless that step wrote another file at the path.
 - A step that removes a folder, and then reads from another step's replacement of it, can't work in any
   serial run. That's a `lost-read`, unless it's declared to go first or has put a folder or link there itself.
-- A rename that only brings ignored or private files still races with the removals of its folder, if the
-  build uses another path there.
 - If a chain puts a step that used the old file after the replacement, or one that used the new file
   before it, that step needs an order with the other file's users, where either changes the file.
-- Links are taken as fixed, so a trace that renames, replaces or deletes a declared link is refused.
-  Leave a link that the build makes undeclared, and trace it as a `write`. Declare a link before any
-  that's below it. A path may go through 40 links, as on Linux.
-- A step's `dir` is opened by name at its first line in the trace. From then on, the step goes along
-  with its folder, whichever step renames that.
-- Paths are case-sensitive, and hard links count as different files.
-- An `after` is never reported as unused, since it may be there for a reason that no file shows.
-- Without `--all-steps`, a step with no line in the trace is listed as not checked, and its
-  declarations still make chains.
-- A mistake in the declarations or in a trace line is reported ahead of "no events", and that goes
-  ahead of "not in the trace". The steps are then named in the order declared, quoted as in the inputs.
-- A tree doesn't reach through a declared link that leads out of it. With `link src/inc ../vendor` and
-  `in-tree src`, a read of `src/inc/a.h` is one of `vendor/a.h`, and is reported.
-- `--fold` leaves a folder alone if its tree would make a cycle, with the declarations or with the other
-  additions, and never proposes an `except`. A folder inside it may still be folded. If several trees only
-  make a cycle together, the steps take turns in the order declared, except that those which a step has
-  to follow go right after it.
-- An `in` line that the step's own `except` would cut out of the tree stays, and doesn't count towards
-  that folder's N. Such lines can get a tree of their own, at or below the `except`.
-- If the orderings that the folded trees add would bring back a problem that's called fixed, only the
-  trees that add no ordering are proposed.
