@@ -47,8 +47,8 @@ pub type Moves {
   // link or a folder in place.
   pub readonly arrivals: ActsByPath = ActsByPath {},
   pub readonly returns: ActsByPath = ActsByPath {},
-  pub readonly removals: ActsByPath = ActsByPath {},  // only by the path that the line names
-  returns_by_departure: Map<(Text, Int), Return> = Map(),
+  pub readonly removals: ActsByPath = ActsByPath {},       // only by the path that the line names
+  returns_by_departure: Map<(Text, Int), Return> = Map(),  // by the path and `left_at`
 }
 
 pub fn Moves.new() -> Moves { Moves {} }

@@ -14,7 +14,8 @@
 //    unless any ordering above has the two steps at all.
 //
 // Rules 4 and 5 keep the trace's order, which a late removal has already broken. So neither may put
-// a reader after a removal that threatens it. races.stet comes later still, and gives way to all.
+// a reader after a removal that threatens it. races.stet comes later still, and only adds the races
+// in folders that no finding about these needs covers.
 import ./declarations { Declarations, StepId }
 import ./late_removals { Threat }
 import ./needs { Needs, Ordering }

@@ -39,6 +39,7 @@ pub fn find(
     )
   }
 
+  // This comes second, so an old output also stands for its step's later reads of sources there.
   if producer is some(step) {
     found.inputs.retain(input => not is_old_output(input, step, runs_before))
   }

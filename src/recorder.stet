@@ -34,7 +34,9 @@ pub type Recorder {
   pub readonly found_stowaways: Stowaways = Map(),
   journeys: Journeys = Journeys.new(),
   working_folders: WorkingFolders = WorkingFolders.new(),
-  first_arrivals: Map<Text, Act> = Map(),  // of the files that came before their path was used
+  // What brought the file at each path that has no history yet. Only a use may begin one, or the
+  // histories would be out of order.
+  first_arrivals: Map<Text, Act> = Map(),
 }
 
 pub fn Recorder.new(build: Build, take known_stowaways: Stowaways) -> Recorder {

@@ -1,6 +1,5 @@
 // Works out which renamed folder or new link a file was in, each time that a step saw it.
 import ./acts { Act }
-import ./declarations { StepId }
 import ./histories { Life }
 import ./moves { Moves }
 import ./paths
