@@ -18,6 +18,11 @@ pub data Visit { path: Text, act: Act, look: LookKind? = none }
 
 pub data PlacedFolder { placements: List<Placement>, visits: Map<StepId, List<Visit>> = Map() }
 
+// The paths that every placement is known to bring.
+pub fn PlacedFolder.brought_by_all(self) -> Set<Text> {
+  @placements[0].brought.filter(path => @placements[1..].all(other => other.brought.has(path)))
+}
+
 // Returns the placed folders that have a visit. `renames` has the renames of known folders, by
 // their new path. A link, or a folder with nothing shown in it, is traced like a file that's
 // written.

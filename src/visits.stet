@@ -12,6 +12,7 @@ pub fn find_orderings(trace: Trace, chains: Order) -> List<Ordering> {
   for folder, placed in trace.placed_folders {
     removals = trace.moves.removals.at_or_above(folder)
     placed_at = placed.placements.map(placement => placement.act.line).sorted()
+    always_brought = placed.brought_by_all()
     for step, visits in placed.visits {
       own = StepVisits { folder, list: visits }
 
@@ -35,10 +36,7 @@ pub fn find_orderings(trace: Trace, chains: Order) -> List<Ordering> {
       }
 
       // If a file may have come unseen, its own changes don't order a look with the removals.
-      looks = visits.filter(visit => {
-        visit.look is not none and not placed.placements.all(one => one.brought.has(visit.path))
-      })
-
+      looks = visits.filter(visit => visit.look is not none and not always_brought.has(visit.path))
       visit = looks.min_by(visit => visit.act.line) else continue
       for removal in removals {
         if chains.leaves_unordered(removal.step, step) {
